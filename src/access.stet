@@ -1,0 +1,41 @@
+// Decides who a caller is.
+import net
+import server/auth_throttle
+import server/config
+import ./protocol { Hello }
+import ./refusal { Refusal }
+import ./sides { BySide, Side }
+
+pub type Credentials { tokens: BySide<config.Tokens> }
+
+pub fn read_credentials() -> Credentials {
+  bank = config.tokens_from_env("BANK_TOKENS")
+  partner = config.tokens_from_env("PARTNER_TOKENS")
+  if bank.overlaps(partner) {
+    fail config.invalid("PARTNER_TOKENS", "it has a token that's also in BANK_TOKENS")
+  }
+
+  Credentials { tokens: BySide { bank, partner } }
+}
+
+// Permission to speak for one side in the book that the bank keeps with one partner.
+pub type Caller { pub readonly partner: Text, pub readonly side: Side }
+
+// A partner's token opens its own book, and the bank's opens any partner's.
+pub fn sign_in(socket: net.Conn, hello: Hello, credentials: Credentials) -> Caller {
+  tokens = credentials.tokens
+  is_allowed = match auth_throttle.verify_token_text(socket, hello.token, tokens.of(hello.side)) {
+    :valid(name) => match hello.side {
+      :bank => tokens.partner.has(hello.partner)
+      :partner => name == hello.partner
+    }
+    :invalid => false
+    :try_later => fail Refusal(:try_later, "too many wrong tokens have come from this address")
+  }
+
+  if not is_allowed {
+    fail Refusal(:denied, "the token isn't valid for that side and partner")
+  }
+
+  Caller { partner: hello.partner, side: hello.side }
+}

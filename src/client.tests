@@ -1,0 +1,38 @@
+// A client for tests that run the real main on a simulated network, disk and clock.
+import json
+import server/scenarios { write_bytes_until }
+import ./sides { Side }
+
+pub const settings: List<Text> = [
+  "--listen",
+  "127.0.0.1:8090",
+  "BANK_TOKENS=docs:token-of-the-bank-0",
+  "PARTNER_TOKENS=acme:token-of-acme-00000,zenith:token-of-zenith-000",
+]
+
+// Sends a line on the named connection, which stays open. Returns the reply, which is empty if
+// there wasn't one.
+pub fn send(connection: Str, line: Str) -> Text {
+  reply = write_bytes_until(connection, "{line}\n", 10s, reply => reply.bytes().ends_with("\n"))
+  reply.bytes().utf8_lossy().trim_end()
+}
+
+pub fn hello(side: Side, partner: Str, token: Str) -> Text {
+  json.object()
+    .put("op", "hello")
+    .put("side", side.name)
+    .put("partner", partner)
+    .put("token", token)
+    .finish()
+}
+
+// Opens a connection to Acme's book.
+pub fn sign_in(connection: Str, side: Side) {
+  token = if side is :bank { "token-of-the-bank-0" } else { "token-of-acme-00000" }
+  expect outcome(send(connection, hello(side, "acme", token))) == "ok"
+}
+
+// Returns "ok", or the code of a refusal.
+pub fn outcome(reply: Str) -> Text {
+  if reply.starts_with(`{"ok":`) { "ok" } else { json.parse(reply).at("error").text() }
+}

@@ -1,0 +1,41 @@
+// reconciler --listen HOST:PORT [--data DIR]
+//
+// Reconciles a bank's contract records with those of its trading partners. README.md describes the
+// protocol.
+import cli
+import net
+import system
+import tasks
+import server/listener
+import server/rate
+import server/saved_state
+import ./access { Credentials }
+import ./state { database }
+import ./talk
+
+data Options is cli.Cli {
+  listen: net.Address,  // where the bank and its partners connect
+  data: cli.File?,      // the folder that holds the records (data by default)
+}
+
+fn run_listener(address: net.Address, credentials: Credentials) {
+  has_listened = listener.serve(
+    address.host,
+    address.port,
+    talk.options,
+    port => Console.line("listening on {address.line_with_port(port)}"),
+    connection => talk.handle_connection(edit connection, credentials),
+    talk.send_goodbye,
+  )
+  if not has_listened { tasks.quit(1) }
+}
+
+fn main() {
+  system.private_file_modes()  // so that this machine's other users can't read the records
+  options = cli.read<Options>("reconciler")
+  credentials = access.read_credentials()
+  data: Path = options.data?.path() else "data"
+  with saved_state.Store = database.open_in(data), rate.Rates = rate.Meter.new() {
+    database.upkeep().run(() => run_listener(options.listen, credentials))
+  }
+}

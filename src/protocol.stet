@@ -1,0 +1,21 @@
+// What clients send. Each request is one line of JSON, whose "op" says which case it is.
+import json { Json }
+import time
+import ./refusal { Refusal }
+import ./sides { Side }
+
+// A connection's first line.
+pub type Greeting = hello(Hello)
+pub Greeting is Json { tag = :member("op") }
+
+pub data Hello { side: Side, partner: Text, token: Text }
+
+pub type Request = list(NewList)
+pub Request is Json { tag = :member("op") }
+
+pub data NewList { as_of: time.Date }
+
+// An unknown field is refused, since skipping it could hide a term or a misspelled one.
+pub fn parse<T: Json + Owned>(line: [u8]) -> T fails Refusal {
+  json.decode_strict<T>(line) catch e { fail Refusal(:bad_request, e.public_message()) }
+}

@@ -1,0 +1,13 @@
+// Why a request was refused. The client gets the code and the message.
+import json { Json }
+
+pub type Code =
+  | bad_request  // The line isn't a valid request.
+  | denied       // The token isn't valid for that side and partner.
+  | old_date     // Both sides have already moved past the list's date.
+  | try_later    // The server can't do it now, and has changed nothing.
+  | unconfirmed  // The disk failed, so the request may or may not have been saved.
+
+pub data Refusal is Json { error: Code, message: Text }
+
+pub fn Refusal.new(error: Code, take message: Text) -> Refusal { Refusal { error, message } }

@@ -1,0 +1,80 @@
+// Handles one connection. A write gets its reply only once it's on disk, and a read sees only
+// what's on disk.
+import error
+import json { Json }
+import net
+import server/listener
+import server/rules
+import ./access { Caller, Credentials }
+import ./commands
+import ./protocol { Greeting, Request }
+import ./refusal { Refusal }
+import ./reports
+import ./state { database, State }
+
+const max_greeting_size = 4_096
+const max_request_size = 32 << 20
+
+pub const options: listener.Options = listener.Options {
+  idle_timeout: 5m,
+  request_read_timeout: 5m,
+  shutdown_timeout: 10s,
+}
+
+pub fn handle_connection(edit connection: listener.Connection, credentials: Credentials) {
+  // A first line that's refused closes the connection, since it may be another protocol's.
+  caller = greet(edit connection, credentials) catch Refusal(refusal) {
+    return connection.send(refusal_line(refusal))
+  }
+
+  connection.send(ok_line(reports.summary(database.state(), caller)))
+  loop {
+    connection.mark_idle()  // A shutdown doesn't wait for a connection that is between requests.
+    line = connection.read_line(max_request_size)
+    reply = respond(caller, protocol.parse<Request>(line)) catch refusal { refusal_line(refusal) }
+    connection.send(reply)
+  }
+}
+
+fn greet(edit connection: listener.Connection, credentials: Credentials) -> Caller {
+  connection.mark_idle()
+  :hello(hello) = protocol.parse<Greeting>(connection.read_line(max_greeting_size))
+  access.sign_in(connection.socket, hello, credentials)
+}
+
+fn respond(caller: Caller, request: Request) -> Text {
+  match request {
+    :list(list) => ok_line(change(state => {
+      commands.replace_list(edit state, caller, list)
+      reports.summary(state, caller)
+    }))
+  }
+}
+
+// Runs `apply` on a draft of the State, and waits until its edits are on disk. If it fails, they're
+// discarded.
+fn change<T: Copy + Owned>(apply: pure fn(edit State) -> T fails Refusal uses nothing) -> T {
+  database.change(rules.no_caller(), (state, _) => apply(edit state)) catch error.Error(failure) {
+    Log.line("can't save a change: {failure}")
+    if failure.had_no_effect() {
+      fail Refusal(:try_later, "the server couldn't save the request")
+    }
+
+    fail Refusal(:unconfirmed, "the request may or may not have been saved")
+  }
+}
+
+fn ok_line<T: Json>(result: T) -> Text { "\{\"ok\":{json.encode(result)}}\n" }
+
+fn refusal_line(refusal: Refusal) -> Text { "{json.encode(refusal)}\n" }
+
+// The listener calls this whenever a connection ends, unless handle_connection returned normally.
+pub fn send_goodbye(socket: net.Conn, reason: listener.EndReason) {
+  refusal = match reason {
+    :full => Refusal(:try_later, "the server is full")
+    :too_long => Refusal(:bad_request, "the line is too long")
+    :draining | :idle | :stopped(_) | :closed | :aborted => return
+  }
+
+  _ = Net.write(socket, refusal_line(refusal))
+}
