@@ -1,0 +1,21 @@
+// Records for tests to start from.
+import ./normalize { Figure, RecordId, WrittenRecord }
+import ./sides { Side }
+
+// A swap in which the bank pays, as `writer` would record it.
+pub fn swap(writer: Side, id: RecordId) -> WrittenRecord {
+  WrittenRecord {
+    id,
+    product: "IRS",
+    direction: if writer is :bank { "pay" } else { "receive" },
+    currency: "USD",
+    notional: Figure { written: "10000000" },
+    rate: "3.25%",
+    trade_date: "2026-11-02",
+    start_date: "2026-11-04",
+    end_date: "2031-11-04",
+    index: "SOFR",
+    frequency: "3M",
+    day_count: "ACT/360",
+  }
+}
