@@ -1,6 +1,7 @@
 // A client for tests that run the real main on a simulated network, disk and clock.
 import json
 import server/scenarios { write_bytes_until }
+import ./normalize { WrittenRecord }
 import ./sides { Side }
 
 pub const settings: List<Text> = [
@@ -35,4 +36,15 @@ pub fn sign_in(connection: Str, side: Side) {
 // Returns "ok", or the code of a refusal.
 pub fn outcome(reply: Str) -> Text {
   if reply.starts_with(`{"ok":`) { "ok" } else { json.parse(reply).at("error").text() }
+}
+
+// Sends a request that has to succeed, and returns its result.
+pub fn ask(connection: Str, line: Str) -> json.Doc {
+  reply = send(connection, line)
+  expect reply.starts_with(`{"ok":`)
+  json.parse(json.parse(reply).at("ok").json())
+}
+
+pub fn list(records: [WrittenRecord], as_of: Str = "2026-12-31") -> Text {
+  json.object().put("op", "list").put("as_of", as_of).put("records", copy records).finish()
 }

@@ -1,6 +1,9 @@
 // These tests run the real main on a simulated network, disk and clock.
+import json
 import server/scenarios { checkpoint, power_loss, send_sigterm, start, write_bytes }
-import ./client { hello, outcome, send, sign_in }
+import ./client { ask, hello, list, outcome, send, sign_in }
+import ./normalize { WrittenRecord }
+import ./samples { swap }
 
 with scenarios
 
@@ -13,7 +16,7 @@ fn with_server(scenario: fn()) {
   })
 }
 
-fn list_as_of(date: Str) -> Text { `{"op":"list","as_of":"` + date + `"}` }
+fn list_as_of(date: Str) -> Text { list([], date) }
 
 // ## Connections
 
@@ -58,7 +61,8 @@ test "a date can be corrected until both sides have used it, even after a power 
   with_server(() => {
     expect outcome(send("acme", list_as_of("9026-12-31"))) == "ok"
     expect outcome(send("acme", list_as_of("2026-12-31"))) == "ok"
-    expect send("bank", list_as_of("2026-12-31"))
+    expect outcome(send("bank", list_as_of("2026-12-31"))) == "ok"
+    expect send("bank", `{"op":"summary"}`)
       .contains(`"as_of":{"bank":"2026-12-31","partner":"2026-12-31"}`)
 
     power_loss()
@@ -66,5 +70,54 @@ test "a date can be corrected until both sides have used it, even after a power 
     sign_in("later", :partner)
     expect outcome(send("later", list_as_of("2026-12-30"))) == "old_date"
     expect outcome(send("later", list_as_of("2026-12-31"))) == "ok"
+  })
+}
+
+// ## Lists
+
+// Returns each unpaired record as "side id revision".
+fn unpaired(connection: Str) -> List<Text> {
+  page = ask(connection, `{"op":"unpaired"}`)
+  page.at("items").items().map(item => {
+    record = item.at("record")
+    "{item.at("side").text()} {record.at("id").text()} {record.at("revision").int()}"
+  })
+}
+
+test "a list replaces the caller's records, and only a change of terms makes a new revision" {
+  with_server(() => {
+    (a, b, c) = (swap(:partner, "a"), swap(:partner, "b"), swap(:partner, "c"))
+    expect send("acme", list([a, b, c])) == `{"ok":{"added":3,"amended":0,"withdrawn":0}}`
+
+    next = [WrittenRecord { ..a, rate: "325bp" }, WrittenRecord { ..b, rate: "3%" }]
+    expect send("acme", list(next)) == `{"ok":{"added":0,"amended":1,"withdrawn":1}}`
+    expect send("acme", list(next)) == `{"ok":{"added":0,"amended":0,"withdrawn":0}}`
+
+    _ = ask("bank", list([swap(:bank, "a")], "2027-01-29"))
+    expect unpaired("bank") == ["bank a 1", "partner a 1", "partner b 2"]
+  })
+}
+
+test "a list with a bad or repeated record changes nothing" {
+  with_server(() => {
+    (a, b) = (swap(:partner, "a"), swap(:partner, "b"))
+    _ = ask("acme", list([a]))
+    expect outcome(send("acme", list([b, b]))) == "bad_record"
+    expect outcome(send("acme", list([b, WrittenRecord { ..a, rate: "3" }]))) == "bad_record"
+    expect outcome(send("acme", list([b]).replace("index", "idnex"))) == "bad_request"
+    expect unpaired("acme") == ["partner a 1"]
+  })
+}
+
+test "a long report comes in pages" {
+  with_server(() => {
+    _ = ask("acme", list(List.filled_by(501, i => swap(:partner, i.zero_pad(3)))))
+    first = ask("acme", `{"op":"unpaired"}`)
+    expect first.at("items").items().count() == 500
+
+    cursor = json.quote(first.at("next").text())
+    last = ask("acme", `{"op":"unpaired","cursor":` + cursor + "}")
+    expect last.at("items").items().map(item => item.at("record").at("id").text()) == ["500"]
+    expect last.at("next").opt_text() is none
   })
 }

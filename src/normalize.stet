@@ -2,11 +2,10 @@
 // since a wrong guess could make two different contracts look the same.
 import json { Json }
 import time
+import ./records { RecordId }
 import ./refusal { Refusal }
 import ./sides { Side }
 import ./terms { Amount, Label, Percent, Term, Terms }
-
-pub type RecordId = Text where 1 <= it.size <= 64, "must be 1 to 64 bytes long"
 
 pub data WrittenRecord is Json {
   id: RecordId,

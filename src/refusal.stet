@@ -3,7 +3,7 @@ import json { Json }
 
 pub type Code =
   | bad_request  // The line isn't a valid request.
-  | bad_record   // One of a record's terms can't be read.
+  | bad_record   // A record's term can't be read, or its id is in the list twice.
   | denied       // The token isn't valid for that side and partner.
   | old_date     // Both sides have already moved past the list's date.
   | try_later    // The server can't do it now, and has changed nothing.

@@ -1,5 +1,6 @@
 // Records for tests to start from.
-import ./normalize { Figure, RecordId, WrittenRecord }
+import ./normalize { Figure, WrittenRecord }
+import ./records { RecordId }
 import ./sides { Side }
 
 // A swap in which the bank pays, as `writer` would record it.

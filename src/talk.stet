@@ -44,10 +44,12 @@ fn greet(edit connection: listener.Connection, credentials: Credentials) -> Call
 
 fn respond(caller: Caller, request: Request) -> Text {
   match request {
-    :list(list) => ok_line(change(state => {
-      commands.replace_list(edit state, caller, list)
-      reports.summary(state, caller)
-    }))
+    :list(list) => {
+      listing = commands.normalize_list(list.records, caller.side)
+      ok_line(change(state => commands.replace_list(edit state, caller, list.as_of, listing)))
+    }
+    :summary => ok_line(reports.summary(database.state(), caller))
+    :unpaired(query) => ok_line(reports.unpaired(database.state(), caller, query))
   }
 }
 
