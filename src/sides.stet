@@ -18,3 +18,19 @@ pub fn BySide.of(self, side: Side) -> edit T {
     :partner => @partner
   }
 }
+
+pub fn BySide.from<T>(make: fn(Side) -> T) -> BySide<T> {
+  BySide { bank: make(:bank), partner: make(:partner) }
+}
+
+// Gives `own` to `side`, and `other` to the side that faces it.
+pub fn BySide.facing<T>(side: Side, take own: T, take other: T) -> BySide<T> {
+  match side {
+    :bank => BySide { bank: own, partner: other }
+    :partner => BySide { bank: other, partner: own }
+  }
+}
+
+pub fn BySide.map<T, U>(self, convert: fn(T) -> U) -> BySide<U> {
+  BySide { bank: convert(@bank), partner: convert(@partner) }
+}
