@@ -4,6 +4,7 @@ import json { Json }
 import time
 import ./access { Caller }
 import ./normalize { WrittenRecord }
+import ./pairing
 import ./records { Record, RecordId, Unpaired }
 import ./refusal { Refusal }
 import ./sides { Side }
@@ -60,26 +61,37 @@ pub fn replace_list(
     }
   }
 
+  pairing.match_unpaired(edit state, caller.partner)
   changes
 }
 
 fn withdraw(edit state: State, caller: Caller, id: RecordId) {
-  state.unpaired.remove(record_key(caller.partner, caller.side, id))
+  key = record_key(caller.partner, caller.side, id)
+  if state.number_of_pair_with(key) is some(number) {
+    pairing.split(edit state, caller.partner, number, caller.side, :withdrawn)
+  }
+
+  state.unpaired.remove(key)
 }
 
 fn set_terms(edit state: State, caller: Caller, id: RecordId, terms: Terms) {
   key = record_key(caller.partner, caller.side, id)
-  _ = state.unpaired.update(key, unpaired => unpaired.record.amend(terms))
+  was_found = match state.number_of_pair_with(key) {
+    some(number) => state.pairs.update((caller.partner, number), it => it.amend(caller.side, terms))
+    none => state.unpaired.update(key, it => it.record.amend(terms))
+  }
+
+  if not was_found { panic("only a record that exists can be amended") }
 }
 
 // A side can correct a mistyped date, even to an earlier one, until the other side has used it too.
 fn set_date(edit state: State, caller: Caller, as_of: time.Date) {
-  var dates = state.dates_of(caller.partner)
-  if dates.last_shared is some(last_shared) and as_of < last_shared {
+  var book = state.book(caller.partner)
+  if book.last_shared is some(last_shared) and as_of < last_shared {
     fail Refusal(:old_date, "both sides have already sent lists as of {last_shared}")
   }
 
-  dates.as_of.of(caller.side) = as_of
-  if dates.as_of.bank == dates.as_of.partner { dates.last_shared = as_of }
-  state.dates.put(caller.partner, dates)
+  book.as_of.of(caller.side) = as_of
+  if book.has_agreed_date() { book.last_shared = as_of }
+  state.books.put(caller.partner, book)
 }

@@ -3,7 +3,9 @@ import json
 import server/scenarios { checkpoint, power_loss, send_sigterm, start, write_bytes }
 import ./client { ask, hello, list, outcome, send, sign_in }
 import ./normalize { WrittenRecord }
+import ./records { RecordId }
 import ./samples { swap }
+import ./sides { Side }
 
 with scenarios
 
@@ -119,5 +121,81 @@ test "a long report comes in pages" {
     last = ask("acme", `{"op":"unpaired","cursor":` + cursor + "}")
     expect last.at("items").items().map(item => item.at("record").at("id").text()) == ["500"]
     expect last.at("next").opt_text() is none
+  })
+}
+
+// ## Pairing
+
+fn at_rate(writer: Side, id: RecordId, rate: Str) -> WrittenRecord {
+  WrittenRecord { ..swap(writer, id), rate }
+}
+
+// Returns each pair as "number bank-id partner-id status".
+fn pairs(connection: Str = "acme") -> List<Text> {
+  page = ask(connection, `{"op":"pairs"}`)
+  page.at("items").items().map(item => {
+    ids = ["bank", "partner"].map(side => item.at("records").at(side).at("id").text())
+    "{item.at("pair").int()} {ids.join(" ")} {item.at("status").text()}"
+  })
+}
+
+// Returns each unpaired record with this status, as its id and then its candidates.
+fn unpaired_as(status: Str) -> List<Text> {
+  page = ask("acme", json.object().put("op", "unpaired").put("status", status).finish())
+  page.at("items").items().map(item => {
+    candidates = item.at("candidates").items().map(id => id.text())
+    ([item.at("record").at("id").text()] + candidates).join(" ")
+  })
+}
+
+test "records are paired by their terms and not their ids, and the differences are reported" {
+  with_server(() => {
+    _ = ask("bank", list([at_rate(:bank, "a", "1%"), at_rate(:bank, "b", "2%")]))
+    wrong = WrittenRecord { ..at_rate(:partner, "a", "200bp"), direction: "pay", index: "" }
+    _ = ask("acme", list([wrong, at_rate(:partner, "b", "100bp")]))
+    expect pairs() == ["1 a b matching", "2 b a differing"]
+
+    page = ask("bank", `{"op":"pairs","status":"differing"}`)
+    expect page.at("items").items().map(item => item.at("differences").json())
+      == [`{"payer":{"bank":"bank","partner":"partner"},"index":{"bank":"SOFR"}}`]
+  })
+}
+
+test "equally good candidates are reported and left unpaired, until a list tells them apart" {
+  with_server(() => {
+    _ = ask("bank", list([swap(:bank, "B1")]))
+    _ = ask("acme", list([swap(:partner, "P1"), swap(:partner, "P2")]))
+    expect pairs().is_empty()
+    expect unpaired_as("ambiguous") == ["B1 P1 P2", "P1 B1", "P2 B1"]
+
+    _ = ask("acme", list([at_rate(:partner, "P1", "3%"), swap(:partner, "P2")]))
+    expect pairs() == ["1 B1 P2 matching"]
+    expect unpaired_as("unmatched") == ["P1"]
+  })
+}
+
+test "nothing is paired until both lists have the same date, and then a pair outlasts the date" {
+  with_server(() => {
+    _ = ask("bank", list([swap(:bank, "B1")], "2026-12-31"))
+    _ = ask("acme", list([swap(:partner, "P1")], "2026-12-30"))
+    expect unpaired_as("waiting") == ["B1", "P1"]
+
+    _ = ask("acme", list([swap(:partner, "P1")], "2026-12-31"))
+    _ = ask("bank", list([at_rate(:bank, "B1", "9%")], "2027-01-29"))
+    expect pairs() == ["1 B1 P1 differing"]
+  })
+}
+
+test "withdrawing a record ends its pair, and the other side is told why" {
+  with_server(() => {
+    _ = ask("bank", list([swap(:bank, "B1")]))
+    _ = ask("acme", list([swap(:partner, "P1")]))
+    _ = ask("acme", list([]))
+    expect unpaired_as("unmatched") == ["B1"]
+    expect send("bank", `{"op":"unpaired"}`)
+      .contains(`{"pair":1,"counterpart":"P1","ended_by":"partner","cause":"withdrawn"}`)
+
+    _ = ask("acme", list([swap(:partner, "P1")]))
+    expect pairs() == ["2 B1 P1 matching"]
   })
 }

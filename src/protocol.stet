@@ -2,6 +2,8 @@
 import json { Json }
 import time
 import ./normalize { WrittenRecord }
+import ./pairs { Status }
+import ./records { UnpairedStatus }
 import ./refusal { Refusal }
 import ./sides { Side }
 
@@ -11,7 +13,7 @@ pub Greeting is Json { tag = :member("op") }
 
 pub data Hello { side: Side, partner: Text, token: Text }
 
-pub type Request = list(NewList) | summary | unpaired(UnpairedQuery)
+pub type Request = list(NewList) | summary | pairs(PairsQuery) | unpaired(UnpairedQuery)
 pub Request is Json { tag = :member("op") }
 
 pub const max_records = 20_000
@@ -22,7 +24,8 @@ pub type WrittenList = List<WrittenRecord>
 pub data NewList { as_of: time.Date, records: WrittenList }
 
 // `cursor` is the previous page's `next`.
-pub data UnpairedQuery { cursor: Text = "" }
+pub data PairsQuery { status: Status?, cursor: Text = "" }
+pub data UnpairedQuery { status: UnpairedStatus?, cursor: Text = "" }
 
 // An unknown field is refused, since skipping it could hide a term or a misspelled one.
 pub fn parse<T: Json + Owned>(line: [u8]) -> T fails Refusal {

@@ -1,5 +1,8 @@
 // One side's record of one contract.
+import json { Json }
 import server/store
+import ./pairs { PairNumber }
+import ./sides { Side }
 import ./terms { Terms }
 
 pub type RecordId = Text where 1 <= it.size <= 64, "must be 1 to 64 bytes long"
@@ -24,5 +27,33 @@ pub fn Record.amend(edit self, take terms: Terms) {
   @revision += 1
 }
 
-// A record that's in no pair.
-pub data Unpaired { record: Record }
+// ## Records that are in no pair
+
+pub data Unpaired { record: Record, standing: Standing = :waiting, former_pair: FormerPair? = none }
+
+pub type Standing =
+  | waiting    // The two sides' lists don't have the same date yet.
+  | unmatched  // The other side has no likely match.
+  // It has several candidates, or its only one is contested.
+  | ambiguous(candidates: List<RecordId>)
+
+pub type UnpairedStatus = waiting | unmatched | ambiguous
+pub UnpairedStatus is Json
+
+pub fn Standing.status(self) -> UnpairedStatus {
+  match self {
+    :waiting => :waiting
+    :unmatched => :unmatched
+    :ambiguous(_) => :ambiguous
+  }
+}
+
+// Tells a side why its record is no longer in the pair that it last saw.
+pub data FormerPair is Json {
+  pair: PairNumber,
+  counterpart: RecordId,
+  ended_by: Side,
+  cause: Ending,
+}
+
+pub type Ending = withdrawn

@@ -1,9 +1,10 @@
-// What a caller is told about its book.
+// What a caller is told about its book. Both sides see the same reports.
 import json { Json }
 import time
 import ./access { Caller }
-import ./protocol { UnpairedQuery }
-import ./records { Record, RecordId, Unpaired }
+import ./pairs { Pair, PairNumber, Status }
+import ./protocol { PairsQuery, UnpairedQuery }
+import ./records { FormerPair, Record, RecordId, Unpaired, UnpairedStatus }
 import ./sides { BySide, Side }
 import ./state { owner_of, State }
 import ./terms { Term }
@@ -14,34 +15,99 @@ const page_size = 500
 pub data Page<T> { items: List<T>, next: Text? }
 pub Page<T: Json> is Json
 
-pub data Summary is Json { as_of: BySide<time.Date?>, unpaired: Int }
+// The counts are by status.
+pub data Summary is Json {
+  as_of: BySide<time.Date?>,
+  pairs: Map<Text, Int>,
+  unpaired: Map<Text, Int>,
+}
 
 pub fn summary(state: State, caller: Caller) -> Summary {
   Summary {
-    as_of: state.dates_of(caller.partner).as_of,
-    unpaired: state.unpaired.count_under(caller.partner),
+    as_of: state.book(caller.partner).as_of,
+    pairs: Map.of(Status.all, status => {
+      (status.name, state.pairs.count_by(it => it.status, (caller.partner, status.name)))
+    }),
+    unpaired: Map.of(UnpairedStatus.all, status => {
+      (status.name, state.unpaired.count_by(it => it.status, (caller.partner, status.name)))
+    }),
   }
 }
 
 pub data RecordView is Json { id: RecordId, revision: Int, terms: Map<Text, Text> }
 
 fn record_view(record: Record) -> RecordView {
-  var terms = Map<Text, Text>()
+  var shown = Map<Text, Text>()
   for term in Term.all {
-    if record.terms.value(term).text() is some(text) { terms[term.name] = text }
+    if record.terms.value(term).text() is some(text) { shown[term.name] = text }
   }
 
-  RecordView { id: record.id, revision: record.revision, terms }
+  RecordView { id: record.id, revision: record.revision, terms: shown }
 }
 
-pub data UnpairedView is Json { side: Side, record: RecordView }
+// ## Pairs
+
+pub data PairView is Json {
+  pair: PairNumber,
+  status: Status,
+  differences: Map<Text, BySide<Text?>>,
+  records: BySide<RecordView>,
+}
+
+fn pair_view(number: PairNumber, pair: Pair) -> PairView {
+  differing = terms.differences(pair.records.bank.terms, pair.records.partner.terms)
+  PairView {
+    pair: number,
+    status: pair.status(),
+    differences: Map.of(differing, term => {
+      (term.name, pair.records.map(record => record.terms.value(term).text()))
+    }),
+    records: pair.records.map(record_view),
+  }
+}
+
+pub fn pairs_page(state: State, caller: Caller, query: PairsQuery) -> Page<PairView> {
+  page = match query.status {
+    none => state.pairs.all()
+      .under(caller.partner)
+      .page(query.cursor, page_size, (key, pair) => pair_view(key.1, pair))
+    some(status) => state.pairs
+      .all_with_key(it => it.status, (caller.partner, status.name))
+      .page(query.cursor, page_size, (key, pair) => pair_view(key.1, pair))
+  }
+
+  Page { items: page.items, next: page.next }
+}
+
+// ## Unpaired records
+
+pub data UnpairedView is Json {
+  side: Side,
+  status: UnpairedStatus,
+  candidates: List<RecordId>,
+  former_pair: FormerPair?,
+  record: RecordView,
+}
 
 fn unpaired_view(side: Side, unpaired: Unpaired) -> UnpairedView {
-  UnpairedView { side, record: record_view(unpaired.record) }
+  UnpairedView {
+    side,
+    status: unpaired.standing.status(),
+    candidates: if unpaired.standing is :ambiguous(ids) { ids } else { [] },
+    former_pair: unpaired.former_pair,
+    record: record_view(unpaired.record),
+  }
 }
 
-pub fn unpaired(state: State, caller: Caller, query: UnpairedQuery) -> Page<UnpairedView> {
-  rows = state.unpaired.all().under(caller.partner)
-  page = rows.page(query.cursor, page_size, (key, row) => unpaired_view(owner_of(key), row))
+pub fn unpaired_page(state: State, caller: Caller, query: UnpairedQuery) -> Page<UnpairedView> {
+  page = match query.status {
+    none => state.unpaired.all()
+      .under(caller.partner)
+      .page(query.cursor, page_size, (key, row) => unpaired_view(owner_of(key), row))
+    some(status) => state.unpaired
+      .all_with_key(it => it.status, (caller.partner, status.name))
+      .page(query.cursor, page_size, (key, row) => unpaired_view(owner_of(key), row))
+  }
+
   Page { items: page.items, next: page.next }
 }

@@ -3,12 +3,18 @@
 import time
 import server/saved_state
 import server/store
+import ./pairs { Pair, PairNumber }
 import ./records { Record, RecordId, Unpaired }
 import ./sides { BySide, Side }
 
-pub data Dates {
+pub data Book {
   as_of: BySide<time.Date?> = BySide { bank: none, partner: none },  // of each side's latest list
   last_shared: time.Date? = none,  // the latest date that both lists have had at once
+  last_pair: PairNumber = 0,
+}
+
+pub fn Book.has_agreed_date(self) -> Bool {
+  @as_of.bank is not none and @as_of.bank == @as_of.partner
 }
 
 // The partner, the name of the side that owns the record, and that side's id for it.
@@ -20,9 +26,32 @@ pub fn owner_of(key: RecordKey) -> Side {
   Side.from_name(key.1) else panic("every key comes from record_key")
 }
 
+pub type PairKey = (Text, PairNumber)
+
+pub data PairIndexes { record: store.Index<RecordKey>, status: store.Index<(Text, Text)> }
+
+pub PairIndexes is store.Indexes<PairKey, Pair> {
+  fn add_keys(edit self, key: PairKey, pair: Pair) {
+    // The store refuses any change that would put a record in two pairs.
+    @record.add_unique(record_key(key.0, :bank, pair.records.bank.id))
+    @record.add_unique(record_key(key.0, :partner, pair.records.partner.id))
+    @status.add((key.0, pair.status().name))
+  }
+}
+
+pub data UnpairedIndexes { status: store.Index<(Text, Text)> }
+
+pub UnpairedIndexes is store.Indexes<RecordKey, Unpaired> {
+  fn add_keys(edit self, key: RecordKey, unpaired: Unpaired) {
+    @status.add((key.0, unpaired.standing.status().name))
+  }
+}
+
+// A record is kept either in its pair or in `unpaired`.
 pub type State {
-  pub dates: store.Table<Text, Dates> = store.Table(),
-  pub unpaired: store.Table<RecordKey, Unpaired> = store.Table(),
+  pub books: store.Table<Text, Book> = store.Table(),
+  pub pairs: store.Table<PairKey, Pair, store.InMemory, PairIndexes> = store.Table(),
+  pub unpaired: store.Table<RecordKey, Unpaired, store.InMemory, UnpairedIndexes> = store.Table(),
 }
 
 pub State is store.Tables
@@ -30,16 +59,40 @@ pub State is store.Tables
 pub const database = saved_state.Database<State>.new()
 
 pub State is saved_state.Stored {
-  fn rules(_before: State, _after: State, edit _tx: saved_state.Tx) {}
+  // This runs after every change, and nothing is saved if a rule is broken.
+  fn rules(before: State, after: State, edit tx: saved_state.Tx) {
+    paired_records_left = after.pairs.all_changes(before.pairs, (key, _, now) => {
+      pair = now else return true
+      Side.all.all(
+        side => not after.unpaired.has(record_key(key.0, side, pair.records.of(side).id))
+      )
+    })
+
+    tx.guard_rule("a record that's put in a pair isn't left unpaired", paired_records_left)
+
+    unpaired_records_are_free = after.unpaired.all_changes(before.unpaired, (key, _, now) => {
+      now is none or after.pairs.count_by(it => it.record, key) == 0
+    })
+
+    tx.guard_rule("an unpaired record isn't in a pair", unpaired_records_are_free)
+  }
 }
 
-pub fn State.dates_of(self, partner: Str) -> Dates { @dates.get(partner) else Dates {} }
+pub fn State.book(self, partner: Str) -> Book { @books.get(partner) else Book {} }
 
 // In the order of their ids.
 pub fn State.unpaired_of(self, partner: Str, side: Side) -> List<Unpaired> {
   @unpaired.all().under((partner, side.name)).values()
 }
 
+// All of a side's records, whether they're paired or not.
 pub fn State.records_of(self, partner: Str, side: Side) -> Map<RecordId, Record> {
-  Map.of(@unpaired_of(partner, side), unpaired => (unpaired.record.id, unpaired.record))
+  paired = @pairs.all().under(partner).map(row => row.value().records.of(side))
+  unpaired = @unpaired_of(partner, side).map(it => it.record)
+  Map.of(paired + unpaired, record => (record.id, record))
+}
+
+pub fn State.number_of_pair_with(self, key: RecordKey) -> PairNumber? {
+  ((_, number), _) = try @pairs.find(it => it.record, key)
+  number
 }

@@ -49,7 +49,8 @@ fn respond(caller: Caller, request: Request) -> Text {
       ok_line(change(state => commands.replace_list(edit state, caller, list.as_of, listing)))
     }
     :summary => ok_line(reports.summary(database.state(), caller))
-    :unpaired(query) => ok_line(reports.unpaired(database.state(), caller, query))
+    :pairs(query) => ok_line(reports.pairs_page(database.state(), caller, query))
+    :unpaired(query) => ok_line(reports.unpaired_page(database.state(), caller, query))
   }
 }
 
