@@ -2,7 +2,8 @@
 import json
 import server/scenarios { write_bytes_until }
 import ./normalize { WrittenRecord }
-import ./sides { Side }
+import ./protocol { Acceptance, Request, SeenPair }
+import ./sides { BySide, Side }
 
 pub const settings: List<Text> = [
   "--listen",
@@ -47,4 +48,20 @@ pub fn ask(connection: Str, line: Str) -> json.Doc {
 
 pub fn list(records: [WrittenRecord], as_of: Str = "2026-12-31") -> Text {
   json.object().put("op", "list").put("as_of", as_of).put("records", copy records).finish()
+}
+
+// Each pair is its number, the bank's revision and the partner's.
+pub fn accept(pairs: [(Int, Int, Int)]) -> Text {
+  seen =
+    pairs.map(((pair, bank, partner)) => SeenPair { pair, revisions: BySide { bank, partner } })
+  json.encode(Request.accept(Acceptance { pairs: seen }))
+}
+
+pub fn dispute(pair: Int, bank: Int, partner: Int, reason: Str) -> Text {
+  json.object()
+    .put("op", "dispute")
+    .put("pair", pair)
+    .put("revisions", BySide { bank, partner })
+    .put("reason", reason)
+    .finish()
 }

@@ -5,6 +5,8 @@ import time
 import ./access { Caller }
 import ./normalize { WrittenRecord }
 import ./pairing
+import ./pairs { Answer, PairNumber, Status }
+import ./protocol { Acceptance, Dispute }
 import ./records { Record, RecordId, Unpaired }
 import ./refusal { Refusal }
 import ./sides { Side }
@@ -94,4 +96,30 @@ fn set_date(edit state: State, caller: Caller, as_of: time.Date) {
   book.as_of.of(caller.side) = as_of
   if book.has_agreed_date() { book.last_shared = as_of }
   state.books.put(caller.partner, book)
+}
+
+// ## Answers
+
+pub data Answered is Json { pair: PairNumber, status: Status }
+
+pub fn accept(edit state: State, caller: Caller, acceptance: Acceptance) -> List<Answered> {
+  acceptance.pairs.map(seen => {
+    answer(edit state, caller, seen.pair, Answer { revisions: seen.revisions, verdict: :accepted })
+  })
+}
+
+pub fn dispute(edit state: State, caller: Caller, request: Dispute) -> Answered {
+  given = Answer { revisions: request.revisions, verdict: :disputed(request.reason) }
+  answer(edit state, caller, request.pair, given)
+}
+
+fn answer(edit state: State, caller: Caller, number: PairNumber, given: Answer) -> Answered {
+  var pair = state.pair(caller.partner, number)
+  pair.answer(caller.side, given) catch refusal {
+    fail Refusal(refusal.error, "pair {number}: {refusal.message}")
+  }
+
+  status = pair.status()
+  state.pairs.put((caller.partner, number), pair)
+  Answered { pair: number, status }
 }

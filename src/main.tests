@@ -1,7 +1,7 @@
 // These tests run the real main on a simulated network, disk and clock.
 import json
 import server/scenarios { checkpoint, power_loss, send_sigterm, start, write_bytes }
-import ./client { ask, hello, list, outcome, send, sign_in }
+import ./client { accept, ask, dispute, hello, list, outcome, send, sign_in }
 import ./normalize { WrittenRecord }
 import ./records { RecordId }
 import ./samples { swap }
@@ -197,5 +197,76 @@ test "withdrawing a record ends its pair, and the other side is told why" {
 
     _ = ask("acme", list([swap(:partner, "P1")]))
     expect pairs() == ["2 B1 P1 matching"]
+  })
+}
+
+// ## Answers
+
+// Runs `scenario` with B1 and P1 in pair 1, with the same terms, and B2 and P2 in pair 2, with
+// different ones.
+fn with_two_pairs(scenario: fn()) {
+  with_server(() => {
+    _ = ask("bank", list([swap(:bank, "B1"), at_rate(:bank, "B2", "1%")]))
+    _ = ask("acme", list([swap(:partner, "P1"), at_rate(:partner, "P2", "2%")]))
+    scenario()
+  })
+}
+
+test "a pair is agreed once both sides accept it, and one side can't do that for both" {
+  with_two_pairs(() => {
+    for _ in 0..2 {
+      expect send("acme", accept([(1, 1, 1)])) == `{"ok":[{"pair":1,"status":"matching"}]}`
+    }
+
+    expect send("bank", accept([(1, 1, 1)])) == `{"ok":[{"pair":1,"status":"agreed"}]}`
+    expect ask("acme", `{"op":"summary"}`).at("pairs").json()
+      == `{"differing":1,"matching":0,"agreed":1,"disputed":0}`
+  })
+}
+
+test "a batch of acceptances is refused whole if one of them can't be given" {
+  with_two_pairs(() => {
+    _ = ask("bank", accept([(1, 1, 1)]))
+    expect outcome(send("acme", accept([(1, 1, 1), (2, 1, 1)]))) == "terms_differ"
+    expect outcome(send("acme", accept([(1, 1, 1), (3, 1, 1)]))) == "not_found"
+    expect outcome(send("acme", accept([(1, 1, 2)]))) == "stale"
+    expect pairs() == ["1 B1 P1 matching", "2 B2 P2 differing"]
+  })
+}
+
+test "a dispute needs an explanation, and the other side's acceptance doesn't end it" {
+  with_two_pairs(() => {
+    expect outcome(send("acme", dispute(1, 1, 1, " "))) == "bad_request"
+    _ = ask("acme", dispute(1, 1, 1, "the break clause is missing"))
+    _ = ask("bank", accept([(1, 1, 1)]))
+    expect send("bank", `{"op":"pairs","status":"disputed"}`)
+      .contains("the break clause is missing")
+
+    _ = ask("acme", accept([(1, 1, 1)]))
+    expect pairs()[0] == "1 B1 P1 agreed"
+  })
+}
+
+test "agreement outlasts a list with the same terms, but not a change, even one that's undone" {
+  with_two_pairs(() => {
+    for connection in ["bank", "acme"] { _ = ask(connection, accept([(1, 1, 1)])) }
+    _ = ask("acme", list([swap(:partner, "P1")], "2027-01-29"))
+    expect pairs() == ["1 B1 P1 agreed"]
+
+    _ = ask("bank", list([at_rate(:bank, "B1", "4%")]))
+    expect pairs() == ["1 B1 P1 differing"]
+    _ = ask("bank", list([swap(:bank, "B1")]))
+    expect pairs() == ["1 B1 P1 matching"]
+    expect outcome(send("acme", accept([(1, 1, 1)]))) == "stale"
+  })
+}
+
+test "a partner can't see or answer another partner's pairs" {
+  with_two_pairs(() => {
+    _ = ask("zenith", hello(:partner, "zenith", "token-of-zenith-000"))
+    _ = ask("zenith", list([swap(:partner, "P1")]))
+    expect outcome(send("zenith", dispute(1, 1, 1, "not ours"))) == "not_found"
+    expect pairs("zenith").is_empty() and unpaired("zenith") == ["partner P1 1"]
+    expect pairs() == ["1 B1 P1 matching", "2 B2 P2 differing"] and unpaired("acme").is_empty()
   })
 }

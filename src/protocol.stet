@@ -2,7 +2,7 @@
 import json { Json }
 import time
 import ./normalize { WrittenRecord }
-import ./pairs { Status }
+import ./pairs { PairNumber, Reason, Revisions, Status }
 import ./records { UnpairedStatus }
 import ./refusal { Refusal }
 import ./sides { Side }
@@ -13,7 +13,14 @@ pub Greeting is Json { tag = :member("op") }
 
 pub data Hello { side: Side, partner: Text, token: Text }
 
-pub type Request = list(NewList) | summary | pairs(PairsQuery) | unpaired(UnpairedQuery)
+pub type Request =
+  | list(NewList)
+  | accept(Acceptance)
+  | dispute(Dispute)
+  | summary
+  | pairs(PairsQuery)
+  | unpaired(UnpairedQuery)
+
 pub Request is Json { tag = :member("op") }
 
 pub const max_records = 20_000
@@ -22,6 +29,15 @@ pub type WrittenList = List<WrittenRecord>
   where it.size <= max_records, "can't have more than 20,000 records"
 
 pub data NewList { as_of: time.Date, records: WrittenList }
+
+// A pair as the caller saw it in a report.
+pub data SeenPair { pair: PairNumber, revisions: Revisions }
+
+pub type SeenPairs = List<SeenPair>
+  where it.size <= max_records, "can't have more than 20,000 pairs"
+
+pub data Acceptance { pairs: SeenPairs }
+pub data Dispute { pair: PairNumber, revisions: Revisions, reason: Reason }
 
 // `cursor` is the previous page's `next`.
 pub data PairsQuery { status: Status?, cursor: Text = "" }

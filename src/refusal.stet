@@ -2,12 +2,15 @@
 import json { Json }
 
 pub type Code =
-  | bad_request  // The line isn't a valid request.
-  | bad_record   // A record's term can't be read, or its id is in the list twice.
-  | denied       // The token isn't valid for that side and partner.
-  | old_date     // Both sides have already moved past the list's date.
-  | try_later    // The server can't do it now, and has changed nothing.
-  | unconfirmed  // The disk failed, so the request may or may not have been saved.
+  | bad_request   // The line isn't a valid request.
+  | bad_record    // A record's term can't be read, or its id is in the list twice.
+  | denied        // The token isn't valid for that side and partner.
+  | old_date      // Both sides have already moved past the list's date.
+  | not_found     // The book has no such pair or record.
+  | stale         // The request is for a revision that has been replaced.
+  | terms_differ  // Terms that differ can't be accepted.
+  | try_later     // The server can't do it now, and has changed nothing.
+  | unconfirmed   // The disk failed, so the request may or may not have been saved.
 
 pub data Refusal is Json { error: Code, message: Text }
 

@@ -2,7 +2,7 @@
 import json { Json }
 import time
 import ./access { Caller }
-import ./pairs { Pair, PairNumber, Status }
+import ./pairs { Pair, PairNumber, Revisions, Status }
 import ./protocol { PairsQuery, UnpairedQuery }
 import ./records { FormerPair, Record, RecordId, Unpaired, UnpairedStatus }
 import ./sides { BySide, Side }
@@ -47,10 +47,24 @@ fn record_view(record: Record) -> RecordView {
 
 // ## Pairs
 
+// An answer that isn't current no longer counts, but shows what the side said before an amendment.
+pub data AnswerView is Json { verdict: Text, reason: Text?, revisions: Revisions, is_current: Bool }
+
+fn answer_view(pair: Pair, side: Side) -> AnswerView? {
+  answer = try pair.answers.of(side)
+  (revisions, is_current) = (answer.revisions, pair.verdict_of(side) is not none)
+  match answer.verdict {
+    :accepted => AnswerView { verdict: "accepted", reason: none, revisions, is_current }
+    :disputed(reason) => AnswerView { verdict: "disputed", reason, revisions, is_current }
+  }
+}
+
 pub data PairView is Json {
   pair: PairNumber,
+  revisions: Revisions,
   status: Status,
   differences: Map<Text, BySide<Text?>>,
+  answers: BySide<AnswerView?>,
   records: BySide<RecordView>,
 }
 
@@ -58,10 +72,12 @@ fn pair_view(number: PairNumber, pair: Pair) -> PairView {
   differing = terms.differences(pair.records.bank.terms, pair.records.partner.terms)
   PairView {
     pair: number,
+    revisions: pair.revisions(),
     status: pair.status(),
     differences: Map.of(differing, term => {
       (term.name, pair.records.map(record => record.terms.value(term).text()))
     }),
+    answers: BySide.from(side => answer_view(pair, side)),
     records: pair.records.map(record_view),
   }
 }

@@ -5,6 +5,7 @@ import server/saved_state
 import server/store
 import ./pairs { Pair, PairNumber }
 import ./records { Record, RecordId, Unpaired }
+import ./refusal { Refusal }
 import ./sides { BySide, Side }
 
 pub data Book {
@@ -79,6 +80,10 @@ pub State is saved_state.Stored {
 }
 
 pub fn State.book(self, partner: Str) -> Book { @books.get(partner) else Book {} }
+
+pub fn State.pair(self, partner: Str, number: PairNumber) -> Pair fails Refusal {
+  @pairs.get((partner, number)) else fail Refusal(:not_found, "there's no pair {number}")
+}
 
 // In the order of their ids.
 pub fn State.unpaired_of(self, partner: Str, side: Side) -> List<Unpaired> {

@@ -1,7 +1,6 @@
 // These tests break each rule in `State.rules` on purpose, which the commands never do.
 import ./pairing
 import ./samples { swap }
-import ./refusal
 
 fn record(side: Side, id: RecordId) -> Record { Record(id, swap(side, id).normalize(side)) }
 
@@ -18,7 +17,7 @@ fn sample_state() -> State {
   state
 }
 
-fn is_allowed(make_edit: fn(edit State) fails refusal.Refusal) -> Bool {
+fn is_allowed(make_edit: fn(edit State) fails Refusal) -> Bool {
   before = sample_state()
   var after = copy before, tx = saved_state.fake_tx("", Moment.epoch())
   make_edit(edit after)
