@@ -65,3 +65,11 @@ pub fn dispute(pair: Int, bank: Int, partner: Int, reason: Str) -> Text {
     .put("reason", reason)
     .finish()
 }
+
+pub fn amend(revision: Int, record: WrittenRecord) -> Text {
+  json.object().put("op", "amend").put("revision", revision).put("record", record).finish()
+}
+
+pub fn find(side: Side, id: Str) -> Text {
+  json.object().put("op", "find").put("side", side).put("id", id).finish()
+}

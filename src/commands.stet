@@ -6,7 +6,7 @@ import ./access { Caller }
 import ./normalize { WrittenRecord }
 import ./pairing
 import ./pairs { Answer, PairNumber, Status }
-import ./protocol { Acceptance, Dispute }
+import ./protocol { Acceptance, Amendment, Dispute }
 import ./records { Record, RecordId, Unpaired }
 import ./refusal { Refusal }
 import ./sides { Side }
@@ -69,21 +69,11 @@ pub fn replace_list(
 
 fn withdraw(edit state: State, caller: Caller, id: RecordId) {
   key = record_key(caller.partner, caller.side, id)
-  if state.number_of_pair_with(key) is some(number) {
+  if state.place_of(key) is :paired(number, _) {
     pairing.split(edit state, caller.partner, number, caller.side, :withdrawn)
   }
 
   state.unpaired.remove(key)
-}
-
-fn set_terms(edit state: State, caller: Caller, id: RecordId, terms: Terms) {
-  key = record_key(caller.partner, caller.side, id)
-  was_found = match state.number_of_pair_with(key) {
-    some(number) => state.pairs.update((caller.partner, number), it => it.amend(caller.side, terms))
-    none => state.unpaired.update(key, it => it.record.amend(terms))
-  }
-
-  if not was_found { panic("only a record that exists can be amended") }
 }
 
 // A side can correct a mistyped date, even to an earlier one, until the other side has used it too.
@@ -96,6 +86,36 @@ fn set_date(edit state: State, caller: Caller, as_of: time.Date) {
   book.as_of.of(caller.side) = as_of
   if book.has_agreed_date() { book.last_shared = as_of }
   state.books.put(caller.partner, book)
+}
+
+// ## Amendments
+
+// Changes one of the caller's own records.
+pub fn amend(edit state: State, caller: Caller, amendment: Amendment) {
+  (id, terms) = (amendment.record.id, amendment.record.normalize(caller.side))
+  place = state.place_of(record_key(caller.partner, caller.side, id))
+  current = match place {
+    :paired(_, pair) => pair.records.of(caller.side)
+    :unpaired(unpaired) => unpaired.record
+  }
+
+  // A client that lost the reply can send the same amendment again.
+  if terms == current.terms { return }
+  if amendment.revision != current.revision {
+    fail Refusal(:stale, "record {id} is now at revision {current.revision}")
+  }
+
+  set_terms(edit state, caller, id, terms)
+  if place is :unpaired(_) { pairing.match_unpaired(edit state, caller.partner) }
+}
+
+fn set_terms(edit state: State, caller: Caller, id: RecordId, terms: Terms) {
+  key = record_key(caller.partner, caller.side, id)
+  _ = match state.place_of(key) {
+    :paired(number, _) =>
+      state.pairs.update((caller.partner, number), pair => pair.amend(caller.side, terms))
+    :unpaired(_) => state.unpaired.update(key, unpaired => unpaired.record.amend(terms))
+  }
 }
 
 // ## Answers

@@ -1,7 +1,7 @@
 // These tests run the real main on a simulated network, disk and clock.
 import json
 import server/scenarios { checkpoint, power_loss, send_sigterm, start, write_bytes }
-import ./client { accept, ask, dispute, hello, list, outcome, send, sign_in }
+import ./client { accept, amend, ask, dispute, find, hello, list, outcome, send, sign_in }
 import ./normalize { WrittenRecord }
 import ./records { RecordId }
 import ./samples { swap }
@@ -268,5 +268,51 @@ test "a partner can't see or answer another partner's pairs" {
     expect outcome(send("zenith", dispute(1, 1, 1, "not ours"))) == "not_found"
     expect pairs("zenith").is_empty() and unpaired("zenith") == ["partner P1 1"]
     expect pairs() == ["1 B1 P1 matching", "2 B2 P2 differing"] and unpaired("acme").is_empty()
+  })
+}
+
+// ## Amendments
+
+test "a dispute is settled over later sessions" {
+  with_two_pairs(() => {
+    _ = ask("bank", dispute(2, 1, 1, "our confirmation says 1%"))
+    send_sigterm()
+    start([])
+
+    sign_in("acme-later", :partner)
+    pair = ask("acme-later", amend(1, at_rate(:partner, "P2", "1%"))).at("paired")
+    expect pair.at("status").text() == "matching"
+    expect pair.at("answers").at("bank").at("reason").text() == "our confirmation says 1%"
+    expect not pair.at("answers").at("bank").at("is_current").bool()
+    _ = ask("acme-later", accept([(2, 1, 2)]))
+
+    sign_in("bank-later", :bank)
+    _ = ask("bank-later", accept([(2, 1, 2)]))
+    expect ask("bank-later", find(:bank, "B2")).at("paired").at("status").text() == "agreed"
+  })
+}
+
+test "an amendment can be sent twice, but can't overwrite a revision that it hasn't seen" {
+  with_two_pairs(() => {
+    first = send("acme", amend(1, at_rate(:partner, "P2", "5%")))
+    expect send("acme", amend(1, at_rate(:partner, "P2", "5%"))) == first
+    expect outcome(send("acme", amend(1, at_rate(:partner, "P2", "6%")))) == "stale"
+    expect send("bank", find(:partner, "P2")) == first
+  })
+}
+
+test "a side can't amend the other's record" {
+  with_two_pairs(() => {
+    expect outcome(send("acme", amend(1, at_rate(:partner, "B2", "2%")))) == "not_found"
+  })
+}
+
+test "an amendment can end a tie" {
+  with_server(() => {
+    _ = ask("bank", list([swap(:bank, "B1")]))
+    _ = ask("acme", list([swap(:partner, "P1"), swap(:partner, "P2")]))
+    amended = ask("acme", amend(1, at_rate(:partner, "P1", "3%")))
+    expect amended.at("unpaired").at("status").text() == "unmatched"
+    expect pairs() == ["1 B1 P2 matching"]
   })
 }

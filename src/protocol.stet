@@ -3,7 +3,7 @@ import json { Json }
 import time
 import ./normalize { WrittenRecord }
 import ./pairs { PairNumber, Reason, Revisions, Status }
-import ./records { UnpairedStatus }
+import ./records { RecordId, UnpairedStatus }
 import ./refusal { Refusal }
 import ./sides { Side }
 
@@ -15,11 +15,13 @@ pub data Hello { side: Side, partner: Text, token: Text }
 
 pub type Request =
   | list(NewList)
+  | amend(Amendment)
   | accept(Acceptance)
   | dispute(Dispute)
   | summary
   | pairs(PairsQuery)
   | unpaired(UnpairedQuery)
+  | find(FindQuery)
 
 pub Request is Json { tag = :member("op") }
 
@@ -29,6 +31,9 @@ pub type WrittenList = List<WrittenRecord>
   where it.size <= max_records, "can't have more than 20,000 records"
 
 pub data NewList { as_of: time.Date, records: WrittenList }
+
+// `revision` is the one that this replaces.
+pub data Amendment { revision: Int, record: WrittenRecord }
 
 // A pair as the caller saw it in a report.
 pub data SeenPair { pair: PairNumber, revisions: Revisions }
@@ -42,6 +47,8 @@ pub data Dispute { pair: PairNumber, revisions: Revisions, reason: Reason }
 // `cursor` is the previous page's `next`.
 pub data PairsQuery { status: Status?, cursor: Text = "" }
 pub data UnpairedQuery { status: UnpairedStatus?, cursor: Text = "" }
+
+pub data FindQuery { side: Side, id: RecordId }
 
 // An unknown field is refused, since skipping it could hide a term or a misspelled one.
 pub fn parse<T: Json + Owned>(line: [u8]) -> T fails Refusal {

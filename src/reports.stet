@@ -6,7 +6,7 @@ import ./pairs { Pair, PairNumber, Revisions, Status }
 import ./protocol { PairsQuery, UnpairedQuery }
 import ./records { FormerPair, Record, RecordId, Unpaired, UnpairedStatus }
 import ./sides { BySide, Side }
-import ./state { owner_of, State }
+import ./state { owner_of, record_key, State }
 import ./terms { Term }
 
 const page_size = 500
@@ -126,4 +126,16 @@ pub fn unpaired_page(state: State, caller: Caller, query: UnpairedQuery) -> Page
   }
 
   Page { items: page.items, next: page.next }
+}
+
+// ## One record
+
+pub type PlaceView = paired(PairView) | unpaired(UnpairedView)
+pub PlaceView is Json
+
+pub fn find(state: State, caller: Caller, side: Side, id: RecordId) -> PlaceView {
+  match state.place_of(record_key(caller.partner, side, id)) {
+    :paired(number, pair) => :paired(pair_view(number, pair))
+    :unpaired(unpaired) => :unpaired(unpaired_view(side, unpaired))
+  }
 }

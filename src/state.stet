@@ -97,7 +97,9 @@ pub fn State.records_of(self, partner: Str, side: Side) -> Map<RecordId, Record>
   Map.of(paired + unpaired, record => (record.id, record))
 }
 
-pub fn State.number_of_pair_with(self, key: RecordKey) -> PairNumber? {
-  ((_, number), _) = try @pairs.find(it => it.record, key)
-  number
+pub type Place = paired(PairNumber, Pair) | unpaired(Unpaired)
+
+pub fn State.place_of(self, key: RecordKey) -> Place fails Refusal {
+  if @pairs.find(it => it.record, key) is some(((_, number), pair)) { return :paired(number, pair) }
+  :unpaired(@unpaired.get(key) else fail Refusal(:not_found, "the {key.1} has no record {key.2}"))
 }

@@ -48,11 +48,16 @@ fn respond(caller: Caller, request: Request) -> Text {
       listing = commands.normalize_list(list.records, caller.side)
       ok_line(change(state => commands.replace_list(edit state, caller, list.as_of, listing)))
     }
+    :amend(amendment) => ok_line(change(state => {
+      commands.amend(edit state, caller, amendment)
+      reports.find(state, caller, caller.side, amendment.record.id)
+    }))
     :accept(acceptance) => ok_line(change(state => commands.accept(edit state, caller, acceptance)))
     :dispute(dispute) => ok_line(change(state => commands.dispute(edit state, caller, dispute)))
     :summary => ok_line(reports.summary(database.state(), caller))
     :pairs(query) => ok_line(reports.pairs_page(database.state(), caller, query))
     :unpaired(query) => ok_line(reports.unpaired_page(database.state(), caller, query))
+    :find(query) => ok_line(reports.find(database.state(), caller, query.side, query.id))
   }
 }
 
