@@ -57,13 +57,25 @@ pub fn accept(pairs: [(Int, Int, Int)]) -> Text {
   json.encode(Request.accept(Acceptance { pairs: seen }))
 }
 
-pub fn dispute(pair: Int, bank: Int, partner: Int, reason: Str) -> Text {
+fn objection(op: Str, pair: Int, revisions: BySide<Int>, reason: Str) -> Text {
   json.object()
-    .put("op", "dispute")
+    .put("op", op)
     .put("pair", pair)
-    .put("revisions", BySide { bank, partner })
+    .put("revisions", revisions)
     .put("reason", reason)
     .finish()
+}
+
+pub fn dispute(pair: Int, bank: Int, partner: Int, reason: Str) -> Text {
+  objection("dispute", pair, BySide { bank, partner }, reason)
+}
+
+pub fn unpair(pair: Int, bank: Int, partner: Int) -> Text {
+  objection("unpair", pair, BySide { bank, partner }, "another trade")
+}
+
+pub fn pair_up(bank: Str, partner: Str) -> Text {
+  json.object().put("op", "pair").put("bank", bank).put("partner", partner).finish()
 }
 
 pub fn amend(revision: Int, record: WrittenRecord) -> Text {

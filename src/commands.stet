@@ -6,11 +6,11 @@ import ./access { Caller }
 import ./normalize { WrittenRecord }
 import ./pairing
 import ./pairs { Answer, PairNumber, Status }
-import ./protocol { Acceptance, Amendment, Dispute }
+import ./protocol { Acceptance, Amendment, Objection }
 import ./records { Record, RecordId, Unpaired }
 import ./refusal { Refusal }
-import ./sides { Side }
-import ./state { record_key, State }
+import ./sides { BySide, Side }
+import ./state { record_key, Rejection, State }
 import ./terms { Terms }
 
 // ## Lists
@@ -74,6 +74,9 @@ fn withdraw(edit state: State, caller: Caller, id: RecordId) {
   }
 
   state.unpaired.remove(key)
+  for rejection in state.rejections.all_with_key(it => it.record, key).keys() {
+    state.rejections.remove(rejection)
+  }
 }
 
 // A side can correct a mistyped date, even to an earlier one, until the other side has used it too.
@@ -128,7 +131,7 @@ pub fn accept(edit state: State, caller: Caller, acceptance: Acceptance) -> List
   })
 }
 
-pub fn dispute(edit state: State, caller: Caller, request: Dispute) -> Answered {
+pub fn dispute(edit state: State, caller: Caller, request: Objection) -> Answered {
   given = Answer { revisions: request.revisions, verdict: :disputed(request.reason) }
   answer(edit state, caller, request.pair, given)
 }
@@ -142,4 +145,42 @@ fn answer(edit state: State, caller: Caller, number: PairNumber, given: Answer) 
   status = pair.status()
   state.pairs.put((caller.partner, number), pair)
   Answered { pair: number, status }
+}
+
+// ## Pairing by hand
+
+const max_rejections = 100_000  // in one book
+
+pub fn pair_by_hand(edit state: State, caller: Caller, ids: BySide<RecordId>) {
+  for side in Side.all {
+    id = ids.of(side)
+    if state.place_of(record_key(caller.partner, side, id)) is :paired(number, pair) {
+      // A client that lost the reply can send the same request again.
+      if pair.ids() == ids { return }
+      fail Refusal(:conflict, "the {side.name}'s record {id} is already in pair {number}")
+    }
+  }
+
+  state.rejections.remove((caller.partner, ids.bank, ids.partner))
+  _ = pairing.join(edit state, caller.partner, ids)
+  pairing.match_unpaired(edit state, caller.partner)
+}
+
+// Ends a pair whose records aren't the same contract. Returns their ids.
+pub fn unpair(edit state: State, caller: Caller, request: Objection) -> BySide<RecordId> {
+  pair = state.pair(caller.partner, request.pair)
+  pair.check_current(request.revisions)
+  if pair.status() is :agreed {
+    fail Refusal(:conflict, "pair {request.pair} is agreed, so dispute it first")
+  }
+
+  if state.rejections.count_under(caller.partner) >= max_rejections {
+    fail Refusal(:too_many, "this book already remembers {max_rejections} rejected pairs")
+  }
+
+  ids = pair.ids()
+  state.rejections.put((caller.partner, ids.bank, ids.partner), Rejection {})
+  pairing.split(edit state, caller.partner, request.pair, caller.side, :rejected(request.reason))
+  pairing.match_unpaired(edit state, caller.partner)
+  ids
 }

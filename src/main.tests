@@ -1,7 +1,9 @@
 // These tests run the real main on a simulated network, disk and clock.
 import json
 import server/scenarios { checkpoint, power_loss, send_sigterm, start, write_bytes }
-import ./client { accept, amend, ask, dispute, find, hello, list, outcome, send, sign_in }
+import ./client {
+  accept, amend, ask, dispute, find, hello, list, outcome, pair_up, send, sign_in, unpair,
+}
 import ./normalize { WrittenRecord }
 import ./records { RecordId }
 import ./samples { swap }
@@ -314,5 +316,50 @@ test "an amendment can end a tie" {
     amended = ask("acme", amend(1, at_rate(:partner, "P1", "3%")))
     expect amended.at("unpaired").at("status").text() == "unmatched"
     expect pairs() == ["1 B1 P2 matching"]
+  })
+}
+
+// ## Pairing by hand
+
+test "pairing one of two identical trades by hand leaves the others no rival" {
+  with_server(() => {
+    _ = ask("bank", list([swap(:bank, "B1"), swap(:bank, "B2")]))
+    _ = ask("acme", list([swap(:partner, "P1"), swap(:partner, "P2")]))
+    for _ in 0..2 { _ = ask("acme", pair_up("B1", "P2")) }
+    expect pairs() == ["1 B1 P2 matching", "2 B2 P1 matching"]
+    expect outcome(send("bank", pair_up("B1", "P1"))) == "conflict"
+    expect outcome(send("bank", pair_up("B3", "P1"))) == "not_found"
+  })
+}
+
+test "a rejected pair is only made again by hand" {
+  with_two_pairs(() => {
+    places = ask("bank", unpair(2, 1, 1))
+    expect places.at("partner").at("unpaired").at("former_pair").at("cause").json()
+      == `{"rejected":"another trade"}`
+
+    _ = ask("acme", amend(1, at_rate(:partner, "P2", "1%")))
+    expect unpaired_as("unmatched") == ["B2", "P2"]
+    _ = ask("bank", pair_up("B2", "P2"))
+    expect pairs()[1] == "3 B2 P2 matching"
+  })
+}
+
+test "a rejection is forgotten once either record is withdrawn" {
+  with_two_pairs(() => {
+    _ = ask("bank", unpair(1, 1, 1))
+    _ = ask("acme", list([]))
+    _ = ask("acme", list([swap(:partner, "P1")]))
+    expect pairs() == ["3 B1 P1 matching"]
+  })
+}
+
+test "a pair that's agreed, or has been amended unseen, can't be unpaired" {
+  with_two_pairs(() => {
+    for connection in ["bank", "acme"] { _ = ask(connection, accept([(1, 1, 1)])) }
+    expect outcome(send("bank", unpair(1, 1, 1))) == "conflict"
+
+    _ = ask("acme", amend(1, at_rate(:partner, "P2", "1%")))
+    expect outcome(send("bank", unpair(2, 1, 1))) == "stale"
   })
 }

@@ -1,7 +1,7 @@
 // Moves records into pairs and out of them.
-import ./matching
+import ./matching { Link }
 import ./pairs { Pair, PairNumber }
-import ./records { Ending, FormerPair, RecordId, Standing, Unpaired }
+import ./records { Ending, FormerPair, Record, RecordId, Standing, Unpaired }
 import ./sides { BySide, Side }
 import ./state { record_key, State }
 
@@ -17,7 +17,8 @@ pub fn match_unpaired(edit state: State, partner: Str) {
     return
   }
 
-  candidates = matching.find_candidates(pool.map(records => records.map(it => it.terms)), Set())
+  lists = pool.map(records => records.map(record => record.terms))
+  candidates = matching.find_candidates(lists, rejected_links(state, partner, pool))
   for side in Side.all {
     others = pool.of(side.other())
     for at, record in pool.of(side) {
@@ -32,6 +33,20 @@ pub fn match_unpaired(edit state: State, partner: Str) {
       }
     }
   }
+}
+
+fn rejected_links(state: State, partner: Str, pool: BySide<List<Record>>) -> Set<Link> {
+  positions =
+    pool.map(records => Map.of_pairs(List.filled_by(records.size, at => (records[at].id, at))))
+  var links = Set<Link>()
+  for (_, bank_id, partner_id) in state.rejections.all().under(partner).keys() {
+    // A record that has been paired since isn't in the pool.
+    bank_at = positions.bank.get(bank_id) else continue
+    partner_at = positions.partner.get(partner_id) else continue
+    links.add(Link { bank: bank_at, partner: partner_at })
+  }
+
+  links
 }
 
 fn set_standing(edit state: State, partner: Str, side: Side, id: RecordId, standing: Standing) {

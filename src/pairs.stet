@@ -3,7 +3,7 @@
 // leaves every earlier answer behind.
 import json { Json }
 import server/store
-import ./records { Record }
+import ./records { Record, RecordId }
 import ./refusal { Refusal }
 import ./sides { BySide, Side }
 import ./terms { Terms }
@@ -63,6 +63,15 @@ pub fn Pair.new(take records: BySide<Record>) -> Pair {
 
 pub fn Pair.revisions(self) -> Revisions { revisions_of(@records) }
 
+pub fn Pair.ids(self) -> BySide<RecordId> { @records.map(record => record.id) }
+
+pub fn Pair.check_current(self, seen: Revisions) fails Refusal {
+  now = @revisions()
+  if seen != now {
+    fail Refusal(:stale, "the revisions are now bank {now.bank} and partner {now.partner}")
+  }
+}
+
 // Returns none unless the side has answered for the current revisions.
 pub fn Pair.verdict_of(self, side: Side) -> Verdict? {
   answer = try @answers.of(side)
@@ -105,11 +114,7 @@ pub fn Pair.answer(edit self, side: Side, answer: Answer) fails Refusal {
   claim @answers.of(side) == if succeeds { some(answer) } else { (old @answers).of(side) }
   claim @answers.of(side.other()) == (old @answers).of(side.other()) and @records == old @records
 
-  now = @revisions()
-  if answer.revisions != now {
-    fail Refusal(:stale, "the revisions are now bank {now.bank} and partner {now.partner}")
-  }
-
+  @check_current(answer.revisions)
   if answer.verdict is :accepted and not have_same_terms(@records) {
     fail Refusal(:terms_differ, "the terms differ, so a side has to amend its record first")
   }

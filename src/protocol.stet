@@ -5,7 +5,7 @@ import ./normalize { WrittenRecord }
 import ./pairs { PairNumber, Reason, Revisions, Status }
 import ./records { RecordId, UnpairedStatus }
 import ./refusal { Refusal }
-import ./sides { Side }
+import ./sides { BySide, Side }
 
 // A connection's first line.
 pub type Greeting = hello(Hello)
@@ -17,7 +17,9 @@ pub type Request =
   | list(NewList)
   | amend(Amendment)
   | accept(Acceptance)
-  | dispute(Dispute)
+  | dispute(Objection)
+  | pair(BySide<RecordId>)
+  | unpair(Objection)
   | summary
   | pairs(PairsQuery)
   | unpaired(UnpairedQuery)
@@ -42,7 +44,7 @@ pub type SeenPairs = List<SeenPair>
   where it.size <= max_records, "can't have more than 20,000 pairs"
 
 pub data Acceptance { pairs: SeenPairs }
-pub data Dispute { pair: PairNumber, revisions: Revisions, reason: Reason }
+pub data Objection { pair: PairNumber, revisions: Revisions, reason: Reason }
 
 // `cursor` is the previous page's `next`.
 pub data PairsQuery { status: Status?, cursor: Text = "" }

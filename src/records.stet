@@ -1,7 +1,7 @@
 // One side's record of one contract.
 import json { Json }
 import server/store
-import ./pairs { PairNumber }
+import ./pairs { PairNumber, Reason }
 import ./sides { Side }
 import ./terms { Terms }
 
@@ -56,4 +56,4 @@ pub data FormerPair is Json {
   cause: Ending,
 }
 
-pub type Ending = withdrawn
+pub type Ending = withdrawn | rejected(reason: Reason)

@@ -9,6 +9,8 @@ pub type Code =
   | not_found     // The book has no such pair or record.
   | stale         // The request is for a revision that has been replaced.
   | terms_differ  // Terms that differ can't be accepted.
+  | conflict      // The record is already paired, or the pair is agreed.
+  | too_many      // The book remembers as many rejected pairs as it can.
   | try_later     // The server can't do it now, and has changed nothing.
   | unconfirmed   // The disk failed, so the request may or may not have been saved.
 

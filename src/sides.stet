@@ -19,7 +19,7 @@ pub fn BySide.of(self, side: Side) -> edit T {
   }
 }
 
-pub fn BySide.from<T>(make: fn(Side) -> T) -> BySide<T> {
+pub fn BySide.from<T, E>(make: fn(Side) -> T fails E) -> BySide<T> {
   BySide { bank: make(:bank), partner: make(:partner) }
 }
 

@@ -48,11 +48,27 @@ pub UnpairedIndexes is store.Indexes<RecordKey, Unpaired> {
   }
 }
 
+// Two records that a side has said aren't the same contract. The key is the partner, the bank's id
+// and the partner's id.
+pub type RejectionKey = (Text, RecordId, RecordId)
+pub data Rejection {}
+
+pub data RejectionIndexes { record: store.Index<RecordKey> }
+
+pub RejectionIndexes is store.Indexes<RejectionKey, Rejection> {
+  fn add_keys(edit self, key: RejectionKey, _rejection: Rejection) {
+    @record.add(record_key(key.0, :bank, key.1))
+    @record.add(record_key(key.0, :partner, key.2))
+  }
+}
+
 // A record is kept either in its pair or in `unpaired`.
 pub type State {
   pub books: store.Table<Text, Book> = store.Table(),
   pub pairs: store.Table<PairKey, Pair, store.InMemory, PairIndexes> = store.Table(),
   pub unpaired: store.Table<RecordKey, Unpaired, store.InMemory, UnpairedIndexes> = store.Table(),
+  pub rejections: store.Table<RejectionKey, Rejection, store.InMemory, RejectionIndexes> =
+    store.Table(),
 }
 
 pub State is store.Tables

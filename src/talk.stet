@@ -10,6 +10,7 @@ import ./commands
 import ./protocol { Greeting, Request }
 import ./refusal { Refusal }
 import ./reports
+import ./sides { BySide }
 import ./state { database, State }
 
 const max_greeting_size = 4_096
@@ -54,6 +55,14 @@ fn respond(caller: Caller, request: Request) -> Text {
     }))
     :accept(acceptance) => ok_line(change(state => commands.accept(edit state, caller, acceptance)))
     :dispute(dispute) => ok_line(change(state => commands.dispute(edit state, caller, dispute)))
+    :pair(ids) => ok_line(change(state => {
+      commands.pair_by_hand(edit state, caller, ids)
+      reports.find(state, caller, :bank, ids.bank)
+    }))
+    :unpair(objection) => ok_line(change(state => {
+      ids = commands.unpair(edit state, caller, objection)
+      BySide.from(side => reports.find(state, caller, side, ids.of(side)))
+    }))
     :summary => ok_line(reports.summary(database.state(), caller))
     :pairs(query) => ok_line(reports.pairs_page(database.state(), caller, query))
     :unpaired(query) => ok_line(reports.unpaired_page(database.state(), caller, query))
