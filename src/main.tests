@@ -1,6 +1,7 @@
 // These tests run the real main on a simulated network, disk and clock.
 import json
-import server/scenarios { checkpoint, power_loss, send_sigterm, start, write_bytes }
+import tasks
+import server/scenarios { checkpoint, power_loss, send_sigterm, set_disk_fault, start, write_bytes }
 import ./client {
   accept, amend, ask, dispute, find, hello, list, outcome, pair_up, send, sign_in, unpair,
 }
@@ -361,5 +362,80 @@ test "a pair that's agreed, or has been amended unseen, can't be unpaired" {
 
     _ = ask("acme", amend(1, at_rate(:partner, "P2", "1%")))
     expect outcome(send("bank", unpair(2, 1, 1))) == "stale"
+  })
+}
+
+// ## Races and failures
+
+test "an acceptance that races an amendment never agrees to the new terms" {
+  with_two_pairs(() => {
+    _ = ask("bank", accept([(1, 1, 1)]))
+    (accepted, amended) = simulate(
+      only: [],
+      () => tasks.all(
+        () => send("acme", accept([(1, 1, 1)])),
+        () => send("bank", amend(1, at_rate(:bank, "B1", "4%"))),
+      ),
+    )
+    expect outcome(accepted) is "ok" | "stale" and outcome(amended) == "ok"
+    expect pairs()[0] == "1 B1 P1 differing"
+  })
+}
+
+test "when both sides pair the same record at once, only one succeeds" {
+  with_server(() => {
+    _ = ask("bank", list([swap(:bank, "B1")]))
+    _ = ask("acme", list([swap(:partner, "P1"), swap(:partner, "P2")]))
+    (first, second) = simulate(
+      only: [],
+      () => tasks.all(
+        () => outcome(send("bank", pair_up("B1", "P1"))),
+        () => outcome(send("acme", pair_up("B1", "P2"))),
+      ),
+    )
+    expect [first, second].sorted() == ["conflict", "ok"]
+    expect pairs() == [if first == "ok" { "1 B1 P1 matching" } else { "1 B1 P2 matching" }]
+  })
+}
+
+test "lists that arrive at once are paired with each other" {
+  with_server(() => {
+    _ = simulate(
+      only: [],
+      () => tasks.all(
+        () => send("bank", list([swap(:bank, "B1")])),
+        () => send("acme", list([swap(:partner, "P1")])),
+      ),
+    )
+    expect pairs() == ["1 B1 P1 matching"]
+  })
+}
+
+test "a request that can't be saved is refused, and works once there's room" {
+  with_two_pairs(() => {
+    set_disk_fault(:full)
+    expect outcome(send("acme", dispute(2, 1, 1, "we booked 2%"))) == "try_later"
+    expect pairs()[1] == "2 B2 P2 differing"
+
+    set_disk_fault(:ok)
+    _ = ask("acme", dispute(2, 1, 1, "we booked 2%"))
+  })
+}
+
+// This runs many times, with a crash, a power loss, a full disk or a failed sync at each step.
+test "whatever fails, a list takes effect whole or not at all, and a confirmed one is kept" {
+  with_two_pairs(() => {
+    for connection in ["bank", "acme"] { _ = ask(connection, accept([(1, 1, 1)])) }
+    request = list([at_rate(:partner, "P1", "4%"), at_rate(:partner, "P3", "1%")])
+    reply = simulate(() => send("acme", request))
+
+    sign_in("reader", :bank)
+    found = pairs("reader")
+    was_saved = found == ["1 B1 P1 differing", "3 B2 P3 matching"]
+    was_dropped = found == ["1 B1 P1 agreed", "2 B2 P2 differing"]
+    expect was_saved or was_dropped
+    expect unpaired("reader").is_empty()
+    if reply.starts_with(`{"ok"`) { expect was_saved }
+    if reply.contains("try_later") { expect was_dropped }
   })
 }
