@@ -1,0 +1,164 @@
+#!/usr/bin/env python3
+"""Runs the largest requests through the built server, and prints how long each takes."""
+import json
+import os
+import random
+import socket
+import subprocess
+import time
+
+MAX_RECORDS = 20_000
+PORT = int(os.environ["PORT"])
+PARTNERS = ["usual", "identical", "unrelated", "dense"]
+
+
+def start_server():
+    env = dict(
+        os.environ,
+        BANK_TOKENS="docs:the-token-of-the-bank",
+        PARTNER_TOKENS=",".join(f"{name}:the-token-of-{name}" for name in PARTNERS),
+    )
+    command = [os.environ["PROGRAM"], "--listen", f"127.0.0.1:{PORT}"]
+    server = subprocess.Popen(command, env=env, stdout=subprocess.PIPE)
+    assert server.stdout.readline().startswith(b"listening"), "the server didn't start"
+    return server
+
+
+class Client:
+    def __init__(self, side, partner):
+        self.name = f"{partner}, {side}"
+        self.file = socket.create_connection(("127.0.0.1", PORT), timeout=120).makefile("rwb")
+        token = "the-token-of-" + ("the-bank" if side == "bank" else partner)
+        self.ask("hello", side=side, partner=partner, token=token)
+
+    def send(self, op, **fields):
+        line = json.dumps({"op": op, **fields}).encode() + b"\n"
+        began = time.monotonic()
+        self.file.write(line)
+        self.file.flush()
+        reply = self.file.readline()
+        if (seconds := time.monotonic() - began) > 0.05:
+            print(f"{self.name}: {op} of {len(line):,} bytes took {seconds:.2f} s")
+        return json.loads(reply)
+
+    def ask(self, op, **fields):
+        reply = self.send(op, **fields)
+        assert "ok" in reply, reply
+        return reply["ok"]
+
+    def list(self, records):
+        return self.ask("list", as_of="2026-12-31", records=records)
+
+    def report(self, op, **fields):
+        items, cursor = [], ""
+        while cursor is not None:
+            page = self.ask(op, cursor=cursor, **fields)
+            items += page["items"]
+            cursor = page.get("next")
+        return items
+
+
+def record(side, number, **terms):
+    """Returns a record whose id and labels are as long as they can be."""
+    return {
+        "id": f"{side}-{number}".rjust(64, "0"),
+        "direction": "pay" if side == "bank" else "receive",
+        "currency": "USD",
+        "notional": "10,000,000",
+        "rate": "3.25%",
+        **dict.fromkeys(["trade_date", "start_date", "end_date"], "2026-11-02"),
+        **dict.fromkeys(["product", "index", "frequency", "day_count"], "X" * 64),
+        **terms,
+    }
+
+
+def own_terms(number):
+    return {"notional": 1_000 + number, "rate": f"{number}bp", "product": f"P{number}".rjust(64, "X")}
+
+
+def open_book(partner, terms_of):
+    """Sends two full lists, and returns the two sides' clients."""
+    clients = [Client(side, partner) for side in ["bank", "partner"]]
+    for side, client in zip(["bank", "partner"], clients):
+        client.list([record(side, n, **terms_of(side, n)) for n in range(MAX_RECORDS)])
+    return clients
+
+
+def seen(pairs):
+    return [{"pair": pair["pair"], "revisions": pair["revisions"]} for pair in pairs]
+
+
+def usual_book():
+    def terms_of(side, number):
+        is_misbooked = side == "partner" and number % 10 == 0
+        return own_terms(number) | ({"end_date": "2031-01-01"} if is_misbooked else {})
+
+    bank, partner = open_book("usual", terms_of)
+    pairs = partner.report("pairs")
+    assert len(pairs) == MAX_RECORDS
+    for pair in pairs:
+        numbers = {int(it["id"].split("-")[1]) for it in pair["records"].values()}
+        assert len(numbers) == 1, pair
+        assert list(pair["differences"]) == ([] if numbers.pop() % 10 else ["end_date"]), pair
+
+    for client in [bank, partner]:
+        client.ask("accept", pairs=seen(client.report("pairs", status="matching")))
+    assert bank.ask("summary")["pairs"]["agreed"] == MAX_RECORDS * 9 // 10
+
+    # This list amends every record.
+    bank.list([record("bank", n, **own_terms(n), currency="EUR") for n in range(MAX_RECORDS)])
+    assert bank.ask("summary")["pairs"]["differing"] == MAX_RECORDS
+
+    too_many = [record("bank", n) for n in range(MAX_RECORDS + 1)]
+    assert bank.send("list", as_of="2026-12-31", records=too_many)["error"] == "bad_request"
+    assert partner.list([])["withdrawn"] == MAX_RECORDS
+
+
+def identical_book():
+    bank, partner = open_book("identical", lambda side, number: {})
+    assert len(bank.report("unpaired", status="ambiguous")) == 2 * MAX_RECORDS
+
+    ids = {side: record(side, 0)["id"] for side in ["bank", "partner"]}
+    pair = partner.ask("pair", **ids)["paired"]
+    partner.ask("dispute", **seen([pair])[0], reason="x" * 1_000)
+    bank.ask("unpair", **seen([pair])[0], reason="x" * 1_000)
+
+
+def unrelated_book():
+    """Nothing matches, so the search for candidates goes as far as it can."""
+    bank, _ = open_book("unrelated", lambda side, n: own_terms(2 * n + (side == "bank")))
+    assert bank.ask("summary")["unpaired"]["unmatched"] == 2 * MAX_RECORDS
+    bank.ask("amend", revision=1, record=record("bank", 0))
+
+
+def dense_book():
+    """Each term has few values, so records tie at every distance."""
+    rng = random.Random(1)
+
+    def terms_of(side, number):
+        dates = {term: f"2026-11-0{rng.randint(1, 9)}" for term in ["trade_date", "start_date", "end_date"]}
+        labels = {term: str(rng.randrange(6)) for term in ["product", "index", "frequency", "day_count"]}
+        return {"notional": rng.randrange(9), "rate": f"{rng.randrange(9)}%", **dates, **labels}
+
+    bank, _ = open_book("dense", terms_of)
+    bank.ask("amend", revision=1, record=record("bank", 0))
+    return bank.ask("summary")
+
+
+server = start_server()
+try:
+    usual_book()
+    identical_book()
+    unrelated_book()
+    summary = dense_book()
+    assert sum(summary["unpaired"].values()) + 2 * sum(summary["pairs"].values()) == 2 * MAX_RECORDS
+
+    server.kill()
+    server.wait()
+    server = start_server()
+    assert Client("partner", "dense").ask("summary") == summary
+
+    server.terminate()
+    assert server.wait(timeout=30) == 0
+finally:
+    server.kill()
