@@ -5,6 +5,7 @@ import json { Json }
 import net
 import server/listener
 import server/rules
+import server/slots
 import ./access { Caller, Credentials }
 import ./commands
 import ./protocol { Greeting, Request }
@@ -15,6 +16,7 @@ import ./state { database, State }
 
 const max_greeting_size = 4_096
 const max_request_size = 32 << 20
+const max_wait_for_turn = 30s
 
 pub const options: listener.Options = listener.Options {
   idle_timeout: 5m,
@@ -32,7 +34,7 @@ pub fn handle_connection(edit connection: listener.Connection, credentials: Cred
   loop {
     connection.mark_idle()  // A shutdown doesn't wait for a connection that is between requests.
     line = connection.read_line(max_request_size)
-    reply = respond(caller, protocol.parse<Request>(line)) catch refusal { refusal_line(refusal) }
+    reply = respond_in_turn(caller, line) catch refusal { refusal_line(refusal) }
     connection.send(reply)
   }
 }
@@ -41,6 +43,19 @@ fn greet(edit connection: listener.Connection, credentials: Credentials) -> Call
   connection.mark_idle()
   :hello(hello) = protocol.parse<Greeting>(connection.read_line(max_greeting_size))
   access.sign_in(connection.socket, hello, credentials)
+}
+
+// A request on a full book can keep the store busy for a second. So each caller gets one at a time,
+// however many connections it opens, and can't build up a queue in front of everyone else.
+fn respond_in_turn(caller: Caller, line: [u8]) -> Text {
+  reply = slots.run_when_free(
+    "{caller.side.name} {caller.partner}",
+    () => 1,
+    max_wait_for_turn,
+    () => { respond(caller, protocol.parse<Request>(line)) },
+  )
+
+  reply else fail Refusal(:try_later, "your other requests are still running")
 }
 
 fn respond(caller: Caller, request: Request) -> Text {

@@ -3,6 +3,7 @@
 import json
 import os
 import random
+import select
 import socket
 import subprocess
 import time
@@ -27,19 +28,28 @@ def start_server():
 class Client:
     def __init__(self, side, partner):
         self.name = f"{partner}, {side}"
-        self.file = socket.create_connection(("127.0.0.1", PORT), timeout=120).makefile("rwb")
+        self.socket = socket.create_connection(("127.0.0.1", PORT), timeout=120)
+        self.file = self.socket.makefile("rwb")
         token = "the-token-of-" + ("the-bank" if side == "bank" else partner)
         self.ask("hello", side=side, partner=partner, token=token)
 
-    def send(self, op, **fields):
-        line = json.dumps({"op": op, **fields}).encode() + b"\n"
-        began = time.monotonic()
-        self.file.write(line)
+    def write(self, op, **fields):
+        self.file.write(json.dumps({"op": op, **fields}).encode() + b"\n")
         self.file.flush()
-        reply = self.file.readline()
-        if (seconds := time.monotonic() - began) > 0.05:
-            print(f"{self.name}: {op} of {len(line):,} bytes took {seconds:.2f} s")
-        return json.loads(reply)
+
+    def has_reply(self):
+        return bool(select.select([self.socket], [], [], 0)[0])
+
+    def read(self):
+        return json.loads(self.file.readline())
+
+    def send(self, op, **fields):
+        began = time.monotonic()
+        self.write(op, **fields)
+        reply = self.read()
+        if (seconds := time.monotonic() - began) > 0.1:
+            print(f"{self.name}: {op} took {seconds:.2f} s")
+        return reply
 
     def ask(self, op, **fields):
         reply = self.send(op, **fields)
@@ -128,7 +138,15 @@ def unrelated_book():
     """Nothing matches, so the search for candidates goes as far as it can."""
     bank, _ = open_book("unrelated", lambda side, n: own_terms(2 * n + (side == "bank")))
     assert bank.ask("summary")["unpaired"]["unmatched"] == 2 * MAX_RECORDS
-    bank.ask("amend", revision=1, record=record("bank", 0))
+
+    # Each of these amendments repeats that search. Another partner doesn't wait for them all.
+    busy = [Client("partner", "unrelated") for _ in range(5)]
+    for number, client in enumerate(busy):
+        client.write("amend", revision=1, record=record("partner", number, rate=f"-{number}%"))
+    Client("partner", "usual").list([record("partner", 0)])
+    assert not all(client.has_reply() for client in busy), "one partner held up another"
+    for client in busy:
+        assert "ok" in client.read()
 
 
 def dense_book():
