@@ -1,12 +1,16 @@
 // Decides who a caller is.
 import net
+import tls
 import server/auth_throttle
 import server/config
 import ./protocol { Hello }
 import ./refusal { Refusal }
 import ./sides { BySide, Side }
 
-pub type Credentials { tokens: BySide<config.Tokens> }
+pub type Credentials {
+  tokens: BySide<config.Tokens>,
+  pub readonly identity: tls.Identity?,  // none only if the operator has turned TLS off
+}
 
 pub fn read_credentials() -> Credentials {
   bank = config.tokens_from_env("BANK_TOKENS")
@@ -15,7 +19,8 @@ pub fn read_credentials() -> Credentials {
     fail config.invalid("PARTNER_TOKENS", "it has a token that's also in BANK_TOKENS")
   }
 
-  Credentials { tokens: BySide { bank, partner } }
+  identity = config.identity_from_settings("NO_TLS", "TLS_CERT", "TLS_KEY")
+  Credentials { tokens: BySide { bank, partner }, identity }
 }
 
 // Permission to speak for one side in the book that the bank keeps with one partner.

@@ -8,6 +8,7 @@ import ./sides { BySide, Side }
 pub const settings: List<Text> = [
   "--listen",
   "127.0.0.1:8090",
+  "NO_TLS=1",
   "BANK_TOKENS=docs:token-of-the-bank-0",
   "PARTNER_TOKENS=acme:token-of-acme-00000,zenith:token-of-zenith-000",
 ]

@@ -3,6 +3,7 @@
 import error
 import json { Json }
 import net
+import tls { Tls }
 import server/listener
 import server/rules
 import server/slots
@@ -25,6 +26,10 @@ pub const options: listener.Options = listener.Options {
 }
 
 pub fn handle_connection(edit connection: listener.Connection, credentials: Credentials) {
+  if credentials.identity is some(identity) {
+    connection.start_tls(socket => Tls.accept(socket, identity, [], none) is :secured)
+  }
+
   // A first line that's refused closes the connection, since it may be another protocol's.
   caller = greet(edit connection, credentials) catch Refusal(refusal) {
     return connection.send(refusal_line(refusal))

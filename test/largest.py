@@ -16,6 +16,7 @@ PARTNERS = ["usual", "identical", "unrelated", "dense"]
 def start_server():
     env = dict(
         os.environ,
+        NO_TLS="1",
         BANK_TOKENS="docs:the-token-of-the-bank",
         PARTNER_TOKENS=",".join(f"{name}:the-token-of-{name}" for name in PARTNERS),
     )
