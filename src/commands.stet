@@ -167,15 +167,20 @@ pub fn pair_by_hand(edit state: State, caller: Caller, ids: BySide<RecordId>) {
 }
 
 // Ends a pair whose records aren't the same contract. Returns their ids.
-pub fn unpair(edit state: State, caller: Caller, request: Objection) -> BySide<RecordId> {
+pub fn unpair(
+  edit state: State,
+  caller: Caller,
+  request: Objection,
+  quota: Int = max_rejections,
+) -> BySide<RecordId> {
   pair = state.pair(caller.partner, request.pair)
   pair.check_current(request.revisions)
   if pair.status() is :agreed {
     fail Refusal(:conflict, "pair {request.pair} is agreed, so dispute it first")
   }
 
-  if state.rejections.count_under(caller.partner) >= max_rejections {
-    fail Refusal(:too_many, "this book already remembers {max_rejections} rejected pairs")
+  if state.rejections.count_under(caller.partner) >= quota {
+    fail Refusal(:too_many, "this book already remembers {quota} rejected pairs")
   }
 
   ids = pair.ids()

@@ -18,6 +18,10 @@ data Options is cli.Cli {
   data: cli.File?,      // the folder that holds the records (data by default)
 }
 
+// One list can rewrite a whole book, which takes about 100 MB if every text is as long as it can
+// be.
+const store_options: saved_state.Options = saved_state.Options { max_change_bytes: 256 << 20 }
+
 fn run_listener(address: net.Address, credentials: Credentials) {
   has_listened = listener.serve(
     address.host,
@@ -35,7 +39,7 @@ fn main() {
   options = cli.read<Options>("reconciler")
   credentials = access.read_credentials()
   data: Path = options.data?.path() else "data"
-  with saved_state.Store = database.open_in(data), rate.Rates = rate.Meter.new() {
+  with saved_state.Store = database.open_in(data, store_options), rate.Rates = rate.Meter.new() {
     database.upkeep().run(() => run_listener(options.listen, credentials))
   }
 }

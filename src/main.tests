@@ -436,6 +436,6 @@ test "whatever fails, a list takes effect whole or not at all, and a confirmed o
     expect was_saved or was_dropped
     expect unpaired("reader").is_empty()
     if reply.starts_with(`{"ok"`) { expect was_saved }
-    if reply.contains("try_later") { expect was_dropped }
+    if reply.contains("try_later") or reply.contains("server_fault") { expect was_dropped }
   })
 }

@@ -12,6 +12,7 @@ pub type Code =
   | conflict      // The record is already paired, or the pair is agreed.
   | too_many      // The book remembers as many rejected pairs as it can.
   | try_later     // The server can't do it now, and has changed nothing.
+  | server_fault  // The server failed, as by breaking one of its rules, and has changed nothing.
   | unconfirmed   // The disk failed, so the request may or may not have been saved.
 
 pub data Refusal is Json { error: Code, message: Text }

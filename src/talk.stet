@@ -95,11 +95,17 @@ fn respond(caller: Caller, request: Request) -> Text {
 fn change<T: Copy + Owned>(apply: pure fn(edit State) -> T fails Refusal uses nothing) -> T {
   database.change(rules.no_caller(), (state, _) => apply(edit state)) catch error.Error(failure) {
     Log.line("can't save a change: {failure}")
-    if failure.had_no_effect() {
-      fail Refusal(:try_later, "the server couldn't save the request")
-    }
+    fail refusal_for(failure)
+  }
+}
 
-    fail Refusal(:unconfirmed, "the request may or may not have been saved")
+fn refusal_for(failure: error.Error) -> Refusal {
+  if not failure.had_no_effect() {
+    Refusal(:unconfirmed, "the request may or may not have been saved")
+  } else if failure.status is 503 | 507 {
+    Refusal(:try_later, "the server couldn't save the request")
+  } else {
+    Refusal(:server_fault, "the server failed, and has changed nothing")
   }
 }
 
