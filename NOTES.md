@@ -13,3 +13,17 @@
 5. No difference is hidden: every term that differs is reported, and no number is rounded.
 6. Nobody can amend or answer for the other side, and a partner never sees or changes another partner's records.
 7. What the server has confirmed is never lost, and a request takes effect whole or not at all.
+
+## Other rules
+- A pair lasts until a side rejects it or withdraws a record. It isn't reconsidered when its terms are amended, or when a closer candidate arrives later.
+- A record doesn't fall back on its second choice while its first is caught in a tie. It's reported as ambiguous too.
+- Records may be paired by hand however much they differ, and even while the lists have different dates.
+- An amendment that's undone still counts: the revision goes up twice, and both sides have to accept again.
+- A side may dispute a pair whose terms are the same, or that it has already accepted. Its latest answer replaces its earlier one.
+- When a pair ends, its answers go with it. Each record that remains says who ended it and why, until it's paired again. No other history is kept.
+- A withdrawn record is forgotten, along with its rejections. If its id is listed again, it starts at revision 1, and any pair that it joins has a new number.
+- A list overrides amendments: if it has a record's older terms, that's another amendment.
+- Dates aren't checked against each other or the clock. An end before a start is a booking error for the other side's record to show up.
+- Each side of a book has its requests handled one at a time. One that has waited 30 seconds for its turn gets `try_later`.
+- A connection is closed after five idle minutes, or after a line that's too long.
+- Tokens are read at startup. A partner that's removed from them keeps its book, which nobody can open until it's added again.

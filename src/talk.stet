@@ -57,7 +57,7 @@ fn respond_in_turn(caller: Caller, line: [u8]) -> Text {
     "{caller.side.name} {caller.partner}",
     () => 1,
     max_wait_for_turn,
-    () => { respond(caller, protocol.parse<Request>(line)) },
+    () => respond(caller, protocol.parse<Request>(line)),
   )
 
   reply else fail Refusal(:try_later, "your other requests are still running")
