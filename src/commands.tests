@@ -12,6 +12,9 @@ test "a book's rejections have a quota, and pairing by hand gives one back" (cal
     state.unpaired.insert(record_key(caller.partner, side, "a"), Unpaired { record })
   }
 
+  // Another book's rejections don't count.
+  state.rejections.put(("{caller.partner} west", "b", "c"), Rejection {})
+
   ids: BySide<RecordId> = BySide { bank: "a", partner: "a" }
   for number in 1..=2 {
     pair_by_hand(edit state, caller, ids)
