@@ -38,6 +38,15 @@ pub fn WrittenRecord.normalize(self, writer: Side) -> Terms fails Refusal {
   // **Who pays** is read from the writer's point of view.
   claim if succeeds { (result.payer == writer) == (direction(@direction) == :pay) }
 
+  // Each number and date comes from its own field.
+  claim if succeeds {
+    amount(@notional.written) == result.notional
+      and rate(@rate) == result.rate
+      and date(@trade_date) == result.trade_date
+      and date(@start_date) == result.start_date
+      and date(@end_date) == result.end_date
+  }
+
   payer = match direction(@direction) else fail @invalid("direction", "pay or receive") {
     :pay => writer
     :receive => writer.other()
@@ -77,7 +86,14 @@ table direction_named(word: Str) -> Direction? {
   else                       => none
 }
 
-fn direction(text: Str) -> Direction? { direction_named(fold(text)) }
+fn direction(text: Str) -> Direction? {
+  // No word for paying is read as receiving, or the other way round.
+  claim if result is some(found) {
+    fold(text).starts_with(if found is :pay { "PAY" } else { "REC" })
+  }
+
+  direction_named(fold(text))
+}
 
 fn currency(text: Str) -> Label? {
   code = fold(text)
@@ -120,12 +136,15 @@ table usual_name(term: Term, name: Str) -> Str? {
 
 // Commas have to mark off thousands, so that a decimal comma, as in 12,5, isn't skipped.
 fn amount(text: Str) -> Amount? {
+  // **No amount is rounded.** It's what was written, less its commas, and `read` is exact.
+  claim if result is some(found) { Amount.read(text.trim().replace(",", "")) == found }
+
   (whole, fraction) = text.trim().cut('.')
   if whole.get(0) is not some('0'..='9') { return none }
   if whole.has(',') and not is_in_thousands(whole) { return none }
+  if fraction is some(places) and places.has(',') { return none }
 
-  digits = whole.replace(",", "")
-  Amount.read(if fraction is some(places) { "{digits}.{places}" } else { digits })
+  Amount.read(text.trim().replace(",", ""))
 }
 
 fn is_in_thousands(whole: Str) -> Bool {
@@ -141,6 +160,19 @@ type BasisPoints = Decimal(6)
 
 // The unit is required, since a bare 0.5 could mean 0.5% or 50%.
 fn rate(text: Str) -> Percent? {
+  // **No rate is rounded.** It's what was written, with 100 basis points to a percent.
+  claim if result is some(found) {
+    written = text.trim().upper_ascii()
+    if written.strip_suffix("%") is some(number) {
+      Percent.read(number.trim()) == found
+    } else {
+      (written.strip_suffix("BPS") else written.strip_suffix("BP")) is some(number)
+        and BasisPoints.read(number.trim()) is some(points)
+        and points.units * 10.power(Percent.places)
+          == 100 * found.units * 10.power(BasisPoints.places)
+    }
+  }
+
   folded = text.trim().upper_ascii()
   if folded.strip_suffix("%") is some(number) { return Percent.read(number.trim()) }
 

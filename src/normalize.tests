@@ -1,3 +1,5 @@
+import sim { one_of }
+import ./protocol
 import ./samples { swap }
 
 test "two sides' spellings of one contract have the same terms" {
@@ -36,7 +38,112 @@ test "a refusal names the record and the field" {
   }
 }
 
-expect fold("SOFR -10") != fold("SOFR 10")
+// ## Words
+
+test "each word for a direction says who pays" {
+  writer = each(Side.all)
+  (word, does_writer_pay) = each(
+    ("pay", true),
+    ("Pays", true),
+    ("payer", true),
+    ("receive", false),
+    ("Receives", false),
+    ("receiver", false),
+    ("REC", false),
+  )
+
+  record = WrittenRecord { ..swap(writer, "x"), direction: word }
+  expect (record.normalize(writer).payer == writer) == does_writer_pay
+}
+
+test "a direction that depends on a market's convention is refused" {
+  word = each("", "buy", "sell", "long", "short", "lend", "borrow", "payee", "pay floating", "p")
+  expect direction(word) is none
+}
+
+// Each line is one meaning: its usual name, and then its other spellings. The lines with only one
+// are close to another's, but mean something else, or may.
+const products: List<Text> = [
+  "IRS, interest rate swap",
+  "OIS, overnight index swap, overnight indexed swap",
+  "FRA, forward rate agreement",
+  "SWAP",
+  "BASIS SWAP",
+  "FORWARD",
+]
+
+const frequencies: List<Text> = [
+  "1D, daily",
+  "1W, weekly, 7d",
+  "1M, monthly",
+  "3M, quarterly",
+  "6M, semiannual, semi-annual, semi_annual",
+  "1Y, annual, annually, yearly, 12m",
+  "4W",
+  "30D",
+  "90D",
+  "52W",
+  "365D",
+  "BIANNUAL",
+]
+
+// These follow the ISDA definitions, where the Bond Basis and the Eurobond Basis treat a month's
+// end differently, and a plain ACT/365 may be either ACT/365F or ACT/ACT.
+const day_counts: List<Text> = [
+  "ACT/360, a/360, a360, actual/360",
+  "ACT/365F, a/365f, a365f, act/365.fixed, act/365 fixed, actual/365 fixed",
+  "ACT/ACT, actual/actual",
+  "30/360, bond basis",
+  "30E/360, eurobond basis",
+  "ACT/365",
+  "ACTUAL/365",
+  "ACT/365L",
+  "ACT/ACT ICMA",
+  "30E/360 ISDA",
+  "30/365",
+]
+
+const indexes: List<Text> = [
+  "SOFR 10", "SOFR -10", "SOFR +10", "SOFR 1.0", "SOFR 1,0", "€STR", "STR",
+]
+
+fn with_name(term: Term, name: Str) -> WrittenRecord {
+  record = swap(:bank, "x")
+  match term {
+    :product => WrittenRecord { ..record, product: name }
+    :index => WrittenRecord { ..record, index: name }
+    :frequency => WrittenRecord { ..record, frequency: name }
+    :day_count => WrittenRecord { ..record, day_count: name }
+    else => panic("{term} isn't a name")
+  }
+}
+
+test "two names become the same only if they mean the same, and only in their own field" {
+  meanings = [
+    (Term.product, products),
+    (Term.index, indexes),
+    (Term.frequency, frequencies),
+    (Term.day_count, day_counts),
+  ]
+  for (own_term, lines) in meanings {
+    for spellings in lines.map(line => line.split_text(", ").map(it => "{it}")) {
+      for spelling in spellings {
+        for (term, _) in meanings {
+          found = with_name(term, spelling).normalize(:bank).value(term).text()
+          expect found == if term == own_term { spellings[0] } else { fold(spelling) }
+        }
+      }
+    }
+  }
+}
+
+test "a name loses nothing but its case and its spacing" (text: Text) {
+  expect fold(text).words().list() == text.upper_ascii().split_in(spacing).filter(it => it != "")
+}
+
+const spacing = ascii_set("_ \t\n\r\x0c")
+
+// ## Numbers and dates
 
 expect amount("1,250,000.50") == some(1250000.5)
 expect amount("1.25e6") == some(1250000.0)
@@ -54,6 +161,66 @@ expect rate("0.000001bp") == some(0.00000001)
 
 test "a rate is refused if it has no unit, or would have to be rounded" {
   expect rate(each("0.0325", "%", "3,25%", "0.000000001%", "0.0000001bp")) is none
+}
+
+// Most numbers end in zeros, so that some fit however many places they're written with.
+fn any_digits(count: Int) -> Text {
+  significant = Sim.below(count + 1)
+  List.filled_by(count, at => if at < significant { "{Sim.below(10)}" } else { "0" }).join("")
+}
+
+// Returns `whole.fraction` times 10 to the power of `shift`, by moving its point, or none if that
+// isn't a whole number or is too large for an Int.
+fn shifted(whole: Str, fraction: Str, shift: Int) -> Int? {
+  digits = "{"0".repeat(20)}{whole}{fraction}{"0".repeat(20)}"
+  point = 20 + whole.size + shift
+  if digits[point..].bytes.all(digit => digit == '0') { digits[..point].to_int() } else { none }
+}
+
+fn in_thousands(whole: Str) -> Text {
+  if whole.size <= 3 { return whole }
+  "{in_thousands(whole[..whole.size - 3])},{whole[whole.size - 3..]}"
+}
+
+test "a number is read exactly if it fits, and is otherwise refused" (_seed: u64) {
+  for _ in 0..20 {
+    whole = if Sim.below(4) == 0 { "0" } else { "{1 + Sim.below(9)}{any_digits(Sim.below(16))}" }
+    fraction = any_digits(Sim.below(12))
+    places = if fraction.is_empty() { "" } else { ".{fraction}" }
+    expect amount("{whole}{places}")?.units == shifted(whole, fraction, 4)
+    expect amount("{in_thousands(whole)}{places}")?.units == shifted(whole, fraction, 4)
+
+    power = Sim.below(13) - 6
+    expect amount("{whole}{places}e{power}")?.units == shifted(whole, fraction, 4 + power)
+
+    (sign, factor) = one_of([("", 1), ("+", 1), ("-", -1)])
+    (unit, shift) = one_of([("%", 8), (" %", 8), ("bp", 6), (" BPS", 6)])
+    expect rate("{sign}{whole}{places}{unit}")?.units
+      == shifted(whole, fraction, shift).map(units => factor * units)
+  }
+}
+
+test "a JSON number keeps the digits that a float would lose" {
+  line = json.encode(swap(:bank, "x"))
+  (written, units) = each(
+    ("922337203685477.5807", some(9_223_372_036_854_775_807)),
+    ("100000000000000.0001", some(1_000_000_000_000_000_001)),
+    ("922337203685477.5808", none),
+    ("10000000.00000000000000000001", none),
+  )
+
+  record = json.decode_strict<WrittenRecord>(line.replace("10000000", written))
+  expect amount(record.notional.written)?.units == units
+}
+
+test "a term that's given twice is refused, and neither value is dropped" {
+  twice = json.encode(swap(:bank, "x")).replace(`"rate":`, `"rate":"9%","rate":`)
+  expect protocol.parse<WrittenRecord>(twice) fails Refusal { error: :bad_request, .. }
+}
+
+test "a date is read the same with or without its hyphens" (day: time.Date) {
+  expect date("{day}") == day
+  expect date("{day}".replace("-", "")) == day
 }
 
 test "a date is refused if it doesn't exist, or isn't written year first" {
