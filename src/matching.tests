@@ -1,4 +1,6 @@
+import sim { one_of }
 import ./samples { swap }
+import ./terms { Amount, Percent }
 
 // Returns the sample swap, with another value for each of these terms.
 fn varied(changed: [Term]) -> Terms {
@@ -69,6 +71,22 @@ test "a large tie keeps ten candidates" {
   expect candidates.bank[0].size == 10
 }
 
+test "a rival counts even if it comes after the ten candidates that are kept" {
+  // The bank's last record has only one candidate, whose own list has no room for it.
+  rejected = List.filled_by(10, partner => Link { bank: 10, partner })
+  crowd = List.filled(11, List<Term>())
+  candidates = candidates_among(crowd, crowd, rejected)
+  expect candidates.bank[10] == [10]
+  expect links(candidates).is_empty()
+}
+
+test "rejected records don't use up the ten places" {
+  crowd = List.filled(13, List<Term>())
+  rejected = List.filled_by(12, partner => Link { bank: 0, partner })
+  expect links(candidates_among([[]], crowd, rejected)) == [(0, 12)]
+  expect candidates_among([[]], crowd, rejected[..11]).bank[0] == [11, 12]
+}
+
 // ## A plain version, which compares every record with every other
 
 fn plain_distance(a: Terms, b: Terms) -> Int {
@@ -124,6 +142,29 @@ fn closest(possibilities: [Possible]) -> List<Possible> {
   possibilities.filter(it => possibilities.all(rival => rival.distance >= it.distance))
 }
 
+fn check_against_plain_version(lists: BySide<List<Terms>>, rejected: [Link]) {
+  candidates = find_candidates(lists, Set.of(rejected))
+  (pairs, open) = plain_match(lists.bank, lists.partner, rejected)
+  expect links(candidates) == pairs
+
+  // Candidates are listed only for the records that are left unpaired.
+  for at, found in candidates.bank {
+    if pairs.any(pair => pair.0 == at) { continue }
+    check_kept(found, closest(open.filter(it => it.bank == at)).map(it => it.partner))
+  }
+
+  for at, found in candidates.partner {
+    if pairs.any(pair => pair.1 == at) { continue }
+    check_kept(found, closest(open.filter(it => it.partner == at)).map(it => it.bank))
+  }
+}
+
+// All of a tie is kept, or any ten of a larger one.
+fn check_kept(found: [Size], tie: [Size]) {
+  expect found.sorted() == tie.filter(at => found.has(at))
+  expect found.size == min(tie.size, 10)
+}
+
 type FewTerms = List<Term> where it.size <= 3
 type FewRecords = List<FewTerms> where it.size <= 8
 type Position = Size where it < 8
@@ -134,19 +175,39 @@ test "matching agrees with the plain version" (
   apart: List<(Position, Position)>,
 ) {
   lists = BySide { bank: bank.map(it => varied(it)), partner: partner.map(it => varied(it)) }
-  rejected = apart.map(((b, p)) => Link { bank: b, partner: p })
-  candidates = find_candidates(lists, Set.of(rejected))
-  (pairs, open) = plain_match(lists.bank, lists.partner, rejected)
-  expect links(candidates) == pairs
+  check_against_plain_version(lists, apart.map(((b, p)) => Link { bank: b, partner: p }))
+}
 
-  // Candidates are listed only for the records that are left unpaired.
-  for at, found in candidates.bank {
-    if pairs.any(pair => pair.0 == at) { continue }
-    expect found.sorted() == closest(open.filter(it => it.bank == at)).map(it => it.partner)
+// Returns 9 to 14 records that differ from the sample in one term at most, and a few that are
+// further from it. Numbers have several values, so two records may both differ from the sample in
+// one term, and from each other too.
+fn any_crowd() -> List<Terms> {
+  kinds: Variations = one_of([[[]], [[:rate], [:notional], [:end_date]], [[:payer], [:index]]])
+  var records = List.filled_by(9 + Sim.below(6), _ => varied(one_of(kinds)))
+  for _ in 0..Sim.below(8) {
+    var record = varied(List.filled_by(Sim.below(4), _ => one_of(Term.all)))
+    if Sim.below(2) == 0 { record.notional = Amount.units(Sim.below(3)) }
+    if Sim.below(2) == 0 { record.rate = Percent.units(Sim.below(3)) }
+    records.insert(Sim.below(records.size + 1), record)
   }
 
-  for at, found in candidates.partner {
-    if pairs.any(pair => pair.1 == at) { continue }
-    expect found.sorted() == closest(open.filter(it => it.partner == at)).map(it => it.bank)
+  records
+}
+
+test "matching agrees with the plain version in ties of around ten" (_seed: u64) {
+  set_time_limit(120s)
+  lists = BySide { bank: any_crowd(), partner: any_crowd() }
+
+  // A record that has rejected most of the other side may have only candidates from past the cut.
+  var rejected = List<Link>()
+  for side in Side.all {
+    for at in 0..lists.of(side).size {
+      if Sim.below(6) > 0 { continue }
+      for other in 0..lists.of(side.other()).size {
+        if Sim.below(8) > 0 { rejected.push(BySide.facing(side, at, other)) }
+      }
+    }
   }
+
+  check_against_plain_version(lists, rejected)
 }
