@@ -7,19 +7,65 @@ import ./client {
   accept, amend, ask, dispute, hello, list, outcome, pair_up, send, sign_in, unpair,
 }
 import ./main
-import ./normalize { WrittenRecord }
+import ./normalize { Figure, WrittenRecord }
 import ./samples { swap }
 import ./sides { BySide, Side }
 
-// Both sides use the same three ids, and there are only four contracts, so ties are common.
+// Each term has a usual value and an odd one, which are given as a report shows them.
+table Field  | weight: Int | usual: Str   | odd: Str {
+  product    | 2           | "IRS"        | "OIS"
+  payer      | 1           | "bank"       | "partner"
+  currency   | 2           | "USD"        | "EUR"
+  notional   | 2           | "1000000"    | "1000000.0001"
+  rate       | 2           | "3.25%"      | "3.25000001%"
+  trade_date | 2           | "2026-11-02" | "2026-11-03"
+  start_date | 2           | "2026-11-04" | "2026-11-05"
+  end_date   | 2           | "2031-11-04" | "2031-04-11"
+  index      | 1           | "SOFR"       | ""
+  frequency  | 1           | "3M"         | "6M"
+  day_count  | 1           | "30/360"     | "30E/360"
+}
+
+// Both sides use the same three ids, and a session varies only a few fields, so ties are common.
 type Id = x | y | z
-data Contract { is_in_euros: Bool, is_dear: Bool }
+data Contract { odd_fields: List<Field> }
+
+fn Contract.value(self, field: Field) -> Str {
+  if @odd_fields.has(field) { field.odd } else { field.usual }
+}
+
+// Returns the value in one of its spellings.
+fn Contract.spell(self, field: Field) -> Text {
+  value = @value(field)
+  other: Text = match value {
+    "IRS" => "interest rate swap"
+    "1000000" => "1,000,000.00"
+    "3.25%" => "325bp"
+    "3.25000001%" => "325.000001 bps"
+    "3M" => "quarterly"
+    "30/360" => "bond basis"
+    "30E/360" => "eurobond basis"
+    else => value.lower_ascii().replace("-", "")
+  }
+
+  one_of(["{value}", other])
+}
 
 fn written(side: Side, id: Id, contract: Contract) -> WrittenRecord {
+  does_pay = contract.value(:payer) == side.name
   WrittenRecord {
-    ..swap(side, id.name),
-    currency: if contract.is_in_euros { "EUR" } else { "USD" },
-    rate: if contract.is_dear { "9%" } else { "1%" },
+    id: id.name,
+    product: contract.spell(:product),
+    direction: if does_pay { one_of(["pay", "payer"]) } else { one_of(["receive", "receiver"]) },
+    currency: contract.spell(:currency),
+    notional: Figure { written: contract.spell(:notional) },
+    rate: contract.spell(:rate),
+    trade_date: contract.spell(:trade_date),
+    start_date: contract.spell(:start_date),
+    end_date: contract.spell(:end_date),
+    index: contract.spell(:index),
+    frequency: contract.spell(:frequency),
+    day_count: contract.spell(:day_count),
   }
 }
 
@@ -27,6 +73,7 @@ data Held { contract: Contract, revision: Int }
 data ModelPair { ids: BySide<Id>, accepts: BySide<Bool?> = BySide { bank: none, partner: none } }
 
 type Model {
+  varied_fields: List<Field>,
   records: BySide<Map<Id, Held>> = BySide { bank: Map(), partner: Map() },
   pairs: Map<Int, ModelPair> = Map(),
   rejected: Set<BySide<Id>> = Set(),
@@ -38,10 +85,12 @@ fn Model.is_free(self, side: Side, id: Id) -> Bool {
   @records.of(side).has(id) and not @pairs.any((_, pair) => pair.ids.of(side) == id)
 }
 
-fn Model.gap(self, ids: BySide<Id>) -> Int {
+fn Model.differences(self, ids: BySide<Id>) -> List<Field> {
   (a, b) = (@held(:bank, ids.bank).contract, @held(:partner, ids.partner).contract)
-  [a.is_in_euros != b.is_in_euros, a.is_dear != b.is_dear].count(differs => differs)
+  Field.all.filter(field => a.value(field) != b.value(field))
 }
+
+fn Model.gap(self, ids: BySide<Id>) -> Int { @differences(ids).sum(field => field.weight) }
 
 fn Model.status(self, pair: ModelPair) -> Str {
   if pair.accepts.bank == false or pair.accepts.partner == false { return "disputed" }
@@ -54,6 +103,7 @@ fn Model.candidates(self, side: Side, id: Id) -> List<Id> {
   links = Id.all
     .map(other => BySide.facing(side, id, other))
     .filter(ids => @is_free(side.other(), ids.of(side.other())) and not @rejected.has(ids))
+    .filter(ids => @gap(ids) <= 4)
   closest = links.filter(ids => links.all(rival => @gap(rival) >= @gap(ids)))
   closest.map(ids => ids.of(side.other()))
 }
@@ -82,15 +132,15 @@ fn Model.set(edit self, side: Side, id: Id, contract: Contract?) {
 
 type Action = list | amend | accept | accept_stale | dispute | pair | unpair | lose_power
 
-fn any_contract() -> Contract {
-  Contract { is_in_euros: Sim.below(3) == 0, is_dear: Sim.below(3) == 0 }
+fn Model.any_contract(self) -> Contract {
+  Contract { odd_fields: @varied_fields.filter(_ => Sim.below(3) == 0) }
 }
 
 fn Model.send_list(edit self, side: Side) {
   var records = List<WrittenRecord>()
   for id in Id.all {
     contract =
-      one_of([@records.of(side).get(id)?.contract, some(any_contract()), some(any_contract())])
+      one_of([@records.of(side).get(id)?.contract, some(@any_contract()), some(@any_contract())])
     kept = if Sim.below(6) == 0 { none } else { contract }
     @set(side, id, kept)
     if kept is some(terms) { records.push(written(side, id, terms)) }
@@ -100,7 +150,7 @@ fn Model.send_list(edit self, side: Side) {
 }
 
 fn Model.send_amendment(edit self, side: Side) {
-  (id, contract) = (one_of(Id.all), any_contract())
+  (id, contract) = (one_of(Id.all), @any_contract())
   held = @records.of(side).get(id) else return
   _ = ask(side.name, amend(held.revision, written(side, id, contract)))
   @set(side, id, contract)
@@ -142,14 +192,28 @@ fn Model.send_about_pair(edit self, side: Side, action: Action) {
 
 // ## Reports
 
+// A report leaves out what has no value.
+fn shown(object: json.Node, name: Str) -> Text { object.at(name).opt_text() else "" }
+
 fn Model.read_record(self, side: Side, record: json.Node) -> Id {
   id = Id.from_name(record.at("id").text()) else panic("no such id was sent")
   held = @held(side, id)
-  sent = written(side, id, held.contract)
   expect record.at("revision").int() == held.revision
-  expect record.at("terms").at("rate").text() == sent.rate
-  expect record.at("terms").at("currency").text() == sent.currency
+  for field in Field.all {
+    expect shown(record.at("terms"), field.name) == held.contract.value(field)
+  }
+
   id
+}
+
+fn Model.check_differences(self, ids: BySide<Id>, differences: json.Node) {
+  expect differences.entries().count() == @differences(ids).size
+  for field in @differences(ids) {
+    for side in Side.all {
+      expect shown(differences.at(field.name), side.name)
+        == @held(side, ids.of(side)).contract.value(field)
+    }
+  }
 }
 
 // Also learns the numbers of the pairs that the server has just made.
@@ -161,7 +225,7 @@ fn Model.check_reports(edit self) {
     if not @pairs.has(number) { @pairs[number] = ModelPair { ids } }
     expect @pairs[number].ids == ids
     expect item.at("status").text() == @status(@pairs[number])
-    expect item.at("differences").entries().count() == @gap(ids)
+    @check_differences(ids, item.at("differences"))
   }
 
   unpaired = ask("partner", `{"op":"unpaired"}`)
@@ -204,7 +268,8 @@ test "random sessions agree with the model, and leave another partner's book alo
     _ = ask("zenith", list(Id.all.map(id => swap(:partner, id.name))))
     zeniths_records = send("zenith", `{"op":"unpaired"}`)
 
-    var model = Model {}
+    chosen = List.filled_by(2 + Sim.below(4), _ => one_of(Field.all))
+    var model = Model { varied_fields: Field.all.filter(field => chosen.has(field)) }
     for step in 0..30 {
       // Each side begins with a list. Acceptance is favored, since agreement takes two of them.
       side = if step < 2 { Side.all[step] } else { one_of(Side.all) }
