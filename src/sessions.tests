@@ -77,7 +77,12 @@ type Model {
   records: BySide<Map<Id, Held>> = BySide { bank: Map(), partner: Map() },
   pairs: Map<Int, ModelPair> = Map(),
   rejected: Set<BySide<Id>> = Set(),
+  dates: BySide<Text> = BySide { bank: "", partner: "" },  // empty until a side's first list
+  shared_dates: List<Text> = [],
+  used_numbers: Set<Int> = Set(),
 }
+
+fn Model.has_one_date(self) -> Bool { @dates.bank != "" and @dates.bank == @dates.partner }
 
 fn Model.held(self, side: Side, id: Id) -> Held { @records.of(side)[id] }
 
@@ -100,6 +105,7 @@ fn Model.status(self, pair: ModelPair) -> Str {
 
 // The free records that are closest to this one.
 fn Model.candidates(self, side: Side, id: Id) -> List<Id> {
+  if not @has_one_date() { return [] }
   links = Id.all
     .map(other => BySide.facing(side, id, other))
     .filter(ids => @is_free(side.other(), ids.of(side.other())) and not @rejected.has(ids))
@@ -108,8 +114,19 @@ fn Model.candidates(self, side: Side, id: Id) -> List<Id> {
   closest.map(ids => ids.of(side.other()))
 }
 
+fn Model.standing(self, side: Side, id: Id) -> Str {
+  if not @has_one_date() { return "waiting" }
+  if @candidates(side, id).is_empty() { "unmatched" } else { "ambiguous" }
+}
+
 fn Model.is_clear_match(self, ids: BySide<Id>) -> Bool {
   Side.all.all(side => @candidates(side, ids.of(side)) == [ids.of(side.other())])
+}
+
+fn Model.add_pair(edit self, number: Int, ids: BySide<Id>) {
+  expect not @used_numbers.has(number)
+  @used_numbers.add(number)
+  @pairs[number] = ModelPair { ids }
 }
 
 fn Model.set(edit self, side: Side, id: Id, contract: Contract?) {
@@ -136,33 +153,64 @@ fn Model.any_contract(self) -> Contract {
   Contract { odd_fields: @varied_fields.filter(_ => Sim.below(3) == 0) }
 }
 
+// A side usually follows the other's date, since nothing is paired until it does.
+fn Model.any_date(self, side: Side) -> Text {
+  theirs = @dates.of(side.other())
+  if theirs != "" and Sim.below(3) > 0 { return theirs }
+  one_of(["2026-11-30", "2026-12-31", "2027-01-29", "9999-12-31"])
+}
+
 fn Model.send_list(edit self, side: Side) {
-  var records = List<WrittenRecord>()
-  for id in Id.all {
+  contracts = Id.all.map(id => {
     contract =
       one_of([@records.of(side).get(id)?.contract, some(@any_contract()), some(@any_contract())])
-    kept = if Sim.below(6) == 0 { none } else { contract }
-    @set(side, id, kept)
-    if kept is some(terms) { records.push(written(side, id, terms)) }
+    (id, if Sim.below(6) == 0 { none } else { contract })
+  })
+
+  as_of = @any_date(side)
+  records = contracts.filter_map(((id, contract)) => written(side, id, try contract))
+  if @shared_dates.any(shared => as_of < shared) {
+    expect outcome(send(side.name, list(records, as_of))) == "old_date"
+    return
   }
 
-  _ = ask(side.name, list(records))
+  changes = contracts.map(((id, contract)) => (@records.of(side).get(id)?.contract, contract))
+  reply = ask(side.name, list(records, as_of))
+  expect reply.at("added").int() == changes.count(it => it is (none, some(_)))
+  expect reply.at("amended").int()
+    == changes.count(it => it is (some(was), some(now)) and was != now)
+  expect reply.at("withdrawn").int() == changes.count(it => it is (some(_), none))
+
+  for (id, contract) in contracts { @set(side, id, contract) }
+  @dates.of(side) = as_of
+  if @has_one_date() { @shared_dates.push(as_of) }
 }
 
 fn Model.send_amendment(edit self, side: Side) {
   (id, contract) = (one_of(Id.all), @any_contract())
-  held = @records.of(side).get(id) else return
-  _ = ask(side.name, amend(held.revision, written(side, id, contract)))
-  @set(side, id, contract)
+  held = copy @records.of(side).get(id)
+  revision = (held?.revision else 1) + one_of([0, 0, 0, -1, 1])
+  expected = match held {
+    none => "not_found"
+    some(it) => if it.revision == revision or it.contract == contract { "ok" } else { "stale" }
+  }
+
+  expect outcome(send(side.name, amend(revision, written(side, id, contract)))) == expected
+  if expected == "ok" { @set(side, id, contract) }
 }
 
 fn Model.send_pair(edit self, side: Side) {
   ids = BySide { bank: one_of(Id.all), partner: one_of(Id.all) }
   reply = send(side.name, pair_up(ids.bank.name, ids.partner.name))
-  if @is_free(:bank, ids.bank) and @is_free(:partner, ids.partner) {
-    @pairs[json.parse(reply).at("ok").at("paired").at("pair").int()] = ModelPair { ids }
-    @rejected.swap_remove(ids)
+  if Side.all.first_where(each => not @is_free(each, ids.of(each))) is some(blocked) {
+    is_repeat = @pairs.any((_, pair) => pair.ids == ids)
+    refusal = if @records.of(blocked).has(ids.of(blocked)) { "conflict" } else { "not_found" }
+    expect outcome(reply) == if is_repeat { "ok" } else { refusal }
+    return
   }
+
+  @add_pair(json.parse(reply).at("ok").at("paired").at("pair").int(), ids)
+  @rejected.swap_remove(ids)
 }
 
 fn Model.send_about_pair(edit self, side: Side, action: Action) {
@@ -222,7 +270,7 @@ fn Model.check_reports(edit self) {
   for item in pairs.at("items").items() {
     ids = BySide.from(side => @read_record(side, item.at("records").at(side.name)))
     number = item.at("pair").int()
-    if not @pairs.has(number) { @pairs[number] = ModelPair { ids } }
+    if not @pairs.has(number) { @add_pair(number, ids) }
     expect @pairs[number].ids == ids
     expect item.at("status").text() == @status(@pairs[number])
     @check_differences(ids, item.at("differences"))
@@ -233,6 +281,7 @@ fn Model.check_reports(edit self) {
     side = Side.from_name(item.at("side").text()) else panic("there's no such side")
     id = @read_record(side, item.at("record"))
     expect @is_free(side, id)
+    expect item.at("status").text() == @standing(side, id)
     expect item.at("candidates").items().map(it => it.text())
       == @candidates(side, id).map(it => "{it.name}")
   }
@@ -240,6 +289,24 @@ fn Model.check_reports(edit self) {
   expect pairs.at("items").items().count() == @pairs.size
   expect 2 * @pairs.size + unpaired.at("items").items().count()
     == @records.bank.size + @records.partner.size
+}
+
+fn Model.check_summary(self, reader: Side) {
+  summary = ask(reader.name, `{"op":"summary"}`)
+  for side in Side.all {
+    expect shown(summary.at("as_of"), side.name) == @dates.of(side)
+  }
+
+  for status in ["differing", "matching", "agreed", "disputed"] {
+    expect summary.at("pairs").at(status).int()
+      == @pairs.count((_, pair) => @status(pair) == status)
+  }
+
+  for status in ["waiting", "unmatched", "ambiguous"] {
+    expect summary.at("unpaired").at(status).int() == Side.all.sum(
+      side => Id.all.count(id => @is_free(side, id) and @standing(side, id) == status)
+    )
+  }
 }
 
 // The pairs that the server should make now, in any order.
@@ -270,7 +337,7 @@ test "random sessions agree with the model, and leave another partner's book alo
 
     chosen = List.filled_by(2 + Sim.below(4), _ => one_of(Field.all))
     var model = Model { varied_fields: Field.all.filter(field => chosen.has(field)) }
-    for step in 0..30 {
+    for step in 0..50 {
       // Each side begins with a list. Acceptance is favored, since agreement takes two of them.
       side = if step < 2 { Side.all[step] } else { one_of(Side.all) }
       action: Action = if step < 2 { :list } else { one_of([:accept, one_of(Action.all)]) }
@@ -289,6 +356,7 @@ test "random sessions agree with the model, and leave another partner's book alo
 
       expected = model.expected_pairs()
       model.check_reports()
+      model.check_summary(side)
       expect Set.of(model.pairs.values().map(pair => pair.ids)) == expected
     }
 
