@@ -10,7 +10,7 @@ import ./protocol { Acceptance, Amendment, Objection }
 import ./records { Record, RecordId, Unpaired }
 import ./refusal { Refusal }
 import ./sides { BySide, Side }
-import ./state { record_key, Rejection, State }
+import ./state { PairKey, record_key, Rejection, State }
 import ./terms { Terms }
 
 // ## Lists
@@ -39,17 +39,25 @@ pub fn replace_list(
   as_of: time.Date,
   listing: Listing,
 ) -> ListChanges {
+  claim if succeeds and (old state).is_valid() { state.is_valid() }
+
   set_date(edit state, caller, as_of)
 
   var changes = ListChanges {}
   current = state.records_of(caller.partner, caller.side)
   for id, _ in current {
+    invariant if (old state).is_valid() { state.is_valid() }
+    invariant state.has_paired_ids_among(caller.partner, caller.side, current)
+
     if listing.has(id) { continue }
     withdraw(edit state, caller, id)
     changes.withdrawn += 1
   }
 
   for id, terms in listing {
+    invariant if (old state).is_valid() { state.is_valid() }
+    invariant state.has_paired_ids_among(caller.partner, caller.side, current)
+
     match current.get(id) {
       none => {
         key = record_key(caller.partner, caller.side, id)
@@ -68,6 +76,12 @@ pub fn replace_list(
 }
 
 fn withdraw(edit state: State, caller: Caller, id: RecordId) {
+  claim every key: PairKey {
+    if state.pairs.row(key) is some(now) { (old state).pairs.row(key)?.ids() == now.ids() }
+  }
+
+  claim if succeeds and (old state).is_valid() { state.is_valid() }
+
   key = record_key(caller.partner, caller.side, id)
   if state.place_of(key) is :paired(number, _) {
     pairing.split(edit state, caller.partner, number, caller.side, :withdrawn)
@@ -81,6 +95,8 @@ fn withdraw(edit state: State, caller: Caller, id: RecordId) {
 
 // A side can correct a mistyped date, even to an earlier one, until the other side has used it too.
 fn set_date(edit state: State, caller: Caller, as_of: time.Date) {
+  claim if succeeds and (old state).is_valid() { state.is_valid() }
+
   var book = state.book(caller.partner)
   if book.last_shared is some(last_shared) and as_of < last_shared {
     fail Refusal(:old_date, "both sides have already sent lists as of {last_shared}")
@@ -113,6 +129,12 @@ pub fn amend(edit state: State, caller: Caller, amendment: Amendment) {
 }
 
 fn set_terms(edit state: State, caller: Caller, id: RecordId, terms: Terms) {
+  claim every key: PairKey {
+    if state.pairs.row(key) is some(now) { (old state).pairs.row(key)?.ids() == now.ids() }
+  }
+
+  claim if succeeds and (old state).is_valid() { state.is_valid() }
+
   key = record_key(caller.partner, caller.side, id)
   _ = match state.place_of(key) {
     :paired(number, _) =>
@@ -126,6 +148,8 @@ fn set_terms(edit state: State, caller: Caller, id: RecordId, terms: Terms) {
 pub data Answered is Json { pair: PairNumber, status: Status }
 
 pub fn accept(edit state: State, caller: Caller, acceptance: Acceptance) -> List<Answered> {
+  claim if succeeds and (old state).is_valid() { state.is_valid() }
+
   acceptance.pairs.map(seen => {
     answer(edit state, caller, seen.pair, Answer { revisions: seen.revisions, verdict: :accepted })
   })
@@ -137,6 +161,8 @@ pub fn dispute(edit state: State, caller: Caller, request: Objection) -> Answere
 }
 
 fn answer(edit state: State, caller: Caller, number: PairNumber, given: Answer) -> Answered {
+  claim if succeeds and (old state).is_valid() { state.is_valid() }
+
   var pair = state.pair(caller.partner, number)
   pair.answer(caller.side, given) catch refusal {
     fail Refusal(refusal.error, "pair {number}: {refusal.message}")

@@ -8,6 +8,8 @@ import ./state { record_key, State }
 // Pairs what can be paired, and says where each other record stands. Call it after any change to a
 // book's dates or unpaired records.
 pub fn match_unpaired(edit state: State, partner: Str) {
+  claim if (old state).is_valid() { state.is_valid() }
+
   pool = BySide.from(side => state.unpaired_of(partner, side).map(unpaired => unpaired.record))
   if not state.book(partner).has_agreed_date() {
     for side in Side.all {
@@ -50,6 +52,8 @@ fn rejected_links(state: State, partner: Str, pool: BySide<List<Record>>) -> Set
 }
 
 fn set_standing(edit state: State, partner: Str, side: Side, id: RecordId, standing: Standing) {
+  claim if (old state).is_valid() { state.is_valid() }
+
   key = record_key(partner, side, id)
   unpaired = state.unpaired.get(key) else panic("only an unpaired record has a standing")
 
@@ -59,6 +63,8 @@ fn set_standing(edit state: State, partner: Str, side: Side, id: RecordId, stand
 
 // Both records have to be unpaired.
 pub fn join(edit state: State, partner: Str, ids: BySide<RecordId>) -> PairNumber {
+  claim if (old state).is_valid() { state.is_valid() }
+
   records = BySide.from(side => {
     key = record_key(partner, side, ids.of(side))
     unpaired = state.unpaired.get(key) else panic("only an unpaired record can be paired")
@@ -75,6 +81,8 @@ pub fn join(edit state: State, partner: Str, ids: BySide<RecordId>) -> PairNumbe
 
 // Leaves both of a pair's records unpaired, each with a note of what happened.
 pub fn split(edit state: State, partner: Str, number: PairNumber, ended_by: Side, cause: Ending) {
+  claim if (old state).is_valid() { state.is_valid() }
+
   pair = state.pairs.get((partner, number)) else panic("only a pair that exists can be split")
   state.pairs.remove((partner, number))
   for side in Side.all {

@@ -92,7 +92,50 @@ pub State is saved_state.Stored {
     })
 
     tx.guard_rule("an unpaired record isn't in a pair", unpaired_records_are_free)
+
+    if not tx.skips_proof {
+      proved require if before.is_valid() { after.is_valid() }
+    }
   }
+}
+
+// **Each record is in just one place:** in one pair, or unpaired. A new server starts out like
+// this, and `rules` has it proved that every change keeps it so.
+pub spec fn State.is_valid(self) -> Bool {
+  @has_no_record_in_two_pairs() and @has_no_paired_record_unpaired() and @has_right_keys()
+}
+
+pub proof fn new_state_is_valid() { claim State {}.is_valid() }
+
+spec fn State.has_no_record_in_two_pairs(self) -> Bool {
+  every first: PairKey {
+    every second: PairKey {
+      if @pairs.row(first) is some(a) and @pairs.row(second) is some(b) and first.0 == second.0 {
+        first.1 == second.1
+          or (a.records.bank.id != b.records.bank.id
+            and a.records.partner.id != b.records.partner.id)
+      }
+    }
+  }
+}
+
+spec fn State.has_no_paired_record_unpaired(self) -> Bool {
+  every key: PairKey {
+    if @pairs.row(key) is some(pair) {
+      @unpaired.row(record_key(key.0, :bank, pair.records.bank.id)) is none
+        and @unpaired.row(record_key(key.0, :partner, pair.records.partner.id)) is none
+    }
+  }
+}
+
+// An unpaired record is kept under its own id, and a pair under a number that has been given out.
+spec fn State.has_right_keys(self) -> Bool {
+  (every key: RecordKey {
+    if @unpaired.row(key) is some(row) { row.record.id == key.2 }
+  })
+    and every key: PairKey {
+      if @pairs.row(key) is not none { key.1 <= @book(key.0).last_pair }
+    }
 }
 
 pub fn State.book(self, partner: Str) -> Book { @books.get(partner) else Book {} }
@@ -108,9 +151,22 @@ pub fn State.unpaired_of(self, partner: Str, side: Side) -> List<Unpaired> {
 
 // All of a side's records, whether they're paired or not.
 pub fn State.records_of(self, partner: Str, side: Side) -> Map<RecordId, Record> {
-  paired = @pairs.all().under(partner).map(row => row.value().records.of(side))
+  claim @has_paired_ids_among(partner, side, result)
+
+  paired = @pairs.all().under(partner).values().map(pair => pair.records.of(side))
   unpaired = @unpaired_of(partner, side).map(it => it.record)
   Map.of(paired + unpaired, record => (record.id, record))
+}
+
+pub spec fn State.has_paired_ids_among(
+  self,
+  partner: Str,
+  side: Side,
+  records: Map<RecordId, Record>,
+) -> Bool {
+  every number: PairNumber {
+    if @pairs.row((partner, number)) is some(pair) { records.has(pair.records.of(side).id) }
+  }
 }
 
 pub type Place = paired(PairNumber, Pair) | unpaired(Unpaired)
