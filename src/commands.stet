@@ -9,9 +9,19 @@ import ./pairs { Answer, PairNumber, Status }
 import ./protocol { Acceptance, Amendment, Objection }
 import ./records { Record, RecordId, Unpaired }
 import ./refusal { Refusal }
+import ./rights
 import ./sides { BySide, Side }
 import ./state { PairKey, record_key, Rejection, State }
 import ./terms { Terms }
+
+// A request that writes. A list is normalized first, so that other writers needn't wait for that.
+pub type Command =
+  | list(as_of: time.Date, listing: Listing)
+  | amend(Amendment)
+  | accept(Acceptance)
+  | dispute(Objection)
+  | pair(BySide<RecordId>)
+  | unpair(Objection)
 
 // ## Lists
 
@@ -40,6 +50,7 @@ pub fn replace_list(
   listing: Listing,
 ) -> ListChanges {
   claim if succeeds and (old state).is_valid() { state.is_valid() }
+  claim if succeeds { rights.keeps_other_books(old state, state, caller.partner) }
 
   set_date(edit state, caller, as_of)
 
@@ -47,6 +58,7 @@ pub fn replace_list(
   current = state.records_of(caller.partner, caller.side)
   for id, _ in current {
     invariant if (old state).is_valid() { state.is_valid() }
+    invariant rights.keeps_other_books(old state, state, caller.partner)
     invariant state.has_paired_ids_among(caller.partner, caller.side, current)
 
     if listing.has(id) { continue }
@@ -56,6 +68,7 @@ pub fn replace_list(
 
   for id, terms in listing {
     invariant if (old state).is_valid() { state.is_valid() }
+    invariant rights.keeps_other_books(old state, state, caller.partner)
     invariant state.has_paired_ids_among(caller.partner, caller.side, current)
 
     match current.get(id) {
@@ -81,6 +94,7 @@ fn withdraw(edit state: State, caller: Caller, id: RecordId) {
   }
 
   claim if succeeds and (old state).is_valid() { state.is_valid() }
+  claim if succeeds { rights.keeps_other_books(old state, state, caller.partner) }
 
   key = record_key(caller.partner, caller.side, id)
   if state.place_of(key) is :paired(number, _) {
@@ -96,6 +110,7 @@ fn withdraw(edit state: State, caller: Caller, id: RecordId) {
 // A side can correct a mistyped date, even to an earlier one, until the other side has used it too.
 fn set_date(edit state: State, caller: Caller, as_of: time.Date) {
   claim if succeeds and (old state).is_valid() { state.is_valid() }
+  claim if succeeds { rights.keeps_other_books(old state, state, caller.partner) }
 
   var book = state.book(caller.partner)
   if book.last_shared is some(last_shared) and as_of < last_shared {
@@ -111,6 +126,9 @@ fn set_date(edit state: State, caller: Caller, as_of: time.Date) {
 
 // Changes one of the caller's own records.
 pub fn amend(edit state: State, caller: Caller, amendment: Amendment) {
+  claim if succeeds and (old state).is_valid() { state.is_valid() }
+  claim if succeeds { rights.keeps_other_books(old state, state, caller.partner) }
+
   (id, terms) = (amendment.record.id, amendment.record.normalize(caller.side))
   place = state.place_of(record_key(caller.partner, caller.side, id))
   current = match place {
@@ -134,6 +152,7 @@ fn set_terms(edit state: State, caller: Caller, id: RecordId, terms: Terms) {
   }
 
   claim if succeeds and (old state).is_valid() { state.is_valid() }
+  claim if succeeds { rights.keeps_other_books(old state, state, caller.partner) }
 
   key = record_key(caller.partner, caller.side, id)
   _ = match state.place_of(key) {
@@ -149,6 +168,7 @@ pub data Answered is Json { pair: PairNumber, status: Status }
 
 pub fn accept(edit state: State, caller: Caller, acceptance: Acceptance) -> List<Answered> {
   claim if succeeds and (old state).is_valid() { state.is_valid() }
+  claim if succeeds { rights.keeps_other_books(old state, state, caller.partner) }
 
   acceptance.pairs.map(seen => {
     answer(edit state, caller, seen.pair, Answer { revisions: seen.revisions, verdict: :accepted })
@@ -162,6 +182,7 @@ pub fn dispute(edit state: State, caller: Caller, request: Objection) -> Answere
 
 fn answer(edit state: State, caller: Caller, number: PairNumber, given: Answer) -> Answered {
   claim if succeeds and (old state).is_valid() { state.is_valid() }
+  claim if succeeds { rights.keeps_other_books(old state, state, caller.partner) }
 
   var pair = state.pair(caller.partner, number)
   pair.answer(caller.side, given) catch refusal {
@@ -178,6 +199,9 @@ fn answer(edit state: State, caller: Caller, number: PairNumber, given: Answer) 
 const max_rejections = 100_000  // in one book
 
 pub fn pair_by_hand(edit state: State, caller: Caller, ids: BySide<RecordId>) {
+  claim if succeeds and (old state).is_valid() { state.is_valid() }
+  claim if succeeds { rights.keeps_other_books(old state, state, caller.partner) }
+
   for side in Side.all {
     id = ids.of(side)
     if state.place_of(record_key(caller.partner, side, id)) is :paired(number, pair) {
@@ -199,6 +223,9 @@ pub fn unpair(
   request: Objection,
   quota: Int = max_rejections,
 ) -> BySide<RecordId> {
+  claim if succeeds and (old state).is_valid() { state.is_valid() }
+  claim if succeeds { rights.keeps_other_books(old state, state, caller.partner) }
+
   pair = state.pair(caller.partner, request.pair)
   pair.check_current(request.revisions)
   if pair.status() is :agreed {

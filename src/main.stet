@@ -13,6 +13,9 @@ import ./access { Credentials }
 import ./state { database }
 import ./talk
 
+// Every change goes through talk.change, which has it proved that the caller may make it.
+claim never uses saved_state.Database.change except [talk.change]
+
 data Options is cli.Cli {
   listen: net.Address,  // where the bank and its partners connect
   data: cli.File?,      // the folder that holds the records (data by default)

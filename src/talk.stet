@@ -8,10 +8,11 @@ import server/listener
 import server/rules
 import server/slots
 import ./access { Caller, Credentials }
-import ./commands
+import ./commands { Command }
 import ./protocol { Greeting, Request }
 import ./refusal { Refusal }
 import ./reports
+import ./rights
 import ./sides { BySide }
 import ./state { database, State }
 
@@ -65,24 +66,13 @@ fn respond_in_turn(caller: Caller, line: [u8]) -> Text {
 
 fn respond(caller: Caller, request: Request) -> Text {
   match request {
-    :list(list) => {
-      listing = commands.normalize_list(list.records, caller.side)
-      ok_line(change(state => commands.replace_list(edit state, caller, list.as_of, listing)))
-    }
-    :amend(amendment) => ok_line(change(state => {
-      commands.amend(edit state, caller, amendment)
-      reports.find(state, caller, caller.side, amendment.record.id)
-    }))
-    :accept(acceptance) => ok_line(change(state => commands.accept(edit state, caller, acceptance)))
-    :dispute(dispute) => ok_line(change(state => commands.dispute(edit state, caller, dispute)))
-    :pair(ids) => ok_line(change(state => {
-      commands.pair_by_hand(edit state, caller, ids)
-      reports.find(state, caller, :bank, ids.bank)
-    }))
-    :unpair(objection) => ok_line(change(state => {
-      ids = commands.unpair(edit state, caller, objection)
-      BySide.from(side => reports.find(state, caller, side, ids.of(side)))
-    }))
+    :list(list) =>
+      change(caller, :list(list.as_of, commands.normalize_list(list.records, caller.side)))
+    :amend(amendment) => change(caller, :amend(amendment))
+    :accept(acceptance) => change(caller, :accept(acceptance))
+    :dispute(objection) => change(caller, :dispute(objection))
+    :pair(ids) => change(caller, :pair(ids))
+    :unpair(objection) => change(caller, :unpair(objection))
     :summary => ok_line(reports.summary(database.state(), caller))
     :pairs(query) => ok_line(reports.pairs_page(database.state(), caller, query))
     :unpaired(query) => ok_line(reports.unpaired_page(database.state(), caller, query))
@@ -90,12 +80,38 @@ fn respond(caller: Caller, request: Request) -> Text {
   }
 }
 
-// Runs `apply` on a draft of the State, and waits until its edits are on disk. If it fails, they're
-// discarded.
-fn change<T: Copy + Owned>(apply: pure fn(edit State) -> T fails Refusal uses nothing) -> T {
-  database.change(rules.no_caller(), (state, _) => apply(edit state)) catch error.Error(failure) {
+// Carries out the command on a draft of the State, and returns its reply once the edits are on
+// disk. If it fails, they're discarded.
+fn change(caller: Caller, command: Command) -> Text {
+  database.change(
+    rules.no_caller(),
+    (state, _) => carry_out(edit state, caller, command),
+  ) catch error.Error(failure) {
     Log.line("can't save a change: {failure}")
     fail refusal_for(failure)
+  }
+}
+
+fn carry_out(edit state: State, caller: Caller, command: Command) -> Text fails Refusal {
+  claim if succeeds and (old state).is_valid() { state.is_valid() }
+  claim if succeeds { rights.keeps_other_books(old state, state, caller.partner) }
+
+  match command {
+    :list(as_of, listing) => ok_line(commands.replace_list(edit state, caller, as_of, listing))
+    :amend(amendment) => {
+      commands.amend(edit state, caller, amendment)
+      ok_line(reports.find(state, caller, caller.side, amendment.record.id))
+    }
+    :accept(acceptance) => ok_line(commands.accept(edit state, caller, acceptance))
+    :dispute(objection) => ok_line(commands.dispute(edit state, caller, objection))
+    :pair(ids) => {
+      commands.pair_by_hand(edit state, caller, ids)
+      ok_line(reports.find(state, caller, :bank, ids.bank))
+    }
+    :unpair(objection) => {
+      ids = commands.unpair(edit state, caller, objection)
+      ok_line(BySide.from(side => reports.find(state, caller, side, ids.of(side))))
+    }
   }
 }
 
