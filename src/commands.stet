@@ -49,16 +49,14 @@ pub fn replace_list(
   as_of: time.Date,
   listing: Listing,
 ) -> ListChanges {
-  claim if succeeds and (old state).is_valid() { state.is_valid() }
-  claim if succeeds { rights.keeps_other_books(old state, state, caller.partner) }
+  claim if succeeds { rights.is_edit_by(old state, state, caller) }
 
   set_date(edit state, caller, as_of)
 
   var changes = ListChanges {}
   current = state.records_of(caller.partner, caller.side)
   for id, _ in current {
-    invariant if (old state).is_valid() { state.is_valid() }
-    invariant rights.keeps_other_books(old state, state, caller.partner)
+    invariant rights.is_edit_by(old state, state, caller)
     invariant state.has_paired_ids_among(caller.partner, caller.side, current)
 
     if listing.has(id) { continue }
@@ -67,8 +65,7 @@ pub fn replace_list(
   }
 
   for id, terms in listing {
-    invariant if (old state).is_valid() { state.is_valid() }
-    invariant rights.keeps_other_books(old state, state, caller.partner)
+    invariant rights.is_edit_by(old state, state, caller)
     invariant state.has_paired_ids_among(caller.partner, caller.side, current)
 
     match current.get(id) {
@@ -93,8 +90,7 @@ fn withdraw(edit state: State, caller: Caller, id: RecordId) {
     if state.pairs.row(key) is some(now) { (old state).pairs.row(key)?.ids() == now.ids() }
   }
 
-  claim if succeeds and (old state).is_valid() { state.is_valid() }
-  claim if succeeds { rights.keeps_other_books(old state, state, caller.partner) }
+  claim if succeeds { rights.is_edit_by(old state, state, caller) }
 
   key = record_key(caller.partner, caller.side, id)
   if state.place_of(key) is :paired(number, _) {
@@ -109,8 +105,7 @@ fn withdraw(edit state: State, caller: Caller, id: RecordId) {
 
 // A side can correct a mistyped date, even to an earlier one, until the other side has used it too.
 fn set_date(edit state: State, caller: Caller, as_of: time.Date) {
-  claim if succeeds and (old state).is_valid() { state.is_valid() }
-  claim if succeeds { rights.keeps_other_books(old state, state, caller.partner) }
+  claim if succeeds { rights.is_edit_by(old state, state, caller) }
 
   var book = state.book(caller.partner)
   if book.last_shared is some(last_shared) and as_of < last_shared {
@@ -126,8 +121,7 @@ fn set_date(edit state: State, caller: Caller, as_of: time.Date) {
 
 // Changes one of the caller's own records.
 pub fn amend(edit state: State, caller: Caller, amendment: Amendment) {
-  claim if succeeds and (old state).is_valid() { state.is_valid() }
-  claim if succeeds { rights.keeps_other_books(old state, state, caller.partner) }
+  claim if succeeds { rights.is_edit_by(old state, state, caller) }
 
   (id, terms) = (amendment.record.id, amendment.record.normalize(caller.side))
   place = state.place_of(record_key(caller.partner, caller.side, id))
@@ -151,8 +145,7 @@ fn set_terms(edit state: State, caller: Caller, id: RecordId, terms: Terms) {
     if state.pairs.row(key) is some(now) { (old state).pairs.row(key)?.ids() == now.ids() }
   }
 
-  claim if succeeds and (old state).is_valid() { state.is_valid() }
-  claim if succeeds { rights.keeps_other_books(old state, state, caller.partner) }
+  claim if succeeds { rights.is_edit_by(old state, state, caller) }
 
   key = record_key(caller.partner, caller.side, id)
   _ = match state.place_of(key) {
@@ -169,10 +162,24 @@ pub data Answered is Json { pair: PairNumber, status: Status }
 pub fn accept(edit state: State, caller: Caller, acceptance: Acceptance) -> List<Answered> {
   claim if succeeds and (old state).is_valid() { state.is_valid() }
   claim if succeeds { rights.keeps_other_books(old state, state, caller.partner) }
+  claim if succeeds {
+    rights.only_answers(old state, state, caller, :accept(acceptance))
+      and rights.has_answers(state, caller, :accept(acceptance))
+  }
 
-  acceptance.pairs.map(seen => {
-    answer(edit state, caller, seen.pair, Answer { revisions: seen.revisions, verdict: :accepted })
-  })
+  var answered = List<Answered>()
+  for at, seen in acceptance.pairs {
+    invariant every done in acceptance.pairs[..at] {
+      state.pairs.row((caller.partner, done.pair)) is some(pair)
+        and pair.revisions() == done.revisions
+        and pair.answers.of(caller.side) == Answer { revisions: done.revisions, verdict: :accepted }
+    }
+
+    given = Answer { revisions: seen.revisions, verdict: :accepted }
+    answered.push(answer(edit state, caller, seen.pair, given))
+  }
+
+  answered
 }
 
 pub fn dispute(edit state: State, caller: Caller, request: Objection) -> Answered {
@@ -181,8 +188,24 @@ pub fn dispute(edit state: State, caller: Caller, request: Objection) -> Answere
 }
 
 fn answer(edit state: State, caller: Caller, number: PairNumber, given: Answer) -> Answered {
+  // An answer is taken exactly when it's for a pair's current revisions, and accepts no difference.
+  claim succeeds
+    == ((old state).pairs.row((caller.partner, number)) is some(pair)
+      and given.revisions == pair.revisions()
+      and (given.verdict is :disputed(_) or pair.records.bank.terms == pair.records.partner.terms))
+
   claim if succeeds and (old state).is_valid() { state.is_valid() }
   claim if succeeds { rights.keeps_other_books(old state, state, caller.partner) }
+  claim if succeeds {
+    identical(state, State { ..old state, pairs: state.pairs })
+      and state.pairs.differs_only_at((old state).pairs, (caller.partner, number))
+      and (old state).pairs.row((caller.partner, number)) is some(was)
+      and state.pairs.row((caller.partner, number)) is some(now)
+      and now.records == was.records
+      and given.revisions == now.revisions()
+      and now.answers.of(caller.side) == given
+      and now.answers.of(caller.side.other()) == was.answers.of(caller.side.other())
+  }
 
   var pair = state.pair(caller.partner, number)
   pair.answer(caller.side, given) catch refusal {
@@ -199,8 +222,7 @@ fn answer(edit state: State, caller: Caller, number: PairNumber, given: Answer) 
 const max_rejections = 100_000  // in one book
 
 pub fn pair_by_hand(edit state: State, caller: Caller, ids: BySide<RecordId>) {
-  claim if succeeds and (old state).is_valid() { state.is_valid() }
-  claim if succeeds { rights.keeps_other_books(old state, state, caller.partner) }
+  claim if succeeds { rights.is_edit_by(old state, state, caller) }
 
   for side in Side.all {
     id = ids.of(side)
@@ -223,8 +245,7 @@ pub fn unpair(
   request: Objection,
   quota: Int = max_rejections,
 ) -> BySide<RecordId> {
-  claim if succeeds and (old state).is_valid() { state.is_valid() }
-  claim if succeeds { rights.keeps_other_books(old state, state, caller.partner) }
+  claim if succeeds { rights.is_edit_by(old state, state, caller) }
 
   pair = state.pair(caller.partner, request.pair)
   pair.check_current(request.revisions)

@@ -9,8 +9,7 @@ import ./state { record_key, State }
 // Pairs what can be paired, and says where each other record stands. Call it after any change to a
 // book's dates or unpaired records.
 pub fn match_unpaired(edit state: State, partner: Str) {
-  claim if (old state).is_valid() { state.is_valid() }
-  claim rights.keeps_other_books(old state, state, partner)
+  claim rights.is_regrouping(old state, state, partner)
 
   pool = BySide.from(side => state.unpaired_of(partner, side).map(unpaired => unpaired.record))
   if not state.book(partner).has_agreed_date() {
@@ -24,8 +23,12 @@ pub fn match_unpaired(edit state: State, partner: Str) {
   lists = pool.map(records => records.map(record => record.terms))
   candidates = matching.find_candidates(lists, rejected_links(state, partner, pool))
   for side in Side.all {
+    invariant rights.is_regrouping(old state, state, partner)
+
     others = pool.of(side.other())
     for at, record in pool.of(side) {
+      invariant rights.is_regrouping(old state, state, partner)
+
       if matching.counterpart(candidates, side, at) is some(other) {
         // Both sides come here for the same pair.
         if side is :partner { continue }
@@ -54,8 +57,7 @@ fn rejected_links(state: State, partner: Str, pool: BySide<List<Record>>) -> Set
 }
 
 fn set_standing(edit state: State, partner: Str, side: Side, id: RecordId, standing: Standing) {
-  claim if (old state).is_valid() { state.is_valid() }
-  claim rights.keeps_other_books(old state, state, partner)
+  claim rights.is_regrouping(old state, state, partner)
 
   key = record_key(partner, side, id)
   unpaired = state.unpaired.get(key) else panic("only an unpaired record has a standing")
@@ -66,8 +68,7 @@ fn set_standing(edit state: State, partner: Str, side: Side, id: RecordId, stand
 
 // Both records have to be unpaired.
 pub fn join(edit state: State, partner: Str, ids: BySide<RecordId>) -> PairNumber {
-  claim if (old state).is_valid() { state.is_valid() }
-  claim rights.keeps_other_books(old state, state, partner)
+  claim rights.is_regrouping(old state, state, partner)
 
   records = BySide.from(side => {
     key = record_key(partner, side, ids.of(side))
@@ -85,8 +86,7 @@ pub fn join(edit state: State, partner: Str, ids: BySide<RecordId>) -> PairNumbe
 
 // Leaves both of a pair's records unpaired, each with a note of what happened.
 pub fn split(edit state: State, partner: Str, number: PairNumber, ended_by: Side, cause: Ending) {
-  claim if (old state).is_valid() { state.is_valid() }
-  claim rights.keeps_other_books(old state, state, partner)
+  claim rights.is_regrouping(old state, state, partner)
 
   pair = state.pairs.get((partner, number)) else panic("only a pair that exists can be split")
   state.pairs.remove((partner, number))

@@ -1,5 +1,9 @@
-// What one request may change. None of this runs: talk.stet has it proved of every change that's
-// saved, by comparing the State before and after.
+// What one request may change, as comparisons of the State before and after it. None of this runs:
+// `talk.carry_out` has it proved of every request.
+import ./access { Caller }
+import ./commands { Command }
+import ./pairs { Answer, Pair, PairNumber }
+import ./sides { Side }
 import ./state { PairKey, RecordKey, RejectionKey, State }
 
 // **A request changes nothing in another partner's book.**
@@ -15,5 +19,96 @@ pub spec fn keeps_other_books(before: State, after: State, partner: Str) -> Bool
     })
     and every key: RejectionKey {
       key.0 == partner or after.rejections.row(key) == before.rejections.row(key)
+    }
+}
+
+// ## Pairs
+
+// A pair holds the same two records for as long as it lasts, and only `side`'s may be amended. A
+// new pair has a new number, and starts with no answers.
+pub spec fn only_amends_or_regroups(before: State, after: State, side: Side) -> Bool {
+  (every partner: Text {
+    after.book(partner).last_pair >= before.book(partner).last_pair
+  })
+    and every key: PairKey {
+      if after.pairs.row(key) is some(now) {
+        if before.pairs.row(key) is some(was) {
+          now.answers == was.answers and is_same_or_amended(was, now, side)
+        } else {
+          key.1 > before.book(key.0).last_pair
+            and now.answers.bank is none
+            and now.answers.partner is none
+        }
+      }
+    }
+}
+
+spec fn is_same_or_amended(was: Pair, now: Pair, side: Side) -> Bool {
+  now.records.of(side.other()) == was.records.of(side.other())
+    and now.records.of(side).id == was.records.of(side).id
+    and (now.records.of(side) == was.records.of(side)
+      or now.records.of(side).revision > was.records.of(side).revision)
+}
+
+// The only change is to the caller's answers, and each new one is in `command`.
+pub spec fn only_answers(before: State, after: State, caller: Caller, command: Command) -> Bool {
+  identical(after.books, before.books)
+    and identical(after.unpaired, before.unpaired)
+    and identical(after.rejections, before.rejections)
+    and every key: PairKey {
+      match (before.pairs.row(key), after.pairs.row(key)) {
+        (some(was), some(now)) => now.records == was.records
+          and now.answers.of(caller.side.other()) == was.answers.of(caller.side.other())
+          and (now.answers.of(caller.side) == was.answers.of(caller.side)
+            or (now.answers.of(caller.side) is some(answer) and gives(command, key.1, answer)))
+        (none, none) => true
+        else => false
+      }
+    }
+}
+
+// Every answer in `command` has been saved, as the caller's.
+pub spec fn has_answers(state: State, caller: Caller, command: Command) -> Bool {
+  every number: PairNumber {
+    every answer: Answer {
+      if gives(command, number, answer) {
+        state.pairs.row((caller.partner, number)) is some(pair)
+          and pair.answers.of(caller.side) == answer
+      }
+    }
+  }
+}
+
+spec fn gives(command: Command, number: PairNumber, answer: Answer) -> Bool {
+  match (command, answer.verdict) {
+    (:accept(acceptance), :accepted) => any seen in acceptance.pairs {
+      seen.pair == number and seen.revisions == answer.revisions
+    }
+    (:dispute(it), :disputed(reason)) =>
+      it.pair == number and it.revisions == answer.revisions and it.reason == reason
+    else => false
+  }
+}
+
+// ## The parts of a request
+//
+// One part of either kind followed by another is still of that kind, which carries a proof through
+// a loop.
+
+// Edits the caller's list, and may make or end pairs.
+pub spec fn is_edit_by(before: State, after: State, caller: Caller) -> Bool {
+  keeps_other_books(before, after, caller.partner)
+    and if before.is_valid() {
+      after.is_valid() and only_amends_or_regroups(before, after, caller.side)
+    }
+}
+
+// Moves records into pairs or out of them, as either side's request may.
+pub spec fn is_regrouping(before: State, after: State, partner: Str) -> Bool {
+  keeps_other_books(before, after, partner)
+    and if before.is_valid() {
+      after.is_valid()
+        and only_amends_or_regroups(before, after, :bank)
+        and only_amends_or_regroups(before, after, :partner)
     }
 }

@@ -14,7 +14,7 @@ import ./refusal { Refusal }
 import ./reports
 import ./rights
 import ./sides { BySide }
-import ./state { database, State }
+import ./state { database, PairKey, State }
 
 const max_greeting_size = 4_096
 const max_request_size = 32 << 20
@@ -95,6 +95,43 @@ fn change(caller: Caller, command: Command) -> Text {
 fn carry_out(edit state: State, caller: Caller, command: Command) -> Text fails Refusal {
   claim if succeeds and (old state).is_valid() { state.is_valid() }
   claim if succeeds { rights.keeps_other_books(old state, state, caller.partner) }
+  claim if succeeds and (old state).is_valid() {
+    if command is :accept(_) | :dispute(_) {
+      rights.only_answers(old state, state, caller, command)
+        and rights.has_answers(state, caller, command)
+    } else {
+      rights.only_amends_or_regroups(old state, state, caller.side)
+    }
+  }
+
+  // **An amendment by either side reopens the saved pair,** whichever request made it.
+  claim if succeeds and (old state).is_valid() {
+    every key: PairKey {
+      if (old state).pairs.row(key) is some(was)
+          and state.pairs.row(key) is some(now)
+          and now.records != was.records {
+        now.status() is :differing | :matching
+          and now.verdict_of(:bank) is none
+          and now.verdict_of(:partner) is none
+      }
+    }
+  }
+
+  // **Nobody is held to terms that they didn't accept.** A pair only becomes agreed when the caller
+  // accepts it, and the other side had accepted the same records.
+  claim if succeeds and (old state).is_valid() {
+    every key: PairKey {
+      if state.pairs.row(key) is some(now) and now.status() is :agreed {
+        (old state).pairs.row(key) is some(was)
+          and was.records == now.records
+          and was.verdict_of(caller.side.other()) == :accepted
+          and (was.verdict_of(caller.side) == :accepted
+            or (command is :accept(acceptance) and any seen in acceptance.pairs {
+              seen.pair == key.1 and seen.revisions == now.revisions()
+            }))
+      }
+    }
+  }
 
   match command {
     :list(as_of, listing) => ok_line(commands.replace_list(edit state, caller, as_of, listing))
