@@ -3,6 +3,7 @@
 import ./access { Caller }
 import ./commands { Command }
 import ./pairs { Answer, Pair, PairNumber }
+import ./records { RecordId }
 import ./sides { Side }
 import ./state { PairKey, RecordKey, RejectionKey, State }
 
@@ -20,6 +21,15 @@ pub spec fn keeps_other_books(before: State, after: State, partner: Str) -> Bool
     and every key: RejectionKey {
       key.0 == partner or after.rejections.row(key) == before.rejections.row(key)
     }
+}
+
+// ## Records
+
+// None of this side's records is added, amended or withdrawn, and its list keeps its date.
+pub spec fn keeps_list(before: State, after: State, partner: Str, side: Side) -> Bool {
+  after.book(partner).as_of.of(side) == before.book(partner).as_of.of(side) and every id: RecordId {
+    after.record(partner, side, id) == before.record(partner, side, id)
+  }
 }
 
 // ## Pairs
@@ -99,7 +109,9 @@ spec fn gives(command: Command, number: PairNumber, answer: Answer) -> Bool {
 pub spec fn is_edit_by(before: State, after: State, caller: Caller) -> Bool {
   keeps_other_books(before, after, caller.partner)
     and if before.is_valid() {
-      after.is_valid() and only_amends_or_regroups(before, after, caller.side)
+      after.is_valid()
+        and only_amends_or_regroups(before, after, caller.side)
+        and keeps_list(before, after, caller.partner, caller.side.other())
     }
 }
 
@@ -110,5 +122,7 @@ pub spec fn is_regrouping(before: State, after: State, partner: Str) -> Bool {
       after.is_valid()
         and only_amends_or_regroups(before, after, :bank)
         and only_amends_or_regroups(before, after, :partner)
+        and keeps_list(before, after, partner, :bank)
+        and keeps_list(before, after, partner, :partner)
     }
 }

@@ -169,6 +169,34 @@ pub spec fn State.has_paired_ids_among(
   }
 }
 
+// The record with this id, wherever it's kept.
+pub spec fn State.record(self, partner: Str, side: Side, id: RecordId) -> Record? {
+  opaque
+  if @pair_number(partner, side, id) is some(number) {
+    @pairs.row((partner, number))?.records.of(side)
+  } else {
+    @unpaired.row(record_key(partner, side, id))?.record
+  }
+}
+
+spec fn State.pair_number(self, partner: Str, side: Side, id: RecordId) -> PairNumber? {
+  opaque
+
+  claim if result is some(number) {
+    @pairs.row((partner, number)) is some(pair) and pair.records.of(side).id == id
+  }
+
+  claim every number: PairNumber {
+    if @pairs.row((partner, number)) is some(pair) and pair.records.of(side).id == id {
+      result is not none
+    }
+  }
+
+  (key, _) = try @pairs.entries()
+    .first_where(((key, pair)) => key.0 == partner and pair.records.of(side).id == id)
+  key.1
+}
+
 pub type Place = paired(PairNumber, Pair) | unpaired(Unpaired)
 
 pub fn State.place_of(self, key: RecordKey) -> Place fails Refusal {

@@ -95,6 +95,12 @@ fn change(caller: Caller, command: Command) -> Text {
 fn carry_out(edit state: State, caller: Caller, command: Command) -> Text fails Refusal {
   claim if succeeds and (old state).is_valid() { state.is_valid() }
   claim if succeeds { rights.keeps_other_books(old state, state, caller.partner) }
+
+  // **Nobody amends for the other side.**
+  claim if succeeds and (old state).is_valid() {
+    rights.keeps_list(old state, state, caller.partner, caller.side.other())
+  }
+
   claim if succeeds and (old state).is_valid() {
     if command is :accept(_) | :dispute(_) {
       rights.only_answers(old state, state, caller, command)
