@@ -11,7 +11,7 @@ import ./records { Record, RecordId, Unpaired }
 import ./refusal { Refusal }
 import ./rights
 import ./sides { BySide, Side }
-import ./state { PairKey, record_key, Rejection, State }
+import ./state { PairKey, record_key, RecordKey, Rejection, State }
 import ./terms { Terms }
 
 // A request that writes. A list is normalized first, so that other writers needn't wait for that.
@@ -50,6 +50,11 @@ pub fn replace_list(
   listing: Listing,
 ) -> ListChanges {
   claim if succeeds { rights.is_edit_by(old state, state, caller) }
+  claim if succeeds and (old state).is_valid() {
+    state.book(caller.partner).as_of.of(caller.side) == as_of and every id: RecordId {
+      rights.gives_terms(old state, state, caller, id, listing.get(id))
+    }
+  }
 
   set_date(edit state, caller, as_of)
 
@@ -57,7 +62,13 @@ pub fn replace_list(
   current = state.records_of(caller.partner, caller.side)
   for id, _ in current {
     invariant rights.is_edit_by(old state, state, caller)
-    invariant state.has_paired_ids_among(caller.partner, caller.side, current)
+    invariant state.book(caller.partner).as_of.of(caller.side) == as_of
+    invariant if (old state).is_valid() {
+      every each: RecordId {
+        state.record(caller.partner, caller.side, each)
+          == if listing.has(each) or _rest.has(each) { current.get(each) } else { none }
+      }
+    }
 
     if listing.has(id) { continue }
     withdraw(edit state, caller, id)
@@ -66,7 +77,16 @@ pub fn replace_list(
 
   for id, terms in listing {
     invariant rights.is_edit_by(old state, state, caller)
-    invariant state.has_paired_ids_among(caller.partner, caller.side, current)
+    invariant state.book(caller.partner).as_of.of(caller.side) == as_of
+    invariant if (old state).is_valid() {
+      every each: RecordId {
+        if _rest.has(each) {
+          state.record(caller.partner, caller.side, each) == current.get(each)
+        } else {
+          rights.gives_terms(old state, state, caller, each, listing.get(each))
+        }
+      }
+    }
 
     match current.get(id) {
       none => {
@@ -86,18 +106,36 @@ pub fn replace_list(
 }
 
 fn withdraw(edit state: State, caller: Caller, id: RecordId) {
-  claim every key: PairKey {
-    if state.pairs.row(key) is some(now) { (old state).pairs.row(key)?.ids() == now.ids() }
-  }
-
   claim if succeeds { rights.is_edit_by(old state, state, caller) }
+  claim identical(state.books, (old state).books)
+  claim if succeeds and (old state).is_valid() {
+    rights.changes_one_record(old state, state, caller, id, none)
+  }
 
   key = record_key(caller.partner, caller.side, id)
   if state.place_of(key) is :paired(number, _) {
     pairing.split(edit state, caller.partner, number, caller.side, :withdrawn)
   }
 
+  spec before_removal = state
   state.unpaired.remove(key)
+  prove if (old state).is_valid() { state.is_valid() }
+  prove if (old state).is_valid() { state.record(caller.partner, caller.side, id) is none }
+  prove if (old state).is_valid() {
+    every other: RecordId {
+      other == id
+        or state.record(caller.partner, caller.side, other)
+          == before_removal.record(caller.partner, caller.side, other)
+    }
+  }
+
+  forget_rejections(edit state, key)
+}
+
+fn forget_rejections(edit state: State, key: RecordKey) {
+  claim identical(state, State { ..old state, rejections: state.rejections })
+  claim rights.keeps_other_books(old state, state, key.0)
+
   for rejection in state.rejections.all_with_key(it => it.record, key).keys() {
     state.rejections.remove(rejection)
   }
@@ -106,6 +144,8 @@ fn withdraw(edit state: State, caller: Caller, id: RecordId) {
 // A side can correct a mistyped date, even to an earlier one, until the other side has used it too.
 fn set_date(edit state: State, caller: Caller, as_of: time.Date) {
   claim if succeeds { rights.is_edit_by(old state, state, caller) }
+  claim identical(state, State { ..old state, books: state.books })
+  claim if succeeds { state.book(caller.partner).as_of.of(caller.side) == as_of }
 
   var book = state.book(caller.partner)
   if book.last_shared is some(last_shared) and as_of < last_shared {
@@ -122,6 +162,15 @@ fn set_date(edit state: State, caller: Caller, as_of: time.Date) {
 // Changes one of the caller's own records.
 pub fn amend(edit state: State, caller: Caller, amendment: Amendment) {
   claim if succeeds { rights.is_edit_by(old state, state, caller) }
+  claim if succeeds and (old state).is_valid() {
+    rights.changes_one_record(
+      old state,
+      state,
+      caller,
+      amendment.record.id,
+      amendment.record.normalize(caller.side),
+    )
+  }
 
   (id, terms) = (amendment.record.id, amendment.record.normalize(caller.side))
   place = state.place_of(record_key(caller.partner, caller.side, id))
@@ -141,11 +190,11 @@ pub fn amend(edit state: State, caller: Caller, amendment: Amendment) {
 }
 
 fn set_terms(edit state: State, caller: Caller, id: RecordId, terms: Terms) {
-  claim every key: PairKey {
-    if state.pairs.row(key) is some(now) { (old state).pairs.row(key)?.ids() == now.ids() }
-  }
-
   claim if succeeds { rights.is_edit_by(old state, state, caller) }
+  claim identical(state.books, (old state).books)
+  claim if succeeds and (old state).is_valid() {
+    rights.changes_one_record(old state, state, caller, id, terms)
+  }
 
   key = record_key(caller.partner, caller.side, id)
   _ = match state.place_of(key) {
@@ -222,7 +271,7 @@ fn answer(edit state: State, caller: Caller, number: PairNumber, given: Answer) 
 const max_rejections = 100_000  // in one book
 
 pub fn pair_by_hand(edit state: State, caller: Caller, ids: BySide<RecordId>) {
-  claim if succeeds { rights.is_edit_by(old state, state, caller) }
+  claim if succeeds { rights.is_regrouping(old state, state, caller.partner) }
 
   for side in Side.all {
     id = ids.of(side)
@@ -245,7 +294,7 @@ pub fn unpair(
   request: Objection,
   quota: Int = max_rejections,
 ) -> BySide<RecordId> {
-  claim if succeeds { rights.is_edit_by(old state, state, caller) }
+  claim if succeeds { rights.is_regrouping(old state, state, caller.partner) }
 
   pair = state.pair(caller.partner, request.pair)
   pair.check_current(request.revisions)

@@ -86,6 +86,9 @@ pub fn join(edit state: State, partner: Str, ids: BySide<RecordId>) -> PairNumbe
 
 // Leaves both of a pair's records unpaired, each with a note of what happened.
 pub fn split(edit state: State, partner: Str, number: PairNumber, ended_by: Side, cause: Ending) {
+  claim state.pairs.row((partner, number)) is none
+    and state.pairs.differs_only_at((old state).pairs, (partner, number))
+  claim identical(state.books, (old state).books)
   claim rights.is_regrouping(old state, state, partner)
 
   pair = state.pairs.get((partner, number)) else panic("only a pair that exists can be split")

@@ -6,6 +6,7 @@ import ./pairs { Answer, Pair, PairNumber }
 import ./records { RecordId }
 import ./sides { Side }
 import ./state { PairKey, RecordKey, RejectionKey, State }
+import ./terms { Terms }
 
 // **A request changes nothing in another partner's book.**
 pub spec fn keeps_other_books(before: State, after: State, partner: Str) -> Bool {
@@ -29,6 +30,41 @@ pub spec fn keeps_other_books(before: State, after: State, partner: Str) -> Bool
 pub spec fn keeps_list(before: State, after: State, partner: Str, side: Side) -> Bool {
   after.book(partner).as_of.of(side) == before.book(partner).as_of.of(side) and every id: RecordId {
     after.record(partner, side, id) == before.record(partner, side, id)
+  }
+}
+
+// The caller's record with this id now has these terms, or is withdrawn if they're none. Its
+// revision has gone up exactly if its terms have changed.
+pub spec fn gives_terms(
+  before: State,
+  after: State,
+  caller: Caller,
+  id: RecordId,
+  terms: Terms?,
+) -> Bool {
+  match (
+    before.record(caller.partner, caller.side, id),
+    after.record(caller.partner, caller.side, id),
+  ) {
+    (_, none) => terms is none
+    (none, some(now)) => terms == now.terms and now.revision == 1
+    (some(was), some(now)) => terms == now.terms
+      and now.revision == was.revision + if now.terms == was.terms { 0 } else { 1 }
+  }
+}
+
+// The same, and the caller's other records are as they were.
+pub spec fn changes_one_record(
+  before: State,
+  after: State,
+  caller: Caller,
+  id: RecordId,
+  terms: Terms?,
+) -> Bool {
+  gives_terms(before, after, caller, id, terms) and every other: RecordId {
+    other == id
+      or after.record(caller.partner, caller.side, other)
+        == before.record(caller.partner, caller.side, other)
   }
 }
 

@@ -151,27 +151,43 @@ pub fn State.unpaired_of(self, partner: Str, side: Side) -> List<Unpaired> {
 
 // All of a side's records, whether they're paired or not.
 pub fn State.records_of(self, partner: Str, side: Side) -> Map<RecordId, Record> {
-  claim @has_paired_ids_among(partner, side, result)
+  claim if @is_valid() {
+    every id: RecordId { result.get(id) == @record(partner, side, id) }
+  }
 
   paired = @pairs.all().under(partner).values().map(pair => pair.records.of(side))
   unpaired = @unpaired_of(partner, side).map(it => it.record)
-  Map.of(paired + unpaired, record => (record.id, record))
-}
-
-pub spec fn State.has_paired_ids_among(
-  self,
-  partner: Str,
-  side: Side,
-  records: Map<RecordId, Record>,
-) -> Bool {
-  every number: PairNumber {
-    if @pairs.row((partner, number)) is some(pair) { records.has(pair.records.of(side).id) }
+  prove if @is_valid() {
+    every record in paired { @record(partner, side, record.id) == record }
   }
+
+  prove if @is_valid() {
+    every record in unpaired { @record(partner, side, record.id) == record }
+  }
+
+  prove every id: RecordId {
+    if @record(partner, side, id) is some(record) { paired.has(record) or unpaired.has(record) }
+  }
+
+  Map.of(paired + unpaired, record => (record.id, record))
 }
 
 // The record with this id, wherever it's kept.
 pub spec fn State.record(self, partner: Str, side: Side, id: RecordId) -> Record? {
   opaque
+
+  claim if @is_valid() {
+    every number: PairNumber {
+      if @pairs.row((partner, number)) is some(pair) and pair.records.of(side).id == id {
+        result == pair.records.of(side)
+      }
+    }
+  }
+
+  claim if @is_valid() and @unpaired.row(record_key(partner, side, id)) is some(row) {
+    result == row.record
+  }
+
   if @pair_number(partner, side, id) is some(number) {
     @pairs.row((partner, number))?.records.of(side)
   } else {
@@ -200,6 +216,15 @@ spec fn State.pair_number(self, partner: Str, side: Side, id: RecordId) -> PairN
 pub type Place = paired(PairNumber, Pair) | unpaired(Unpaired)
 
 pub fn State.place_of(self, key: RecordKey) -> Place fails Refusal {
+  claim if succeeds {
+    match result {
+      :paired(number, pair) => identical(@pairs.row((key.0, number)), some(pair))
+        and (key == record_key(key.0, :bank, pair.records.bank.id)
+          or key == record_key(key.0, :partner, pair.records.partner.id))
+      :unpaired(row) => identical(@unpaired.row(key), some(row))
+    }
+  }
+
   if @pairs.find(it => it.record, key) is some(((_, number), pair)) { return :paired(number, pair) }
   :unpaired(@unpaired.get(key) else fail Refusal(:not_found, "the {key.1} has no record {key.2}"))
 }

@@ -10,6 +10,7 @@ import server/slots
 import ./access { Caller, Credentials }
 import ./commands { Command }
 import ./protocol { Greeting, Request }
+import ./records { RecordId }
 import ./refusal { Refusal }
 import ./reports
 import ./rights
@@ -107,6 +108,24 @@ fn carry_out(edit state: State, caller: Caller, command: Command) -> Text fails 
         and rights.has_answers(state, caller, command)
     } else {
       rights.only_amends_or_regroups(old state, state, caller.side)
+    }
+  }
+
+  // The caller's records become just what it has sent, and no other request changes them.
+  claim if succeeds and (old state).is_valid() {
+    match command {
+      :list(as_of, listing) => state.book(caller.partner).as_of.of(caller.side) == as_of
+        and every id: RecordId {
+          rights.gives_terms(old state, state, caller, id, listing.get(id))
+        }
+      :amend(it) => rights.changes_one_record(
+        old state,
+        state,
+        caller,
+        it.record.id,
+        it.record.normalize(caller.side),
+      )
+      else => rights.keeps_list(old state, state, caller.partner, caller.side)
     }
   }
 
