@@ -51,6 +51,10 @@ pub fn replace_list(
 ) -> ListChanges {
   claim if succeeds { rights.is_edit_by(old state, state, caller) }
   claim if succeeds and (old state).is_valid() {
+    rights.ends_pairs_as_asked(old state, state, caller.side, :list(as_of, listing))
+  }
+
+  claim if succeeds and (old state).is_valid() {
     state.book(caller.partner).as_of.of(caller.side) == as_of and every id: RecordId {
       rights.gives_terms(old state, state, caller, id, listing.get(id))
     }
@@ -62,6 +66,10 @@ pub fn replace_list(
   current = state.records_of(caller.partner, caller.side)
   for id, _ in current {
     invariant rights.is_edit_by(old state, state, caller)
+    invariant if (old state).is_valid() {
+      rights.ends_pairs_as_asked(old state, state, caller.side, :list(as_of, listing))
+    }
+
     invariant state.book(caller.partner).as_of.of(caller.side) == as_of
     invariant if (old state).is_valid() {
       every each: RecordId {
@@ -77,6 +85,10 @@ pub fn replace_list(
 
   for id, terms in listing {
     invariant rights.is_edit_by(old state, state, caller)
+    invariant if (old state).is_valid() {
+      rights.ends_pairs_as_asked(old state, state, caller.side, :list(as_of, listing))
+    }
+
     invariant state.book(caller.partner).as_of.of(caller.side) == as_of
     invariant if (old state).is_valid() {
       every each: RecordId {
@@ -107,6 +119,12 @@ pub fn replace_list(
 
 fn withdraw(edit state: State, caller: Caller, id: RecordId) {
   claim if succeeds { rights.is_edit_by(old state, state, caller) }
+  claim every key: PairKey {
+    if (old state).pairs.row(key) is some(was) and state.pairs.row(key) is none {
+      was.records.of(caller.side).id == id
+    }
+  }
+
   claim identical(state.books, (old state).books)
   claim if succeeds and (old state).is_valid() {
     rights.changes_one_record(old state, state, caller, id, none)
@@ -162,6 +180,7 @@ fn set_date(edit state: State, caller: Caller, as_of: time.Date) {
 // Changes one of the caller's own records.
 pub fn amend(edit state: State, caller: Caller, amendment: Amendment) {
   claim if succeeds { rights.is_edit_by(old state, state, caller) }
+  claim rights.keeps_pairs(old state, state)
   claim if succeeds and (old state).is_valid() {
     rights.changes_one_record(
       old state,
@@ -191,6 +210,7 @@ pub fn amend(edit state: State, caller: Caller, amendment: Amendment) {
 
 fn set_terms(edit state: State, caller: Caller, id: RecordId, terms: Terms) {
   claim if succeeds { rights.is_edit_by(old state, state, caller) }
+  claim rights.keeps_pairs(old state, state)
   claim identical(state.books, (old state).books)
   claim if succeeds and (old state).is_valid() {
     rights.changes_one_record(old state, state, caller, id, terms)
@@ -272,6 +292,7 @@ const max_rejections = 100_000  // in one book
 
 pub fn pair_by_hand(edit state: State, caller: Caller, ids: BySide<RecordId>) {
   claim if succeeds { rights.is_regrouping(old state, state, caller.partner) }
+  claim rights.keeps_pairs(old state, state)
 
   for side in Side.all {
     id = ids.of(side)
@@ -295,6 +316,9 @@ pub fn unpair(
   quota: Int = max_rejections,
 ) -> BySide<RecordId> {
   claim if succeeds { rights.is_regrouping(old state, state, caller.partner) }
+  claim if succeeds {
+    rights.ends_pairs_as_asked(old state, state, caller.side, :unpair(request))
+  }
 
   pair = state.pair(caller.partner, request.pair)
   pair.check_current(request.revisions)

@@ -10,6 +10,7 @@ import ./state { record_key, State }
 // book's dates or unpaired records.
 pub fn match_unpaired(edit state: State, partner: Str) {
   claim rights.is_regrouping(old state, state, partner)
+  claim rights.keeps_pairs(old state, state)
 
   pool = BySide.from(side => state.unpaired_of(partner, side).map(unpaired => unpaired.record))
   if not state.book(partner).has_agreed_date() {
@@ -58,6 +59,7 @@ fn rejected_links(state: State, partner: Str, pool: BySide<List<Record>>) -> Set
 
 fn set_standing(edit state: State, partner: Str, side: Side, id: RecordId, standing: Standing) {
   claim rights.is_regrouping(old state, state, partner)
+  claim identical(state.pairs, (old state).pairs)
 
   key = record_key(partner, side, id)
   unpaired = state.unpaired.get(key) else panic("only an unpaired record has a standing")
@@ -69,6 +71,7 @@ fn set_standing(edit state: State, partner: Str, side: Side, id: RecordId, stand
 // Both records have to be unpaired.
 pub fn join(edit state: State, partner: Str, ids: BySide<RecordId>) -> PairNumber {
   claim rights.is_regrouping(old state, state, partner)
+  claim rights.keeps_pairs(old state, state)
 
   records = BySide.from(side => {
     key = record_key(partner, side, ids.of(side))

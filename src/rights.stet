@@ -96,6 +96,26 @@ spec fn is_same_or_amended(was: Pair, now: Pair, side: Side) -> Bool {
       or now.records.of(side).revision > was.records.of(side).revision)
 }
 
+pub spec fn keeps_pairs(before: State, after: State) -> Bool {
+  every key: PairKey {
+    before.pairs.row(key) is none or after.pairs.row(key) is not none
+  }
+}
+
+// A pair ends only if the caller withdraws its own record, or rejects one that isn't agreed.
+pub spec fn ends_pairs_as_asked(before: State, after: State, side: Side, command: Command) -> Bool {
+  every key: PairKey {
+    if before.pairs.row(key) is some(was) and after.pairs.row(key) is none {
+      match command {
+        :list(_, listing) => not listing.has(was.records.of(side).id)
+        :unpair(it) =>
+          it.pair == key.1 and it.revisions == was.revisions() and was.status() != :agreed
+        else => false
+      }
+    }
+  }
+}
+
 // The only change is to the caller's answers, and each new one is in `command`.
 pub spec fn only_answers(before: State, after: State, caller: Caller, command: Command) -> Bool {
   identical(after.books, before.books)

@@ -129,6 +129,10 @@ fn carry_out(edit state: State, caller: Caller, command: Command) -> Text fails 
     }
   }
 
+  claim if succeeds and (old state).is_valid() {
+    rights.ends_pairs_as_asked(old state, state, caller.side, command)
+  }
+
   // **An amendment by either side reopens the saved pair,** whichever request made it.
   claim if succeeds and (old state).is_valid() {
     every key: PairKey {
