@@ -4,20 +4,14 @@
 // The distance between two records is the total weight of the terms that differ. A record's
 // candidates are the closest records on the other side, within max_distance, apart from those that
 // were paired at a smaller distance. Two records are paired if each is the other's only candidate.
-import ./sides { BySide, Side }
-import ./terms { Term, Terms, Value }
+part proofs/matching
 
-// What sets one contract apart from others weighs more than what's often booked wrongly.
-table weight(term: Term) -> Int {
-  :product or :currency or :notional or :rate  => 2
-  :trade_date or :start_date or :end_date      => 2
-  :payer or :index or :frequency or :day_count => 1
-}
+import ./fingerprints { distance }
+import ./search { Search }
+import ./sides { BySide, Side }
+import ./terms { Terms }
 
 const max_distance = 4
-
-// A record may have more candidates than this, but no more are kept.
-const max_candidates = 10
 
 // One record from each side.
 pub type Link = BySide<Size>
@@ -29,7 +23,7 @@ pub type Candidates = BySide<List<List<Size>>>
 pub fn counterpart(candidates: Candidates, side: Side, at: Size) -> Size? {
   require at < candidates.of(side).size
 
-  // **Ties are never broken.** Two records are paired exactly when neither has another candidate.
+  // Two records are paired exactly when neither has another candidate.
   claim every other: Size {
     (result == other)
       == (candidates.of(side)[at] == [other] and candidates.of(side.other())[other] == [at])
@@ -39,31 +33,22 @@ pub fn counterpart(candidates: Candidates, side: Side, at: Size) -> Size? {
   if candidates.of(side.other())[other] == [at] { other } else { none }
 }
 
-// A rejected link's records are never each other's candidates.
-//
-// Comparing every record with every other would take minutes on two full lists. Instead, for each
-// set of terms that may differ, this groups the records by the rest of their terms. It takes the
-// lightest sets first, so a record's first candidates are its closest.
+// A rejected link's records are never each other's candidates. This looks at the smallest distances
+// first, so a record's first candidates are its closest.
 pub fn find_candidates(lists: BySide<List<Terms>>, rejected: Set<Link>) -> Candidates {
-  prints = fingerprints(lists)
+  claim result.bank.size == lists.bank.size and result.partner.size == lists.partner.size
+  claim Matching { lists, rejected, candidates: result }.breaks_no_tie()
+
+  prints = fingerprints.of(lists)
   var candidates: Candidates = lists.map(list => List.filled(list.size, List<Size>()))
-  for distance in 0..=max_distance {
+  for reach in 0..max_distance + 1 {
+    invariant Matching { lists, rejected, candidates }.is_settled(reach)
+
+    spec before = Matching { lists, rejected, candidates }
     free = BySide.from(side => free_records(candidates, side))
-    for side in Side.all {
-      seekers = free.of(side).filter(at => candidates.of(side)[at].is_empty())
-      if seekers.is_empty() { continue }
-      for ignored in term_sets_weighing(distance) {
-        groups = free.of(side.other()).group_by(at => without(prints.of(side.other())[at], ignored))
-        for seeker in seekers {
-          group = groups.get(without(prints.of(side)[seeker], ignored)) else continue
-          edit found = candidates.of(side)[seeker]
-          for other in group {
-            if found.size == max_candidates { break }
-            if not rejected.has(BySide.facing(side, seeker, other)) { found.push_unique(other) }
-          }
-        }
-      }
-    }
+    Search(:bank, prints, free, rejected).run(reach, edit candidates.bank)
+    Search(:partner, prints, free, rejected).run(reach, edit candidates.partner)
+    proof round_settles(before, candidates, reach)
   }
 
   candidates
@@ -71,6 +56,10 @@ pub fn find_candidates(lists: BySide<List<Terms>>, rejected: Set<Link>) -> Candi
 
 // The records that aren't paired so far.
 fn free_records(candidates: Candidates, side: Side) -> List<Size> {
+  claim every at: Size {
+    result.has(at) == (at < candidates.of(side).size and counterpart(candidates, side, at) is none)
+  }
+
   var free = List<Size>()
   for at in 0..candidates.of(side).size {
     if counterpart(candidates, side, at) is none { free.push(at) }
@@ -79,31 +68,54 @@ fn free_records(candidates: Candidates, side: Side) -> List<Size> {
   free
 }
 
-fn term_sets_weighing(total: Int) -> List<List<Term>> {
-  var sets: List<List<Term>> = [[]]
-  for term in Term.all {
-    sets.append(sets.map(set => set + [term]).filter(set => set.sum(weight) <= total))
-  }
+// ## What's claimed of the result
 
-  sets.filter(set => set.sum(weight) == total)
-}
+pub spec data Matching { lists: BySide<List<Terms>>, rejected: Set<Link>, candidates: Candidates }
 
-// A number for each term, which is the same in two records exactly when their values are.
-type Fingerprint = [u32; 11]
-
-fn fingerprints(lists: BySide<List<Terms>>) -> BySide<List<Fingerprint>> {
-  var numbers = Map<Value, u32>()
-  lists.map(list => list.map(terms => {
-    var print: Fingerprint = [0; 11]
-    for term in Term.all {
-      print[Int(term)] = numbers.get_or_insert(terms.value(term), u32(numbers.size))
+// **No record is chosen over an equally good one.** Any rival that's as close has been rejected, or
+// is paired with a record that's closer to it.
+pub spec fn Matching.breaks_no_tie(self) -> Bool {
+  every side: Side {
+    every at: Size {
+      every other: Size {
+        if @are_chosen(side, at, other) {
+          @allows(side, at, other) and @gap(side, at, other) <= 4 and every rival: Size {
+            if rival != other
+                and @allows(side, at, rival)
+                and @gap(side, at, rival) <= @gap(side, at, other) {
+              @has_closer_partner(side.other(), rival, @gap(side, at, rival))
+            }
+          }
+        }
+      }
     }
-
-    print
-  }))
+  }
 }
 
-fn without(take print: Fingerprint, ignored: [Term]) -> Fingerprint {
-  for term in ignored { print[Int(term)] = 0 }
-  print
+pub spec fn Matching.are_chosen(self, side: Side, at: Size, other: Size) -> Bool {
+  at < @candidates.of(side).size
+    and other < @candidates.of(side.other()).size
+    and @candidates.of(side)[at] == [other]
+    and @candidates.of(side.other())[other] == [at]
+}
+
+spec fn Matching.allows(self, side: Side, at: Size, other: Size) -> Bool {
+  other < @lists.of(side.other()).size and not @rejected.has(BySide.facing(side, at, other))
+}
+
+spec fn Matching.has_closer_partner(self, side: Side, at: Size, limit: Int) -> Bool {
+  any other: Size {
+    @are_chosen(side, at, other) and @gap(side, at, other) < limit
+  }
+}
+
+spec fn Matching.gap(self, side: Side, at: Size, other: Size) -> Int {
+  claim result >= 0
+
+  link = BySide.facing(side, at, other)
+  if link.bank < @lists.bank.size and link.partner < @lists.partner.size {
+    distance(@lists.bank[link.bank], @lists.partner[link.partner])
+  } else {
+    0
+  }
 }

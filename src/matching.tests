@@ -1,6 +1,6 @@
 import sim { one_of }
 import ./samples { swap }
-import ./terms { Amount, Percent }
+import ./terms { Amount, Percent, Term }
 
 // Returns the sample swap, with another value for each of these terms.
 fn varied(changed: [Term]) -> Terms {
