@@ -13,6 +13,7 @@ import ./rights
 import ./sides { BySide, Side }
 import ./state { PairKey, record_key, RecordKey, Rejection, State }
 import ./terms { Terms }
+import ./ties
 
 // A request that writes. A list is normalized first, so that other writers needn't wait for that.
 pub type Command =
@@ -51,6 +52,10 @@ pub fn replace_list(
 ) -> ListChanges {
   claim if succeeds { rights.is_edit_by(old state, state, caller) }
   claim if succeeds and (old state).is_valid() {
+    ties.are_unbroken(state, caller.partner, (old state).book(caller.partner).last_pair)
+  }
+
+  claim if succeeds and (old state).is_valid() {
     rights.ends_pairs_as_asked(old state, state, caller.side, :list(as_of, listing))
   }
 
@@ -61,6 +66,7 @@ pub fn replace_list(
   }
 
   set_date(edit state, caller, as_of)
+  spec book = state.book(caller.partner)
 
   var changes = ListChanges {}
   current = state.records_of(caller.partner, caller.side)
@@ -70,7 +76,7 @@ pub fn replace_list(
       rights.ends_pairs_as_asked(old state, state, caller.side, :list(as_of, listing))
     }
 
-    invariant state.book(caller.partner).as_of.of(caller.side) == as_of
+    invariant state.book(caller.partner) == book
     invariant if (old state).is_valid() {
       every each: RecordId {
         state.record(caller.partner, caller.side, each)
@@ -89,7 +95,7 @@ pub fn replace_list(
       rights.ends_pairs_as_asked(old state, state, caller.side, :list(as_of, listing))
     }
 
-    invariant state.book(caller.partner).as_of.of(caller.side) == as_of
+    invariant state.book(caller.partner) == book
     invariant if (old state).is_valid() {
       every each: RecordId {
         if _rest.has(each) {
@@ -162,6 +168,7 @@ fn forget_rejections(edit state: State, key: RecordKey) {
 // A side can correct a mistyped date, even to an earlier one, until the other side has used it too.
 fn set_date(edit state: State, caller: Caller, as_of: time.Date) {
   claim if succeeds { rights.is_edit_by(old state, state, caller) }
+  claim state.book(caller.partner).last_pair == (old state).book(caller.partner).last_pair
   claim identical(state, State { ..old state, books: state.books })
   claim if succeeds { state.book(caller.partner).as_of.of(caller.side) == as_of }
 
@@ -180,6 +187,10 @@ fn set_date(edit state: State, caller: Caller, as_of: time.Date) {
 // Changes one of the caller's own records.
 pub fn amend(edit state: State, caller: Caller, amendment: Amendment) {
   claim if succeeds { rights.is_edit_by(old state, state, caller) }
+  claim if succeeds and (old state).is_valid() {
+    ties.are_unbroken(state, caller.partner, (old state).book(caller.partner).last_pair)
+  }
+
   claim rights.keeps_pairs(old state, state)
   claim if succeeds and (old state).is_valid() {
     rights.changes_one_record(
@@ -292,6 +303,10 @@ const max_rejections = 100_000  // in one book
 
 pub fn pair_by_hand(edit state: State, caller: Caller, ids: BySide<RecordId>) {
   claim if succeeds { rights.is_regrouping(old state, state, caller.partner) }
+  claim if succeeds and (old state).is_valid() {
+    ties.are_unbroken(state, caller.partner, (old state).book(caller.partner).last_pair + 1)
+  }
+
   claim rights.keeps_pairs(old state, state)
 
   for side in Side.all {
@@ -316,6 +331,10 @@ pub fn unpair(
   quota: Int = max_rejections,
 ) -> BySide<RecordId> {
   claim if succeeds { rights.is_regrouping(old state, state, caller.partner) }
+  claim if succeeds and (old state).is_valid() {
+    ties.are_unbroken(state, caller.partner, (old state).book(caller.partner).last_pair)
+  }
+
   claim if succeeds {
     rights.ends_pairs_as_asked(old state, state, caller.side, :unpair(request))
   }

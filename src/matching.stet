@@ -99,17 +99,17 @@ pub spec fn Matching.are_chosen(self, side: Side, at: Size, other: Size) -> Bool
     and @candidates.of(side.other())[other] == [at]
 }
 
-spec fn Matching.allows(self, side: Side, at: Size, other: Size) -> Bool {
+pub spec fn Matching.allows(self, side: Side, at: Size, other: Size) -> Bool {
   other < @lists.of(side.other()).size and not @rejected.has(BySide.facing(side, at, other))
 }
 
-spec fn Matching.has_closer_partner(self, side: Side, at: Size, limit: Int) -> Bool {
+pub spec fn Matching.has_closer_partner(self, side: Side, at: Size, limit: Int) -> Bool {
   any other: Size {
     @are_chosen(side, at, other) and @gap(side, at, other) < limit
   }
 }
 
-spec fn Matching.gap(self, side: Side, at: Size, other: Size) -> Int {
+pub spec fn Matching.gap(self, side: Side, at: Size, other: Size) -> Int {
   claim result >= 0
 
   link = BySide.facing(side, at, other)

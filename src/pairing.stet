@@ -1,53 +1,96 @@
 // Moves records into pairs and out of them.
-import ./matching { Link }
+part proofs/pairing
+
+import ./matching { Candidates, Link, Matching }
 import ./pairs { Pair, PairNumber }
 import ./records { Ending, FormerPair, Record, RecordId, Standing, Unpaired }
 import ./rights
 import ./sides { BySide, Side }
-import ./state { record_key, State }
+import ./state { record_key, RecordKey, State }
+import ./ties
 
 // Pairs what can be paired, and says where each other record stands. Call it after any change to a
 // book's dates or unpaired records.
 pub fn match_unpaired(edit state: State, partner: Str) {
   claim rights.is_regrouping(old state, state, partner)
   claim rights.keeps_pairs(old state, state)
+  claim if (old state).is_valid() {
+    ties.are_unbroken(state, partner, (old state).book(partner).last_pair)
+  }
 
-  pool = BySide.from(side => state.unpaired_of(partner, side).map(unpaired => unpaired.record))
+  pool = BySide.from(side => state.unpaired_of(partner, side))
   if not state.book(partner).has_agreed_date() {
     for side in Side.all {
-      for record in pool.of(side) { set_standing(edit state, partner, side, record.id, :waiting) }
+      invariant only_sets_standings(old state, state, partner)
+
+      for record in pool.of(side) {
+        invariant only_sets_standings(old state, state, partner)
+
+        set_standing(edit state, partner, side, record.id, :waiting)
+      }
     }
 
     return
   }
 
   lists = pool.map(records => records.map(record => record.terms))
-  candidates = matching.find_candidates(lists, rejected_links(state, partner, pool))
-  for side in Side.all {
+  rejected = rejected_links(state, partner, pool)
+  candidates = matching.find_candidates(lists, rejected)
+  join_chosen(edit state, partner, pool, candidates)
+  proof if (old state).is_valid() {
+    joining_breaks_no_tie(old state, state, partner, pool, Matching { lists, rejected, candidates })
+  }
+
+  set_standings(edit state, partner, pool, candidates)
+}
+
+type Pool = BySide<List<Record>>
+
+fn join_chosen(edit state: State, partner: Str, pool: Pool, candidates: Candidates) {
+  proved require candidates.bank.size == pool.bank.size
+    and candidates.partner.size == pool.partner.size
+  claim rights.is_regrouping(old state, state, partner) and rights.keeps_pairs(old state, state)
+  claim if is_pool_of(old state, partner, pool) {
+    has_joined(old state, state, partner, pool, candidates, pool.bank.size)
+  }
+
+  for at, record in pool.bank {
     invariant rights.is_regrouping(old state, state, partner)
+      and rights.keeps_pairs(old state, state)
+    invariant if is_pool_of(old state, partner, pool) {
+      has_joined(old state, state, partner, pool, candidates, at)
+    }
 
-    others = pool.of(side.other())
+    other = matching.counterpart(candidates, :bank, at) else continue
+    _ = join(edit state, partner, BySide { bank: record.id, partner: pool.partner[other].id })
+  }
+}
+
+fn set_standings(edit state: State, partner: Str, pool: Pool, candidates: Candidates) {
+  claim only_sets_standings(old state, state, partner)
+
+  for side in Side.all {
+    invariant only_sets_standings(old state, state, partner)
+
     for at, record in pool.of(side) {
-      invariant rights.is_regrouping(old state, state, partner)
+      invariant only_sets_standings(old state, state, partner)
 
-      if matching.counterpart(candidates, side, at) is some(other) {
-        // Both sides come here for the same pair.
-        if side is :partner { continue }
-        _ = join(edit state, partner, BySide { bank: record.id, partner: others[other].id })
-      } else {
-        ids = candidates.of(side)[at].map(other => others[other].id).sorted()
-        standing: Standing = if ids.is_empty() { :unmatched } else { :ambiguous(ids) }
-        set_standing(edit state, partner, side, record.id, standing)
-      }
+      if matching.counterpart(candidates, side, at) is not none { continue }
+      ids = candidates.of(side)[at].map(other => pool.of(side.other())[other].id).sorted()
+      standing: Standing = if ids.is_empty() { :unmatched } else { :ambiguous(ids) }
+      set_standing(edit state, partner, side, record.id, standing)
     }
   }
 }
 
-fn rejected_links(state: State, partner: Str, pool: BySide<List<Record>>) -> Set<Link> {
-  positions =
-    pool.map(records => Map.of_pairs(List.filled_by(records.size, at => (records[at].id, at))))
+fn rejected_links(state: State, partner: Str, pool: Pool) -> Set<Link> {
+  claim are_rejections_of(state, partner, pool, result)
+
+  positions = pool.map(positions_by_id)
   var links = Set<Link>()
   for (_, bank_id, partner_id) in state.rejections.all().under(partner).keys() {
+    invariant are_rejections_of(state, partner, pool, links)
+
     // A record that has been paired since isn't in the pool.
     bank_at = positions.bank.get(bank_id) else continue
     partner_at = positions.partner.get(partner_id) else continue
@@ -57,9 +100,16 @@ fn rejected_links(state: State, partner: Str, pool: BySide<List<Record>>) -> Set
   links
 }
 
+fn positions_by_id(records: List<Record>) -> Map<RecordId, Size> {
+  claim every id, at in result { at < records.size and records[at].id == id }
+
+  var positions = Map<RecordId, Size>()
+  for at, record in records { positions[record.id] = at }
+  positions
+}
+
 fn set_standing(edit state: State, partner: Str, side: Side, id: RecordId, standing: Standing) {
-  claim rights.is_regrouping(old state, state, partner)
-  claim identical(state.pairs, (old state).pairs)
+  claim only_sets_standings(old state, state, partner)
 
   key = record_key(partner, side, id)
   unpaired = state.unpaired.get(key) else panic("only an unpaired record has a standing")
@@ -70,6 +120,23 @@ fn set_standing(edit state: State, partner: Str, side: Side, id: RecordId, stand
 
 // Both records have to be unpaired.
 pub fn join(edit state: State, partner: Str, ids: BySide<RecordId>) -> PairNumber {
+  claim identical(state.rejections, (old state).rejections)
+  claim result == (old state).book(partner).last_pair + 1
+    and state.book(partner).last_pair == result
+  claim state.pairs.differs_only_at((old state).pairs, (partner, result))
+  claim state.pairs.row((partner, result)) is some(pair)
+    and (old state).unpaired.row(record_key(partner, :bank, ids.bank))?.record == pair.records.bank
+    and (old state).unpaired.row(record_key(partner, :partner, ids.partner))?.record
+      == pair.records.partner
+  claim every key: RecordKey {
+    if key == record_key(partner, :bank, ids.bank)
+        or key == record_key(partner, :partner, ids.partner) {
+      state.unpaired.row(key) is none
+    } else {
+      state.unpaired.row(key) == (old state).unpaired.row(key)
+    }
+  }
+
   claim rights.is_regrouping(old state, state, partner)
   claim rights.keeps_pairs(old state, state)
 

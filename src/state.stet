@@ -145,8 +145,19 @@ pub fn State.pair(self, partner: Str, number: PairNumber) -> Pair fails Refusal 
 }
 
 // In the order of their ids.
-pub fn State.unpaired_of(self, partner: Str, side: Side) -> List<Unpaired> {
-  @unpaired.all().under((partner, side.name)).values()
+pub fn State.unpaired_of(self, partner: Str, side: Side) -> List<Record> {
+  claim if @is_valid() { @has_just_unpaired(partner, side, result) }
+
+  @unpaired.all().under((partner, side.name)).values().map(row => row.record)
+}
+
+pub spec fn State.has_just_unpaired(self, partner: Str, side: Side, records: [Record]) -> Bool {
+  (every record in records {
+    @unpaired.row(record_key(partner, side, record.id))?.record == record
+  })
+    and every id: RecordId {
+      if @unpaired.row(record_key(partner, side, id)) is some(row) { records.has(row.record) }
+    }
 }
 
 // All of a side's records, whether they're paired or not.
@@ -156,7 +167,7 @@ pub fn State.records_of(self, partner: Str, side: Side) -> Map<RecordId, Record>
   }
 
   paired = @pairs.all().under(partner).values().map(pair => pair.records.of(side))
-  unpaired = @unpaired_of(partner, side).map(it => it.record)
+  unpaired = @unpaired_of(partner, side)
   prove if @is_valid() {
     every record in paired { @record(partner, side, record.id) == record }
   }

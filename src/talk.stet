@@ -16,6 +16,7 @@ import ./reports
 import ./rights
 import ./sides { BySide }
 import ./state { database, PairKey, State }
+import ./ties
 
 const max_greeting_size = 4_096
 const max_request_size = 32 << 20
@@ -131,6 +132,12 @@ fn carry_out(edit state: State, caller: Caller, command: Command) -> Text fails 
 
   claim if succeeds and (old state).is_valid() {
     rights.ends_pairs_as_asked(old state, state, caller.side, command)
+  }
+
+  // **The server breaks no tie** in the pairs that it makes. Only the one that's asked for may.
+  claim if succeeds and (old state).is_valid() {
+    by_hand = if command is :pair(_) { 1 } else { 0 }
+    ties.are_unbroken(state, caller.partner, (old state).book(caller.partner).last_pair + by_hand)
   }
 
   // **An amendment by either side reopens the saved pair,** whichever request made it.

@@ -1,0 +1,143 @@
+// Carries matching's claim, which is about positions in two lists, over to the saved pairs.
+part of pairing
+
+spec fn only_sets_standings(before: State, after: State, partner: Str) -> Bool {
+  identical(after, State { ..before, unpaired: after.unpaired })
+    and rights.is_regrouping(before, after, partner)
+    and every key: RecordKey {
+      after.unpaired.row(key)?.record == before.unpaired.row(key)?.record
+    }
+}
+
+spec fn is_pool_of(state: State, partner: Str, pool: Pool) -> Bool {
+  state.is_valid()
+    and state.has_just_unpaired(partner, :bank, pool.bank)
+    and state.has_just_unpaired(partner, :partner, pool.partner)
+}
+
+// Each link is a rejection in this partner's own book.
+spec fn are_rejections_of(state: State, partner: Str, pool: Pool, links: Set<Link>) -> Bool {
+  every link in links {
+    link.bank < pool.bank.size
+      and link.partner < pool.partner.size
+      and state.rejections.row((partner, pool.bank[link.bank].id, pool.partner[link.partner].id))
+        is not none
+  }
+}
+
+spec fn is_chosen(pool: Pool, candidates: Candidates, b: Size, p: Size) -> Bool {
+  b < pool.bank.size
+    and p < pool.partner.size
+    and b < candidates.bank.size
+    and p < candidates.partner.size
+    and candidates.bank[b] == [p]
+    and candidates.partner[p] == [b]
+}
+
+// Each new pair was chosen, and the choices among the bank's first `count` records are no longer
+// unpaired.
+spec fn has_joined(
+  before: State,
+  after: State,
+  partner: Str,
+  pool: Pool,
+  candidates: Candidates,
+  count: Int,
+) -> Bool {
+  identical(after.rejections, before.rejections)
+    and (every key: RecordKey {
+      after.unpaired.row(key) is none or after.unpaired.row(key) == before.unpaired.row(key)
+    })
+    and (every number: PairNumber {
+      if number > before.book(partner).last_pair
+          and after.pairs.row((partner, number)) is some(pair) {
+        any b: Size {
+          any p: Size {
+            is_chosen(pool, candidates, b, p)
+              and pair.records.bank == pool.bank[b]
+              and pair.records.partner == pool.partner[p]
+          }
+        }
+      }
+    })
+    and every b: Size {
+      every p: Size {
+        if b < count and is_chosen(pool, candidates, b, p) {
+          after.unpaired.row(record_key(partner, :bank, pool.bank[b].id)) is none
+            and after.unpaired.row(record_key(partner, :partner, pool.partner[p].id)) is none
+        }
+      }
+    }
+}
+
+spec fn is_outcome(before: State, after: State, partner: Str, pool: Pool, found: Matching) -> Bool {
+  is_pool_of(before, partner, pool)
+    and found.lists.bank == pool.bank.map(record => record.terms)
+    and found.lists.partner == pool.partner.map(record => record.terms)
+    and found.candidates.bank.size == pool.bank.size
+    and found.candidates.partner.size == pool.partner.size
+    and are_rejections_of(before, partner, pool, found.rejected)
+    and found.breaks_no_tie()
+    and has_joined(before, after, partner, pool, found.candidates, pool.bank.size)
+}
+
+proof fn joining_breaks_no_tie(
+  before: State,
+  after: State,
+  partner: Str,
+  pool: Pool,
+  found: Matching,
+) {
+  require is_outcome(before, after, partner, pool, found)
+  claim ties.are_unbroken(after, partner, before.book(partner).last_pair)
+
+  last = before.book(partner).last_pair
+  prove every b: Size {
+    every p: Size {
+      if is_chosen(pool, found.candidates, b, p) {
+        chosen = BySide { bank: pool.bank[b], partner: pool.partner[p] }
+        ties.gap(chosen) <= 4
+          and ties.has_no_rival(after, partner, last, chosen, :bank)
+          and ties.has_no_rival(after, partner, last, chosen, :partner)
+      }
+    }
+  } by {
+    choice_has_no_rival(before, after, partner, pool, found, :bank, b, p)
+    choice_has_no_rival(before, after, partner, pool, found, :partner, p, b)
+  }
+}
+
+proof fn choice_has_no_rival(
+  before: State,
+  after: State,
+  partner: Str,
+  pool: Pool,
+  found: Matching,
+  side: Side,
+  at: Size,
+  other: Size,
+) {
+  require is_outcome(before, after, partner, pool, found) and found.are_chosen(side, at, other)
+
+  spec chosen = BySide.facing(side, pool.of(side)[at], pool.of(side.other())[other])
+  claim ties.gap(chosen) <= 4
+    and ties.has_no_rival(after, partner, before.book(partner).last_pair, chosen, side)
+
+  prove found.are_chosen(side.other(), other, at)
+  prove every rival in 0..pool.of(side).size {
+    instead = ties.with_rival(chosen, side, pool.of(side)[rival])
+    if rival != at and ties.is_as_good(after, partner, instead, chosen) {
+      found.has_closer_partner(side, rival, ties.gap(instead))
+    }
+  } by {
+    prove found.allows(side.other(), other, rival)
+      or not ties.is_as_good(
+        after,
+        partner,
+        ties.with_rival(chosen, side, pool.of(side)[rival]),
+        chosen,
+      )
+    prove found.gap(side.other(), other, rival)
+      == ties.gap(ties.with_rival(chosen, side, pool.of(side)[rival]))
+  }
+}
