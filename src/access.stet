@@ -28,6 +28,16 @@ pub type Caller { pub readonly partner: Text, pub readonly side: Side }
 
 // A partner's token opens its own book, and the bank's opens any partner's.
 pub fn sign_in(socket: net.Conn, hello: Hello, credentials: Credentials) -> Caller {
+  // **A partner's token opens only its own book,** and a side's token speaks only for that side.
+  claim if succeeds {
+    any auth_throttle.verify_token_text(_, token, tokens) returned answer {
+      token == hello.token
+        and identical(tokens, credentials.tokens.of(result.side))
+        and answer is :valid(name)
+        and (result.side is :bank or name == result.partner)
+    }
+  }
+
   tokens = credentials.tokens
   is_allowed = match auth_throttle.verify_token_text(socket, hello.token, tokens.of(hello.side)) {
     :valid(name) => match hello.side {

@@ -10,6 +10,7 @@ import server/listener
 import server/rate
 import server/saved_state
 import ./access { Credentials }
+import ./privacy
 import ./state { database }
 import ./talk
 

@@ -6,7 +6,7 @@ import ./pairs { Pair, PairNumber, Revisions, Status }
 import ./protocol { PairsQuery, UnpairedQuery }
 import ./records { FormerPair, Record, RecordId, Unpaired, UnpairedStatus }
 import ./sides { BySide, Side }
-import ./state { owner_of, record_key, State }
+import ./state { owner_of, PairKey, record_key, RecordKey, State }
 import ./terms { Term }
 
 const page_size = 500
@@ -22,16 +22,54 @@ pub data Summary is Json {
   unpaired: Map<Text, Int>,
 }
 
+// The store counts no further than 1 << 50.
+pub spec fn pair_count(state: State, partner: Text, status: Status) -> Int {
+  min(state.pairs.rows_with(it => it.status, (partner, status.name)).size(), 1 << 50)
+}
+
+pub spec fn unpaired_count(state: State, partner: Text, status: UnpairedStatus) -> Int {
+  min(state.unpaired.rows_with(it => it.status, (partner, status.name)).size(), 1 << 50)
+}
+
 pub fn summary(state: State, caller: Caller) -> Summary {
-  Summary {
-    as_of: state.book(caller.partner).as_of,
-    pairs: Map.of(Status.all, status => {
-      (status.name, state.pairs.count_by(it => it.status, (caller.partner, status.name)))
-    }),
-    unpaired: Map.of(UnpairedStatus.all, status => {
-      (status.name, state.unpaired.count_by(it => it.status, (caller.partner, status.name)))
-    }),
+  claim every name, _ in result.pairs {
+    any status: Status { status.name == name }
   }
+
+  claim every name, _ in result.unpaired {
+    any status: UnpairedStatus { status.name == name }
+  }
+
+  claim every status: Status {
+    result.pairs.get(status.name) == pair_count(state, caller.partner, status)
+  }
+
+  claim every status: UnpairedStatus {
+    result.unpaired.get(status.name) == unpaired_count(state, caller.partner, status)
+  }
+
+  var pairs = Map<Text, Int>(), unpaired = Map<Text, Int>()
+  for at, status in Status.all {
+    invariant every done: Status {
+      if Int(done) < at {
+        pairs.get(done.name) == pair_count(state, caller.partner, done)
+      }
+    }
+
+    pairs[status.name] = state.pairs.count_by(it => it.status, (caller.partner, status.name))
+  }
+
+  for at, status in UnpairedStatus.all {
+    invariant every done: UnpairedStatus {
+      if Int(done) < at {
+        unpaired.get(done.name) == unpaired_count(state, caller.partner, done)
+      }
+    }
+
+    unpaired[status.name] = state.unpaired.count_by(it => it.status, (caller.partner, status.name))
+  }
+
+  Summary { as_of: state.book(caller.partner).as_of, pairs, unpaired }
 }
 
 pub data RecordView is Json { id: RecordId, revision: Int, terms: Map<Text, Text> }
@@ -69,6 +107,14 @@ pub data PairView is Json {
 }
 
 fn pair_view(number: PairNumber, pair: Pair) -> PairView {
+  claim result.status == pair.status() and result.revisions == pair.revisions()
+
+  // **Every term that differs is reported,** and no other.
+  claim every term: Term {
+    result.differences.has(term.name)
+      == (pair.records.bank.terms.value(term) != pair.records.partner.terms.value(term))
+  }
+
   differing = terms.differences(pair.records.bank.terms, pair.records.partner.terms)
   PairView {
     pair: number,
@@ -83,6 +129,15 @@ fn pair_view(number: PairNumber, pair: Pair) -> PairView {
 }
 
 pub fn pairs_page(state: State, caller: Caller, query: PairsQuery) -> Page<PairView> {
+  // **Only the caller's own pairs are shown.**
+  claim every item in result.items {
+    any key: PairKey {
+      key.0 == caller.partner
+        and state.pairs.row(key) is some(pair)
+        and identical(item, pair_view(key.1, pair))
+    }
+  }
+
   page = match query.status {
     none => state.pairs.all()
       .under(caller.partner)
@@ -116,16 +171,38 @@ fn unpaired_view(side: Side, unpaired: Unpaired) -> UnpairedView {
 }
 
 pub fn unpaired_page(state: State, caller: Caller, query: UnpairedQuery) -> Page<UnpairedView> {
+  // **Only records in the caller's own book are shown.**
+  claim every item in result.items {
+    any key: RecordKey {
+      key.0 == caller.partner
+        and state.unpaired.row(key) is some(row)
+        and identical(item, unpaired_view(owner_of(key), row))
+    }
+  }
+
+  prove every status: UnpairedStatus {
+    every key: RecordKey {
+      if state.unpaired.rows_with(it => it.status, (caller.partner, status.name)).get(key)
+          is some(row) {
+        key.0 == caller.partner and identical(state.unpaired.row(key), some(row))
+      }
+    }
+  }
+
   page = match query.status {
     none => state.unpaired.all()
       .under(caller.partner)
-      .page(query.cursor, page_size, (key, row) => unpaired_view(owner_of(key), row))
+      .page(query.cursor, page_size, (key, row) => (key, row))
     some(status) => state.unpaired
       .all_with_key(it => it.status, (caller.partner, status.name))
-      .page(query.cursor, page_size, (key, row) => unpaired_view(owner_of(key), row))
+      .page(query.cursor, page_size, (key, row) => (key, row))
   }
 
-  Page { items: page.items, next: page.next }
+  prove every (key, row) in page.items {
+    key.0 == caller.partner and identical(state.unpaired.row(key), some(row))
+  }
+
+  Page { items: page.items.map(((key, row)) => unpaired_view(owner_of(key), row)), next: page.next }
 }
 
 // ## One record

@@ -1,0 +1,89 @@
+// Proves that a summary and a search by id don't depend on other partners' books. Nothing calls
+// this code.
+import ./access { Caller }
+import ./pairs { Status }
+import ./records { RecordId, UnpairedStatus }
+import ./refusal { Refusal }
+import ./reports { pair_count, PlaceView, unpaired_count }
+import ./sides { Side }
+import ./state { PairKey, record_key, RecordKey, State }
+
+// The two States may differ in any way, apart from this partner's rows.
+spec fn have_same_book(a: State, b: State, partner: Str) -> Bool {
+  identical(a.books.row(partner), b.books.row(partner))
+    and (every key: PairKey {
+      key.0 != partner or identical(a.pairs.row(key), b.pairs.row(key))
+    })
+    and every key: RecordKey {
+      key.0 != partner or identical(a.unpaired.row(key), b.unpaired.row(key))
+    }
+}
+
+pub fn summary_ignores_other_books(a: State, b: State, caller: Caller) -> Bool fails nothing {
+  proved require have_same_book(a, b, caller.partner)
+  claim result
+
+  prove every status: Status {
+    pair_count(a, caller.partner, status) == pair_count(b, caller.partner, status)
+  } by {
+    same_pair_count(a, b, caller.partner, status)
+  }
+
+  prove every status: UnpairedStatus {
+    unpaired_count(a, caller.partner, status) == unpaired_count(b, caller.partner, status)
+  } by {
+    same_unpaired_count(a, b, caller.partner, status)
+  }
+
+  (in_a, in_b) = (reports.summary(a, caller), reports.summary(b, caller))
+  prove every status: Status { in_a.pairs.get(status.name) == in_b.pairs.get(status.name) }
+  prove every status: UnpairedStatus {
+    in_a.unpaired.get(status.name) == in_b.unpaired.get(status.name)
+  }
+
+  in_a == in_b
+}
+
+proof fn same_pair_count(a: State, b: State, partner: Text, status: Status) {
+  require have_same_book(a, b, partner)
+  claim pair_count(a, partner, status) == pair_count(b, partner, status)
+
+  in_a = a.pairs.rows_with(it => it.status, (partner, status.name))
+  in_b = b.pairs.rows_with(it => it.status, (partner, status.name))
+  prove every key: PairKey { identical(in_a.get(key), in_b.get(key)) }
+  prove in_a.same_as(in_b)
+  prove in_a.size() == in_b.size()
+}
+
+proof fn same_unpaired_count(a: State, b: State, partner: Text, status: UnpairedStatus) {
+  require have_same_book(a, b, partner)
+  claim unpaired_count(a, partner, status) == unpaired_count(b, partner, status)
+
+  in_a = a.unpaired.rows_with(it => it.status, (partner, status.name))
+  in_b = b.unpaired.rows_with(it => it.status, (partner, status.name))
+  prove every key: RecordKey { identical(in_a.get(key), in_b.get(key)) }
+  prove in_a.same_as(in_b)
+  prove in_a.size() == in_b.size()
+}
+
+type Outcome = found(PlaceView) | refused(Refusal)
+
+fn outcome_of_find(state: State, caller: Caller, side: Side, id: RecordId) -> Outcome {
+  :found(reports.find(state, caller, side, id) catch refusal { return :refused(refusal) })
+}
+
+// A refusal is compared too, message and all.
+pub proof fn find_ignores_other_books(
+  a: State,
+  b: State,
+  caller: Caller,
+  side: Side,
+  id: RecordId,
+) {
+  require have_same_book(a, b, caller.partner)
+  claim identical(outcome_of_find(a, caller, side, id), outcome_of_find(b, caller, side, id))
+
+  key = record_key(caller.partner, side, id)
+  prove identical(a.pairs.rows_with(it => it.record, key), b.pairs.rows_with(it => it.record, key))
+  prove identical(a.pairs.find(it => it.record, key), b.pairs.find(it => it.record, key))
+}
