@@ -29,8 +29,18 @@ pub type Command =
 pub type Listing = Map<RecordId, Terms>
 
 pub fn normalize_list(written: [WrittenRecord], writer: Side) -> Listing {
+  // No record is dropped or made up, and each is read from its writer's point of view.
+  claim if succeeds {
+    result.size == written.size
+      and every record in written { result.get(record.id) == record.normalize(writer) }
+  }
+
   var listing = Listing()
-  for record in written {
+  for at, record in written {
+    invariant listing.size == at and every done in written[..at] {
+      done.normalize(writer) returns terms and listing.get(done.id) == terms
+    }
+
     if listing.has(record.id) {
       fail Refusal(:bad_record, "record {record.id} is listed twice")
     }
