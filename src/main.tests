@@ -43,6 +43,20 @@ test "a first line that doesn't sign in closes the connection, and later lines a
   })
 }
 
+test "the server doesn't start if one token would speak for two callers" {
+  with_server(() => {
+    send_sigterm()
+    since = checkpoint()
+    start([
+      each(
+        "PARTNER_TOKENS=acme:token-of-the-bank-0",
+        "PARTNER_TOKENS=acme:token-of-acme-00000,zenith:token-of-acme-00000",
+      ),
+    ])
+    expect since.exit_codes() == [2]
+  })
+}
+
 test "a bad request is explained, and the session goes on" {
   with_server(() => {
     expect send("acme", list_as_of("2026-02-30")).contains("as_of")
