@@ -243,6 +243,9 @@ fn set_terms(edit state: State, caller: Caller, id: RecordId, terms: Terms) {
       state.pairs.update((caller.partner, number), pair => pair.amend(caller.side, terms))
     :unpaired(_) => state.unpaired.update(key, unpaired => unpaired.record.amend(terms))
   }
+
+  // An amendment moves no record, so each is still in just one place.
+  prove if (old state).is_valid() { state.is_valid() }
 }
 
 // ## Answers

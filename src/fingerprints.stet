@@ -113,7 +113,6 @@ fn Numbering.print(edit self, terms: Terms) -> Fingerprint {
 
   var print: Fingerprint = [0; 11]
   for at, term in Term.all {
-    invariant @keeps(old self)
     invariant every done: Term {
       if Int(done) < at { @numbers.get(terms.value(done)) == print[Int(done)] }
     }

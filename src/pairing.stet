@@ -23,11 +23,7 @@ pub fn match_unpaired(edit state: State, partner: Str) {
     for side in Side.all {
       invariant only_sets_standings(old state, state, partner)
 
-      for record in pool.of(side) {
-        invariant only_sets_standings(old state, state, partner)
-
-        set_standing(edit state, partner, side, record.id, :waiting)
-      }
+      for record in pool.of(side) { set_standing(edit state, partner, side, record.id, :waiting) }
     }
 
     return
@@ -55,8 +51,6 @@ fn join_chosen(edit state: State, partner: Str, pool: Pool, candidates: Candidat
   }
 
   for at, record in pool.bank {
-    invariant rights.is_regrouping(old state, state, partner)
-      and rights.keeps_pairs(old state, state)
     invariant if is_pool_of(old state, partner, pool) {
       has_joined(old state, state, partner, pool, candidates, at)
     }
@@ -73,8 +67,6 @@ fn set_standings(edit state: State, partner: Str, pool: Pool, candidates: Candid
     invariant only_sets_standings(old state, state, partner)
 
     for at, record in pool.of(side) {
-      invariant only_sets_standings(old state, state, partner)
-
       if matching.counterpart(candidates, side, at) is not none { continue }
       ids = candidates.of(side)[at].map(other => pool.of(side.other())[other].id).sorted()
       standing: Standing = if ids.is_empty() { :unmatched } else { :ambiguous(ids) }

@@ -36,10 +36,6 @@ pub fn summary_ignores_other_books(a: State, b: State, caller: Caller) -> Bool f
   }
 
   (in_a, in_b) = (reports.summary(a, caller), reports.summary(b, caller))
-  prove every status: Status { in_a.pairs.get(status.name) == in_b.pairs.get(status.name) }
-  prove every status: UnpairedStatus {
-    in_a.unpaired.get(status.name) == in_b.unpaired.get(status.name)
-  }
 
   in_a == in_b
 }
@@ -51,7 +47,6 @@ proof fn same_pair_count(a: State, b: State, partner: Text, status: Status) {
   in_a = a.pairs.rows_with(it => it.status, (partner, status.name))
   in_b = b.pairs.rows_with(it => it.status, (partner, status.name))
   prove every key: PairKey { identical(in_a.get(key), in_b.get(key)) }
-  prove in_a.same_as(in_b)
   prove in_a.size() == in_b.size()
 }
 
@@ -62,7 +57,6 @@ proof fn same_unpaired_count(a: State, b: State, partner: Text, status: Unpaired
   in_a = a.unpaired.rows_with(it => it.status, (partner, status.name))
   in_b = b.unpaired.rows_with(it => it.status, (partner, status.name))
   prove every key: RecordKey { identical(in_a.get(key), in_b.get(key)) }
-  prove in_a.same_as(in_b)
   prove in_a.size() == in_b.size()
 }
 
@@ -84,6 +78,5 @@ pub proof fn find_ignores_other_books(
   claim identical(outcome_of_find(a, caller, side, id), outcome_of_find(b, caller, side, id))
 
   key = record_key(caller.partner, side, id)
-  prove identical(a.pairs.rows_with(it => it.record, key), b.pairs.rows_with(it => it.record, key))
   prove identical(a.pairs.find(it => it.record, key), b.pairs.find(it => it.record, key))
 }

@@ -180,15 +180,6 @@ pub fn unpaired_page(state: State, caller: Caller, query: UnpairedQuery) -> Page
     }
   }
 
-  prove every status: UnpairedStatus {
-    every key: RecordKey {
-      if state.unpaired.rows_with(it => it.status, (caller.partner, status.name)).get(key)
-          is some(row) {
-        key.0 == caller.partner and identical(state.unpaired.row(key), some(row))
-      }
-    }
-  }
-
   page = match query.status {
     none => state.unpaired.all()
       .under(caller.partner)

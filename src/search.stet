@@ -72,13 +72,7 @@ pub fn Search.run(self, reach: Int, edit found: List<List<Size>>) {
   if seekers.is_empty() { return }
   sets = term_sets_weighing(reach)
   for done, ignored in sets {
-    invariant found.size == old found.size
     invariant every at in 0..found.size { seekers.has(at) or found[at] == (old found)[at] }
-    invariant every at in seekers {
-      every other in found[at] {
-        @allows(at, other) and print_distance(@own[at], @others[other]) <= reach
-      }
-    }
 
     invariant every at in seekers {
       found[at].size >= 10 or every other in @free {

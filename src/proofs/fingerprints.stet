@@ -18,28 +18,10 @@ proof fn same_distance(
 
   prove print_distance(a_print, b_print) == Term.all.sum(term => term_weight(a, b, term))
   prove print_distance(b_print, a_print) == Term.all.sum(term => term_weight(a, b, term))
-
-  distance_by_terms(a, b)
 }
 
 spec fn term_weight(a: Terms, b: Terms, term: Term) -> Int {
   if a.value(term) == b.value(term) { 0 } else { weight(term) }
-}
-
-proof fn distance_by_terms(a: Terms, b: Terms) {
-  claim distance(a, b) == Term.all.sum(term => term_weight(a, b, term))
-
-  prove term_weight(a, b, :product) == 2 * mismatch(a.product, b.product)
-  prove term_weight(a, b, :payer) == mismatch(a.payer, b.payer)
-  prove term_weight(a, b, :currency) == 2 * mismatch(a.currency, b.currency)
-  prove term_weight(a, b, :notional) == 2 * mismatch(a.notional, b.notional)
-  prove term_weight(a, b, :rate) == 2 * mismatch(a.rate, b.rate)
-  prove term_weight(a, b, :trade_date) == 2 * mismatch(a.trade_date, b.trade_date)
-  prove term_weight(a, b, :start_date) == 2 * mismatch(a.start_date, b.start_date)
-  prove term_weight(a, b, :end_date) == 2 * mismatch(a.end_date, b.end_date)
-  prove term_weight(a, b, :index) == mismatch(a.index, b.index)
-  prove term_weight(a, b, :frequency) == mismatch(a.frequency, b.frequency)
-  prove term_weight(a, b, :day_count) == mismatch(a.day_count, b.day_count)
 }
 
 // The terms that differ, among the first `count`.
@@ -82,7 +64,7 @@ proof fn repeats_add_weight(set: [Term]) {
       set.has(term) == (term == last or set[..set.size - 1].has(term))
     }
 
-    prove weight_of(set) <= weight_of(set[..set.size - 1]) + weight(last) by { cases last }
+    prove weight_of(set) <= weight_of(set[..set.size - 1]) + weight(last)
   }
 }
 

@@ -46,7 +46,7 @@ proof fn round_settles(before: Matching, candidates: Candidates, reach: Int) {
   claim Matching { ..before, candidates }.is_settled(reach + 1)
 
   side_settles(before, candidates, :bank, reach)
-  side_settles(before, candidates, :partner, reach)
+  side_settles(before, candidates, :partner, reach)  // The argument is the same for each side.
 }
 
 proof fn side_settles(before: Matching, candidates: Candidates, side: Side, reach: Int) {
