@@ -61,6 +61,7 @@ pub fn replace_list(
   listing: Listing,
 ) -> ListChanges {
   claim if succeeds { rights.is_edit_by(old state, state, caller) }
+  claim ties.rejects_only(old state, state, none)
   claim if succeeds and (old state).is_valid() {
     ties.are_unbroken(state, caller.partner, (old state).book(caller.partner).last_pair)
   }
@@ -135,6 +136,7 @@ pub fn replace_list(
 
 fn withdraw(edit state: State, caller: Caller, id: RecordId) {
   claim if succeeds { rights.is_edit_by(old state, state, caller) }
+  claim ties.rejects_only(old state, state, none)
   claim every key: PairKey {
     if (old state).pairs.row(key) is some(was) and state.pairs.row(key) is none {
       was.records.of(caller.side).id == id
@@ -169,6 +171,7 @@ fn withdraw(edit state: State, caller: Caller, id: RecordId) {
 fn forget_rejections(edit state: State, key: RecordKey) {
   claim identical(state, State { ..old state, rejections: state.rejections })
   claim rights.keeps_other_books(old state, state, key.0)
+  claim ties.rejects_only(old state, state, none)
 
   for rejection in state.rejections.all_with_key(it => it.record, key).keys() {
     state.rejections.remove(rejection)
@@ -316,6 +319,7 @@ const max_rejections = 100_000  // in one book
 
 pub fn pair_by_hand(edit state: State, caller: Caller, ids: BySide<RecordId>) {
   claim if succeeds { rights.is_regrouping(old state, state, caller.partner) }
+  claim ties.rejects_only(old state, state, none)
   claim if succeeds and (old state).is_valid() {
     ties.are_unbroken(state, caller.partner, (old state).book(caller.partner).last_pair + 1)
   }
@@ -344,6 +348,11 @@ pub fn unpair(
   quota: Int = max_rejections,
 ) -> BySide<RecordId> {
   claim if succeeds { rights.is_regrouping(old state, state, caller.partner) }
+  claim ties.rejects_only(
+    old state,
+    state,
+    ties.rejection_of(old state, caller.partner, request.pair),
+  )
   claim if succeeds and (old state).is_valid() {
     ties.are_unbroken(state, caller.partner, (old state).book(caller.partner).last_pair)
   }

@@ -140,6 +140,16 @@ fn carry_out(edit state: State, caller: Caller, command: Command) -> Text fails 
     ties.are_unbroken(state, caller.partner, (old state).book(caller.partner).last_pair + by_hand)
   }
 
+  claim if succeeds {
+    asked = if command is :unpair(it) {
+      ties.rejection_of(old state, caller.partner, it.pair)
+    } else {
+      none
+    }
+
+    ties.rejects_only(old state, state, asked)
+  }
+
   // **An amendment by either side reopens the saved pair,** whichever request made it.
   claim if succeeds and (old state).is_valid() {
     every key: PairKey {

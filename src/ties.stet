@@ -3,7 +3,7 @@ import ./fingerprints { distance }
 import ./pairs { PairNumber }
 import ./records { Record, RecordId }
 import ./sides { BySide, Side }
-import ./state { record_key, State }
+import ./state { record_key, RejectionKey, State }
 
 // **Each pair with a number above `last` is a likely match, and had no equally good rival.** A
 // rival is a record that's still unpaired, or that went into another of these pairs without being
@@ -16,6 +16,18 @@ pub spec fn are_unbroken(state: State, partner: Str, last: Int) -> Bool {
         and has_no_rival(state, partner, last, pair.records, :partner)
     }
   }
+}
+
+// A rejection rules out a rival, so it matters that the server makes none up.
+pub spec fn rejects_only(before: State, after: State, allowed: RejectionKey?) -> Bool {
+  every key: RejectionKey {
+    after.rejections.row(key) is none or before.rejections.row(key) is not none or allowed == key
+  }
+}
+
+pub spec fn rejection_of(state: State, partner: Str, number: PairNumber) -> RejectionKey? {
+  pair = try state.pairs.row((partner, number))
+  (partner, pair.records.bank.id, pair.records.partner.id)
 }
 
 pub spec fn has_no_rival(
