@@ -43,6 +43,17 @@ test "a first line that doesn't sign in closes the connection, and later lines a
   })
 }
 
+test "a second hello closes the connection, so the list behind it doesn't reach the first book" {
+  with_two_pairs(() => {
+    switch = hello(:bank, "zenith", "token-of-the-bank-0")
+    reply = write_bytes("bank", "{switch}\n{list([swap(:bank, "ZENITH-1")])}\n", 5s)
+    expect unpaired("acme").is_empty()
+    expect pairs() == ["1 B1 P1 matching", "2 B2 P2 differing"]
+    expect outcome(reply.bytes().utf8_lossy()) == "bad_request"
+    expect reply.is_closed()
+  })
+}
+
 test "the server doesn't start if one token would speak for two callers" {
   with_server(() => {
     send_sigterm()
