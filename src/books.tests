@@ -3,7 +3,7 @@
 // for byte, including the refusals and the cursors.
 import json
 import sim { one_of }
-import server/scenarios
+import server/scenarios { write_bytes }
 import ./client { accept, amend, dispute, find, hello, list, outcome, pair_up, send, unpair }
 import ./main
 import ./normalize { WrittenRecord }
@@ -45,9 +45,12 @@ fn Transcript.ask(edit self, partner: Partner, side: Side, request: Str) -> json
   json.parse(json.parse(reply).at("ok").json())
 }
 
+fn good_hello(partner: Partner, side: Side) -> Text {
+  hello(side, partner.name, "the-token-of-{if side is :bank { "the-bank" } else { partner.name }}")
+}
+
 fn Transcript.sign_in(edit self, partner: Partner) {
-  _ = @ask(partner, :bank, hello(:bank, partner.name, "the-token-of-the-bank"))
-  _ = @ask(partner, :partner, hello(:partner, partner.name, "the-token-of-{partner.name}"))
+  for side in Side.all { _ = @ask(partner, side, good_hello(partner, side)) }
 }
 
 const ids: List<RecordId> = ["x", "y", "z"]
@@ -180,5 +183,51 @@ test "random requests get the same replies with and without another book" (_seed
       _ = transcript.send(partner, side, request)
       _ = transcript.ask(one_of(Partner.all), :partner, `{"op":"summary"}`)
     }
+  })
+}
+
+// ## Connections
+
+// Returns a hello that names this caller, and may be refused.
+fn any_hello(partner: Partner, side: Side) -> Text {
+  good = good_hello(partner, side)
+  one_of([
+    good,
+    good.replace(`"op":"hello",`, "").replace("}", `, "op" : "h\u0065llo"}`),
+    hello(side, partner.name, "wrong"),
+    good.replace("token\":", "tokn\":"),
+    good.replace("}", `,"side":1}`),
+    good.replace("}", ",\"note\":\"{"x".repeat(5_000)}\"}"),
+  ])
+}
+
+test "whatever a connection sends, a list is only for the caller that it last named" (_seed: u64) {
+  scenarios.run(main.main, settings: settings, () => {
+    var partner = one_of(Partner.all), side = one_of(Side.all)
+    var lines = "{good_hello(partner, side)}\n"
+    for _ in 0..4 {
+      lines.add("{list([swap(side, "{side.name} in {partner.name}")])}\n")
+      if Sim.below(2) == 0 {
+        lines.add("{one_of(["", "nonsense", `{"op":"summary"}`, `{"op":"find"}`])}\n")
+      } else {
+        (partner, side) = (one_of(Partner.all), one_of(Side.all))
+        lines.add("{any_hello(partner, side)}\n")
+      }
+    }
+
+    // The client doesn't wait for one reply before it sends the next line.
+    _ = write_bytes("hasty", lines, 5s)
+
+    var transcript = Transcript {}, saved = 0
+    for book in Partner.all {
+      transcript.sign_in(book)
+      page = transcript.ask(book, :partner, `{"op":"unpaired"}`)
+      for item in page.at("items").items() {
+        expect item.at("record").at("id").text() == "{item.at("side").text()} in {book.name}"
+        saved += 1
+      }
+    }
+
+    expect saved == 1
   })
 }
