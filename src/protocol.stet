@@ -56,3 +56,11 @@ pub data FindQuery { side: Side, id: RecordId }
 pub fn parse<T: Json + Owned>(line: [u8]) -> T fails Refusal {
   json.decode_strict<T>(line) catch e { fail Refusal(:bad_request, e.public_message()) }
 }
+
+data AnyLine is Json { op: Text }
+
+// Only "op" is looked at, so this is also true of a hello that has a mistake in it.
+pub fn is_hello(line: [u8]) -> Bool {
+  parsed = json.decode<AnyLine>(line) catch _ { return false }
+  parsed.op == "hello"
+}

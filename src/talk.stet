@@ -42,7 +42,15 @@ pub fn handle_connection(edit connection: listener.Connection, credentials: Cred
   loop {
     connection.mark_idle()  // A shutdown doesn't wait for a connection that is between requests.
     line = connection.read_line(max_request_size)
-    reply = respond_in_turn(caller, line) catch refusal { refusal_line(refusal) }
+    reply = respond_in_turn(caller, line) catch refusal {
+      // The lines behind a second hello are meant for its book, and mustn't be run in this one.
+      if protocol.is_hello(line) {
+        return connection.send(refusal_line(Refusal(:bad_request, "hello needs a new connection")))
+      }
+
+      refusal_line(refusal)
+    }
+
     connection.send(reply)
   }
 }
