@@ -371,6 +371,23 @@ test "a rejected pair is only made again by hand" {
   })
 }
 
+test "a pairing that's sent again doesn't undo the other side's rejection" {
+  with_server(() => {
+    _ = ask("bank", list([swap(:bank, "B1")]))
+    _ = ask("acme", list([
+      WrittenRecord { ..at_rate(:partner, "P1", "9%"), product: "FRA", index: "" },
+    ]))
+    _ = ask("bank", pair_up("B1", "P1"))
+    _ = ask("acme", unpair(1, 1, 1))
+
+    // The bank lost the first reply.
+    reply = send("bank", pair_up("B1", "P1"))
+    expect pairs().is_empty()
+    expect send("bank", find(:bank, "B1")).contains("another trade")
+    expect outcome(reply) == "stale"
+  })
+}
+
 test "a rejection is forgotten once either record is withdrawn" {
   with_two_pairs(() => {
     _ = ask("bank", unpair(1, 1, 1))
