@@ -80,6 +80,7 @@ type Model {
   dates: BySide<Text> = BySide { bank: "", partner: "" },  // empty until a side's first list
   shared_dates: List<Text> = [],
   used_numbers: Set<Int> = Set(),
+  last_saved: BySide<Text?> = BySide { bank: none, partner: none },  // each side's latest write
 }
 
 fn Model.has_one_date(self) -> Bool { @dates.bank != "" and @dates.bank == @dates.partner }
@@ -149,6 +150,12 @@ fn Model.set(edit self, side: Side, id: Id, contract: Contract?) {
 
 type Action = list | amend | accept | accept_stale | dispute | pair | unpair | lose_power
 
+fn Model.write(edit self, side: Side, request: Str) -> Text {
+  reply = send(side.name, request)
+  if outcome(reply) == "ok" { @last_saved.of(side) = request }
+  reply
+}
+
 fn Model.any_contract(self) -> Contract {
   Contract { odd_fields: @varied_fields.filter(_ => Sim.below(3) == 0) }
 }
@@ -170,12 +177,13 @@ fn Model.send_list(edit self, side: Side) {
   as_of = @any_date(side)
   records = contracts.filter_map(((id, contract)) => written(side, id, try contract))
   if @shared_dates.any(shared => as_of < shared) {
-    expect outcome(send(side.name, list(records, as_of))) == "old_date"
+    expect outcome(@write(side, list(records, as_of))) == "old_date"
     return
   }
 
   changes = contracts.map(((id, contract)) => (@records.of(side).get(id)?.contract, contract))
-  reply = ask(side.name, list(records, as_of))
+  doc = json.parse(@write(side, list(records, as_of)))
+  reply = doc.at("ok")
   expect reply.at("added").int() == changes.count(it => it is (none, some(_)))
   expect reply.at("amended").int()
     == changes.count(it => it is (some(was), some(now)) and was != now)
@@ -195,13 +203,13 @@ fn Model.send_amendment(edit self, side: Side) {
     some(it) => if it.revision == revision or it.contract == contract { "ok" } else { "stale" }
   }
 
-  expect outcome(send(side.name, amend(revision, written(side, id, contract)))) == expected
+  expect outcome(@write(side, amend(revision, written(side, id, contract)))) == expected
   if expected == "ok" { @set(side, id, contract) }
 }
 
 fn Model.send_pair(edit self, side: Side) {
   ids = BySide { bank: one_of(Id.all), partner: one_of(Id.all) }
-  reply = send(side.name, pair_up(ids.bank.name, ids.partner.name))
+  reply = @write(side, pair_up(ids.bank.name, ids.partner.name))
   if Side.all.first_where(each => not @is_free(each, ids.of(each))) is some(blocked) {
     is_repeat = @pairs.any((_, pair) => pair.ids == ids)
     refusal = if @records.of(blocked).has(ids.of(blocked)) { "conflict" } else { "not_found" }
@@ -228,7 +236,7 @@ fn Model.send_about_pair(edit self, side: Side, action: Action) {
       (unpair(number, bank, partner), if @status(pair) == "agreed" { "conflict" } else { "ok" })
   }
 
-  expect outcome(send(side.name, request)) == expected
+  expect outcome(@write(side, request)) == expected
   if expected != "ok" { return }
   if action is :unpair {
     @pairs.swap_remove(number)
@@ -327,6 +335,34 @@ fn sign_in_all() {
   _ = ask("zenith", hello(:partner, "zenith", "token-of-zenith-000"))
 }
 
+// Each side begins with a list.
+fn start_session() -> Model {
+  chosen = List.filled_by(2 + Sim.below(4), _ => one_of(Field.all))
+  var model = Model { varied_fields: Field.all.filter(field => chosen.has(field)) }
+  for side in Side.all { model.step(side, :list) }
+  model
+}
+
+fn Model.step(edit self, side: Side, action: Action) {
+  match action {
+    :list => @send_list(side)
+    :amend => @send_amendment(side)
+    :pair => @send_pair(side)
+    :accept | :accept_stale | :dispute | :unpair => @send_about_pair(side, action)
+    :lose_power => {
+      power_loss()
+      start([])
+      for connection in ["bank", "partner", "zenith"] { close(connection) }
+      sign_in_all()
+    }
+  }
+
+  expected = @expected_pairs()
+  @check_reports()
+  @check_summary(side)
+  expect Set.of(@pairs.values().map(pair => pair.ids)) == expected
+}
+
 test "random sessions agree with the model, and leave another partner's book alone" (_seed: u64)
     with scenarios {
   set_time_limit(120s)
@@ -335,31 +371,35 @@ test "random sessions agree with the model, and leave another partner's book alo
     _ = ask("zenith", list(Id.all.map(id => swap(:partner, id.name))))
     zeniths_records = send("zenith", `{"op":"unpaired"}`)
 
-    chosen = List.filled_by(2 + Sim.below(4), _ => one_of(Field.all))
-    var model = Model { varied_fields: Field.all.filter(field => chosen.has(field)) }
-    for step in 0..50 {
-      // Each side begins with a list. Acceptance is favored, since agreement takes two of them.
-      side = if step < 2 { Side.all[step] } else { one_of(Side.all) }
-      action: Action = if step < 2 { :list } else { one_of([:accept, one_of(Action.all)]) }
-      match action {
-        :list => model.send_list(side)
-        :amend => model.send_amendment(side)
-        :pair => model.send_pair(side)
-        :accept | :accept_stale | :dispute | :unpair => model.send_about_pair(side, action)
-        :lose_power => {
-          power_loss()
-          start([])
-          for connection in ["bank", "partner", "zenith"] { close(connection) }
-          sign_in_all()
-        }
-      }
-
-      expected = model.expected_pairs()
-      model.check_reports()
-      model.check_summary(side)
-      expect Set.of(model.pairs.values().map(pair => pair.ids)) == expected
+    // Acceptance is favored, since agreement takes two of them.
+    var model = start_session()
+    for _ in 0..48 {
+      model.step(one_of(Side.all), one_of([:accept, one_of(Action.all)]))
     }
 
     expect send("zenith", `{"op":"unpaired"}`) == zeniths_records
+  })
+}
+
+fn whole_book() -> List<Text> {
+  [`{"op":"summary"}`, `{"op":"pairs"}`, `{"op":"unpaired"}`].map(request => send("bank", request))
+}
+
+test "a side's latest write changes nothing if it's sent again, whatever the other has done" (
+  _seed: u64,
+) with scenarios {
+  set_time_limit(120s)
+  scenarios.run(main.main, settings: client.settings, () => {
+    sign_in_all()
+    var model = start_session()
+    for _ in 0..24 {
+      // Making and ending pairs are favored, since either side can undo the other's.
+      side = one_of(Side.all)
+      model.step(side, one_of([:pair, :unpair, one_of(Action.all)]))
+      request = model.last_saved.of(side.other()) else panic("each side began with a list")
+      before = whole_book()
+      _ = send(side.other().name, request)
+      expect (request, whole_book()) == (request, before)
+    }
   })
 }
