@@ -162,7 +162,7 @@ fn Transcript.any_request(edit self, partner: Partner, side: Side, action: Actio
     :amend => amend(1 + Sim.below(2), any_record(side, one_of(ids)))
     :accept => accept([(number, seen.bank, seen.partner)])
     :dispute => dispute(number, seen.bank, seen.partner, "{partner.name} says no")
-    :pair => pair_up(one_of(ids), one_of(ids))
+    :pair => pair_up(one_of(ids), one_of(ids), one_of([none, none, some(1 + Sim.below(3))]))
     :unpair => unpair(number, seen.bank, seen.partner)
   }
 }

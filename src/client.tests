@@ -2,7 +2,8 @@
 import json
 import server/scenarios { write_bytes_until }
 import ./normalize { WrittenRecord }
-import ./protocol { Acceptance, Request, SeenPair }
+import ./protocol { Acceptance, HandPair, Request, SeenPair }
+import ./records { RecordId }
 import ./sides { BySide, Side }
 
 pub const settings: List<Text> = [
@@ -75,8 +76,8 @@ pub fn unpair(pair: Int, bank: Int, partner: Int) -> Text {
   objection("unpair", pair, BySide { bank, partner }, "another trade")
 }
 
-pub fn pair_up(bank: Str, partner: Str) -> Text {
-  json.object().put("op", "pair").put("bank", bank).put("partner", partner).finish()
+pub fn pair_up(bank: RecordId, partner: RecordId, former_pair: Int? = none) -> Text {
+  json.encode(Request.pair(HandPair { bank, partner, former_pair }))
 }
 
 pub fn amend(revision: Int, record: WrittenRecord) -> Text {

@@ -6,7 +6,7 @@ import ./access { Caller }
 import ./normalize { WrittenRecord }
 import ./pairing
 import ./pairs { Answer, PairNumber, Status }
-import ./protocol { Acceptance, Amendment, Objection }
+import ./protocol { Acceptance, Amendment, HandPair, Objection }
 import ./records { Record, RecordId, Unpaired }
 import ./refusal { Refusal }
 import ./rights
@@ -21,7 +21,7 @@ pub type Command =
   | amend(Amendment)
   | accept(Acceptance)
   | dispute(Objection)
-  | pair(BySide<RecordId>)
+  | pair(HandPair)
   | unpair(Objection)
 
 // ## Lists
@@ -317,7 +317,7 @@ fn answer(edit state: State, caller: Caller, number: PairNumber, given: Answer) 
 
 const max_rejections = 100_000  // in one book
 
-pub fn pair_by_hand(edit state: State, caller: Caller, ids: BySide<RecordId>) {
+pub fn pair_by_hand(edit state: State, caller: Caller, request: HandPair) {
   claim if succeeds { rights.is_regrouping(old state, state, caller.partner) }
   claim ties.rejects_only(old state, state, none)
   claim if succeeds and (old state).is_valid() {
@@ -326,6 +326,7 @@ pub fn pair_by_hand(edit state: State, caller: Caller, ids: BySide<RecordId>) {
 
   claim rights.keeps_pairs(old state, state)
 
+  ids = request.ids()
   for side in Side.all {
     id = ids.of(side)
     if state.place_of(record_key(caller.partner, side, id)) is :paired(number, pair) {
@@ -335,9 +336,25 @@ pub fn pair_by_hand(edit state: State, caller: Caller, ids: BySide<RecordId>) {
     }
   }
 
+  check_former_pair(state, caller, request)
   state.rejections.remove((caller.partner, ids.bank, ids.partner))
   _ = pairing.join(edit state, caller.partner, ids)
   pairing.match_unpaired(edit state, caller.partner)
+}
+
+// If the other side ended the last pair of the caller's record, the request has to name that pair.
+// Otherwise it may be a repeat of the one that made it.
+fn check_former_pair(state: State, caller: Caller, request: HandPair) fails Refusal {
+  id = request.ids().of(caller.side)
+  former = state.unpaired.get(record_key(caller.partner, caller.side, id))?.former_pair
+  if request.former_pair == former?.pair { return }
+
+  ended = former else fail Refusal(:stale, "record {id} has no former pair")
+  if request.former_pair is none and ended.ended_by == caller.side { return }
+  fail Refusal(
+    :stale,
+    "the {ended.ended_by.name} ended record {id}'s last pair, so former_pair must be {ended.pair}",
+  )
 }
 
 // Ends a pair whose records aren't the same contract. Returns their ids.

@@ -15,13 +15,13 @@ test "a book's rejections have a quota, and pairing by hand gives one back" (cal
   // Another book's rejections don't count.
   state.rejections.put(("{caller.partner} west", "b", "c"), Rejection {})
 
-  ids: BySide<RecordId> = BySide { bank: "a", partner: "a" }
+  request = HandPair { bank: "a", partner: "a", former_pair: none }
   for number in 1..=2 {
-    pair_by_hand(edit state, caller, ids)
+    pair_by_hand(edit state, caller, request)
     reject(edit state, caller, number)
   }
 
-  pair_by_hand(edit state, caller, ids)
+  pair_by_hand(edit state, caller, request)
   state.rejections.put((caller.partner, "b", "c"), Rejection {})
   expect reject(edit state, caller, 3) fails Refusal { error: :too_many, .. }
 }

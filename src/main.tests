@@ -385,6 +385,12 @@ test "a pairing that's sent again doesn't undo the other side's rejection" {
     expect pairs().is_empty()
     expect send("bank", find(:bank, "B1")).contains("another trade")
     expect outcome(reply) == "stale"
+
+    // Having seen the rejection, it may insist, and that isn't applied twice either.
+    _ = ask("bank", pair_up("B1", "P1", former_pair: 1))
+    expect pairs() == ["2 B1 P1 differing"]
+    _ = ask("acme", unpair(2, 1, 1))
+    expect outcome(send("bank", pair_up("B1", "P1", former_pair: 1))) == "stale"
   })
 }
 

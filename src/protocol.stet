@@ -18,7 +18,7 @@ pub type Request =
   | amend(Amendment)
   | accept(Acceptance)
   | dispute(Objection)
-  | pair(BySide<RecordId>)
+  | pair(HandPair)
   | unpair(Objection)
   | summary
   | pairs(PairsQuery)
@@ -45,6 +45,11 @@ pub type SeenPairs = List<SeenPair>
 
 pub data Acceptance { pairs: SeenPairs }
 pub data Objection { pair: PairNumber, revisions: Revisions, reason: Reason }
+
+// `former_pair` is the number of the last pair that the caller's own record was in.
+pub data HandPair { bank: RecordId, partner: RecordId, former_pair: PairNumber? }
+
+pub fn HandPair.ids(self) -> BySide<RecordId> { BySide { bank: @bank, partner: @partner } }
 
 // `cursor` is the previous page's `next`.
 pub data PairsQuery { status: Status?, cursor: Text = "" }

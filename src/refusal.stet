@@ -7,7 +7,7 @@ pub type Code =
   | denied        // The token isn't valid for that side and partner.
   | old_date      // Both sides have already moved past the list's date.
   | not_found     // The book has no such pair or record.
-  | stale         // The request is for a revision that has been replaced.
+  | stale         // The request is for a revision that has been replaced, or misses a pair's end.
   | terms_differ  // Terms that differ can't be accepted.
   | conflict      // The record is already paired, or the pair is agreed.
   | too_many      // The book remembers as many rejected pairs as it can.

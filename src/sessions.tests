@@ -71,12 +71,14 @@ fn written(side: Side, id: Id, contract: Contract) -> WrittenRecord {
 
 data Held { contract: Contract, revision: Int }
 data ModelPair { ids: BySide<Id>, accepts: BySide<Bool?> = BySide { bank: none, partner: none } }
+data Ended { pair: Int, ended_by: Side }
 
 type Model {
   varied_fields: List<Field>,
   records: BySide<Map<Id, Held>> = BySide { bank: Map(), partner: Map() },
   pairs: Map<Int, ModelPair> = Map(),
   rejected: Set<BySide<Id>> = Set(),
+  former_pairs: BySide<Map<Id, Ended>> = BySide { bank: Map(), partner: Map() },
   dates: BySide<Text> = BySide { bank: "", partner: "" },  // empty until a side's first list
   shared_dates: List<Text> = [],
   used_numbers: Set<Int> = Set(),
@@ -130,6 +132,15 @@ fn Model.add_pair(edit self, number: Int, ids: BySide<Id>) {
   @pairs[number] = ModelPair { ids }
 }
 
+fn Model.end_pair(edit self, number: Int, ended_by: Side) {
+  ids = @pairs[number].ids
+  for side in Side.all {
+    @former_pairs.of(side)[ids.of(side)] = Ended { pair: number, ended_by }
+  }
+
+  @pairs.swap_remove(number)
+}
+
 fn Model.set(edit self, side: Side, id: Id, contract: Contract?) {
   before = @records.of(side).get(id)
   if before?.contract == contract { return }
@@ -141,7 +152,11 @@ fn Model.set(edit self, side: Side, id: Id, contract: Contract?) {
     }
   } else {
     @records.of(side).swap_remove(id)
-    @pairs.retain((_, pair) => pair.ids.of(side) != id)
+    for number in @pairs.keys() {
+      if @pairs[number].ids.of(side) == id { @end_pair(number, side) }
+    }
+
+    @former_pairs.of(side).swap_remove(id)
     @rejected.retain(ids => ids.of(side) != id)
   }
 }
@@ -209,11 +224,19 @@ fn Model.send_amendment(edit self, side: Side) {
 
 fn Model.send_pair(edit self, side: Side) {
   ids = BySide { bank: one_of(Id.all), partner: one_of(Id.all) }
-  reply = @write(side, pair_up(ids.bank.name, ids.partner.name))
+  former = copy @former_pairs.of(side).get(ids.of(side))
+  named = one_of([former?.pair, former?.pair, none, some(Sim.below(5))])
+  reply = @write(side, pair_up(ids.bank.name, ids.partner.name, named))
   if Side.all.first_where(each => not @is_free(each, ids.of(each))) is some(blocked) {
     is_repeat = @pairs.any((_, pair) => pair.ids == ids)
     refusal = if @records.of(blocked).has(ids.of(blocked)) { "conflict" } else { "not_found" }
     expect outcome(reply) == if is_repeat { "ok" } else { refusal }
+    return
+  }
+
+  is_current = if named is none { former?.ended_by != side.other() } else { named == former?.pair }
+  if not is_current {
+    expect outcome(reply) == "stale"
     return
   }
 
@@ -239,7 +262,7 @@ fn Model.send_about_pair(edit self, side: Side, action: Action) {
   expect outcome(@write(side, request)) == expected
   if expected != "ok" { return }
   if action is :unpair {
-    @pairs.swap_remove(number)
+    @end_pair(number, side)
     @rejected.add(pair.ids)
   } else {
     @pairs[number].accepts.of(side) = action is :accept
@@ -290,6 +313,7 @@ fn Model.check_reports(edit self) {
     id = @read_record(side, item.at("record"))
     expect @is_free(side, id)
     expect item.at("status").text() == @standing(side, id)
+    expect item.at("former_pair").at("pair").opt_int() == @former_pairs.of(side).get(id)?.pair
     expect item.at("candidates").items().map(it => it.text())
       == @candidates(side, id).map(it => "{it.name}")
   }

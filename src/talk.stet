@@ -81,7 +81,7 @@ fn respond(caller: Caller, request: Request) -> Text {
     :amend(amendment) => change(caller, :amend(amendment))
     :accept(acceptance) => change(caller, :accept(acceptance))
     :dispute(objection) => change(caller, :dispute(objection))
-    :pair(ids) => change(caller, :pair(ids))
+    :pair(asked) => change(caller, :pair(asked))
     :unpair(objection) => change(caller, :unpair(objection))
     :summary => ok_line(reports.summary(database.state(), caller))
     :pairs(query) => ok_line(reports.pairs_page(database.state(), caller, query))
@@ -195,9 +195,9 @@ fn carry_out(edit state: State, caller: Caller, command: Command) -> Text fails 
     }
     :accept(acceptance) => ok_line(commands.accept(edit state, caller, acceptance))
     :dispute(objection) => ok_line(commands.dispute(edit state, caller, objection))
-    :pair(ids) => {
-      commands.pair_by_hand(edit state, caller, ids)
-      ok_line(reports.find(state, caller, :bank, ids.bank))
+    :pair(asked) => {
+      commands.pair_by_hand(edit state, caller, asked)
+      ok_line(reports.find(state, caller, :bank, asked.bank))
     }
     :unpair(objection) => {
       ids = commands.unpair(edit state, caller, objection)
