@@ -487,3 +487,20 @@ test "whatever fails, a list takes effect whole or not at all, and a confirmed o
     if reply.contains("try_later") or reply.contains("server_fault") { expect was_dropped }
   })
 }
+
+test "a write whose outcome is unknown can be sent again, and is then saved once" {
+  with_two_pairs(() => {
+    request = amend(1, at_rate(:partner, "P2", "1%"))
+    _ = simulate(() => send("acme", request))
+
+    // If the first was saved, this changes nothing, but its reply still has to mean that it's safe.
+    sign_in("again", :partner)
+    confirmed = ask("again", request)
+    expect confirmed.at("paired").at("revisions").json() == `{"bank":1,"partner":2}`
+
+    power_loss()
+    start([])
+    sign_in("reader", :bank)
+    expect ask("reader", find(:partner, "P2")).root().json() == confirmed.root().json()
+  })
+}
