@@ -330,9 +330,15 @@ pub fn pair_by_hand(edit state: State, caller: Caller, request: HandPair) {
   for side in Side.all {
     id = ids.of(side)
     if state.place_of(record_key(caller.partner, side, id)) is :paired(number, pair) {
-      // A client that lost the reply can send the same request again.
-      if pair.ids() == ids { return }
-      fail Refusal(:conflict, "the {side.name}'s record {id} is already in pair {number}")
+      if pair.ids() != ids {
+        fail Refusal(:conflict, "the {side.name}'s record {id} is already in pair {number}")
+      }
+
+      if request.former_pair is some(former) and former >= number {
+        fail Refusal(:stale, "pair {former} hasn't ended")
+      }
+
+      return  // A client that lost the reply can send the same request again.
     }
   }
 

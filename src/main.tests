@@ -394,6 +394,13 @@ test "a pairing that's sent again doesn't undo the other side's rejection" {
   })
 }
 
+test "a pairing isn't taken for a repeat if its former pair has yet to end" {
+  with_two_pairs(() => {
+    // If it were confirmed now, sending it again after that pair's rejection would undo that.
+    expect outcome(send("bank", pair_up("B2", "P2", former_pair: each(2, 3)))) == "stale"
+  })
+}
+
 test "a rejection is forgotten once either record is withdrawn" {
   with_two_pairs(() => {
     _ = ask("bank", unpair(1, 1, 1))

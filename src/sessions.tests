@@ -228,9 +228,11 @@ fn Model.send_pair(edit self, side: Side) {
   named = one_of([former?.pair, former?.pair, none, some(Sim.below(5))])
   reply = @write(side, pair_up(ids.bank.name, ids.partner.name, named))
   if Side.all.first_where(each => not @is_free(each, ids.of(each))) is some(blocked) {
-    is_repeat = @pairs.any((_, pair) => pair.ids == ids)
-    refusal = if @records.of(blocked).has(ids.of(blocked)) { "conflict" } else { "not_found" }
-    expect outcome(reply) == if is_repeat { "ok" } else { refusal }
+    expect outcome(reply) == match @pairs.keys().first_where(number => @pairs[number].ids == ids) {
+      some(number) => if (named else 0) < number { "ok" } else { "stale" }
+      none => if @records.of(blocked).has(ids.of(blocked)) { "conflict" } else { "not_found" }
+    }
+
     return
   }
 
