@@ -4,6 +4,9 @@
 - **What are a contract's terms?** The spec doesn't say. They're those of a swap, a loan or a deposit: a product, who pays, a currency, a notional, a rate, three dates, and optionally an index, a frequency and a day count. A record with any other field is refused, so that no term goes uncompared.
 - **How does a tie end?** The server never breaks one. But two identical trades would then stay ambiguous forever, so either side may pair records by hand. Such a pair still needs both sides' acceptance.
 - **Who sets the agreed date?** Neither side alone. Each list says its date, and the server pairs records only while both lists say the same one.
+- **Can a shared date be taken back?** Not now. If one side mistypes 2062 and the other copies it, every list with the right date is refused from then on. The alternatives are to refuse dates in the future, or to go back when both sides ask.
+- **May one side erase the other's dispute?** It may now: `unpair` and then `pair` leaves the same records `differing`, with no trace of the reason. Withdrawing a record and listing it again does the same to an agreement or a rejection. The alternative is to keep a history of each pair.
+- **Should a pair that nobody has answered be reconsidered?** It isn't now. So a record stays with a near match when its exact match arrives later, and a duplicate that arrives later is `unmatched`, not `ambiguous`. The alternative is to match such pairs again after each list, which would change their numbers.
 
 ## Rules that must always hold
 1. A record is paired with at most one record, which belongs to the other side.
