@@ -21,6 +21,16 @@ fn with_server(scenario: fn()) {
   })
 }
 
+// Runs `scenario` with B1 and P1 agreed, as pair 1.
+fn with_agreed_pair(scenario: fn(), as_of: Str = "2026-12-31") {
+  with_server(() => {
+    _ = ask("bank", list([swap(:bank, "B1")], as_of))
+    _ = ask("acme", list([swap(:partner, "P1")], as_of))
+    for connection in ["bank", "acme"] { _ = ask(connection, accept([(1, 1, 1)])) }
+    scenario()
+  })
+}
+
 fn list_as_of(date: Str) -> Text { list([], date) }
 
 // ## Connections
@@ -51,6 +61,33 @@ test "a second hello closes the connection, so the list behind it doesn't reach 
     expect pairs() == ["1 B1 P1 matching", "2 B2 P2 differing"]
     expect outcome(reply.bytes().utf8_lossy()) == "bad_request"
     expect reply.is_closed()
+  })
+}
+
+test "a mistyped hello closes the connection too" {
+  line = each(
+    `{"op":"hello","side":"bank","partner":"zenith","token":"token-of-the-bank-0",}`,
+    `{"op":"Hello","side":"bank","partner":"zenith","token":"token-of-the-bank-0"}`,
+    `{"side":"bank","partner":"zenith"}`,
+  )
+  with_agreed_pair(() => {
+    reply = write_bytes("bank", "{line}\n{list([swap(:bank, "ZEN-1")])}\n", 5s)
+    expect unpaired("acme").is_empty()
+    expect pairs() == ["1 B1 P1 agreed"]
+    expect reply.bytes().utf8_lossy().lines().map(outcome) == ["bad_request"]
+    expect reply.is_closed()
+
+    _ = ask("zenith", hello(:partner, "zenith", "token-of-zenith-000"))
+    expect pairs("zenith").is_empty() and unpaired("zenith").is_empty()
+  })
+}
+
+test "a blank line or a bad field doesn't close the connection" {
+  with_server(() => {
+    lines = ["", `{"op":"find","side":"bank"}`, `{"op":"summary"}`]
+    replies = write_bytes("bank", "{lines.join("\n")}\n", 5s).bytes().utf8_lossy()
+    expect replies.lines().map(outcome) == ["bad_request", "bad_request", "ok"]
+    expect replies.lines()[2] == send("bank", `{"op":"summary"}`)
   })
 }
 
