@@ -188,11 +188,30 @@ test "random requests get the same replies with and without another book" (_seed
 
 // ## Connections
 
+// Drops, adds or changes one character, or loses one end of the line.
+fn mistype(line: Str) -> Text {
+  at = 1 + Sim.below(line.size - 1)
+  slip = one_of([",", ":", `"`, "\{", "}", "[", `\`, " ", "\n", "H", "é"])
+  one_of([
+    "{line[..at - 1]}{line[at..]}",
+    "{line[..at]}{slip}{line[at..]}",
+    "{line[..at - 1]}{slip}{line[at..]}",
+    "{line[..at]}",
+    "{line[at..]}",
+  ])
+}
+
 // Returns a hello that names this caller, and may be refused.
 fn any_hello(partner: Partner, side: Side) -> Text {
   good = good_hello(partner, side)
+  if Sim.below(2) == 0 { return mistype(good) }
   one_of([
     good,
+    good.replace(`"op":"hello",`, ""),
+    good.replace(`"hello"`, one_of([`"Hello"`, `"login"`, `""`, "null", `["hello"]`])),
+    good.replace(`"op":`, `"op":"summary","op":`),
+    good.replace("}", `,"op":"summary"}`),
+    one_of(["[{good}]", json.quote(good), `{"op":"summary"}` + good]),
     good.replace(`"op":"hello",`, "").replace("}", `, "op" : "h\u0065llo"}`),
     hello(side, partner.name, "wrong"),
     good.replace("token\":", "tokn\":"),
@@ -229,5 +248,30 @@ test "whatever a connection sends, a list is only for the caller that it last na
     }
 
     expect saved == 1
+  })
+}
+
+test "a connection stays open after a blank line, or any request with a bad field" {
+  requests = [
+    list([swap(:bank, "x")]),
+    amend(1, swap(:bank, "x")),
+    accept([(1, 1, 1)]),
+    dispute(1, 1, 1, "why"),
+    pair_up("x", "x"),
+    unpair(1, 1, 1),
+    `{"op":"summary"}`,
+    `{"op":"pairs"}`,
+    `{"op":"unpaired"}`,
+    find(:bank, "x"),
+  ]
+  bad_fields = [`"note":1`, `"note":{"op":"hello"}`, `"cursor":"","cursor":""`]
+  bad_requests = requests.flat_map(it => bad_fields.map(field => "\{{field},{it[1..]}"))
+  scenarios.run(main.main, settings: settings, () => {
+    var transcript = Transcript {}
+    transcript.sign_in(:acme)
+    for line in bad_requests + ["", " \t", "\r"] {
+      expect (line, outcome(transcript.send(:acme, :bank, line))) == (line, "bad_request")
+      _ = transcript.ask(:acme, :bank, `{"op":"summary"}`)
+    }
   })
 }
