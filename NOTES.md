@@ -1,6 +1,7 @@
 # Notes
 
 ## Open questions
+- **Is a line with a request's `op` and a `hello`'s fields a mistyped `hello`?** It isn't now. `{"op":"find","side":"bank","partner":"zenith","token":"…"}` is a known request with bad fields, so the connection stays open, and a list behind it is saved in the book that's open. The alternative is to close it after any line that has a `token`.
 - **What are a contract's terms?** The spec doesn't say. They're those of a swap, a loan or a deposit: a product, who pays, a currency, a notional, a rate, three dates, and optionally an index, a frequency and a day count. A record with any other field is refused, so that no term goes uncompared.
 - **How does a tie end?** The server never breaks one. But two identical trades would then stay ambiguous forever, so either side may pair records by hand. Such a pair still needs both sides' acceptance.
 - **Who sets the agreed date?** Neither side alone. Each list says its date, and the server pairs records only while both lists say the same one.
@@ -16,6 +17,7 @@
 5. No difference is hidden: every term that differs is reported, and no number is rounded.
 6. Nobody can amend or answer for the other side, and a partner never sees or changes another partner's records.
 7. What the server has confirmed is never lost, and a request takes effect whole or not at all.
+8. A list that's sent behind a `hello` for one partner, however mistyped, is never saved in another's book.
 
 ## Other rules
 - A pair lasts until a side rejects it or withdraws a record. It isn't reconsidered when its terms are amended, or when a closer candidate arrives later.
@@ -29,4 +31,5 @@
 - Dates aren't checked against each other or the clock. An end before a start is a booking error for the other side's record to show up.
 - Each side of a book has its requests handled one at a time. One that has waited 30 seconds for its turn gets `try_later`.
 - A connection is closed after five idle minutes, or after a line that's too long.
+- A line with two `op`s, or one that isn't UTF-8, names no request, so it closes the connection. A line of only white space is blank.
 - Tokens are read at startup. A partner that's removed from them keeps its book, which nobody can open until it's added again.

@@ -108,7 +108,7 @@ test "the server doesn't start if one token would speak for two callers" {
 test "a bad request is explained, and the session goes on" {
   with_server(() => {
     expect send("acme", list_as_of("2026-02-30")).contains("as_of")
-    expect outcome(send("acme", "nonsense")) == "bad_request"
+    expect outcome(send("acme", `{"op":"list"}`)) == "bad_request"
     expect outcome(send("acme", list_as_of("2026-02-28"))) == "ok"
   })
 }

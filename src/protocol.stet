@@ -27,6 +27,10 @@ pub type Request =
 
 pub Request is Json { tag = :member("op") }
 
+const request_names: List<Text> = [
+  "list", "amend", "accept", "dispute", "pair", "unpair", "summary", "pairs", "unpaired", "find",
+]
+
 pub const max_records = 20_000
 
 pub type WrittenList = List<WrittenRecord>
@@ -64,8 +68,14 @@ pub fn parse<T: Json + Owned>(line: [u8]) -> T fails Refusal {
 
 data AnyLine is Json { op: Text }
 
-// Only "op" is looked at, so this is also true of a hello that has a mistake in it.
-pub fn is_hello(line: [u8]) -> Bool {
-  parsed = json.decode<AnyLine>(line) catch _ { return false }
-  parsed.op == "hello"
+// Fails unless the line is blank or names a Request, however wrong its other fields are. Any other
+// line could be a mistyped hello.
+pub fn check_op(line: [u8]) fails Refusal {
+  if line.trim().is_empty() { return }
+
+  parsed = json.decode<AnyLine>(line) catch e { fail Refusal(:bad_request, e.public_message()) }
+  if parsed.op == "hello" { fail Refusal(:bad_request, "hello needs a new connection") }
+  if not request_names.has(parsed.op) {
+    fail Refusal(:bad_request, "op must be one of {request_names.join(", ")}")
+  }
 }

@@ -43,11 +43,8 @@ pub fn handle_connection(edit connection: listener.Connection, credentials: Cred
     connection.mark_idle()  // A shutdown doesn't wait for a connection that is between requests.
     line = connection.read_line(max_request_size)
     reply = respond_in_turn(caller, line) catch refusal {
-      // The lines behind a second hello are meant for its book, and mustn't be run in this one.
-      if protocol.is_hello(line) {
-        return connection.send(refusal_line(Refusal(:bad_request, "hello needs a new connection")))
-      }
-
+      // If this may be a hello, the lines behind it are meant for another book, and mustn't be run.
+      protocol.check_op(line) catch last { return connection.send(refusal_line(last)) }
       refusal_line(refusal)
     }
 
