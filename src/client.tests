@@ -48,8 +48,9 @@ pub fn ask(connection: Str, line: Str) -> json.Doc {
   json.parse(json.parse(reply).at("ok").json())
 }
 
-pub fn list(records: [WrittenRecord], as_of: Str = "2026-12-31") -> Text {
-  json.object().put("op", "list").put("as_of", as_of).put("records", copy records).finish()
+pub fn list(records: [WrittenRecord], as_of: Str = "2026-12-31", corrects: Text? = none) -> Text {
+  request = json.object().put("op", "list").put("as_of", as_of).put("records", copy records)
+  if corrects is some(date) { request.put("corrects", date).finish() } else { request.finish() }
 }
 
 // Each pair is its number, the bank's revision and the partner's.
