@@ -158,6 +158,7 @@ fn Transcript.any_request(edit self, partner: Partner, side: Side, action: Actio
     :list => list(
       ids.filter(_ => Sim.below(5) > 0).map(id => any_record(side, id)),
       if Sim.below(8) == 0 { one_of(["2026-11-30", "2027-01-29"]) } else { "2026-12-31" },
+      one_of([none, some("2026-12-31"), some("2027-01-29")]),
     )
     :amend => amend(1 + Sim.below(2), any_record(side, one_of(ids)))
     :accept => accept([(number, seen.bank, seen.partner)])

@@ -80,7 +80,7 @@ type Model {
   rejected: Set<BySide<Id>> = Set(),
   former_pairs: BySide<Map<Id, Ended>> = BySide { bank: Map(), partner: Map() },
   dates: BySide<Text> = BySide { bank: "", partner: "" },  // empty until a side's first list
-  shared_dates: List<Text> = [],
+  last_shared: Text = "",
   used_numbers: Set<Int> = Set(),
   last_saved: BySide<Text?> = BySide { bank: none, partner: none },  // each side's latest write
 }
@@ -175,11 +175,18 @@ fn Model.any_contract(self) -> Contract {
   Contract { odd_fields: @varied_fields.filter(_ => Sim.below(3) == 0) }
 }
 
+const sample_dates: List<Text> = ["2026-11-30", "2026-12-31", "2027-01-29", "9999-12-31"]
+
 // A side usually follows the other's date, since nothing is paired until it does.
 fn Model.any_date(self, side: Side) -> Text {
   theirs = @dates.of(side.other())
   if theirs != "" and Sim.below(3) > 0 { return theirs }
-  one_of(["2026-11-30", "2026-12-31", "2027-01-29", "9999-12-31"])
+  one_of(sample_dates)
+}
+
+fn Model.any_correction(self) -> Text? {
+  if Sim.below(3) == 0 { return none }
+  if @last_shared != "" and Sim.below(2) == 0 { @last_shared } else { one_of(sample_dates) }
 }
 
 fn Model.send_list(edit self, side: Side) {
@@ -189,15 +196,16 @@ fn Model.send_list(edit self, side: Side) {
     (id, if Sim.below(6) == 0 { none } else { contract })
   })
 
-  as_of = @any_date(side)
+  (as_of, corrects) = (@any_date(side), @any_correction())
   records = contracts.filter_map(((id, contract)) => written(side, id, try contract))
-  if @shared_dates.any(shared => as_of < shared) {
-    expect outcome(@write(side, list(records, as_of))) == "old_date"
+  request = list(records, as_of, corrects)
+  if as_of < @last_shared and corrects != @last_shared {
+    expect outcome(@write(side, request)) == "old_date"
     return
   }
 
   changes = contracts.map(((id, contract)) => (@records.of(side).get(id)?.contract, contract))
-  doc = json.parse(@write(side, list(records, as_of)))
+  doc = json.parse(@write(side, request))
   reply = doc.at("ok")
   expect reply.at("added").int() == changes.count(it => it is (none, some(_)))
   expect reply.at("amended").int()
@@ -206,7 +214,7 @@ fn Model.send_list(edit self, side: Side) {
 
   for (id, contract) in contracts { @set(side, id, contract) }
   @dates.of(side) = as_of
-  if @has_one_date() { @shared_dates.push(as_of) }
+  if @has_one_date() { @last_shared = as_of }
 }
 
 fn Model.send_amendment(edit self, side: Side) {
@@ -427,5 +435,31 @@ test "a side's latest write changes nothing if it's sent again, whatever the oth
       _ = send(side.other().name, request)
       expect (request, whole_book()) == (request, before)
     }
+  })
+}
+
+test "whatever dates have been sent, the two sides can get back to any other" (_seed: u64)
+    with scenarios {
+  set_time_limit(120s)
+  scenarios.run(main.main, settings: client.settings, () => {
+    sign_in_all()
+    var model = start_session()
+    for _ in 0..12 {
+      model.step(one_of(Side.all), one_of([:list, :list, :accept, :dispute]))
+    }
+
+    // Each side sends the records that it already has, and no pair may notice.
+    pairs_before = ask("bank", `{"op":"pairs"}`).at("items").items().map(item => item.json())
+    (as_of, first) = (one_of(sample_dates), one_of(Side.all))
+    corrects = if model.last_shared == "" { none } else { some(model.last_shared) }
+    for side in [first, first.other()] {
+      records = model.records.of(side).map((id, held) => written(side, id, held.contract))
+      _ = ask(side.name, list(records, as_of, corrects))
+    }
+
+    summary = ask("bank", `{"op":"summary"}`)
+    expect Side.all.all(side => shown(summary.at("as_of"), side.name) == as_of)
+    pairs_after = ask("bank", `{"op":"pairs"}`).at("items").items().map(item => item.json())
+    expect pairs_after.first_items(pairs_before.size) == pairs_before
   })
 }
