@@ -4,8 +4,6 @@
 - **Is a line with a request's `op` and a `hello`'s fields a mistyped `hello`?** It isn't now. `{"op":"find","side":"bank","partner":"zenith","token":"…"}` is a known request with bad fields, so the connection stays open, and a list behind it is saved in the book that's open. The alternative is to close it after any line that has a `token`.
 - **What are a contract's terms?** The spec doesn't say. They're those of a swap, a loan or a deposit: a product, who pays, a currency, a notional, a rate, three dates, and optionally an index, a frequency and a day count. A record with any other field is refused, so that no term goes uncompared.
 - **How does a tie end?** The server never breaks one. But two identical trades would then stay ambiguous forever, so either side may pair records by hand. Such a pair still needs both sides' acceptance.
-- **Who sets the agreed date?** Neither side alone. Each list says its date, and the server pairs records only while both lists say the same one.
-- **Can a shared date be taken back?** Not now. If one side mistypes 2062 and the other copies it, every list with the right date is refused from then on. The alternatives are to refuse dates in the future, or to go back when both sides ask.
 - **May one side erase the other's dispute?** It may now: `unpair` and then `pair` leaves the same records `differing`, with no trace of the reason. Withdrawing a record and listing it again does the same to an agreement or a rejection. The alternative is to keep a history of each pair.
 - **Should a pair that nobody has answered be reconsidered?** It isn't now. So a record stays with a near match when its exact match arrives later, and a duplicate that arrives later is `unmatched`, not `ambiguous`. The alternative is to match such pairs again after each list, which would change their numbers.
 
@@ -18,6 +16,8 @@
 6. Nobody can amend or answer for the other side, and a partner never sees or changes another partner's records.
 7. What the server has confirmed is never lost, and a request takes effect whole or not at all.
 8. A list that's sent behind a `hello` for one partner, however mistyped, is never saved in another's book.
+9. One side alone can't move the shared date back.
+10. Correcting a date, with the same records, changes no existing pair, revision or answer.
 
 ## Other rules
 - A pair lasts until a side rejects it or withdraws a record. It isn't reconsidered when its terms are amended, or when a closer candidate arrives later.
@@ -28,6 +28,8 @@
 - When a pair ends, its answers go with it. Each record that remains says who ended it and why, until it's paired again. No other history is kept.
 - A withdrawn record is forgotten, along with its rejections. If its id is listed again, it starts at revision 1, and any pair that it joins has a new number.
 - A list overrides amendments: if it has a record's older terms, that's another amendment.
+- The agreed date is the one that both lists give, and the server pairs records only while they do.
+- Until the other side has followed a correction, each list with an earlier date than the shared one needs `corrects` again.
 - Dates aren't checked against each other or the clock. An end before a start is a booking error for the other side's record to show up.
 - Each side of a book has its requests handled one at a time. One that has waited 30 seconds for its turn gets `try_later`.
 - A connection is closed after five idle minutes, or after a line that's too long.

@@ -17,7 +17,7 @@ import ./ties
 
 // A request that writes. A list is normalized first, so that other writers needn't wait for that.
 pub type Command =
-  | list(as_of: time.Date, listing: Listing)
+  | list(as_of: time.Date, corrects: time.Date?, listing: Listing)
   | amend(Amendment)
   | accept(Acceptance)
   | dispute(Objection)
@@ -58,6 +58,7 @@ pub fn replace_list(
   edit state: State,
   caller: Caller,
   as_of: time.Date,
+  corrects: time.Date?,
   listing: Listing,
 ) -> ListChanges {
   claim if succeeds { rights.is_edit_by(old state, state, caller) }
@@ -67,7 +68,7 @@ pub fn replace_list(
   }
 
   claim if succeeds and (old state).is_valid() {
-    rights.ends_pairs_as_asked(old state, state, caller.side, :list(as_of, listing))
+    rights.ends_pairs_as_asked(old state, state, caller.side, :list(as_of, corrects, listing))
   }
 
   claim if succeeds and (old state).is_valid() {
@@ -76,7 +77,7 @@ pub fn replace_list(
     }
   }
 
-  set_date(edit state, caller, as_of)
+  set_date(edit state, caller, as_of, corrects)
   spec book = state.book(caller.partner)
 
   var changes = ListChanges {}
@@ -84,7 +85,7 @@ pub fn replace_list(
   for id, _ in current {
     invariant rights.is_edit_by(old state, state, caller)
     invariant if (old state).is_valid() {
-      rights.ends_pairs_as_asked(old state, state, caller.side, :list(as_of, listing))
+      rights.ends_pairs_as_asked(old state, state, caller.side, :list(as_of, corrects, listing))
     }
 
     invariant state.book(caller.partner) == book
@@ -103,7 +104,7 @@ pub fn replace_list(
   for id, terms in listing {
     invariant rights.is_edit_by(old state, state, caller)
     invariant if (old state).is_valid() {
-      rights.ends_pairs_as_asked(old state, state, caller.side, :list(as_of, listing))
+      rights.ends_pairs_as_asked(old state, state, caller.side, :list(as_of, corrects, listing))
     }
 
     invariant state.book(caller.partner) == book
@@ -178,16 +179,21 @@ fn forget_rejections(edit state: State, key: RecordKey) {
   }
 }
 
-// A side can correct a mistyped date, even to an earlier one, until the other side has used it too.
-fn set_date(edit state: State, caller: Caller, as_of: time.Date) {
+// A date that both sides have used stays the shared one until they both give another, so each has
+// to correct it for itself.
+fn set_date(edit state: State, caller: Caller, as_of: time.Date, corrects: time.Date?) {
   claim if succeeds { rights.is_edit_by(old state, state, caller) }
   claim state.book(caller.partner).last_pair == (old state).book(caller.partner).last_pair
   claim identical(state, State { ..old state, books: state.books })
   claim if succeeds { state.book(caller.partner).as_of.of(caller.side) == as_of }
 
   var book = state.book(caller.partner)
-  if book.last_shared is some(last_shared) and as_of < last_shared {
-    fail Refusal(:old_date, "both sides have already sent lists as of {last_shared}")
+  if book.last_shared is some(last_shared) and as_of < last_shared and corrects != last_shared {
+    fail Refusal(
+      :old_date,
+      "both sides have already sent lists as of {last_shared}. If that date was a mistake, "
+        + "each side has to send its list with corrects set to {last_shared}",
+    )
   }
 
   book.as_of.of(caller.side) = as_of

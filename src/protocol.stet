@@ -36,7 +36,8 @@ pub const max_records = 20_000
 pub type WrittenList = List<WrittenRecord>
   where it.size <= max_records, "can't have more than 20,000 records"
 
-pub data NewList { as_of: time.Date, records: WrittenList }
+// `corrects` is the last shared date, which a list has to name if it's dated before it.
+pub data NewList { as_of: time.Date, corrects: time.Date?, records: WrittenList }
 
 // `revision` is the one that this replaces.
 pub data Amendment { revision: Int, record: WrittenRecord }

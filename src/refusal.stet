@@ -5,7 +5,7 @@ pub type Code =
   | bad_request   // The line isn't a valid request.
   | bad_record    // A record's term can't be read, or its id is in the list twice.
   | denied        // The token isn't valid for that side and partner.
-  | old_date      // Both sides have already moved past the list's date.
+  | old_date      // The list is dated before the last shared date, and doesn't correct it.
   | not_found     // The book has no such pair or record.
   | stale         // The request is for a revision that has been replaced, or misses a pair's end.
   | terms_differ  // Terms that differ can't be accepted.

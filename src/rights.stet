@@ -107,7 +107,7 @@ pub spec fn ends_pairs_as_asked(before: State, after: State, side: Side, command
   every key: PairKey {
     if before.pairs.row(key) is some(was) and after.pairs.row(key) is none {
       match command {
-        :list(_, listing) => not listing.has(was.records.of(side).id)
+        :list(_, _, listing) => not listing.has(was.records.of(side).id)
         :unpair(it) =>
           it.pair == key.1 and it.revisions == was.revisions() and was.status() != :agreed
         else => false

@@ -10,7 +10,7 @@ import ./sides { BySide, Side }
 
 pub data Book {
   as_of: BySide<time.Date?> = BySide { bank: none, partner: none },  // of each side's latest list
-  last_shared: time.Date? = none,  // the latest date that both lists have had at once
+  last_shared: time.Date? = none,  // the date that both lists last had at once
   last_pair: PairNumber = 0,
 }
 

@@ -73,8 +73,10 @@ fn respond_in_turn(caller: Caller, line: [u8]) -> Text {
 
 fn respond(caller: Caller, request: Request) -> Text {
   match request {
-    :list(list) =>
-      change(caller, :list(list.as_of, commands.normalize_list(list.records, caller.side)))
+    :list(list) => change(
+      caller,
+      :list(list.as_of, list.corrects, commands.normalize_list(list.records, caller.side)),
+    )
     :amend(amendment) => change(caller, :amend(amendment))
     :accept(acceptance) => change(caller, :accept(acceptance))
     :dispute(objection) => change(caller, :dispute(objection))
@@ -120,7 +122,7 @@ fn carry_out(edit state: State, caller: Caller, command: Command) -> Text fails 
   // The caller's records become just what it has sent, and no other request changes them.
   claim if succeeds and (old state).is_valid() {
     match command {
-      :list(as_of, listing) => state.book(caller.partner).as_of.of(caller.side) == as_of
+      :list(as_of, _, listing) => state.book(caller.partner).as_of.of(caller.side) == as_of
         and every id: RecordId {
           rights.gives_terms(old state, state, caller, id, listing.get(id))
         }
@@ -185,7 +187,8 @@ fn carry_out(edit state: State, caller: Caller, command: Command) -> Text fails 
   }
 
   match command {
-    :list(as_of, listing) => ok_line(commands.replace_list(edit state, caller, as_of, listing))
+    :list(as_of, corrects, listing) =>
+      ok_line(commands.replace_list(edit state, caller, as_of, corrects, listing))
     :amend(amendment) => {
       commands.amend(edit state, caller, amendment)
       ok_line(reports.find(state, caller, caller.side, amendment.record.id))
