@@ -489,6 +489,54 @@ test "a pair that's agreed, or has been amended unseen, can't be unpaired" {
   })
 }
 
+// ## Twins of paired records
+
+// Returns an unpaired record's `same_terms_as`, or none if its report leaves that out.
+fn same_terms_as(report: json.Node) -> Text? {
+  expect report.at("record").has_value()
+  report.get("same_terms_as")?.json()
+}
+
+fn twins_of(side: Side, id: Str, connection: Str = "acme") -> Text? {
+  same_terms_as(ask(connection, find(side, id)).at("unpaired"))
+}
+
+test "a record whose exact match is in a wrong pair names that pair" {
+  with_server(() => {
+    p1 = at_rate(:partner, "P1", "3.52%")
+    _ = ask("bank", list([swap(:bank, "B1")]))
+    _ = ask("acme", list([p1]))
+    _ = ask("acme", list([p1, at_rate(:partner, "P2", "325bp")]))
+    expect pairs() == ["1 B1 P1 differing"]
+    expect unpaired_as("unmatched") == ["P2"]
+    for request in [find(:partner, "P2"), `{"op":"unpaired"}`] {
+      expect send("acme", request).contains(`"unmatched","candidates":[],"same_terms_as":[1],`)
+    }
+
+    places = ask("bank", unpair(1, 1, 1))
+    expect pairs() == ["2 B1 P2 matching"]
+    expect unpaired_as("unmatched") == ["P1"]
+    expect same_terms_as(places.at("partner").at("unpaired")) is none
+    expect twins_of(:partner, "P1") is none
+  })
+}
+
+test "a trade that's booked twice names its twin's pair, while the other side has those terms" {
+  with_agreed_pair(() => {
+    _ = ask("acme", list([swap(:partner, "P1"), swap(:partner, "P2")]))
+    expect pairs() == ["1 B1 P1 agreed"]
+    expect twins_of(:partner, "P2") == "[1]"
+
+    _ = ask("zenith", hello(:partner, "zenith", "token-of-zenith-000"))
+    _ = ask("zenith", list([swap(:partner, "Z1")]))
+    expect ask("zenith", find(:partner, "Z1")).at("unpaired").at("status").text() == "waiting"
+    expect twins_of(:partner, "Z1", "zenith") is none
+
+    _ = ask("bank", amend(1, at_rate(:bank, "B1", "3.30%")))
+    expect twins_of(:partner, "P2") is none
+  })
+}
+
 // ## Races and failures
 
 test "an acceptance that races an amendment never agrees to the new terms" {
