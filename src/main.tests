@@ -537,6 +537,31 @@ test "a trade that's booked twice names its twin's pair, while the other side ha
   })
 }
 
+test "every report of an unpaired record gives the lowest ten of its twins' pairs" {
+  (side, own, other) = each((Side.bank, "bank", "acme"), (:partner, "acme", "bank"))
+  with_server(() => {
+    // Thirteen pairs are made by their rates, and then the other side gives twelve the same one.
+    ids: List<RecordId> = List.filled_by(13, i => (i + 1).zero_pad(2))
+    _ = ask(other, list(ids.map(id => at_rate(side.other(), id, "{id}%"))))
+    _ = ask(own, list(ids.map(id => at_rate(side, id, "{id}%"))))
+    _ = ask(other, list(ids.map(id => at_rate(side.other(), id, "0%"))))
+    _ = ask(other, amend(2, at_rate(side.other(), "03", "3%")))
+    _ = ask(own, amend(1, at_rate(side, "01", "0%")))
+
+    rejected = ask(own, unpair(1, 2, 2))
+    expect same_terms_as(rejected.at(side.name).at("unpaired")) == "[2,4,5,6,7,8,9,10,11,12]"
+    expect same_terms_as(rejected.at(side.other().name).at("unpaired")) is none
+
+    amended = ask(own, amend(2, at_rate(side, "01", "3%")))
+    expect same_terms_as(amended.at("unpaired")) == "[3]"
+
+    power_loss()
+    start([])
+    sign_in("reader", :bank)
+    expect twins_of(side, "01", "reader") == "[3]"
+  })
+}
+
 // ## Races and failures
 
 test "an acceptance that races an amendment never agrees to the new terms" {

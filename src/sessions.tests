@@ -4,7 +4,7 @@ import json
 import sim { one_of }
 import server/scenarios { close, power_loss, start }
 import ./client {
-  accept, amend, ask, dispute, hello, list, outcome, pair_up, send, sign_in, unpair,
+  accept, amend, ask, dispute, find, hello, list, outcome, pair_up, send, sign_in, unpair,
 }
 import ./main
 import ./normalize { Figure, WrittenRecord }
@@ -120,6 +120,13 @@ fn Model.candidates(self, side: Side, id: Id) -> List<Id> {
 fn Model.standing(self, side: Side, id: Id) -> Str {
   if not @has_one_date() { return "waiting" }
   if @candidates(side, id).is_empty() { "unmatched" } else { "ambiguous" }
+}
+
+// The pairs in which the other side's record has this one's terms.
+fn Model.twin_pairs(self, side: Side, id: Id) -> List<Int> {
+  @pairs.keys().sorted().filter(number => {
+    @gap(BySide.facing(side, id, @pairs[number].ids.of(side.other()))) == 0
+  })
 }
 
 fn Model.is_clear_match(self, ids: BySide<Id>) -> Bool {
@@ -326,6 +333,11 @@ fn Model.check_reports(edit self) {
     expect item.at("former_pair").at("pair").opt_int() == @former_pairs.of(side).get(id)?.pair
     expect item.at("candidates").items().map(it => it.text())
       == @candidates(side, id).map(it => "{it.name}")
+
+    twins = @twin_pairs(side, id)
+    expect item.get("same_terms_as")?.json()
+      == if twins.is_empty() { none } else { some(json.encode(twins)) }
+    expect ask(side.name, find(side, id.name)).at("unpaired").json() == item.json()
   }
 
   expect pairs.at("items").items().count() == @pairs.size

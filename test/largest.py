@@ -10,7 +10,7 @@ import time
 
 MAX_RECORDS = 20_000
 PORT = int(os.environ["PORT"])
-PARTNERS = ["usual", "identical", "unrelated", "dense"]
+PARTNERS = ["usual", "identical", "unrelated", "twins", "dense"]
 
 
 def start_server():
@@ -150,6 +150,23 @@ def unrelated_book():
         assert "ok" in client.read()
 
 
+def twins_book():
+    """Half the records are paired and all have the same terms, so the rest have 10,000 twins each."""
+    clients = [Client(side, "twins") for side in ["bank", "partner"]]
+    for side, client in zip(["bank", "partner"], clients):
+        client.list([record(side, n, **own_terms(n)) for n in range(MAX_RECORDS // 2)])
+    clients[0].ask("list", as_of="2027-01-29", records=[record("bank", n) for n in range(MAX_RECORDS)])
+    clients[1].list([record("partner", n) for n in range(MAX_RECORDS)])
+
+    began = time.monotonic()
+    unpaired = clients[0].report("unpaired")
+    seconds = time.monotonic() - began
+    print(f"twins, bank: all of unpaired took {seconds:.2f} s")
+    assert seconds < 10
+    assert len(unpaired) == MAX_RECORDS
+    assert all(item["same_terms_as"] == list(range(1, 11)) for item in unpaired)
+
+
 def dense_book():
     """Each term has few values, so records tie at every distance."""
     rng = random.Random(1)
@@ -169,6 +186,7 @@ try:
     usual_book()
     identical_book()
     unrelated_book()
+    twins_book()
     summary = dense_book()
     assert sum(summary["unpaired"].values()) + 2 * sum(summary["pairs"].values()) == 2 * MAX_RECORDS
 
