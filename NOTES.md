@@ -2,10 +2,6 @@
 
 ## Open questions
 - **Is a line with a request's `op` and a `hello`'s fields a mistyped `hello`?** It isn't now. `{"op":"find","side":"bank","partner":"zenith","token":"…"}` is a known request with bad fields, so the connection stays open, and a list behind it is saved in the book that's open. The alternative is to close it after any line that has a `token`.
-- **What are a contract's terms?** The spec doesn't say. They're those of a swap, a loan or a deposit: a product, who pays, a currency, a notional, a rate, three dates, and optionally an index, a frequency and a day count. A record with any other field is refused, so that no term goes uncompared.
-- **How does a tie end?** The server never breaks one. But two identical trades would then stay ambiguous forever, so either side may pair records by hand. Such a pair still needs both sides' acceptance.
-- **May one side erase the other's dispute?** It may now: `unpair` and then `pair` leaves the same records `differing`, with no trace of the reason. Withdrawing a record and listing it again does the same to an agreement or a rejection. The alternative is to keep a history of each pair.
-- **Should a pair that nobody has answered be reconsidered?** It isn't now. So a record stays with a near match when its exact match arrives later, and a duplicate that arrives later is `unmatched`, not `ambiguous`. The alternative is to match such pairs again after each list, which would change their numbers.
 
 ## Rules that must always hold
 1. A record is paired with at most one record, which belongs to the other side.
@@ -20,12 +16,14 @@
 10. Correcting a date, with the same records, changes no existing pair, revision or answer.
 
 ## Other rules
-- A pair lasts until a side rejects it or withdraws a record. It isn't reconsidered when its terms are amended, or when a closer candidate arrives later.
+- A record with any field besides its id and the eleven terms is refused, so that no term goes uncompared.
+- A pair lasts until a side rejects it or withdraws a record. It isn't reconsidered when its terms are amended, or when a closer candidate arrives later, since people quote its number.
 - A record doesn't fall back on its second choice while its first is caught in a tie. It's reported as ambiguous too.
-- Records may be paired by hand however much they differ, and even while the lists have different dates.
+- A pair's status, and a rejection of either record, make no difference to `same_terms_as`.
+- Records may be paired by hand however much they differ, and even while the lists have different dates. Such a pair still needs both sides' acceptance.
 - An amendment that's undone still counts: the revision goes up twice, and both sides have to accept again.
 - A side may dispute a pair whose terms are the same, or that it has already accepted. Its latest answer replaces its earlier one.
-- When a pair ends, its answers go with it. Each record that remains says who ended it and why, until it's paired again. No other history is kept.
+- Either side may end a pair that the other disputes. When a pair ends, its answers go with it. Each record that remains says who ended it and why, until it's paired again. No other history is kept.
 - A withdrawn record is forgotten, along with its rejections. If its id is listed again, it starts at revision 1, and any pair that it joins has a new number.
 - A list overrides amendments: if it has a record's older terms, that's another amendment.
 - The agreed date is the one that both lists give, and the server pairs records only while they do.

@@ -6,10 +6,11 @@ import ./pairs { Pair, PairNumber, Revisions, Status }
 import ./protocol { PairsQuery, UnpairedQuery }
 import ./records { FormerPair, Record, RecordId, Unpaired, UnpairedStatus }
 import ./sides { BySide, Side }
-import ./state { owner_of, PairKey, record_key, RecordKey, State }
-import ./terms { Term }
+import ./state { owner_of, PairKey, record_key, RecordKey, State, terms_key }
+import ./terms { Term, Terms }
 
 const page_size = 500
+const max_twins = 10
 
 // `next` is the cursor for the following page, and is left out of the last one.
 pub data Page<T> { items: List<T>, next: Text? }
@@ -156,15 +157,27 @@ pub data UnpairedView is Json {
   side: Side,
   status: UnpairedStatus,
   candidates: List<RecordId>,
+  same_terms_as: List<PairNumber>?,  // left out if there are none
   former_pair: FormerPair?,
   record: RecordView,
 }
 
-fn unpaired_view(side: Side, unpaired: Unpaired) -> UnpairedView {
+// The first pairs in which the other side's record has these terms.
+fn twin_pairs(state: State, partner: Str, side: Side, terms: Terms) -> List<PairNumber> {
+  state.pairs
+    .all_with_key(it => it.terms, terms_key(partner, side.other(), terms))
+    .limit(max_twins)
+    .keys()
+    .map(key => key.1)
+}
+
+fn unpaired_view(state: State, partner: Str, side: Side, unpaired: Unpaired) -> UnpairedView {
+  twins = twin_pairs(state, partner, side, unpaired.record.terms)
   UnpairedView {
     side,
     status: unpaired.standing.status(),
     candidates: if unpaired.standing is :ambiguous(ids) { ids } else { [] },
+    same_terms_as: if twins.is_empty() { none } else { twins },
     former_pair: unpaired.former_pair,
     record: record_view(unpaired.record),
   }
@@ -176,7 +189,7 @@ pub fn unpaired_page(state: State, caller: Caller, query: UnpairedQuery) -> Page
     any key: RecordKey {
       key.0 == caller.partner
         and state.unpaired.row(key) is some(row)
-        and identical(item, unpaired_view(owner_of(key), row))
+        and identical(item, unpaired_view(state, caller.partner, owner_of(key), row))
     }
   }
 
@@ -193,7 +206,10 @@ pub fn unpaired_page(state: State, caller: Caller, query: UnpairedQuery) -> Page
     key.0 == caller.partner and identical(state.unpaired.row(key), some(row))
   }
 
-  Page { items: page.items.map(((key, row)) => unpaired_view(owner_of(key), row)), next: page.next }
+  Page {
+    items: page.items.map(((key, row)) => unpaired_view(state, caller.partner, owner_of(key), row)),
+    next: page.next,
+  }
 }
 
 // ## One record
@@ -204,6 +220,6 @@ pub PlaceView is Json
 pub fn find(state: State, caller: Caller, side: Side, id: RecordId) -> PlaceView {
   match state.place_of(record_key(caller.partner, side, id)) {
     :paired(number, pair) => :paired(pair_view(number, pair))
-    :unpaired(unpaired) => :unpaired(unpaired_view(side, unpaired))
+    :unpaired(unpaired) => :unpaired(unpaired_view(state, caller.partner, side, unpaired))
   }
 }

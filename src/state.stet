@@ -7,6 +7,7 @@ import ./pairs { Pair, PairNumber }
 import ./records { Record, RecordId, Unpaired }
 import ./refusal { Refusal }
 import ./sides { BySide, Side }
+import ./terms { Terms, TermsKey }
 
 pub data Book {
   as_of: BySide<time.Date?> = BySide { bank: none, partner: none },  // of each side's latest list
@@ -29,7 +30,18 @@ pub fn owner_of(key: RecordKey) -> Side {
 
 pub type PairKey = (Text, PairNumber)
 
-pub data PairIndexes { record: store.Index<RecordKey>, status: store.Index<(Text, Text)> }
+// The partner, the name of a side, and the terms of that side's record.
+pub type SideTermsKey = (Text, Text, TermsKey)
+
+pub fn terms_key(partner: Str, side: Side, terms: Terms) -> SideTermsKey {
+  (partner, side.name, terms.key())
+}
+
+pub data PairIndexes {
+  record: store.Index<RecordKey>,
+  status: store.Index<(Text, Text)>,
+  terms: store.Index<SideTermsKey>,
+}
 
 pub PairIndexes is store.Indexes<PairKey, Pair> {
   fn add_keys(edit self, key: PairKey, pair: Pair) {
@@ -37,6 +49,8 @@ pub PairIndexes is store.Indexes<PairKey, Pair> {
     @record.add_unique(record_key(key.0, :bank, pair.records.bank.id))
     @record.add_unique(record_key(key.0, :partner, pair.records.partner.id))
     @status.add((key.0, pair.status().name))
+    @terms.add(terms_key(key.0, :bank, pair.records.bank.terms))
+    @terms.add(terms_key(key.0, :partner, pair.records.partner.terms))
   }
 }
 

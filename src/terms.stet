@@ -63,6 +63,25 @@ pub fn Value.text(self) -> Text? {
   }
 }
 
+// Terms in a form that an index can have as its key. A label is never empty, so "" stands for none.
+pub data TermsKey {
+  labels: (Text, Text, Text, Text, Text),
+  payer: Text,
+  units: (Int, Int),
+  dates: (time.Date, time.Date, time.Date),
+}
+
+pub TermsKey is Ordered
+
+pub fn Terms.key(self) -> TermsKey {
+  TermsKey {
+    labels: (@product, @currency, @index else "", @frequency else "", @day_count else ""),
+    payer: @payer.name,
+    units: (@notional.units, @rate.units),
+    dates: (@trade_date, @start_date, @end_date),
+  }
+}
+
 pub fn differences(ours: Terms, theirs: Terms) -> List<Term> {
   claim every term: Term { result.has(term) == (ours.value(term) != theirs.value(term)) }
 
