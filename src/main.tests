@@ -5,7 +5,7 @@ import server/scenarios { checkpoint, power_loss, send_sigterm, set_disk_fault, 
 import ./client {
   accept, amend, ask, dispute, find, hello, list, outcome, pair_up, send, sign_in, unpair,
 }
-import ./normalize { WrittenRecord }
+import ./normalize { Figure, WrittenRecord }
 import ./records { RecordId }
 import ./samples { swap }
 import ./sides { Side }
@@ -328,6 +328,26 @@ test "a batch of acceptances is refused whole if one of them can't be given" {
     expect outcome(send("acme", accept([(1, 1, 1), (3, 1, 1)]))) == "not_found"
     expect outcome(send("acme", accept([(1, 1, 2)]))) == "stale"
     expect pairs() == ["1 B1 P1 matching", "2 B2 P2 differing"]
+  })
+}
+
+test "a batch of four is taken whole, and answered in its own order" {
+  with_server(() => {
+    for (connection, side, letter) in [("bank", Side.bank, "B"), ("acme", :partner, "P")] {
+      _ = ask(connection, list([1, 2, 3, 4].map(n => {
+        WrittenRecord { ..swap(side, "{letter}{n}"), notional: Figure { written: "{n}000000" } }
+      })))
+    }
+
+    _ = ask("acme", accept([(2, 1, 1), (4, 1, 1)]))
+    before = send("bank", `{"op":"pairs"}`)
+    expect outcome(send("bank", accept([(3, 1, 1), (1, 1, 1), (4, 1, 1), (2, 2, 1)]))) == "stale"
+    expect send("bank", `{"op":"pairs"}`) == before
+    expect pairs() == [1, 2, 3, 4].map(n => "{n} B{n} P{n} matching")
+
+    reply = ask("bank", accept([(3, 1, 1), (1, 1, 1), (4, 1, 1), (2, 1, 1)]))
+    expect reply.root().items().map(item => "{item.at("pair").int()} {item.at("status").text()}")
+      == ["3 matching", "1 matching", "4 agreed", "2 agreed"]
   })
 }
 

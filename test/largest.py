@@ -116,6 +116,11 @@ def usual_book():
         client.ask("accept", pairs=seen(client.report("pairs", status="matching")))
     assert bank.ask("summary")["pairs"]["agreed"] == MAX_RECORDS * 9 // 10
 
+    # The largest batch, which names some pairs twice, is answered in its own order.
+    agreed = seen(bank.report("pairs", status="agreed"))
+    batch = (agreed[::-1] + agreed)[:MAX_RECORDS]
+    assert bank.ask("accept", pairs=batch) == [{"pair": it["pair"], "status": "agreed"} for it in batch]
+
     # This list amends every record.
     bank.list([record("bank", n, **own_terms(n), currency="EUR") for n in range(MAX_RECORDS)])
     assert bank.ask("summary")["pairs"]["differing"] == MAX_RECORDS

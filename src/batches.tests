@@ -1,0 +1,98 @@
+// Sends batches of acceptances to the real main, of each size up to `max_size` and in any order.
+import sim { one_of }
+import server/scenarios
+import ./client { accept, ask, dispute, list, outcome, send, sign_in }
+import ./main
+import ./normalize { WrittenRecord }
+import ./samples { swap }
+import ./sides { BySide, Side }
+
+with scenarios
+
+const max_size = 20
+const differing_pair = max_size + 1
+
+// Pairs 1 to `max_size` have the same terms on both sides, and the one after them doesn't.
+fn list_records(side: Side) {
+  records = List.filled_by(differing_pair, i => {
+    number = i + 1
+    index = if number == differing_pair { side.name } else { "SOFR" }
+    WrittenRecord { ..swap(side, number.zero_pad(2)), rate: "{number}%", index }
+  })
+
+  _ = ask(side.name, list(records))
+}
+
+type Verdicts = BySide<Map<Int, Text>>
+
+fn status(verdicts: Verdicts, number: Int) -> Str {
+  given = Side.all.filter_map(side => verdicts.of(side).get(number))
+  if given.has("disputed") { return "disputed" }
+  if given.size == 2 { "agreed" } else { "matching" }
+}
+
+fn saved_verdicts() -> Verdicts {
+  page = ask("bank", `{"op":"pairs"}`)
+  BySide.from(side => Map.of_pairs(page.at("items").items().filter_map(item => {
+    (item.at("pair").int(), try item.at("answers").at(side.name).at("verdict").opt_text())
+  })))
+}
+
+// Returns pair numbers in any order. Some batches name a pair more than once.
+fn any_batch(size: Int) -> List<Int> {
+  var left = List.filled_by(max_size, i => i + 1), batch = List<Int>()
+  may_repeat = Sim.below(3) == 0
+  for _ in 0..size {
+    at = Sim.below(left.size)
+    batch.push(if may_repeat { left[at] } else { left.remove(at) })
+  }
+
+  batch
+}
+
+// Spoils the batch at any place, by one of the three mistakes.
+fn check_refusal(side: Side, batch: [Int]) {
+  var seen = batch.map(number => (number, 1, 1))
+  at = Sim.below(batch.size)
+  (mistake, code) = one_of([
+    ((one_of(batch), 2, 1), "stale"),
+    ((one_of(batch), 1, 0), "stale"),
+    ((differing_pair, 1, 1), "terms_differ"),
+    ((differing_pair + 1, 1, 1), "not_found"),
+  ])
+
+  seen[at] = mistake
+  expect (seen, outcome(send(side.name, accept(seen)))) == (seen, code)
+}
+
+test "a batch is taken whole if its pairs are valid, and otherwise changes nothing" (_seed: u64) {
+  set_time_limit(120s)
+  scenarios.run(main.main, settings: client.settings, () => {
+    for side in Side.all {
+      sign_in(side.name, side)
+      list_records(side)
+    }
+
+    var verdicts: Verdicts = BySide { bank: Map(), partner: Map() }
+    for size in 0..=max_size {
+      (side, batch) = (one_of(Side.all), any_batch(size))
+
+      // These leave the batch something to change, and its pairs with different statuses.
+      for number in batch {
+        if Sim.below(3) > 0 { continue }
+        objector = one_of(Side.all)
+        _ = ask(objector.name, dispute(number, 1, 1, "why"))
+        verdicts.of(objector)[number] = "disputed"
+      }
+
+      if size > 0 { check_refusal(side, batch) }
+      expect saved_verdicts() == verdicts
+
+      reply = ask(side.name, accept(batch.map(number => (number, 1, 1))))
+      for number in batch { verdicts.of(side)[number] = "accepted" }
+      expect reply.root().items().map(item => (item.at("pair").int(), item.at("status").text()))
+        == batch.map(number => (number, "{status(verdicts, number)}"))
+      expect saved_verdicts() == verdicts
+    }
+  })
+}
