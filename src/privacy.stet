@@ -1,12 +1,13 @@
 // Proves that a summary and a search by id don't depend on other partners' books. Nothing calls
 // this code.
 import ./access { Caller }
-import ./pairs { Status }
+import ./pairs { PairNumber, Status }
 import ./records { RecordId, UnpairedStatus }
 import ./refusal { Refusal }
-import ./reports { pair_count, PlaceView, unpaired_count }
+import ./reports { are_first_twins, has_twin, pair_count, PlaceView, twin_pairs, unpaired_count }
 import ./sides { Side }
 import ./state { PairKey, record_key, RecordKey, State }
+import ./terms { Terms }
 
 // The two States may differ in any way, apart from this partner's rows.
 spec fn have_same_book(a: State, b: State, partner: Str) -> Bool {
@@ -79,4 +80,33 @@ pub proof fn find_ignores_other_books(
 
   key = record_key(caller.partner, side, id)
   prove identical(a.pairs.find(it => it.record, key), b.pairs.find(it => it.record, key))
+  if a.unpaired.row(key) is some(row) {
+    terms = row.record.terms
+    in_a = twin_pairs(a, caller.partner, side, terms)
+    in_b = twin_pairs(b, caller.partner, side, terms)
+    same_twins(a, b, caller.partner, side, terms, in_a, in_b, 10)
+  }
+}
+
+// The two lists agree in their first `count` places, and so in all of them once it's 10.
+proof fn same_twins(
+  a: State,
+  b: State,
+  partner: Str,
+  side: Side,
+  terms: Terms,
+  in_a: [PairNumber],
+  in_b: [PairNumber],
+  count: Int,
+) {
+  require have_same_book(a, b, partner)
+  require are_first_twins(a, partner, side, terms, in_a)
+  require are_first_twins(b, partner, side, terms, in_b)
+  claim every at in 0..count { in_a.get(at) == in_b.get(at) }
+
+  if count > 0 {
+    same_twins(a, b, partner, side, terms, in_a, in_b, count - 1)
+    prove if in_a.get(count - 1) is some(number) { has_twin(b, partner, side, terms, number) }
+    prove if in_b.get(count - 1) is some(number) { has_twin(a, partner, side, terms, number) }
+  }
 }

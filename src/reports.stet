@@ -162,16 +162,63 @@ pub data UnpairedView is Json {
   record: RecordView,
 }
 
-// The first pairs in which the other side's record has these terms.
-fn twin_pairs(state: State, partner: Str, side: Side, terms: Terms) -> List<PairNumber> {
-  state.pairs
+// In this pair of the partner's book, the record that isn't `side`'s has these terms.
+pub spec fn has_twin(
+  state: State,
+  partner: Str,
+  side: Side,
+  terms: Terms,
+  number: PairNumber,
+) -> Bool {
+  state.pairs.row((partner, number)) is some(pair) and pair.records.of(side.other()).terms == terms
+}
+
+// These are the lowest ten such pairs, or all of them if there are fewer, lowest first.
+pub spec fn are_first_twins(
+  state: State,
+  partner: Str,
+  side: Side,
+  terms: Terms,
+  numbers: [PairNumber],
+) -> Bool {
+  numbers.size <= 10
+    and (every number in numbers { has_twin(state, partner, side, terms, number) })
+    and (every later in 0..numbers.size {
+      every earlier in 0..later { numbers[earlier] < numbers[later] }
+    })
+    and every other: PairNumber {
+      if has_twin(state, partner, side, terms, other) and not numbers.has(other) {
+        numbers.size == 10 and numbers[9] < other
+      }
+    }
+}
+
+pub fn twin_pairs(state: State, partner: Str, side: Side, terms: Terms) -> List<PairNumber> {
+  claim are_first_twins(state, partner, side, terms, result)
+
+  keys = state.pairs
     .all_with_key(it => it.terms, terms_key(partner, side.other(), terms))
     .limit(max_twins)
     .keys()
-    .map(key => key.1)
+  prove every key in keys { key.0 == partner }
+  prove every later in 0..keys.size {
+    every earlier in 0..later { keys[earlier] < keys[later] }
+  }
+
+  prove every other: PairNumber {
+    if has_twin(state, partner, side, terms, other) and not keys.has((partner, other)) {
+      keys.size == 10 and keys[9].1 < other
+    }
+  }
+
+  keys.map(key => key.1)
 }
 
 fn unpaired_view(state: State, partner: Str, side: Side, unpaired: Unpaired) -> UnpairedView {
+  // **No twin goes unseen,** up to the first ten, and none is made up.
+  claim are_first_twins(state, partner, side, unpaired.record.terms, result.same_terms_as else [])
+  claim if result.same_terms_as is some(numbers) { not numbers.is_empty() }
+
   twins = twin_pairs(state, partner, side, unpaired.record.terms)
   UnpairedView {
     side,
