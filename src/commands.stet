@@ -77,6 +77,12 @@ pub fn replace_list(
     }
   }
 
+  claim if succeeds {
+    (was, now) = ((old state).book(caller.partner), state.book(caller.partner))
+    rights.allows_date(was, as_of, corrects)
+      and rights.shares_date_as_asked(was, now, caller.side, :list(as_of, corrects, listing))
+  }
+
   set_date(edit state, caller, as_of, corrects)
   spec book = state.book(caller.partner)
 
@@ -186,6 +192,12 @@ fn set_date(edit state: State, caller: Caller, as_of: time.Date, corrects: time.
   claim state.book(caller.partner).last_pair == (old state).book(caller.partner).last_pair
   claim identical(state, State { ..old state, books: state.books })
   claim if succeeds { state.book(caller.partner).as_of.of(caller.side) == as_of }
+  claim succeeds == rights.allows_date((old state).book(caller.partner), as_of, corrects)
+  claim if succeeds {
+    was = (old state).book(caller.partner)
+    state.book(caller.partner).last_shared
+      == if was.as_of.of(caller.side.other()) == as_of { some(as_of) } else { was.last_shared }
+  }
 
   var book = state.book(caller.partner)
   if book.last_shared is some(last_shared) and as_of < last_shared and corrects != last_shared {
@@ -211,6 +223,7 @@ pub fn amend(edit state: State, caller: Caller, amendment: Amendment) {
   }
 
   claim rights.keeps_pairs(old state, state)
+  claim state.book(caller.partner).last_shared == (old state).book(caller.partner).last_shared
   claim if succeeds and (old state).is_valid() {
     rights.changes_one_record(
       old state,

@@ -1,11 +1,12 @@
 // What one request may change, as comparisons of the State before and after it. None of this runs:
 // `talk.carry_out` has it proved of every request.
+import time
 import ./access { Caller }
-import ./commands { Command }
+import ./commands { Command, Listing }
 import ./pairs { Answer, Pair, PairNumber }
 import ./records { RecordId }
 import ./sides { Side }
-import ./state { PairKey, RecordKey, RejectionKey, State }
+import ./state { Book, PairKey, RecordKey, RejectionKey, State }
 import ./terms { Terms }
 
 // **A request changes nothing in another partner's book.**
@@ -22,6 +23,41 @@ pub spec fn keeps_other_books(before: State, after: State, partner: Str) -> Bool
     and every key: RejectionKey {
       key.0 == partner or after.rejections.row(key) == before.rejections.row(key)
     }
+}
+
+// ## Dates
+
+pub spec fn allows_date(book: Book, as_of: time.Date, corrects: time.Date?) -> Bool {
+  if book.last_shared is some(shared) and as_of < shared { corrects == shared }
+}
+
+// The shared date becomes a list's date if the other list has that too, and otherwise stays.
+pub spec fn shares_date_as_asked(was: Book, now: Book, side: Side, command: Command) -> Bool {
+  if command is :list(as_of, _, _) and was.as_of.of(side.other()) == as_of {
+    now.last_shared == as_of
+  } else {
+    now.last_shared == was.last_shared
+  }
+}
+
+// **One side alone can't move the shared date back.** It goes back only if the caller corrects it
+// while the other side's list is behind it, and a list only gets behind it by its own correction.
+pub spec fn goes_back_only_together(was: Book, now: Book, side: Side, command: Command) -> Bool {
+  is_correction = command is :list(_, some(corrects), _) and was.last_shared == corrects
+  (if was.last_shared is some(before) {
+    now.last_shared is some(after)
+      and (after >= before or (is_correction and is_behind(was, side.other())))
+  })
+    and every each: Side {
+      if is_behind(now, each) {
+        now.last_shared == was.last_shared
+          and (is_behind(was, each) or (each == side and is_correction))
+      }
+    }
+}
+
+spec fn is_behind(book: Book, side: Side) -> Bool {
+  book.as_of.of(side) is some(as_of) and book.last_shared is some(shared) and as_of < shared
 }
 
 // ## Records
@@ -102,6 +138,21 @@ pub spec fn keeps_pairs(before: State, after: State) -> Bool {
   }
 }
 
+// Each pair whose record the caller has listed with the same terms is just as it was.
+pub spec fn keeps_relisted_pairs(
+  before: State,
+  after: State,
+  caller: Caller,
+  listing: Listing,
+) -> Bool {
+  every number: PairNumber {
+    if before.pairs.row((caller.partner, number)) is some(was)
+        and listing.get(was.records.of(caller.side).id) == was.records.of(caller.side).terms {
+      after.pairs.row((caller.partner, number)) == was
+    }
+  }
+}
+
 // A pair ends only if the caller withdraws its own record, or rejects one that isn't agreed.
 pub spec fn ends_pairs_as_asked(before: State, after: State, side: Side, command: Command) -> Bool {
   every key: PairKey {
@@ -174,6 +225,7 @@ pub spec fn is_edit_by(before: State, after: State, caller: Caller) -> Bool {
 // Moves records into pairs or out of them, as either side's request may.
 pub spec fn is_regrouping(before: State, after: State, partner: Str) -> Bool {
   keeps_other_books(before, after, partner)
+    and after.book(partner).last_shared == before.book(partner).last_shared
     and if before.is_valid() {
       after.is_valid()
         and only_amends_or_regroups(before, after, :bank)

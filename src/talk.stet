@@ -141,6 +141,17 @@ fn carry_out(edit state: State, caller: Caller, command: Command) -> Text fails 
     rights.ends_pairs_as_asked(old state, state, caller.side, command)
   }
 
+  claim if succeeds and (old state).is_valid() {
+    (was, now) = ((old state).book(caller.partner), state.book(caller.partner))
+    rights.shares_date_as_asked(was, now, caller.side, command)
+      and rights.goes_back_only_together(was, now, caller.side, command)
+  }
+
+  // **Correcting a date disturbs no pair,** and nor does any other list with the same records.
+  claim if succeeds and (old state).is_valid() and command is :list(_, _, listing) {
+    rights.keeps_relisted_pairs(old state, state, caller, listing)
+  }
+
   // **The server breaks no tie** in the pairs that it makes. Only the one that's asked for may.
   claim if succeeds and (old state).is_valid() {
     by_hand = if command is :pair(_) { 1 } else { 0 }
