@@ -6,7 +6,7 @@ import ./access { Caller }
 import ./normalize { WrittenRecord }
 import ./pairing
 import ./pairs { Answer, PairNumber, Status }
-import ./protocol { Acceptance, Amendment, HandPair, Objection }
+import ./protocol { Acceptance, Amendment, HandPair, Objection, SeenPair }
 import ./records { Record, RecordId, Unpaired }
 import ./refusal { Refusal }
 import ./rights
@@ -282,8 +282,17 @@ pub fn accept(edit state: State, caller: Caller, acceptance: Acceptance) -> List
       and rights.has_answers(state, caller, :accept(acceptance))
   }
 
+  claim succeeds == rights.are_acceptable(old state, caller.partner, acceptance.pairs)
+
+  // The reply follows the batch's order, and gives each pair's status as it's saved.
+  claim if succeeds {
+    are_answers_to(state, caller.partner, acceptance.pairs, result)
+  }
+
   var answered = List<Answered>()
   for at, seen in acceptance.pairs {
+    invariant rights.are_acceptable(old state, caller.partner, acceptance.pairs[..at])
+    invariant are_answers_to(state, caller.partner, acceptance.pairs[..at], answered)
     invariant every done in acceptance.pairs[..at] {
       state.pairs.row((caller.partner, done.pair)) is some(pair)
         and pair.revisions() == done.revisions
@@ -295,6 +304,14 @@ pub fn accept(edit state: State, caller: Caller, acceptance: Acceptance) -> List
   }
 
   answered
+}
+
+spec fn are_answers_to(state: State, partner: Str, batch: [SeenPair], reply: [Answered]) -> Bool {
+  reply.size == batch.size and every at in 0..batch.size {
+    reply[at].pair == batch[at].pair
+      and state.pairs.row((partner, batch[at].pair)) is some(pair)
+      and reply[at].status == pair.status()
+  }
 }
 
 pub fn dispute(edit state: State, caller: Caller, request: Objection) -> Answered {
@@ -320,6 +337,7 @@ fn answer(edit state: State, caller: Caller, number: PairNumber, given: Answer) 
       and given.revisions == now.revisions()
       and now.answers.of(caller.side) == given
       and now.answers.of(caller.side.other()) == was.answers.of(caller.side.other())
+      and result == Answered { pair: number, status: now.status() }
   }
 
   var pair = state.pair(caller.partner, number)

@@ -4,6 +4,7 @@ import time
 import ./access { Caller }
 import ./commands { Command, Listing }
 import ./pairs { Answer, Pair, PairNumber }
+import ./protocol { SeenPair }
 import ./records { RecordId }
 import ./sides { Side }
 import ./state { Book, PairKey, RecordKey, RejectionKey, State }
@@ -164,6 +165,15 @@ pub spec fn ends_pairs_as_asked(before: State, after: State, side: Side, command
         else => false
       }
     }
+  }
+}
+
+// Each is a pair of this book, at its current revisions, and has the same terms on both sides.
+pub spec fn are_acceptable(state: State, partner: Str, batch: [SeenPair]) -> Bool {
+  every seen in batch {
+    state.pairs.row((partner, seen.pair)) is some(pair)
+      and seen.revisions == pair.revisions()
+      and pair.records.bank.terms == pair.records.partner.terms
   }
 }
 

@@ -119,6 +119,11 @@ fn carry_out(edit state: State, caller: Caller, command: Command) -> Text fails 
     }
   }
 
+  // **A batch of acceptances is refused exactly when one of them is invalid.**
+  claim if command is :accept(acceptance) {
+    succeeds == rights.are_acceptable(old state, caller.partner, acceptance.pairs)
+  }
+
   // The caller's records become just what it has sent, and no other request changes them.
   claim if succeeds and (old state).is_valid() {
     match command {
