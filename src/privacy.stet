@@ -106,7 +106,5 @@ proof fn same_twins(
 
   if count > 0 {
     same_twins(a, b, partner, side, terms, in_a, in_b, count - 1)
-    prove if in_a.get(count - 1) is some(number) { has_twin(b, partner, side, terms, number) }
-    prove if in_b.get(count - 1) is some(number) { has_twin(a, partner, side, terms, number) }
   }
 }
