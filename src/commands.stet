@@ -268,6 +268,12 @@ fn set_terms(edit state: State, caller: Caller, id: RecordId, terms: Terms) {
 
   // An amendment moves no record, so each is still in just one place.
   prove if (old state).is_valid() { state.is_valid() }
+  prove if (old state).is_valid() {
+    every other: RecordId {
+      state.record(caller.partner, caller.side.other(), other)
+        == (old state).record(caller.partner, caller.side.other(), other)
+    }
+  }
 }
 
 // ## Answers
@@ -291,6 +297,10 @@ pub fn accept(edit state: State, caller: Caller, acceptance: Acceptance) -> List
 
   var answered = List<Answered>()
   for at, seen in acceptance.pairs {
+    invariant every key: PairKey {
+      state.pairs.row(key)?.records == (old state).pairs.row(key)?.records
+    }
+
     invariant rights.are_acceptable(old state, caller.partner, acceptance.pairs[..at])
     invariant are_answers_to(state, caller.partner, acceptance.pairs[..at], answered)
     invariant every done in acceptance.pairs[..at] {
