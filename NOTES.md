@@ -1,7 +1,8 @@
 # Notes
 
 ## Open questions
-- **Is a line with a request's `op` and a `hello`'s fields a mistyped `hello`?** It isn't now. `{"op":"find","side":"bank","partner":"zenith","token":"…"}` is a known request with bad fields, so the connection stays open, and a list behind it is saved in the book that's open. The alternative is to close it after any line that has a `token`.
+- **Should one book's history have a quota?** It has none, and is never pruned. A side that keeps sending different full lists can fill the disk, and then every book's writes get `try_later`.
+- **What should happen after the server's clock has been far ahead?** An event is never dated before the previous one, so a book that was written to meanwhile keeps that time until the clock catches up. Its new disputes then look younger than they are.
 
 ## Rules that must always hold
 1. A record is paired with at most one record, which belongs to the other side.
@@ -14,6 +15,10 @@
 8. A list that's sent behind a `hello` for one partner, however mistyped, is never saved in another's book.
 9. One side alone can't move the shared date back.
 10. Correcting a date, with the same records, changes no existing pair, revision or answer.
+11. An event is never changed or removed, and replaying a new book's history gives exactly its dates, records, pairs and answers.
+12. A book's events are numbered from 1 without gaps, and their times never go back. They're saved with their change, or not at all.
+13. Only the side that opened a dispute can close it, reword it or change its age. It closes only when that side accepts a pair with that record, or withdraws the record.
+14. A partner sees nothing of another book's history or disputes.
 
 ## Other rules
 - A record with any field besides its id and the eleven terms is refused, so that no term goes uncompared.
@@ -23,13 +28,17 @@
 - Records may be paired by hand however much they differ, and even while the lists have different dates. Such a pair still needs both sides' acceptance.
 - An amendment that's undone still counts: the revision goes up twice, and both sides have to accept again.
 - A side may dispute a pair whose terms are the same, or that it has already accepted. Its latest answer replaces its earlier one.
-- Either side may end a pair that the other disputes. When a pair ends, its answers go with it. Each record that remains says who ended it and why, until it's paired again. No other history is kept.
-- A withdrawn record is forgotten, along with its rejections. If its id is listed again, it starts at revision 1, and any pair that it joins has a new number.
+- Either side may end a pair that the other disputes. When a pair ends, its answers stay only in the history, and its disputes stay open. Each record that remains says who ended it and why, until it's paired again.
+- A withdrawn record stays only in the history, and its rejections are forgotten. If its id is listed again, it starts at revision 1, and any pair that it joins has a new number.
+- A dispute that's closed and then made again is a new one, with a new age. That goes for one from before the history too.
+- An event's time is rounded down to the second, and ids are ordered by their bytes.
+- The pairs that the server makes in the same request as a `pair` aren't `by_hand`.
+- An `id` that no record could have, being empty or too long, gets `bad_request` from `history`, as it does from `find`.
 - A list overrides amendments: if it has a record's older terms, that's another amendment.
 - The agreed date is the one that both lists give, and the server pairs records only while they do.
 - Until the other side has followed a correction, each list with an earlier date than the shared one needs `corrects` again.
 - Dates aren't checked against each other or the clock. An end before a start is a booking error for the other side's record to show up.
 - Each side of a book has its requests handled one at a time. One that has waited 30 seconds for its turn gets `try_later`.
 - A connection is closed after five idle minutes, or after a line that's too long.
-- A line with two `op`s, or one that isn't UTF-8, names no request, so it closes the connection. A line of only white space is blank.
+- A line with two `op`s, or one that isn't UTF-8, names no request, so it closes the connection. So does one with a top-level `token`, even a null one. A line of only white space is blank.
 - Tokens are read at startup. A partner that's removed from them keeps its book, which nobody can open until it's added again.
