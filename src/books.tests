@@ -210,6 +210,7 @@ fn any_hello(partner: Partner, side: Side) -> Text {
     good,
     good.replace(`"op":"hello",`, ""),
     good.replace(`"hello"`, one_of([`"Hello"`, `"login"`, `""`, "null", `["hello"]`])),
+    good.replace("hello", one_of(["find", "list", "summary", "pair"])),
     good.replace(`"op":`, `"op":"summary","op":`),
     good.replace("}", `,"op":"summary"}`),
     one_of(["[{good}]", json.quote(good), `{"op":"summary"}` + good]),
@@ -252,8 +253,8 @@ test "whatever a connection sends, a list is only for the caller that it last na
   })
 }
 
-test "a connection stays open after a blank line, or any request with a bad field" {
-  requests = [
+fn each_kind_of_request() -> List<Text> {
+  [
     list([swap(:bank, "x")]),
     amend(1, swap(:bank, "x")),
     accept([(1, 1, 1)]),
@@ -265,8 +266,33 @@ test "a connection stays open after a blank line, or any request with a bad fiel
     `{"op":"unpaired"}`,
     find(:bank, "x"),
   ]
-  bad_fields = [`"note":1`, `"note":{"op":"hello"}`, `"cursor":"","cursor":""`]
-  bad_requests = requests.flat_map(it => bad_fields.map(field => "\{{field},{it[1..]}"))
+}
+
+// Returns each kind of request with each of these fields added.
+fn requests_with(fields: [Str]) -> List<Text> {
+  each_kind_of_request().flat_map(it => fields.map(field => "\{{field},{it[1..]}"))
+}
+
+test "any request with a token closes the connection, whatever the token is" {
+  field = each(`"token":"x"`, `"token":null`, `"tok\u0065n":[1]`, `"token":1,"token":2`)
+  scenarios.run(main.main, settings: settings, () => {
+    for at, line in requests_with([field]) {
+      lines = [good_hello(:acme, :bank), line, list([swap(:bank, "x")])]
+      reply = write_bytes("hasty {at}", "{lines.join("\n")}\n", 5s)
+      expect (line, reply.bytes().utf8_lossy().lines().map(outcome))
+        == (line, ["ok", "bad_request"])
+      expect reply.is_closed()
+    }
+  })
+}
+
+test "a connection stays open after a blank line, or any request with a bad field" {
+  bad_requests = requests_with([
+    `"note":1`,
+    `"note":{"op":"hello"}`,
+    `"note":{"token":"x"}`,
+    `"cursor":"","cursor":""`,
+  ])
   scenarios.run(main.main, settings: settings, () => {
     var transcript = Transcript {}
     transcript.sign_in(:acme)

@@ -69,6 +69,7 @@ test "a mistyped hello closes the connection too" {
     `{"op":"hello","side":"bank","partner":"zenith","token":"token-of-the-bank-0",}`,
     `{"op":"Hello","side":"bank","partner":"zenith","token":"token-of-the-bank-0"}`,
     `{"side":"bank","partner":"zenith"}`,
+    `{"op":"find","side":"bank","partner":"zenith","token":"token-of-the-bank-0"}`,
   )
   with_agreed_pair(() => {
     reply = write_bytes("bank", "{line}\n{list([swap(:bank, "ZEN-1")])}\n", 5s)

@@ -67,15 +67,19 @@ pub fn parse<T: Json + Owned>(line: [u8]) -> T fails Refusal {
   json.decode_strict<T>(line) catch e { fail Refusal(:bad_request, e.public_message()) }
 }
 
-data AnyLine is Json { op: Text }
+data AnyLine is Json { op: Text, token: json.RawJson? }
 
-// Fails unless the line is blank or names a Request, however wrong its other fields are. Any other
-// line could be a mistyped hello.
+// Fails unless the line is blank, or names a Request and has no token, however wrong its other
+// fields are. Any other line could be a mistyped hello.
 pub fn check_op(line: [u8]) fails Refusal {
   if line.trim().is_empty() { return }
 
   parsed = json.decode<AnyLine>(line) catch e { fail Refusal(:bad_request, e.public_message()) }
   if parsed.op == "hello" { fail Refusal(:bad_request, "hello needs a new connection") }
+  if parsed.token is not none {
+    fail Refusal(:bad_request, "a token belongs in a hello, which needs a new connection")
+  }
+
   if not request_names.has(parsed.op) {
     fail Refusal(:bad_request, "op must be one of {request_names.join(", ")}")
   }
