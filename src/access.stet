@@ -24,7 +24,11 @@ pub fn read_credentials() -> Credentials {
 }
 
 // Permission to speak for one side in the book that the bank keeps with one partner.
-pub type Caller { pub readonly partner: Text, pub readonly side: Side }
+pub type Caller {
+  pub readonly partner: Text,
+  pub readonly side: Side,
+  pub readonly token_name: Text,
+}
 
 // A partner's token opens its own book, and the bank's opens any partner's.
 pub fn sign_in(socket: net.Conn, hello: Hello, credentials: Credentials) -> Caller {
@@ -34,23 +38,24 @@ pub fn sign_in(socket: net.Conn, hello: Hello, credentials: Credentials) -> Call
       token == hello.token
         and identical(tokens, credentials.tokens.of(result.side))
         and answer is :valid(name)
+        and name == result.token_name
         and (result.side is :bank or name == result.partner)
     }
   }
 
   tokens = credentials.tokens
-  is_allowed = match auth_throttle.verify_token_text(socket, hello.token, tokens.of(hello.side)) {
-    :valid(name) => match hello.side {
-      :bank => tokens.partner.has(hello.partner)
-      :partner => name == hello.partner
-    }
-    :invalid => false
+  denial = Refusal(:denied, "the token isn't valid for that side and partner")
+  name = match auth_throttle.verify_token_text(socket, hello.token, tokens.of(hello.side)) {
+    :valid(name) => name
+    :invalid => fail denial
     :try_later => fail Refusal(:try_later, "too many wrong tokens have come from this address")
   }
 
-  if not is_allowed {
-    fail Refusal(:denied, "the token isn't valid for that side and partner")
+  is_allowed = match hello.side {
+    :bank => tokens.partner.has(hello.partner)
+    :partner => name == hello.partner
   }
 
-  Caller { partner: hello.partner, side: hello.side }
+  if not is_allowed { fail denial }
+  Caller { partner: hello.partner, side: hello.side, token_name: name }
 }

@@ -265,6 +265,7 @@ fn each_kind_of_request() -> List<Text> {
     `{"op":"pairs"}`,
     `{"op":"unpaired"}`,
     find(:bank, "x"),
+    `{"op":"history"}`,
   ]
 }
 

@@ -236,10 +236,7 @@ pub fn amend(edit state: State, caller: Caller, amendment: Amendment) {
 
   (id, terms) = (amendment.record.id, amendment.record.normalize(caller.side))
   place = state.place_of(record_key(caller.partner, caller.side, id))
-  current = match place {
-    :paired(_, pair) => pair.records.of(caller.side)
-    :unpaired(unpaired) => unpaired.record
-  }
+  current = place.record(caller.side)
 
   // A client that lost the reply can send the same amendment again.
   if terms == current.terms { return }

@@ -9,6 +9,7 @@ import tasks
 import server/listener
 import server/rate
 import server/saved_state
+import server/saved_state_disk
 import ./access { Credentials }
 import ./privacy
 import ./state { database }
@@ -43,7 +44,8 @@ fn main() {
   options = cli.read<Options>("reconciler")
   credentials = access.read_credentials()
   data: Path = options.data?.path() else "data"
-  with saved_state.Store = database.open_in(data, store_options), rate.Rates = rate.Meter.new() {
+  with saved_state.Store = saved_state_disk.open_in(database, data, store_options),
+      rate.Rates = rate.Meter.new() {
     database.upkeep().run(() => run_listener(options.listen, credentials))
   }
 }

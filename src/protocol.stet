@@ -24,11 +24,13 @@ pub type Request =
   | pairs(PairsQuery)
   | unpaired(UnpairedQuery)
   | find(FindQuery)
+  | history(HistoryQuery)
 
 pub Request is Json { tag = :member("op") }
 
 const request_names: List<Text> = [
   "list", "amend", "accept", "dispute", "pair", "unpair", "summary", "pairs", "unpaired", "find",
+  "history",
 ]
 
 pub const max_records = 20_000
@@ -59,6 +61,7 @@ pub fn HandPair.ids(self) -> BySide<RecordId> { BySide { bank: @bank, partner: @
 // `cursor` is the previous page's `next`.
 pub data PairsQuery { status: Status?, cursor: Text = "" }
 pub data UnpairedQuery { status: UnpairedStatus?, cursor: Text = "" }
+pub data HistoryQuery { cursor: Text = "" }
 
 pub data FindQuery { side: Side, id: RecordId }
 

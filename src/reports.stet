@@ -2,9 +2,10 @@
 import json { Json }
 import time
 import ./access { Caller }
-import ./pairs { Pair, PairNumber, Revisions, Status }
-import ./protocol { PairsQuery, UnpairedQuery }
-import ./records { FormerPair, Record, RecordId, Unpaired, UnpairedStatus }
+import ./events { Event, EventNumber }
+import ./pairs { Answer, Pair, PairNumber, Revisions, Status }
+import ./protocol { HistoryQuery, PairsQuery, UnpairedQuery }
+import ./records { Ending, FormerPair, Record, RecordId, Unpaired, UnpairedStatus }
 import ./sides { BySide, Side }
 import ./state { owner_of, PairKey, record_key, RecordKey, State, terms_key }
 import ./terms { Term, Terms }
@@ -269,4 +270,56 @@ pub fn find(state: State, caller: Caller, side: Side, id: RecordId) -> PlaceView
     :paired(number, pair) => :paired(pair_view(number, pair))
     :unpaired(unpaired) => :unpaired(unpaired_view(state, caller.partner, side, unpaired))
   }
+}
+
+// ## History
+
+// Which of the optional fields an event has depends on its kind.
+pub data EventView is Json {
+  event: EventNumber,
+  at: time.Timestamp,
+  side: Side,
+  by: Text,
+  kind: Text,
+  as_of: time.Date? = none,
+  record: RecordView? = none,
+  pair: PairNumber? = none,
+  ids: BySide<RecordId>? = none,
+  cause: Ending? = none,
+  by_hand: Bool? = none,
+  revisions: Revisions? = none,
+  reason: Text? = none,
+}
+
+fn event_view(number: EventNumber, event: Event) -> EventView {
+  pair = event.change.pair()
+  view = EventView {
+    event: number,
+    at: time.Timestamp.of(event.at),
+    side: event.side,
+    by: event.by,
+    kind: "",
+    pair: pair?.number,
+    ids: pair?.ids,
+  }
+
+  match event.change {
+    :dated(as_of) => EventView { ..view, kind: "dated", as_of }
+    :ended(_, cause) => EventView { ..view, kind: "ended", cause }
+    :added(record) => EventView { ..view, kind: "added", record: record_view(record) }
+    :amended(record, _) => EventView { ..view, kind: "amended", record: record_view(record) }
+    :withdrawn(record) => EventView { ..view, kind: "withdrawn", record: record_view(record) }
+    :paired(_, by_hand) => EventView { ..view, kind: "paired", by_hand }
+    :answered(_, Answer { revisions, verdict }) => match verdict {
+      :accepted => EventView { ..view, kind: "accepted", revisions }
+      :disputed(reason) => EventView { ..view, kind: "disputed", revisions, reason }
+    }
+  }
+}
+
+pub fn history_page(state: State, caller: Caller, query: HistoryQuery) -> Page<EventView> {
+  page = state.events.all()
+    .under(caller.partner)
+    .page(query.cursor, page_size, (key, event) => event_view(key.1, event))
+  Page { items: page.items, next: page.next }
 }

@@ -3,6 +3,7 @@
 import time
 import server/saved_state
 import server/store
+import ./events { Event, EventNumber }
 import ./pairs { Pair, PairNumber }
 import ./records { Record, RecordId, Unpaired }
 import ./refusal { Refusal }
@@ -76,6 +77,8 @@ pub RejectionIndexes is store.Indexes<RejectionKey, Rejection> {
   }
 }
 
+pub type EventKey = (Text, EventNumber)
+
 // A record is kept either in its pair or in `unpaired`.
 pub type State {
   pub books: store.Table<Text, Book> = store.Table(),
@@ -83,6 +86,9 @@ pub type State {
   pub unpaired: store.Table<RecordKey, Unpaired, store.InMemory, UnpairedIndexes> = store.Table(),
   pub rejections: store.Table<RejectionKey, Rejection, store.InMemory, RejectionIndexes> =
     store.Table(),
+
+  // This is never pruned, so it isn't kept in memory.
+  pub events: store.Table<EventKey, Event, store.OnDisk> = store.Table(),
 }
 
 pub State is store.Tables
@@ -106,6 +112,9 @@ pub State is saved_state.Stored {
     })
 
     tx.guard_rule("an unpaired record isn't in a pair", unpaired_records_are_free)
+
+    events_stay = after.events.all_old_rows(before.events, _ => false)
+    tx.guard_rule("an event is never changed or removed", events_stay)
 
     if not tx.skips_proof {
       proved require if before.is_valid() { after.is_valid() }
@@ -240,6 +249,14 @@ spec fn State.pair_number(self, partner: Str, side: Side, id: RecordId) -> PairN
 
 pub type Place = paired(PairNumber, Pair) | unpaired(Unpaired)
 
+// `side` is the one whose record was looked up.
+pub fn Place.record(self, side: Side) -> Record {
+  match self {
+    :paired(_, pair) => pair.records.of(side)
+    :unpaired(unpaired) => unpaired.record
+  }
+}
+
 pub fn State.place_of(self, key: RecordKey) -> Place fails Refusal {
   claim if succeeds {
     match result {
@@ -250,6 +267,10 @@ pub fn State.place_of(self, key: RecordKey) -> Place fails Refusal {
     }
   }
 
+  @find_place(key) else fail Refusal(:not_found, "the {key.1} has no record {key.2}")
+}
+
+pub fn State.find_place(self, key: RecordKey) -> Place? {
   if @pairs.find(it => it.record, key) is some(((_, number), pair)) { return :paired(number, pair) }
-  :unpaired(@unpaired.get(key) else fail Refusal(:not_found, "the {key.1} has no record {key.2}"))
+  :unpaired(try @unpaired.get(key))
 }

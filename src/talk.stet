@@ -7,9 +7,12 @@ import tls { Tls }
 import server/listener
 import server/rules
 import server/slots
+import server/store
 import ./access { Caller, Credentials }
+import ./changes
 import ./commands { Command }
-import ./protocol { Greeting, Request }
+import ./history
+import ./protocol { Greeting, HistoryQuery, Request }
 import ./records { RecordId }
 import ./refusal { Refusal }
 import ./reports
@@ -86,6 +89,18 @@ fn respond(caller: Caller, request: Request) -> Text {
     :pairs(query) => ok_line(reports.pairs_page(database.state(), caller, query))
     :unpaired(query) => ok_line(reports.unpaired_page(database.state(), caller, query))
     :find(query) => ok_line(reports.find(database.state(), caller, query.side, query.id))
+    :history(query) => read_history(caller, query)
+  }
+}
+
+fn read_history(caller: Caller, query: HistoryQuery) -> Text {
+  store.read_state(
+    database.state(),
+    state => ok_line(reports.history_page(state, caller, query)),
+  ) catch error.Error(failure) {
+    Log.line("can't read a history: {failure}")
+    code: refusal.Code = if failure.status == 503 { :try_later } else { :server_fault }
+    fail Refusal(code, "the server couldn't read the history")
   }
 }
 
@@ -94,11 +109,18 @@ fn respond(caller: Caller, request: Request) -> Text {
 fn change(caller: Caller, command: Command) -> Text {
   database.change(
     rules.no_caller(),
-    (state, _) => carry_out(edit state, caller, command),
+    (state, tx) => carry_out_and_record(edit state, caller, command, tx.now),
   ) catch error.Error(failure) {
     Log.line("can't save a change: {failure}")
     fail refusal_for(failure)
   }
+}
+
+fn carry_out_and_record(edit state: State, caller: Caller, command: Command, now: Moment) -> Text {
+  before = copy state  // This shares the tables' rows, so it's cheap.
+  reply = carry_out(edit state, caller, command)
+  history.append(edit state, caller, now, changes.made_by(command, caller, before, state))
+  reply
 }
 
 fn carry_out(edit state: State, caller: Caller, command: Command) -> Text fails Refusal {

@@ -1,0 +1,273 @@
+// Reads the history of the real main, which runs on a simulated network, disk and clock.
+import json
+import tasks
+import time
+import server/scenarios { checkpoint, close, move_clock, power_loss, send_sigterm, start, wait }
+import ./client {
+  accept, amend, ask, dispute, hello, list, outcome, pair_up, send, sign_in, unpair,
+}
+import ./main
+import ./normalize { Figure, WrittenRecord }
+import ./records { RecordId }
+import ./samples { swap }
+
+with scenarios
+
+fn sign_in_both() {
+  sign_in("bank", :bank)
+  sign_in("acme", :partner)
+}
+
+fn with_server(scenario: fn()) {
+  scenarios.run(main.main, settings: client.settings, () => {
+    sign_in_both()
+    scenario()
+  })
+}
+
+fn restart(settings: [Text] = []) {
+  send_sigterm()
+  start(settings)
+  for connection in ["bank", "acme"] { close(connection) }
+  sign_in_both()
+}
+
+// SW-1 of README.md's example. An id that begins with P is a partner's, and any other the bank's.
+fn trade(id: RecordId, rate: Str = "3.25%", notional: Str = "10000000") -> WrittenRecord {
+  WrittenRecord {
+    ..swap(if id.starts_with("P") { :partner } else { :bank }, id),
+    rate,
+    notional: Figure { written: notional },
+    index: "",
+    frequency: "",
+    day_count: "",
+  }
+}
+
+// `fields` are the request's other fields, as JSON.
+fn history_page(fields: Str = "", connection: Str = "acme") -> json.Doc {
+  ask(connection, `{"op":"history"` + (if fields.is_empty() { "}" } else { ",{fields}}" }))
+}
+
+fn numbers(page: json.Doc) -> List<Int> {
+  page.at("items").items().map(item => item.at("event").int())
+}
+
+fn range(first: Int, last: Int) -> List<Int> { List.filled_by(last - first + 1, i => first + i) }
+
+// Returns the events after this number, each as its kind and then the pair and record that it has.
+fn events_after(number: Int) -> List<Text> {
+  page = history_page()
+  page.at("items").items().list()[number..].map(item => {
+    var words = item.at("kind").text()
+    if item.at("pair").opt_int() is some(pair) { words.add(" {pair}") }
+    if item.get("record") is some(record) {
+      words.add(" {record.at("id").text()}@{record.at("revision").int()}")
+    }
+
+    words
+  })
+}
+
+fn event(number: Int) -> json.Doc {
+  json.parse(history_page().at("items").item(number - 1).json())
+}
+
+fn time_of(number: Int) -> Text { event(number).at("at").text() }
+
+fn moment_of(number: Int) -> Moment { time.parse(time_of(number)) else panic("that's no time") }
+
+fn without_time(number: Int) -> Text {
+  event(number).json().replace(`"at":"` + time_of(number) + `",`, "")
+}
+
+// ## Events
+
+fn settle_a_dispute() {
+  _ = ask("bank", list([trade("B1")]))
+  _ = ask("acme", list([trade("P1", "3.52%")]))
+  _ = ask("bank", dispute(1, 1, 1, "rate is 3.25%"))
+  wait(2s)
+  _ = ask("acme", amend(1, trade("P1")))
+  _ = ask("acme", accept([(1, 1, 2)]))
+  _ = ask("bank", accept([(1, 1, 2)]))
+}
+
+test "the history says who agreed to which terms" {
+  with_server(() => {
+    settle_a_dispute()
+    expect numbers(history_page()) == range(1, 9)
+    expect send("bank", `{"op":"history"}`) == send("acme", `{"op":"history"}`)
+
+    (bank, acme) = (`"side":"bank","by":"docs"`, `"side":"partner","by":"acme"`)
+    pair = `"pair":1,"ids":{"bank":"B1","partner":"P1"}`
+    terms = `"terms":{"product":"IRS","payer":"bank","currency":"USD","notional":"10000000",`
+      + `"rate":"3.25%","trade_date":"2026-11-02","start_date":"2026-11-04",`
+      + `"end_date":"2031-11-04"}`
+    misbooked = terms.replace("3.25%", "3.52%")
+    for at, fields in [
+      bank + `,"kind":"dated","as_of":"2026-12-31"`,
+      bank + `,"kind":"added","record":{"id":"B1","revision":1,` + terms + "}",
+      acme + `,"kind":"dated","as_of":"2026-12-31"`,
+      acme + `,"kind":"added","record":{"id":"P1","revision":1,` + misbooked + "}",
+      acme + `,"kind":"paired",` + pair + `,"by_hand":false`,
+      bank
+        + `,"kind":"disputed",`
+        + pair
+        + `,"revisions":{"bank":1,"partner":1},"reason":"rate is 3.25%"`,
+      acme + `,"kind":"amended","record":{"id":"P1","revision":2,` + terms + "}," + pair,
+      acme + `,"kind":"accepted",` + pair + `,"revisions":{"bank":1,"partner":2}`,
+      bank + `,"kind":"accepted",` + pair + `,"revisions":{"bank":1,"partner":2}`,
+    ] {
+      expect without_time(at + 1) == `{"event":` + "{at + 1},{fields}}"
+    }
+  })
+}
+
+test "a repeat, a refusal and a restart add no event, and each book counts its own" {
+  with_server(() => {
+    settle_a_dispute()
+    before = history_page().json()
+    _ = ask("bank", list([trade("B1")]))
+    _ = ask("bank", accept([(1, 1, 2)]))
+    expect outcome(send("bank", dispute(1, 1, 1, "rate is 3.25%"))) == "stale"
+    restart()
+    expect history_page().json() == before
+
+    _ = ask("zenith", hello(:partner, "zenith", "token-of-zenith-000"))
+    expect history_page("", "zenith").json() == `{"items":[]}`
+    _ = ask("zenith", list([swap(:partner, "Z1")]))
+    expect numbers(history_page("", "zenith")) == [1, 2]
+    expect history_page().json() == before
+  })
+}
+
+fn withdraw_and_list_again() {
+  _ = ask("acme", list([]))
+  _ = ask("acme", list([trade("P1")]))
+}
+
+test "a pair's answers outlast the pair, and a record's revisions outlast the record" {
+  with_server(() => {
+    settle_a_dispute()
+    before = range(1, 9).map(number => event(number).json())
+    withdraw_and_list_again()
+    expect events_after(9) == ["ended 1", "withdrawn P1@2", "added P1@1", "paired 2"]
+    expect event(10).at("cause").text() == "withdrawn"
+    expect range(1, 9).map(number => event(number).json()) == before
+  })
+}
+
+test "a request's events are in the order of their kinds, and acceptances in its own order" {
+  with_server(() => {
+    _ = ask("bank", list([trade("B1", notional: "1000000"), trade("B2", notional: "2000000")]))
+    _ = ask("acme", list([trade("P1", notional: "1000000"), trade("P2", notional: "2000000")]))
+    _ = ask("bank", accept([(2, 1, 1), (1, 1, 1), (2, 1, 1)]))
+    expect events_after(8) == ["accepted 2", "accepted 1"]
+
+    a9 = WrittenRecord { ..trade("A9"), product: "FRA" }
+    _ = ask("bank", list([trade("B2", "3.30%", "2000000"), a9], "2027-01-29"))
+    expect events_after(10)
+      == ["dated", "ended 1", "added A9@1", "withdrawn B1@1", "amended 2 B2@2"]
+    expect range(12, 15).all(number => time_of(number) == time_of(11))
+  })
+}
+
+test "only the pair that was asked for is by hand, and a rejection gives its reason" {
+  with_server(() => {
+    _ = ask("bank", list([trade("B2"), trade("B10")]))
+    _ = ask("acme", list([trade("P1"), trade("P2")]))
+    for _ in 0..2 { _ = ask("acme", pair_up("B2", "P1")) }
+    _ = ask("bank", unpair(2, 1, 1))
+    expect events_after(1)[..2] == ["added B10@1", "added B2@1"]
+    expect events_after(6) == ["paired 1", "paired 2", "ended 2"]
+    expect [7, 8].map(number => event(number).at("by_hand").bool()) == [true, false]
+    expect event(9).at("cause").json() == `{"rejected":"another trade"}`
+  })
+}
+
+test "an amendment that leads to a pair isn't one of that pair's events" {
+  with_server(() => {
+    _ = ask("bank", list([trade("B1")]))
+    _ = ask("acme", list([trade("P1"), trade("P2", "1%")], "2026-12-30"))
+    _ = ask("acme", list([trade("P1", "1%"), trade("P2")]))
+    expect events_after(5) == ["dated", "amended P1@2", "amended P2@2", "paired 1"]
+  })
+}
+
+test "an event names the token that was used" {
+  with_server(() => {
+    restart(["BANK_TOKENS=docs:token-of-the-bank-0,audit:token-of-the-bank-1"])
+    _ = ask("audit", hello(:bank, "acme", "token-of-the-bank-1"))
+    _ = ask("audit", list([]))
+    _ = ask("bank", list([trade("B1")]))
+    expect [1, 2].map(number => event(number).at("by").text()) == ["audit", "docs"]
+  })
+}
+
+test "an event has the server's time, unless that's before the previous event's" {
+  with_server(() => {
+    began = checkpoint().at
+    _ = ask("bank", list([trade("B1")]))
+    first = time_of(1)
+    expect first.size == "2027-01-07T09:30:00Z".size and first.ends_with("Z")
+    expect began - 1000 < moment_of(1).ms() <= checkpoint().at
+
+    move_clock(-2h)
+    if each(false, true) { restart() }
+    _ = ask("acme", list([]))
+    expect time_of(3) == first
+
+    move_clock(3h)
+    _ = ask("acme", list([trade("P1")]))
+    expect 1h <= moment_of(4) - moment_of(1) < 61m
+  })
+}
+
+test "a long history comes in pages" {
+  with_server(() => {
+    _ = ask("bank", list(range(1, 600).map(n => trade("B{n}"))))
+    first = history_page()
+    expect numbers(first) == range(1, 500)
+
+    last = history_page(`"cursor":` + first.at("next").json())
+    expect numbers(last) == range(501, 601) and last.root().get("next") is none
+  })
+}
+
+// ## Races and failures
+
+test "requests that arrive at once each have their events together" {
+  with_server(() => {
+    _ = simulate(
+      only: [],
+      () => tasks.all(
+        () => send("bank", list([trade("B1")])),
+        () => send("acme", list([trade("P1")])),
+      ),
+    )
+    expect numbers(history_page()) == range(1, 5)
+    expect events_after(0) == ["dated", "added B1@1", "dated", "added P1@1", "paired 1"]
+      or events_after(0) == ["dated", "added P1@1", "dated", "added B1@1", "paired 1"]
+  })
+}
+
+// This runs many times, with a crash, a power loss, a full disk or a failed sync at each step.
+test "whatever fails, events are saved with their change or not at all" {
+  with_server(() => {
+    _ = ask("bank", list([trade("B1")]))
+    reply = simulate(() => send("acme", list([trade("P1")])))
+
+    close("acme")
+    sign_in("acme", :partner)
+    was_saved = ask("acme", `{"op":"pairs"}`).at("items").items().count() == 1
+    expect events_after(2) == if was_saved { ["dated", "added P1@1", "paired 1"] } else { [] }
+    if reply.starts_with(`{"ok"`) { expect was_saved }
+
+    _ = ask("acme", list([trade("P1")]))
+    power_loss()
+    start([])
+    sign_in("reader", :bank)
+    expect numbers(history_page("", "reader")) == range(1, 5)
+  })
+}
