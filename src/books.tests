@@ -1,8 +1,9 @@
 // Tests that no reply in one book depends on another book. Two books share a server, and then each
 // book's requests are sent again to a server where it's alone. Every reply has to be the same, byte
-// for byte, including the refusals and the cursors.
+// for byte, including the refusals and the cursors. Only the times of events may differ.
 import json
 import sim { one_of }
+import time
 import server/scenarios { write_bytes }
 import ./client { accept, amend, dispute, find, hello, list, outcome, pair_up, send, unpair }
 import ./main
@@ -28,7 +29,13 @@ data Exchange { partner: Partner, side: Side, request: Text, reply: Text }
 type Transcript { exchanges: List<Exchange> = [] }
 
 fn send_as(partner: Partner, side: Side, request: Str) -> Text {
-  send("{partner.name} {side.name}", request)
+  without_times(send("{partner.name} {side.name}", request))
+}
+
+// A book's requests are sent sooner when it's alone.
+fn without_times(reply: Str) -> Text {
+  parts = reply.split('"').map(part => if time.parse(part) is none { "{part}" } else { "" })
+  parts.join(`"`)
 }
 
 fn Transcript.send(edit self, partner: Partner, side: Side, request: Str) -> Text {
@@ -70,7 +77,18 @@ fn Transcript.read_everything(edit self, partner: Partner) {
   }
 
   for side in Side.all {
-    for id in ids { _ = @send(partner, :partner, find(side, id)) }
+    for id in ids {
+      _ = @send(partner, :partner, find(side, id))
+      _ = @ask(partner, :partner, find(side, id).replace("find", "history"))
+    }
+  }
+
+  for pair in 1..=3 {
+    _ = @ask(partner, :partner, json.object().put("op", "history").put("pair", pair).finish())
+  }
+
+  for after in [-1, 0, 3] {
+    _ = @ask(partner, :partner, json.object().put("op", "history").put("after", after).finish())
   }
 }
 
@@ -118,18 +136,20 @@ test "one book's rejection doesn't keep another's records apart, and is only end
 
 test "a page doesn't run on into another book, even with that book's cursor" {
   set_time_limit(120s)
+  op = each("unpaired", "history")
   check_books_are_apart(transcript => {
     var cursors = List<Text>()
     for partner in Partner.all {
       transcript.sign_in(partner)
       records = List.filled_by(501, i => swap(:partner, "{partner.name} {i}"))
       _ = transcript.ask(partner, :partner, list(records))
-      cursors.push(transcript.ask(partner, :partner, `{"op":"unpaired"}`).at("next").text())
+      first = transcript.ask(partner, :partner, json.object().put("op", op).finish())
+      cursors.push(first.at("next").text())
     }
 
     for partner in Partner.all {
       for cursor in cursors {
-        request = json.object().put("op", "unpaired").put("cursor", cursor).finish()
+        request = json.object().put("op", op).put("cursor", cursor).finish()
         _ = transcript.ask(partner, :partner, request)
       }
     }

@@ -30,3 +30,10 @@ pub fn Change.pair(self) -> NamedPair? {
     :dated(_) | :added(_) | :withdrawn(_) => none
   }
 }
+
+pub fn Change.record(self) -> Record? {
+  match self {
+    :added(record) | :amended(record, _) | :withdrawn(record) => record
+    :dated(_) | :ended(_, _) | :paired(_, _) | :answered(_, _) => none
+  }
+}

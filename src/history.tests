@@ -2,7 +2,9 @@
 import json
 import tasks
 import time
-import server/scenarios { checkpoint, close, move_clock, power_loss, send_sigterm, start, wait }
+import server/scenarios {
+  checkpoint, close, move_clock, power_loss, send_sigterm, start, wait, write_bytes,
+}
 import ./client {
   accept, amend, ask, dispute, hello, list, outcome, pair_up, send, sign_in, unpair,
 }
@@ -57,8 +59,8 @@ fn range(first: Int, last: Int) -> List<Int> { List.filled_by(last - first + 1, 
 
 // Returns the events after this number, each as its kind and then the pair and record that it has.
 fn events_after(number: Int) -> List<Text> {
-  page = history_page()
-  page.at("items").items().list()[number..].map(item => {
+  page = history_page(`"after":` + "{number}")
+  page.at("items").items().map(item => {
     var words = item.at("kind").text()
     if item.at("pair").opt_int() is some(pair) { words.add(" {pair}") }
     if item.get("record") is some(record) {
@@ -133,6 +135,7 @@ test "a repeat, a refusal and a restart add no event, and each book counts its o
     expect outcome(send("bank", dispute(1, 1, 1, "rate is 3.25%"))) == "stale"
     restart()
     expect history_page().json() == before
+    expect history_page(`"after":9`).json() == `{"items":[]}`
 
     _ = ask("zenith", hello(:partner, "zenith", "token-of-zenith-000"))
     expect history_page("", "zenith").json() == `{"items":[]}`
@@ -224,6 +227,50 @@ test "an event has the server's time, unless that's before the previous event's"
   })
 }
 
+// ## Filters and pages
+
+test "a filter gives the events of one pair, or of one side's record" {
+  with_server(() => {
+    settle_a_dispute()
+    withdraw_and_list_again()
+    for (filter, expected) in [
+      (`"pair":1`, range(5, 10)),
+      (`"pair":1,"after":8`, range(9, 10)),
+      (`"side":"partner","id":"P1"`, range(4, 13)),
+      (`"side":"bank","id":"B1"`, [2] + range(5, 10) + [13]),
+      (`"side":"bank","id":"B1","after":8`, [9, 10, 13]),
+      (`"side":"bank","id":"P1"`, []),
+      (`"side":"bank","id":"B"`, []),
+      (`"pair":7`, []),
+      (`"pair":-1`, []),
+      (`"after":-9223372036854775808`, range(1, 13)),
+      (`"after":9223372036854775807`, []),
+    ] {
+      expect (filter, numbers(history_page(filter))) == (filter, expected)
+    }
+  })
+}
+
+test "filters that don't go together are refused, and the connection stays open" {
+  with_server(() => {
+    for line in [
+      `{"op":"history","pair":1,"side":"bank","id":"B1"}`,
+      `{"op":"history","id":"B1"}`,
+      `{"op":"history","side":"bank"}`,
+      `{"op":"history","pair":1,"id":"B1"}`,
+      `{"op":"history","pair":1,"side":"bank"}`,
+    ] {
+      expect (line, outcome(send("bank", line))) == (line, "bad_request")
+    }
+
+    line = `{"op":"find","side":"bank","partner":"zenith","token":"token-of-the-bank-0"}`
+    reply = write_bytes("bank", "{line}\n{list([trade("B1")])}\n", 5s)
+    expect reply.bytes().utf8_lossy().lines().map(outcome) == ["bad_request"]
+    expect reply.is_closed()
+    expect history_page().json() == `{"items":[]}`
+  })
+}
+
 test "a long history comes in pages" {
   with_server(() => {
     _ = ask("bank", list(range(1, 600).map(n => trade("B{n}"))))
@@ -232,6 +279,29 @@ test "a long history comes in pages" {
 
     last = history_page(`"cursor":` + first.at("next").json())
     expect numbers(last) == range(501, 601) and last.root().get("next") is none
+
+    newest = history_page(`"after":101`)
+    expect numbers(newest) == range(102, 601) and newest.root().get("next") is none
+  })
+}
+
+test "a filter's events come in pages too, and a cursor doesn't get round `after`" {
+  set_time_limit(120s)
+  with_server(() => {
+    _ = ask("bank", list([trade("B1")]))
+    _ = ask("acme", list([trade("P1")]))
+    disputes = range(6, 520).map(number => dispute(1, 1, 1, "{number}".pad_end(1_000, '.')))
+    for request in disputes { _ = ask("bank", request) }
+
+    for filter in ["", `"pair":1,`, `"side":"partner","id":"P1",`] {
+      first = history_page(filter + `"after":9`)
+      expect numbers(first) == range(10, 509)
+
+      cursor = filter + `"cursor":` + first.at("next").json()
+      expect numbers(history_page(cursor + `,"after":9`)) == range(510, 520)
+      expect numbers(history_page(cursor)) == range(510, 520)
+      expect numbers(history_page(cursor + `,"after":515`)) == range(516, 520)
+    }
   })
 }
 

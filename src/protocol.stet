@@ -1,6 +1,7 @@
 // What clients send. Each request is one line of JSON, whose "op" says which case it is.
 import json { Json }
 import time
+import ./events { EventNumber }
 import ./normalize { WrittenRecord }
 import ./pairs { PairNumber, Reason, Revisions, Status }
 import ./records { RecordId, UnpairedStatus }
@@ -61,7 +62,14 @@ pub fn HandPair.ids(self) -> BySide<RecordId> { BySide { bank: @bank, partner: @
 // `cursor` is the previous page's `next`.
 pub data PairsQuery { status: Status?, cursor: Text = "" }
 pub data UnpairedQuery { status: UnpairedStatus?, cursor: Text = "" }
-pub data HistoryQuery { cursor: Text = "" }
+
+pub data HistoryQuery {
+  after: EventNumber?,
+  pair: PairNumber?,
+  side: Side?,
+  id: RecordId?,
+  cursor: Text = "",
+}
 
 pub data FindQuery { side: Side, id: RecordId }
 

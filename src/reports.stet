@@ -6,6 +6,7 @@ import ./events { Event, EventNumber }
 import ./pairs { Answer, Pair, PairNumber, Revisions, Status }
 import ./protocol { HistoryQuery, PairsQuery, UnpairedQuery }
 import ./records { Ending, FormerPair, Record, RecordId, Unpaired, UnpairedStatus }
+import ./refusal { Refusal }
 import ./sides { BySide, Side }
 import ./state { owner_of, PairKey, record_key, RecordKey, State, terms_key }
 import ./terms { Term, Terms }
@@ -318,8 +319,25 @@ fn event_view(number: EventNumber, event: Event) -> EventView {
 }
 
 pub fn history_page(state: State, caller: Caller, query: HistoryQuery) -> Page<EventView> {
-  page = state.events.all()
-    .under(caller.partner)
-    .page(query.cursor, page_size, (key, event) => event_view(key.1, event))
+  // Events are counted from 1, so all of them come after 0.
+  start = (caller.partner, query.after else 0)
+  page = match (query.pair, query.side, query.id) {
+    (none, none, none) => state.events.all()
+      .under(caller.partner)
+      .after(start)
+      .page(query.cursor, page_size, (key, event) => event_view(key.1, event))
+    (some(pair), none, none) => state.events
+      .all_with_key(it => it.pair, (caller.partner, pair))
+      .under(caller.partner)
+      .after(start)
+      .page(query.cursor, page_size, (key, event) => event_view(key.1, event))
+    (none, some(side), some(id)) => state.events
+      .all_with_key(it => it.record, record_key(caller.partner, side, id))
+      .under(caller.partner)
+      .after(start)
+      .page(query.cursor, page_size, (key, event) => event_view(key.1, event))
+    else => fail Refusal(:bad_request, "give either a pair, or a side with an id, or none of them")
+  }
+
   Page { items: page.items, next: page.next }
 }

@@ -79,6 +79,20 @@ pub RejectionIndexes is store.Indexes<RejectionKey, Rejection> {
 
 pub type EventKey = (Text, EventNumber)
 
+pub data EventIndexes { pair: store.Index<PairKey>, record: store.Index<RecordKey> }
+
+pub EventIndexes is store.Indexes<EventKey, Event> {
+  fn add_keys(edit self, key: EventKey, event: Event) {
+    if event.change.pair() is some(pair) {
+      @pair.add((key.0, pair.number))
+      @record.add(record_key(key.0, :bank, pair.ids.bank))
+      @record.add(record_key(key.0, :partner, pair.ids.partner))
+    } else if event.change.record() is some(record) {
+      @record.add(record_key(key.0, event.side, record.id))
+    }
+  }
+}
+
 // A record is kept either in its pair or in `unpaired`.
 pub type State {
   pub books: store.Table<Text, Book> = store.Table(),
@@ -88,7 +102,7 @@ pub type State {
     store.Table(),
 
   // This is never pruned, so it isn't kept in memory.
-  pub events: store.Table<EventKey, Event, store.OnDisk> = store.Table(),
+  pub events: store.Table<EventKey, Event, store.OnDisk, EventIndexes> = store.Table(),
 }
 
 pub State is store.Tables
