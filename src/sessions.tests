@@ -8,6 +8,7 @@ import ./client {
 }
 import ./main
 import ./normalize { Figure, WrittenRecord }
+import ./replay { Replay }
 import ./samples { swap }
 import ./sides { BySide, Side }
 
@@ -83,6 +84,7 @@ type Model {
   last_shared: Text = "",
   used_numbers: Set<Int> = Set(),
   last_saved: BySide<Text?> = BySide { bank: none, partner: none },  // each side's latest write
+  replay: Replay = Replay.new(),
 }
 
 fn Model.has_one_date(self) -> Bool { @dates.bank != "" and @dates.bank == @dates.partner }
@@ -406,6 +408,7 @@ fn Model.step(edit self, side: Side, action: Action) {
   expected = @expected_pairs()
   @check_reports()
   @check_summary(side)
+  @replay.catch_up(side)
   expect Set.of(@pairs.values().map(pair => pair.ids)) == expected
 }
 
@@ -423,12 +426,15 @@ test "random sessions agree with the model, and leave another partner's book alo
       model.step(one_of(Side.all), one_of([:accept, one_of(Action.all)]))
     }
 
+    model.replay.check_filters("bank", Id.all.map(id => id.name))
     expect send("zenith", `{"op":"unpaired"}`) == zeniths_records
   })
 }
 
 fn whole_book() -> List<Text> {
-  [`{"op":"summary"}`, `{"op":"pairs"}`, `{"op":"unpaired"}`].map(request => send("bank", request))
+  ["summary", "pairs", "unpaired", "history"].map(
+    op => send("bank", json.object().put("op", op).finish())
+  )
 }
 
 test "a side's latest write changes nothing if it's sent again, whatever the other has done" (
