@@ -63,7 +63,7 @@ fn Transcript.sign_in(edit self, partner: Partner) {
 const ids: List<RecordId> = ["x", "y", "z"]
 
 fn Transcript.read_everything(edit self, partner: Partner) {
-  for request in [`{"op":"summary"}`, `{"op":"pairs"}`, `{"op":"unpaired"}`] {
+  for request in [`{"op":"summary"}`, `{"op":"pairs"}`, `{"op":"unpaired"}`, `{"op":"disputes"}`] {
     _ = @ask(partner, :partner, request)
   }
 
@@ -286,6 +286,7 @@ fn each_kind_of_request() -> List<Text> {
     `{"op":"unpaired"}`,
     find(:bank, "x"),
     `{"op":"history"}`,
+    `{"op":"disputes"}`,
   ]
 }
 

@@ -1,5 +1,6 @@
-// Adds to a book's history.
+// Adds to a book's history, which its open disputes follow.
 import ./access { Caller }
+import ./disputes
 import ./events { Change, Event, EventNumber }
 import ./state { State }
 
@@ -16,6 +17,7 @@ pub fn append(edit state: State, caller: Caller, now: Moment, changes: [Change])
   for change in changes {
     number += 1
     event = Event { at, side: caller.side, by: caller.token_name, change }
+    disputes.follow(edit state, (caller.partner, number), event)
     state.events.insert((caller.partner, number), event)
   }
 }

@@ -1,4 +1,5 @@
-// Reads the history of the real main, which runs on a simulated network, disk and clock.
+// Reads the history and the disputes of the real main, which runs on a simulated network, disk and
+// clock.
 import json
 import tasks
 import time
@@ -12,6 +13,7 @@ import ./main
 import ./normalize { Figure, WrittenRecord }
 import ./records { RecordId }
 import ./samples { swap }
+import ./sides { Side }
 
 with scenarios
 
@@ -34,10 +36,14 @@ fn restart(settings: [Text] = []) {
   sign_in_both()
 }
 
-// SW-1 of README.md's example. An id that begins with P is a partner's, and any other the bank's.
+fn side_of(id: Str) -> Side {
+  if id.starts_with("P") { :partner } else { :bank }
+}
+
+// SW-1 of README.md's example.
 fn trade(id: RecordId, rate: Str = "3.25%", notional: Str = "10000000") -> WrittenRecord {
   WrittenRecord {
-    ..swap(if id.starts_with("P") { :partner } else { :bank }, id),
+    ..swap(side_of(id), id),
     rate,
     notional: Figure { written: notional },
     index: "",
@@ -83,6 +89,23 @@ fn without_time(number: Int) -> Text {
   event(number).json().replace(`"at":"` + time_of(number) + `",`, "")
 }
 
+fn open_disputes() -> List<Text> {
+  page = ask("acme", `{"op":"disputes"}`)
+  expect ask("bank", `{"op":"disputes"}`).json() == page.json()
+  page.at("items").items().map(item => item.json())
+}
+
+// The item for a dispute that this event opened.
+fn open_dispute(id: Str, reason: Str, opening: Int, pair: Int?) -> Text {
+  item = json.object()
+    .put("side", side_of(id))
+    .put("id", id)
+    .put("reason", reason)
+    .put("event", opening)
+    .put("since", time_of(opening))
+  if pair is some(number) { item.put("pair", number).finish() } else { item.finish() }
+}
+
 // ## Events
 
 fn settle_a_dispute() {
@@ -90,9 +113,16 @@ fn settle_a_dispute() {
   _ = ask("acme", list([trade("P1", "3.52%")]))
   _ = ask("bank", dispute(1, 1, 1, "rate is 3.25%"))
   wait(2s)
-  _ = ask("acme", amend(1, trade("P1")))
-  _ = ask("acme", accept([(1, 1, 2)]))
-  _ = ask("bank", accept([(1, 1, 2)]))
+  for (connection, request) in [
+    ("acme", amend(1, trade("P1"))),
+    ("acme", accept([(1, 1, 2)])),
+    ("bank", accept([(1, 1, 2)])),
+  ] {
+    expect open_disputes() == [open_dispute("B1", "rate is 3.25%", 6, 1)]
+    _ = ask(connection, request)
+  }
+
+  expect open_disputes().is_empty()
 }
 
 test "the history says who agreed to which terms" {
@@ -256,6 +286,7 @@ test "filters that don't go together are refused, and the connection stays open"
     for line in [
       `{"op":"history","pair":1,"side":"bank","id":"B1"}`,
       `{"op":"history","id":"B1"}`,
+      `{"op":"disputes","cursor":5}`,
       `{"op":"history","side":"bank"}`,
       `{"op":"history","pair":1,"id":"B1"}`,
       `{"op":"history","pair":1,"side":"bank"}`,
@@ -305,7 +336,91 @@ test "a filter's events come in pages too, and a cursor doesn't get round `after
   })
 }
 
+// ## Open disputes
+
+test "the other side can't erase a dispute, or make it look newer" {
+  with_server(() => {
+    settle_a_dispute()
+    withdraw_and_list_again()
+    for _ in 0..2 { _ = ask("acme", dispute(2, 1, 1, "no confirmation")) }
+    wait(2s)
+    _ = ask("bank", unpair(2, 1, 1).replace("another trade", "not ours"))
+    expect open_disputes() == [open_dispute("P1", "no confirmation", 14, none)]
+
+    expect ask("bank", pair_up("B1", "P1")).at("paired").at("status").text() == "matching"
+    expect events_after(13) == ["disputed 2", "ended 2", "paired 3"]
+    expect event(16).at("by_hand").bool()
+
+    _ = ask("bank", dispute(3, 1, 1, "checking"))
+    _ = ask("acme", dispute(3, 1, 1, "still none"))
+    expect time_of(14) < time_of(17)
+    expect open_disputes()
+      == [open_dispute("P1", "still none", 14, 3), open_dispute("B1", "checking", 17, 3)]
+
+    _ = ask("bank", list([]))
+    expect open_disputes() == [open_dispute("P1", "still none", 14, none)]
+  })
+}
+
+test "a dispute closes when its record is accepted in another pair, and a later one is new" {
+  with_server(() => {
+    _ = ask("bank", list([trade("B1")]))
+    _ = ask("acme", list([trade("P1")]))
+    _ = ask("acme", dispute(1, 1, 1, "why"))
+    _ = ask("bank", list([trade("B2")]))
+    _ = ask("bank", accept([(2, 1, 1)]))
+    expect outcome(send("acme", accept([(2, 1, 1), (1, 1, 1)]))) == "not_found"
+    restart()
+    expect open_disputes() == [open_dispute("P1", "why", 6, 2)]
+
+    _ = ask("acme", accept([(2, 1, 1)]))
+    expect open_disputes().is_empty()
+    _ = ask("acme", dispute(2, 1, 1, "why"))
+    expect open_disputes() == [open_dispute("P1", "why", 13, 2)]
+  })
+}
+
+test "many disputes come in pages, oldest first" {
+  set_time_limit(120s)
+  with_server(() => {
+    for (connection, letter) in [("bank", "B"), ("acme", "P")] {
+      _ = ask(connection, list(range(1, 251).map(n => trade("{letter}{n}", "{n}%"))))
+    }
+
+    for pair in reverse 1..252 {
+      for connection in ["acme", "bank"] {
+        _ = ask(connection, dispute(pair, 1, 1, "why".repeat(333)))
+      }
+    }
+
+    first = ask("acme", `{"op":"disputes"}`)
+    expect numbers(first) == range(756, 1255)
+
+    // The page's last dispute is closed meanwhile.
+    _ = ask("bank", accept([(2, 1, 1)]))
+    last = ask("acme", `{"op":"disputes","cursor":` + first.at("next").json() + "}")
+    expect numbers(last) == [1256, 1257] and last.root().get("next") is none
+  })
+}
+
 // ## Races and failures
+
+test "a dispute that races the pair's end is either refused or stays open" {
+  with_server(() => {
+    _ = ask("bank", list([trade("B1")]))
+    _ = ask("acme", list([trade("P1")]))
+    (disputed, unpaired) = simulate(
+      only: [],
+      () => tasks.all(
+        () => outcome(send("acme", dispute(1, 1, 1, "why"))),
+        () => outcome(send("bank", unpair(1, 1, 1))),
+      ),
+    )
+    expect disputed is "ok" | "not_found" and unpaired == "ok"
+    expect open_disputes()
+      == if disputed == "ok" { [open_dispute("P1", "why", 6, none)] } else { [] }
+  })
+}
 
 test "requests that arrive at once each have their events together" {
   with_server(() => {

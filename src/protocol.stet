@@ -26,12 +26,13 @@ pub type Request =
   | unpaired(UnpairedQuery)
   | find(FindQuery)
   | history(HistoryQuery)
+  | disputes(DisputesQuery)
 
 pub Request is Json { tag = :member("op") }
 
 const request_names: List<Text> = [
   "list", "amend", "accept", "dispute", "pair", "unpair", "summary", "pairs", "unpaired", "find",
-  "history",
+  "history", "disputes",
 ]
 
 pub const max_records = 20_000
@@ -62,6 +63,7 @@ pub fn HandPair.ids(self) -> BySide<RecordId> { BySide { bank: @bank, partner: @
 // `cursor` is the previous page's `next`.
 pub data PairsQuery { status: Status?, cursor: Text = "" }
 pub data UnpairedQuery { status: UnpairedStatus?, cursor: Text = "" }
+pub data DisputesQuery { cursor: Text = "" }
 
 pub data HistoryQuery {
   after: EventNumber?,

@@ -17,7 +17,11 @@ data Book {
   pairs: Map<Int, ReplayedPair> = Map(),
 }
 
-pub type Replay { book: Book = Book {}, events: List<Text> = [], last_time: Text = "" }
+pub type Replay {
+  book: Book = Book {},
+  pub readonly events: List<Text> = [],  // as JSON
+  last_time: Text = "",
+}
 
 pub fn Replay.new() -> Replay { Replay {} }
 

@@ -4,11 +4,11 @@ import time
 import ./access { Caller }
 import ./events { Event, EventNumber }
 import ./pairs { Answer, Pair, PairNumber, Revisions, Status }
-import ./protocol { HistoryQuery, PairsQuery, UnpairedQuery }
+import ./protocol { DisputesQuery, HistoryQuery, PairsQuery, UnpairedQuery }
 import ./records { Ending, FormerPair, Record, RecordId, Unpaired, UnpairedStatus }
 import ./refusal { Refusal }
 import ./sides { BySide, Side }
-import ./state { owner_of, PairKey, record_key, RecordKey, State, terms_key }
+import ./state { Dispute, owner_of, PairKey, record_key, RecordKey, State, terms_key }
 import ./terms { Term, Terms }
 
 const page_size = 500
@@ -339,5 +339,36 @@ pub fn history_page(state: State, caller: Caller, query: HistoryQuery) -> Page<E
     else => fail Refusal(:bad_request, "give either a pair, or a side with an id, or none of them")
   }
 
+  Page { items: page.items, next: page.next }
+}
+
+// ## Open disputes
+
+// `pair` is the one that the record is in now, which may not be the one that was disputed.
+pub data DisputeView is Json {
+  side: Side,
+  id: RecordId,
+  reason: Text,
+  event: EventNumber?,
+  since: time.Timestamp?,
+  pair: PairNumber?,
+}
+
+fn dispute_view(state: State, key: RecordKey, dispute: Dispute) -> DisputeView {
+  DisputeView {
+    side: owner_of(key),
+    id: key.2,
+    reason: dispute.reason,
+    event: dispute.opened?.number,
+    since: dispute.opened.map(opening => time.Timestamp.of(opening.at)),
+    pair: if state.find_place(key) is some(:paired(number, _)) { number } else { none },
+  }
+}
+
+pub fn disputes_page(state: State, caller: Caller, query: DisputesQuery) -> Page<DisputeView> {
+  page = state.disputes
+    .all_by(it => it.opening)
+    .under(caller.partner)
+    .page(query.cursor, page_size, (key, dispute) => dispute_view(state, key, dispute))
   Page { items: page.items, next: page.next }
 }

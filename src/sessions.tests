@@ -73,6 +73,7 @@ fn written(side: Side, id: Id, contract: Contract) -> WrittenRecord {
 data Held { contract: Contract, revision: Int }
 data ModelPair { ids: BySide<Id>, accepts: BySide<Bool?> = BySide { bank: none, partner: none } }
 data Ended { pair: Int, ended_by: Side }
+data OpenDispute { side: Side, id: Id, reason: Text, event: Int }
 
 type Model {
   varied_fields: List<Field>,
@@ -84,6 +85,7 @@ type Model {
   last_shared: Text = "",
   used_numbers: Set<Int> = Set(),
   last_saved: BySide<Text?> = BySide { bank: none, partner: none },  // each side's latest write
+  disputes: List<OpenDispute> = [],                                  // oldest first
   replay: Replay = Replay.new(),
 }
 
@@ -150,6 +152,18 @@ fn Model.end_pair(edit self, number: Int, ended_by: Side) {
   @pairs.swap_remove(number)
 }
 
+// Call this before the replay has caught up with the request.
+fn Model.open_dispute(edit self, side: Side, id: Id, reason: Str) {
+  match @disputes.find_where(it => it.side == side and it.id == id) {
+    some(at) => @disputes[at].reason = reason
+    none => @disputes.push(OpenDispute { side, id, reason, event: @replay.events.size + 1 })
+  }
+}
+
+fn Model.close_dispute(edit self, side: Side, id: Id) {
+  @disputes.retain(it => it.side != side or it.id != id)
+}
+
 fn Model.set(edit self, side: Side, id: Id, contract: Contract?) {
   before = @records.of(side).get(id)
   if before?.contract == contract { return }
@@ -167,6 +181,7 @@ fn Model.set(edit self, side: Side, id: Id, contract: Contract?) {
 
     @former_pairs.of(side).swap_remove(id)
     @rejected.retain(ids => ids.of(side) != id)
+    @close_dispute(side, id)
   }
 }
 
@@ -268,12 +283,13 @@ fn Model.send_about_pair(edit self, side: Side, action: Action) {
   number = one_of(@pairs.keys())
   pair = copy @pairs[number]
   BySide { bank, partner } = BySide.from(each => @held(each, pair.ids.of(each)).revision)
+  reason = one_of(["why", "why not"])
   (request, expected) = match action {
     :accept =>
       (accept([(number, bank, partner)]), if @gap(pair.ids) == 0 { "ok" } else { "terms_differ" })
     :accept_stale =>
       (accept([one_of([(number, bank - 1, partner), (number, bank, partner - 1)])]), "stale")
-    :dispute => (dispute(number, bank, partner, "why"), "ok")
+    :dispute => (dispute(number, bank, partner, reason), "ok")
     else =>
       (unpair(number, bank, partner), if @status(pair) == "agreed" { "conflict" } else { "ok" })
   }
@@ -285,6 +301,8 @@ fn Model.send_about_pair(edit self, side: Side, action: Action) {
     @rejected.add(pair.ids)
   } else {
     @pairs[number].accepts.of(side) = action is :accept
+    own = pair.ids.of(side)
+    if action is :accept { @close_dispute(side, own) } else { @open_dispute(side, own, reason) }
   }
 }
 
@@ -365,6 +383,21 @@ fn Model.check_summary(self, reader: Side) {
   }
 }
 
+fn Model.check_disputes(self, reader: Side) {
+  page = ask(reader.name, `{"op":"disputes"}`)
+  items = page.at("items").items().list()
+  expect items.size == @disputes.size
+  for at, it in @disputes {
+    item = items[at]
+    expect ["side", "id", "reason"].map(name => item.at(name).text())
+      == ["{it.side.name}", "{it.id.name}", it.reason]
+    expect item.at("event").int() == it.event
+    expect item.at("since").text() == json.parse(@replay.events[it.event - 1]).at("at").text()
+    expect item.at("pair").opt_int()
+      == @pairs.keys().first_where(number => @pairs[number].ids.of(it.side) == it.id)
+  }
+}
+
 // The pairs that the server should make now, in any order.
 fn Model.expected_pairs(self) -> Set<BySide<Id>> {
   var future = copy self
@@ -409,6 +442,7 @@ fn Model.step(edit self, side: Side, action: Action) {
   @check_reports()
   @check_summary(side)
   @replay.catch_up(side)
+  @check_disputes(side.other())
   expect Set.of(@pairs.values().map(pair => pair.ids)) == expected
 }
 
@@ -431,8 +465,20 @@ test "random sessions agree with the model, and leave another partner's book alo
   })
 }
 
+test "disputes outlast whatever happens to their pairs, as in the model" (_seed: u64)
+    with scenarios {
+  set_time_limit(120s)
+  scenarios.run(main.main, settings: client.settings, () => {
+    sign_in_all()
+    var model = start_session()
+    for _ in 0..32 {
+      model.step(one_of(Side.all), one_of([:dispute, :pair, one_of(Action.all)]))
+    }
+  })
+}
+
 fn whole_book() -> List<Text> {
-  ["summary", "pairs", "unpaired", "history"].map(
+  ["summary", "pairs", "unpaired", "history", "disputes"].map(
     op => send("bank", json.object().put("op", op).finish())
   )
 }

@@ -4,7 +4,7 @@ import time
 import server/saved_state
 import server/store
 import ./events { Event, EventNumber }
-import ./pairs { Pair, PairNumber }
+import ./pairs { Pair, PairNumber, Reason }
 import ./records { Record, RecordId, Unpaired }
 import ./refusal { Refusal }
 import ./sides { BySide, Side }
@@ -93,6 +93,20 @@ pub EventIndexes is store.Indexes<EventKey, Event> {
   }
 }
 
+// An open dispute, which is kept under the key of the disputing side's own record. One from before
+// the book had a history has no `opened`.
+pub data Dispute { reason: Reason, opened: Opening? }
+pub data Opening { number: EventNumber, at: Moment }
+
+pub data DisputeIndexes { opening: store.Index<EventKey> }
+
+pub DisputeIndexes is store.Indexes<RecordKey, Dispute> {
+  // Those with no opening event come first, in the order of their keys, so the bank's lead.
+  fn add_keys(edit self, key: RecordKey, dispute: Dispute) {
+    @opening.add((key.0, dispute.opened?.number else 0))
+  }
+}
+
 // A record is kept either in its pair or in `unpaired`.
 pub type State {
   pub books: store.Table<Text, Book> = store.Table(),
@@ -100,6 +114,7 @@ pub type State {
   pub unpaired: store.Table<RecordKey, Unpaired, store.InMemory, UnpairedIndexes> = store.Table(),
   pub rejections: store.Table<RejectionKey, Rejection, store.InMemory, RejectionIndexes> =
     store.Table(),
+  pub disputes: store.Table<RecordKey, Dispute, store.InMemory, DisputeIndexes> = store.Table(),
 
   // This is never pruned, so it isn't kept in memory.
   pub events: store.Table<EventKey, Event, store.OnDisk, EventIndexes> = store.Table(),

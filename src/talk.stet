@@ -90,6 +90,7 @@ fn respond(caller: Caller, request: Request) -> Text {
     :unpaired(query) => ok_line(reports.unpaired_page(database.state(), caller, query))
     :find(query) => ok_line(reports.find(database.state(), caller, query.side, query.id))
     :history(query) => read_history(caller, query)
+    :disputes(query) => ok_line(reports.disputes_page(database.state(), caller, query))
   }
 }
 
