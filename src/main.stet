@@ -14,9 +14,11 @@ import ./access { Credentials }
 import ./privacy
 import ./state { database }
 import ./talk
+import ./upgrade
 
-// Every change goes through talk.change, which has it proved that the caller may make it.
-claim never uses saved_state.Database.change except [talk.change]
+// Every request's change goes through talk.change, which has it proved that the caller may make it.
+// The only other change lists old disputes at startup.
+claim never uses saved_state.Database.change except [talk.change, upgrade.run]
 
 data Options is cli.Cli {
   listen: net.Address,  // where the bank and its partners connect
@@ -46,6 +48,9 @@ fn main() {
   data: Path = options.data?.path() else "data"
   with saved_state.Store = saved_state_disk.open_in(database, data, store_options),
       rate.Rates = rate.Meter.new() {
-    database.upkeep().run(() => run_listener(options.listen, credentials))
+    database.upkeep().run(() => {
+      upgrade.run()
+      run_listener(options.listen, credentials)
+    })
   }
 }

@@ -1,0 +1,151 @@
+// Starts the real main on data that was saved before there were histories and lists of disputes.
+import system
+import server/listener
+import server/saved_state
+import server/scenarios { close, power_loss, send_sigterm, start }
+import server/store
+import ./client { accept, ask, dispute, hello, list, send, sign_in, unpair }
+import ./main
+import ./pairs { Answer, Pair, Verdict }
+import ./records { Record, RecordId, Unpaired }
+import ./samples { swap }
+import ./sides { BySide }
+import ./state {
+  Book, PairIndexes, PairKey, Rejection, RejectionIndexes, RejectionKey, UnpairedIndexes,
+}
+import ./talk
+
+with scenarios
+
+type OldState {
+  books: store.Table<Text, Book> = store.Table(),
+  pairs: store.Table<PairKey, Pair, store.InMemory, PairIndexes> = store.Table(),
+  unpaired: store.Table<RecordKey, Unpaired, store.InMemory, UnpairedIndexes> = store.Table(),
+  rejections: store.Table<RejectionKey, Rejection, store.InMemory, RejectionIndexes> =
+    store.Table(),
+}
+
+OldState is store.Tables
+
+OldState is saved_state.Stored {
+  fn rules(_before: OldState, _after: OldState, edit _tx: saved_state.Tx) {}
+}
+
+// Its ids are this name after a B and a P.
+fn old_pair(name: Str, bank: Verdict?, partner: Verdict?) -> Pair {
+  (ids, verdicts) =
+    (BySide<RecordId> { bank: "B{name}", partner: "P{name}" }, BySide { bank, partner })
+  var pair = Pair(BySide.from(side => Record(ids.of(side), swap(side, "x").normalize(side))))
+  for side in Side.all {
+    if verdicts.of(side) is some(verdict) {
+      pair.answer(side, Answer { revisions: pair.revisions(), verdict })
+    }
+  }
+
+  pair
+}
+
+// Saves these pairs in Acme's book, and one disputed pair in Zenith's, in a store with no files for
+// tables on disk.
+fn save_old_data(pairs: [Pair]) {
+  old_database = saved_state.Database<OldState>.new()
+  zeniths = old_pair("z", none, :disputed("Zenith's"))
+  with saved_state.Store = old_database.open_in("data") {
+    old_database.change(rules.no_caller(), (state, _) => {
+      for at, pair in pairs { state.pairs.insert(("acme", at + 1), pair) }
+      state.books.insert("acme", Book { last_pair: pairs.size })
+      state.pairs.insert(("zenith", 1), zeniths)
+      state.books.insert("zenith", Book { last_pair: 1 })
+    })
+  }
+}
+
+fn sign_in_both() {
+  for side in Side.all { sign_in(side.name, side) }
+}
+
+// Stands in for the old build, which only has to be listening when the new one replaces it.
+fn run_old_build(pairs: [Pair]) {
+  save_old_data(pairs)
+  _ = listener.serve("127.0.0.1", 8090, talk.options, _ => {}, _ => {}, talk.send_goodbye)
+}
+
+fn with_old_data(pairs: [Pair], scenario: fn()) {
+  scenarios.run(() => {
+    if Env.get("BUILD") == "new" { return main.main() }
+    run_old_build(pairs)
+    0
+  }, settings: client.settings, scenario)
+}
+
+fn start_new_build() {
+  start(["BUILD=new"])
+  sign_in_both()
+}
+
+fn start_again() {
+  for side in Side.all { close(side.name) }
+  start_new_build()
+}
+
+fn open_disputes(connection: Str = "bank") -> List<Text> {
+  page = ask(connection, `{"op":"disputes"}`)
+  page.at("items").items().map(item => item.json())
+}
+
+test "an old book has no history, and its dispute outlasts the pair and a restart" {
+  with_old_data([old_pair("1", none, :disputed("old"))], () => {
+    start_new_build()
+    expect send("bank", `{"op":"history"}`) == `{"ok":{"items":[]}}`
+    expect open_disputes() == [`{"side":"partner","id":"P1","reason":"old","pair":1}`]
+
+    _ = ask("bank", unpair(1, 1, 1))
+    events = ask("bank", `{"op":"history"}`)
+    expect events.at("items").items().map(it => (it.at("event").int(), it.at("kind").text()))
+      == [(1, "ended")]
+
+    send_sigterm()
+    start_again()
+    expect open_disputes() == [`{"side":"partner","id":"P1","reason":"old"}`]
+
+    _ = ask("zenith", hello(:partner, "zenith", "token-of-zenith-000"))
+    expect open_disputes("zenith") == [`{"side":"partner","id":"Pz","reason":"Zenith's","pair":1}`]
+  })
+}
+
+test "old disputes come first, by side and id, and have no age until they're closed and reopened" {
+  var amended = old_pair("10", :disputed("b"), :accepted)
+  amended.amend(:partner, swap(:bank, "x").normalize(:partner))
+  pairs = [old_pair("9", :disputed("a"), :disputed("c")), amended, old_pair("1", :accepted, none)]
+  with_old_data(pairs, () => {
+    start_new_build()
+    _ = ask("bank", dispute(3, 1, 1, "new"))
+    _ = ask("partner", dispute(1, 1, 1, "reworded"))
+    before = open_disputes()
+    expect before[..3] == [
+      `{"side":"bank","id":"B10","reason":"b","pair":2}`,
+      `{"side":"bank","id":"B9","reason":"a","pair":1}`,
+      `{"side":"partner","id":"P9","reason":"reworded","pair":1}`,
+    ]
+    expect before.size == 4 and before[3].contains(`"id":"B1","reason":"new","event":1,"since":`)
+
+    _ = ask("bank", accept([(1, 1, 1)]))
+    power_loss()
+    start_again()
+    expect open_disputes() == [before[0], before[2], before[3]]
+
+    _ = ask("bank", dispute(1, 1, 1, "a"))
+    expect open_disputes()[3].contains(`"id":"B9","reason":"a","event":4,"since":`)
+  })
+}
+
+// This runs many times, with a crash, a power loss, a full disk or a failed sync at each step.
+test "whatever fails in the first start, no old dispute is lost" {
+  with_old_data([old_pair("1", none, :disputed("old"))], () => {
+    simulate(() => start(["BUILD=new"]))
+    sign_in_both()
+    expect open_disputes() == [`{"side":"partner","id":"P1","reason":"old","pair":1}`]
+    _ = ask("zenith", hello(:partner, "zenith", "token-of-zenith-000"))
+    expect open_disputes("zenith").size == 1
+  })
+}
