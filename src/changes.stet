@@ -4,7 +4,7 @@ import ./access { Caller }
 import ./commands { Command }
 import ./events { Change, NamedPair }
 import ./pairs { PairNumber }
-import ./records { Ending, RecordId }
+import ./records { Ending, Record, RecordId }
 import ./sides { BySide }
 import ./state { record_key, State }
 
@@ -12,18 +12,17 @@ import ./state { record_key, State }
 pub fn made_by(command: Command, caller: Caller, before: State, after: State) -> List<Change> {
   partner = caller.partner
   match command {
-    :list(as_of, _, listing) => {
+    :list(as_of, _, _) => {
       has_same_date = before.book(partner).as_of.of(caller.side) == as_of
       dated: List<Change> = if has_same_date { [] } else { [:dated(as_of)] }
       numbers = before.pairs.all().under(partner).keys().map(key => key.1)
-      dropped = before.records_of(partner, caller.side).keys().filter(id => not listing.has(id))
       dated
         + ended_pairs(before, after, partner, numbers, :withdrawn)
-        + record_changes(before, after, caller, dropped + listing.keys())
+        + list_changes(before, after, caller)
         + new_pairs(before, after, partner)
     }
-    :amend(amendment) => record_changes(before, after, caller, [amendment.record.id])
-      + new_pairs(before, after, partner)
+    :amend(amendment) =>
+      amendments(before, after, caller, amendment.record.id) + new_pairs(before, after, partner)
     :accept(acceptance) =>
       new_answers(before, after, caller, Set.of(acceptance.pairs.map(seen => seen.pair)).keys())
     :dispute(objection) => new_answers(before, after, caller, [objection.pair])
@@ -52,25 +51,30 @@ fn ended_pairs(
   })
 }
 
-fn record_changes(before: State, after: State, caller: Caller, ids: [RecordId]) -> List<Change> {
-  ids.sorted().filter_map(id => record_change(before, after, caller, id))
+// It's much quicker to read all of a list's records than to look each one up.
+fn list_changes(before: State, after: State, caller: Caller) -> List<Change> {
+  was = before.records_of(caller.partner, caller.side)
+  now = after.records_of(caller.partner, caller.side)
+  ids = was.keys().filter(id => not now.has(id)) + now.keys()
+  ids.sorted().filter_map(id => record_change(before, caller, was.get(id), now.get(id)))
 }
 
-fn record_change(before: State, after: State, caller: Caller, id: RecordId) -> Change? {
+fn amendments(before: State, after: State, caller: Caller, id: RecordId) -> List<Change> {
   key = record_key(caller.partner, caller.side, id)
-  match (before.find_place(key), after.find_place(key)) {
-    (none, none) => none
-    (none, some(now)) => :added(now.record(caller.side))
-    (some(was), none) => :withdrawn(was.record(caller.side))
-    (some(was), some(now)) => {
-      record = now.record(caller.side)
-      if record == was.record(caller.side) { return none }
+  was = before.find_place(key)?.record(caller.side)
+  now = after.find_place(key)?.record(caller.side)
+  if record_change(before, caller, was, now) is some(change) { [change] } else { [] }
+}
 
-      // A pair that the amendment leads to has an event of its own, later on.
-      :paired(number, pair) = was else return :amended(record, none)
-      :amended(record, NamedPair { number, ids: pair.ids() })
-    }
-  }
+fn record_change(before: State, caller: Caller, was: Record?, now: Record?) -> Change? {
+  if was == now { return none }
+  record = now else return :withdrawn(try was)
+  if was is none { return :added(record) }
+
+  // A pair that the amendment leads to has an event of its own, later on.
+  place = before.find_place(record_key(caller.partner, caller.side, record.id))
+  some(:paired(number, pair)) = place else return :amended(record, none)
+  :amended(record, NamedPair { number, ids: pair.ids() })
 }
 
 fn new_pairs(
