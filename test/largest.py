@@ -13,9 +13,10 @@ PORT = int(os.environ["PORT"])
 PARTNERS = ["usual", "identical", "unrelated", "twins", "dense"]
 
 
-def start_server():
+def start_server(**settings):
     env = dict(
         os.environ,
+        **settings,
         NO_TLS="1",
         BANK_TOKENS="docs:the-token-of-the-bank",
         PARTNER_TOKENS=",".join(f"{name}:the-token-of-{name}" for name in PARTNERS),
@@ -129,6 +130,14 @@ def usual_book():
     assert bank.send("list", as_of="2026-12-31", records=too_many)["error"] == "bad_request"
     assert partner.list([])["withdrawn"] == MAX_RECORDS
 
+    # The last list's events come after those of three others, and of the acceptances.
+    earlier = 2 + 4 * MAX_RECORDS + 2 * len(agreed)
+    events = bank.report("history", after=earlier)
+    assert [it["event"] - earlier for it in events] == list(range(1, 2 * MAX_RECORDS + 1))
+    assert [it["kind"] for it in events] == ["ended"] * MAX_RECORDS + ["withdrawn"] * MAX_RECORDS
+    kinds = [it["kind"] for it in bank.report("history", pair=MAX_RECORDS)]
+    assert kinds == ["paired", "accepted", "accepted", "amended", "ended"]
+
 
 def identical_book():
     bank, partner = open_book("identical", lambda side, number: {})
@@ -186,21 +195,26 @@ def dense_book():
     return bank.ask("summary")
 
 
-server = start_server()
-try:
-    usual_book()
-    identical_book()
-    unrelated_book()
-    twins_book()
-    summary = dense_book()
-    assert sum(summary["unpaired"].values()) + 2 * sum(summary["pairs"].values()) == 2 * MAX_RECORDS
-
-    server.kill()
-    server.wait()
+def main():
     server = start_server()
-    assert Client("partner", "dense").ask("summary") == summary
+    try:
+        usual_book()
+        identical_book()
+        unrelated_book()
+        twins_book()
+        summary = dense_book()
+        assert sum(summary["unpaired"].values()) + 2 * sum(summary["pairs"].values()) == 2 * MAX_RECORDS
 
-    server.terminate()
-    assert server.wait(timeout=30) == 0
-finally:
-    server.kill()
+        server.kill()
+        server.wait()
+        server = start_server()
+        assert Client("partner", "dense").ask("summary") == summary
+
+        server.terminate()
+        assert server.wait(timeout=30) == 0
+    finally:
+        server.kill()
+
+
+if __name__ == "__main__":
+    main()
