@@ -1,6 +1,7 @@
 // Works out what a request has changed, by comparing its book before and after. So a request that's
 // sent again, or a record that's listed as it was, leaves no trace in the history.
 import ./access { Caller }
+import ./audit
 import ./commands { Command }
 import ./events { Change, NamedPair }
 import ./pairs { PairNumber }
@@ -10,12 +11,28 @@ import ./state { record_key, State }
 
 // In the order in which the history gives them.
 pub fn made_by(command: Command, caller: Caller, before: State, after: State) -> List<Change> {
+  claim if is_in_scope(command, caller, before, after) {
+    every change: Change {
+      result.has(change) == audit.is_made(change, before, after, caller, command)
+    }
+  } by {
+    prove every change: Change {
+      result.has(change) == audit.is_made(change, before, after, caller, command)
+    } by {
+      cases change
+    }
+  }
+
   partner = caller.partner
   match command {
     :list(as_of, _, _) => {
       has_same_date = before.book(partner).as_of.of(caller.side) == as_of
       dated: List<Change> = if has_same_date { [] } else { [:dated(as_of)] }
       numbers = before.pairs.all().under(partner).keys().map(key => key.1)
+      prove every number: PairNumber {
+        before.pairs.row((partner, number)) is none or numbers.has(number)
+      }
+
       dated
         + ended_pairs(before, after, partner, numbers, :withdrawn)
         + list_changes(before, after, caller)
@@ -23,18 +40,50 @@ pub fn made_by(command: Command, caller: Caller, before: State, after: State) ->
     }
     :amend(amendment) =>
       amendments(before, after, caller, amendment.record.id) + new_pairs(before, after, partner)
-    :accept(acceptance) =>
-      new_answers(before, after, caller, Set.of(acceptance.pairs.map(seen => seen.pair)).keys())
+    :accept(acceptance) => {
+      numbers = Set.of(acceptance.pairs.map(seen => seen.pair)).keys()
+      prove every seen in acceptance.pairs { numbers.has(seen.pair) }
+      new_answers(before, after, caller, numbers)
+    }
     :dispute(objection) => new_answers(before, after, caller, [objection.pair])
     :pair(asked) => new_pairs(before, after, partner, by_hand: asked.ids())
-    :unpair(objection) => ended_pairs(
-      before,
-      after,
-      partner,
-      [objection.pair],
-      :rejected(objection.reason),
-    ) + new_pairs(before, after, partner)
+    :unpair(objection) => {
+      ended = ended_pairs(before, after, partner, [objection.pair], :rejected(objection.reason))
+      ended + new_pairs(before, after, partner)
+    }
   }
+}
+
+// The request has changed nothing but what `made_by` looks at for its kind of command.
+pub spec fn is_in_scope(command: Command, caller: Caller, before: State, after: State) -> Bool {
+  (partner, side) = (caller.partner, caller.side)
+  as_of = if command is :list(date, _, _) {
+    some(date)
+  } else {
+    before.book(partner).as_of.of(side)
+  }
+
+  before.is_valid()
+    and after.is_valid()
+    and after.book(partner).as_of.of(side) == as_of
+    and (every id: RecordId {
+      command is :list(_, _, _)
+        or (command is :amend(it) and it.record.id == id)
+        or after.record(partner, side, id) == before.record(partner, side, id)
+    })
+    and every number: PairNumber {
+      match (before.pairs.row((partner, number)), after.pairs.row((partner, number))) {
+        (none, none) => true
+        (some(_), none) =>
+          command is :list(_, _, _) or (command is :unpair(it) and it.pair == number)
+        (none, some(now)) => command is not :accept(_) | :dispute(_)
+          and number > before.book(partner).last_pair
+          and now.answers.of(side) is none
+        (some(was), some(now)) => now.answers.of(side) == was.answers.of(side)
+          or (command is :dispute(it) and it.pair == number)
+          or (command is :accept(it) and any seen in it.pairs { seen.pair == number })
+      }
+    }
 }
 
 fn ended_pairs(
@@ -44,6 +93,15 @@ fn ended_pairs(
   numbers: [PairNumber],
   cause: Ending,
 ) -> List<Change> {
+  claim every change: Change {
+    result.has(change)
+      == (change is :ended(pair, given)
+        and given == cause
+        and numbers.has(pair.number)
+        and audit.has_pair(before, partner, pair)
+        and after.pairs.row((partner, pair.number)) is none)
+  }
+
   numbers.filter_map(number => {
     if after.pairs.has((partner, number)) { return none }
     pair = try before.pairs.get((partner, number))
@@ -53,13 +111,42 @@ fn ended_pairs(
 
 // It's much quicker to read all of a list's records than to look each one up.
 fn list_changes(before: State, after: State, caller: Caller) -> List<Change> {
+  claim if before.is_valid() and after.is_valid() {
+    every change: Change {
+      result.has(change) == audit.is_made_to_record(change, before, after, caller)
+    }
+  }
+
   was = before.records_of(caller.partner, caller.side)
   now = after.records_of(caller.partner, caller.side)
-  ids = was.keys().filter(id => not now.has(id)) + now.keys()
-  ids.sorted().filter_map(id => record_change(before, caller, was.get(id), now.get(id)))
+  ids = (was.keys().filter(id => not now.has(id)) + now.keys()).sorted()
+  prove every id: RecordId { ids.has(id) == (was.has(id) or now.has(id)) }
+  found = ids.filter_map(id => record_change(before, caller, was.get(id), now.get(id)))
+  prove every id in ids {
+    if record_change(before, caller, was.get(id), now.get(id)) is some(change) { found.has(change) }
+  }
+
+  prove if before.is_valid() and after.is_valid() {
+    every change: Change {
+      if audit.is_made_to_record(change, before, after, caller) {
+        change.record() is some(record)
+          and ids.has(record.id)
+          and record_change(before, caller, was.get(record.id), now.get(record.id)) == change
+      }
+    }
+  }
+
+  found
 }
 
 fn amendments(before: State, after: State, caller: Caller, id: RecordId) -> List<Change> {
+  claim if before.is_valid() and after.is_valid() {
+    every change: Change {
+      result.has(change)
+        == (change.record()?.id == id and audit.is_made_to_record(change, before, after, caller))
+    }
+  }
+
   key = record_key(caller.partner, caller.side, id)
   was = before.find_place(key)?.record(caller.side)
   now = after.find_place(key)?.record(caller.side)
@@ -67,6 +154,17 @@ fn amendments(before: State, after: State, caller: Caller, id: RecordId) -> List
 }
 
 fn record_change(before: State, caller: Caller, was: Record?, now: Record?) -> Change? {
+  claim if before.is_valid() {
+    every id: RecordId {
+      if was == before.record(caller.partner, caller.side, id) and (now is none or now?.id == id) {
+        every change: Change {
+          (result == change)
+            == (change.record()?.id == id and audit.describes(change, before, caller, was, now))
+        }
+      }
+    }
+  }
+
   if was == now { return none }
   record = now else return :withdrawn(try was)
   if was is none { return :added(record) }
@@ -83,13 +181,34 @@ fn new_pairs(
   partner: Str,
   by_hand: BySide<RecordId>? = none,
 ) -> List<Change> {
+  claim every change: Change {
+    result.has(change)
+      == (change is :paired(pair, is_by_hand)
+        and is_by_hand == (by_hand == pair.ids)
+        and pair.number > before.book(partner).last_pair
+        and audit.has_pair(after, partner, pair))
+  }
+
   made = after.pairs.all().under(partner).after((partner, before.book(partner).last_pair)).to_list()
+  prove every (key, pair) in made {
+    key.0 == partner and key.1 > before.book(partner).last_pair and after.pairs.row(key) == pair
+  }
+
   made.map(((key, pair)) => {
     Change.paired(NamedPair { number: key.1, ids: pair.ids() }, by_hand == pair.ids())
   })
 }
 
 fn new_answers(before: State, after: State, caller: Caller, numbers: [PairNumber]) -> List<Change> {
+  claim every change: Change {
+    result.has(change)
+      == (change is :answered(pair, answer)
+        and numbers.has(pair.number)
+        and audit.has_pair(after, caller.partner, pair)
+        and before.pairs.row((caller.partner, pair.number))?.answers.of(caller.side) != answer
+        and after.pairs.row((caller.partner, pair.number))?.answers.of(caller.side) == answer)
+  }
+
   numbers.filter_map(number => {
     pair = try after.pairs.get((caller.partner, number))
     answer = try pair.answers.of(caller.side)

@@ -1,28 +1,66 @@
 // Adds to a book's history, which its open disputes follow.
 import ./access { Caller }
+import ./audit
 import ./disputes
 import ./events { Change, Event, EventNumber }
-import ./state { State }
+import ./records { RecordId }
+import ./state { EventKey, State }
 
 // Gives each of a request's changes the book's next number, and all of them the same time.
 pub fn append(edit state: State, caller: Caller, now: Moment, changes: [Change]) {
+  claim identical(state, State { ..old state, events: state.events, disputes: state.disputes })
+  claim audit.keeps_events(old state, state) and audit.adds_events_as(old state, state, caller)
+  claim if (old state).has_unbroken_history() { state.has_unbroken_history() }
+  claim every change: Change {
+    audit.has_new_event(old state, state, change) == changes.has(change)
+  }
+
+  claim audit.keeps_others_disputes(old state, state, caller)
+  claim every id: RecordId { audit.dispute_follows(old state, state, caller, id, changes) }
+
   if changes.is_empty() { return }
 
-  var number = 0, at = now.round_down(1s)
-  if last_event(state, caller.partner) is some((last, event)) {
-    number = last
+  var last = 0, at = now.round_down(1s)
+  if last_event(state, caller.partner) is some((number, event)) {
+    last = number
     at = max(at, event.at)  // The clock may have been set back.
   }
 
-  for change in changes {
-    number += 1
+  for done, change in changes {
+    invariant every key: EventKey {
+      if key.0 == caller.partner and last < key.1 <= last + done {
+        (old state).events.row(key) is none
+          and state.events.row(key) == Event {
+            at,
+            side: caller.side,
+            by: caller.token_name,
+            change: changes[key.1 - last - 1],
+          }
+      } else {
+        state.events.row(key) == (old state).events.row(key)
+      }
+    }
+
+    invariant every id: RecordId {
+      audit.dispute_follows(old state, state, caller, id, changes[..done])
+    }
+
+    key = (caller.partner, last + done + 1)
     event = Event { at, side: caller.side, by: caller.token_name, change }
-    disputes.follow(edit state, (caller.partner, number), event)
-    state.events.insert((caller.partner, number), event)
+    disputes.follow(edit state, key, event)
+    state.events.insert(key, event)
   }
 }
 
 fn last_event(state: State, partner: Str) -> (EventNumber, Event)? {
+  claim match result {
+    none => every number: EventNumber { state.events.row((partner, number)) is none }
+    some((last, event)) => state.events.row((partner, last)) == event
+      and every number: EventNumber {
+        number <= last or state.events.row((partner, number)) is none
+      }
+  }
+
   rows = state.events.all().under(partner).reversed().limit(1).to_list()
   (key, event) = try rows.first()
   (key.1, event)

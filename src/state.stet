@@ -147,6 +147,7 @@ pub State is saved_state.Stored {
 
     if not tx.skips_proof {
       proved require if before.is_valid() { after.is_valid() }
+      proved require if before.has_unbroken_history() { after.has_unbroken_history() }
     }
   }
 }
@@ -157,7 +158,19 @@ pub spec fn State.is_valid(self) -> Bool {
   @has_no_record_in_two_pairs() and @has_no_paired_record_unpaired() and @has_right_keys()
 }
 
-pub proof fn new_state_is_valid() { claim State {}.is_valid() }
+// **Each book's events are numbered from 1 without gaps, and their times never go back.** Data from
+// before there were histories starts out like this too, since it has no events.
+pub spec fn State.has_unbroken_history(self) -> Bool {
+  every key: EventKey {
+    if @events.row(key) is some(event) and key.1 != 1 {
+      key.1 > 1 and @events.row((key.0, key.1 - 1)) is some(previous) and previous.at <= event.at
+    }
+  }
+}
+
+pub proof fn new_state_is_valid() {
+  claim State {}.is_valid() and State {}.has_unbroken_history()
+}
 
 spec fn State.has_no_record_in_two_pairs(self) -> Bool {
   every first: PairKey {
@@ -239,6 +252,7 @@ pub fn State.records_of(self, partner: Str, side: Side) -> Map<RecordId, Record>
 pub spec fn State.record(self, partner: Str, side: Side, id: RecordId) -> Record? {
   opaque
 
+  claim if @is_valid() and result is some(record) { record.id == id }
   claim if @is_valid() {
     every number: PairNumber {
       if @pairs.row((partner, number)) is some(pair) and pair.records.of(side).id == id {
@@ -300,6 +314,19 @@ pub fn State.place_of(self, key: RecordKey) -> Place fails Refusal {
 }
 
 pub fn State.find_place(self, key: RecordKey) -> Place? {
+  claim match result {
+    some(:paired(number, pair)) => identical(@pairs.row((key.0, number)), some(pair))
+      and (key == record_key(key.0, :bank, pair.records.bank.id)
+        or key == record_key(key.0, :partner, pair.records.partner.id))
+    some(:unpaired(row)) => identical(@unpaired.row(key), some(row))
+    none => @unpaired.row(key) is none and every number: PairNumber {
+      if @pairs.row((key.0, number)) is some(pair) {
+        key != record_key(key.0, :bank, pair.records.bank.id)
+          and key != record_key(key.0, :partner, pair.records.partner.id)
+      }
+    }
+  }
+
   if @pairs.find(it => it.record, key) is some(((_, number), pair)) { return :paired(number, pair) }
   :unpaired(try @unpaired.get(key))
 }

@@ -9,15 +9,17 @@ import server/rules
 import server/slots
 import server/store
 import ./access { Caller, Credentials }
+import ./audit
 import ./changes
 import ./commands { Command }
+import ./events { Change }
 import ./history
 import ./protocol { Greeting, HistoryQuery, Request }
 import ./records { RecordId }
 import ./refusal { Refusal }
 import ./reports
 import ./rights
-import ./sides { BySide }
+import ./sides { BySide, Side }
 import ./state { database, PairKey, State }
 import ./ties
 
@@ -110,21 +112,15 @@ fn read_history(caller: Caller, query: HistoryQuery) -> Text {
 fn change(caller: Caller, command: Command) -> Text {
   database.change(
     rules.no_caller(),
-    (state, tx) => carry_out_and_record(edit state, caller, command, tx.now),
+    (state, tx) => carry_out(edit state, caller, command, tx.now),
   ) catch error.Error(failure) {
     Log.line("can't save a change: {failure}")
     fail refusal_for(failure)
   }
 }
 
-fn carry_out_and_record(edit state: State, caller: Caller, command: Command, now: Moment) -> Text {
-  before = copy state  // This shares the tables' rows, so it's cheap.
-  reply = carry_out(edit state, caller, command)
-  history.append(edit state, caller, now, changes.made_by(command, caller, before, state))
-  reply
-}
-
-fn carry_out(edit state: State, caller: Caller, command: Command) -> Text fails Refusal {
+fn carry_out(edit state: State, caller: Caller, command: Command, time: Moment) -> Text
+    fails Refusal {
   claim if succeeds and (old state).is_valid() { state.is_valid() }
   claim if succeeds { rights.keeps_other_books(old state, state, caller.partner) }
 
@@ -225,6 +221,45 @@ fn carry_out(edit state: State, caller: Caller, command: Command) -> Text fails 
     }
   }
 
+  // **The history only grows, and its new events are exactly the changes that the request made.**
+  claim audit.keeps_events(old state, state) and audit.adds_events_as(old state, state, caller)
+  claim if (old state).has_unbroken_history() { state.has_unbroken_history() }
+  claim if succeeds and (old state).is_valid() {
+    every change: Change {
+      audit.has_new_event(old state, state, change)
+        == audit.is_made(change, old state, state, caller, command)
+    }
+  }
+
+  // **A dispute is its own side's to close.**
+  claim audit.keeps_others_disputes(old state, state, caller)
+  claim if succeeds and (old state).is_valid() {
+    audit.changes_disputes_as_asked(old state, state, caller, command)
+      and audit.settles_disputes(old state, state, caller)
+  }
+
+  before = copy state  // This shares the tables' rows, so it's cheap.
+  reply = edit_book(edit state, caller, command)
+  prove if before.is_valid() { changes.is_in_scope(command, caller, before, state) }
+  spec last_chosen = before.book(caller.partner).last_pair + if command is :pair(_) { 1 } else { 0 }
+  prove if before.is_valid() { ties.are_unbroken(state, caller.partner, last_chosen) }
+
+  made = changes.made_by(command, caller, before, state)
+  prove if before.is_valid() {
+    every change in made { audit.is_asked_for(change, state, caller, command) }
+  }
+
+  spec edited = state
+  history.append(edit state, caller, time, made)
+  proof if before.is_valid() {
+    audit.history_is_apart(edited, state, caller.partner, last_chosen)
+    audit.disputes_follow_request(before, state, caller, command, made)
+  }
+
+  reply
+}
+
+fn edit_book(edit state: State, caller: Caller, command: Command) -> Text fails Refusal {
   match command {
     :list(as_of, corrects, listing) =>
       ok_line(commands.replace_list(edit state, caller, as_of, corrects, listing))
