@@ -8,7 +8,7 @@ import ./protocol { DisputesQuery, HistoryQuery, PairsQuery, UnpairedQuery }
 import ./records { Ending, FormerPair, Record, RecordId, Unpaired, UnpairedStatus }
 import ./refusal { Refusal }
 import ./sides { BySide, Side }
-import ./state { Dispute, owner_of, PairKey, record_key, RecordKey, State, terms_key }
+import ./state { Dispute, EventKey, owner_of, PairKey, record_key, RecordKey, State, terms_key }
 import ./terms { Term, Terms }
 
 const page_size = 500
@@ -319,27 +319,43 @@ fn event_view(number: EventNumber, event: Event) -> EventView {
 }
 
 pub fn history_page(state: State, caller: Caller, query: HistoryQuery) -> Page<EventView> {
+  // **Only the caller's own history is shown.**
+  claim if succeeds {
+    every item in result.items {
+      any key: EventKey {
+        key.0 == caller.partner
+          and state.events.row(key) is some(event)
+          and identical(item, event_view(key.1, event))
+      }
+    }
+  }
+
   // Events are counted from 1, so all of them come after 0.
   start = (caller.partner, query.after else 0)
   page = match (query.pair, query.side, query.id) {
     (none, none, none) => state.events.all()
       .under(caller.partner)
       .after(start)
-      .page(query.cursor, page_size, (key, event) => event_view(key.1, event))
+      .page(query.cursor, page_size, (key, event) => (key, event))
     (some(pair), none, none) => state.events
       .all_with_key(it => it.pair, (caller.partner, pair))
       .under(caller.partner)
       .after(start)
-      .page(query.cursor, page_size, (key, event) => event_view(key.1, event))
+      .page(query.cursor, page_size, (key, event) => (key, event))
     (none, some(side), some(id)) => state.events
       .all_with_key(it => it.record, record_key(caller.partner, side, id))
       .under(caller.partner)
       .after(start)
-      .page(query.cursor, page_size, (key, event) => event_view(key.1, event))
+      .page(query.cursor, page_size, (key, event) => (key, event))
     else => fail Refusal(:bad_request, "give either a pair, or a side with an id, or none of them")
   }
 
-  Page { items: page.items, next: page.next }
+  prove every (key, event) in page.items { identical(state.events.row(key), some(event)) }
+
+  // A proof doesn't know which rows an index on disk has.
+  if page.items.any(((key, _)) => key.0 != caller.partner) { panic("that's another book's event") }
+
+  Page { items: page.items.map(((key, event)) => event_view(key.1, event)), next: page.next }
 }
 
 // ## Open disputes
@@ -366,9 +382,28 @@ fn dispute_view(state: State, key: RecordKey, dispute: Dispute) -> DisputeView {
 }
 
 pub fn disputes_page(state: State, caller: Caller, query: DisputesQuery) -> Page<DisputeView> {
+  // **Only the disputes in the caller's own book are shown.**
+  claim every item in result.items {
+    any key: RecordKey {
+      key.0 == caller.partner
+        and state.disputes.row(key) is some(dispute)
+        and identical(item, dispute_view(state, key, dispute))
+    }
+  }
+
   page = state.disputes
     .all_by(it => it.opening)
     .under(caller.partner)
-    .page(query.cursor, page_size, (key, dispute) => dispute_view(state, key, dispute))
-  Page { items: page.items, next: page.next }
+    .page(query.cursor, page_size, (key, dispute) => (key, dispute))
+  prove every (key, dispute) in page.items { identical(state.disputes.row(key), some(dispute)) }
+
+  // A proof doesn't know which rows are on a page that's in an index's order.
+  if page.items.any(((key, _)) => key.0 != caller.partner) {
+    panic("that's another book's dispute")
+  }
+
+  Page {
+    items: page.items.map(((key, dispute)) => dispute_view(state, key, dispute)),
+    next: page.next,
+  }
 }

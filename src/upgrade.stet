@@ -1,5 +1,6 @@
 // Lists the disputes in books that were saved before there was a list of them.
 import server/rules
+import ./pairs { PairNumber }
 import ./sides { Side }
 import ./state { database, Dispute, record_key, RecordKey, State }
 
@@ -15,16 +16,45 @@ pub fn run() {
 }
 
 fn list_old_disputes(edit state: State, partner: Str) {
+  // It changes no dispute that's listed, and nothing else but the list.
+  claim identical(state, State { ..old state, disputes: state.disputes })
+  claim every key: RecordKey {
+    state.disputes.row(key) == (old state).disputes.row(key)
+      or ((old state).disputes.row(key) is none
+        and state.disputes.row(key) is some(dispute)
+        and is_old_dispute(old state, partner, key, dispute))
+  }
+
   for (key, dispute) in unlisted_disputes(state, partner) { state.disputes.put(key, dispute) }
+}
+
+// It's the latest answer of the side that owns the record, in one of the partner's pairs.
+spec fn is_old_dispute(state: State, partner: Str, key: RecordKey, dispute: Dispute) -> Bool {
+  dispute.opened is none and any number: PairNumber {
+    any side: Side {
+      state.pairs.row((partner, number)) is some(pair)
+        and key == record_key(partner, side, pair.records.of(side).id)
+        and pair.answers.of(side)?.verdict == :disputed(dispute.reason)
+    }
+  }
 }
 
 // A side's latest answer counts even if the pair has been amended since.
 fn unlisted_disputes(state: State, partner: Str) -> List<(RecordKey, Dispute)> {
-  pairs = state.pairs.all().under(partner).values()
-  Side.all.flat_map(side => pairs.filter_map(pair => {
-    :disputed(reason) = (try pair.answers.of(side)).verdict else return none
-    key = record_key(partner, side, pair.records.of(side).id)
-    if state.disputes.has(key) { return none }
-    (key, Dispute { reason, opened: none })
-  }))
+  claim every (key, dispute) in result {
+    state.disputes.row(key) is none and is_old_dispute(state, partner, key, dispute)
+  }
+
+  var found = List<(RecordKey, Dispute)>()
+  for (pair_key, pair) in state.pairs.all().under(partner).to_list() {
+    for side in Side.all {
+      some(:disputed(reason)) = pair.answers.of(side)?.verdict else continue
+      key = record_key(partner, side, pair.records.of(side).id)
+      prove state.pairs.row((partner, pair_key.1)) == pair
+      prove is_old_dispute(state, partner, key, Dispute { reason, opened: none })
+      if not state.disputes.has(key) { found.push((key, Dispute { reason, opened: none })) }
+    }
+  }
+
+  found
 }
