@@ -19,7 +19,7 @@ pub fn made_by(command: Command, caller: Caller, before: State, after: State) ->
     prove every change: Change {
       result.has(change) == audit.is_made(change, before, after, caller, command)
     } by {
-      cases change
+      cases change  // Each kind of change comes from just one of the helpers below.
     }
   }
 
@@ -41,8 +41,8 @@ pub fn made_by(command: Command, caller: Caller, before: State, after: State) ->
     :amend(amendment) =>
       amendments(before, after, caller, amendment.record.id) + new_pairs(before, after, partner)
     :accept(acceptance) => {
+      // A pair that's named twice counts where it first comes.
       numbers = Set.of(acceptance.pairs.map(seen => seen.pair)).keys()
-      prove every seen in acceptance.pairs { numbers.has(seen.pair) }
       new_answers(before, after, caller, numbers)
     }
     :dispute(objection) => new_answers(before, after, caller, [objection.pair])

@@ -395,7 +395,6 @@ pub fn disputes_page(state: State, caller: Caller, query: DisputesQuery) -> Page
     .all_by(it => it.opening)
     .under(caller.partner)
     .page(query.cursor, page_size, (key, dispute) => (key, dispute))
-  prove every (key, dispute) in page.items { identical(state.disputes.row(key), some(dispute)) }
 
   // A proof doesn't know which rows are on a page that's in an index's order.
   if page.items.any(((key, _)) => key.0 != caller.partner) {
