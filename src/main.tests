@@ -674,3 +674,28 @@ test "a write whose outcome is unknown can be sent again, and is then saved once
     expect ask("reader", find(:partner, "P2")).root().json() == confirmed.root().json()
   })
 }
+
+// Runs the server on a store whose history can't be read.
+fn run_with_failing_reads() {
+  options = cli.read<Options>("reconciler")
+  credentials = access.read_credentials()
+  var opened = saved_state_disk.open_in(database, "data", store_options)
+  opened.fail_reads("acme")
+  with saved_state.Store = edit opened, rate.Rates = rate.Meter.new() {
+    database.upkeep().run(() => run_listener(options.listen, credentials))
+  }
+}
+
+fn main_with_failing_reads() -> u8 {
+  run_with_failing_reads() catch _ { return 1 }
+  0
+}
+
+test "a history that can't be read isn't taken for an empty one" {
+  scenarios.run(main_with_failing_reads, settings: client.settings, () => {
+    sign_in("acme", :partner)
+    expect outcome(send("acme", `{"op":"history"}`)) == "try_later"
+    expect outcome(send("acme", list([swap(:partner, "P1")]))) == "try_later"
+    expect unpaired("acme").is_empty()
+  })
+}
