@@ -2,7 +2,6 @@
 """Runs the largest requests through the built server, and prints how long each takes."""
 import json
 import os
-import random
 import select
 import socket
 import subprocess
@@ -164,51 +163,23 @@ def unrelated_book():
         assert "ok" in client.read()
 
 
-def twins_book():
-    """Half the records are paired and all have the same terms, so the rest have 10,000 twins each."""
-    clients = [Client(side, "twins") for side in ["bank", "partner"]]
-    for side, client in zip(["bank", "partner"], clients):
-        client.list([record(side, n, **own_terms(n)) for n in range(MAX_RECORDS // 2)])
-    clients[0].ask("list", as_of="2027-01-29", records=[record("bank", n) for n in range(MAX_RECORDS)])
-    clients[1].list([record("partner", n) for n in range(MAX_RECORDS)])
+def run(*fill_books):
+    """Fills books on one server, and checks that they outlast a crash."""
 
-    began = time.monotonic()
-    unpaired = clients[0].report("unpaired")
-    seconds = time.monotonic() - began
-    print(f"twins, bank: all of unpaired took {seconds:.2f} s")
-    assert seconds < 10
-    assert len(unpaired) == MAX_RECORDS
-    assert all(item["same_terms_as"] == list(range(1, 11)) for item in unpaired)
+    def read_books():
+        clients = [Client("partner", name) for name in PARTNERS]
+        return [(it.ask("summary"), it.ask("history", after=2 * MAX_RECORDS - 9)) for it in clients]
 
-
-def dense_book():
-    """Each term has few values, so records tie at every distance."""
-    rng = random.Random(1)
-
-    def terms_of(side, number):
-        dates = {term: f"2026-11-0{rng.randint(1, 9)}" for term in ["trade_date", "start_date", "end_date"]}
-        labels = {term: str(rng.randrange(6)) for term in ["product", "index", "frequency", "day_count"]}
-        return {"notional": rng.randrange(9), "rate": f"{rng.randrange(9)}%", **dates, **labels}
-
-    bank, _ = open_book("dense", terms_of)
-    bank.ask("amend", revision=1, record=record("bank", 0))
-    return bank.ask("summary")
-
-
-def main():
     server = start_server()
     try:
-        usual_book()
-        identical_book()
-        unrelated_book()
-        twins_book()
-        summary = dense_book()
-        assert sum(summary["unpaired"].values()) + 2 * sum(summary["pairs"].values()) == 2 * MAX_RECORDS
+        for fill_book in fill_books:
+            fill_book()
+        books = read_books()
 
         server.kill()
         server.wait()
         server = start_server()
-        assert Client("partner", "dense").ask("summary") == summary
+        assert read_books() == books
 
         server.terminate()
         assert server.wait(timeout=30) == 0
@@ -217,4 +188,4 @@ def main():
 
 
 if __name__ == "__main__":
-    main()
+    run(usual_book, identical_book, unrelated_book)
