@@ -695,7 +695,11 @@ test "a history that can't be read isn't taken for an empty one" {
   scenarios.run(main_with_failing_reads, settings: client.settings, () => {
     sign_in("acme", :partner)
     expect outcome(send("acme", `{"op":"history"}`)) == "try_later"
+
+    // A write is tried once more, since a read may only have failed because of a merge.
+    since = checkpoint()
     expect outcome(send("acme", list([swap(:partner, "P1")]))) == "try_later"
+    expect since.log_lines().count(line => line.contains("trying a change again")) == 1
     expect unpaired("acme").is_empty()
   })
 }
