@@ -109,20 +109,24 @@ fn read_history(caller: Caller, query: HistoryQuery) -> Text {
 
 // Carries out the command on a draft of the State, and returns its reply once the edits are on
 // disk. If it fails, they're discarded.
-fn change(caller: Caller, command: Command, may_retry: Bool = true) -> Text fails Refusal {
-  database.change(
-    rules.no_caller(),
-    (state, tx) => carry_out(edit state, caller, command, tx.now),
-  ) catch error.Error(failure) {
-    // During a large merge of its files, the store drops a draft that hasn't read them for a
-    // second. A full list can take that long to get to its events, and then needs a new draft.
-    if may_retry and failure.status == 503 and failure.had_no_effect() {
-      Log.line("trying a change again: {failure}")
-      return change(caller, command, may_retry: false)
-    }
+fn change(caller: Caller, command: Command) -> Text {
+  var may_retry = true
+  loop {
+    return database.change(
+      rules.no_caller(),
+      (state, tx) => carry_out(edit state, caller, command, tx.now),
+    ) catch error.Error(failure) {
+      // During a large merge of its files, the store drops a draft that hasn't read them for a
+      // second. A full list can take that long to get to its events, and then needs a new draft.
+      if may_retry and failure.status == 503 and failure.had_no_effect() {
+        Log.line("trying a change again: {failure}")
+        may_retry = false
+        continue
+      }
 
-    Log.line("can't save a change: {failure}")
-    fail refusal_for(failure)
+      Log.line("can't save a change: {failure}")
+      fail refusal_for(failure)
+    }
   }
 }
 
