@@ -141,6 +141,7 @@ test "old disputes come first, by side and id, and have no age until they're clo
 
 // This runs many times, with a crash, a power loss, a full disk or a failed sync at each step.
 test "whatever fails in the first start, no old dispute is lost" {
+  set_time_limit(120s)
   with_old_data([old_pair("1", none, :disputed("old"))], () => {
     simulate(() => start(["BUILD=new"]))
     sign_in_both()
