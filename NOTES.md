@@ -1,8 +1,7 @@
 # Notes
 
 ## Open questions
-- **Should one book's history have a quota?** It has none, and is never pruned. A side that keeps sending different full lists can fill the disk, and then every book's writes get `try_later`.
-- **What should happen after the server's clock has been far ahead?** An event is never dated before the previous one, so a book that was written to meanwhile keeps that time until the clock catches up. Its new disputes then look younger than they are.
+- **What should `pair_many` do with entries that give one record two counterparts,** such as B1/P1 and B1/P2? Each would be taken alone, so its ticket would pair both, which rule 1 forbids. The request gets `conflict`, naming the first entry that clashes with an earlier one. An entry that would be refused alone is reported instead, wherever it comes.
 
 ## Rules that must always hold
 1. A record is paired with at most one record, which belongs to the other side.
@@ -19,6 +18,8 @@
 12. A book's events are numbered from 1 without gaps, and their times never go back. They're saved with their change, or not at all.
 13. Only the side that opened a dispute can close it, reword it or change its age. It closes only when that side accepts a pair with that record, or withdraws the record.
 14. A partner sees nothing of another book's history or disputes.
+15. Once a `pair_many` is saved, sending it again before the caller's next write changes nothing, whatever the other side has done since.
+16. Of a request's new pairs, the history shows exactly those that it named as `by_hand`.
 
 ## Other rules
 - A record with any field besides its id and the eleven terms is refused, so that no term goes uncompared.
@@ -32,7 +33,7 @@
 - A withdrawn record stays only in the history, and its rejections are forgotten. If its id is listed again, it starts at revision 1, and any pair that it joins has a new number.
 - A dispute that's closed and then made again is a new one, with a new age. That goes for one from before the history too.
 - An event's time is rounded down to the second, and ids are ordered by their bytes.
-- The pairs that the server makes in the same request as a `pair` aren't `by_hand`.
+- A `pair_many` may name the same two records more than once. Each of those entries is judged and answered, and they make one pair, numbered where it first comes.
 - An `id` that no record could have, being empty or too long, gets `bad_request` from `history`, as it does from `find`.
 - A list overrides amendments: if it has a record's older terms, that's another amendment.
 - The agreed date is the one that both lists give, and the server pairs records only while they do.
