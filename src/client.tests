@@ -1,6 +1,6 @@
 // A client for tests that run the real main on a simulated network, disk and clock.
 import json
-import server/scenarios { write_bytes_until }
+import server/scenarios { close, send_sigterm, start, write_bytes_until }
 import ./normalize { WrittenRecord }
 import ./protocol { Acceptance, HandPair, Request, SeenPair }
 import ./records { RecordId }
@@ -34,6 +34,19 @@ pub fn hello(side: Side, partner: Str, token: Str) -> Text {
 pub fn sign_in(connection: Str, side: Side) {
   token = if side is :bank { "token-of-the-bank-0" } else { "token-of-acme-00000" }
   expect outcome(send(connection, hello(side, "acme", token))) == "ok"
+}
+
+// Opens the connections "bank" and "acme".
+pub fn sign_in_both() {
+  sign_in("bank", :bank)
+  sign_in("acme", :partner)
+}
+
+pub fn restart(new_settings: [Text] = []) {
+  send_sigterm()
+  start(new_settings)
+  for connection in ["bank", "acme"] { close(connection) }
+  sign_in_both()
 }
 
 // Returns "ok", or the code of a refusal.

@@ -370,26 +370,43 @@ pub fn pair_by_hand(edit state: State, caller: Caller, request: HandPair) {
 
   claim rights.keeps_pairs(old state, state)
 
-  ids = request.ids()
+  // A client that lost the reply can send the same request again.
+  if judge(state, caller, request) is not none { return }
+
+  _ = join_by_hand(edit state, caller.partner, request.ids())
+  pairing.match_unpaired(edit state, caller.partner)
+}
+
+// Fails unless the caller may pair these records. Returns the pair that they already share, if any.
+fn judge(state: State, caller: Caller, request: HandPair) -> PairNumber? fails Refusal {
+  number = shared_pair(state, caller.partner, request.ids()) else {
+    check_former_pair(state, caller, request)
+    return none
+  }
+
+  if request.former_pair is some(former) and former >= number {
+    fail Refusal(:stale, "pair {former} hasn't ended")
+  }
+
+  number
+}
+
+// Returns none if both records are unpaired, and fails if either is missing or in another pair.
+fn shared_pair(state: State, partner: Str, ids: BySide<RecordId>) -> PairNumber? fails Refusal {
   for side in Side.all {
     id = ids.of(side)
-    if state.place_of(record_key(caller.partner, side, id)) is :paired(number, pair) {
-      if pair.ids() != ids {
-        fail Refusal(:conflict, "the {side.name}'s record {id} is already in pair {number}")
-      }
-
-      if request.former_pair is some(former) and former >= number {
-        fail Refusal(:stale, "pair {former} hasn't ended")
-      }
-
-      return  // A client that lost the reply can send the same request again.
+    if state.place_of(record_key(partner, side, id)) is :paired(number, pair) {
+      if pair.ids() == ids { return number }
+      fail Refusal(:conflict, "the {side.name}'s record {id} is already in pair {number}")
     }
   }
 
-  check_former_pair(state, caller, request)
-  state.rejections.remove((caller.partner, ids.bank, ids.partner))
-  _ = pairing.join(edit state, caller.partner, ids)
-  pairing.match_unpaired(edit state, caller.partner)
+  none
+}
+
+fn join_by_hand(edit state: State, partner: Str, ids: BySide<RecordId>) -> PairNumber {
+  state.rejections.remove((partner, ids.bank, ids.partner))
+  pairing.join(edit state, partner, ids)
 }
 
 // If the other side ended the last pair of the caller's record, the request has to name that pair.

@@ -7,49 +7,20 @@ import server/scenarios {
   checkpoint, close, move_clock, power_loss, send_sigterm, start, wait, write_bytes,
 }
 import ./client {
-  accept, amend, ask, dispute, hello, list, outcome, pair_up, send, sign_in, unpair,
+  accept, amend, ask, dispute, hello, list, outcome, pair_up, restart, send, sign_in, sign_in_both,
+  unpair,
 }
 import ./main
 import ./normalize { Figure, WrittenRecord }
-import ./records { RecordId }
-import ./samples { swap }
-import ./sides { Side }
+import ./samples { side_of, swap, trade }
 
 with scenarios
-
-fn sign_in_both() {
-  sign_in("bank", :bank)
-  sign_in("acme", :partner)
-}
 
 fn with_server(scenario: fn()) {
   scenarios.run(main.main, settings: client.settings, () => {
     sign_in_both()
     scenario()
   })
-}
-
-fn restart(settings: [Text] = []) {
-  send_sigterm()
-  start(settings)
-  for connection in ["bank", "acme"] { close(connection) }
-  sign_in_both()
-}
-
-fn side_of(id: Str) -> Side {
-  if id.starts_with("P") { :partner } else { :bank }
-}
-
-// SW-1 of README.md's example.
-fn trade(id: RecordId, rate: Str = "3.25%", notional: Str = "10000000") -> WrittenRecord {
-  WrittenRecord {
-    ..swap(side_of(id), id),
-    rate,
-    notional: Figure { written: notional },
-    index: "",
-    frequency: "",
-    day_count: "",
-  }
 }
 
 // `fields` are the request's other fields, as JSON.

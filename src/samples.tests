@@ -20,3 +20,19 @@ pub fn swap(writer: Side, id: RecordId) -> WrittenRecord {
     day_count: "ACT/360",
   }
 }
+
+pub fn side_of(id: Str) -> Side {
+  if id.starts_with("P") { :partner } else { :bank }
+}
+
+// SW-1 of README.md's example.
+pub fn trade(id: RecordId, rate: Str = "3.25%", notional: Str = "10000000") -> WrittenRecord {
+  WrittenRecord {
+    ..swap(side_of(id), id),
+    rate,
+    notional: Figure { written: notional },
+    index: "",
+    frequency: "",
+    day_count: "",
+  }
+}
