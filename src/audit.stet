@@ -7,7 +7,7 @@ import ./commands { Command }
 import ./events { Change, NamedPair }
 import ./pairs { Answer, PairNumber, Reason }
 import ./records { Record, RecordId }
-import ./sides { Side }
+import ./sides { BySide, Side }
 import ./state { EventKey, record_key, RecordKey, State }
 import ./ties
 
@@ -62,10 +62,18 @@ pub spec fn is_made(
     :added(_) | :amended(_, _) | :withdrawn(_) => is_made_to_record(change, before, after, caller)
     :paired(pair, by_hand) => before.pairs.row((partner, pair.number)) is none
       and has_pair(after, partner, pair)
-      and by_hand == (command is :pair(asked) and asked.ids() == pair.ids)
+      and by_hand == names_pair(command, pair.ids)
     :answered(pair, answer) => has_pair(after, partner, pair)
       and before.pairs.row((partner, pair.number))?.answers.of(side) != answer
       and after.pairs.row((partner, pair.number))?.answers.of(side) == answer
+  }
+}
+
+spec fn names_pair(command: Command, ids: BySide<RecordId>) -> Bool {
+  match command {
+    :pair(asked) => asked.ids() == ids
+    :pair_many(batch) => any entry in batch.pairs { entry.ids() == ids }
+    else => false
   }
 }
 

@@ -46,7 +46,9 @@ pub fn made_by(command: Command, caller: Caller, before: State, after: State) ->
       new_answers(before, after, caller, numbers)
     }
     :dispute(objection) => new_answers(before, after, caller, [objection.pair])
-    :pair(asked) => new_pairs(before, after, partner, by_hand: asked.ids())
+    :pair(asked) => new_pairs(before, after, partner, by_hand: Set.of([asked.ids()]))
+    :pair_many(batch) =>
+      new_pairs(before, after, partner, by_hand: Set.of(batch.pairs.map(entry => entry.ids())))
     :unpair(objection) => {
       ended = ended_pairs(before, after, partner, [objection.pair], :rejected(objection.reason))
       ended + new_pairs(before, after, partner)
@@ -179,12 +181,12 @@ fn new_pairs(
   before: State,
   after: State,
   partner: Str,
-  by_hand: BySide<RecordId>? = none,
+  by_hand: Set<BySide<RecordId>> = Set(),
 ) -> List<Change> {
   claim every change: Change {
     result.has(change)
       == (change is :paired(pair, is_by_hand)
-        and is_by_hand == (by_hand == pair.ids)
+        and is_by_hand == by_hand.has(pair.ids)
         and pair.number > before.book(partner).last_pair
         and audit.has_pair(after, partner, pair))
   }
@@ -195,7 +197,7 @@ fn new_pairs(
   }
 
   made.map(((key, pair)) => {
-    Change.paired(NamedPair { number: key.1, ids: pair.ids() }, by_hand == pair.ids())
+    Change.paired(NamedPair { number: key.1, ids: pair.ids() }, by_hand.has(pair.ids()))
   })
 }
 

@@ -2,7 +2,7 @@
 import json
 import server/scenarios { close, send_sigterm, start, write_bytes_until }
 import ./normalize { WrittenRecord }
-import ./protocol { Acceptance, HandPair, Request, SeenPair }
+import ./protocol { Acceptance, HandBatch, HandPair, HandPairs, Request, SeenPair }
 import ./records { RecordId }
 import ./sides { BySide, Side }
 
@@ -92,6 +92,14 @@ pub fn unpair(pair: Int, bank: Int, partner: Int) -> Text {
 
 pub fn pair_up(bank: RecordId, partner: RecordId, former_pair: Int? = none) -> Text {
   json.encode(Request.pair(HandPair { bank, partner, former_pair }))
+}
+
+pub fn entry(bank: RecordId, partner: RecordId, former_pair: Int? = none) -> HandPair {
+  HandPair { bank, partner, former_pair }
+}
+
+pub fn pair_many(entries: HandPairs) -> Text {
+  json.encode(Request.pair_many(HandBatch { pairs: entries }))
 }
 
 pub fn amend(revision: Int, record: WrittenRecord) -> Text {

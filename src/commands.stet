@@ -6,7 +6,7 @@ import ./access { Caller }
 import ./normalize { WrittenRecord }
 import ./pairing
 import ./pairs { Answer, PairNumber, Status }
-import ./protocol { Acceptance, Amendment, HandPair, Objection, SeenPair }
+import ./protocol { Acceptance, Amendment, HandBatch, HandPair, Objection, SeenPair }
 import ./records { Record, RecordId, Unpaired }
 import ./refusal { Refusal }
 import ./rights
@@ -22,6 +22,7 @@ pub type Command =
   | accept(Acceptance)
   | dispute(Objection)
   | pair(HandPair)
+  | pair_many(HandBatch)
   | unpair(Objection)
 
 // ## Lists
@@ -375,6 +376,46 @@ pub fn pair_by_hand(edit state: State, caller: Caller, request: HandPair) {
 
   _ = join_by_hand(edit state, caller.partner, request.ids())
   pairing.match_unpaired(edit state, caller.partner)
+}
+
+pub fn pair_many(edit state: State, caller: Caller, entries: [HandPair]) -> List<Answered> {
+  // Each entry is judged against the book as it stood, before any is paired.
+  for entry in entries {
+    _ = judge(state, caller, entry) catch refusal {
+      fail refusal_of(entry, refusal.error, refusal.message)
+    }
+  }
+
+  last_pair = state.book(caller.partner).last_pair
+  answered = join_entries(edit state, caller.partner, entries)
+  if state.book(caller.partner).last_pair > last_pair {
+    pairing.match_unpaired(edit state, caller.partner)
+  }
+
+  answered
+}
+
+fn join_entries(edit state: State, partner: Str, entries: [HandPair]) -> List<Answered> {
+  var answered = List<Answered>()
+  for entry in entries {
+    number = join_entry(edit state, partner, entry)
+    answered.push(Answered { pair: number, status: state.pair(partner, number).status() })
+  }
+
+  answered
+}
+
+// The entry has been judged, so only an earlier one can stand in its way.
+fn join_entry(edit state: State, partner: Str, entry: HandPair) -> PairNumber {
+  existing = shared_pair(state, partner, entry.ids()) catch _ {
+    fail refusal_of(entry, :conflict, "an earlier entry pairs one of these with another record")
+  }
+
+  existing else join_by_hand(edit state, partner, entry.ids())
+}
+
+fn refusal_of(entry: HandPair, code: refusal.Code, reason: Str) -> Refusal {
+  Refusal(code, "{entry.bank} and {entry.partner}: {reason}")
 }
 
 // Fails unless the caller may pair these records. Returns the pair that they already share, if any.

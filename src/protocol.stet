@@ -20,6 +20,7 @@ pub type Request =
   | accept(Acceptance)
   | dispute(Objection)
   | pair(HandPair)
+  | pair_many(HandBatch)
   | unpair(Objection)
   | summary
   | pairs(PairsQuery)
@@ -31,8 +32,8 @@ pub type Request =
 pub Request is Json { tag = :member("op") }
 
 const request_names: List<Text> = [
-  "list", "amend", "accept", "dispute", "pair", "unpair", "summary", "pairs", "unpaired", "find",
-  "history", "disputes",
+  "list", "amend", "accept", "dispute", "pair", "pair_many", "unpair", "summary", "pairs",
+  "unpaired", "find", "history", "disputes",
 ]
 
 pub const max_records = 20_000
@@ -59,6 +60,11 @@ pub data Objection { pair: PairNumber, revisions: Revisions, reason: Reason }
 pub data HandPair { bank: RecordId, partner: RecordId, former_pair: PairNumber? }
 
 pub fn HandPair.ids(self) -> BySide<RecordId> { BySide { bank: @bank, partner: @partner } }
+
+pub type HandPairs = List<HandPair>
+  where it.size <= max_records, "can't have more than 20,000 pairs"
+
+pub data HandBatch { pairs: HandPairs }
 
 // `cursor` is the previous page's `next`.
 pub data PairsQuery { status: Status?, cursor: Text = "" }

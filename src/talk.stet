@@ -86,6 +86,7 @@ fn respond(caller: Caller, request: Request) -> Text {
     :accept(acceptance) => change(caller, :accept(acceptance))
     :dispute(objection) => change(caller, :dispute(objection))
     :pair(asked) => change(caller, :pair(asked))
+    :pair_many(batch) => change(caller, :pair_many(batch))
     :unpair(objection) => change(caller, :unpair(objection))
     :summary => ok_line(reports.summary(database.state(), caller))
     :pairs(query) => ok_line(reports.pairs_page(database.state(), caller, query))
@@ -284,6 +285,7 @@ fn edit_book(edit state: State, caller: Caller, command: Command) -> Text fails 
       commands.pair_by_hand(edit state, caller, asked)
       ok_line(reports.find(state, caller, :bank, asked.bank))
     }
+    :pair_many(batch) => ok_line(commands.pair_many(edit state, caller, batch.pairs))
     :unpair(objection) => {
       ids = commands.unpair(edit state, caller, objection)
       ok_line(BySide.from(side => reports.find(state, caller, side, ids.of(side))))

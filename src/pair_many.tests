@@ -1,0 +1,164 @@
+// Sends `pair_many` to the real main, which runs on a simulated network, disk and clock.
+import json
+import server/scenarios
+import ./client {
+  accept, ask, entry, find, hello, list, outcome, pair_many, pair_up, restart, send, sign_in_both,
+  unpair,
+}
+import ./main
+import ./samples { side_of, trade }
+
+with scenarios
+
+fn with_server(scenario: fn()) {
+  scenarios.run(main.main, settings: client.settings, () => {
+    sign_in_both()
+    scenario()
+  })
+}
+
+// Runs `scenario` once each side has listed this many equal trades, from B1 and from P1.
+fn with_clips(count: Size, scenario: fn()) {
+  with_server(() => {
+    _ = ask("bank", list(List.filled_by(count, i => trade("B{i + 1}"))))
+    _ = ask("acme", list(List.filled_by(count, i => trade("P{i + 1}"))))
+    scenario()
+  })
+}
+
+fn history_after(number: Int) -> json.Doc {
+  ask("acme", json.object().put("op", "history").put("after", number).finish())
+}
+
+// The events after this number, which all have to be `paired`.
+fn paired_after(number: Int) -> List<Text> {
+  page = history_after(number)
+  page.at("items").items().map(item => {
+    expect item.at("kind").text() == "paired"
+    ids = "{item.at("ids").at("bank").text()}/{item.at("ids").at("partner").text()}"
+    how = if item.at("by_hand").bool() { "by hand" } else { "by the server" }
+    "{item.at("event").int()}: {ids} as {item.at("pair").int()} {how}"
+  })
+}
+
+fn unpaired_as(status: Str) -> List<Text> {
+  page = ask("acme", json.object().put("op", "unpaired").put("status", status).finish())
+  page.at("items").items().map(item => item.at("record").at("id").text())
+}
+
+fn message(reply: Str) -> Text { json.parse(reply).at("message").text() }
+
+test "entries are paired in order before the server's own matches, and a repeat changes nothing" {
+  with_clips(3, () => {
+    expect unpaired_as("ambiguous").size == 6 and history_after(0).at("items").items().count() == 8
+    request =
+      `{"op":"pair_many","pairs":[{"bank":"B2","partner":"P3"},{"bank":"B1","partner":"P2"}]}`
+    expect send("bank", request)
+      == `{"ok":[{"pair":1,"status":"matching"},{"pair":2,"status":"matching"}]}`
+    expect paired_after(8)
+      == ["9: B2/P3 as 1 by hand", "10: B1/P2 as 2 by hand", "11: B3/P1 as 3 by the server"]
+    events = history_after(8)
+    expect Set.of(events.at("items").items().map(item => item.at("at").text())).size == 1
+
+    for connection in ["bank", "acme"] { _ = ask(connection, accept([(1, 1, 1)])) }
+    restart()
+    expect send("bank", request)
+      == `{"ok":[{"pair":1,"status":"agreed"},{"pair":2,"status":"matching"}]}`
+    expect paired_after(13).is_empty()
+
+    // A repeat doesn't undo Acme's rejection, but the bank may insist once it has seen it.
+    _ = ask("acme", unpair(2, 1, 1))
+    expect outcome(send("bank", request)) == "stale"
+    expect unpaired_as("unmatched") == ["B1", "P2"]
+    expect send("bank", pair_many([entry("B2", "P3"), entry("B1", "P2", former_pair: 2)]))
+      == `{"ok":[{"pair":1,"status":"agreed"},{"pair":4,"status":"matching"}]}`
+    expect paired_after(14) == ["15: B1/P2 as 4 by hand"]
+  })
+}
+
+test "the server makes no pair of its own between two entries" {
+  with_server(() => {
+    _ = ask("bank", list([trade("B1"), trade("B2")]))
+    _ = ask("acme", list([trade("P1"), trade("P2"), trade("P3", "3.52%")]))
+    expect send("bank", pair_many([entry("B1", "P1"), entry("B2", "P3")]))
+      == `{"ok":[{"pair":1,"status":"matching"},{"pair":2,"status":"differing"}]}`
+    expect unpaired_as("unmatched") == ["P2"]
+  })
+}
+
+test "the first entry that would be refused gives its code and ids, and nothing is paired" {
+  with_clips(3, () => {
+    _ = ask("bank", pair_up("B3", "P3"))
+    missing = send("bank", pair_many([entry("B1", "P1"), entry("B2", "P9")]))
+    expect outcome(missing) == "not_found"
+    expect message(missing) == "B2 and P9: the partner has no record P9"
+
+    taken = send("bank", pair_many([entry("B1", "P1"), entry("B2", "P3"), entry("B9", "P2")]))
+    expect outcome(taken) == "conflict"
+    expect message(taken) == "B2 and P3: the partner's record P3 is already in pair 1"
+
+    expect unpaired_as("ambiguous") == ["B1", "B2", "P1", "P2"]
+    expect paired_after(8) == ["9: B3/P3 as 1 by hand"]
+  })
+}
+
+test "a partner may pair records while the dates differ, but only in its own book" {
+  with_server(() => {
+    _ = ask("bank", list([trade("B1"), trade("B2")]))
+    _ = ask("acme", list([trade("P1"), trade("P2")], "2027-01-29"))
+    _ = ask("zenith", hello(:partner, "zenith", "token-of-zenith-000"))
+    request = pair_many([entry("B1", "P2")])
+    expect outcome(send("zenith", request)) == "not_found"
+
+    expect send("acme", request) == `{"ok":[{"pair":1,"status":"matching"}]}`
+    expect paired_after(6) == ["7: B1/P2 as 1 by hand"]
+    expect history_after(6).json().contains(`"side":"partner","by":"acme"`)
+    expect unpaired_as("waiting") == ["B2", "P1"]
+  })
+}
+
+test "an empty list is answered, and a missing, long or malformed one is a bad request" {
+  with_server(() => {
+    expect send("bank", `{"op":"pair_many","pairs":[]}`) == `{"ok":[]}`
+    valid = `{"bank":"B1","partner":"P1"}`
+    for line in [
+      `{"op":"pair_many"}`,
+      `{"op":"pair_many","pairs":null}`,
+      `{"op":"pair_many","pairs":[` + "{valid},".repeat(20_000) + "{valid}]}",
+      `{"op":"pair_many","pairs":[{"bank":"B1"}]}`,
+      `{"op":"pair_many","pairs":[{"bank":"B1","partner":"P1","note":1}]}`,
+    ] {
+      expect outcome(send("bank", line)) == "bad_request"
+    }
+
+    expect ask("bank", `{"op":"history"}`).at("items").json() == "[]"
+  })
+}
+
+// ## Entries that name the same record
+
+test "entries that give one record two counterparts are refused, though each is valid alone" {
+  rival = each(entry("B1", "P2"), entry("B2", "P1"))
+  with_clips(3, () => {
+    reply = send("bank", pair_many([entry("B1", "P1"), entry("B3", "P3"), rival]))
+    expect outcome(reply) == "conflict"
+    expect message(reply).starts_with("{rival.bank} and {rival.partner}: an earlier entry")
+
+    // An entry that would be refused alone is reported first.
+    expect outcome(send("bank", pair_many([entry("B1", "P1"), rival, entry("B3", "P9")])))
+      == "not_found"
+    expect unpaired_as("ambiguous").size == 6 and paired_after(8).is_empty()
+  })
+}
+
+test "an entry that comes twice is judged and answered twice, and makes one pair" {
+  with_clips(3, () => {
+    expect outcome(send("bank", pair_many([entry("B2", "P1"), entry("B2", "P1", former_pair: 0)])))
+      == "stale"
+
+    reply = ask("bank", pair_many([entry("B2", "P1"), entry("B1", "P3"), entry("B2", "P1")]))
+    expect reply.root().items().map(item => item.at("pair").int()) == [1, 2, 1]
+    expect paired_after(8)
+      == ["9: B2/P1 as 1 by hand", "10: B1/P3 as 2 by hand", "11: B3/P2 as 3 by the server"]
+  })
+}
