@@ -5,7 +5,9 @@ import json
 import sim { one_of }
 import time
 import server/scenarios { write_bytes }
-import ./client { accept, amend, dispute, find, hello, list, outcome, pair_up, send, unpair }
+import ./client {
+  accept, amend, dispute, entry, find, hello, list, outcome, pair_many, pair_up, send, unpair,
+}
 import ./main
 import ./normalize { WrittenRecord }
 import ./records { RecordId }
@@ -158,7 +160,7 @@ test "a page doesn't run on into another book, even with that book's cursor" {
 
 // ## Random requests
 
-type Action = list | amend | accept | dispute | pair | unpair
+type Action = list | amend | accept | dispute | pair | pair_many | unpair
 
 // Both books use the same ids, terms and pair numbers, so a row from the wrong one would fit.
 fn any_record(side: Side, id: RecordId) -> WrittenRecord {
@@ -184,6 +186,7 @@ fn Transcript.any_request(edit self, partner: Partner, side: Side, action: Actio
     :accept => accept([(number, seen.bank, seen.partner)])
     :dispute => dispute(number, seen.bank, seen.partner, "{partner.name} says no")
     :pair => pair_up(one_of(ids), one_of(ids), one_of([none, none, some(1 + Sim.below(3))]))
+    :pair_many => pair_many(List.filled_by(Sim.below(3), _ => entry(one_of(ids), one_of(ids))))
     :unpair => unpair(number, seen.bank, seen.partner)
   }
 }
@@ -230,7 +233,7 @@ fn any_hello(partner: Partner, side: Side) -> Text {
     good,
     good.replace(`"op":"hello",`, ""),
     good.replace(`"hello"`, one_of([`"Hello"`, `"login"`, `""`, "null", `["hello"]`])),
-    good.replace("hello", one_of(["find", "list", "summary", "pair"])),
+    good.replace("hello", one_of(["find", "list", "summary", "pair", "pair_many"])),
     good.replace(`"op":`, `"op":"summary","op":`),
     good.replace("}", `,"op":"summary"}`),
     one_of(["[{good}]", json.quote(good), `{"op":"summary"}` + good]),
@@ -280,6 +283,7 @@ fn each_kind_of_request() -> List<Text> {
     accept([(1, 1, 1)]),
     dispute(1, 1, 1, "why"),
     pair_up("x", "x"),
+    pair_many([entry("x", "x")]),
     unpair(1, 1, 1),
     `{"op":"summary"}`,
     `{"op":"pairs"}`,

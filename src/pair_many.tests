@@ -1,9 +1,9 @@
 // Sends `pair_many` to the real main, which runs on a simulated network, disk and clock.
 import json
-import server/scenarios
+import tasks
+import server/scenarios { close, power_loss, start }
 import ./client {
-  accept, ask, entry, find, hello, list, outcome, pair_many, pair_up, restart, send, sign_in_both,
-  unpair,
+  accept, ask, entry, hello, list, outcome, pair_many, pair_up, restart, send, sign_in_both, unpair,
 }
 import ./main
 import ./samples { side_of, trade }
@@ -160,5 +160,58 @@ test "an entry that comes twice is judged and answered twice, and makes one pair
     expect reply.root().items().map(item => item.at("pair").int()) == [1, 2, 1]
     expect paired_after(8)
       == ["9: B2/P1 as 1 by hand", "10: B1/P3 as 2 by hand", "11: B3/P2 as 3 by the server"]
+  })
+}
+
+// ## Races and failures
+
+test "when both sides settle the same ties at once, one request is taken whole and the other not" {
+  with_clips(4, () => {
+    (banks, acmes) = simulate(
+      only: [],
+      () => tasks.all(
+        () => outcome(send("bank", pair_many([entry("B1", "P1"), entry("B3", "P3")]))),
+        () => outcome(send("acme", pair_many([entry("B2", "P2"), entry("B3", "P4")]))),
+      ),
+    )
+    expect [banks, acmes].sorted() == ["conflict", "ok"]
+    expect paired_after(10)
+      == if banks == "ok" {
+        ["11: B1/P1 as 1 by hand", "12: B3/P3 as 2 by hand"]
+      } else {
+        ["11: B2/P2 as 1 by hand", "12: B3/P4 as 2 by hand"]
+      }
+  })
+}
+
+fn reconnect() {
+  for connection in ["bank", "acme"] { close(connection) }
+  sign_in_both()
+}
+
+// This runs many times, with a crash, a power loss, a full disk or a failed sync at each step.
+test "whatever fails, the request is saved whole or not at all, and can be sent again" {
+  with_clips(3, () => {
+    request = pair_many([entry("B2", "P3"), entry("B1", "P2")])
+    events: List<Text> = [
+      "9: B2/P3 as 1 by hand",
+      "10: B1/P2 as 2 by hand",
+      "11: B3/P1 as 3 by the server",
+    ]
+    reply = simulate(() => send("bank", request))
+
+    reconnect()
+    was_saved = not paired_after(8).is_empty()
+    if was_saved { expect paired_after(8) == events }
+    expect unpaired_as("ambiguous").size == if was_saved { 0 } else { 6 }
+    if reply.starts_with(`{"ok"`) { expect was_saved }
+    if reply.contains("try_later") or reply.contains("server_fault") { expect not was_saved }
+
+    expect send("bank", request)
+      == `{"ok":[{"pair":1,"status":"matching"},{"pair":2,"status":"matching"}]}`
+    power_loss()
+    start([])
+    reconnect()
+    expect paired_after(8) == events
   })
 }

@@ -19,7 +19,8 @@ data Book {
 
 pub type Replay {
   book: Book = Book {},
-  pub readonly events: List<Text> = [],  // as JSON
+  pub readonly events: List<Text> = [],         // as JSON
+  pub readonly made_by_hand: Set<Int> = Set(),  // the numbers of those pairs
   last_time: Text = "",
 }
 
@@ -111,6 +112,7 @@ pub fn Replay.catch_up(edit self, side: Side) {
     expect event.at("by").text() == if side is :bank { "docs" } else { "acme" }
     expect @last_time <= event.at("at").text() == news[0].at("at").text()
     @book.apply(side, event)
+    if event.at("by_hand").opt_bool() == true { @made_by_hand.add(event.at("pair").int()) }
     @last_time = event.at("at").text()
     @events.push(event.json())
   }

@@ -4,7 +4,8 @@ import json
 import sim { one_of }
 import server/scenarios { close, power_loss, start }
 import ./client {
-  accept, amend, ask, dispute, find, hello, list, outcome, pair_up, send, sign_in, unpair,
+  accept, amend, ask, dispute, entry, find, hello, list, outcome, pair_many, pair_up, send, sign_in,
+  unpair,
 }
 import ./main
 import ./normalize { Figure, WrittenRecord }
@@ -84,6 +85,7 @@ type Model {
   dates: BySide<Text> = BySide { bank: "", partner: "" },  // empty until a side's first list
   last_shared: Text = "",
   used_numbers: Set<Int> = Set(),
+  made_by_hand: Set<Int> = Set(),
   last_saved: BySide<Text?> = BySide { bank: none, partner: none },  // each side's latest write
   disputes: List<OpenDispute> = [],                                  // oldest first
   replay: Replay = Replay.new(),
@@ -187,7 +189,16 @@ fn Model.set(edit self, side: Side, id: Id, contract: Contract?) {
 
 // ## Requests
 
-type Action = list | amend | accept | accept_stale | dispute | pair | unpair | lose_power
+type Action =
+  | list
+  | amend
+  | accept
+  | accept_stale
+  | dispute
+  | pair
+  | pair_many
+  | unpair
+  | lose_power
 
 fn Model.write(edit self, side: Side, request: Str) -> Text {
   reply = send(side.name, request)
@@ -254,28 +265,80 @@ fn Model.send_amendment(edit self, side: Side) {
   if expected == "ok" { @set(side, id, contract) }
 }
 
-fn Model.send_pair(edit self, side: Side) {
+data Pairing { ids: BySide<Id>, former_pair: Int? }
+
+fn Model.any_pairing(self, side: Side) -> Pairing {
   ids = BySide { bank: one_of(Id.all), partner: one_of(Id.all) }
-  former = copy @former_pairs.of(side).get(ids.of(side))
-  named = one_of([former?.pair, former?.pair, none, some(Sim.below(5))])
-  reply = @write(side, pair_up(ids.bank.name, ids.partner.name, named))
+  former = @former_pairs.of(side).get(ids.of(side))?.pair
+  Pairing { ids, former_pair: one_of([former, former, none, some(Sim.below(5))]) }
+}
+
+fn Model.number_of(self, ids: BySide<Id>) -> Int? {
+  @pairs.keys().first_where(number => @pairs[number].ids == ids)
+}
+
+// What a lone `pair` would get.
+fn Model.outcome_of(self, side: Side, pairing: Pairing) -> Text {
+  (ids, named) = (pairing.ids, pairing.former_pair)
   if Side.all.first_where(each => not @is_free(each, ids.of(each))) is some(blocked) {
-    expect outcome(reply) == match @pairs.keys().first_where(number => @pairs[number].ids == ids) {
+    return match @number_of(ids) {
       some(number) => if (named else 0) < number { "ok" } else { "stale" }
       none => if @records.of(blocked).has(ids.of(blocked)) { "conflict" } else { "not_found" }
     }
-
-    return
   }
 
+  former = @former_pairs.of(side).get(ids.of(side))
   is_current = if named is none { former?.ended_by != side.other() } else { named == former?.pair }
-  if not is_current {
-    expect outcome(reply) == "stale"
-    return
-  }
+  if is_current { "ok" } else { "stale" }
+}
 
-  @add_pair(json.parse(reply).at("ok").at("paired").at("pair").int(), ids)
+// Returns the number of the pair that the records are then in.
+fn Model.pair_by_hand(edit self, ids: BySide<Id>) -> Int {
+  if @number_of(ids) is some(existing) { return existing }
+
+  number = @used_numbers.size + 1
+  @add_pair(number, ids)
+  @made_by_hand.add(number)
   @rejected.swap_remove(ids)
+  number
+}
+
+fn Model.send_pair(edit self, side: Side) {
+  it = @any_pairing(side)
+  reply = @write(side, pair_up(it.ids.bank.name, it.ids.partner.name, it.former_pair))
+  expect outcome(reply) == @outcome_of(side, it)
+  if outcome(reply) != "ok" { return }
+
+  number = @pair_by_hand(it.ids)
+  expect json.parse(reply).at("ok").at("paired").at("pair").int() == number
+}
+
+// Most entries are valid, or nearly every request would be refused.
+fn Model.any_entry(self, side: Side) -> Pairing {
+  tries = List.filled_by(one_of([1, 12, 12, 12]), _ => @any_pairing(side))
+  tries.first_where(it => @outcome_of(side, it) == "ok") else tries[0]
+}
+
+fn Model.outcome_of_many(self, side: Side, entries: [Pairing]) -> Text {
+  outcomes = entries.map(it => @outcome_of(side, it))
+  if outcomes.first_where(it => it != "ok") is some(code) { return code }
+
+  links = Set.of(entries.map(it => it.ids))
+  are_apart = Side.all.all(each => Set.of(links.map(ids => ids.of(each))).size == links.size)
+  if are_apart { "ok" } else { "conflict" }
+}
+
+fn Model.send_pair_many(edit self, side: Side) {
+  entries = List.filled_by(Sim.below(5), _ => @any_entry(side))
+  sent = entries.map(it => entry(it.ids.bank.name, it.ids.partner.name, it.former_pair))
+  reply = @write(side, pair_many(sent))
+  expect (entries, outcome(reply)) == (entries, @outcome_of_many(side, entries))
+  if outcome(reply) != "ok" { return }
+
+  numbers = entries.map(it => @pair_by_hand(it.ids))
+  doc = json.parse(reply)
+  expect doc.at("ok").items().map(item => (item.at("pair").int(), item.at("status").text()))
+    == numbers.map(number => (number, "{@status(@pairs[number])}"))
 }
 
 fn Model.send_about_pair(edit self, side: Side, action: Action) {
@@ -429,6 +492,7 @@ fn Model.step(edit self, side: Side, action: Action) {
     :list => @send_list(side)
     :amend => @send_amendment(side)
     :pair => @send_pair(side)
+    :pair_many => @send_pair_many(side)
     :accept | :accept_stale | :dispute | :unpair => @send_about_pair(side, action)
     :lose_power => {
       power_loss()
@@ -442,6 +506,7 @@ fn Model.step(edit self, side: Side, action: Action) {
   @check_reports()
   @check_summary(side)
   @replay.catch_up(side)
+  expect @replay.made_by_hand == @made_by_hand
   @check_disputes(side.other())
   expect Set.of(@pairs.values().map(pair => pair.ids)) == expected
 }
@@ -483,6 +548,13 @@ fn whole_book() -> List<Text> {
   )
 }
 
+fn Model.check_repeat(self, side: Side) {
+  request = @last_saved.of(side) else panic("each side began with a list")
+  before = whole_book()
+  _ = send(side.name, request)
+  expect (request, whole_book()) == (request, before)
+}
+
 test "a side's latest write changes nothing if it's sent again, whatever the other has done" (
   _seed: u64,
 ) with scenarios {
@@ -494,10 +566,28 @@ test "a side's latest write changes nothing if it's sent again, whatever the oth
       // Making and ending pairs are favored, since either side can undo the other's.
       side = one_of(Side.all)
       model.step(side, one_of([:pair, :unpair, one_of(Action.all)]))
-      request = model.last_saved.of(side.other()) else panic("each side began with a list")
-      before = whole_book()
-      _ = send(side.other().name, request)
-      expect (request, whole_book()) == (request, before)
+      model.check_repeat(side.other())
+    }
+  })
+}
+
+test "ties that are settled in batches agree with the model, and no batch is applied twice" (
+  _seed: u64,
+) with scenarios {
+  set_time_limit(120s)
+  scenarios.run(main.main, settings: client.settings, () => {
+    sign_in_all()
+
+    // No term varies, so the records tie, and the server leaves them to be paired by hand.
+    var model = Model { varied_fields: [] }
+    for side in Side.all { model.step(side, :list) }
+    for _ in 0..8 {
+      side = one_of(Side.all)
+      model.step(side, :pair_many)
+      for _ in 0..Sim.below(4) {
+        model.step(side.other(), one_of([:unpair, :unpair, :pair_many, one_of(Action.all)]))
+        model.check_repeat(side)
+      }
     }
   })
 }
