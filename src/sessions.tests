@@ -313,10 +313,17 @@ fn Model.send_pair(edit self, side: Side) {
   expect json.parse(reply).at("ok").at("paired").at("pair").int() == number
 }
 
-// Most entries are valid, or nearly every request would be refused.
-fn Model.any_entry(self, side: Side) -> Pairing {
-  tries = List.filled_by(one_of([1, 12, 12, 12]), _ => @any_pairing(side))
-  tries.first_where(it => @outcome_of(side, it) == "ok") else tries[0]
+// Most entries are new and fit with the earlier ones, or few requests would make several pairs.
+fn Model.any_entries(self, side: Side) -> List<Pairing> {
+  var entries = List<Pairing>()
+  for _ in 0..Sim.below(24) {
+    it = @any_pairing(side)
+    fits = @outcome_of_many(side, entries + [it]) == "ok"
+    is_new = entries.all(earlier => earlier.ids != it.ids)
+    if (fits and is_new) or Sim.below(20) == 0 { entries.push(it) }
+  }
+
+  entries
 }
 
 fn Model.outcome_of_many(self, side: Side, entries: [Pairing]) -> Text {
@@ -329,7 +336,7 @@ fn Model.outcome_of_many(self, side: Side, entries: [Pairing]) -> Text {
 }
 
 fn Model.send_pair_many(edit self, side: Side) {
-  entries = List.filled_by(Sim.below(5), _ => @any_entry(side))
+  entries = @any_entries(side)
   sent = entries.map(it => entry(it.ids.bank.name, it.ids.partner.name, it.former_pair))
   reply = @write(side, pair_many(sent))
   expect (entries, outcome(reply)) == (entries, @outcome_of_many(side, entries))
