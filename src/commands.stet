@@ -3,6 +3,7 @@
 import json { Json }
 import time
 import ./access { Caller }
+import ./hand_pairs
 import ./normalize { WrittenRecord }
 import ./pairing
 import ./pairs { Answer, PairNumber, Status }
@@ -379,6 +380,13 @@ pub fn pair_by_hand(edit state: State, caller: Caller, request: HandPair) {
 }
 
 pub fn pair_many(edit state: State, caller: Caller, entries: [HandPair]) -> List<Answered> {
+  claim if succeeds { rights.is_regrouping(old state, state, caller.partner) }
+  claim ties.rejects_only(old state, state, none) and rights.keeps_pairs(old state, state)
+  claim if succeeds and (old state).is_valid() {
+    by_hand = hand_pairs.count_new(old state, caller.partner, entries, entries.size)
+    ties.are_unbroken(state, caller.partner, (old state).book(caller.partner).last_pair + by_hand)
+  }
+
   // Each entry is judged against the book as it stood, before any is paired.
   for entry in entries {
     _ = judge(state, caller, entry) catch refusal {
@@ -396,8 +404,20 @@ pub fn pair_many(edit state: State, caller: Caller, entries: [HandPair]) -> List
 }
 
 fn join_entries(edit state: State, partner: Str, entries: [HandPair]) -> List<Answered> {
+  claim if succeeds { rights.is_regrouping(old state, state, partner) }
+  claim ties.rejects_only(old state, state, none) and rights.keeps_pairs(old state, state)
+  claim if succeeds and (old state).is_valid() {
+    hand_pairs.has_taken(old state, state, partner, entries, entries.size)
+  }
+
   var answered = List<Answered>()
-  for entry in entries {
+  for at, entry in entries {
+    invariant rights.is_regrouping(old state, state, partner)
+    invariant ties.rejects_only(old state, state, none) and rights.keeps_pairs(old state, state)
+    invariant if (old state).is_valid() {
+      hand_pairs.has_taken(old state, state, partner, entries, at)
+    }
+
     number = join_entry(edit state, partner, entry)
     answered.push(Answered { pair: number, status: state.pair(partner, number).status() })
   }
@@ -407,6 +427,9 @@ fn join_entries(edit state: State, partner: Str, entries: [HandPair]) -> List<An
 
 // The entry has been judged, so only an earlier one can stand in its way.
 fn join_entry(edit state: State, partner: Str, entry: HandPair) -> PairNumber {
+  claim if succeeds { rights.is_regrouping(old state, state, partner) }
+  claim ties.rejects_only(old state, state, none) and rights.keeps_pairs(old state, state)
+
   existing = shared_pair(state, partner, entry.ids()) catch _ {
     fail refusal_of(entry, :conflict, "an earlier entry pairs one of these with another record")
   }

@@ -13,6 +13,7 @@ import ./audit
 import ./changes
 import ./commands { Command }
 import ./events { Change }
+import ./hand_pairs
 import ./history
 import ./protocol { Greeting, HistoryQuery, Request }
 import ./records { RecordId }
@@ -188,10 +189,13 @@ fn carry_out(edit state: State, caller: Caller, command: Command, time: Moment) 
     rights.keeps_relisted_pairs(old state, state, caller, listing)
   }
 
-  // **The server breaks no tie** in the pairs that it makes. Only the one that's asked for may.
+  // **The server breaks no tie** in the pairs that it makes. Only those that are asked for may.
   claim if succeeds and (old state).is_valid() {
-    by_hand = if command is :pair(_) { 1 } else { 0 }
-    ties.are_unbroken(state, caller.partner, (old state).book(caller.partner).last_pair + by_hand)
+    ties.are_unbroken(
+      state,
+      caller.partner,
+      hand_pairs.last_number(old state, caller.partner, command),
+    )
   }
 
   claim if succeeds {
@@ -253,7 +257,7 @@ fn carry_out(edit state: State, caller: Caller, command: Command, time: Moment) 
   before = copy state  // This shares the tables' rows, so it's cheap.
   reply = edit_book(edit state, caller, command)
   prove if before.is_valid() { changes.is_in_scope(command, caller, before, state) }
-  spec last_chosen = before.book(caller.partner).last_pair + if command is :pair(_) { 1 } else { 0 }
+  spec last_chosen = hand_pairs.last_number(before, caller.partner, command)
   prove if before.is_valid() { ties.are_unbroken(state, caller.partner, last_chosen) }
 
   made = changes.made_by(command, caller, before, state)
