@@ -371,6 +371,9 @@ pub fn pair_by_hand(edit state: State, caller: Caller, request: HandPair) {
   }
 
   claim rights.keeps_pairs(old state, state)
+  claim if (old state).is_valid() {
+    succeeds == hand_pairs.is_allowed(old state, caller, request)
+  }
 
   // A client that lost the reply can send the same request again.
   if judge(state, caller, request) is not none { return }
@@ -385,6 +388,17 @@ pub fn pair_many(edit state: State, caller: Caller, entries: [HandPair]) -> List
   claim if succeeds and (old state).is_valid() {
     by_hand = hand_pairs.count_new(old state, caller.partner, entries, entries.size)
     ties.are_unbroken(state, caller.partner, (old state).book(caller.partner).last_pair + by_hand)
+  }
+
+  claim if (old state).is_valid() {
+    succeeds
+      == (hand_pairs.are_consistent(entries)
+        and every entry in entries { hand_pairs.is_allowed(old state, caller, entry) })
+  }
+
+  claim if succeeds and (old state).is_valid() {
+    result.size == entries.size
+      and hand_pairs.are_answered(old state, state, caller.partner, entries, result)
   }
 
   // Each entry is judged against the book as it stood, before any is paired.
@@ -410,12 +424,22 @@ fn join_entries(edit state: State, partner: Str, entries: [HandPair]) -> List<An
     hand_pairs.has_taken(old state, state, partner, entries, entries.size)
   }
 
+  spec is_judged = (old state).is_valid()
+    and every entry in entries { hand_pairs.can_share(old state, partner, entry) }
+  claim if is_judged { succeeds == hand_pairs.are_consistent(entries) }
+  claim if succeeds and (old state).is_valid() {
+    result.size == entries.size
+      and hand_pairs.are_answered(old state, state, partner, entries, result)
+  }
+
   var answered = List<Answered>()
   for at, entry in entries {
+    invariant answered.size == at
     invariant rights.is_regrouping(old state, state, partner)
     invariant ties.rejects_only(old state, state, none) and rights.keeps_pairs(old state, state)
     invariant if (old state).is_valid() {
       hand_pairs.has_taken(old state, state, partner, entries, at)
+        and hand_pairs.are_answered(old state, state, partner, entries, answered)
     }
 
     number = join_entry(edit state, partner, entry)
@@ -429,6 +453,10 @@ fn join_entries(edit state: State, partner: Str, entries: [HandPair]) -> List<An
 fn join_entry(edit state: State, partner: Str, entry: HandPair) -> PairNumber {
   claim if succeeds { rights.is_regrouping(old state, state, partner) }
   claim ties.rejects_only(old state, state, none) and rights.keeps_pairs(old state, state)
+  claim if (old state).is_valid() { succeeds == hand_pairs.can_share(old state, partner, entry) }
+  claim if succeeds and (old state).is_valid() {
+    hand_pairs.is_paired_as(state, partner, entry, result)
+  }
 
   existing = shared_pair(state, partner, entry.ids()) catch _ {
     fail refusal_of(entry, :conflict, "an earlier entry pairs one of these with another record")
@@ -443,6 +471,8 @@ fn refusal_of(entry: HandPair, code: refusal.Code, reason: Str) -> Refusal {
 
 // Fails unless the caller may pair these records. Returns the pair that they already share, if any.
 fn judge(state: State, caller: Caller, request: HandPair) -> PairNumber? fails Refusal {
+  claim if state.is_valid() { succeeds == hand_pairs.is_allowed(state, caller, request) }
+
   number = shared_pair(state, caller.partner, request.ids()) else {
     check_former_pair(state, caller, request)
     return none

@@ -1,10 +1,69 @@
 // What pairing by hand asks for. None of this runs: `talk.carry_out` has it proved of every
 // request.
-import ./commands { Command }
+import ./access { Caller }
+import ./commands { Answered, Command }
+import ./pairs { PairNumber }
 import ./protocol { HandPair }
 import ./records { RecordId }
 import ./sides { Side }
 import ./state { record_key, State }
+
+// ## Which requests are taken
+
+// The two records share a pair that's later than `former_pair`. Or both are unpaired, and
+// `former_pair` is the last pair of the caller's record, which it has to name if the other side
+// ended it.
+pub spec fn is_allowed(state: State, caller: Caller, entry: HandPair) -> Bool {
+  (partner, side) = (caller.partner, caller.side)
+  own = state.unpaired.row(record_key(partner, side, entry.ids().of(side)))
+    else return any number: PairNumber {
+      is_paired_as(state, partner, entry, number) and predates(entry, number)
+    }
+
+  is_unpaired(state, partner, side.other(), entry.ids().of(side.other()))
+    and match entry.former_pair {
+      some(named) => own.former_pair?.pair == named
+      none => own.former_pair?.ended_by != side.other()
+    }
+}
+
+// No two entries give one record different counterparts.
+pub spec fn are_consistent(entries: [HandPair]) -> Bool {
+  every a in entries {
+    every b in entries { (a.bank == b.bank) == (a.partner == b.partner) }
+  }
+}
+
+pub spec fn is_paired_as(state: State, partner: Str, entry: HandPair, number: Int) -> Bool {
+  state.pairs.row((partner, number)) is some(pair)
+    and pair.records.bank.id == entry.bank
+    and pair.records.partner.id == entry.partner
+}
+
+spec fn predates(entry: HandPair, number: Int) -> Bool {
+  if entry.former_pair is some(former) { former < number }
+}
+
+// ## What they do
+
+// Each entry that's answered so far has its records in the pair that the reply gives, with that
+// status. New pairs are numbered in the entries' order.
+pub spec fn are_answered(
+  before: State,
+  after: State,
+  partner: Str,
+  entries: [HandPair],
+  reply: [Answered],
+) -> Bool {
+  reply.size <= entries.size and every at in 0..reply.size {
+    is_paired_as(after, partner, entries[at], reply[at].pair)
+      and after.pairs.row((partner, reply[at].pair))?.status() == reply[at].status
+      and if is_new(before, partner, entries, at) {
+        reply[at].pair
+          == before.book(partner).last_pair + count_new(before, partner, entries, at) + 1
+      }
+  }
+}
 
 // The pairs that the server makes in this request have higher numbers than this.
 pub spec fn last_number(before: State, partner: Str, command: Command) -> Int {
@@ -29,6 +88,15 @@ pub spec fn is_new(before: State, partner: Str, entries: [HandPair], at: Int) ->
   0 <= at < entries.size
     and is_unpaired(before, partner, :bank, entries[at].bank)
     and every earlier in 0..at { entries[earlier].bank != entries[at].bank }
+}
+
+// ## Partway through a request
+
+// Neither record is missing, or paired with a third.
+pub spec fn can_share(state: State, partner: Str, entry: HandPair) -> Bool {
+  (is_unpaired(state, partner, :bank, entry.bank)
+      and is_unpaired(state, partner, :partner, entry.partner))
+    or any number: PairNumber { is_paired_as(state, partner, entry, number) }
 }
 
 // The first `count` entries have used up their numbers, and just their records have been paired.

@@ -156,6 +156,17 @@ fn carry_out(edit state: State, caller: Caller, command: Command, time: Moment) 
     succeeds == rights.are_acceptable(old state, caller.partner, acceptance.pairs)
   }
 
+  // **Each entry of a pair_many is judged as a lone pair would be,** against the book as it stood.
+  claim if (old state).is_valid() {
+    match command {
+      :pair(asked) => if succeeds { hand_pairs.is_allowed(old state, caller, asked) }
+      :pair_many(batch) => succeeds
+        == (hand_pairs.are_consistent(batch.pairs)
+          and every entry in batch.pairs { hand_pairs.is_allowed(old state, caller, entry) })
+      else => true
+    }
+  }
+
   // The caller's records become just what it has sent, and no other request changes them.
   claim if succeeds and (old state).is_valid() {
     match command {
