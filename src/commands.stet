@@ -10,6 +10,7 @@ import ./pairs { Answer, PairNumber, Status }
 import ./protocol { Acceptance, Amendment, HandBatch, HandPair, Objection, SeenPair }
 import ./records { Record, RecordId, Unpaired }
 import ./refusal { Refusal }
+import ./repeats
 import ./rights
 import ./sides { BySide, Side }
 import ./state { PairKey, record_key, RecordKey, Rejection, State }
@@ -371,6 +372,7 @@ pub fn pair_by_hand(edit state: State, caller: Caller, request: HandPair) {
   }
 
   claim rights.keeps_pairs(old state, state)
+  claim repeats.keeps_former_pairs(old state, state)
   claim if (old state).is_valid() {
     succeeds == hand_pairs.is_allowed(old state, caller, request)
   }
@@ -401,6 +403,15 @@ pub fn pair_many(edit state: State, caller: Caller, entries: [HandPair]) -> List
       and hand_pairs.are_answered(old state, state, caller.partner, entries, result)
   }
 
+  claim repeats.keeps_former_pairs(old state, state)
+  claim if succeeds and (old state).is_valid() {
+    repeats.are_spent(state, caller, entries)
+      and if repeats.are_spent(old state, caller, entries) { identical(state, old state) }
+  } by {
+    repeats.pairing_spends_entries(old state, state, caller, entries, result)
+    repeats.spent_entries_are_paired(old state, caller, entries)
+  }
+
   // Each entry is judged against the book as it stood, before any is paired.
   for entry in entries {
     _ = judge(state, caller, entry) catch refusal {
@@ -422,6 +433,13 @@ fn join_entries(edit state: State, partner: Str, entries: [HandPair]) -> List<An
   claim ties.rejects_only(old state, state, none) and rights.keeps_pairs(old state, state)
   claim if succeeds and (old state).is_valid() {
     hand_pairs.has_taken(old state, state, partner, entries, entries.size)
+  }
+
+  claim repeats.keeps_former_pairs(old state, state)
+  claim if succeeds and (old state).is_valid() {
+    identical(state, old state) or any entry in entries {
+      hand_pairs.is_unpaired(old state, partner, :bank, entry.bank)
+    }
   }
 
   spec is_judged = (old state).is_valid()
@@ -537,6 +555,10 @@ pub fn unpair(
 
   claim if succeeds {
     rights.ends_pairs_as_asked(old state, state, caller.side, :unpair(request))
+  }
+
+  claim if succeeds and (old state).is_valid() {
+    repeats.notes_endings(old state, state, caller.partner, caller.side.other())
   }
 
   pair = state.pair(caller.partner, request.pair)

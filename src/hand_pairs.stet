@@ -40,7 +40,7 @@ pub spec fn is_paired_as(state: State, partner: Str, entry: HandPair, number: In
     and pair.records.partner.id == entry.partner
 }
 
-spec fn predates(entry: HandPair, number: Int) -> Bool {
+pub spec fn predates(entry: HandPair, number: Int) -> Bool {
   if entry.former_pair is some(former) { former < number }
 }
 

@@ -4,6 +4,7 @@ part proofs/pairing
 import ./matching { Candidates, Link, Matching }
 import ./pairs { Pair, PairNumber }
 import ./records { Ending, FormerPair, Record, RecordId, Standing, Unpaired }
+import ./repeats
 import ./rights
 import ./sides { BySide, Side }
 import ./state { record_key, RecordKey, State }
@@ -13,7 +14,7 @@ import ./ties
 // book's dates or unpaired records.
 pub fn match_unpaired(edit state: State, partner: Str) {
   claim rights.is_regrouping(old state, state, partner)
-  claim rights.keeps_pairs(old state, state)
+  claim rights.keeps_pairs(old state, state) and repeats.keeps_former_pairs(old state, state)
   claim if (old state).is_valid() {
     ties.are_unbroken(state, partner, (old state).book(partner).last_pair)
   }
@@ -46,6 +47,7 @@ fn join_chosen(edit state: State, partner: Str, pool: Pool, candidates: Candidat
   proved require candidates.bank.size == pool.bank.size
     and candidates.partner.size == pool.partner.size
   claim rights.is_regrouping(old state, state, partner) and rights.keeps_pairs(old state, state)
+  claim repeats.keeps_former_pairs(old state, state)
   claim if is_pool_of(old state, partner, pool) {
     has_joined(old state, state, partner, pool, candidates, pool.bank.size)
   }

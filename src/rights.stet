@@ -6,6 +6,7 @@ import ./commands { Command, Listing }
 import ./pairs { Answer, Pair, PairNumber }
 import ./protocol { SeenPair }
 import ./records { RecordId }
+import ./repeats
 import ./sides { Side }
 import ./state { Book, PairKey, RecordKey, RejectionKey, State }
 import ./terms { Terms }
@@ -229,6 +230,7 @@ pub spec fn is_edit_by(before: State, after: State, caller: Caller) -> Bool {
       after.is_valid()
         and only_amends_or_regroups(before, after, caller.side)
         and keeps_list(before, after, caller.partner, caller.side.other())
+        and repeats.notes_endings(before, after, caller.partner, caller.side.other())
     }
 }
 

@@ -193,10 +193,14 @@ spec fn State.has_no_paired_record_unpaired(self) -> Bool {
   }
 }
 
-// An unpaired record is kept under its own id, and a pair under a number that has been given out.
+// An unpaired record is kept under its own id, and the number of a pair or a former pair has been
+// given out.
 spec fn State.has_right_keys(self) -> Bool {
   (every key: RecordKey {
-    if @unpaired.row(key) is some(row) { row.record.id == key.2 }
+    if @unpaired.row(key) is some(row) {
+      row.record.id == key.2
+        and if row.former_pair is some(former) { former.pair <= @book(key.0).last_pair }
+    }
   })
     and every key: PairKey {
       if @pairs.row(key) is not none { key.1 <= @book(key.0).last_pair }

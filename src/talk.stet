@@ -18,6 +18,7 @@ import ./history
 import ./protocol { Greeting, HistoryQuery, Request }
 import ./records { RecordId }
 import ./refusal { Refusal }
+import ./repeats
 import ./reports
 import ./rights
 import ./sides { BySide, Side }
@@ -267,13 +268,14 @@ fn carry_out(edit state: State, caller: Caller, command: Command, time: Moment) 
 
   before = copy state  // This shares the tables' rows, so it's cheap.
   reply = edit_book(edit state, caller, command)
-  prove if before.is_valid() { changes.is_in_scope(command, caller, before, state) }
   spec last_chosen = hand_pairs.last_number(before, caller.partner, command)
   prove if before.is_valid() { ties.are_unbroken(state, caller.partner, last_chosen) }
 
   made = changes.made_by(command, caller, before, state)
   prove if before.is_valid() {
     every change in made { audit.is_asked_for(change, state, caller, command) }
+  } by {
+    cases command
   }
 
   spec edited = state
@@ -287,6 +289,33 @@ fn carry_out(edit state: State, caller: Caller, command: Command, time: Moment) 
 }
 
 fn edit_book(edit state: State, caller: Caller, command: Command) -> Text fails Refusal {
+  claim if succeeds and (old state).is_valid() {
+    rights.keeps_list(old state, state, caller.partner, caller.side.other())
+      and if command is :accept(_) | :dispute(_) {
+        rights.only_answers(old state, state, caller, command)
+      } else {
+        rights.only_amends_or_regroups(old state, state, caller.side)
+      }
+  }
+
+  claim if succeeds and (old state).is_valid() {
+    changes.is_in_scope(command, caller, old state, state)
+  } by {
+    cases command
+  }
+
+  // **A pair_many that's sent again changes nothing, whatever the other side has done since.**
+  claim if succeeds and (old state).is_valid() and command is :pair_many(batch) {
+    repeats.are_spent(state, caller, batch.pairs)
+      and if repeats.are_spent(old state, caller, batch.pairs) { identical(state, old state) }
+  }
+
+  claim if succeeds and (old state).is_valid() {
+    repeats.keeps_spent(old state, state, caller.partner, caller.side.other())
+  } by {
+    repeats.entries_stay_spent(old state, state, caller.partner, caller.side.other())
+  }
+
   match command {
     :list(as_of, corrects, listing) =>
       ok_line(commands.replace_list(edit state, caller, as_of, corrects, listing))

@@ -4,6 +4,7 @@ part of pairing
 spec fn only_sets_standings(before: State, after: State, partner: Str) -> Bool {
   identical(after, State { ..before, unpaired: after.unpaired })
     and rights.is_regrouping(before, after, partner)
+    and repeats.keeps_former_pairs(before, after)
     and every key: RecordKey {
       after.unpaired.row(key)?.record == before.unpaired.row(key)?.record
     }
