@@ -301,6 +301,7 @@ pub fn accept(edit state: State, caller: Caller, acceptance: Acceptance) -> List
       state.pairs.row(key)?.records == (old state).pairs.row(key)?.records
     }
 
+    // The pairs so far were valid, and have been answered in order.
     invariant rights.are_acceptable(old state, caller.partner, acceptance.pairs[..at])
     invariant are_answers_to(state, caller.partner, acceptance.pairs[..at], answered)
     invariant every done in acceptance.pairs[..at] {

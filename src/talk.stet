@@ -300,8 +300,6 @@ fn edit_book(edit state: State, caller: Caller, command: Command) -> Text fails 
 
   claim if succeeds and (old state).is_valid() {
     changes.is_in_scope(command, caller, old state, state)
-  } by {
-    cases command
   }
 
   // **A pair_many that's sent again changes nothing, whatever the other side has done since.**

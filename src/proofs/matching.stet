@@ -45,7 +45,7 @@ proof fn round_settles(before: Matching, candidates: Candidates, reach: Int) {
   require before.leads_to(candidates, :bank, reach) and before.leads_to(candidates, :partner, reach)
   claim Matching { ..before, candidates }.is_settled(reach + 1)
 
-  side_settles(before, candidates, :bank, reach)
+  side_settles(before, candidates, :bank, reach)     // A round has to settle both sides.
   side_settles(before, candidates, :partner, reach)  // The argument is the same for each side.
 }
 
