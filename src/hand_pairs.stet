@@ -1,5 +1,5 @@
-// What pairing by hand asks for. None of this runs: `talk.carry_out` has it proved of every
-// request.
+// What pairing by hand asks for. None of this runs: it's proved of `commands.pair_by_hand` and
+// `commands.pair_many`.
 import ./access { Caller }
 import ./commands { Answered, Command }
 import ./pairs { PairNumber }
