@@ -24,3 +24,28 @@ None of these breaks a written rule, but each was seen and could hurt a user. Id
 5. **A damaged cursor isn't refused.** `pairs`, `history` or `disputes`, with a `next` that has lost its last character, gives the first page again. A client that adds up the pages would count those items twice. Should it get `bad_request`?
 
 NOTES.md's open question is still open too. B1/P1 and B1/P2 in one request get `conflict`, as it says, which keeps SPEC.md's rule of one pair for each record.
+
+## 2027-01-07, at 5e15d62, looking where the review above didn't
+
+**No bug was found.**
+
+### What was tried
+All of it ran on the built server, apart from the clock, which was simulated. A full disk and the five-minute idle limit weren't tried.
+
+- **Older data,** written by the builds at 088b780, aba5514, fa280d1 and daeeb5a, with about 1,500 open disputes a book, and with crashes during the first starts. The reports were as before, and every dispute was listed once. Each build from before the history refused the upgraded data, and left it unharmed.
+- **TLS 1.2 and 1.3:** full lists, lines on each side of 32 MiB, 1,000 requests sent ahead, a list behind a refused `hello`, half-closed connections, 25 callers at once and a shutdown during a list. Every complete request behind a good `hello` was answered. With 800 silent strangers connected, signing in took up to 6 seconds.
+- **The clock,** ten years ahead and back again, with and without a restart, and then before 1970. Times never went back, and the jump ahead didn't reach another book.
+- **18 crashes during large lists,** with both sides of two books writing while their histories were read, up to 7.5 million events. No confirmed list was lost or half saved. Replaying each history gave its records and pairs, and sampled pages hadn't changed.
+- **The heaviest books:** 64-byte ids and names, dense ties, and 40,000 disputes of 1,000 bytes. No list took over 2.1 seconds. With `STET_MEMORY=512M`, a list in the 22nd full book had its connection reset with no reply. It wasn't saved, and other writes went on.
+- **The data folder moved, removed or replaced while in use.** Writes soon got `try_later` or `unconfirmed`, and a moved folder held every confirmed one.
+- Paging with a 255-byte partner name and ids full of NULs, a caller that never reads its replies, and numbers with exponents or at their limits.
+
+### For the owner to decide
+None of these breaks a written rule, but each was seen and could hurt a user. The numbers go on from the five above, which are still open.
+
+6. **One side can use up the other's rejections.** Acme lists 317 spare records under a later date, and pairs and unpairs them with 317 of the bank's, 100,000 times. That takes 36 seconds. The bank's first `unpair`, of an unrelated wrong pair, then gets `too_many`. It worked once Acme withdrew the spare records. Should each side have its own quota?
+7. **A partner's name that's used again opens the old book.** A partner is removed from `PARTNER_TOKENS`, and its name is later given to another firm, with a new token. That firm reads the records that the bank listed for the first. NOTES.md says that the book is kept, but the server can't tell this from a change of token. Should README.md warn against using a name again?
+8. **A notional that a spreadsheet has rounded is taken as exact.** The bank sends `"1.23457E+11"`, which is how a spreadsheet shows 123,456,789,012. It's read as 123,457,000,000, and is `matching` with Acme's record of that amount. README.md doesn't mention exponents. Should a string with one be refused?
+9. **A dispute can be left with no way to close it.** The bank disputes B1/P1, and Acme withdraws P1. The dispute stays open, as rule 13 says. But while B1 has no pair, the bank can't reword it, and can close it only by withdrawing a record that may be right. Should a side be able to drop its own dispute?
+10. **Amending many unpaired records is slow.** With 20,000 unmatched records a side, each `amend` took 0.28 s, so 1,000 would take nearly five minutes. A whole `list` takes about a second. Should README.md tell callers to send a list instead?
+11. **A no-break space makes a difference that can't be seen.** The bank's `index` is `TERM SOFR`, and Acme's is `"Term\u00a0SOFR"`, as if pasted from a document. The pair is `differing`, and its two values look the same. Should such a space count as a plain one?
