@@ -7,7 +7,7 @@ import ./client {
 }
 import ./normalize { Figure, WrittenRecord }
 import ./records { RecordId }
-import ./samples { swap }
+import ./samples { swap, trade }
 import ./sides { Side }
 
 with scenarios
@@ -206,6 +206,27 @@ test "a list with a bad or repeated record changes nothing" {
     expect outcome(send("acme", list([b, WrittenRecord { ..a, rate: "3" }]))) == "bad_record"
     expect outcome(send("acme", list([b]).replace("index", "idnex"))) == "bad_request"
     expect unpaired("acme") == ["partner a 1"]
+  })
+}
+
+test "a string with an exponent is refused, but a JSON number may have one" {
+  with_server(() => {
+    for (record, field) in [
+      (trade("B1", notional: "1.23457E+11"), "notional"),
+      (trade("B1", notional: "1e6"), "notional"),
+      (trade("B1", rate: "3.25E+00%"), "rate"),
+      (trade("B1", rate: "3.25e2bp"), "rate"),
+    ] {
+      reply = send("bank", list([record]))
+      expect outcome(reply) == "bad_record"
+      expect reply.contains("record B1: {field}") and reply.contains("in full")
+    }
+
+    expect send("bank", `{"op":"history"}`) == `{"ok":{"items":[]}}`
+
+    _ = ask("bank", list([trade("B1", notional: "1.0E7")]).replace(`"1.0E7"`, "1.0E7"))
+    expect send("bank", find(:bank, "B1")).contains(`"notional":"10000000"`)
+    expect outcome(send("bank", amend(1, trade("B1", notional: "1e7")))) == "bad_record"
   })
 }
 
