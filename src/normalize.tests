@@ -200,6 +200,37 @@ test "a number is read exactly if it fits, and is otherwise refused" (_seed: u64
   }
 }
 
+// The size of the number that these digits spell out, whatever else is written among them.
+fn spelled_out(text: Str, shift: Int) -> Int? {
+  (whole, fraction) = text.cut('.')
+  shifted(digits_in(whole), digits_in(fraction else ""), shift)
+}
+
+fn digits_in(text: Str) -> Text { text.bytes.filter(byte => byte.is_digit()).utf8_lossy() }
+
+// A shorter notation may stand for digits that were rounded away.
+test "a string is only taken as the number that its own digits spell out" (_seed: u64) {
+  for _ in 0..50 {
+    mark = one_of(["", "e", "E", "E+", "e-", "k", "M", "bn", "x", "p", "^", "*10^", "#", " ", ","])
+    number =
+      "{any_digits(1 + Sim.below(3))}{one_of(["", ".", ".5"])}{mark}{any_digits(Sim.below(3))}"
+    if terms_with(`"10000000"`, number) is some(taken) {
+      expect (number, some(taken.notional.units)) == (number, spelled_out(number, 4))
+    }
+
+    (unit, shift) = one_of([("%", 8), ("bp", 6)])
+    if terms_with(`"3.25%"`, "{number}{unit}") is some(taken) {
+      expect (number, some(taken.rate.units)) == (number, spelled_out(number, shift))
+    }
+  }
+}
+
+// Reads a record from JSON in which this string replaces the usual one.
+fn terms_with(usual: Str, string: Str) -> Terms? {
+  line = json.encode(swap(:bank, "x")).replace(usual, json.quote(string))
+  json.decode_strict<WrittenRecord>(line).normalize(:bank) catch Refusal(_) { return none }
+}
+
 test "a JSON number keeps the digits that a float would lose" {
   line = json.encode(swap(:bank, "x"))
   (written, units) = each(
