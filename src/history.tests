@@ -11,7 +11,7 @@ import ./client {
   unpair,
 }
 import ./main
-import ./normalize { Figure, WrittenRecord }
+import ./normalize { WrittenRecord }
 import ./samples { side_of, swap, trade }
 
 with scenarios

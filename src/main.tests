@@ -5,7 +5,7 @@ import server/scenarios { checkpoint, power_loss, send_sigterm, set_disk_fault, 
 import ./client {
   accept, amend, ask, dispute, find, hello, list, outcome, pair_up, send, sign_in, unpair,
 }
-import ./normalize { Figure, WrittenRecord }
+import ./normalize { WrittenRecord }
 import ./records { RecordId }
 import ./samples { swap, trade }
 import ./sides { Side }
@@ -357,7 +357,7 @@ test "a batch of four is taken whole, and answered in its own order" {
   with_server(() => {
     for (connection, side, letter) in [("bank", Side.bank, "B"), ("acme", :partner, "P")] {
       _ = ask(connection, list([1, 2, 3, 4].map(n => {
-        WrittenRecord { ..swap(side, "{letter}{n}"), notional: Figure { written: "{n}000000" } }
+        WrittenRecord { ..swap(side, "{letter}{n}"), notional: :string("{n}000000") }
       })))
     }
 

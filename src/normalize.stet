@@ -23,16 +23,8 @@ pub data WrittenRecord is Json {
 }
 
 // A JSON number or string, exactly as it was written.
-pub data Figure { written: Text }
-
-pub Figure is Shown {
-  fn text(self) -> Text { @written }
-}
-
-pub Figure is FromText {
-  is_number = true
-  fn read(text: Str) -> Figure? { Figure { written: text } }
-}
+pub type Figure = number(json.Number) | string(Text)
+pub Figure is Json { tag = :untagged }
 
 pub fn WrittenRecord.normalize(self, writer: Side) -> Terms fails Refusal {
   // **Who pays** is read from the writer's point of view.
@@ -40,7 +32,7 @@ pub fn WrittenRecord.normalize(self, writer: Side) -> Terms fails Refusal {
 
   // Each number and date comes from its own field.
   claim if succeeds {
-    amount(@notional.written) == result.notional
+    notional(@notional) == result.notional
       and rate(@rate) == result.rate
       and date(@trade_date) == result.trade_date
       and date(@start_date) == result.start_date
@@ -56,7 +48,7 @@ pub fn WrittenRecord.normalize(self, writer: Side) -> Terms fails Refusal {
     product: @label(:product, @product) else fail @invalid("product", a_label),
     payer,
     currency: currency(@currency) else fail @invalid("currency", "three letters"),
-    notional: amount(@notional.written) else fail @invalid("notional", an_amount),
+    notional: notional(@notional) else fail @invalid("notional", an_amount),
     rate: rate(@rate) else fail @invalid("rate", a_rate),
     trade_date: date(@trade_date) else fail @invalid("trade_date", a_date),
     start_date: date(@start_date) else fail @invalid("start_date", a_date),
@@ -68,8 +60,14 @@ pub fn WrittenRecord.normalize(self, writer: Side) -> Terms fails Refusal {
 }
 
 const a_label = "1 to 64 bytes of text"
-const an_amount = "an amount such as 1,250,000.50, with no sign and at most 4 decimal places"
-const a_rate = "a rate with its unit, such as 3.25% or 325bp, and no finer than 0.00000001%"
+
+const an_amount =
+  "an amount such as 1,250,000.50, with no sign and at most 4 decimal places. " + in_full
+
+const a_rate =
+  "a rate with its unit, such as 3.25% or 325bp, and no finer than 0.00000001%. " + in_full
+
+const in_full = "Write the number in full, with no exponent"
 const a_date = "a date such as 2027-01-31 or 20270131"
 
 fn WrittenRecord.invalid(self, field: Str, expected: Str) -> Refusal {
@@ -134,6 +132,22 @@ table usual_name(term: Term, name: Str) -> Str? {
 
 // ## Numbers and dates
 
+// Some programs write an exact amount as a JSON number with an exponent. In a string, that's more
+// likely to be what a spreadsheet shows, which is rounded.
+fn notional(figure: Figure) -> Amount? {
+  claim match figure {
+    :number(number) => result == amount(number.source)
+    :string(text) => result is none or result == amount(text)
+  }
+
+  match figure {
+    :number(number) => amount(number.source)
+    :string(text) => if has_exponent(text) { none } else { amount(text) }
+  }
+}
+
+fn has_exponent(text: Str) -> Bool { text.has('e') or text.has('E') }
+
 // Commas have to mark off thousands, so that a decimal comma, as in 12,5, isn't skipped.
 fn amount(text: Str) -> Amount? {
   // **No amount is rounded.** It's what was written, less its commas, and `read` is exact.
@@ -172,6 +186,8 @@ fn rate(text: Str) -> Percent? {
           == 100 * found.units * 10.power(BasisPoints.places)
     }
   }
+
+  if has_exponent(text) { return none }
 
   folded = text.trim().upper_ascii()
   if folded.strip_suffix("%") is some(number) { return Percent.read(number.trim()) }

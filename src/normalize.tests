@@ -29,7 +29,7 @@ test "a refusal names the record and the field" {
     (WrittenRecord { ..good, product: " " }, "product"),
     (WrittenRecord { ..good, direction: "buy" }, "direction"),
     (WrittenRecord { ..good, currency: "US$" }, "currency"),
-    (WrittenRecord { ..good, notional: Figure { written: "ten" } }, "notional"),
+    (WrittenRecord { ..good, notional: :string("ten") }, "notional"),
     (WrittenRecord { ..good, rate: "3.25" }, "rate"),
     (WrittenRecord { ..good, end_date: "04/11/31" }, "end_date"),
     (WrittenRecord { ..good, index: "x".repeat(65) }, "index"),
@@ -187,11 +187,13 @@ test "a number is read exactly if it fits, and is otherwise refused" (_seed: u64
     whole = if Sim.below(4) == 0 { "0" } else { "{1 + Sim.below(9)}{any_digits(Sim.below(16))}" }
     fraction = any_digits(Sim.below(12))
     places = if fraction.is_empty() { "" } else { ".{fraction}" }
-    expect amount("{whole}{places}")?.units == shifted(whole, fraction, 4)
-    expect amount("{in_thousands(whole)}{places}")?.units == shifted(whole, fraction, 4)
+    expect notional(:string("{whole}{places}"))?.units == shifted(whole, fraction, 4)
+    expect notional(:string("{in_thousands(whole)}{places}"))?.units == shifted(whole, fraction, 4)
 
     power = Sim.below(13) - 6
-    expect amount("{whole}{places}e{power}")?.units == shifted(whole, fraction, 4 + power)
+    with_exponent = "{whole}{places}e{power}"
+    expect notional(json.decode(with_exponent))?.units == shifted(whole, fraction, 4 + power)
+    expect notional(:string(with_exponent)) is none
 
     (sign, factor) = one_of([("", 1), ("+", 1), ("-", -1)])
     (unit, shift) = one_of([("%", 8), (" %", 8), ("bp", 6), (" BPS", 6)])
@@ -240,8 +242,8 @@ test "a JSON number keeps the digits that a float would lose" {
     ("10000000.00000000000000000001", none),
   )
 
-  record = json.decode_strict<WrittenRecord>(line.replace("10000000", written))
-  expect amount(record.notional.written)?.units == units
+  record = json.decode_strict<WrittenRecord>(line.replace(`"10000000"`, written))
+  expect notional(record.notional)?.units == units
 }
 
 test "a term that's given twice is refused, and neither value is dropped" {
@@ -258,14 +260,15 @@ test "a date is refused if it doesn't exist, or isn't written year first" {
   expect date(each("20270229", "2027-02-29", "31012027", "1/2/2027", "+2027131", "")) is none
 }
 
-test "a number reads back from the text in a report" (notional: Amount, percent: Percent) {
+test "a number reads back from the text in a report" (size: Amount, percent: Percent) {
   expect rate(terms.Value.percent(percent).text() else "") == percent
-  if notional >= 0 {
-    expect amount(terms.Value.amount(notional).text() else "") == notional
+  if size >= 0 {
+    expect notional(:string(terms.Value.amount(size).text() else "")) == size
   }
 }
 
-test "any record is either normalized or refused" (record: WrittenRecord, text: Text) {
+test "any record is either normalized or refused" (record: WrittenRecord, text: Text, float: F64) {
   _ = (amount(text), rate(text), date(text), currency(text))
+  if json.Number.of("{float}") is some(number) { _ = notional(:number(number)) }
   _ = record.normalize(:bank) catch refusal { expect refusal.error == :bad_record }
 }

@@ -1,5 +1,5 @@
 // Records for tests to start from.
-import ./normalize { Figure, WrittenRecord }
+import ./normalize { WrittenRecord }
 import ./records { RecordId }
 import ./sides { Side }
 
@@ -10,7 +10,7 @@ pub fn swap(writer: Side, id: RecordId) -> WrittenRecord {
     product: "IRS",
     direction: if writer is :bank { "pay" } else { "receive" },
     currency: "USD",
-    notional: Figure { written: "10000000" },
+    notional: :string("10000000"),
     rate: "3.25%",
     trade_date: "2026-11-02",
     start_date: "2026-11-04",
@@ -30,7 +30,7 @@ pub fn trade(id: RecordId, rate: Str = "3.25%", notional: Str = "10000000") -> W
   WrittenRecord {
     ..swap(side_of(id), id),
     rate,
-    notional: Figure { written: notional },
+    notional: :string(notional),
     index: "",
     frequency: "",
     day_count: "",

@@ -8,7 +8,7 @@ import ./client {
   unpair,
 }
 import ./main
-import ./normalize { Figure, WrittenRecord }
+import ./normalize { WrittenRecord }
 import ./replay { Replay }
 import ./samples { swap }
 import ./sides { BySide, Side }
@@ -60,7 +60,7 @@ fn written(side: Side, id: Id, contract: Contract) -> WrittenRecord {
     product: contract.spell(:product),
     direction: if does_pay { one_of(["pay", "payer"]) } else { one_of(["receive", "receiver"]) },
     currency: contract.spell(:currency),
-    notional: Figure { written: contract.spell(:notional) },
+    notional: :string(contract.spell(:notional)),
     rate: contract.spell(:rate),
     trade_date: contract.spell(:trade_date),
     start_date: contract.spell(:start_date),
