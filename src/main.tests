@@ -3,7 +3,7 @@ import json
 import tasks
 import server/scenarios { checkpoint, power_loss, send_sigterm, set_disk_fault, start, write_bytes }
 import ./client {
-  accept, amend, ask, dispute, find, hello, list, outcome, pair_up, send, sign_in, unpair,
+  accept, amend, ask, dispute, find, hello, list, outcome, pair_up, restart, send, sign_in, unpair,
 }
 import ./normalize { WrittenRecord }
 import ./records { RecordId }
@@ -512,12 +512,57 @@ test "a pairing isn't taken for a repeat if its former pair has yet to end" {
   })
 }
 
-test "a rejection is forgotten once either record is withdrawn" {
-  with_two_pairs(() => {
-    _ = ask("bank", unpair(1, 1, 1))
-    _ = ask("acme", list([]))
-    _ = ask("acme", list([swap(:partner, "P1")]))
+// Runs `scenario` once Acme has rejected pair 1, of B1 and P1.
+fn with_rejected_pair(scenario: fn()) {
+  with_server(() => {
+    _ = ask("bank", list([trade("B1")]))
+    _ = ask("acme", list([trade("P1")]))
+    _ = ask("acme", unpair(1, 1, 1))
+    scenario()
+  })
+}
+
+fn withdraw_and_list_again(connection: Str, id: RecordId) {
+  _ = ask(connection, list([]))
+  _ = ask(connection, list([trade(id)]))
+}
+
+fn former_pair_of(side: Side, id: Str) -> Int? {
+  ask("acme", find(side, id)).at("unpaired").at("former_pair").at("pair").opt_int()
+}
+
+test "a rejection holds when the other side's record is withdrawn, and comes back with any terms" {
+  with_rejected_pair(() => {
+    _ = ask("bank", list([]))
+    restart()
+    _ = ask("bank", list([trade("B1")]))
+    expect pairs().is_empty() and unpaired_as("unmatched") == ["B1", "P1"]
+    expect former_pair_of(:partner, "P1") == 1 and former_pair_of(:bank, "B1") is none
+
+    _ = ask("bank", list([trade("B1", "3.30%")]))
+    expect pairs().is_empty()
+    _ = ask("bank", list([trade("B1"), trade("B2")]))
+    expect pairs() == ["2 B2 P1 matching"] and unpaired_as("unmatched") == ["B1"]
+  })
+}
+
+test "a rejection ends when its own side withdraws its record, or either side pairs the two" {
+  with_rejected_pair(() => {
+    withdraw_and_list_again("bank", "B1")
+    withdraw_and_list_again("acme", "P1")
+    expect pairs() == ["2 B1 P1 matching"]
+    expect send("acme", `{"op":"history","pair":2}`).contains(`"by_hand":false`)
+
+    _ = ask("bank", unpair(2, 1, 1))
+    withdraw_and_list_again("acme", "P1")
+    expect unpaired_as("unmatched") == ["B1", "P1"]
+
+    _ = ask("acme", pair_up("B1", "P1"))
     expect pairs() == ["3 B1 P1 matching"]
+    expect send("acme", `{"op":"history","pair":3}`).contains(`"by_hand":true`)
+
+    withdraw_and_list_again("acme", "P1")
+    expect pairs() == ["4 B1 P1 matching"]
   })
 }
 

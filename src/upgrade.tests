@@ -1,18 +1,17 @@
-// Starts the real main on data that was saved before there were histories and lists of disputes.
+// Starts the real main on data that was saved before there were histories and lists of disputes,
+// and before a rejection said whose it was.
 import system
 import server/listener
 import server/saved_state
 import server/scenarios { close, power_loss, send_sigterm, start }
 import server/store
-import ./client { accept, ask, dispute, hello, list, send, sign_in, unpair }
+import ./client { accept, ask, dispute, find, hello, list, pair_up, send, sign_in, unpair }
 import ./main
 import ./pairs { Answer, Pair, Verdict }
 import ./records { Record, RecordId, Unpaired }
 import ./samples { swap }
 import ./sides { BySide }
-import ./state {
-  Book, PairIndexes, PairKey, Rejection, RejectionIndexes, RejectionKey, UnpairedIndexes,
-}
+import ./state { Book, PairIndexes, PairKey, RejectionKey, UnpairedIndexes }
 import ./talk
 
 with scenarios
@@ -21,9 +20,10 @@ type OldState {
   books: store.Table<Text, Book> = store.Table(),
   pairs: store.Table<PairKey, Pair, store.InMemory, PairIndexes> = store.Table(),
   unpaired: store.Table<RecordKey, Unpaired, store.InMemory, UnpairedIndexes> = store.Table(),
-  rejections: store.Table<RejectionKey, Rejection, store.InMemory, RejectionIndexes> =
-    store.Table(),
+  rejections: store.Table<RejectionKey, OldRejection> = store.Table(),
 }
+
+data OldRejection {}
 
 OldState is store.Tables
 
@@ -45,15 +45,23 @@ fn old_pair(name: Str, bank: Verdict?, partner: Verdict?) -> Pair {
   pair
 }
 
-// Saves these pairs in Acme's book, and one disputed pair in Zenith's, in a store with no files for
-// tables on disk.
-fn save_old_data(pairs: [Pair]) {
+// Saves Acme's book, and one disputed pair in Zenith's, in a store with no files for tables on
+// disk.
+fn save_old_data(pairs: [Pair], rejected: [Pair]) {
   old_database = saved_state.Database<OldState>.new()
   zeniths = old_pair("z", none, :disputed("Zenith's"))
   with saved_state.Store = old_database.open_in("data") {
     old_database.change(rules.no_caller(), (state, _) => {
       for at, pair in pairs { state.pairs.insert(("acme", at + 1), pair) }
-      state.books.insert("acme", Book { last_pair: pairs.size })
+      for pair in rejected {
+        state.rejections.insert(("acme", pair.ids().bank, pair.ids().partner), OldRejection {})
+        for side in Side.all {
+          record = pair.records.of(side)
+          state.unpaired.insert(record_key("acme", side, record.id), Unpaired { record })
+        }
+      }
+
+      state.books.insert("acme", Book { last_pair: pairs.size + rejected.size })
       state.pairs.insert(("zenith", 1), zeniths)
       state.books.insert("zenith", Book { last_pair: 1 })
     })
@@ -65,15 +73,15 @@ fn sign_in_both() {
 }
 
 // Stands in for the old build, which only has to be listening when the new one replaces it.
-fn run_old_build(pairs: [Pair]) {
-  save_old_data(pairs)
+fn run_old_build(pairs: [Pair], rejected: [Pair]) {
+  save_old_data(pairs, rejected)
   _ = listener.serve("127.0.0.1", 8090, talk.options, _ => {}, _ => {}, talk.send_goodbye)
 }
 
-fn with_old_data(pairs: [Pair], scenario: fn()) {
+fn with_old_data(pairs: [Pair], scenario: fn(), rejected: [Pair] = []) {
   scenarios.run(() => {
     if Env.get("BUILD") == "new" { return main.main() }
-    run_old_build(pairs)
+    run_old_build(pairs, rejected)
     0
   }, settings: client.settings, scenario)
 }
@@ -136,6 +144,35 @@ test "old disputes come first, by side and id, and have no age until they're clo
 
     _ = ask("bank", dispute(1, 1, 1, "a"))
     expect open_disputes()[3].contains(`"id":"B9","reason":"a","event":4,"since":`)
+  })
+}
+
+test "an old rejection lasts until neither of its ids is listed" {
+  sides = each([Side.bank, :partner], [Side.partner, :bank])
+  records = BySide { bank: swap(:bank, "B1"), partner: swap(:partner, "P1") }
+  with_old_data([], rejected: [old_pair("1", none, none)], () => {
+    start_new_build()
+    for side in sides {
+      _ = ask(side.name, list([]))
+      _ = ask(side.name, list([records.of(side)]))
+    }
+
+    expect ask("bank", `{"op":"summary"}`).at("unpaired").at("unmatched").int() == 2
+
+    for side in sides { _ = ask(side.name, list([])) }
+    for side in sides { _ = ask(side.name, list([records.of(side)])) }
+    expect ask("bank", find(:bank, "B1")).at("paired").at("pair").int() == 2
+  })
+}
+
+test "an old rejection ends when its records are paired by hand" {
+  with_old_data([], rejected: [old_pair("1", none, none)], () => {
+    start_new_build()
+    _ = ask("bank", pair_up("B1", "P1"))
+    _ = ask("bank", list([]))
+    _ = ask("partner", list([swap(:partner, "P1")]))
+    _ = ask("bank", list([swap(:bank, "B1")]))
+    expect ask("bank", find(:bank, "B1")).at("paired").at("pair").int() == 3
   })
 }
 
