@@ -80,7 +80,7 @@ type Model {
   varied_fields: List<Field>,
   records: BySide<Map<Id, Held>> = BySide { bank: Map(), partner: Map() },
   pairs: Map<Int, ModelPair> = Map(),
-  rejected: Set<BySide<Id>> = Set(),
+  rejected: Map<BySide<Id>, Side> = Map(),  // with the side that rejected them
   former_pairs: BySide<Map<Id, Ended>> = BySide { bank: Map(), partner: Map() },
   dates: BySide<Text> = BySide { bank: "", partner: "" },  // empty until a side's first list
   last_shared: Text = "",
@@ -182,7 +182,7 @@ fn Model.set(edit self, side: Side, id: Id, contract: Contract?) {
     }
 
     @former_pairs.of(side).swap_remove(id)
-    @rejected.retain(ids => ids.of(side) != id)
+    @rejected.retain((ids, by) => by != side or ids.of(side) != id)
     @close_dispute(side, id)
   }
 }
@@ -368,7 +368,7 @@ fn Model.send_about_pair(edit self, side: Side, action: Action) {
   if expected != "ok" { return }
   if action is :unpair {
     @end_pair(number, side)
-    @rejected.add(pair.ids)
+    @rejected[pair.ids] = side
   } else {
     @pairs[number].accepts.of(side) = action is :accept
     own = pair.ids.of(side)
@@ -545,6 +545,17 @@ test "disputes outlast whatever happens to their pairs, as in the model" (_seed:
     var model = start_session()
     for _ in 0..32 {
       model.step(one_of(Side.all), one_of([:dispute, :pair, one_of(Action.all)]))
+    }
+  })
+}
+
+test "rejections last as in the model, while records come and go" (_seed: u64) with scenarios {
+  set_time_limit(120s)
+  scenarios.run(main.main, settings: client.settings, () => {
+    sign_in_all()
+    var model = start_session()
+    for _ in 0..32 {
+      model.step(one_of(Side.all), one_of([:list, :list, :unpair, one_of(Action.all)]))
     }
   })
 }
