@@ -20,6 +20,7 @@
 14. A partner sees nothing of another book's history or disputes.
 15. Once a `pair_many` is saved, sending it again before the caller's next write changes nothing, whatever the other side has done since.
 16. Of a request's new pairs, the history shows exactly those that it named as `by_hand`.
+17. Nothing that the other side lists makes the server pair two records that a side has rejected.
 
 ## Other rules
 - A record with any field besides its id and the eleven terms is refused, so that no term goes uncompared.
@@ -30,7 +31,7 @@
 - An amendment that's undone still counts: the revision goes up twice, and both sides have to accept again.
 - A side may dispute a pair whose terms are the same, or that it has already accepted. Its latest answer replaces its earlier one.
 - Either side may end a pair that the other disputes. When a pair ends, its answers stay only in the history, and its disputes stay open. Each record that remains says who ended it and why, until it's paired again.
-- A withdrawn record stays only in the history, and its rejections are forgotten. If its id is listed again, it starts at revision 1, and any pair that it joins has a new number.
+- A withdrawn record stays only in the history. If its id is listed again, it starts at revision 1, and any pair that it joins has a new number.
 - A dispute that's closed and then made again is a new one, with a new age. That goes for one from before the history too.
 - An event's time is rounded down to the second, and ids are ordered by their bytes.
 - A `pair_many` may name the same two records more than once. Each of those entries is judged and answered, and they make one pair, numbered where it first comes.

@@ -13,7 +13,7 @@ import ./refusal { Refusal }
 import ./repeats
 import ./rights
 import ./sides { BySide, Side }
-import ./state { PairKey, record_key, RecordKey, Rejection, State }
+import ./state { PairKey, record_key, rejected_ids, Rejection, State }
 import ./terms { Terms }
 import ./ties
 
@@ -175,16 +175,23 @@ fn withdraw(edit state: State, caller: Caller, id: RecordId) {
     }
   }
 
-  forget_rejections(edit state, key)
+  forget_rejections(edit state, caller, id)
 }
 
-fn forget_rejections(edit state: State, key: RecordKey) {
+// Forgets those that end with the caller's record, which has just been withdrawn.
+fn forget_rejections(edit state: State, caller: Caller, id: RecordId) {
   claim identical(state, State { ..old state, rejections: state.rejections })
-  claim rights.keeps_other_books(old state, state, key.0)
+  claim rights.keeps_other_books(old state, state, caller.partner)
   claim ties.rejects_only(old state, state, none)
 
-  for rejection in state.rejections.all_with_key(it => it.record, key).keys() {
-    state.rejections.remove(rejection)
+  (own, other) = (record_key(caller.partner, caller.side, id), caller.side.other())
+  for (key, rejection) in state.rejections.all_with_key(it => it.record, own).to_list() {
+    has_ended = match rejection.by {
+      some(side) => side == caller.side
+      none => state.find_place(record_key(key.0, other, rejected_ids(key).of(other))) is none
+    }
+
+    if has_ended { state.rejections.remove(key) }
   }
 }
 
@@ -573,7 +580,7 @@ pub fn unpair(
   }
 
   ids = pair.ids()
-  state.rejections.put((caller.partner, ids.bank, ids.partner), Rejection {})
+  state.rejections.put((caller.partner, ids.bank, ids.partner), Rejection { by: caller.side })
   pairing.split(edit state, caller.partner, request.pair, caller.side, :rejected(request.reason))
   pairing.match_unpaired(edit state, caller.partner)
   ids

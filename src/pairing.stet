@@ -85,7 +85,7 @@ fn rejected_links(state: State, partner: Str, pool: Pool) -> Set<Link> {
   for (_, bank_id, partner_id) in state.rejections.all().under(partner).keys() {
     invariant are_rejections_of(state, partner, pool, links)
 
-    // A record that has been paired since isn't in the pool.
+    // A record that has been paired or withdrawn since isn't in the pool.
     bank_at = positions.bank.get(bank_id) else continue
     partner_at = positions.partner.get(partner_id) else continue
     links.add(Link { bank: bank_at, partner: partner_at })

@@ -64,9 +64,15 @@ pub UnpairedIndexes is store.Indexes<RecordKey, Unpaired> {
 }
 
 // Two records that a side has said aren't the same contract. The key is the partner, the bank's id
-// and the partner's id.
+// and the partner's id, either of which may since have been withdrawn.
 pub type RejectionKey = (Text, RecordId, RecordId)
-pub data Rejection {}
+
+// `by` is none in one that was saved before rejections had owners.
+pub data Rejection { by: Side? = none }
+
+pub fn rejected_ids(key: RejectionKey) -> BySide<RecordId> {
+  BySide { bank: key.1, partner: key.2 }
+}
 
 pub data RejectionIndexes { record: store.Index<RecordKey> }
 
