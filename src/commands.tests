@@ -1,4 +1,4 @@
-import ./samples { swap }
+import ./samples { swap, trade }
 
 fn reject(edit state: State, caller: Caller, pair: PairNumber) {
   objection = Objection { pair, revisions: BySide { bank: 1, partner: 1 }, reason: "another trade" }
@@ -24,4 +24,31 @@ test "a book's rejections have a quota, and pairing by hand gives one back" (cal
   pair_by_hand(edit state, caller, request)
   state.rejections.put((caller.partner, "b", "c"), Rejection {})
   expect reject(edit state, caller, 3) fails Refusal { error: :too_many, .. }
+}
+
+fn send_list(edit state: State, caller: Caller, records: [WrittenRecord]) {
+  as_of = time.Date.of(2026, 12, 31) else panic("that's a date")
+  _ = replace_list(edit state, caller, as_of, none, normalize_list(records, caller.side))
+}
+
+// Each number is a record's id, after the side's letter, and its notional in millions.
+fn trades(side: Side, numbers: [Int]) -> List<WrittenRecord> {
+  numbers.map(n => trade("{if side is :bank { "B" } else { "P" }}{n}", notional: "{n}000000"))
+}
+
+test "a side that has used up its rejections doesn't stop the other from unpairing" {
+  (bank, acme) = (access.caller_for("acme", :bank), access.caller_for("acme", :partner))
+  var state = State {}
+  for caller in [bank, acme] {
+    send_list(edit state, caller, trades(caller.side, [1, 2, 3]))
+  }
+
+  reject(edit state, acme, 3)
+  expect reject(edit state, acme, 1) fails Refusal { error: :too_many, .. }
+  reject(edit state, bank, 1)
+
+  send_list(edit state, bank, trades(:bank, [1, 2]))
+  expect reject(edit state, acme, 2) fails Refusal { error: :too_many, .. }
+  send_list(edit state, acme, trades(:partner, [1, 2]))
+  reject(edit state, acme, 2)
 }
