@@ -10,6 +10,7 @@ import ./pairs { Answer, PairNumber, Status }
 import ./protocol { Acceptance, Amendment, HandBatch, HandPair, Objection, SeenPair }
 import ./records { Record, RecordId, Unpaired }
 import ./refusal { Refusal }
+import ./rejections
 import ./repeats
 import ./rights
 import ./sides { BySide, Side }
@@ -568,6 +569,14 @@ pub fn unpair(
   claim if succeeds and (old state).is_valid() {
     repeats.notes_endings(old state, state, caller.partner, caller.side.other())
   }
+
+  // **Only the caller's own rejections can stop it from ending a pair that isn't agreed.**
+  spec may_end = (old state).pairs.row((caller.partner, request.pair)) is some(asked)
+    and asked.revisions() == request.revisions
+    and asked.status() != :agreed
+  spec has_room = rejections.own_count(old state, caller) < quota
+  claim succeeds == (may_end and has_room)
+  claim (fails Refusal { error: :too_many, .. }) == (may_end and not has_room)
 
   pair = state.pair(caller.partner, request.pair)
   pair.check_current(request.revisions)
