@@ -21,6 +21,7 @@
 15. Once a `pair_many` is saved, sending it again before the caller's next write changes nothing, whatever the other side has done since.
 16. Of a request's new pairs, the history shows exactly those that it named as `by_hand`.
 17. Nothing that the other side lists makes the server pair two records that a side has rejected.
+18. Whether a side's `unpair` gets `too_many` depends only on its own rejections.
 
 ## Other rules
 - A record with any field besides its id and the eleven terms is refused, so that no term goes uncompared.

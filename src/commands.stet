@@ -371,7 +371,7 @@ fn answer(edit state: State, caller: Caller, number: PairNumber, given: Answer) 
 
 // ## Pairing by hand
 
-const max_rejections = 100_000  // in one book
+const max_rejections = 100_000  // for each side of a book
 
 pub fn pair_by_hand(edit state: State, caller: Caller, request: HandPair) {
   claim if succeeds { rights.is_regrouping(old state, state, caller.partner) }
@@ -584,8 +584,8 @@ pub fn unpair(
     fail Refusal(:conflict, "pair {request.pair} is agreed, so dispute it first")
   }
 
-  if state.rejections.count_under(caller.partner) >= quota {
-    fail Refusal(:too_many, "this book already remembers {quota} rejected pairs")
+  if count_rejections(state, caller) >= quota {
+    fail Refusal(:too_many, "your side already has {quota} rejections in this book")
   }
 
   ids = pair.ids()
@@ -593,4 +593,10 @@ pub fn unpair(
   pairing.split(edit state, caller.partner, request.pair, caller.side, :rejected(request.reason))
   pairing.match_unpaired(edit state, caller.partner)
   ids
+}
+
+fn count_rejections(state: State, caller: Caller) -> Int {
+  claim result == rejections.own_count(state, caller)
+
+  state.rejections.count_by(it => it.owner, (caller.partner, caller.side.name))
 }

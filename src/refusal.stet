@@ -10,7 +10,7 @@ pub type Code =
   | stale         // The request is for a revision that has been replaced, or misses a pair's end.
   | terms_differ  // Terms that differ can't be accepted.
   | conflict      // The record is already paired, or the pair is agreed.
-  | too_many      // The book remembers as many rejected pairs as it can.
+  | too_many      // The caller's side has as many rejections in this book as it may.
   | try_later     // The server can't do it now, and has changed nothing.
   | server_fault  // The server failed, as by breaking one of its rules, and has changed nothing.
   | unconfirmed   // The disk failed, so the request may or may not have been saved.

@@ -74,12 +74,13 @@ pub fn rejected_ids(key: RejectionKey) -> BySide<RecordId> {
   BySide { bank: key.1, partner: key.2 }
 }
 
-pub data RejectionIndexes { record: store.Index<RecordKey> }
+pub data RejectionIndexes { record: store.Index<RecordKey>, owner: store.Index<(Text, Text)> }
 
 pub RejectionIndexes is store.Indexes<RejectionKey, Rejection> {
-  fn add_keys(edit self, key: RejectionKey, _rejection: Rejection) {
+  fn add_keys(edit self, key: RejectionKey, rejection: Rejection) {
     @record.add(record_key(key.0, :bank, key.1))
     @record.add(record_key(key.0, :partner, key.2))
+    if rejection.by is some(side) { @owner.add((key.0, side.name)) }
   }
 }
 
