@@ -1,0 +1,84 @@
+// Pages through the reports of the real main, which runs on a simulated network, disk and clock.
+import json
+import server/scenarios
+import ./client { ask, dispute, hello, list, outcome, restart, send, sign_in_both }
+import ./main
+import ./normalize { WrittenRecord }
+import ./samples { trade }
+
+with scenarios
+
+fn with_server(scenario: fn()) {
+  scenarios.run(main.main, settings: client.settings, () => {
+    sign_in_both()
+    scenario()
+  })
+}
+
+fn range(first: Int, last: Int) -> List<Int> { List.filled_by(last - first + 1, i => first + i) }
+
+// Each has a notional of its own, and their ids are in the same order.
+fn trades(letter: Str, count: Int) -> List<WrittenRecord> {
+  range(1, count).map(n => trade("{letter}{n.zero_pad(3)}", notional: "{n}000"))
+}
+
+fn report(op: Str) -> Text { json.object().put("op", op).finish() }
+
+fn with_cursor(request: Str, cursor: Str) -> Text {
+  request.trim_suffix("}") + `,"cursor":` + json.quote(cursor) + "}"
+}
+
+fn next_of(request: Str, connection: Str = "bank") -> Text {
+  ask(connection, request).at("next").text()
+}
+
+// Returns this field of each item on the page.
+fn numbers(request: Str, field: Str) -> List<Int> {
+  page = ask("bank", request)
+  page.at("items").items().map(item => item.at(field).int())
+}
+
+fn is_refused(request: Str, cursor: Str) -> Bool {
+  outcome(send("bank", with_cursor(request, cursor))) == "bad_request"
+}
+
+fn cut_short(cursor: Str) -> Str { cursor[..cursor.size - 1] }
+
+test "a cursor is refused if it's damaged or from elsewhere, and a good one outlasts a restart" {
+  (history, unpaired) = (report("history"), report("unpaired"))
+  with_server(() => {
+    _ = ask("bank", list(trades("B", 600)))
+    _ = ask("zenith", hello(:partner, "zenith", "token-of-zenith-000"))
+    _ = ask("zenith", list(trades("P", 600)))
+    expect numbers(history, "event") == range(1, 500)
+
+    next = next_of(history)
+    expect is_refused(history, cut_short(next))
+    expect is_refused(history, "{next}0")
+    expect is_refused(history, "zz")
+    expect is_refused(history, next_of(unpaired))
+    expect is_refused(history, next_of(history, "zenith"))
+    expect is_refused(unpaired, cut_short(next_of(unpaired)))
+
+    restart()
+    expect numbers(with_cursor(history, next), "event") == range(501, 601)
+    expect numbers(with_cursor(history, ""), "event") == range(1, 500)
+  })
+}
+
+test "a cursor is refused for another status, and a good one outlasts its page's last item" {
+  set_time_limit(120s)
+  (pairs, disputes) = (report("pairs"), report("disputes"))
+  with_server(() => {
+    _ = ask("bank", list(trades("B", 600)))
+    _ = ask("acme", list(trades("P", 600)))
+    for pair in 1..=600 { _ = ask("bank", dispute(pair, 1, 1, "why")) }
+
+    for request in [pairs, disputes] { expect is_refused(request, cut_short(next_of(request))) }
+    expect is_refused(`{"op":"pairs","status":"disputed"}`, next_of(pairs))
+
+    second_pages = [pairs, disputes].map(request => with_cursor(request, next_of(request)))
+    _ = ask("bank", list(trades("B", 600).filter(record => record.id != "B500")))
+    for request in second_pages { expect numbers(request, "pair") == range(501, 600) }
+  })
+}
