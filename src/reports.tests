@@ -82,3 +82,72 @@ test "a cursor is refused for another status, and a good one outlasts its page's
     for request in second_pages { expect numbers(request, "pair") == range(501, 600) }
   })
 }
+
+// Each way to cut the cursor short, or to drop, add or change one character.
+fn damaged_copies(cursor: Str) -> List<Text> {
+  var copies = List<Text>()
+  for at in 0..=cursor.size {
+    (before, rest) = (cursor[..at], cursor[at..])
+    after = rest.last_bytes(max(rest.size - 1, 0))
+    copies.push(before)
+    for other in ["", "0", "A", " "] {
+      copies += ["{before}{other}{rest}", "{before}{other}{after}"]
+    }
+  }
+
+  copies.filter(it => it != cursor and it != "")
+}
+
+// The test below gives each of these a second page.
+const long_reports: List<Text> = [
+  `{"op":"pairs"}`,
+  `{"op":"pairs","status":"disputed"}`,
+  `{"op":"unpaired"}`,
+  `{"op":"unpaired","status":"unmatched"}`,
+  `{"op":"history"}`,
+  `{"op":"history","pair":1}`,
+  `{"op":"history","side":"bank","id":"B001"}`,
+  `{"op":"history","side":"partner","id":"P001"}`,
+  `{"op":"disputes"}`,
+]
+
+const short_reports: List<Text> = [
+  `{"op":"pairs","status":"matching"}`,
+  `{"op":"unpaired","status":"ambiguous"}`,
+  `{"op":"history","pair":2}`,
+  `{"op":"history","side":"bank","id":"B002"}`,
+  `{"op":"history","side":"partner","id":"B001"}`,
+]
+
+fn items_of(request: Str, connection: Str) -> Set<Text> {
+  page = ask(connection, request)
+  Set.of(page.at("items").items().map(item => item.json()))
+}
+
+test "a cursor leads on in the report that gave it, and any other use of it is refused" {
+  set_time_limit(120s)
+  with_server(() => {
+    _ = ask("bank", list(trades("B", 1_002)))
+    _ = ask("acme", list(trades("P", 501)))
+    for n in 1..=501 {
+      for pair in [1, n] { _ = ask("bank", dispute(pair, 1, 1, "reason {n}")) }
+    }
+
+    _ = ask("zenith", hello(:bank, "zenith", "token-of-the-bank-0"))
+    for request in long_reports {
+      // Either side may follow it.
+      next = next_of(request)
+      second = items_of(with_cursor(request, next), "acme")
+      expect not second.is_empty() and not second.has_any(items_of(request, "bank"))
+
+      others = (long_reports + short_reports).filter(other => other != request)
+      misplaced = others.map(other => with_cursor(other, next))
+      damaged = damaged_copies(next).map(cursor => with_cursor(request, cursor))
+      for line in misplaced + damaged {
+        expect (line, outcome(send("bank", line))) == (line, "bad_request")
+      }
+
+      expect outcome(send("zenith", with_cursor(request, next))) == "bad_request"
+    }
+  })
+}
