@@ -22,6 +22,7 @@
 16. Of a request's new pairs, the history shows exactly those that it named as `by_hand`.
 17. Nothing that the other side lists makes the server pair two records that a side has rejected.
 18. Whether a side's `unpair` gets `too_many` depends only on its own rejections.
+19. A cursor is either followed or refused, and never sends its caller back to the top.
 
 ## Other rules
 - A record with any field besides its id and the eleven terms is refused, so that no term goes uncompared.

@@ -136,23 +136,24 @@ test "one book's rejection doesn't keep another's records apart, and is only end
   })
 }
 
-test "a page doesn't run on into another book, even with that book's cursor" {
+test "a page doesn't run on into another book, and that book's cursor is refused" {
   set_time_limit(120s)
   op = each("unpaired", "history")
   check_books_are_apart(transcript => {
-    var cursors = List<Text>()
+    var cursors = Map<Partner, Text>()
     for partner in Partner.all {
       transcript.sign_in(partner)
       records = List.filled_by(501, i => swap(:partner, "{partner.name} {i}"))
       _ = transcript.ask(partner, :partner, list(records))
       first = transcript.ask(partner, :partner, json.object().put("op", op).finish())
-      cursors.push(first.at("next").text())
+      cursors[partner] = first.at("next").text()
     }
 
     for partner in Partner.all {
-      for cursor in cursors {
+      for source, cursor in cursors {
         request = json.object().put("op", op).put("cursor", cursor).finish()
-        _ = transcript.ask(partner, :partner, request)
+        expect outcome(transcript.send(partner, :partner, request))
+          == if source == partner { "ok" } else { "bad_request" }
       }
     }
   })

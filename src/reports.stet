@@ -2,6 +2,7 @@
 import json { Json }
 import time
 import ./access { Caller }
+import ./cursors { Report }
 import ./events { Event, EventNumber }
 import ./pairs { Answer, Pair, PairNumber, Revisions, Status }
 import ./protocol { DisputesQuery, HistoryQuery, PairsQuery, UnpairedQuery }
@@ -133,24 +134,28 @@ fn pair_view(number: PairNumber, pair: Pair) -> PairView {
 
 pub fn pairs_page(state: State, caller: Caller, query: PairsQuery) -> Page<PairView> {
   // **Only the caller's own pairs are shown.**
-  claim every item in result.items {
-    any key: PairKey {
-      key.0 == caller.partner
-        and state.pairs.row(key) is some(pair)
-        and identical(item, pair_view(key.1, pair))
+  claim if succeeds {
+    every item in result.items {
+      any key: PairKey {
+        key.0 == caller.partner
+          and state.pairs.row(key) is some(pair)
+          and identical(item, pair_view(key.1, pair))
+      }
     }
   }
 
+  report = Report.pairs(query.status)
+  position = report.position_of(caller, query.cursor)
   page = match query.status {
     none => state.pairs.all()
       .under(caller.partner)
-      .page(query.cursor, page_size, (key, pair) => pair_view(key.1, pair))
+      .page(position, page_size, (key, pair) => pair_view(key.1, pair))
     some(status) => state.pairs
       .all_with_key(it => it.status, (caller.partner, status.name))
-      .page(query.cursor, page_size, (key, pair) => pair_view(key.1, pair))
+      .page(position, page_size, (key, pair) => pair_view(key.1, pair))
   }
 
-  Page { items: page.items, next: page.next }
+  Page { items: page.items, next: page.next.map(next => report.cursor_at(caller, next)) }
 }
 
 // ## Unpaired records
@@ -234,21 +239,24 @@ fn unpaired_view(state: State, partner: Str, side: Side, unpaired: Unpaired) -> 
 
 pub fn unpaired_page(state: State, caller: Caller, query: UnpairedQuery) -> Page<UnpairedView> {
   // **Only records in the caller's own book are shown.**
-  claim every item in result.items {
-    any key: RecordKey {
-      key.0 == caller.partner
-        and state.unpaired.row(key) is some(row)
-        and identical(item, unpaired_view(state, caller.partner, owner_of(key), row))
+  claim if succeeds {
+    every item in result.items {
+      any key: RecordKey {
+        key.0 == caller.partner
+          and state.unpaired.row(key) is some(row)
+          and identical(item, unpaired_view(state, caller.partner, owner_of(key), row))
+      }
     }
   }
 
+  report = Report.unpaired(query.status)
+  position = report.position_of(caller, query.cursor)
   page = match query.status {
-    none => state.unpaired.all()
-      .under(caller.partner)
-      .page(query.cursor, page_size, (key, row) => (key, row))
+    none =>
+      state.unpaired.all().under(caller.partner).page(position, page_size, (key, row) => (key, row))
     some(status) => state.unpaired
       .all_with_key(it => it.status, (caller.partner, status.name))
-      .page(query.cursor, page_size, (key, row) => (key, row))
+      .page(position, page_size, (key, row) => (key, row))
   }
 
   prove every (key, row) in page.items {
@@ -257,7 +265,7 @@ pub fn unpaired_page(state: State, caller: Caller, query: UnpairedQuery) -> Page
 
   Page {
     items: page.items.map(((key, row)) => unpaired_view(state, caller.partner, owner_of(key), row)),
-    next: page.next,
+    next: page.next.map(next => report.cursor_at(caller, next)),
   }
 }
 
@@ -330,23 +338,26 @@ pub fn history_page(state: State, caller: Caller, query: HistoryQuery) -> Page<E
     }
   }
 
+  report = Report.history(query.pair, query.side, query.id)
+  position = report.position_of(caller, query.cursor)
+
   // Events are counted from 1, so all of them come after 0.
   start = (caller.partner, query.after else 0)
   page = match (query.pair, query.side, query.id) {
     (none, none, none) => state.events.all()
       .under(caller.partner)
       .after(start)
-      .page(query.cursor, page_size, (key, event) => (key, event))
+      .page(position, page_size, (key, event) => (key, event))
     (some(pair), none, none) => state.events
       .all_with_key(it => it.pair, (caller.partner, pair))
       .under(caller.partner)
       .after(start)
-      .page(query.cursor, page_size, (key, event) => (key, event))
+      .page(position, page_size, (key, event) => (key, event))
     (none, some(side), some(id)) => state.events
       .all_with_key(it => it.record, record_key(caller.partner, side, id))
       .under(caller.partner)
       .after(start)
-      .page(query.cursor, page_size, (key, event) => (key, event))
+      .page(position, page_size, (key, event) => (key, event))
     else => fail Refusal(:bad_request, "give either a pair, or a side with an id, or none of them")
   }
 
@@ -355,7 +366,10 @@ pub fn history_page(state: State, caller: Caller, query: HistoryQuery) -> Page<E
   // A proof doesn't know which rows an index on disk has.
   if page.items.any(((key, _)) => key.0 != caller.partner) { panic("that's another book's event") }
 
-  Page { items: page.items.map(((key, event)) => event_view(key.1, event)), next: page.next }
+  Page {
+    items: page.items.map(((key, event)) => event_view(key.1, event)),
+    next: page.next.map(next => report.cursor_at(caller, next)),
+  }
 }
 
 // ## Open disputes
@@ -383,18 +397,22 @@ fn dispute_view(state: State, key: RecordKey, dispute: Dispute) -> DisputeView {
 
 pub fn disputes_page(state: State, caller: Caller, query: DisputesQuery) -> Page<DisputeView> {
   // **Only the disputes in the caller's own book are shown.**
-  claim every item in result.items {
-    any key: RecordKey {
-      key.0 == caller.partner
-        and state.disputes.row(key) is some(dispute)
-        and identical(item, dispute_view(state, key, dispute))
+  claim if succeeds {
+    every item in result.items {
+      any key: RecordKey {
+        key.0 == caller.partner
+          and state.disputes.row(key) is some(dispute)
+          and identical(item, dispute_view(state, key, dispute))
+      }
     }
   }
 
+  report = Report.disputes
+  position = report.position_of(caller, query.cursor)
   page = state.disputes
     .all_by(it => it.opening)
     .under(caller.partner)
-    .page(query.cursor, page_size, (key, dispute) => (key, dispute))
+    .page(position, page_size, (key, dispute) => (key, dispute))
 
   // A proof doesn't know which rows are on a page that's in an index's order.
   if page.items.any(((key, _)) => key.0 != caller.partner) {
@@ -403,6 +421,6 @@ pub fn disputes_page(state: State, caller: Caller, query: DisputesQuery) -> Page
 
   Page {
     items: page.items.map(((key, dispute)) => dispute_view(state, key, dispute)),
-    next: page.next,
+    next: page.next.map(next => report.cursor_at(caller, next)),
   }
 }

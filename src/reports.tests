@@ -133,10 +133,11 @@ test "a cursor leads on in the report that gave it, and any other use of it is r
       for pair in [1, n] { _ = ask("bank", dispute(pair, 1, 1, "reason {n}")) }
     }
 
+    given = long_reports.map(request => (request, next_of(request)))
+    restart()
     _ = ask("zenith", hello(:bank, "zenith", "token-of-the-bank-0"))
-    for request in long_reports {
+    for (request, next) in given {
       // Either side may follow it.
-      next = next_of(request)
       second = items_of(with_cursor(request, next), "acme")
       expect not second.is_empty() and not second.has_any(items_of(request, "bank"))
 
