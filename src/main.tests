@@ -230,6 +230,40 @@ test "a string with an exponent is refused, but a JSON number may have one" {
   })
 }
 
+test "a no-break space in a name is a plain one, but a zero-width space isn't" {
+  pasted = WrittenRecord {
+    ..trade("P1"),
+    index: "Term\u{a0}SOFR\u{a0}",
+    product: "interest\u{202f}rate swap",
+    currency: "USD\u{a0}",
+    frequency: "\u{3000}",
+  }
+
+  typed = WrittenRecord {
+    ..trade("P1"),
+    index: "Term SOFR ",
+    product: "interest rate swap",
+    currency: "USD ",
+    frequency: " ",
+  }
+
+  with_server(() => {
+    _ = ask("bank", list([WrittenRecord { ..trade("B1"), index: "TERM SOFR" }]))
+    _ = ask("acme", list([pasted]))
+    expect pairs() == ["1 B1 P1 matching"]
+
+    found = ask("acme", find(:partner, "P1"))
+    terms = found.at("paired").at("records").at("partner").at("terms")
+    expect ["index", "product", "currency"].map(name => terms.at(name).text())
+      == ["TERM SOFR", "IRS", "USD"]
+    expect terms.get("frequency") is none
+    expect ask("acme", list([typed])).at("amended").int() == 0
+
+    _ = ask("acme", list([WrittenRecord { ..typed, index: "Term SOFR\u{200b}" }]))
+    expect pairs() == ["1 B1 P1 differing"]
+  })
+}
+
 test "a long report comes in pages" {
   with_server(() => {
     _ = ask("acme", list(List.filled_by(501, i => swap(:partner, i.zero_pad(3)))))

@@ -1,5 +1,5 @@
 // Starts the real main on data that was saved before there were histories and lists of disputes,
-// and before a rejection said whose it was.
+// before a rejection said whose it was, and before a no-break space counted as a space.
 import system
 import server/listener
 import server/saved_state
@@ -7,12 +7,14 @@ import server/scenarios { close, power_loss, send_sigterm, start }
 import server/store
 import ./client { accept, ask, dispute, find, hello, list, pair_up, send, sign_in, unpair }
 import ./main
+import ./normalize { WrittenRecord }
 import ./pairs { Answer, Pair, Verdict }
 import ./records { Record, RecordId, Unpaired }
-import ./samples { swap }
+import ./samples { swap, trade }
 import ./sides { BySide }
 import ./state { Book, PairIndexes, PairKey, RejectionKey, UnpairedIndexes }
 import ./talk
+import ./terms { Terms }
 
 with scenarios
 
@@ -173,6 +175,22 @@ test "an old rejection ends when its records are paired by hand" {
     _ = ask("partner", list([swap(:partner, "P1")]))
     _ = ask("bank", list([swap(:bank, "B1")]))
     expect ask("bank", find(:bank, "B1")).at("paired").at("pair").int() == 3
+  })
+}
+
+test "a record that was saved with a no-break space stays as it is until it's next sent" {
+  ours = WrittenRecord { ..trade("B1"), index: "TERM SOFR" }
+  theirs = WrittenRecord { ..trade("P1"), index: "Term\u{a0}SOFR" }
+  as_saved = Terms { ..theirs.normalize(:partner), index: "TERM\u{a0}SOFR" }
+  pair = Pair(BySide { bank: Record("B1", ours.normalize(:bank)), partner: Record("P1", as_saved) })
+  with_old_data([pair], () => {
+    start_new_build()
+    expect send("bank", find(:bank, "B1"))
+      .contains(`"pair":1,"revisions":{"bank":1,"partner":1},"status":"differing"`)
+
+    expect ask("partner", list([theirs])).at("amended").int() == 1
+    expect send("bank", find(:bank, "B1"))
+      .contains(`"pair":1,"revisions":{"bank":1,"partner":2},"status":"matching"`)
   })
 }
 
