@@ -2,6 +2,7 @@
 // since a wrong guess could make two different contracts look the same.
 import json { Json }
 import time
+import unicode
 import ./records { RecordId }
 import ./refusal { Refusal }
 import ./sides { Side }
@@ -107,7 +108,7 @@ fn WrittenRecord.label(self, term: Term, text: Str) -> Label? {
 
 // Hyphens are kept, since one may be a minus sign, as in "SOFR -10".
 fn fold(text: Str) -> Text {
-  text.replace("_", " ").upper_ascii().words().list().join(" ")
+  unicode.words(text.replace("_", " ").upper_ascii()).join(" ")
 }
 
 // A name that isn't here is still accepted, and is only equal to itself.

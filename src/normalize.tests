@@ -138,10 +138,38 @@ test "two names become the same only if they mean the same, and only in their ow
 }
 
 test "a name loses nothing but its case and its spacing" (text: Text) {
-  expect fold(text).words().list() == text.upper_ascii().split_in(spacing).filter(it => it != "")
+  plain =
+    text.char_list().map(it => if it == '_' or spaces.has(it) { " " } else { "{it}" }).join("")
+  expect fold(text) == plain.upper_ascii().split(' ').filter(it => it != "").join(" ")
 }
 
-const spacing = ascii_set("_ \t\n\r\x0c")
+// All that have Unicode's White_Space property.
+const spaces: List<Char> = [
+  '\t', '\n', '\u{b}', '\u{c}', '\r', ' ', '\u{85}', '\u{a0}', '\u{1680}', '\u{2000}', '\u{2001}',
+  '\u{2002}', '\u{2003}', '\u{2004}', '\u{2005}', '\u{2006}', '\u{2007}', '\u{2008}', '\u{2009}',
+  '\u{200a}', '\u{2028}', '\u{2029}', '\u{202f}', '\u{205f}', '\u{3000}',
+]
+
+test "any white space is a plain space in a name, a currency or a direction" {
+  space = each(spaces)
+  record = WrittenRecord {
+    ..swap(:bank, "x"),
+    product: "interest{space}rate {space}swap",
+    direction: "{space}pay",
+    currency: "USD{space}",
+    index: "{space}SOFR{space}",
+    frequency: "quarterly{space}",
+    day_count: "{space}A/360",
+  }
+
+  expect record.normalize(:bank) == swap(:bank, "x").normalize(:bank)
+}
+
+test "a number or a date can't have a no-break space" {
+  expect notional(:string(each("100\u{a0}", "1\u{202f}000"))) is none
+  expect rate("3.25\u{a0}%") is none
+  expect date("2026-11-02\u{a0}") is none
+}
 
 // ## Numbers and dates
 
