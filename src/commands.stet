@@ -67,6 +67,7 @@ pub fn replace_list(
 ) -> ListChanges {
   claim if succeeds { rights.is_edit_by(old state, state, caller) }
   claim ties.rejects_only(old state, state, none)
+  claim rejections.are_kept(old state, state, caller.side.other())
   claim if succeeds and (old state).is_valid() {
     ties.are_unbroken(state, caller.partner, (old state).book(caller.partner).last_pair)
   }
@@ -148,6 +149,7 @@ pub fn replace_list(
 fn withdraw(edit state: State, caller: Caller, id: RecordId) {
   claim if succeeds { rights.is_edit_by(old state, state, caller) }
   claim ties.rejects_only(old state, state, none)
+  claim rejections.are_kept(old state, state, caller.side.other())
   claim every key: PairKey {
     if (old state).pairs.row(key) is some(was) and state.pairs.row(key) is none {
       was.records.of(caller.side).id == id
@@ -184,6 +186,7 @@ fn forget_rejections(edit state: State, caller: Caller, id: RecordId) {
   claim identical(state, State { ..old state, rejections: state.rejections })
   claim rights.keeps_other_books(old state, state, caller.partner)
   claim ties.rejects_only(old state, state, none)
+  claim rejections.are_kept(old state, state, caller.side.other())
 
   (own, other) = (record_key(caller.partner, caller.side, id), caller.side.other())
   for (key, rejection) in state.rejections.all_with_key(it => it.record, own).to_list() {
@@ -568,6 +571,11 @@ pub fn unpair(
 
   claim if succeeds and (old state).is_valid() {
     repeats.notes_endings(old state, state, caller.partner, caller.side.other())
+  }
+
+  claim if succeeds {
+    ties.rejection_of(old state, caller.partner, request.pair) is some(key)
+      and state.rejections.row(key)?.by == caller.side
   }
 
   // **Only the caller's own rejections can stop it from ending a pair that isn't agreed.**

@@ -7,7 +7,7 @@ import ./records { Ending, FormerPair, Record, RecordId, Standing, Unpaired }
 import ./repeats
 import ./rights
 import ./sides { BySide, Side }
-import ./state { record_key, RecordKey, State }
+import ./state { have_own_ids, record_key, RecordKey, State }
 import ./ties
 
 // Pairs what can be paired, and says where each other record stands. Call it after any change to a
@@ -79,11 +79,20 @@ fn set_standings(edit state: State, partner: Str, pool: Pool, candidates: Candid
 
 fn rejected_links(state: State, partner: Str, pool: Pool) -> Set<Link> {
   claim are_rejections_of(state, partner, pool, result)
+  claim if have_own_ids(pool.bank) and have_own_ids(pool.partner) {
+    has_every_rejection(state, partner, pool, result)
+  }
 
   positions = pool.map(positions_by_id)
   var links = Set<Link>()
-  for (_, bank_id, partner_id) in state.rejections.all().under(partner).keys() {
+  keys = state.rejections.all().under(partner).keys()
+  for at, (_, bank_id, partner_id) in keys {
     invariant are_rejections_of(state, partner, pool, links)
+    invariant every (_, b, p) in keys[..at] {
+      if positions.bank.get(b) is some(b_at) and positions.partner.get(p) is some(p_at) {
+        links.has(Link { bank: b_at, partner: p_at })
+      }
+    }
 
     // A record that has been paired or withdrawn since isn't in the pool.
     bank_at = positions.bank.get(bank_id) else continue
@@ -96,6 +105,9 @@ fn rejected_links(state: State, partner: Str, pool: Pool) -> Set<Link> {
 
 fn positions_by_id(records: List<Record>) -> Map<RecordId, Size> {
   claim every id, at in result { at < records.size and records[at].id == id }
+  claim if have_own_ids(records) {
+    every at, record in records { result.get(record.id) == at }
+  }
 
   var positions = Map<RecordId, Size>()
   for at, record in records { positions[record.id] = at }

@@ -222,9 +222,26 @@ pub fn State.pair(self, partner: Str, number: PairNumber) -> Pair fails Refusal 
 
 // In the order of their ids.
 pub fn State.unpaired_of(self, partner: Str, side: Side) -> List<Record> {
-  claim if @is_valid() { @has_just_unpaired(partner, side, result) }
+  claim if @is_valid() {
+    @has_just_unpaired(partner, side, result) and have_own_ids(result)
+  }
 
-  @unpaired.all().under((partner, side.name)).values().map(row => row.record)
+  rows = @unpaired.all().under((partner, side.name)).to_list()
+  prove every later in 0..rows.size {
+    every earlier in 0..later { rows[earlier].0 < rows[later].0 }
+  }
+
+  prove if @is_valid() {
+    every (key, row) in rows { key == record_key(partner, side, row.record.id) }
+  }
+
+  rows.map(((_, row)) => row.record)
+}
+
+pub spec fn have_own_ids(records: [Record]) -> Bool {
+  every later in 0..records.size {
+    every earlier in 0..later { records[earlier].id != records[later].id }
+  }
 }
 
 pub spec fn State.has_just_unpaired(self, partner: Str, side: Side, records: [Record]) -> Bool {
@@ -253,7 +270,9 @@ pub fn State.records_of(self, partner: Str, side: Side) -> Map<RecordId, Record>
   }
 
   prove every id: RecordId {
-    if @record(partner, side, id) is some(record) { paired.has(record) or unpaired.has(record) }
+    if @is_valid() and @record(partner, side, id) is some(record) {
+      paired.has(record) or unpaired.has(record)
+    }
   }
 
   Map.of(paired + unpaired, record => (record.id, record))

@@ -18,6 +18,7 @@ import ./history
 import ./protocol { Greeting, HistoryQuery, Request }
 import ./records { RecordId }
 import ./refusal { Refusal }
+import ./rejections
 import ./repeats
 import ./reports
 import ./rights
@@ -218,6 +219,11 @@ fn carry_out(edit state: State, caller: Caller, command: Command, time: Moment) 
     }
 
     ties.rejects_only(old state, state, asked)
+  }
+
+  // **Nothing that one side lists ends the other's rejections,** so the server keeps heeding them.
+  claim if command is :list(_, _, _) | :amend(_) {
+    rejections.are_kept(old state, state, caller.side.other())
   }
 
   // **An amendment by either side reopens the saved pair,** whichever request made it.

@@ -5,13 +5,14 @@ import ./records { Record, RecordId }
 import ./sides { BySide, Side }
 import ./state { record_key, RejectionKey, State }
 
-// **Each pair with a number above `last` is a likely match, and had no equally good rival.** A
-// rival is a record that's still unpaired, or that went into another of these pairs without being
-// closer to its own partner.
+// **Each pair with a number above `last` is a likely match that nobody has rejected, and had no
+// equally good rival.** A rival is a record that's still unpaired, or that went into another of
+// these pairs without being closer to its own partner.
 pub spec fn are_unbroken(state: State, partner: Str, last: Int) -> Bool {
   every number: PairNumber {
     if number > last and state.pairs.row((partner, number)) is some(pair) {
       gap(pair.records) <= 4
+        and not is_rejected(state, partner, pair.records)
         and has_no_rival(state, partner, last, pair.records, :bank)
         and has_no_rival(state, partner, last, pair.records, :partner)
     }
@@ -58,8 +59,11 @@ pub spec fn is_as_good(
   instead: BySide<Record>,
   chosen: BySide<Record>,
 ) -> Bool {
-  gap(instead) <= gap(chosen)
-    and state.rejections.row((partner, instead.bank.id, instead.partner.id)) is none
+  gap(instead) <= gap(chosen) and not is_rejected(state, partner, instead)
+}
+
+pub spec fn is_rejected(state: State, partner: Str, records: BySide<Record>) -> Bool {
+  state.rejections.row((partner, records.bank.id, records.partner.id)) is not none
 }
 
 pub spec fn with_rival(chosen: BySide<Record>, side: Side, rival: Record) -> BySide<Record> {

@@ -26,6 +26,16 @@ spec fn are_rejections_of(state: State, partner: Str, pool: Pool, links: Set<Lin
   }
 }
 
+spec fn has_every_rejection(state: State, partner: Str, pool: Pool, links: Set<Link>) -> Bool {
+  every b in 0..pool.bank.size {
+    every p in 0..pool.partner.size {
+      if state.rejections.row((partner, pool.bank[b].id, pool.partner[p].id)) is not none {
+        links.has(Link { bank: b, partner: p })
+      }
+    }
+  }
+}
+
 spec fn is_chosen(pool: Pool, candidates: Candidates, b: Size, p: Size) -> Bool {
   b < pool.bank.size
     and p < pool.partner.size
@@ -78,6 +88,7 @@ spec fn is_outcome(before: State, after: State, partner: Str, pool: Pool, found:
     and found.candidates.bank.size == pool.bank.size
     and found.candidates.partner.size == pool.partner.size
     and are_rejections_of(before, partner, pool, found.rejected)
+    and has_every_rejection(before, partner, pool, found.rejected)
     and found.breaks_no_tie()
     and has_joined(before, after, partner, pool, found.candidates, pool.bank.size)
 }
@@ -98,6 +109,7 @@ proof fn joining_breaks_no_tie(
       if is_chosen(pool, found.candidates, b, p) {
         chosen = BySide { bank: pool.bank[b], partner: pool.partner[p] }
         ties.gap(chosen) <= 4
+          and not ties.is_rejected(after, partner, chosen)
           and ties.has_no_rival(after, partner, last, chosen, :bank)
           and ties.has_no_rival(after, partner, last, chosen, :partner)
       }
@@ -122,6 +134,7 @@ proof fn choice_has_no_rival(
 
   spec chosen = BySide.facing(side, pool.of(side)[at], pool.of(side.other())[other])
   claim ties.gap(chosen) <= 4
+    and not ties.is_rejected(after, partner, chosen)
     and ties.has_no_rival(after, partner, before.book(partner).last_pair, chosen, side)
 
   prove found.are_chosen(side.other(), other, at)
