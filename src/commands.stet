@@ -312,8 +312,10 @@ pub fn accept(edit state: State, caller: Caller, acceptance: Acceptance) -> List
       state.pairs.row(key)?.records == (old state).pairs.row(key)?.records
     }
 
-    // The pairs so far were valid, and have been answered in order.
+    // The pairs so far were valid.
     invariant rights.are_acceptable(old state, caller.partner, acceptance.pairs[..at])
+
+    // They have been answered in order.
     invariant are_answers_to(state, caller.partner, acceptance.pairs[..at], answered)
     invariant every done in acceptance.pairs[..at] {
       state.pairs.row((caller.partner, done.pair)) is some(pair)
