@@ -1,7 +1,7 @@
 # Notes
 
 ## Open questions
-- **What should `pair_many` do with entries that give one record two counterparts,** such as B1/P1 and B1/P2? Each would be taken alone, so its ticket would pair both, which rule 1 forbids. The request gets `conflict`, naming the first entry that clashes with an earlier one. An entry that would be refused alone is reported instead, wherever it comes.
+None.
 
 ## Rules that must always hold
 1. A record is paired with at most one record, which belongs to the other side.
@@ -37,7 +37,9 @@
 - A dispute that's closed and then made again is a new one, with a new age. That goes for one from before the history too.
 - An event's time is rounded down to the second, and ids are ordered by their bytes.
 - A `pair_many` may name the same two records more than once. Each of those entries is judged and answered, and they make one pair, numbered where it first comes.
+- A `pair_many` whose entries give one record two counterparts names, in its `conflict`, the first entry that clashes with an earlier one.
 - An `id` that no record could have, being empty or too long, gets `bad_request` from `history`, as it does from `find`.
+- A cursor has a checksum against damage, but it isn't secret or signed. One that a client builds for itself may start anywhere in that report, within its own book.
 - A list overrides amendments: if it has a record's older terms, that's another amendment.
 - The agreed date is the one that both lists give, and the server pairs records only while they do.
 - Until the other side has followed a correction, each list with an earlier date than the shared one needs `corrects` again.

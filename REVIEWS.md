@@ -1,5 +1,7 @@
 # Reviews
 
+The owner has since settled every question below. Points 3, 5, 6, 8 and 11 are fixed. The other six stay as they are, and so does the `conflict` for a `pair_many`'s clashing entries.
+
 ## 2027-01-07, at bd0bba0, after `pair_many` was added
 
 **No bug was found.**
