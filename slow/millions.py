@@ -11,7 +11,7 @@ import tempfile
 import time
 
 sys.path.insert(0, os.path.join(os.path.dirname(os.path.abspath(__file__)), "..", "test"))
-from largest import MAX_RECORDS, Client, own_terms, record, seen, start_server
+from harness import MAX_RECORDS, Client, own_terms, record, seen, start_server
 
 ROUNDS = 50
 MEMORY_MB = 2_000

@@ -10,7 +10,7 @@ import sys
 import tempfile
 
 sys.path.insert(0, os.path.join(os.path.dirname(os.path.abspath(__file__)), "..", "test"))
-from largest import Client, own_terms, record, start_server
+from harness import Client, own_terms, record, start_server
 
 MAX_REJECTIONS = 100_000
 SPARES = range(3, 503)

@@ -3,7 +3,7 @@
 import random
 import time
 
-from largest import MAX_RECORDS, Client, open_book, own_terms, record, run
+from harness import MAX_RECORDS, Client, open_book, own_terms, record, run
 
 
 def twins_book():

@@ -2,7 +2,7 @@
 """Runs the largest pair_many requests through the built server."""
 import time
 
-from largest import MAX_RECORDS, Client, open_book, record, start_server
+from harness import MAX_RECORDS, Client, open_book, record, start_server
 
 SWAP = {
     "product": "IRS",
