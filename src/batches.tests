@@ -1,8 +1,7 @@
 // Sends batches of acceptances to the real main, of each size up to `max_size` and in any order.
 import sim { one_of }
 import server/scenarios
-import ./client { accept, ask, dispute, list, outcome, send, sign_in }
-import ./main
+import ./client { accept, ask, connection_of, dispute, list, outcome, send, with_server }
 import ./normalize { WrittenRecord }
 import ./samples { swap }
 import ./sides { BySide, Side }
@@ -20,7 +19,7 @@ fn list_records(side: Side) {
     WrittenRecord { ..swap(side, number.zero_pad(2)), rate: "{number}%", index }
   })
 
-  _ = ask(side.name, list(records))
+  _ = ask(connection_of(side), list(records))
 }
 
 type Verdicts = BySide<Map<Int, Text>>
@@ -62,16 +61,13 @@ fn check_refusal(side: Side, batch: [Int]) {
   ])
 
   seen[at] = mistake
-  expect (seen, outcome(send(side.name, accept(seen)))) == (seen, code)
+  expect (seen, outcome(send(connection_of(side), accept(seen)))) == (seen, code)
 }
 
 test "a batch is taken whole if its pairs are valid, and otherwise changes nothing" (_seed: u64) {
   set_time_limit(120s)
-  scenarios.run(main.main, settings: client.settings, () => {
-    for side in Side.all {
-      sign_in(side.name, side)
-      list_records(side)
-    }
+  with_server(() => {
+    for side in Side.all { list_records(side) }
 
     var verdicts: Verdicts = BySide { bank: Map(), partner: Map() }
     for size in 0..=max_size {
@@ -81,14 +77,14 @@ test "a batch is taken whole if its pairs are valid, and otherwise changes nothi
       for number in batch {
         if Sim.below(3) > 0 { continue }
         objector = one_of(Side.all)
-        _ = ask(objector.name, dispute(number, 1, 1, "why"))
+        _ = ask(connection_of(objector), dispute(number, 1, 1, "why"))
         verdicts.of(objector)[number] = "disputed"
       }
 
       if size > 0 { check_refusal(side, batch) }
       expect saved_verdicts() == verdicts
 
-      reply = ask(side.name, accept(batch.map(number => (number, 1, 1))))
+      reply = ask(connection_of(side), accept(batch.map(number => (number, 1, 1))))
       for number in batch { verdicts.of(side)[number] = "accepted" }
       expect reply.root().items().map(item => (item.at("pair").int(), item.at("status").text()))
         == batch.map(number => (number, "{status(verdicts, number)}"))

@@ -19,14 +19,6 @@ with scenarios
 // One name begins with the other, which a careless search by prefix would confuse.
 type Partner = acme | acme_west
 
-const settings: List<Text> = [
-  "--listen",
-  "127.0.0.1:8090",
-  "NO_TLS=1",
-  "BANK_TOKENS=docs:the-token-of-the-bank",
-  "PARTNER_TOKENS=acme:the-token-of-acme,acme_west:the-token-of-acme_west",
-]
-
 data Exchange { partner: Partner, side: Side, request: Text, reply: Text }
 type Transcript { exchanges: List<Exchange> = [] }
 
@@ -54,12 +46,8 @@ fn Transcript.ask(edit self, partner: Partner, side: Side, request: Str) -> json
   json.parse(json.parse(reply).at("ok").json())
 }
 
-fn good_hello(partner: Partner, side: Side) -> Text {
-  hello(side, partner.name, "the-token-of-{if side is :bank { "the-bank" } else { partner.name }}")
-}
-
 fn Transcript.sign_in(edit self, partner: Partner) {
-  for side in Side.all { _ = @ask(partner, side, good_hello(partner, side)) }
+  for side in Side.all { _ = @ask(partner, side, hello(side, partner.name)) }
 }
 
 const ids: List<RecordId> = ["x", "y", "z"]
@@ -96,13 +84,13 @@ fn Transcript.read_everything(edit self, partner: Partner) {
 
 fn check_books_are_apart(scene: fn(edit Transcript)) {
   var together = Transcript {}
-  scenarios.run(main.main, settings: settings, () => {
+  scenarios.run(main.main, settings: client.settings, () => {
     scene(edit together)
     for partner in Partner.all { together.read_everything(partner) }
   })
 
   for partner in Partner.all {
-    scenarios.run(main.main, settings: settings, () => {
+    scenarios.run(main.main, settings: client.settings, () => {
       for it in together.exchanges.filter(it => it.partner == partner) {
         expect (it.request, send_as(partner, it.side, it.request)) == (it.request, it.reply)
       }
@@ -228,7 +216,7 @@ fn mistype(line: Str) -> Text {
 
 // Returns a hello that names this caller, and may be refused.
 fn any_hello(partner: Partner, side: Side) -> Text {
-  good = good_hello(partner, side)
+  good = hello(side, partner.name)
   if Sim.below(2) == 0 { return mistype(good) }
   one_of([
     good,
@@ -247,9 +235,9 @@ fn any_hello(partner: Partner, side: Side) -> Text {
 }
 
 test "whatever a connection sends, a list is only for the caller that it last named" (_seed: u64) {
-  scenarios.run(main.main, settings: settings, () => {
+  scenarios.run(main.main, settings: client.settings, () => {
     var partner = one_of(Partner.all), side = one_of(Side.all)
-    var lines = "{good_hello(partner, side)}\n"
+    var lines = "{hello(side, partner.name)}\n"
     for _ in 0..4 {
       lines.add("{list([swap(side, "{side.name} in {partner.name}")])}\n")
       if Sim.below(2) == 0 {
@@ -302,9 +290,9 @@ fn requests_with(fields: [Str]) -> List<Text> {
 
 test "any request with a token closes the connection, whatever the token is" {
   field = each(`"token":"x"`, `"token":null`, `"tok\u0065n":[1]`, `"token":1,"token":2`)
-  scenarios.run(main.main, settings: settings, () => {
+  scenarios.run(main.main, settings: client.settings, () => {
     for at, line in requests_with([field]) {
-      lines = [good_hello(:acme, :bank), line, list([swap(:bank, "x")])]
+      lines = [hello(:bank, "acme"), line, list([swap(:bank, "x")])]
       reply = write_bytes("hasty {at}", "{lines.join("\n")}\n", 5s)
       expect (line, reply.bytes().utf8_lossy().lines().map(outcome))
         == (line, ["ok", "bad_request"])
@@ -320,7 +308,7 @@ test "a connection stays open after a blank line, or any request with a bad fiel
     `"note":{"token":"x"}`,
     `"cursor":"","cursor":""`,
   ])
-  scenarios.run(main.main, settings: settings, () => {
+  scenarios.run(main.main, settings: client.settings, () => {
     var transcript = Transcript {}
     transcript.sign_in(:acme)
     for line in bad_requests + ["", " \t", "\r"] {

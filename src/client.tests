@@ -1,6 +1,7 @@
 // A client for tests that run the real main on a simulated network, disk and clock.
 import json
-import server/scenarios { close, send_sigterm, start, write_bytes_until }
+import server/scenarios { close, power_loss, send_sigterm, start, write_bytes_until }
+import ./main
 import ./normalize { WrittenRecord }
 import ./protocol { Acceptance, HandBatch, HandPair, HandPairs, Request, SeenPair }
 import ./records { RecordId }
@@ -10,8 +11,9 @@ pub const settings: List<Text> = [
   "--listen",
   "127.0.0.1:8090",
   "NO_TLS=1",
-  "BANK_TOKENS=docs:token-of-the-bank-0",
-  "PARTNER_TOKENS=acme:token-of-acme-00000,zenith:token-of-zenith-000",
+  "BANK_TOKENS=docs:the-token-of-the-bank",
+  "PARTNER_TOKENS=acme:the-token-of-acme,acme_west:the-token-of-acme_west,"
+    + "zenith:the-token-of-zenith",
 ]
 
 // Sends a line on the named connection, which stays open. Returns the reply, which is empty if
@@ -21,32 +23,50 @@ pub fn send(connection: Str, line: Str) -> Text {
   reply.bytes().utf8_lossy().trim_end()
 }
 
-pub fn hello(side: Side, partner: Str, token: Str) -> Text {
+// It has the caller's own token, unless it's given another.
+pub fn hello(side: Side, book_name: Str, token: Text? = none) -> Text {
+  owner = if side is :bank { "the-bank" } else { book_name }
   json.object()
     .put("op", "hello")
     .put("side", side.name)
-    .put("partner", partner)
-    .put("token", token)
+    .put("partner", book_name)
+    .put("token", token else "the-token-of-{owner}")
     .finish()
 }
 
-// Opens a connection to Acme's book.
-pub fn sign_in(connection: Str, side: Side) {
-  token = if side is :bank { "token-of-the-bank-0" } else { "token-of-acme-00000" }
-  expect outcome(send(connection, hello(side, "acme", token))) == "ok"
+pub fn sign_in(connection: Str, side: Side, book_name: Str) {
+  expect outcome(send(connection, hello(side, book_name))) == "ok"
 }
 
-// Opens the connections "bank" and "acme".
-pub fn sign_in_both() {
-  sign_in("bank", :bank)
-  sign_in("acme", :partner)
+// Opens the usual connections: "bank" and "acme" in Acme's book, and "zenith" in its own.
+pub fn connect() {
+  sign_in("bank", :bank, "acme")
+  sign_in("acme", :partner, "acme")
+  sign_in("zenith", :partner, "zenith")
 }
 
-pub fn restart(new_settings: [Text] = []) {
-  send_sigterm()
+pub fn reconnect() {
+  for connection in ["bank", "acme", "zenith"] { close(connection) }
+  connect()
+}
+
+// This side's usual connection to Acme's book.
+pub fn connection_of(side: Side) -> Str {
+  if side is :bank { "bank" } else { "acme" }
+}
+
+// Runs `scenario` on a new server, with the usual connections open.
+pub fn with_server(scenario: fn()) {
+  scenarios.run(main.main, settings: settings, () => {
+    connect()
+    scenario()
+  })
+}
+
+pub fn restart(new_settings: [Text] = [], loses_power: Bool = false) {
+  if loses_power { power_loss() } else { send_sigterm() }
   start(new_settings)
-  for connection in ["bank", "acme"] { close(connection) }
-  sign_in_both()
+  reconnect()
 }
 
 // Returns "ok", or the code of a refusal.

@@ -3,25 +3,15 @@
 import json
 import tasks
 import time
-import server/scenarios {
-  checkpoint, close, move_clock, power_loss, send_sigterm, start, wait, write_bytes,
-}
+import server/scenarios { checkpoint, move_clock, wait, write_bytes }
 import ./client {
-  accept, amend, ask, dispute, hello, list, outcome, pair_up, restart, send, sign_in, sign_in_both,
-  unpair,
+  accept, amend, ask, dispute, hello, list, outcome, pair_up, reconnect, restart, send, unpair,
+  with_server,
 }
-import ./main
 import ./normalize { WrittenRecord }
 import ./samples { side_of, swap, trade }
 
 with scenarios
-
-fn with_server(scenario: fn()) {
-  scenarios.run(main.main, settings: client.settings, () => {
-    sign_in_both()
-    scenario()
-  })
-}
 
 // `fields` are the request's other fields, as JSON.
 fn history_page(fields: Str = "", connection: Str = "acme") -> json.Doc {
@@ -138,7 +128,6 @@ test "a repeat, a refusal and a restart add no event, and each book counts its o
     expect history_page().json() == before
     expect history_page(`"after":9`).json() == `{"items":[]}`
 
-    _ = ask("zenith", hello(:partner, "zenith", "token-of-zenith-000"))
     expect history_page("", "zenith").json() == `{"items":[]}`
     _ = ask("zenith", list([swap(:partner, "Z1")]))
     expect numbers(history_page("", "zenith")) == [1, 2]
@@ -201,8 +190,8 @@ test "an amendment that leads to a pair isn't one of that pair's events" {
 
 test "an event names the token that was used" {
   with_server(() => {
-    restart(["BANK_TOKENS=docs:token-of-the-bank-0,audit:token-of-the-bank-1"])
-    _ = ask("audit", hello(:bank, "acme", "token-of-the-bank-1"))
+    restart(["BANK_TOKENS=docs:the-token-of-the-bank,audit:the-token-of-audit"])
+    _ = ask("audit", hello(:bank, "acme", "the-token-of-audit"))
     _ = ask("audit", list([]))
     _ = ask("bank", list([trade("B1")]))
     expect [1, 2].map(number => event(number).at("by").text()) == ["audit", "docs"]
@@ -265,7 +254,7 @@ test "filters that don't go together are refused, and the connection stays open"
       expect (line, outcome(send("bank", line))) == (line, "bad_request")
     }
 
-    line = `{"op":"find","side":"bank","partner":"zenith","token":"token-of-the-bank-0"}`
+    line = `{"op":"find","side":"bank","partner":"zenith","token":"the-token-of-the-bank"}`
     reply = write_bytes("bank", "{line}\n{list([trade("B1")])}\n", 5s)
     expect reply.bytes().utf8_lossy().lines().map(outcome) == ["bad_request"]
     expect reply.is_closed()
@@ -414,16 +403,13 @@ test "whatever fails, events are saved with their change or not at all" {
     _ = ask("bank", list([trade("B1")]))
     reply = simulate(() => send("acme", list([trade("P1")])))
 
-    close("acme")
-    sign_in("acme", :partner)
+    reconnect()
     was_saved = ask("acme", `{"op":"pairs"}`).at("items").items().count() == 1
     expect events_after(2) == if was_saved { ["dated", "added P1@1", "paired 1"] } else { [] }
     if reply.starts_with(`{"ok"`) { expect was_saved }
 
     _ = ask("acme", list([trade("P1")]))
-    power_loss()
-    start([])
-    sign_in("reader", :bank)
-    expect numbers(history_page("", "reader")) == range(1, 5)
+    restart(loses_power: true)
+    expect numbers(history_page("", "bank")) == range(1, 5)
   })
 }

@@ -1,9 +1,10 @@
 // These tests run the real main on a simulated network, disk and clock.
 import json
 import tasks
-import server/scenarios { checkpoint, power_loss, send_sigterm, set_disk_fault, start, write_bytes }
+import server/scenarios { checkpoint, send_sigterm, set_disk_fault, start, write_bytes }
 import ./client {
-  accept, amend, ask, dispute, find, hello, list, outcome, pair_up, restart, send, sign_in, unpair,
+  accept, amend, ask, connect, connection_of, dispute, find, hello, list, outcome, pair_up,
+  reconnect, restart, send, unpair, with_server,
 }
 import ./normalize { WrittenRecord }
 import ./records { RecordId }
@@ -11,15 +12,6 @@ import ./samples { swap, trade }
 import ./sides { Side }
 
 with scenarios
-
-// Runs `scenario` with the connections "bank" and "acme" signed in to Acme's book.
-fn with_server(scenario: fn()) {
-  scenarios.run(main, settings: client.settings, () => {
-    sign_in("bank", :bank)
-    sign_in("acme", :partner)
-    scenario()
-  })
-}
 
 // Runs `scenario` with B1 and P1 agreed, as pair 1.
 fn with_agreed_pair(scenario: fn(), as_of: Str = "2026-12-31") {
@@ -39,10 +31,10 @@ test "a first line that doesn't sign in closes the connection, and later lines a
   with_server(() => {
     for index, (line, code) in [
       (hello(:partner, "acme", "wrong"), "denied"),
-      (hello(:partner, "acme", "token-of-zenith-000"), "denied"),
-      (hello(:partner, "acme", "token-of-the-bank-0"), "denied"),
-      (hello(:bank, "acme", "token-of-acme-00000"), "denied"),
-      (hello(:bank, "nobody", "token-of-the-bank-0"), "denied"),
+      (hello(:partner, "acme", "the-token-of-zenith"), "denied"),
+      (hello(:partner, "acme", "the-token-of-the-bank"), "denied"),
+      (hello(:bank, "acme", "the-token-of-acme"), "denied"),
+      (hello(:bank, "nobody"), "denied"),
       (list_as_of("2026-12-31"), "bad_request"),
       ("x".repeat(5_000), "bad_request"),
     ] {
@@ -55,7 +47,7 @@ test "a first line that doesn't sign in closes the connection, and later lines a
 
 test "a second hello closes the connection, so the list behind it doesn't reach the first book" {
   with_two_pairs(() => {
-    switch = hello(:bank, "zenith", "token-of-the-bank-0")
+    switch = hello(:bank, "zenith")
     reply = write_bytes("bank", "{switch}\n{list([swap(:bank, "ZENITH-1")])}\n", 5s)
     expect unpaired("acme").is_empty()
     expect pairs() == ["1 B1 P1 matching", "2 B2 P2 differing"]
@@ -66,10 +58,10 @@ test "a second hello closes the connection, so the list behind it doesn't reach 
 
 test "a mistyped hello closes the connection too" {
   line = each(
-    `{"op":"hello","side":"bank","partner":"zenith","token":"token-of-the-bank-0",}`,
-    `{"op":"Hello","side":"bank","partner":"zenith","token":"token-of-the-bank-0"}`,
+    `{"op":"hello","side":"bank","partner":"zenith","token":"the-token-of-the-bank",}`,
+    `{"op":"Hello","side":"bank","partner":"zenith","token":"the-token-of-the-bank"}`,
     `{"side":"bank","partner":"zenith"}`,
-    `{"op":"find","side":"bank","partner":"zenith","token":"token-of-the-bank-0"}`,
+    `{"op":"find","side":"bank","partner":"zenith","token":"the-token-of-the-bank"}`,
   )
   with_agreed_pair(() => {
     reply = write_bytes("bank", "{line}\n{list([swap(:bank, "ZEN-1")])}\n", 5s)
@@ -78,7 +70,6 @@ test "a mistyped hello closes the connection too" {
     expect reply.bytes().utf8_lossy().lines().map(outcome) == ["bad_request"]
     expect reply.is_closed()
 
-    _ = ask("zenith", hello(:partner, "zenith", "token-of-zenith-000"))
     expect pairs("zenith").is_empty() and unpaired("zenith").is_empty()
   })
 }
@@ -98,8 +89,8 @@ test "the server doesn't start if one token would speak for two callers" {
     since = checkpoint()
     start([
       each(
-        "PARTNER_TOKENS=acme:token-of-the-bank-0",
-        "PARTNER_TOKENS=acme:token-of-acme-00000,zenith:token-of-acme-00000",
+        "PARTNER_TOKENS=acme:the-token-of-the-bank",
+        "PARTNER_TOKENS=acme:the-token-of-acme,zenith:the-token-of-acme",
       ),
     ])
     expect since.exit_codes() == [2]
@@ -133,11 +124,9 @@ test "a date can be corrected until both sides have used it, even after a power 
     expect send("bank", `{"op":"summary"}`)
       .contains(`"as_of":{"bank":"2026-12-31","partner":"2026-12-31"}`)
 
-    power_loss()
-    start([])
-    sign_in("later", :partner)
-    expect outcome(send("later", list_as_of("2026-12-30"))) == "old_date"
-    expect outcome(send("later", list_as_of("2026-12-31"))) == "ok"
+    restart(loses_power: true)
+    expect outcome(send("acme", list_as_of("2026-12-30"))) == "old_date"
+    expect outcome(send("acme", list_as_of("2026-12-31"))) == "ok"
   })
 }
 
@@ -152,24 +141,21 @@ test "a shared date is taken back once each side has corrected it" {
     expect send("bank", list(b1, corrects: "2062-12-31")) == no_changes
     expect dates("bank") == `{"bank":"2026-12-31","partner":"2062-12-31"}`
 
-    send_sigterm()
-    start([])
-    sign_in("acme-later", :partner)
-    sign_in("bank-later", :bank)
-    refusal = send("acme-later", list(p1))
+    restart()
+    refusal = send("acme", list(p1))
     expect outcome(refusal) == "old_date" and refusal.contains("corrects set to 2062-12-31")
-    expect send("acme-later", list(p1, corrects: "2062-12-31")) == no_changes
-    expect dates("acme-later") == `{"bank":"2026-12-31","partner":"2026-12-31"}`
-    expect pairs("acme-later") == ["1 B1 P1 agreed"]
+    expect send("acme", list(p1, corrects: "2062-12-31")) == no_changes
+    expect dates("acme") == `{"bank":"2026-12-31","partner":"2026-12-31"}`
+    expect pairs("acme") == ["1 B1 P1 agreed"]
     expect agreed_pair.contains(`{"pair":1,"revisions":{"bank":1,"partner":1},`)
-    expect send("bank-later", find(:bank, "B1")) == agreed_pair
+    expect send("bank", find(:bank, "B1")) == agreed_pair
 
     // The correction can be sent again, but it doesn't open the way to any earlier date.
-    expect send("bank-later", list(b1, corrects: "2062-12-31")) == no_changes
-    expect dates("bank-later") == `{"bank":"2026-12-31","partner":"2026-12-31"}`
-    expect send("bank-later", find(:bank, "B1")) == agreed_pair
-    expect outcome(send("bank-later", list(b1, "2026-11-30", "2062-12-31"))) == "old_date"
-    expect send("bank-later", list(b1, "2027-01-29")) == no_changes
+    expect send("bank", list(b1, corrects: "2062-12-31")) == no_changes
+    expect dates("bank") == `{"bank":"2026-12-31","partner":"2026-12-31"}`
+    expect send("bank", find(:bank, "B1")) == agreed_pair
+    expect outcome(send("bank", list(b1, "2026-11-30", "2062-12-31"))) == "old_date"
+    expect send("bank", list(b1, "2027-01-29")) == no_changes
   })
 }
 
@@ -436,7 +422,6 @@ test "agreement outlasts a list with the same terms, but not a change, even one 
 
 test "a partner can't see or answer another partner's pairs" {
   with_two_pairs(() => {
-    _ = ask("zenith", hello(:partner, "zenith", "token-of-zenith-000"))
     _ = ask("zenith", list([swap(:partner, "P1")]))
     expect outcome(send("zenith", dispute(1, 1, 1, "not ours"))) == "not_found"
     expect pairs("zenith").is_empty() and unpaired("zenith") == ["partner P1 1"]
@@ -449,19 +434,16 @@ test "a partner can't see or answer another partner's pairs" {
 test "a dispute is settled over later sessions" {
   with_two_pairs(() => {
     _ = ask("bank", dispute(2, 1, 1, "our confirmation says 1%"))
-    send_sigterm()
-    start([])
+    restart()
 
-    sign_in("acme-later", :partner)
-    pair = ask("acme-later", amend(1, at_rate(:partner, "P2", "1%"))).at("paired")
+    pair = ask("acme", amend(1, at_rate(:partner, "P2", "1%"))).at("paired")
     expect pair.at("status").text() == "matching"
     expect pair.at("answers").at("bank").at("reason").text() == "our confirmation says 1%"
     expect not pair.at("answers").at("bank").at("is_current").bool()
-    _ = ask("acme-later", accept([(2, 1, 2)]))
+    _ = ask("acme", accept([(2, 1, 2)]))
 
-    sign_in("bank-later", :bank)
-    _ = ask("bank-later", accept([(2, 1, 2)]))
-    expect ask("bank-later", find(:bank, "B2")).at("paired").at("status").text() == "agreed"
+    _ = ask("bank", accept([(2, 1, 2)]))
+    expect ask("bank", find(:bank, "B2")).at("paired").at("status").text() == "agreed"
   })
 }
 
@@ -648,7 +630,6 @@ test "a trade that's booked twice names its twin's pair, while the other side ha
     expect pairs() == ["1 B1 P1 agreed"]
     expect twins_of(:partner, "P2") == "[1]"
 
-    _ = ask("zenith", hello(:partner, "zenith", "token-of-zenith-000"))
     _ = ask("zenith", list([swap(:partner, "Z1")]))
     expect ask("zenith", find(:partner, "Z1")).at("unpaired").at("status").text() == "waiting"
     expect twins_of(:partner, "Z1", "zenith") is none
@@ -659,7 +640,8 @@ test "a trade that's booked twice names its twin's pair, while the other side ha
 }
 
 test "every report of an unpaired record gives the lowest ten of its twins' pairs" {
-  (side, own, other) = each((Side.bank, "bank", "acme"), (:partner, "acme", "bank"))
+  side = each(Side.all)
+  (own, other) = (connection_of(side), connection_of(side.other()))
   with_server(() => {
     // Thirteen pairs are made by their rates, and then the other side gives twelve the same one.
     ids: List<RecordId> = List.filled_by(13, i => (i + 1).zero_pad(2))
@@ -676,10 +658,8 @@ test "every report of an unpaired record gives the lowest ten of its twins' pair
     amended = ask(own, amend(2, at_rate(side, "01", "3%")))
     expect same_terms_as(amended.at("unpaired")) == "[3]"
 
-    power_loss()
-    start([])
-    sign_in("reader", :bank)
-    expect twins_of(side, "01", "reader") == "[3]"
+    restart(loses_power: true)
+    expect twins_of(side, "01", "bank") == "[3]"
   })
 }
 
@@ -747,12 +727,12 @@ test "whatever fails, a list takes effect whole or not at all, and a confirmed o
     request = list([at_rate(:partner, "P1", "4%"), at_rate(:partner, "P3", "1%")])
     reply = simulate(() => send("acme", request))
 
-    sign_in("reader", :bank)
-    found = pairs("reader")
+    reconnect()
+    found = pairs("bank")
     was_saved = found == ["1 B1 P1 differing", "3 B2 P3 matching"]
     was_dropped = found == ["1 B1 P1 agreed", "2 B2 P2 differing"]
     expect was_saved or was_dropped
-    expect unpaired("reader").is_empty()
+    expect unpaired("bank").is_empty()
     if reply.starts_with(`{"ok"`) { expect was_saved }
     if reply.contains("try_later") or reply.contains("server_fault") { expect was_dropped }
   })
@@ -764,14 +744,12 @@ test "a write whose outcome is unknown can be sent again, and is then saved once
     _ = simulate(() => send("acme", request))
 
     // If the first was saved, this changes nothing, but its reply still has to mean that it's safe.
-    sign_in("again", :partner)
-    confirmed = ask("again", request)
+    reconnect()
+    confirmed = ask("acme", request)
     expect confirmed.at("paired").at("revisions").json() == `{"bank":1,"partner":2}`
 
-    power_loss()
-    start([])
-    sign_in("reader", :bank)
-    expect ask("reader", find(:partner, "P2")).root().json() == confirmed.root().json()
+    restart(loses_power: true)
+    expect ask("bank", find(:partner, "P2")).root().json() == confirmed.root().json()
   })
 }
 
@@ -793,7 +771,7 @@ fn main_with_failing_reads() -> u8 {
 
 test "a history that can't be read isn't taken for an empty one" {
   scenarios.run(main_with_failing_reads, settings: client.settings, () => {
-    sign_in("acme", :partner)
+    connect()
     expect outcome(send("acme", `{"op":"history"}`)) == "try_later"
 
     // A write is tried once more, since a read may only have failed because of a merge.

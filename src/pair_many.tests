@@ -1,21 +1,14 @@
 // Sends `pair_many` to the real main, which runs on a simulated network, disk and clock.
 import json
 import tasks
-import server/scenarios { close, power_loss, start }
+import server/scenarios
 import ./client {
-  accept, ask, entry, hello, list, outcome, pair_many, pair_up, restart, send, sign_in_both, unpair,
+  accept, ask, entry, list, outcome, pair_many, pair_up, reconnect, restart, send, unpair,
+  with_server,
 }
-import ./main
-import ./samples { side_of, trade }
+import ./samples { trade }
 
 with scenarios
-
-fn with_server(scenario: fn()) {
-  scenarios.run(main.main, settings: client.settings, () => {
-    sign_in_both()
-    scenario()
-  })
-}
 
 // Runs `scenario` once each side has listed this many equal trades, from B1 and from P1.
 fn with_clips(count: Size, scenario: fn()) {
@@ -106,7 +99,6 @@ test "a partner may pair records while the dates differ, but only in its own boo
   with_server(() => {
     _ = ask("bank", list([trade("B1"), trade("B2")]))
     _ = ask("acme", list([trade("P1"), trade("P2")], "2027-01-29"))
-    _ = ask("zenith", hello(:partner, "zenith", "token-of-zenith-000"))
     request = pair_many([entry("B1", "P2")])
     expect outcome(send("zenith", request)) == "not_found"
 
@@ -184,11 +176,6 @@ test "when both sides settle the same ties at once, one request is taken whole a
   })
 }
 
-fn reconnect() {
-  for connection in ["bank", "acme"] { close(connection) }
-  sign_in_both()
-}
-
 // This runs many times, with a crash, a power loss, a full disk or a failed sync at each step.
 test "whatever fails, the request is saved whole or not at all, and can be sent again" {
   with_clips(3, () => {
@@ -209,9 +196,7 @@ test "whatever fails, the request is saved whole or not at all, and can be sent 
 
     expect send("bank", request)
       == `{"ok":[{"pair":1,"status":"matching"},{"pair":2,"status":"matching"}]}`
-    power_loss()
-    start([])
-    reconnect()
+    restart(loses_power: true)
     expect paired_after(8) == events
   })
 }

@@ -2,7 +2,7 @@
 // an event only if that makes a difference, and comes in its proper place.
 import json
 import sim
-import ./client { ask }
+import ./client { ask, connection_of }
 import ./sides { BySide, Side }
 
 // A record and an answer are kept as their JSON.
@@ -101,9 +101,10 @@ fn place_of(event: json.Node) -> (Int, Text, Int) {
   (row, event.at("record").at("id").opt_text() else "", event.at("pair").opt_int() else 0)
 }
 
-// Reads the events of `side`'s latest request, on the connection that's named after it.
+// Reads the events of `side`'s latest request, on that side's connection.
 pub fn Replay.catch_up(edit self, side: Side) {
-  page = ask(side.name, json.object().put("op", "history").put("after", @events.size).finish())
+  page =
+    ask(connection_of(side), json.object().put("op", "history").put("after", @events.size).finish())
   news = page.at("items").items().list()
   expect news.map(place_of).is_sorted()
   for event in news {
@@ -117,7 +118,7 @@ pub fn Replay.catch_up(edit self, side: Side) {
     @events.push(event.json())
   }
 
-  expect @book == reported_book(side.name)
+  expect @book == reported_book(connection_of(side))
 }
 
 // Every event that has been read is still the same, and each filter gives just those that it names.

@@ -1,19 +1,11 @@
 // Pages through the reports of the real main, which runs on a simulated network, disk and clock.
 import json
 import server/scenarios
-import ./client { ask, dispute, hello, list, outcome, restart, send, sign_in_both }
-import ./main
+import ./client { ask, dispute, list, outcome, restart, send, sign_in, with_server }
 import ./normalize { WrittenRecord }
 import ./samples { trade }
 
 with scenarios
-
-fn with_server(scenario: fn()) {
-  scenarios.run(main.main, settings: client.settings, () => {
-    sign_in_both()
-    scenario()
-  })
-}
 
 fn range(first: Int, last: Int) -> List<Int> { List.filled_by(last - first + 1, i => first + i) }
 
@@ -48,7 +40,6 @@ test "a cursor is refused if it's damaged or from elsewhere, and a good one outl
   (history, unpaired) = (report("history"), report("unpaired"))
   with_server(() => {
     _ = ask("bank", list(trades("B", 600)))
-    _ = ask("zenith", hello(:partner, "zenith", "token-of-zenith-000"))
     _ = ask("zenith", list(trades("P", 600)))
     expect numbers(history, "event") == range(1, 500)
 
@@ -135,7 +126,7 @@ test "a cursor leads on in the report that gave it, and any other use of it is r
 
     given = long_reports.map(request => (request, next_of(request)))
     restart()
-    _ = ask("zenith", hello(:bank, "zenith", "token-of-the-bank-0"))
+    sign_in("bank in zenith", :bank, "zenith")
     for (request, next) in given {
       // Either side may follow it.
       second = items_of(with_cursor(request, next), "acme")
@@ -148,7 +139,7 @@ test "a cursor leads on in the report that gave it, and any other use of it is r
         expect (line, outcome(send("bank", line))) == (line, "bad_request")
       }
 
-      expect outcome(send("zenith", with_cursor(request, next))) == "bad_request"
+      expect outcome(send("bank in zenith", with_cursor(request, next))) == "bad_request"
     }
   })
 }

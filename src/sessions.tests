@@ -2,12 +2,11 @@
 // only what the two sides have sent.
 import json
 import sim { one_of }
-import server/scenarios { close, power_loss, start }
+import server/scenarios
 import ./client {
-  accept, amend, ask, dispute, entry, find, hello, list, outcome, pair_many, pair_up, send, sign_in,
-  unpair,
+  accept, amend, ask, connection_of, dispute, entry, find, list, outcome, pair_many, pair_up,
+  restart, send, unpair, with_server,
 }
-import ./main
 import ./normalize { WrittenRecord }
 import ./replay { Replay }
 import ./samples { swap }
@@ -201,7 +200,7 @@ type Action =
   | lose_power
 
 fn Model.write(edit self, side: Side, request: Str) -> Text {
-  reply = send(side.name, request)
+  reply = send(connection_of(side), request)
   if outcome(reply) == "ok" { @last_saved.of(side) = request }
   reply
 }
@@ -414,7 +413,7 @@ fn Model.check_reports(edit self) {
     @check_differences(ids, item.at("differences"))
   }
 
-  unpaired = ask("partner", `{"op":"unpaired"}`)
+  unpaired = ask("acme", `{"op":"unpaired"}`)
   for item in unpaired.at("items").items() {
     side = Side.from_name(item.at("side").text()) else panic("there's no such side")
     id = @read_record(side, item.at("record"))
@@ -427,7 +426,7 @@ fn Model.check_reports(edit self) {
     twins = @twin_pairs(side, id)
     expect item.get("same_terms_as")?.json()
       == if twins.is_empty() { none } else { some(json.encode(twins)) }
-    expect ask(side.name, find(side, id.name)).at("unpaired").json() == item.json()
+    expect ask(connection_of(side), find(side, id.name)).at("unpaired").json() == item.json()
   }
 
   expect pairs.at("items").items().count() == @pairs.size
@@ -436,7 +435,7 @@ fn Model.check_reports(edit self) {
 }
 
 fn Model.check_summary(self, reader: Side) {
-  summary = ask(reader.name, `{"op":"summary"}`)
+  summary = ask(connection_of(reader), `{"op":"summary"}`)
   for side in Side.all {
     expect shown(summary.at("as_of"), side.name) == @dates.of(side)
   }
@@ -454,7 +453,7 @@ fn Model.check_summary(self, reader: Side) {
 }
 
 fn Model.check_disputes(self, reader: Side) {
-  page = ask(reader.name, `{"op":"disputes"}`)
+  page = ask(connection_of(reader), `{"op":"disputes"}`)
   items = page.at("items").items().list()
   expect items.size == @disputes.size
   for at, it in @disputes {
@@ -481,11 +480,6 @@ fn Model.expected_pairs(self) -> Set<BySide<Id>> {
   Set.of(future.pairs.values().map(pair => pair.ids))
 }
 
-fn sign_in_all() {
-  for side in Side.all { sign_in(side.name, side) }
-  _ = ask("zenith", hello(:partner, "zenith", "token-of-zenith-000"))
-}
-
 // Each side begins with a list.
 fn start_session() -> Model {
   chosen = List.filled_by(2 + Sim.below(4), _ => one_of(Field.all))
@@ -501,12 +495,7 @@ fn Model.step(edit self, side: Side, action: Action) {
     :pair => @send_pair(side)
     :pair_many => @send_pair_many(side)
     :accept | :accept_stale | :dispute | :unpair => @send_about_pair(side, action)
-    :lose_power => {
-      power_loss()
-      start([])
-      for connection in ["bank", "partner", "zenith"] { close(connection) }
-      sign_in_all()
-    }
+    :lose_power => restart(loses_power: true)
   }
 
   expected = @expected_pairs()
@@ -521,8 +510,7 @@ fn Model.step(edit self, side: Side, action: Action) {
 test "random sessions agree with the model, and leave another partner's book alone" (_seed: u64)
     with scenarios {
   set_time_limit(120s)
-  scenarios.run(main.main, settings: client.settings, () => {
-    sign_in_all()
+  with_server(() => {
     _ = ask("zenith", list(Id.all.map(id => swap(:partner, id.name))))
     zeniths_records = send("zenith", `{"op":"unpaired"}`)
 
@@ -540,8 +528,7 @@ test "random sessions agree with the model, and leave another partner's book alo
 test "disputes outlast whatever happens to their pairs, as in the model" (_seed: u64)
     with scenarios {
   set_time_limit(120s)
-  scenarios.run(main.main, settings: client.settings, () => {
-    sign_in_all()
+  with_server(() => {
     var model = start_session()
     for _ in 0..32 {
       model.step(one_of(Side.all), one_of([:dispute, :pair, one_of(Action.all)]))
@@ -551,8 +538,7 @@ test "disputes outlast whatever happens to their pairs, as in the model" (_seed:
 
 test "rejections last as in the model, while records come and go" (_seed: u64) with scenarios {
   set_time_limit(120s)
-  scenarios.run(main.main, settings: client.settings, () => {
-    sign_in_all()
+  with_server(() => {
     var model = start_session()
     for _ in 0..32 {
       model.step(one_of(Side.all), one_of([:list, :list, :unpair, one_of(Action.all)]))
@@ -569,7 +555,7 @@ fn whole_book() -> List<Text> {
 fn Model.check_repeat(self, side: Side) {
   request = @last_saved.of(side) else panic("each side began with a list")
   before = whole_book()
-  _ = send(side.name, request)
+  _ = send(connection_of(side), request)
   expect (request, whole_book()) == (request, before)
 }
 
@@ -577,8 +563,7 @@ test "a side's latest write changes nothing if it's sent again, whatever the oth
   _seed: u64,
 ) with scenarios {
   set_time_limit(120s)
-  scenarios.run(main.main, settings: client.settings, () => {
-    sign_in_all()
+  with_server(() => {
     var model = start_session()
     for _ in 0..24 {
       // Making and ending pairs are favored, since either side can undo the other's.
@@ -593,9 +578,7 @@ test "ties that are settled in batches agree with the model, and no batch is app
   _seed: u64,
 ) with scenarios {
   set_time_limit(120s)
-  scenarios.run(main.main, settings: client.settings, () => {
-    sign_in_all()
-
+  with_server(() => {
     // No term varies, so the records tie, and the server leaves them to be paired by hand.
     var model = Model { varied_fields: [] }
     for side in Side.all { model.step(side, :list) }
@@ -613,8 +596,7 @@ test "ties that are settled in batches agree with the model, and no batch is app
 test "whatever dates have been sent, the two sides can get back to any other" (_seed: u64)
     with scenarios {
   set_time_limit(120s)
-  scenarios.run(main.main, settings: client.settings, () => {
-    sign_in_all()
+  with_server(() => {
     var model = start_session()
     for _ in 0..12 {
       model.step(one_of(Side.all), one_of([:list, :list, :accept, :dispute]))
@@ -626,7 +608,7 @@ test "whatever dates have been sent, the two sides can get back to any other" (_
     corrects = if model.last_shared == "" { none } else { some(model.last_shared) }
     for side in [first, first.other()] {
       records = model.records.of(side).map((id, held) => written(side, id, held.contract))
-      _ = ask(side.name, list(records, as_of, corrects))
+      _ = ask(connection_of(side), list(records, as_of, corrects))
     }
 
     summary = ask("bank", `{"op":"summary"}`)

@@ -3,9 +3,11 @@
 import system
 import server/listener
 import server/saved_state
-import server/scenarios { close, power_loss, send_sigterm, start }
+import server/scenarios { start }
 import server/store
-import ./client { accept, ask, dispute, find, hello, list, pair_up, send, sign_in, unpair }
+import ./client {
+  accept, ask, connect, connection_of, dispute, find, list, pair_up, restart, send, unpair,
+}
 import ./main
 import ./normalize { WrittenRecord }
 import ./pairs { Answer, Pair, Verdict }
@@ -70,32 +72,21 @@ fn save_old_data(pairs: [Pair], rejected: [Pair]) {
   }
 }
 
-fn sign_in_both() {
-  for side in Side.all { sign_in(side.name, side) }
-}
-
 // Stands in for the old build, which only has to be listening when the new one replaces it.
 fn run_old_build(pairs: [Pair], rejected: [Pair]) {
   save_old_data(pairs, rejected)
   _ = listener.serve("127.0.0.1", 8090, talk.options, _ => {}, _ => {}, talk.send_goodbye)
 }
 
+const new_build: List<Text> = ["BUILD=new"]
+
+// Runs `scenario` while the old build is listening, with no connection open.
 fn with_old_data(pairs: [Pair], scenario: fn(), rejected: [Pair] = []) {
   scenarios.run(() => {
     if Env.get("BUILD") == "new" { return main.main() }
     run_old_build(pairs, rejected)
     0
   }, settings: client.settings, scenario)
-}
-
-fn start_new_build() {
-  start(["BUILD=new"])
-  sign_in_both()
-}
-
-fn start_again() {
-  for side in Side.all { close(side.name) }
-  start_new_build()
 }
 
 fn open_disputes(connection: Str = "bank") -> List<Text> {
@@ -105,7 +96,8 @@ fn open_disputes(connection: Str = "bank") -> List<Text> {
 
 test "an old book has no history, and its dispute outlasts the pair and a restart" {
   with_old_data([old_pair("1", none, :disputed("old"))], () => {
-    start_new_build()
+    start(new_build)
+    connect()
     expect send("bank", `{"op":"history"}`) == `{"ok":{"items":[]}}`
     expect open_disputes() == [`{"side":"partner","id":"P1","reason":"old","pair":1}`]
 
@@ -114,11 +106,9 @@ test "an old book has no history, and its dispute outlasts the pair and a restar
     expect events.at("items").items().map(it => (it.at("event").int(), it.at("kind").text()))
       == [(1, "ended")]
 
-    send_sigterm()
-    start_again()
+    restart(new_build)
     expect open_disputes() == [`{"side":"partner","id":"P1","reason":"old"}`]
 
-    _ = ask("zenith", hello(:partner, "zenith", "token-of-zenith-000"))
     expect open_disputes("zenith") == [`{"side":"partner","id":"Pz","reason":"Zenith's","pair":1}`]
   })
 }
@@ -128,9 +118,10 @@ test "old disputes come first, by side and id, and have no age until they're clo
   amended.amend(:partner, swap(:bank, "x").normalize(:partner))
   pairs = [old_pair("9", :disputed("a"), :disputed("c")), amended, old_pair("1", :accepted, none)]
   with_old_data(pairs, () => {
-    start_new_build()
+    start(new_build)
+    connect()
     _ = ask("bank", dispute(3, 1, 1, "new"))
-    _ = ask("partner", dispute(1, 1, 1, "reworded"))
+    _ = ask("acme", dispute(1, 1, 1, "reworded"))
     before = open_disputes()
     expect before[..3] == [
       `{"side":"bank","id":"B10","reason":"b","pair":2}`,
@@ -140,8 +131,7 @@ test "old disputes come first, by side and id, and have no age until they're clo
     expect before.size == 4 and before[3].contains(`"id":"B1","reason":"new","event":1,"since":`)
 
     _ = ask("bank", accept([(1, 1, 1)]))
-    power_loss()
-    start_again()
+    restart(new_build, loses_power: true)
     expect open_disputes() == [before[0], before[2], before[3]]
 
     _ = ask("bank", dispute(1, 1, 1, "a"))
@@ -153,26 +143,28 @@ test "an old rejection lasts until neither of its ids is listed" {
   sides = each([Side.bank, :partner], [Side.partner, :bank])
   records = BySide { bank: swap(:bank, "B1"), partner: swap(:partner, "P1") }
   with_old_data([], rejected: [old_pair("1", none, none)], () => {
-    start_new_build()
+    start(new_build)
+    connect()
     for side in sides {
-      _ = ask(side.name, list([]))
-      _ = ask(side.name, list([records.of(side)]))
+      _ = ask(connection_of(side), list([]))
+      _ = ask(connection_of(side), list([records.of(side)]))
     }
 
     expect ask("bank", `{"op":"summary"}`).at("unpaired").at("unmatched").int() == 2
 
-    for side in sides { _ = ask(side.name, list([])) }
-    for side in sides { _ = ask(side.name, list([records.of(side)])) }
+    for side in sides { _ = ask(connection_of(side), list([])) }
+    for side in sides { _ = ask(connection_of(side), list([records.of(side)])) }
     expect ask("bank", find(:bank, "B1")).at("paired").at("pair").int() == 2
   })
 }
 
 test "an old rejection ends when its records are paired by hand" {
   with_old_data([], rejected: [old_pair("1", none, none)], () => {
-    start_new_build()
+    start(new_build)
+    connect()
     _ = ask("bank", pair_up("B1", "P1"))
     _ = ask("bank", list([]))
-    _ = ask("partner", list([swap(:partner, "P1")]))
+    _ = ask("acme", list([swap(:partner, "P1")]))
     _ = ask("bank", list([swap(:bank, "B1")]))
     expect ask("bank", find(:bank, "B1")).at("paired").at("pair").int() == 3
   })
@@ -184,11 +176,12 @@ test "a record that was saved with a no-break space stays as it is until it's ne
   as_saved = Terms { ..theirs.normalize(:partner), index: "TERM\u{a0}SOFR" }
   pair = Pair(BySide { bank: Record("B1", ours.normalize(:bank)), partner: Record("P1", as_saved) })
   with_old_data([pair], () => {
-    start_new_build()
+    start(new_build)
+    connect()
     expect send("bank", find(:bank, "B1"))
       .contains(`"pair":1,"revisions":{"bank":1,"partner":1},"status":"differing"`)
 
-    expect ask("partner", list([theirs])).at("amended").int() == 1
+    expect ask("acme", list([theirs])).at("amended").int() == 1
     expect send("bank", find(:bank, "B1"))
       .contains(`"pair":1,"revisions":{"bank":1,"partner":2},"status":"matching"`)
   })
@@ -198,10 +191,9 @@ test "a record that was saved with a no-break space stays as it is until it's ne
 test "whatever fails in the first start, no old dispute is lost" {
   set_time_limit(120s)
   with_old_data([old_pair("1", none, :disputed("old"))], () => {
-    simulate(() => start(["BUILD=new"]))
-    sign_in_both()
+    simulate(() => start(new_build))
+    connect()
     expect open_disputes() == [`{"side":"partner","id":"P1","reason":"old","pair":1}`]
-    _ = ask("zenith", hello(:partner, "zenith", "token-of-zenith-000"))
     expect open_disputes("zenith").size == 1
   })
 }
