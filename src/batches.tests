@@ -16,7 +16,7 @@ fn list_records(side: Side) {
   records = List.filled_by(differing_pair, i => {
     number = i + 1
     index = if number == differing_pair { side.name } else { "SOFR" }
-    WrittenRecord { ..swap(side, number.zero_pad(2)), rate: "{number}%", index }
+    WrittenRecord { ..swap(side, number.zero_pad(2), "{number}%"), index }
   })
 
   _ = ask(connection_of(side), list(records))

@@ -11,7 +11,7 @@ import ./client {
 import ./main
 import ./normalize { WrittenRecord }
 import ./records { RecordId }
-import ./samples { swap }
+import ./samples { swap, with_optional_terms }
 import ./sides { BySide, Side }
 
 with scenarios
@@ -153,7 +153,7 @@ type Action = list | amend | accept | dispute | pair | pair_many | unpair
 
 // Both books use the same ids, terms and pair numbers, so a row from the wrong one would fit.
 fn any_record(side: Side, id: RecordId) -> WrittenRecord {
-  WrittenRecord { ..swap(side, id), rate: one_of(["1%", "2%", "3%"]) }
+  with_optional_terms(swap(side, id, one_of(["1%", "2%", "3%"])))
 }
 
 fn Transcript.any_request(edit self, partner: Partner, side: Side, action: Action) -> Text {

@@ -1,4 +1,4 @@
-import ./samples { swap, trade }
+import ./samples { numbered_swaps, swap }
 
 fn reject(edit state: State, caller: Caller, pair: PairNumber) {
   objection = Objection { pair, revisions: BySide { bank: 1, partner: 1 }, reason: "another trade" }
@@ -33,24 +33,19 @@ fn send_list(edit state: State, caller: Caller, records: [WrittenRecord]) {
   _ = replace_list(edit state, caller, as_of, none, normalize_list(records, caller.side))
 }
 
-// Each number is a record's id, after the side's letter, and its notional in millions.
-fn trades(side: Side, numbers: [Int]) -> List<WrittenRecord> {
-  numbers.map(n => trade("{if side is :bank { "B" } else { "P" }}{n}", notional: "{n}000000"))
-}
-
 test "a side that has used up its rejections doesn't stop the other from unpairing" {
   (bank, acme) = (access.caller_for("acme", :bank), access.caller_for("acme", :partner))
   var state = State {}
   for caller in [bank, acme] {
-    send_list(edit state, caller, trades(caller.side, [1, 2, 3]))
+    send_list(edit state, caller, numbered_swaps(caller.side, 3))
   }
 
   reject(edit state, acme, 3)
   expect reject(edit state, acme, 1) fails Refusal { error: :too_many, .. }
   reject(edit state, bank, 1)
 
-  send_list(edit state, bank, trades(:bank, [1, 2]))
+  send_list(edit state, bank, numbered_swaps(:bank, 2))
   expect reject(edit state, acme, 2) fails Refusal { error: :too_many, .. }
-  send_list(edit state, acme, trades(:partner, [1, 2]))
+  send_list(edit state, acme, numbered_swaps(:partner, 2))
   reject(edit state, acme, 2)
 }

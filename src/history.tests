@@ -5,11 +5,12 @@ import tasks
 import time
 import server/scenarios { checkpoint, move_clock, wait, write_bytes }
 import ./client {
-  accept, amend, ask, dispute, hello, list, outcome, pair_up, reconnect, restart, send, unpair,
-  with_server,
+  accept, amend, ask, connection_of, dispute, hello, list, outcome, pair_up, reconnect, restart,
+  send, unpair, with_server,
 }
 import ./normalize { WrittenRecord }
-import ./samples { side_of, swap, trade }
+import ./samples { numbered_swaps, range, swap }
+import ./sides { Side }
 
 with scenarios
 
@@ -21,8 +22,6 @@ fn history_page(fields: Str = "", connection: Str = "acme") -> json.Doc {
 fn numbers(page: json.Doc) -> List<Int> {
   page.at("items").items().map(item => item.at("event").int())
 }
-
-fn range(first: Int, last: Int) -> List<Int> { List.filled_by(last - first + 1, i => first + i) }
 
 // Returns the events after this number, each as its kind and then the pair and record that it has.
 fn events_after(number: Int) -> List<Text> {
@@ -59,7 +58,7 @@ fn open_disputes() -> List<Text> {
 // The item for a dispute that this event opened.
 fn open_dispute(id: Str, reason: Str, opening: Int, pair: Int?) -> Text {
   item = json.object()
-    .put("side", side_of(id))
+    .put("side", if id.starts_with("B") { "bank" } else { "partner" })
     .put("id", id)
     .put("reason", reason)
     .put("event", opening)
@@ -70,12 +69,12 @@ fn open_dispute(id: Str, reason: Str, opening: Int, pair: Int?) -> Text {
 // ## Events
 
 fn settle_a_dispute() {
-  _ = ask("bank", list([trade("B1")]))
-  _ = ask("acme", list([trade("P1", "3.52%")]))
+  _ = ask("bank", list([swap(:bank, "B1")]))
+  _ = ask("acme", list([swap(:partner, "P1", "3.52%")]))
   _ = ask("bank", dispute(1, 1, 1, "rate is 3.25%"))
   wait(2s)
   for (connection, request) in [
-    ("acme", amend(1, trade("P1"))),
+    ("acme", amend(1, swap(:partner, "P1"))),
     ("acme", accept([(1, 1, 2)])),
     ("bank", accept([(1, 1, 2)])),
   ] {
@@ -121,7 +120,7 @@ test "a repeat, a refusal and a restart add no event, and each book counts its o
   with_server(() => {
     settle_a_dispute()
     before = history_page().json()
-    _ = ask("bank", list([trade("B1")]))
+    _ = ask("bank", list([swap(:bank, "B1")]))
     _ = ask("bank", accept([(1, 1, 2)]))
     expect outcome(send("bank", dispute(1, 1, 1, "rate is 3.25%"))) == "stale"
     restart()
@@ -137,7 +136,7 @@ test "a repeat, a refusal and a restart add no event, and each book counts its o
 
 fn withdraw_and_list_again() {
   _ = ask("acme", list([]))
-  _ = ask("acme", list([trade("P1")]))
+  _ = ask("acme", list([swap(:partner, "P1")]))
 }
 
 test "a pair's answers outlast the pair, and a record's revisions outlast the record" {
@@ -153,13 +152,19 @@ test "a pair's answers outlast the pair, and a record's revisions outlast the re
 
 test "a request's events are in the order of their kinds, and acceptances in its own order" {
   with_server(() => {
-    _ = ask("bank", list([trade("B1", notional: "1000000"), trade("B2", notional: "2000000")]))
-    _ = ask("acme", list([trade("P1", notional: "1000000"), trade("P2", notional: "2000000")]))
+    _ = ask("bank", list([
+      swap(:bank, "B1", notional: "1000000"),
+      swap(:bank, "B2", notional: "2000000"),
+    ]))
+    _ = ask("acme", list([
+      swap(:partner, "P1", notional: "1000000"),
+      swap(:partner, "P2", notional: "2000000"),
+    ]))
     _ = ask("bank", accept([(2, 1, 1), (1, 1, 1), (2, 1, 1)]))
     expect events_after(8) == ["accepted 2", "accepted 1"]
 
-    a9 = WrittenRecord { ..trade("A9"), product: "FRA" }
-    _ = ask("bank", list([trade("B2", "3.30%", "2000000"), a9], "2027-01-29"))
+    a9 = WrittenRecord { ..swap(:bank, "A9"), product: "FRA" }
+    _ = ask("bank", list([swap(:bank, "B2", "3.30%", "2000000"), a9], "2027-01-29"))
     expect events_after(10)
       == ["dated", "ended 1", "added A9@1", "withdrawn B1@1", "amended 2 B2@2"]
     expect range(12, 15).all(number => time_of(number) == time_of(11))
@@ -168,8 +173,8 @@ test "a request's events are in the order of their kinds, and acceptances in its
 
 test "only the pair that was asked for is by hand, and a rejection gives its reason" {
   with_server(() => {
-    _ = ask("bank", list([trade("B2"), trade("B10")]))
-    _ = ask("acme", list([trade("P1"), trade("P2")]))
+    _ = ask("bank", list([swap(:bank, "B2"), swap(:bank, "B10")]))
+    _ = ask("acme", list([swap(:partner, "P1"), swap(:partner, "P2")]))
     for _ in 0..2 { _ = ask("acme", pair_up("B2", "P1")) }
     _ = ask("bank", unpair(2, 1, 1))
     expect events_after(1)[..2] == ["added B10@1", "added B2@1"]
@@ -181,9 +186,9 @@ test "only the pair that was asked for is by hand, and a rejection gives its rea
 
 test "an amendment that leads to a pair isn't one of that pair's events" {
   with_server(() => {
-    _ = ask("bank", list([trade("B1")]))
-    _ = ask("acme", list([trade("P1"), trade("P2", "1%")], "2026-12-30"))
-    _ = ask("acme", list([trade("P1", "1%"), trade("P2")]))
+    _ = ask("bank", list([swap(:bank, "B1")]))
+    _ = ask("acme", list([swap(:partner, "P1"), swap(:partner, "P2", "1%")], "2026-12-30"))
+    _ = ask("acme", list([swap(:partner, "P1", "1%"), swap(:partner, "P2")]))
     expect events_after(5) == ["dated", "amended P1@2", "amended P2@2", "paired 1"]
   })
 }
@@ -193,7 +198,7 @@ test "an event names the token that was used" {
     restart(["BANK_TOKENS=docs:the-token-of-the-bank,audit:the-token-of-audit"])
     _ = ask("audit", hello(:bank, "acme", "the-token-of-audit"))
     _ = ask("audit", list([]))
-    _ = ask("bank", list([trade("B1")]))
+    _ = ask("bank", list([swap(:bank, "B1")]))
     expect [1, 2].map(number => event(number).at("by").text()) == ["audit", "docs"]
   })
 }
@@ -201,7 +206,7 @@ test "an event names the token that was used" {
 test "an event has the server's time, unless that's before the previous event's" {
   with_server(() => {
     began = checkpoint().at
-    _ = ask("bank", list([trade("B1")]))
+    _ = ask("bank", list([swap(:bank, "B1")]))
     first = time_of(1)
     expect first.size == "2027-01-07T09:30:00Z".size and first.ends_with("Z")
     expect began - 1000 < moment_of(1).ms() <= checkpoint().at
@@ -212,7 +217,7 @@ test "an event has the server's time, unless that's before the previous event's"
     expect time_of(3) == first
 
     move_clock(3h)
-    _ = ask("acme", list([trade("P1")]))
+    _ = ask("acme", list([swap(:partner, "P1")]))
     expect 1h <= moment_of(4) - moment_of(1) < 61m
   })
 }
@@ -255,7 +260,7 @@ test "filters that don't go together are refused, and the connection stays open"
     }
 
     line = `{"op":"find","side":"bank","partner":"zenith","token":"the-token-of-the-bank"}`
-    reply = write_bytes("bank", "{line}\n{list([trade("B1")])}\n", 5s)
+    reply = write_bytes("bank", "{line}\n{list([swap(:bank, "B1")])}\n", 5s)
     expect reply.bytes().utf8_lossy().lines().map(outcome) == ["bad_request"]
     expect reply.is_closed()
     expect history_page().json() == `{"items":[]}`
@@ -264,7 +269,7 @@ test "filters that don't go together are refused, and the connection stays open"
 
 test "a long history comes in pages" {
   with_server(() => {
-    _ = ask("bank", list(range(1, 600).map(n => trade("B{n}"))))
+    _ = ask("bank", list(range(1, 600).map(n => swap(:bank, "B{n}"))))
     first = history_page()
     expect numbers(first) == range(1, 500)
 
@@ -279,8 +284,8 @@ test "a long history comes in pages" {
 test "a filter's events come in pages too, and a cursor doesn't get round `after`" {
   set_time_limit(120s)
   with_server(() => {
-    _ = ask("bank", list([trade("B1")]))
-    _ = ask("acme", list([trade("P1")]))
+    _ = ask("bank", list([swap(:bank, "B1")]))
+    _ = ask("acme", list([swap(:partner, "P1")]))
     disputes = range(6, 520).map(number => dispute(1, 1, 1, "{number}".pad_end(1_000, '.')))
     for request in disputes { _ = ask("bank", request) }
 
@@ -324,10 +329,10 @@ test "the other side can't erase a dispute, or make it look newer" {
 
 test "a dispute closes when its record is accepted in another pair, and a later one is new" {
   with_server(() => {
-    _ = ask("bank", list([trade("B1")]))
-    _ = ask("acme", list([trade("P1")]))
+    _ = ask("bank", list([swap(:bank, "B1")]))
+    _ = ask("acme", list([swap(:partner, "P1")]))
     _ = ask("acme", dispute(1, 1, 1, "why"))
-    _ = ask("bank", list([trade("B2")]))
+    _ = ask("bank", list([swap(:bank, "B2")]))
     _ = ask("bank", accept([(2, 1, 1)]))
     expect outcome(send("acme", accept([(2, 1, 1), (1, 1, 1)]))) == "not_found"
     restart()
@@ -343,8 +348,8 @@ test "a dispute closes when its record is accepted in another pair, and a later 
 test "many disputes come in pages, oldest first" {
   set_time_limit(120s)
   with_server(() => {
-    for (connection, letter) in [("bank", "B"), ("acme", "P")] {
-      _ = ask(connection, list(range(1, 251).map(n => trade("{letter}{n}", "{n}%"))))
+    for side in Side.all {
+      _ = ask(connection_of(side), list(numbered_swaps(side, 251)))
     }
 
     for pair in reverse 1..252 {
@@ -367,8 +372,8 @@ test "many disputes come in pages, oldest first" {
 
 test "a dispute that races the pair's end is either refused or stays open" {
   with_server(() => {
-    _ = ask("bank", list([trade("B1")]))
-    _ = ask("acme", list([trade("P1")]))
+    _ = ask("bank", list([swap(:bank, "B1")]))
+    _ = ask("acme", list([swap(:partner, "P1")]))
     (disputed, unpaired) = simulate(
       only: [],
       () => tasks.all(
@@ -387,8 +392,8 @@ test "requests that arrive at once each have their events together" {
     _ = simulate(
       only: [],
       () => tasks.all(
-        () => send("bank", list([trade("B1")])),
-        () => send("acme", list([trade("P1")])),
+        () => send("bank", list([swap(:bank, "B1")])),
+        () => send("acme", list([swap(:partner, "P1")])),
       ),
     )
     expect numbers(history_page()) == range(1, 5)
@@ -400,15 +405,15 @@ test "requests that arrive at once each have their events together" {
 // This runs many times, with a crash, a power loss, a full disk or a failed sync at each step.
 test "whatever fails, events are saved with their change or not at all" {
   with_server(() => {
-    _ = ask("bank", list([trade("B1")]))
-    reply = simulate(() => send("acme", list([trade("P1")])))
+    _ = ask("bank", list([swap(:bank, "B1")]))
+    reply = simulate(() => send("acme", list([swap(:partner, "P1")])))
 
     reconnect()
     was_saved = ask("acme", `{"op":"pairs"}`).at("items").items().count() == 1
     expect events_after(2) == if was_saved { ["dated", "added P1@1", "paired 1"] } else { [] }
     if reply.starts_with(`{"ok"`) { expect was_saved }
 
-    _ = ask("acme", list([trade("P1")]))
+    _ = ask("acme", list([swap(:partner, "P1")]))
     restart(loses_power: true)
     expect numbers(history_page("", "bank")) == range(1, 5)
   })

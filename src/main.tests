@@ -8,7 +8,7 @@ import ./client {
 }
 import ./normalize { WrittenRecord }
 import ./records { RecordId }
-import ./samples { swap, trade }
+import ./samples { numbered_swaps, swap }
 import ./sides { Side }
 
 with scenarios
@@ -198,10 +198,10 @@ test "a list with a bad or repeated record changes nothing" {
 test "a string with an exponent is refused, but a JSON number may have one" {
   with_server(() => {
     for (record, field) in [
-      (trade("B1", notional: "1.23457E+11"), "notional"),
-      (trade("B1", notional: "1e6"), "notional"),
-      (trade("B1", rate: "3.25E+00%"), "rate"),
-      (trade("B1", rate: "3.25e2bp"), "rate"),
+      (swap(:bank, "B1", notional: "1.23457E+11"), "notional"),
+      (swap(:bank, "B1", notional: "1e6"), "notional"),
+      (swap(:bank, "B1", rate: "3.25E+00%"), "rate"),
+      (swap(:bank, "B1", rate: "3.25e2bp"), "rate"),
     ] {
       reply = send("bank", list([record]))
       expect outcome(reply) == "bad_record"
@@ -210,15 +210,15 @@ test "a string with an exponent is refused, but a JSON number may have one" {
 
     expect send("bank", `{"op":"history"}`) == `{"ok":{"items":[]}}`
 
-    _ = ask("bank", list([trade("B1", notional: "1.0E7")]).replace(`"1.0E7"`, "1.0E7"))
+    _ = ask("bank", list([swap(:bank, "B1", notional: "1.0E7")]).replace(`"1.0E7"`, "1.0E7"))
     expect send("bank", find(:bank, "B1")).contains(`"notional":"10000000"`)
-    expect outcome(send("bank", amend(1, trade("B1", notional: "1e7")))) == "bad_record"
+    expect outcome(send("bank", amend(1, swap(:bank, "B1", notional: "1e7")))) == "bad_record"
   })
 }
 
 test "a no-break space in a name is a plain one, but a zero-width space isn't" {
   pasted = WrittenRecord {
-    ..trade("P1"),
+    ..swap(:partner, "P1"),
     index: "Term\u{a0}SOFR\u{a0}",
     product: "interest\u{202f}rate swap",
     currency: "USD\u{a0}",
@@ -226,7 +226,7 @@ test "a no-break space in a name is a plain one, but a zero-width space isn't" {
   }
 
   typed = WrittenRecord {
-    ..trade("P1"),
+    ..swap(:partner, "P1"),
     index: "Term SOFR ",
     product: "interest rate swap",
     currency: "USD ",
@@ -234,7 +234,7 @@ test "a no-break space in a name is a plain one, but a zero-width space isn't" {
   }
 
   with_server(() => {
-    _ = ask("bank", list([WrittenRecord { ..trade("B1"), index: "TERM SOFR" }]))
+    _ = ask("bank", list([WrittenRecord { ..swap(:bank, "B1"), index: "TERM SOFR" }]))
     _ = ask("acme", list([pasted]))
     expect pairs() == ["1 B1 P1 matching"]
 
@@ -265,10 +265,6 @@ test "a long report comes in pages" {
 
 // ## Pairing
 
-fn at_rate(writer: Side, id: RecordId, rate: Str) -> WrittenRecord {
-  WrittenRecord { ..swap(writer, id), rate }
-}
-
 // Returns each pair as "number bank-id partner-id status".
 fn pairs(connection: Str = "acme") -> List<Text> {
   page = ask(connection, `{"op":"pairs"}`)
@@ -289,9 +285,10 @@ fn unpaired_as(status: Str) -> List<Text> {
 
 test "records are paired by their terms and not their ids, and the differences are reported" {
   with_server(() => {
-    _ = ask("bank", list([at_rate(:bank, "a", "1%"), at_rate(:bank, "b", "2%")]))
-    wrong = WrittenRecord { ..at_rate(:partner, "a", "200bp"), direction: "pay", index: "" }
-    _ = ask("acme", list([wrong, at_rate(:partner, "b", "100bp")]))
+    indexed = WrittenRecord { ..swap(:bank, "b", "2%"), index: "SOFR" }
+    _ = ask("bank", list([swap(:bank, "a", "1%"), indexed]))
+    wrong = WrittenRecord { ..swap(:partner, "a", "200bp"), direction: "pay" }
+    _ = ask("acme", list([wrong, swap(:partner, "b", "100bp")]))
     expect pairs() == ["1 a b matching", "2 b a differing"]
 
     page = ask("bank", `{"op":"pairs","status":"differing"}`)
@@ -307,7 +304,7 @@ test "equally good candidates are reported and left unpaired, until a list tells
     expect pairs().is_empty()
     expect unpaired_as("ambiguous") == ["B1 P1 P2", "P1 B1", "P2 B1"]
 
-    _ = ask("acme", list([at_rate(:partner, "P1", "3%"), swap(:partner, "P2")]))
+    _ = ask("acme", list([swap(:partner, "P1", "3%"), swap(:partner, "P2")]))
     expect pairs() == ["1 B1 P2 matching"]
     expect unpaired_as("unmatched") == ["P1"]
   })
@@ -320,7 +317,7 @@ test "nothing is paired until both lists have the same date, and then a pair out
     expect unpaired_as("waiting") == ["B1", "P1"]
 
     _ = ask("acme", list([swap(:partner, "P1")], "2026-12-31"))
-    _ = ask("bank", list([at_rate(:bank, "B1", "9%")], "2027-01-29"))
+    _ = ask("bank", list([swap(:bank, "B1", "9%")], "2027-01-29"))
     expect pairs() == ["1 B1 P1 differing"]
   })
 }
@@ -345,8 +342,8 @@ test "withdrawing a record ends its pair, and the other side is told why" {
 // different ones.
 fn with_two_pairs(scenario: fn()) {
   with_server(() => {
-    _ = ask("bank", list([swap(:bank, "B1"), at_rate(:bank, "B2", "1%")]))
-    _ = ask("acme", list([swap(:partner, "P1"), at_rate(:partner, "P2", "2%")]))
+    _ = ask("bank", list([swap(:bank, "B1"), swap(:bank, "B2", "1%")]))
+    _ = ask("acme", list([swap(:partner, "P1"), swap(:partner, "P2", "2%")]))
     scenario()
   })
 }
@@ -375,17 +372,13 @@ test "a batch of acceptances is refused whole if one of them can't be given" {
 
 test "a batch of four is taken whole, and answered in its own order" {
   with_server(() => {
-    for (connection, side, letter) in [("bank", Side.bank, "B"), ("acme", :partner, "P")] {
-      _ = ask(connection, list([1, 2, 3, 4].map(n => {
-        WrittenRecord { ..swap(side, "{letter}{n}"), notional: :string("{n}000000") }
-      })))
-    }
+    for side in Side.all { _ = ask(connection_of(side), list(numbered_swaps(side, 4))) }
 
     _ = ask("acme", accept([(2, 1, 1), (4, 1, 1)]))
     before = send("bank", `{"op":"pairs"}`)
     expect outcome(send("bank", accept([(3, 1, 1), (1, 1, 1), (4, 1, 1), (2, 2, 1)]))) == "stale"
     expect send("bank", `{"op":"pairs"}`) == before
-    expect pairs() == [1, 2, 3, 4].map(n => "{n} B{n} P{n} matching")
+    expect pairs() == [1, 2, 3, 4].map(n => "{n} B00{n} P00{n} matching")
 
     reply = ask("bank", accept([(3, 1, 1), (1, 1, 1), (4, 1, 1), (2, 1, 1)]))
     expect reply.root().items().map(item => "{item.at("pair").int()} {item.at("status").text()}")
@@ -412,7 +405,7 @@ test "agreement outlasts a list with the same terms, but not a change, even one 
     _ = ask("acme", list([swap(:partner, "P1")], "2027-01-29"))
     expect pairs() == ["1 B1 P1 agreed"]
 
-    _ = ask("bank", list([at_rate(:bank, "B1", "4%")]))
+    _ = ask("bank", list([swap(:bank, "B1", "4%")]))
     expect pairs() == ["1 B1 P1 differing"]
     _ = ask("bank", list([swap(:bank, "B1")]))
     expect pairs() == ["1 B1 P1 matching"]
@@ -436,7 +429,7 @@ test "a dispute is settled over later sessions" {
     _ = ask("bank", dispute(2, 1, 1, "our confirmation says 1%"))
     restart()
 
-    pair = ask("acme", amend(1, at_rate(:partner, "P2", "1%"))).at("paired")
+    pair = ask("acme", amend(1, swap(:partner, "P2", "1%"))).at("paired")
     expect pair.at("status").text() == "matching"
     expect pair.at("answers").at("bank").at("reason").text() == "our confirmation says 1%"
     expect not pair.at("answers").at("bank").at("is_current").bool()
@@ -449,16 +442,16 @@ test "a dispute is settled over later sessions" {
 
 test "an amendment can be sent twice, but can't overwrite a revision that it hasn't seen" {
   with_two_pairs(() => {
-    first = send("acme", amend(1, at_rate(:partner, "P2", "5%")))
-    expect send("acme", amend(1, at_rate(:partner, "P2", "5%"))) == first
-    expect outcome(send("acme", amend(1, at_rate(:partner, "P2", "6%")))) == "stale"
+    first = send("acme", amend(1, swap(:partner, "P2", "5%")))
+    expect send("acme", amend(1, swap(:partner, "P2", "5%"))) == first
+    expect outcome(send("acme", amend(1, swap(:partner, "P2", "6%")))) == "stale"
     expect send("bank", find(:partner, "P2")) == first
   })
 }
 
 test "a side can't amend the other's record" {
   with_two_pairs(() => {
-    expect outcome(send("acme", amend(1, at_rate(:partner, "B2", "2%")))) == "not_found"
+    expect outcome(send("acme", amend(1, swap(:partner, "B2", "2%")))) == "not_found"
   })
 }
 
@@ -466,7 +459,7 @@ test "an amendment can end a tie" {
   with_server(() => {
     _ = ask("bank", list([swap(:bank, "B1")]))
     _ = ask("acme", list([swap(:partner, "P1"), swap(:partner, "P2")]))
-    amended = ask("acme", amend(1, at_rate(:partner, "P1", "3%")))
+    amended = ask("acme", amend(1, swap(:partner, "P1", "3%")))
     expect amended.at("unpaired").at("status").text() == "unmatched"
     expect pairs() == ["1 B1 P2 matching"]
   })
@@ -491,7 +484,7 @@ test "a rejected pair is only made again by hand" {
     expect places.at("partner").at("unpaired").at("former_pair").at("cause").json()
       == `{"rejected":"another trade"}`
 
-    _ = ask("acme", amend(1, at_rate(:partner, "P2", "1%")))
+    _ = ask("acme", amend(1, swap(:partner, "P2", "1%")))
     expect unpaired_as("unmatched") == ["B2", "P2"]
     _ = ask("bank", pair_up("B2", "P2"))
     expect pairs()[1] == "3 B2 P2 matching"
@@ -502,7 +495,7 @@ test "a pairing that's sent again doesn't undo the other side's rejection" {
   with_server(() => {
     _ = ask("bank", list([swap(:bank, "B1")]))
     _ = ask("acme", list([
-      WrittenRecord { ..at_rate(:partner, "P1", "9%"), product: "FRA", index: "" },
+      WrittenRecord { ..swap(:partner, "P1", "9%"), product: "FRA", index: "SOFR" },
     ]))
     _ = ask("bank", pair_up("B1", "P1"))
     _ = ask("acme", unpair(1, 1, 1))
@@ -531,16 +524,16 @@ test "a pairing isn't taken for a repeat if its former pair has yet to end" {
 // Runs `scenario` once Acme has rejected pair 1, of B1 and P1.
 fn with_rejected_pair(scenario: fn()) {
   with_server(() => {
-    _ = ask("bank", list([trade("B1")]))
-    _ = ask("acme", list([trade("P1")]))
+    _ = ask("bank", list([swap(:bank, "B1")]))
+    _ = ask("acme", list([swap(:partner, "P1")]))
     _ = ask("acme", unpair(1, 1, 1))
     scenario()
   })
 }
 
-fn withdraw_and_list_again(connection: Str, id: RecordId) {
-  _ = ask(connection, list([]))
-  _ = ask(connection, list([trade(id)]))
+fn withdraw_and_list_again(side: Side, id: RecordId) {
+  _ = ask(connection_of(side), list([]))
+  _ = ask(connection_of(side), list([swap(side, id)]))
 }
 
 fn former_pair_of(side: Side, id: Str) -> Int? {
@@ -551,33 +544,33 @@ test "a rejection holds when the other side's record is withdrawn, and comes bac
   with_rejected_pair(() => {
     _ = ask("bank", list([]))
     restart()
-    _ = ask("bank", list([trade("B1")]))
+    _ = ask("bank", list([swap(:bank, "B1")]))
     expect pairs().is_empty() and unpaired_as("unmatched") == ["B1", "P1"]
     expect former_pair_of(:partner, "P1") == 1 and former_pair_of(:bank, "B1") is none
 
-    _ = ask("bank", list([trade("B1", "3.30%")]))
+    _ = ask("bank", list([swap(:bank, "B1", "3.30%")]))
     expect pairs().is_empty()
-    _ = ask("bank", list([trade("B1"), trade("B2")]))
+    _ = ask("bank", list([swap(:bank, "B1"), swap(:bank, "B2")]))
     expect pairs() == ["2 B2 P1 matching"] and unpaired_as("unmatched") == ["B1"]
   })
 }
 
 test "a rejection ends when its own side withdraws its record, or either side pairs the two" {
   with_rejected_pair(() => {
-    withdraw_and_list_again("bank", "B1")
-    withdraw_and_list_again("acme", "P1")
+    withdraw_and_list_again(:bank, "B1")
+    withdraw_and_list_again(:partner, "P1")
     expect pairs() == ["2 B1 P1 matching"]
     expect send("acme", `{"op":"history","pair":2}`).contains(`"by_hand":false`)
 
     _ = ask("bank", unpair(2, 1, 1))
-    withdraw_and_list_again("acme", "P1")
+    withdraw_and_list_again(:partner, "P1")
     expect unpaired_as("unmatched") == ["B1", "P1"]
 
     _ = ask("acme", pair_up("B1", "P1"))
     expect pairs() == ["3 B1 P1 matching"]
     expect send("acme", `{"op":"history","pair":3}`).contains(`"by_hand":true`)
 
-    withdraw_and_list_again("acme", "P1")
+    withdraw_and_list_again(:partner, "P1")
     expect pairs() == ["4 B1 P1 matching"]
   })
 }
@@ -587,7 +580,7 @@ test "a pair that's agreed, or has been amended unseen, can't be unpaired" {
     for connection in ["bank", "acme"] { _ = ask(connection, accept([(1, 1, 1)])) }
     expect outcome(send("bank", unpair(1, 1, 1))) == "conflict"
 
-    _ = ask("acme", amend(1, at_rate(:partner, "P2", "1%")))
+    _ = ask("acme", amend(1, swap(:partner, "P2", "1%")))
     expect outcome(send("bank", unpair(2, 1, 1))) == "stale"
   })
 }
@@ -606,10 +599,10 @@ fn twins_of(side: Side, id: Str, connection: Str = "acme") -> Text? {
 
 test "a record whose exact match is in a wrong pair names that pair" {
   with_server(() => {
-    p1 = at_rate(:partner, "P1", "3.52%")
+    p1 = swap(:partner, "P1", "3.52%")
     _ = ask("bank", list([swap(:bank, "B1")]))
     _ = ask("acme", list([p1]))
-    _ = ask("acme", list([p1, at_rate(:partner, "P2", "325bp")]))
+    _ = ask("acme", list([p1, swap(:partner, "P2", "325bp")]))
     expect pairs() == ["1 B1 P1 differing"]
     expect unpaired_as("unmatched") == ["P2"]
     for request in [find(:partner, "P2"), `{"op":"unpaired"}`] {
@@ -634,7 +627,7 @@ test "a trade that's booked twice names its twin's pair, while the other side ha
     expect ask("zenith", find(:partner, "Z1")).at("unpaired").at("status").text() == "waiting"
     expect twins_of(:partner, "Z1", "zenith") is none
 
-    _ = ask("bank", amend(1, at_rate(:bank, "B1", "3.30%")))
+    _ = ask("bank", amend(1, swap(:bank, "B1", "3.30%")))
     expect twins_of(:partner, "P2") is none
   })
 }
@@ -645,17 +638,17 @@ test "every report of an unpaired record gives the lowest ten of its twins' pair
   with_server(() => {
     // Thirteen pairs are made by their rates, and then the other side gives twelve the same one.
     ids: List<RecordId> = List.filled_by(13, i => (i + 1).zero_pad(2))
-    _ = ask(other, list(ids.map(id => at_rate(side.other(), id, "{id}%"))))
-    _ = ask(own, list(ids.map(id => at_rate(side, id, "{id}%"))))
-    _ = ask(other, list(ids.map(id => at_rate(side.other(), id, "0%"))))
-    _ = ask(other, amend(2, at_rate(side.other(), "03", "3%")))
-    _ = ask(own, amend(1, at_rate(side, "01", "0%")))
+    _ = ask(other, list(ids.map(id => swap(side.other(), id, "{id}%"))))
+    _ = ask(own, list(ids.map(id => swap(side, id, "{id}%"))))
+    _ = ask(other, list(ids.map(id => swap(side.other(), id, "0%"))))
+    _ = ask(other, amend(2, swap(side.other(), "03", "3%")))
+    _ = ask(own, amend(1, swap(side, "01", "0%")))
 
     rejected = ask(own, unpair(1, 2, 2))
     expect same_terms_as(rejected.at(side.name).at("unpaired")) == "[2,4,5,6,7,8,9,10,11,12]"
     expect same_terms_as(rejected.at(side.other().name).at("unpaired")) is none
 
-    amended = ask(own, amend(2, at_rate(side, "01", "3%")))
+    amended = ask(own, amend(2, swap(side, "01", "3%")))
     expect same_terms_as(amended.at("unpaired")) == "[3]"
 
     restart(loses_power: true)
@@ -672,7 +665,7 @@ test "an acceptance that races an amendment never agrees to the new terms" {
       only: [],
       () => tasks.all(
         () => send("acme", accept([(1, 1, 1)])),
-        () => send("bank", amend(1, at_rate(:bank, "B1", "4%"))),
+        () => send("bank", amend(1, swap(:bank, "B1", "4%"))),
       ),
     )
     expect outcome(accepted) is "ok" | "stale" and outcome(amended) == "ok"
@@ -724,7 +717,7 @@ test "a request that can't be saved is refused, and works once there's room" {
 test "whatever fails, a list takes effect whole or not at all, and a confirmed one is kept" {
   with_two_pairs(() => {
     for connection in ["bank", "acme"] { _ = ask(connection, accept([(1, 1, 1)])) }
-    request = list([at_rate(:partner, "P1", "4%"), at_rate(:partner, "P3", "1%")])
+    request = list([swap(:partner, "P1", "4%"), swap(:partner, "P3", "1%")])
     reply = simulate(() => send("acme", request))
 
     reconnect()
@@ -740,7 +733,7 @@ test "whatever fails, a list takes effect whole or not at all, and a confirmed o
 
 test "a write whose outcome is unknown can be sent again, and is then saved once" {
   with_two_pairs(() => {
-    request = amend(1, at_rate(:partner, "P2", "1%"))
+    request = amend(1, swap(:partner, "P2", "1%"))
     _ = simulate(() => send("acme", request))
 
     // If the first was saved, this changes nothing, but its reply still has to mean that it's safe.

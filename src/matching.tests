@@ -1,10 +1,10 @@
 import sim { one_of }
-import ./samples { swap }
+import ./samples { swap, with_optional_terms }
 import ./terms { Amount, Percent, Term }
 
 // Returns the sample swap, with another value for each of these terms.
 fn varied(changed: [Term]) -> Terms {
-  var result = swap(:bank, "x").normalize(:bank)
+  var result = with_optional_terms(swap(:bank, "x")).normalize(:bank)
   for term in changed {
     match term {
       :product => result.product = "OIS"

@@ -1,6 +1,6 @@
 import sim { one_of }
 import ./protocol
-import ./samples { swap }
+import ./samples { swap, with_optional_terms }
 
 test "two sides' spellings of one contract have the same terms" {
   theirs = json.decode_strict<WrittenRecord>("""
@@ -8,7 +8,7 @@ test "two sides' spellings of one contract have the same terms" {
     "notional":10000000.00,"rate":"325 bps","trade_date":"20261102","start_date":"2026-11-04",
     "end_date":"20311104","index":"sofr","frequency":"Quarterly","day_count":"Actual/360"}
     """)
-  expect theirs.normalize(:partner) == swap(:bank, "y").normalize(:bank)
+  expect theirs.normalize(:partner) == with_optional_terms(swap(:bank, "y")).normalize(:bank)
 }
 
 test "two sides that each say they pay disagree about the payer" {
@@ -162,7 +162,7 @@ test "any white space is a plain space in a name, a currency or a direction" {
     day_count: "{space}A/360",
   }
 
-  expect record.normalize(:bank) == swap(:bank, "x").normalize(:bank)
+  expect record.normalize(:bank) == with_optional_terms(swap(:bank, "x")).normalize(:bank)
 }
 
 test "a number or a date can't have a no-break space" {

@@ -6,15 +6,15 @@ import ./client {
   accept, ask, entry, list, outcome, pair_many, pair_up, reconnect, restart, send, unpair,
   with_server,
 }
-import ./samples { trade }
+import ./samples { swap }
 
 with scenarios
 
 // Runs `scenario` once each side has listed this many equal trades, from B1 and from P1.
 fn with_clips(count: Size, scenario: fn()) {
   with_server(() => {
-    _ = ask("bank", list(List.filled_by(count, i => trade("B{i + 1}"))))
-    _ = ask("acme", list(List.filled_by(count, i => trade("P{i + 1}"))))
+    _ = ask("bank", list(List.filled_by(count, i => swap(:bank, "B{i + 1}"))))
+    _ = ask("acme", list(List.filled_by(count, i => swap(:partner, "P{i + 1}"))))
     scenario()
   })
 }
@@ -71,8 +71,12 @@ test "entries are paired in order before the server's own matches, and a repeat 
 
 test "the server makes no pair of its own between two entries" {
   with_server(() => {
-    _ = ask("bank", list([trade("B1"), trade("B2")]))
-    _ = ask("acme", list([trade("P1"), trade("P2"), trade("P3", "3.52%")]))
+    _ = ask("bank", list([swap(:bank, "B1"), swap(:bank, "B2")]))
+    _ = ask("acme", list([
+      swap(:partner, "P1"),
+      swap(:partner, "P2"),
+      swap(:partner, "P3", "3.52%"),
+    ]))
     expect send("bank", pair_many([entry("B1", "P1"), entry("B2", "P3")]))
       == `{"ok":[{"pair":1,"status":"matching"},{"pair":2,"status":"differing"}]}`
     expect unpaired_as("unmatched") == ["P2"]
@@ -97,8 +101,8 @@ test "the first entry that would be refused gives its code and ids, and nothing 
 
 test "a partner may pair records while the dates differ, but only in its own book" {
   with_server(() => {
-    _ = ask("bank", list([trade("B1"), trade("B2")]))
-    _ = ask("acme", list([trade("P1"), trade("P2")], "2027-01-29"))
+    _ = ask("bank", list([swap(:bank, "B1"), swap(:bank, "B2")]))
+    _ = ask("acme", list([swap(:partner, "P1"), swap(:partner, "P2")], "2027-01-29"))
     request = pair_many([entry("B1", "P2")])
     expect outcome(send("zenith", request)) == "not_found"
 

@@ -2,17 +2,9 @@
 import json
 import server/scenarios
 import ./client { ask, dispute, list, outcome, restart, send, sign_in, with_server }
-import ./normalize { WrittenRecord }
-import ./samples { trade }
+import ./samples { numbered_swaps, range }
 
 with scenarios
-
-fn range(first: Int, last: Int) -> List<Int> { List.filled_by(last - first + 1, i => first + i) }
-
-// Each has a notional of its own, and their ids are in the same order.
-fn trades(letter: Str, count: Int) -> List<WrittenRecord> {
-  range(1, count).map(n => trade("{letter}{n.zero_pad(3)}", notional: "{n}000"))
-}
 
 fn report(op: Str) -> Text { json.object().put("op", op).finish() }
 
@@ -39,8 +31,8 @@ fn cut_short(cursor: Str) -> Str { cursor[..cursor.size - 1] }
 test "a cursor is refused if it's damaged or from elsewhere, and a good one outlasts a restart" {
   (history, unpaired) = (report("history"), report("unpaired"))
   with_server(() => {
-    _ = ask("bank", list(trades("B", 600)))
-    _ = ask("zenith", list(trades("P", 600)))
+    _ = ask("bank", list(numbered_swaps(:bank, 600)))
+    _ = ask("zenith", list(numbered_swaps(:partner, 600)))
     expect numbers(history, "event") == range(1, 500)
 
     next = next_of(history)
@@ -61,15 +53,15 @@ test "a cursor is refused for another status, and a good one outlasts its page's
   set_time_limit(120s)
   (pairs, disputes) = (report("pairs"), report("disputes"))
   with_server(() => {
-    _ = ask("bank", list(trades("B", 600)))
-    _ = ask("acme", list(trades("P", 600)))
+    _ = ask("bank", list(numbered_swaps(:bank, 600)))
+    _ = ask("acme", list(numbered_swaps(:partner, 600)))
     for pair in 1..=600 { _ = ask("bank", dispute(pair, 1, 1, "why")) }
 
     for request in [pairs, disputes] { expect is_refused(request, cut_short(next_of(request))) }
     expect is_refused(`{"op":"pairs","status":"disputed"}`, next_of(pairs))
 
     second_pages = [pairs, disputes].map(request => with_cursor(request, next_of(request)))
-    _ = ask("bank", list(trades("B", 600).filter(record => record.id != "B500")))
+    _ = ask("bank", list(numbered_swaps(:bank, 600).filter(record => record.id != "B500")))
     for request in second_pages { expect numbers(request, "pair") == range(501, 600) }
   })
 }
@@ -118,8 +110,8 @@ fn items_of(request: Str, connection: Str) -> Set<Text> {
 test "a cursor leads on in the report that gave it, and any other use of it is refused" {
   set_time_limit(120s)
   with_server(() => {
-    _ = ask("bank", list(trades("B", 1_002)))
-    _ = ask("acme", list(trades("P", 501)))
+    _ = ask("bank", list(numbered_swaps(:bank, 1_002)))
+    _ = ask("acme", list(numbered_swaps(:partner, 501)))
     for n in 1..=501 {
       for pair in [1, n] { _ = ask("bank", dispute(pair, 1, 1, "reason {n}")) }
     }

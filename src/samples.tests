@@ -3,36 +3,37 @@ import ./normalize { WrittenRecord }
 import ./records { RecordId }
 import ./sides { Side }
 
-// A swap in which the bank pays, as `writer` would record it.
-pub fn swap(writer: Side, id: RecordId) -> WrittenRecord {
+// SW-1 of README.md's example, in which the bank pays, as `writer` would record it.
+pub fn swap(
+  writer: Side,
+  id: RecordId,
+  rate: Str = "3.25%",
+  notional: Str = "10000000",
+) -> WrittenRecord {
   WrittenRecord {
     id,
     product: "IRS",
     direction: if writer is :bank { "pay" } else { "receive" },
     currency: "USD",
-    notional: :string("10000000"),
-    rate: "3.25%",
+    notional: :string(notional),
+    rate,
     trade_date: "2026-11-02",
     start_date: "2026-11-04",
     end_date: "2031-11-04",
-    index: "SOFR",
-    frequency: "3M",
-    day_count: "ACT/360",
   }
 }
 
-pub fn side_of(id: Str) -> Side {
-  if id.starts_with("P") { :partner } else { :bank }
+pub fn with_optional_terms(record: WrittenRecord) -> WrittenRecord {
+  WrittenRecord { ..record, index: "SOFR", frequency: "3M", day_count: "ACT/360" }
 }
 
-// SW-1 of README.md's example.
-pub fn trade(id: RecordId, rate: Str = "3.25%", notional: Str = "10000000") -> WrittenRecord {
-  WrittenRecord {
-    ..swap(side_of(id), id),
-    rate,
-    notional: :string(notional),
-    index: "",
-    frequency: "",
-    day_count: "",
-  }
+// The bank's are B001 and so on, and a partner's P001. Each has the same terms as the other side's
+// with its number, and no other.
+pub fn numbered_swaps(writer: Side, count: Int) -> List<WrittenRecord> {
+  letter = if writer is :bank { "B" } else { "P" }
+  range(1, count).map(n => swap(writer, "{letter}{n.zero_pad(3)}", notional: "{n}000"))
+}
+
+pub fn range(first: Int, last: Int) -> List<Int> {
+  List.filled_by(last - first + 1, i => first + i)
 }

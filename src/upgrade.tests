@@ -12,7 +12,7 @@ import ./main
 import ./normalize { WrittenRecord }
 import ./pairs { Answer, Pair, Verdict }
 import ./records { Record, RecordId, Unpaired }
-import ./samples { swap, trade }
+import ./samples { swap }
 import ./sides { BySide }
 import ./state { Book, PairIndexes, PairKey, RejectionKey, UnpairedIndexes }
 import ./talk
@@ -171,8 +171,8 @@ test "an old rejection ends when its records are paired by hand" {
 }
 
 test "a record that was saved with a no-break space stays as it is until it's next sent" {
-  ours = WrittenRecord { ..trade("B1"), index: "TERM SOFR" }
-  theirs = WrittenRecord { ..trade("P1"), index: "Term\u{a0}SOFR" }
+  ours = WrittenRecord { ..swap(:bank, "B1"), index: "TERM SOFR" }
+  theirs = WrittenRecord { ..swap(:partner, "P1"), index: "Term\u{a0}SOFR" }
   as_saved = Terms { ..theirs.normalize(:partner), index: "TERM\u{a0}SOFR" }
   pair = Pair(BySide { bank: Record("B1", ours.normalize(:bank)), partner: Record("P1", as_saved) })
   with_old_data([pair], () => {
