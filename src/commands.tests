@@ -1,4 +1,4 @@
-import ./samples { numbered_swaps, swap }
+import ./tests/helpers/samples { numbered_swaps, swap }
 
 fn reject(edit state: State, caller: Caller, pair: PairNumber) {
   objection = Objection { pair, revisions: BySide { bank: 1, partner: 1 }, reason: "another trade" }

@@ -2,14 +2,14 @@
 import json
 import tasks
 import server/scenarios { checkpoint, send_sigterm, set_disk_fault, start, write_bytes }
-import ./client {
+import ./normalize { WrittenRecord }
+import ./records { RecordId }
+import ./sides { Side }
+import ./tests/helpers/client {
   accept, amend, ask, connect, connection_of, dispute, find, hello, list, outcome, pair_up,
   reconnect, restart, send, unpair, with_server,
 }
-import ./normalize { WrittenRecord }
-import ./records { RecordId }
-import ./samples { numbered_swaps, swap }
-import ./sides { Side }
+import ./tests/helpers/samples { numbered_swaps, swap }
 
 with scenarios
 

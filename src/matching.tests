@@ -1,6 +1,6 @@
 import sim { one_of }
-import ./samples { swap, with_optional_terms }
 import ./terms { Amount, Percent, Term }
+import ./tests/helpers/samples { swap, with_optional_terms }
 
 // Returns the sample swap, with another value for each of these terms.
 fn varied(changed: [Term]) -> Terms {

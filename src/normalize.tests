@@ -1,6 +1,6 @@
 import sim { one_of }
 import ./protocol
-import ./samples { swap, with_optional_terms }
+import ./tests/helpers/samples { swap, with_optional_terms }
 
 test "two sides' spellings of one contract have the same terms" {
   theirs = json.decode_strict<WrittenRecord>("""

@@ -1,6 +1,6 @@
 // These tests break each rule in `State.rules` on purpose, which the commands never do.
 import ./pairing
-import ./samples { swap }
+import ./tests/helpers/samples { swap }
 
 fn record(side: Side, id: RecordId) -> Record { Record(id, swap(side, id).normalize(side)) }
 

@@ -5,18 +5,18 @@ import server/listener
 import server/saved_state
 import server/scenarios { start }
 import server/store
-import ./client {
-  accept, ask, connect, connection_of, dispute, find, list, pair_up, restart, send, unpair,
-}
 import ./main
 import ./normalize { WrittenRecord }
 import ./pairs { Answer, Pair, Verdict }
 import ./records { Record, RecordId, Unpaired }
-import ./samples { swap }
 import ./sides { BySide }
 import ./state { Book, PairIndexes, PairKey, RejectionKey, UnpairedIndexes }
 import ./talk
 import ./terms { Terms }
+import ./tests/helpers/client {
+  accept, ask, connect, connection_of, dispute, find, list, pair_up, restart, send, unpair,
+}
+import ./tests/helpers/samples { swap }
 
 with scenarios
 

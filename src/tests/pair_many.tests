@@ -2,11 +2,11 @@
 import json
 import tasks
 import server/scenarios
-import ./client {
+import ./helpers/client {
   accept, ask, entry, list, outcome, pair_many, pair_up, reconnect, restart, send, unpair,
   with_server,
 }
-import ./samples { swap }
+import ./helpers/samples { swap }
 
 with scenarios
 

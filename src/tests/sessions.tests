@@ -3,14 +3,14 @@
 import json
 import sim { one_of }
 import server/scenarios
-import ./client {
+import ./helpers/client {
   accept, amend, ask, connection_of, dispute, entry, find, list, outcome, pair_many, pair_up,
   restart, send, unpair, with_server,
 }
-import ./normalize { WrittenRecord }
-import ./replay { Replay }
-import ./samples { swap }
-import ./sides { BySide, Side }
+import ./helpers/replay { Replay }
+import ./helpers/samples { swap }
+import ../normalize { WrittenRecord }
+import ../sides { BySide, Side }
 
 // Each term has a usual value and an odd one, which are given as a report shows them.
 table Field  | weight: Int | usual: Str   | odd: Str {

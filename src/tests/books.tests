@@ -5,14 +5,14 @@ import json
 import sim { one_of }
 import time
 import server/scenarios { write_bytes }
-import ./client {
+import ./helpers/client {
   accept, amend, dispute, entry, find, hello, list, outcome, pair_many, pair_up, send, unpair,
 }
-import ./main
-import ./normalize { WrittenRecord }
-import ./records { RecordId }
-import ./samples { swap, with_optional_terms }
-import ./sides { BySide, Side }
+import ./helpers/samples { swap, with_optional_terms }
+import ../main
+import ../normalize { WrittenRecord }
+import ../records { RecordId }
+import ../sides { BySide, Side }
 
 with scenarios
 

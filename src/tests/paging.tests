@@ -1,8 +1,8 @@
 // Pages through the reports of the real main, which runs on a simulated network, disk and clock.
 import json
 import server/scenarios
-import ./client { ask, dispute, list, outcome, restart, send, sign_in, with_server }
-import ./samples { numbered_swaps, range }
+import ./helpers/client { ask, dispute, list, outcome, restart, send, sign_in, with_server }
+import ./helpers/samples { numbered_swaps, range }
 
 with scenarios
 

@@ -3,7 +3,7 @@
 import json
 import sim
 import ./client { ask, connection_of }
-import ./sides { BySide, Side }
+import ../../sides { BySide, Side }
 
 // A record and an answer are kept as their JSON.
 data ReplayedPair {

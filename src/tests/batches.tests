@@ -1,10 +1,10 @@
 // Sends batches of acceptances to the real main, of each size up to `max_size` and in any order.
 import sim { one_of }
 import server/scenarios
-import ./client { accept, ask, connection_of, dispute, list, outcome, send, with_server }
-import ./normalize { WrittenRecord }
-import ./samples { swap }
-import ./sides { BySide, Side }
+import ./helpers/client { accept, ask, connection_of, dispute, list, outcome, send, with_server }
+import ./helpers/samples { swap }
+import ../normalize { WrittenRecord }
+import ../sides { BySide, Side }
 
 with scenarios
 

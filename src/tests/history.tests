@@ -4,13 +4,13 @@ import json
 import tasks
 import time
 import server/scenarios { checkpoint, move_clock, wait, write_bytes }
-import ./client {
+import ./helpers/client {
   accept, amend, ask, connection_of, dispute, hello, list, outcome, pair_up, reconnect, restart,
   send, unpair, with_server,
 }
-import ./normalize { WrittenRecord }
-import ./samples { numbered_swaps, range, swap }
-import ./sides { Side }
+import ./helpers/samples { numbered_swaps, range, swap }
+import ../normalize { WrittenRecord }
+import ../sides { Side }
 
 with scenarios
 

@@ -1,11 +1,11 @@
 // A client for tests that run the real main on a simulated network, disk and clock.
 import json
 import server/scenarios { close, power_loss, send_sigterm, start, write_bytes_until }
-import ./main
-import ./normalize { WrittenRecord }
-import ./protocol { Acceptance, HandBatch, HandPair, HandPairs, Request, SeenPair }
-import ./records { RecordId }
-import ./sides { BySide, Side }
+import ../../main
+import ../../normalize { WrittenRecord }
+import ../../protocol { Acceptance, HandBatch, HandPair, HandPairs, Request, SeenPair }
+import ../../records { RecordId }
+import ../../sides { BySide, Side }
 
 pub const settings: List<Text> = [
   "--listen",

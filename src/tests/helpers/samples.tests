@@ -1,7 +1,7 @@
 // Records for tests to start from.
-import ./normalize { WrittenRecord }
-import ./records { RecordId }
-import ./sides { Side }
+import ../../normalize { WrittenRecord }
+import ../../records { RecordId }
+import ../../sides { Side }
 
 // SW-1 of README.md's example, in which the bank pays, as `writer` would record it.
 pub fn swap(
