@@ -6,22 +6,14 @@ import ./normalize { WrittenRecord }
 import ./records { RecordId }
 import ./sides { Side }
 import ./tests/helpers/client {
-  accept, amend, ask, connect, connection_of, dispute, find, hello, list, outcome, pair_up,
-  reconnect, restart, send, unpair, with_server,
+  ask, connect, connection_of, hello, outcome, reconnect, restart, send, with_server,
 }
+import ./tests/helpers/requests { accept, amend, dispute, find, list, pair_up, unpair }
 import ./tests/helpers/samples { numbered_swaps, swap }
+import ./tests/helpers/setups { with_agreed_pair, with_two_pairs, withdraw_and_list_again }
+import ./tests/helpers/views { pairs, unpaired, unpaired_as }
 
 with scenarios
-
-// Runs `scenario` with B1 and P1 agreed, as pair 1.
-fn with_agreed_pair(scenario: fn(), as_of: Str = "2026-12-31") {
-  with_server(() => {
-    _ = ask("bank", list([swap(:bank, "B1")], as_of))
-    _ = ask("acme", list([swap(:partner, "P1")], as_of))
-    for connection in ["bank", "acme"] { _ = ask(connection, accept([(1, 1, 1)])) }
-    scenario()
-  })
-}
 
 fn list_as_of(date: Str) -> Text { list([], date) }
 
@@ -161,15 +153,6 @@ test "a shared date is taken back once each side has corrected it" {
 
 // ## Lists
 
-// Returns each unpaired record as "side id revision".
-fn unpaired(connection: Str) -> List<Text> {
-  page = ask(connection, `{"op":"unpaired"}`)
-  page.at("items").items().map(item => {
-    record = item.at("record")
-    "{item.at("side").text()} {record.at("id").text()} {record.at("revision").int()}"
-  })
-}
-
 test "a list replaces the caller's records, and only a change of terms makes a new revision" {
   with_server(() => {
     (a, b, c) = (swap(:partner, "a"), swap(:partner, "b"), swap(:partner, "c"))
@@ -265,24 +248,6 @@ test "a long report comes in pages" {
 
 // ## Pairing
 
-// Returns each pair as "number bank-id partner-id status".
-fn pairs(connection: Str = "acme") -> List<Text> {
-  page = ask(connection, `{"op":"pairs"}`)
-  page.at("items").items().map(item => {
-    ids = ["bank", "partner"].map(side => item.at("records").at(side).at("id").text())
-    "{item.at("pair").int()} {ids.join(" ")} {item.at("status").text()}"
-  })
-}
-
-// Returns each unpaired record with this status, as its id and then its candidates.
-fn unpaired_as(status: Str) -> List<Text> {
-  page = ask("acme", json.object().put("op", "unpaired").put("status", status).finish())
-  page.at("items").items().map(item => {
-    candidates = item.at("candidates").items().map(id => id.text())
-    ([item.at("record").at("id").text()] + candidates).join(" ")
-  })
-}
-
 test "records are paired by their terms and not their ids, and the differences are reported" {
   with_server(() => {
     indexed = WrittenRecord { ..swap(:bank, "b", "2%"), index: "SOFR" }
@@ -337,16 +302,6 @@ test "withdrawing a record ends its pair, and the other side is told why" {
 }
 
 // ## Answers
-
-// Runs `scenario` with B1 and P1 in pair 1, with the same terms, and B2 and P2 in pair 2, with
-// different ones.
-fn with_two_pairs(scenario: fn()) {
-  with_server(() => {
-    _ = ask("bank", list([swap(:bank, "B1"), swap(:bank, "B2", "1%")]))
-    _ = ask("acme", list([swap(:partner, "P1"), swap(:partner, "P2", "2%")]))
-    scenario()
-  })
-}
 
 test "a pair is agreed once both sides accept it, and one side can't do that for both" {
   with_two_pairs(() => {
@@ -529,11 +484,6 @@ fn with_rejected_pair(scenario: fn()) {
     _ = ask("acme", unpair(1, 1, 1))
     scenario()
   })
-}
-
-fn withdraw_and_list_again(side: Side, id: RecordId) {
-  _ = ask(connection_of(side), list([]))
-  _ = ask(connection_of(side), list([swap(side, id)]))
 }
 
 fn former_pair_of(side: Side, id: Str) -> Int? {

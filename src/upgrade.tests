@@ -13,10 +13,10 @@ import ./sides { BySide }
 import ./state { Book, PairIndexes, PairKey, RejectionKey, UnpairedIndexes }
 import ./talk
 import ./terms { Terms }
-import ./tests/helpers/client {
-  accept, ask, connect, connection_of, dispute, find, list, pair_up, restart, send, unpair,
-}
+import ./tests/helpers/client { ask, connect, connection_of, restart, send }
+import ./tests/helpers/requests { accept, dispute, find, list, pair_up, report, unpair }
 import ./tests/helpers/samples { swap }
+import ./tests/helpers/views { items_in, open_disputes }
 
 with scenarios
 
@@ -89,11 +89,6 @@ fn with_old_data(pairs: [Pair], scenario: fn(), rejected: [Pair] = []) {
   }, settings: client.settings, scenario)
 }
 
-fn open_disputes(connection: Str = "bank") -> List<Text> {
-  page = ask(connection, `{"op":"disputes"}`)
-  page.at("items").items().map(item => item.json())
-}
-
 test "an old book has no history, and its dispute outlasts the pair and a restart" {
   with_old_data([old_pair("1", none, :disputed("old"))], () => {
     start(new_build)
@@ -109,7 +104,8 @@ test "an old book has no history, and its dispute outlasts the pair and a restar
     restart(new_build)
     expect open_disputes() == [`{"side":"partner","id":"P1","reason":"old"}`]
 
-    expect open_disputes("zenith") == [`{"side":"partner","id":"Pz","reason":"Zenith's","pair":1}`]
+    expect items_in(ask("zenith", report("disputes")))
+      == [`{"side":"partner","id":"Pz","reason":"Zenith's","pair":1}`]
   })
 }
 
@@ -194,6 +190,6 @@ test "whatever fails in the first start, no old dispute is lost" {
     simulate(() => start(new_build))
     connect()
     expect open_disputes() == [`{"side":"partner","id":"P1","reason":"old","pair":1}`]
-    expect open_disputes("zenith").size == 1
+    expect items_in(ask("zenith", report("disputes"))).size == 1
   })
 }

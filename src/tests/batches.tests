@@ -1,7 +1,8 @@
 // Sends batches of acceptances to the real main, of each size up to `max_size` and in any order.
 import sim { one_of }
 import server/scenarios
-import ./helpers/client { accept, ask, connection_of, dispute, list, outcome, send, with_server }
+import ./helpers/client { ask, connection_of, outcome, send, with_server }
+import ./helpers/requests { accept, dispute, list }
 import ./helpers/samples { swap }
 import ../normalize { WrittenRecord }
 import ../sides { BySide, Side }

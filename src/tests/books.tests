@@ -5,8 +5,9 @@ import json
 import sim { one_of }
 import time
 import server/scenarios { write_bytes }
-import ./helpers/client {
-  accept, amend, dispute, entry, find, hello, list, outcome, pair_many, pair_up, send, unpair,
+import ./helpers/client { hello, outcome, send }
+import ./helpers/requests {
+  accept, amend, dispute, entry, find, list, pair_many, pair_up, report, unpair,
 }
 import ./helpers/samples { swap, with_optional_terms }
 import ../main
@@ -133,7 +134,7 @@ test "a page doesn't run on into another book, and that book's cursor is refused
       transcript.sign_in(partner)
       records = List.filled_by(501, i => swap(:partner, "{partner.name} {i}"))
       _ = transcript.ask(partner, :partner, list(records))
-      first = transcript.ask(partner, :partner, json.object().put("op", op).finish())
+      first = transcript.ask(partner, :partner, report(op))
       cursors[partner] = first.at("next").text()
     }
 

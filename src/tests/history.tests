@@ -1,47 +1,21 @@
 // Reads the history and the disputes of the real main, which runs on a simulated network, disk and
 // clock.
-import json
 import tasks
 import time
 import server/scenarios { checkpoint, move_clock, wait, write_bytes }
 import ./helpers/client {
-  accept, amend, ask, connection_of, dispute, hello, list, outcome, pair_up, reconnect, restart,
-  send, unpair, with_server,
+  ask, connection_of, hello, outcome, reconnect, restart, send, with_server,
 }
+import ./helpers/requests { accept, dispute, list, pair_up, unpair }
 import ./helpers/samples { numbered_swaps, range, swap }
+import ./helpers/setups { settle_a_dispute, withdraw_and_list_again }
+import ./helpers/views {
+  event, events_after, history_page, numbers_in, open_dispute, open_disputes, time_of,
+}
 import ../normalize { WrittenRecord }
 import ../sides { Side }
 
 with scenarios
-
-// `fields` are the request's other fields, as JSON.
-fn history_page(fields: Str = "", connection: Str = "acme") -> json.Doc {
-  ask(connection, `{"op":"history"` + (if fields.is_empty() { "}" } else { ",{fields}}" }))
-}
-
-fn numbers(page: json.Doc) -> List<Int> {
-  page.at("items").items().map(item => item.at("event").int())
-}
-
-// Returns the events after this number, each as its kind and then the pair and record that it has.
-fn events_after(number: Int) -> List<Text> {
-  page = history_page(`"after":` + "{number}")
-  page.at("items").items().map(item => {
-    var words = item.at("kind").text()
-    if item.at("pair").opt_int() is some(pair) { words.add(" {pair}") }
-    if item.get("record") is some(record) {
-      words.add(" {record.at("id").text()}@{record.at("revision").int()}")
-    }
-
-    words
-  })
-}
-
-fn event(number: Int) -> json.Doc {
-  json.parse(history_page().at("items").item(number - 1).json())
-}
-
-fn time_of(number: Int) -> Text { event(number).at("at").text() }
 
 fn moment_of(number: Int) -> Moment { time.parse(time_of(number)) else panic("that's no time") }
 
@@ -49,46 +23,12 @@ fn without_time(number: Int) -> Text {
   event(number).json().replace(`"at":"` + time_of(number) + `",`, "")
 }
 
-fn open_disputes() -> List<Text> {
-  page = ask("acme", `{"op":"disputes"}`)
-  expect ask("bank", `{"op":"disputes"}`).json() == page.json()
-  page.at("items").items().map(item => item.json())
-}
-
-// The item for a dispute that this event opened.
-fn open_dispute(id: Str, reason: Str, opening: Int, pair: Int?) -> Text {
-  item = json.object()
-    .put("side", if id.starts_with("B") { "bank" } else { "partner" })
-    .put("id", id)
-    .put("reason", reason)
-    .put("event", opening)
-    .put("since", time_of(opening))
-  if pair is some(number) { item.put("pair", number).finish() } else { item.finish() }
-}
-
 // ## Events
-
-fn settle_a_dispute() {
-  _ = ask("bank", list([swap(:bank, "B1")]))
-  _ = ask("acme", list([swap(:partner, "P1", "3.52%")]))
-  _ = ask("bank", dispute(1, 1, 1, "rate is 3.25%"))
-  wait(2s)
-  for (connection, request) in [
-    ("acme", amend(1, swap(:partner, "P1"))),
-    ("acme", accept([(1, 1, 2)])),
-    ("bank", accept([(1, 1, 2)])),
-  ] {
-    expect open_disputes() == [open_dispute("B1", "rate is 3.25%", 6, 1)]
-    _ = ask(connection, request)
-  }
-
-  expect open_disputes().is_empty()
-}
 
 test "the history says who agreed to which terms" {
   with_server(() => {
     settle_a_dispute()
-    expect numbers(history_page()) == range(1, 9)
+    expect numbers_in(history_page()) == range(1, 9)
     expect send("bank", `{"op":"history"}`) == send("acme", `{"op":"history"}`)
 
     (bank, acme) = (`"side":"bank","by":"docs"`, `"side":"partner","by":"acme"`)
@@ -129,21 +69,16 @@ test "a repeat, a refusal and a restart add no event, and each book counts its o
 
     expect history_page("", "zenith").json() == `{"items":[]}`
     _ = ask("zenith", list([swap(:partner, "Z1")]))
-    expect numbers(history_page("", "zenith")) == [1, 2]
+    expect numbers_in(history_page("", "zenith")) == [1, 2]
     expect history_page().json() == before
   })
-}
-
-fn withdraw_and_list_again() {
-  _ = ask("acme", list([]))
-  _ = ask("acme", list([swap(:partner, "P1")]))
 }
 
 test "a pair's answers outlast the pair, and a record's revisions outlast the record" {
   with_server(() => {
     settle_a_dispute()
     before = range(1, 9).map(number => event(number).json())
-    withdraw_and_list_again()
+    withdraw_and_list_again(:partner, "P1")
     expect events_after(9) == ["ended 1", "withdrawn P1@2", "added P1@1", "paired 2"]
     expect event(10).at("cause").text() == "withdrawn"
     expect range(1, 9).map(number => event(number).json()) == before
@@ -227,7 +162,7 @@ test "an event has the server's time, unless that's before the previous event's"
 test "a filter gives the events of one pair, or of one side's record" {
   with_server(() => {
     settle_a_dispute()
-    withdraw_and_list_again()
+    withdraw_and_list_again(:partner, "P1")
     for (filter, expected) in [
       (`"pair":1`, range(5, 10)),
       (`"pair":1,"after":8`, range(9, 10)),
@@ -241,7 +176,7 @@ test "a filter gives the events of one pair, or of one side's record" {
       (`"after":-9223372036854775808`, range(1, 13)),
       (`"after":9223372036854775807`, []),
     ] {
-      expect (filter, numbers(history_page(filter))) == (filter, expected)
+      expect (filter, numbers_in(history_page(filter))) == (filter, expected)
     }
   })
 }
@@ -271,13 +206,13 @@ test "a long history comes in pages" {
   with_server(() => {
     _ = ask("bank", list(range(1, 600).map(n => swap(:bank, "B{n}"))))
     first = history_page()
-    expect numbers(first) == range(1, 500)
+    expect numbers_in(first) == range(1, 500)
 
     last = history_page(`"cursor":` + first.at("next").json())
-    expect numbers(last) == range(501, 601) and last.root().get("next") is none
+    expect numbers_in(last) == range(501, 601) and last.root().get("next") is none
 
     newest = history_page(`"after":101`)
-    expect numbers(newest) == range(102, 601) and newest.root().get("next") is none
+    expect numbers_in(newest) == range(102, 601) and newest.root().get("next") is none
   })
 }
 
@@ -291,12 +226,12 @@ test "a filter's events come in pages too, and a cursor doesn't get round `after
 
     for filter in ["", `"pair":1,`, `"side":"partner","id":"P1",`] {
       first = history_page(filter + `"after":9`)
-      expect numbers(first) == range(10, 509)
+      expect numbers_in(first) == range(10, 509)
 
       cursor = filter + `"cursor":` + first.at("next").json()
-      expect numbers(history_page(cursor + `,"after":9`)) == range(510, 520)
-      expect numbers(history_page(cursor)) == range(510, 520)
-      expect numbers(history_page(cursor + `,"after":515`)) == range(516, 520)
+      expect numbers_in(history_page(cursor + `,"after":9`)) == range(510, 520)
+      expect numbers_in(history_page(cursor)) == range(510, 520)
+      expect numbers_in(history_page(cursor + `,"after":515`)) == range(516, 520)
     }
   })
 }
@@ -306,7 +241,7 @@ test "a filter's events come in pages too, and a cursor doesn't get round `after
 test "the other side can't erase a dispute, or make it look newer" {
   with_server(() => {
     settle_a_dispute()
-    withdraw_and_list_again()
+    withdraw_and_list_again(:partner, "P1")
     for _ in 0..2 { _ = ask("acme", dispute(2, 1, 1, "no confirmation")) }
     wait(2s)
     _ = ask("bank", unpair(2, 1, 1).replace("another trade", "not ours"))
@@ -359,12 +294,12 @@ test "many disputes come in pages, oldest first" {
     }
 
     first = ask("acme", `{"op":"disputes"}`)
-    expect numbers(first) == range(756, 1255)
+    expect numbers_in(first) == range(756, 1255)
 
     // The page's last dispute is closed meanwhile.
     _ = ask("bank", accept([(2, 1, 1)]))
     last = ask("acme", `{"op":"disputes","cursor":` + first.at("next").json() + "}")
-    expect numbers(last) == [1256, 1257] and last.root().get("next") is none
+    expect numbers_in(last) == [1256, 1257] and last.root().get("next") is none
   })
 }
 
@@ -396,7 +331,7 @@ test "requests that arrive at once each have their events together" {
         () => send("acme", list([swap(:partner, "P1")])),
       ),
     )
-    expect numbers(history_page()) == range(1, 5)
+    expect numbers_in(history_page()) == range(1, 5)
     expect events_after(0) == ["dated", "added B1@1", "dated", "added P1@1", "paired 1"]
       or events_after(0) == ["dated", "added P1@1", "dated", "added B1@1", "paired 1"]
   })
@@ -415,6 +350,6 @@ test "whatever fails, events are saved with their change or not at all" {
 
     _ = ask("acme", list([swap(:partner, "P1")]))
     restart(loses_power: true)
-    expect numbers(history_page("", "bank")) == range(1, 5)
+    expect numbers_in(history_page("", "bank")) == range(1, 5)
   })
 }

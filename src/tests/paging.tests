@@ -1,12 +1,12 @@
 // Pages through the reports of the real main, which runs on a simulated network, disk and clock.
 import json
 import server/scenarios
-import ./helpers/client { ask, dispute, list, outcome, restart, send, sign_in, with_server }
+import ./helpers/client { ask, outcome, restart, send, sign_in, with_server }
+import ./helpers/requests { dispute, list, report }
 import ./helpers/samples { numbered_swaps, range }
+import ./helpers/views { items_in, numbers_in }
 
 with scenarios
-
-fn report(op: Str) -> Text { json.object().put("op", op).finish() }
 
 fn with_cursor(request: Str, cursor: Str) -> Text {
   request.trim_suffix("}") + `,"cursor":` + json.quote(cursor) + "}"
@@ -14,12 +14,6 @@ fn with_cursor(request: Str, cursor: Str) -> Text {
 
 fn next_of(request: Str, connection: Str = "bank") -> Text {
   ask(connection, request).at("next").text()
-}
-
-// Returns this field of each item on the page.
-fn numbers(request: Str, field: Str) -> List<Int> {
-  page = ask("bank", request)
-  page.at("items").items().map(item => item.at(field).int())
 }
 
 fn is_refused(request: Str, cursor: Str) -> Bool {
@@ -33,7 +27,7 @@ test "a cursor is refused if it's damaged or from elsewhere, and a good one outl
   with_server(() => {
     _ = ask("bank", list(numbered_swaps(:bank, 600)))
     _ = ask("zenith", list(numbered_swaps(:partner, 600)))
-    expect numbers(history, "event") == range(1, 500)
+    expect numbers_in(ask("bank", history)) == range(1, 500)
 
     next = next_of(history)
     expect is_refused(history, cut_short(next))
@@ -44,8 +38,8 @@ test "a cursor is refused if it's damaged or from elsewhere, and a good one outl
     expect is_refused(unpaired, cut_short(next_of(unpaired)))
 
     restart()
-    expect numbers(with_cursor(history, next), "event") == range(501, 601)
-    expect numbers(with_cursor(history, ""), "event") == range(1, 500)
+    expect numbers_in(ask("bank", with_cursor(history, next))) == range(501, 601)
+    expect numbers_in(ask("bank", with_cursor(history, ""))) == range(1, 500)
   })
 }
 
@@ -62,7 +56,9 @@ test "a cursor is refused for another status, and a good one outlasts its page's
 
     second_pages = [pairs, disputes].map(request => with_cursor(request, next_of(request)))
     _ = ask("bank", list(numbered_swaps(:bank, 600).filter(record => record.id != "B500")))
-    for request in second_pages { expect numbers(request, "pair") == range(501, 600) }
+    for request in second_pages {
+      expect numbers_in(ask("bank", request), "pair") == range(501, 600)
+    }
   })
 }
 
@@ -102,11 +98,6 @@ const short_reports: List<Text> = [
   `{"op":"history","side":"partner","id":"B001"}`,
 ]
 
-fn items_of(request: Str, connection: Str) -> Set<Text> {
-  page = ask(connection, request)
-  Set.of(page.at("items").items().map(item => item.json()))
-}
-
 test "a cursor leads on in the report that gave it, and any other use of it is refused" {
   set_time_limit(120s)
   with_server(() => {
@@ -121,8 +112,8 @@ test "a cursor leads on in the report that gave it, and any other use of it is r
     sign_in("bank in zenith", :bank, "zenith")
     for (request, next) in given {
       // Either side may follow it.
-      second = items_of(with_cursor(request, next), "acme")
-      expect not second.is_empty() and not second.has_any(items_of(request, "bank"))
+      second = Set.of(items_in(ask("acme", with_cursor(request, next))))
+      expect not second.is_empty() and not second.has_any(Set.of(items_in(ask("bank", request))))
 
       others = (long_reports + short_reports).filter(other => other != request)
       misplaced = others.map(other => with_cursor(other, next))

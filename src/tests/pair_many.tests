@@ -1,12 +1,10 @@
 // Sends `pair_many` to the real main, which runs on a simulated network, disk and clock.
-import json
 import tasks
 import server/scenarios
-import ./helpers/client {
-  accept, ask, entry, list, outcome, pair_many, pair_up, reconnect, restart, send, unpair,
-  with_server,
-}
+import ./helpers/client { ask, message, outcome, reconnect, restart, send, with_server }
+import ./helpers/requests { accept, entry, list, pair_many, pair_up, unpair }
 import ./helpers/samples { swap }
+import ./helpers/views { history_after, unpaired_as }
 
 with scenarios
 
@@ -19,10 +17,6 @@ fn with_clips(count: Size, scenario: fn()) {
   })
 }
 
-fn history_after(number: Int) -> json.Doc {
-  ask("acme", json.object().put("op", "history").put("after", number).finish())
-}
-
 // The events after this number, which all have to be `paired`.
 fn paired_after(number: Int) -> List<Text> {
   page = history_after(number)
@@ -33,13 +27,6 @@ fn paired_after(number: Int) -> List<Text> {
     "{item.at("event").int()}: {ids} as {item.at("pair").int()} {how}"
   })
 }
-
-fn unpaired_as(status: Str) -> List<Text> {
-  page = ask("acme", json.object().put("op", "unpaired").put("status", status).finish())
-  page.at("items").items().map(item => item.at("record").at("id").text())
-}
-
-fn message(reply: Str) -> Text { json.parse(reply).at("message").text() }
 
 test "entries are paired in order before the server's own matches, and a repeat changes nothing" {
   with_clips(3, () => {
@@ -94,7 +81,7 @@ test "the first entry that would be refused gives its code and ids, and nothing 
     expect outcome(taken) == "conflict"
     expect message(taken) == "B2 and P3: the partner's record P3 is already in pair 1"
 
-    expect unpaired_as("ambiguous") == ["B1", "B2", "P1", "P2"]
+    expect unpaired_as("ambiguous") == ["B1 P1 P2", "B2 P1 P2", "P1 B1 B2", "P2 B1 B2"]
     expect paired_after(8) == ["9: B3/P3 as 1 by hand"]
   })
 }

@@ -3,12 +3,13 @@
 import json
 import sim { one_of }
 import server/scenarios
-import ./helpers/client {
-  accept, amend, ask, connection_of, dispute, entry, find, list, outcome, pair_many, pair_up,
-  restart, send, unpair, with_server,
-}
+import ./helpers/client { ask, connection_of, outcome, restart, send, with_server }
 import ./helpers/replay { Replay }
+import ./helpers/requests {
+  accept, amend, dispute, entry, find, list, pair_many, pair_up, report, unpair,
+}
 import ./helpers/samples { swap }
+import ./helpers/views { items_in }
 import ../normalize { WrittenRecord }
 import ../sides { BySide, Side }
 
@@ -547,9 +548,7 @@ test "rejections last as in the model, while records come and go" (_seed: u64) w
 }
 
 fn whole_book() -> List<Text> {
-  ["summary", "pairs", "unpaired", "history", "disputes"].map(
-    op => send("bank", json.object().put("op", op).finish())
-  )
+  ["summary", "pairs", "unpaired", "history", "disputes"].map(op => send("bank", report(op)))
 }
 
 fn Model.check_repeat(self, side: Side) {
@@ -603,7 +602,7 @@ test "whatever dates have been sent, the two sides can get back to any other" (_
     }
 
     // Each side sends the records that it already has, and no pair may notice.
-    pairs_before = ask("bank", `{"op":"pairs"}`).at("items").items().map(item => item.json())
+    pairs_before = items_in(ask("bank", `{"op":"pairs"}`))
     (as_of, first) = (one_of(sample_dates), one_of(Side.all))
     corrects = if model.last_shared == "" { none } else { some(model.last_shared) }
     for side in [first, first.other()] {
@@ -613,7 +612,7 @@ test "whatever dates have been sent, the two sides can get back to any other" (_
 
     summary = ask("bank", `{"op":"summary"}`)
     expect Side.all.all(side => shown(summary.at("as_of"), side.name) == as_of)
-    pairs_after = ask("bank", `{"op":"pairs"}`).at("items").items().map(item => item.json())
+    pairs_after = items_in(ask("bank", `{"op":"pairs"}`))
     expect pairs_after.first_items(pairs_before.size) == pairs_before
   })
 }

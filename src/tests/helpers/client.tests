@@ -2,10 +2,7 @@
 import json
 import server/scenarios { close, power_loss, send_sigterm, start, write_bytes_until }
 import ../../main
-import ../../normalize { WrittenRecord }
-import ../../protocol { Acceptance, HandBatch, HandPair, HandPairs, Request, SeenPair }
-import ../../records { RecordId }
-import ../../sides { BySide, Side }
+import ../../sides { Side }
 
 pub const settings: List<Text> = [
   "--listen",
@@ -74,58 +71,11 @@ pub fn outcome(reply: Str) -> Text {
   if reply.starts_with(`{"ok":`) { "ok" } else { json.parse(reply).at("error").text() }
 }
 
+pub fn message(refusal: Str) -> Text { json.parse(refusal).at("message").text() }
+
 // Sends a request that has to succeed, and returns its result.
 pub fn ask(connection: Str, line: Str) -> json.Doc {
   reply = send(connection, line)
   expect reply.starts_with(`{"ok":`)
   json.parse(json.parse(reply).at("ok").json())
-}
-
-pub fn list(records: [WrittenRecord], as_of: Str = "2026-12-31", corrects: Text? = none) -> Text {
-  request = json.object().put("op", "list").put("as_of", as_of).put("records", copy records)
-  if corrects is some(date) { request.put("corrects", date).finish() } else { request.finish() }
-}
-
-// Each pair is its number, the bank's revision and the partner's.
-pub fn accept(pairs: [(Int, Int, Int)]) -> Text {
-  seen =
-    pairs.map(((pair, bank, partner)) => SeenPair { pair, revisions: BySide { bank, partner } })
-  json.encode(Request.accept(Acceptance { pairs: seen }))
-}
-
-fn objection(op: Str, pair: Int, revisions: BySide<Int>, reason: Str) -> Text {
-  json.object()
-    .put("op", op)
-    .put("pair", pair)
-    .put("revisions", revisions)
-    .put("reason", reason)
-    .finish()
-}
-
-pub fn dispute(pair: Int, bank: Int, partner: Int, reason: Str) -> Text {
-  objection("dispute", pair, BySide { bank, partner }, reason)
-}
-
-pub fn unpair(pair: Int, bank: Int, partner: Int) -> Text {
-  objection("unpair", pair, BySide { bank, partner }, "another trade")
-}
-
-pub fn pair_up(bank: RecordId, partner: RecordId, former_pair: Int? = none) -> Text {
-  json.encode(Request.pair(HandPair { bank, partner, former_pair }))
-}
-
-pub fn entry(bank: RecordId, partner: RecordId, former_pair: Int? = none) -> HandPair {
-  HandPair { bank, partner, former_pair }
-}
-
-pub fn pair_many(entries: HandPairs) -> Text {
-  json.encode(Request.pair_many(HandBatch { pairs: entries }))
-}
-
-pub fn amend(revision: Int, record: WrittenRecord) -> Text {
-  json.object().put("op", "amend").put("revision", revision).put("record", record).finish()
-}
-
-pub fn find(side: Side, id: Str) -> Text {
-  json.object().put("op", "find").put("side", side).put("id", id).finish()
 }

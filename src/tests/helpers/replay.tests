@@ -3,6 +3,7 @@
 import json
 import sim
 import ./client { ask, connection_of }
+import ./views { items_in }
 import ../../sides { BySide, Side }
 
 // A record and an answer are kept as their JSON.
@@ -148,6 +149,6 @@ fn Replay.check_filter(
   after = sim.one_of([0, Sim.below(@events.size + 1)])
   request = filter.put("op", "history").put("after", after).finish()
   page = ask(connection, request)
-  expect (request, page.at("items").items().map(event => event.json()))
+  expect (request, items_in(page))
     == (request, @events[after..].filter(event => is_named(json.parse(event).root())))
 }
