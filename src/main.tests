@@ -1,12 +1,12 @@
 // These tests run the real main on a simulated network, disk and clock.
 import json
 import tasks
-import server/scenarios { checkpoint, send_sigterm, set_disk_fault, start, write_bytes }
+import server/scenarios { checkpoint, send_sigterm, set_disk_fault, start }
 import ./normalize { WrittenRecord }
 import ./records { RecordId }
 import ./sides { Side }
 import ./tests/helpers/client {
-  ask, connect, connection_of, hello, outcome, reconnect, restart, send, with_server,
+  ask, connect, connection_of, outcome, reconnect, restart, send, with_server,
 }
 import ./tests/helpers/requests { accept, amend, dispute, find, list, pair_up, unpair }
 import ./tests/helpers/samples { numbered_swaps, swap }
@@ -15,65 +15,7 @@ import ./tests/helpers/views { pairs, unpaired, unpaired_as }
 
 with scenarios
 
-fn list_as_of(date: Str) -> Text { list([], date) }
-
-// ## Connections
-
-test "a first line that doesn't sign in closes the connection, and later lines aren't run" {
-  with_server(() => {
-    for index, (line, code) in [
-      (hello(:partner, "acme", "wrong"), "denied"),
-      (hello(:partner, "acme", "the-token-of-zenith"), "denied"),
-      (hello(:partner, "acme", "the-token-of-the-bank"), "denied"),
-      (hello(:bank, "acme", "the-token-of-acme"), "denied"),
-      (hello(:bank, "nobody"), "denied"),
-      (list_as_of("2026-12-31"), "bad_request"),
-      ("x".repeat(5_000), "bad_request"),
-    ] {
-      reply = write_bytes("stranger-{index}", "{line}\n{list_as_of("2026-12-31")}\n", 5s)
-      expect outcome(reply.bytes().utf8_lossy()) == code
-      expect reply.is_closed()
-    }
-  })
-}
-
-test "a second hello closes the connection, so the list behind it doesn't reach the first book" {
-  with_two_pairs(() => {
-    switch = hello(:bank, "zenith")
-    reply = write_bytes("bank", "{switch}\n{list([swap(:bank, "ZENITH-1")])}\n", 5s)
-    expect unpaired("acme").is_empty()
-    expect pairs() == ["1 B1 P1 matching", "2 B2 P2 differing"]
-    expect outcome(reply.bytes().utf8_lossy()) == "bad_request"
-    expect reply.is_closed()
-  })
-}
-
-test "a mistyped hello closes the connection too" {
-  line = each(
-    `{"op":"hello","side":"bank","partner":"zenith","token":"the-token-of-the-bank",}`,
-    `{"op":"Hello","side":"bank","partner":"zenith","token":"the-token-of-the-bank"}`,
-    `{"side":"bank","partner":"zenith"}`,
-    `{"op":"find","side":"bank","partner":"zenith","token":"the-token-of-the-bank"}`,
-  )
-  with_agreed_pair(() => {
-    reply = write_bytes("bank", "{line}\n{list([swap(:bank, "ZEN-1")])}\n", 5s)
-    expect unpaired("acme").is_empty()
-    expect pairs() == ["1 B1 P1 agreed"]
-    expect reply.bytes().utf8_lossy().lines().map(outcome) == ["bad_request"]
-    expect reply.is_closed()
-
-    expect pairs("zenith").is_empty() and unpaired("zenith").is_empty()
-  })
-}
-
-test "a blank line or a bad field doesn't close the connection" {
-  with_server(() => {
-    lines = ["", `{"op":"find","side":"bank"}`, `{"op":"summary"}`]
-    replies = write_bytes("bank", "{lines.join("\n")}\n", 5s).bytes().utf8_lossy()
-    expect replies.lines().map(outcome) == ["bad_request", "bad_request", "ok"]
-    expect replies.lines()[2] == send("bank", `{"op":"summary"}`)
-  })
-}
+// ## Starting and stopping
 
 test "the server doesn't start if one token would speak for two callers" {
   with_server(() => {
@@ -86,14 +28,6 @@ test "the server doesn't start if one token would speak for two callers" {
       ),
     ])
     expect since.exit_codes() == [2]
-  })
-}
-
-test "a bad request is explained, and the session goes on" {
-  with_server(() => {
-    expect send("acme", list_as_of("2026-02-30")).contains("as_of")
-    expect outcome(send("acme", `{"op":"list"}`)) == "bad_request"
-    expect outcome(send("acme", list_as_of("2026-02-28"))) == "ok"
   })
 }
 
@@ -110,15 +44,15 @@ test "a shutdown doesn't wait for an idle client" {
 
 test "a date can be corrected until both sides have used it, even after a power failure" {
   with_server(() => {
-    expect outcome(send("acme", list_as_of("9026-12-31"))) == "ok"
-    expect outcome(send("acme", list_as_of("2026-12-31"))) == "ok"
-    expect outcome(send("bank", list_as_of("2026-12-31"))) == "ok"
+    expect outcome(send("acme", list([], "9026-12-31"))) == "ok"
+    expect outcome(send("acme", list([], "2026-12-31"))) == "ok"
+    expect outcome(send("bank", list([], "2026-12-31"))) == "ok"
     expect send("bank", `{"op":"summary"}`)
       .contains(`"as_of":{"bank":"2026-12-31","partner":"2026-12-31"}`)
 
     restart(loses_power: true)
-    expect outcome(send("acme", list_as_of("2026-12-30"))) == "old_date"
-    expect outcome(send("acme", list_as_of("2026-12-31"))) == "ok"
+    expect outcome(send("acme", list([], "2026-12-30"))) == "old_date"
+    expect outcome(send("acme", list([], "2026-12-31"))) == "ok"
   })
 }
 

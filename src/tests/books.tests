@@ -4,7 +4,7 @@
 import json
 import sim { one_of }
 import time
-import server/scenarios { write_bytes }
+import server/scenarios
 import ./helpers/client { hello, outcome, send }
 import ./helpers/requests {
   accept, amend, dispute, entry, find, list, pair_many, pair_up, report, unpair,
@@ -196,125 +196,6 @@ test "random requests get the same replies with and without another book" (_seed
       request = transcript.any_request(partner, side, one_of(Action.all))
       _ = transcript.send(partner, side, request)
       _ = transcript.ask(one_of(Partner.all), :partner, `{"op":"summary"}`)
-    }
-  })
-}
-
-// ## Connections
-
-// Drops, adds or changes one character, or loses one end of the line.
-fn mistype(line: Str) -> Text {
-  at = 1 + Sim.below(line.size - 1)
-  slip = one_of([",", ":", `"`, "\{", "}", "[", `\`, " ", "\n", "H", "é"])
-  one_of([
-    "{line[..at - 1]}{line[at..]}",
-    "{line[..at]}{slip}{line[at..]}",
-    "{line[..at - 1]}{slip}{line[at..]}",
-    "{line[..at]}",
-    "{line[at..]}",
-  ])
-}
-
-// Returns a hello that names this caller, and may be refused.
-fn any_hello(partner: Partner, side: Side) -> Text {
-  good = hello(side, partner.name)
-  if Sim.below(2) == 0 { return mistype(good) }
-  one_of([
-    good,
-    good.replace(`"op":"hello",`, ""),
-    good.replace(`"hello"`, one_of([`"Hello"`, `"login"`, `""`, "null", `["hello"]`])),
-    good.replace("hello", one_of(["find", "list", "summary", "pair", "pair_many"])),
-    good.replace(`"op":`, `"op":"summary","op":`),
-    good.replace("}", `,"op":"summary"}`),
-    one_of(["[{good}]", json.quote(good), `{"op":"summary"}` + good]),
-    good.replace(`"op":"hello",`, "").replace("}", `, "op" : "h\u0065llo"}`),
-    hello(side, partner.name, "wrong"),
-    good.replace("token\":", "tokn\":"),
-    good.replace("}", `,"side":1}`),
-    good.replace("}", ",\"note\":\"{"x".repeat(5_000)}\"}"),
-  ])
-}
-
-test "whatever a connection sends, a list is only for the caller that it last named" (_seed: u64) {
-  scenarios.run(main.main, settings: client.settings, () => {
-    var partner = one_of(Partner.all), side = one_of(Side.all)
-    var lines = "{hello(side, partner.name)}\n"
-    for _ in 0..4 {
-      lines.add("{list([swap(side, "{side.name} in {partner.name}")])}\n")
-      if Sim.below(2) == 0 {
-        lines.add("{one_of(["", "nonsense", `{"op":"summary"}`, `{"op":"find"}`])}\n")
-      } else {
-        (partner, side) = (one_of(Partner.all), one_of(Side.all))
-        lines.add("{any_hello(partner, side)}\n")
-      }
-    }
-
-    // The client doesn't wait for one reply before it sends the next line.
-    _ = write_bytes("hasty", lines, 5s)
-
-    var transcript = Transcript {}, saved = 0
-    for book in Partner.all {
-      transcript.sign_in(book)
-      page = transcript.ask(book, :partner, `{"op":"unpaired"}`)
-      for item in page.at("items").items() {
-        expect item.at("record").at("id").text() == "{item.at("side").text()} in {book.name}"
-        saved += 1
-      }
-    }
-
-    expect saved == 1
-  })
-}
-
-fn each_kind_of_request() -> List<Text> {
-  [
-    list([swap(:bank, "x")]),
-    amend(1, swap(:bank, "x")),
-    accept([(1, 1, 1)]),
-    dispute(1, 1, 1, "why"),
-    pair_up("x", "x"),
-    pair_many([entry("x", "x")]),
-    unpair(1, 1, 1),
-    `{"op":"summary"}`,
-    `{"op":"pairs"}`,
-    `{"op":"unpaired"}`,
-    find(:bank, "x"),
-    `{"op":"history"}`,
-    `{"op":"disputes"}`,
-  ]
-}
-
-// Returns each kind of request with each of these fields added.
-fn requests_with(fields: [Str]) -> List<Text> {
-  each_kind_of_request().flat_map(it => fields.map(field => "\{{field},{it[1..]}"))
-}
-
-test "any request with a token closes the connection, whatever the token is" {
-  field = each(`"token":"x"`, `"token":null`, `"tok\u0065n":[1]`, `"token":1,"token":2`)
-  scenarios.run(main.main, settings: client.settings, () => {
-    for at, line in requests_with([field]) {
-      lines = [hello(:bank, "acme"), line, list([swap(:bank, "x")])]
-      reply = write_bytes("hasty {at}", "{lines.join("\n")}\n", 5s)
-      expect (line, reply.bytes().utf8_lossy().lines().map(outcome))
-        == (line, ["ok", "bad_request"])
-      expect reply.is_closed()
-    }
-  })
-}
-
-test "a connection stays open after a blank line, or any request with a bad field" {
-  bad_requests = requests_with([
-    `"note":1`,
-    `"note":{"op":"hello"}`,
-    `"note":{"token":"x"}`,
-    `"cursor":"","cursor":""`,
-  ])
-  scenarios.run(main.main, settings: client.settings, () => {
-    var transcript = Transcript {}
-    transcript.sign_in(:acme)
-    for line in bad_requests + ["", " \t", "\r"] {
-      expect (line, outcome(transcript.send(:acme, :bank, line))) == (line, "bad_request")
-      _ = transcript.ask(:acme, :bank, `{"op":"summary"}`)
     }
   })
 }

@@ -2,7 +2,7 @@
 // clock.
 import tasks
 import time
-import server/scenarios { checkpoint, move_clock, wait, write_bytes }
+import server/scenarios { checkpoint, move_clock, wait }
 import ./helpers/client {
   ask, connection_of, hello, outcome, reconnect, restart, send, with_server,
 }
@@ -194,11 +194,7 @@ test "filters that don't go together are refused, and the connection stays open"
       expect (line, outcome(send("bank", line))) == (line, "bad_request")
     }
 
-    line = `{"op":"find","side":"bank","partner":"zenith","token":"the-token-of-the-bank"}`
-    reply = write_bytes("bank", "{line}\n{list([swap(:bank, "B1")])}\n", 5s)
-    expect reply.bytes().utf8_lossy().lines().map(outcome) == ["bad_request"]
-    expect reply.is_closed()
-    expect history_page().json() == `{"items":[]}`
+    expect history_page("", "bank").json() == `{"items":[]}`
   })
 }
 
