@@ -167,19 +167,6 @@ test "a no-break space in a name is a plain one, but a zero-width space isn't" {
   })
 }
 
-test "a long report comes in pages" {
-  with_server(() => {
-    _ = ask("acme", list(List.filled_by(501, i => swap(:partner, i.zero_pad(3)))))
-    first = ask("acme", `{"op":"unpaired"}`)
-    expect first.at("items").items().count() == 500
-
-    cursor = json.quote(first.at("next").text())
-    last = ask("acme", `{"op":"unpaired","cursor":` + cursor + "}")
-    expect last.at("items").items().map(item => item.at("record").at("id").text()) == ["500"]
-    expect last.at("next").opt_text() is none
-  })
-}
-
 // ## Pairing
 
 test "records are paired by their terms and not their ids, and the differences are reported" {
@@ -299,15 +286,6 @@ test "agreement outlasts a list with the same terms, but not a change, even one 
     _ = ask("bank", list([swap(:bank, "B1")]))
     expect pairs() == ["1 B1 P1 matching"]
     expect outcome(send("acme", accept([(1, 1, 1)]))) == "stale"
-  })
-}
-
-test "a partner can't see or answer another partner's pairs" {
-  with_two_pairs(() => {
-    _ = ask("zenith", list([swap(:partner, "P1")]))
-    expect outcome(send("zenith", dispute(1, 1, 1, "not ours"))) == "not_found"
-    expect pairs("zenith").is_empty() and unpaired("zenith") == ["partner P1 1"]
-    expect pairs() == ["1 B1 P1 matching", "2 B2 P2 differing"] and unpaired("acme").is_empty()
   })
 }
 

@@ -1,102 +1,25 @@
-// Tests that no reply in one book depends on another book. Two books share a server, and then each
-// book's requests are sent again to a server where it's alone. Every reply has to be the same, byte
-// for byte, including the refusals and the cursors. Only the times of events may differ.
-import json
+// No reply in one book depends on another book.
 import sim { one_of }
-import time
 import server/scenarios
-import ./helpers/client { hello, outcome, send }
-import ./helpers/requests {
-  accept, amend, dispute, entry, find, list, pair_many, pair_up, report, unpair,
-}
+import ./helpers/client { ask, outcome, send }
+import ./helpers/requests { accept, amend, dispute, entry, list, pair_many, pair_up, unpair }
 import ./helpers/samples { swap, with_optional_terms }
-import ../main
+import ./helpers/setups { with_two_pairs }
+import ./helpers/two_books { check_books_are_apart, ids, Partner, Transcript }
+import ./helpers/views { pairs, unpaired }
 import ../normalize { WrittenRecord }
 import ../records { RecordId }
 import ../sides { BySide, Side }
 
 with scenarios
 
-// One name begins with the other, which a careless search by prefix would confuse.
-type Partner = acme | acme_west
-
-data Exchange { partner: Partner, side: Side, request: Text, reply: Text }
-type Transcript { exchanges: List<Exchange> = [] }
-
-fn send_as(partner: Partner, side: Side, request: Str) -> Text {
-  without_times(send("{partner.name} {side.name}", request))
-}
-
-// A book's requests are sent sooner when it's alone.
-fn without_times(reply: Str) -> Text {
-  parts = reply.split('"').map(part => if time.parse(part) is none { "{part}" } else { "" })
-  parts.join(`"`)
-}
-
-fn Transcript.send(edit self, partner: Partner, side: Side, request: Str) -> Text {
-  reply = send_as(partner, side, request)
-  expect not reply.is_empty()
-  @exchanges.push(Exchange { partner, side, request, reply })
-  reply
-}
-
-// Sends a request that has to succeed, and returns its result.
-fn Transcript.ask(edit self, partner: Partner, side: Side, request: Str) -> json.Doc {
-  reply = @send(partner, side, request)
-  expect outcome(reply) == "ok"
-  json.parse(json.parse(reply).at("ok").json())
-}
-
-fn Transcript.sign_in(edit self, partner: Partner) {
-  for side in Side.all { _ = @ask(partner, side, hello(side, partner.name)) }
-}
-
-const ids: List<RecordId> = ["x", "y", "z"]
-
-fn Transcript.read_everything(edit self, partner: Partner) {
-  for request in [`{"op":"summary"}`, `{"op":"pairs"}`, `{"op":"unpaired"}`, `{"op":"disputes"}`] {
-    _ = @ask(partner, :partner, request)
-  }
-
-  for (op, statuses) in [
-    ("pairs", "differing matching agreed disputed"),
-    ("unpaired", "waiting unmatched ambiguous"),
-  ] {
-    for status in statuses.words() {
-      _ = @ask(partner, :partner, json.object().put("op", op).put("status", status).finish())
-    }
-  }
-
-  for side in Side.all {
-    for id in ids {
-      _ = @send(partner, :partner, find(side, id))
-      _ = @ask(partner, :partner, find(side, id).replace("find", "history"))
-    }
-  }
-
-  for pair in 1..=3 {
-    _ = @ask(partner, :partner, json.object().put("op", "history").put("pair", pair).finish())
-  }
-
-  for after in [-1, 0, 3] {
-    _ = @ask(partner, :partner, json.object().put("op", "history").put("after", after).finish())
-  }
-}
-
-fn check_books_are_apart(scene: fn(edit Transcript)) {
-  var together = Transcript {}
-  scenarios.run(main.main, settings: client.settings, () => {
-    scene(edit together)
-    for partner in Partner.all { together.read_everything(partner) }
+test "a partner can't see or answer another partner's pairs" {
+  with_two_pairs(() => {
+    _ = ask("zenith", list([swap(:partner, "P1")]))
+    expect outcome(send("zenith", dispute(1, 1, 1, "not ours"))) == "not_found"
+    expect pairs("zenith").is_empty() and unpaired("zenith") == ["partner P1 1"]
+    expect pairs() == ["1 B1 P1 matching", "2 B2 P2 differing"] and unpaired("acme").is_empty()
   })
-
-  for partner in Partner.all {
-    scenarios.run(main.main, settings: client.settings, () => {
-      for it in together.exchanges.filter(it => it.partner == partner) {
-        expect (it.request, send_as(partner, it.side, it.request)) == (it.request, it.reply)
-      }
-    })
-  }
 }
 
 test "a partner isn't told another's dates, or held to them" {
@@ -122,29 +45,6 @@ test "one book's rejection doesn't keep another's records apart, and is only end
     _ = transcript.ask(second, :bank, pair_up("x", "x"))
     _ = transcript.ask(second, :bank, list([]))
     _ = transcript.ask(first, :bank, list([swap(:bank, "x")]))
-  })
-}
-
-test "a page doesn't run on into another book, and that book's cursor is refused" {
-  set_time_limit(120s)
-  op = each("unpaired", "history")
-  check_books_are_apart(transcript => {
-    var cursors = Map<Partner, Text>()
-    for partner in Partner.all {
-      transcript.sign_in(partner)
-      records = List.filled_by(501, i => swap(:partner, "{partner.name} {i}"))
-      _ = transcript.ask(partner, :partner, list(records))
-      first = transcript.ask(partner, :partner, report(op))
-      cursors[partner] = first.at("next").text()
-    }
-
-    for partner in Partner.all {
-      for source, cursor in cursors {
-        request = json.object().put("op", op).put("cursor", cursor).finish()
-        expect outcome(transcript.send(partner, :partner, request))
-          == if source == partner { "ok" } else { "bad_request" }
-      }
-    }
   })
 }
 

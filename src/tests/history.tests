@@ -3,17 +3,14 @@
 import tasks
 import time
 import server/scenarios { checkpoint, move_clock, wait }
-import ./helpers/client {
-  ask, connection_of, hello, outcome, reconnect, restart, send, with_server,
-}
+import ./helpers/client { ask, hello, outcome, reconnect, restart, send, with_server }
 import ./helpers/requests { accept, dispute, list, pair_up, unpair }
-import ./helpers/samples { numbered_swaps, range, swap }
+import ./helpers/samples { range, swap }
 import ./helpers/setups { settle_a_dispute, withdraw_and_list_again }
 import ./helpers/views {
   event, events_after, history_page, numbers_in, open_dispute, open_disputes, time_of,
 }
 import ../normalize { WrittenRecord }
-import ../sides { Side }
 
 with scenarios
 
@@ -157,7 +154,7 @@ test "an event has the server's time, unless that's before the previous event's"
   })
 }
 
-// ## Filters and pages
+// ## Filters
 
 test "a filter gives the events of one pair, or of one side's record" {
   with_server(() => {
@@ -195,40 +192,6 @@ test "filters that don't go together are refused, and the connection stays open"
     }
 
     expect history_page("", "bank").json() == `{"items":[]}`
-  })
-}
-
-test "a long history comes in pages" {
-  with_server(() => {
-    _ = ask("bank", list(range(1, 600).map(n => swap(:bank, "B{n}"))))
-    first = history_page()
-    expect numbers_in(first) == range(1, 500)
-
-    last = history_page(`"cursor":` + first.at("next").json())
-    expect numbers_in(last) == range(501, 601) and last.root().get("next") is none
-
-    newest = history_page(`"after":101`)
-    expect numbers_in(newest) == range(102, 601) and newest.root().get("next") is none
-  })
-}
-
-test "a filter's events come in pages too, and a cursor doesn't get round `after`" {
-  set_time_limit(120s)
-  with_server(() => {
-    _ = ask("bank", list([swap(:bank, "B1")]))
-    _ = ask("acme", list([swap(:partner, "P1")]))
-    disputes = range(6, 520).map(number => dispute(1, 1, 1, "{number}".pad_end(1_000, '.')))
-    for request in disputes { _ = ask("bank", request) }
-
-    for filter in ["", `"pair":1,`, `"side":"partner","id":"P1",`] {
-      first = history_page(filter + `"after":9`)
-      expect numbers_in(first) == range(10, 509)
-
-      cursor = filter + `"cursor":` + first.at("next").json()
-      expect numbers_in(history_page(cursor + `,"after":9`)) == range(510, 520)
-      expect numbers_in(history_page(cursor)) == range(510, 520)
-      expect numbers_in(history_page(cursor + `,"after":515`)) == range(516, 520)
-    }
   })
 }
 
@@ -273,29 +236,6 @@ test "a dispute closes when its record is accepted in another pair, and a later 
     expect open_disputes().is_empty()
     _ = ask("acme", dispute(2, 1, 1, "why"))
     expect open_disputes() == [open_dispute("P1", "why", 13, 2)]
-  })
-}
-
-test "many disputes come in pages, oldest first" {
-  set_time_limit(120s)
-  with_server(() => {
-    for side in Side.all {
-      _ = ask(connection_of(side), list(numbered_swaps(side, 251)))
-    }
-
-    for pair in reverse 1..252 {
-      for connection in ["acme", "bank"] {
-        _ = ask(connection, dispute(pair, 1, 1, "why".repeat(333)))
-      }
-    }
-
-    first = ask("acme", `{"op":"disputes"}`)
-    expect numbers_in(first) == range(756, 1255)
-
-    // The page's last dispute is closed meanwhile.
-    _ = ask("bank", accept([(2, 1, 1)]))
-    last = ask("acme", `{"op":"disputes","cursor":` + first.at("next").json() + "}")
-    expect numbers_in(last) == [1256, 1257] and last.root().get("next") is none
   })
 }
 

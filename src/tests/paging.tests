@@ -1,12 +1,88 @@
-// Pages through the reports of the real main, which runs on a simulated network, disk and clock.
+// The pages of every report, and their cursors.
 import json
 import server/scenarios
-import ./helpers/client { ask, outcome, restart, send, sign_in, with_server }
-import ./helpers/requests { dispute, list, report }
-import ./helpers/samples { numbered_swaps, range }
-import ./helpers/views { items_in, numbers_in }
+import ./helpers/client { ask, connection_of, outcome, restart, send, sign_in, with_server }
+import ./helpers/requests { accept, dispute, list, report }
+import ./helpers/samples { numbered_swaps, range, swap }
+import ./helpers/two_books { check_books_are_apart, Partner }
+import ./helpers/views { history_page, items_in, numbers_in }
+import ../sides { Side }
 
 with scenarios
+
+// ## Pages
+
+test "a long report comes in pages" {
+  with_server(() => {
+    _ = ask("acme", list(List.filled_by(501, i => swap(:partner, i.zero_pad(3)))))
+    first = ask("acme", `{"op":"unpaired"}`)
+    expect first.at("items").items().count() == 500
+
+    cursor = json.quote(first.at("next").text())
+    last = ask("acme", `{"op":"unpaired","cursor":` + cursor + "}")
+    expect last.at("items").items().map(item => item.at("record").at("id").text()) == ["500"]
+    expect last.at("next").opt_text() is none
+  })
+}
+
+test "a long history comes in pages" {
+  with_server(() => {
+    _ = ask("bank", list(range(1, 600).map(n => swap(:bank, "B{n}"))))
+    first = history_page()
+    expect numbers_in(first) == range(1, 500)
+
+    last = history_page(`"cursor":` + first.at("next").json())
+    expect numbers_in(last) == range(501, 601) and last.root().get("next") is none
+
+    newest = history_page(`"after":101`)
+    expect numbers_in(newest) == range(102, 601) and newest.root().get("next") is none
+  })
+}
+
+test "a filter's events come in pages too, and a cursor doesn't get round `after`" {
+  set_time_limit(120s)
+  with_server(() => {
+    _ = ask("bank", list([swap(:bank, "B1")]))
+    _ = ask("acme", list([swap(:partner, "P1")]))
+    disputes = range(6, 520).map(number => dispute(1, 1, 1, "{number}".pad_end(1_000, '.')))
+    for request in disputes { _ = ask("bank", request) }
+
+    for filter in ["", `"pair":1,`, `"side":"partner","id":"P1",`] {
+      first = history_page(filter + `"after":9`)
+      expect numbers_in(first) == range(10, 509)
+
+      cursor = filter + `"cursor":` + first.at("next").json()
+      expect numbers_in(history_page(cursor + `,"after":9`)) == range(510, 520)
+      expect numbers_in(history_page(cursor)) == range(510, 520)
+      expect numbers_in(history_page(cursor + `,"after":515`)) == range(516, 520)
+    }
+  })
+}
+
+test "many disputes come in pages, oldest first" {
+  set_time_limit(120s)
+  with_server(() => {
+    for side in Side.all {
+      _ = ask(connection_of(side), list(numbered_swaps(side, 251)))
+    }
+
+    for pair in reverse 1..252 {
+      for connection in ["acme", "bank"] {
+        _ = ask(connection, dispute(pair, 1, 1, "why".repeat(333)))
+      }
+    }
+
+    first = ask("acme", `{"op":"disputes"}`)
+    expect numbers_in(first) == range(756, 1255)
+
+    // The page's last dispute is closed meanwhile.
+    _ = ask("bank", accept([(2, 1, 1)]))
+    last = ask("acme", `{"op":"disputes","cursor":` + first.at("next").json() + "}")
+    expect numbers_in(last) == [1256, 1257] and last.root().get("next") is none
+  })
+}
+
+// ## Cursors
 
 fn with_cursor(request: Str, cursor: Str) -> Text {
   request.trim_suffix("}") + `,"cursor":` + json.quote(cursor) + "}"
@@ -123,6 +199,29 @@ test "a cursor leads on in the report that gave it, and any other use of it is r
       }
 
       expect outcome(send("bank in zenith", with_cursor(request, next))) == "bad_request"
+    }
+  })
+}
+
+test "a page doesn't run on into another book, and that book's cursor is refused" {
+  set_time_limit(120s)
+  op = each("unpaired", "history")
+  check_books_are_apart(transcript => {
+    var cursors = Map<Partner, Text>()
+    for partner in Partner.all {
+      transcript.sign_in(partner)
+      records = List.filled_by(501, i => swap(:partner, "{partner.name} {i}"))
+      _ = transcript.ask(partner, :partner, list(records))
+      first = transcript.ask(partner, :partner, report(op))
+      cursors[partner] = first.at("next").text()
+    }
+
+    for partner in Partner.all {
+      for source, cursor in cursors {
+        request = json.object().put("op", op).put("cursor", cursor).finish()
+        expect outcome(transcript.send(partner, :partner, request))
+          == if source == partner { "ok" } else { "bad_request" }
+      }
     }
   })
 }
