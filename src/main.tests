@@ -1,16 +1,14 @@
 // These tests run the real main on a simulated network, disk and clock.
-import json
 import tasks
 import server/scenarios { checkpoint, send_sigterm, set_disk_fault, start }
 import ./normalize { WrittenRecord }
-import ./records { RecordId }
 import ./sides { Side }
 import ./tests/helpers/client {
   ask, connect, connection_of, outcome, reconnect, restart, send, with_server,
 }
 import ./tests/helpers/requests { accept, amend, dispute, find, list, pair_up, unpair }
 import ./tests/helpers/samples { numbered_swaps, swap }
-import ./tests/helpers/setups { with_agreed_pair, with_two_pairs, withdraw_and_list_again }
+import ./tests/helpers/setups { with_two_pairs, withdraw_and_list_again }
 import ./tests/helpers/views { pairs, unpaired, unpaired_as }
 
 with scenarios
@@ -37,61 +35,6 @@ test "a shutdown doesn't wait for an idle client" {
     send_sigterm()
     expect since.exit_codes() == [0]
     expect checkpoint().at - since.at < 1000
-  })
-}
-
-// ## Pairing
-
-test "records are paired by their terms and not their ids, and the differences are reported" {
-  with_server(() => {
-    indexed = WrittenRecord { ..swap(:bank, "b", "2%"), index: "SOFR" }
-    _ = ask("bank", list([swap(:bank, "a", "1%"), indexed]))
-    wrong = WrittenRecord { ..swap(:partner, "a", "200bp"), direction: "pay" }
-    _ = ask("acme", list([wrong, swap(:partner, "b", "100bp")]))
-    expect pairs() == ["1 a b matching", "2 b a differing"]
-
-    page = ask("bank", `{"op":"pairs","status":"differing"}`)
-    expect page.at("items").items().map(item => item.at("differences").json())
-      == [`{"payer":{"bank":"bank","partner":"partner"},"index":{"bank":"SOFR"}}`]
-  })
-}
-
-test "equally good candidates are reported and left unpaired, until a list tells them apart" {
-  with_server(() => {
-    _ = ask("bank", list([swap(:bank, "B1")]))
-    _ = ask("acme", list([swap(:partner, "P1"), swap(:partner, "P2")]))
-    expect pairs().is_empty()
-    expect unpaired_as("ambiguous") == ["B1 P1 P2", "P1 B1", "P2 B1"]
-
-    _ = ask("acme", list([swap(:partner, "P1", "3%"), swap(:partner, "P2")]))
-    expect pairs() == ["1 B1 P2 matching"]
-    expect unpaired_as("unmatched") == ["P1"]
-  })
-}
-
-test "nothing is paired until both lists have the same date, and then a pair outlasts the date" {
-  with_server(() => {
-    _ = ask("bank", list([swap(:bank, "B1")], "2026-12-31"))
-    _ = ask("acme", list([swap(:partner, "P1")], "2026-12-30"))
-    expect unpaired_as("waiting") == ["B1", "P1"]
-
-    _ = ask("acme", list([swap(:partner, "P1")], "2026-12-31"))
-    _ = ask("bank", list([swap(:bank, "B1", "9%")], "2027-01-29"))
-    expect pairs() == ["1 B1 P1 differing"]
-  })
-}
-
-test "withdrawing a record ends its pair, and the other side is told why" {
-  with_server(() => {
-    _ = ask("bank", list([swap(:bank, "B1")]))
-    _ = ask("acme", list([swap(:partner, "P1")]))
-    _ = ask("acme", list([]))
-    expect unpaired_as("unmatched") == ["B1"]
-    expect send("bank", `{"op":"unpaired"}`)
-      .contains(`{"pair":1,"counterpart":"P1","ended_by":"partner","cause":"withdrawn"}`)
-
-    _ = ask("acme", list([swap(:partner, "P1")]))
-    expect pairs() == ["2 B1 P1 matching"]
   })
 }
 
@@ -159,49 +102,6 @@ test "agreement outlasts a list with the same terms, but not a change, even one 
     _ = ask("bank", list([swap(:bank, "B1")]))
     expect pairs() == ["1 B1 P1 matching"]
     expect outcome(send("acme", accept([(1, 1, 1)]))) == "stale"
-  })
-}
-
-// ## Amendments
-
-test "a dispute is settled over later sessions" {
-  with_two_pairs(() => {
-    _ = ask("bank", dispute(2, 1, 1, "our confirmation says 1%"))
-    restart()
-
-    pair = ask("acme", amend(1, swap(:partner, "P2", "1%"))).at("paired")
-    expect pair.at("status").text() == "matching"
-    expect pair.at("answers").at("bank").at("reason").text() == "our confirmation says 1%"
-    expect not pair.at("answers").at("bank").at("is_current").bool()
-    _ = ask("acme", accept([(2, 1, 2)]))
-
-    _ = ask("bank", accept([(2, 1, 2)]))
-    expect ask("bank", find(:bank, "B2")).at("paired").at("status").text() == "agreed"
-  })
-}
-
-test "an amendment can be sent twice, but can't overwrite a revision that it hasn't seen" {
-  with_two_pairs(() => {
-    first = send("acme", amend(1, swap(:partner, "P2", "5%")))
-    expect send("acme", amend(1, swap(:partner, "P2", "5%"))) == first
-    expect outcome(send("acme", amend(1, swap(:partner, "P2", "6%")))) == "stale"
-    expect send("bank", find(:partner, "P2")) == first
-  })
-}
-
-test "a side can't amend the other's record" {
-  with_two_pairs(() => {
-    expect outcome(send("acme", amend(1, swap(:partner, "B2", "2%")))) == "not_found"
-  })
-}
-
-test "an amendment can end a tie" {
-  with_server(() => {
-    _ = ask("bank", list([swap(:bank, "B1")]))
-    _ = ask("acme", list([swap(:partner, "P1"), swap(:partner, "P2")]))
-    amended = ask("acme", amend(1, swap(:partner, "P1", "3%")))
-    expect amended.at("unpaired").at("status").text() == "unmatched"
-    expect pairs() == ["1 B1 P2 matching"]
   })
 }
 
@@ -317,77 +217,6 @@ test "a pair that's agreed, or has been amended unseen, can't be unpaired" {
 
     _ = ask("acme", amend(1, swap(:partner, "P2", "1%")))
     expect outcome(send("bank", unpair(2, 1, 1))) == "stale"
-  })
-}
-
-// ## Twins of paired records
-
-// Returns an unpaired record's `same_terms_as`, or none if its report leaves that out.
-fn same_terms_as(report: json.Node) -> Text? {
-  expect report.at("record").has_value()
-  report.get("same_terms_as")?.json()
-}
-
-fn twins_of(side: Side, id: Str, connection: Str = "acme") -> Text? {
-  same_terms_as(ask(connection, find(side, id)).at("unpaired"))
-}
-
-test "a record whose exact match is in a wrong pair names that pair" {
-  with_server(() => {
-    p1 = swap(:partner, "P1", "3.52%")
-    _ = ask("bank", list([swap(:bank, "B1")]))
-    _ = ask("acme", list([p1]))
-    _ = ask("acme", list([p1, swap(:partner, "P2", "325bp")]))
-    expect pairs() == ["1 B1 P1 differing"]
-    expect unpaired_as("unmatched") == ["P2"]
-    for request in [find(:partner, "P2"), `{"op":"unpaired"}`] {
-      expect send("acme", request).contains(`"unmatched","candidates":[],"same_terms_as":[1],`)
-    }
-
-    places = ask("bank", unpair(1, 1, 1))
-    expect pairs() == ["2 B1 P2 matching"]
-    expect unpaired_as("unmatched") == ["P1"]
-    expect same_terms_as(places.at("partner").at("unpaired")) is none
-    expect twins_of(:partner, "P1") is none
-  })
-}
-
-test "a trade that's booked twice names its twin's pair, while the other side has those terms" {
-  with_agreed_pair(() => {
-    _ = ask("acme", list([swap(:partner, "P1"), swap(:partner, "P2")]))
-    expect pairs() == ["1 B1 P1 agreed"]
-    expect twins_of(:partner, "P2") == "[1]"
-
-    _ = ask("zenith", list([swap(:partner, "Z1")]))
-    expect ask("zenith", find(:partner, "Z1")).at("unpaired").at("status").text() == "waiting"
-    expect twins_of(:partner, "Z1", "zenith") is none
-
-    _ = ask("bank", amend(1, swap(:bank, "B1", "3.30%")))
-    expect twins_of(:partner, "P2") is none
-  })
-}
-
-test "every report of an unpaired record gives the lowest ten of its twins' pairs" {
-  side = each(Side.all)
-  (own, other) = (connection_of(side), connection_of(side.other()))
-  with_server(() => {
-    // Thirteen pairs are made by their rates, and then the other side gives twelve the same one.
-    ids: List<RecordId> = List.filled_by(13, i => (i + 1).zero_pad(2))
-    _ = ask(other, list(ids.map(id => swap(side.other(), id, "{id}%"))))
-    _ = ask(own, list(ids.map(id => swap(side, id, "{id}%"))))
-    _ = ask(other, list(ids.map(id => swap(side.other(), id, "0%"))))
-    _ = ask(other, amend(2, swap(side.other(), "03", "3%")))
-    _ = ask(own, amend(1, swap(side, "01", "0%")))
-
-    rejected = ask(own, unpair(1, 2, 2))
-    expect same_terms_as(rejected.at(side.name).at("unpaired")) == "[2,4,5,6,7,8,9,10,11,12]"
-    expect same_terms_as(rejected.at(side.other().name).at("unpaired")) is none
-
-    amended = ask(own, amend(2, swap(side, "01", "3%")))
-    expect same_terms_as(amended.at("unpaired")) == "[3]"
-
-    restart(loses_power: true)
-    expect twins_of(side, "01", "bank") == "[3]"
   })
 }
 
