@@ -3,11 +3,9 @@ import tasks
 import server/scenarios { checkpoint, send_sigterm, set_disk_fault, start }
 import ./normalize { WrittenRecord }
 import ./sides { Side }
-import ./tests/helpers/client {
-  ask, connect, connection_of, outcome, reconnect, restart, send, with_server,
-}
+import ./tests/helpers/client { ask, connect, outcome, reconnect, restart, send, with_server }
 import ./tests/helpers/requests { accept, amend, dispute, find, list, pair_up, unpair }
-import ./tests/helpers/samples { numbered_swaps, swap }
+import ./tests/helpers/samples { swap }
 import ./tests/helpers/setups { with_two_pairs, withdraw_and_list_again }
 import ./tests/helpers/views { pairs, unpaired, unpaired_as }
 
@@ -35,73 +33,6 @@ test "a shutdown doesn't wait for an idle client" {
     send_sigterm()
     expect since.exit_codes() == [0]
     expect checkpoint().at - since.at < 1000
-  })
-}
-
-// ## Answers
-
-test "a pair is agreed once both sides accept it, and one side can't do that for both" {
-  with_two_pairs(() => {
-    for _ in 0..2 {
-      expect send("acme", accept([(1, 1, 1)])) == `{"ok":[{"pair":1,"status":"matching"}]}`
-    }
-
-    expect send("bank", accept([(1, 1, 1)])) == `{"ok":[{"pair":1,"status":"agreed"}]}`
-    expect ask("acme", `{"op":"summary"}`).at("pairs").json()
-      == `{"differing":1,"matching":0,"agreed":1,"disputed":0}`
-  })
-}
-
-test "a batch of acceptances is refused whole if one of them can't be given" {
-  with_two_pairs(() => {
-    _ = ask("bank", accept([(1, 1, 1)]))
-    expect outcome(send("acme", accept([(1, 1, 1), (2, 1, 1)]))) == "terms_differ"
-    expect outcome(send("acme", accept([(1, 1, 1), (3, 1, 1)]))) == "not_found"
-    expect outcome(send("acme", accept([(1, 1, 2)]))) == "stale"
-    expect pairs() == ["1 B1 P1 matching", "2 B2 P2 differing"]
-  })
-}
-
-test "a batch of four is taken whole, and answered in its own order" {
-  with_server(() => {
-    for side in Side.all { _ = ask(connection_of(side), list(numbered_swaps(side, 4))) }
-
-    _ = ask("acme", accept([(2, 1, 1), (4, 1, 1)]))
-    before = send("bank", `{"op":"pairs"}`)
-    expect outcome(send("bank", accept([(3, 1, 1), (1, 1, 1), (4, 1, 1), (2, 2, 1)]))) == "stale"
-    expect send("bank", `{"op":"pairs"}`) == before
-    expect pairs() == [1, 2, 3, 4].map(n => "{n} B00{n} P00{n} matching")
-
-    reply = ask("bank", accept([(3, 1, 1), (1, 1, 1), (4, 1, 1), (2, 1, 1)]))
-    expect reply.root().items().map(item => "{item.at("pair").int()} {item.at("status").text()}")
-      == ["3 matching", "1 matching", "4 agreed", "2 agreed"]
-  })
-}
-
-test "a dispute needs an explanation, and the other side's acceptance doesn't end it" {
-  with_two_pairs(() => {
-    expect outcome(send("acme", dispute(1, 1, 1, " "))) == "bad_request"
-    _ = ask("acme", dispute(1, 1, 1, "the break clause is missing"))
-    _ = ask("bank", accept([(1, 1, 1)]))
-    expect send("bank", `{"op":"pairs","status":"disputed"}`)
-      .contains("the break clause is missing")
-
-    _ = ask("acme", accept([(1, 1, 1)]))
-    expect pairs()[0] == "1 B1 P1 agreed"
-  })
-}
-
-test "agreement outlasts a list with the same terms, but not a change, even one that's undone" {
-  with_two_pairs(() => {
-    for connection in ["bank", "acme"] { _ = ask(connection, accept([(1, 1, 1)])) }
-    _ = ask("acme", list([swap(:partner, "P1")], "2027-01-29"))
-    expect pairs() == ["1 B1 P1 agreed"]
-
-    _ = ask("bank", list([swap(:bank, "B1", "4%")]))
-    expect pairs() == ["1 B1 P1 differing"]
-    _ = ask("bank", list([swap(:bank, "B1")]))
-    expect pairs() == ["1 B1 P1 matching"]
-    expect outcome(send("acme", accept([(1, 1, 1)]))) == "stale"
   })
 }
 

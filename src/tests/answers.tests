@@ -1,13 +1,82 @@
-// Sends batches of acceptances to the real main, of each size up to `max_size` and in any order.
+// What `accept` and `dispute` do to a pair. disputes.tests has the list of open disputes.
 import sim { one_of }
 import server/scenarios
 import ./helpers/client { ask, connection_of, outcome, send, with_server }
 import ./helpers/requests { accept, dispute, list }
-import ./helpers/samples { swap }
+import ./helpers/samples { numbered_swaps, swap }
+import ./helpers/setups { with_two_pairs }
+import ./helpers/views { pairs }
 import ../normalize { WrittenRecord }
 import ../sides { BySide, Side }
 
 with scenarios
+
+test "a pair is agreed once both sides accept it, and one side can't do that for both" {
+  with_two_pairs(() => {
+    for _ in 0..2 {
+      expect send("acme", accept([(1, 1, 1)])) == `{"ok":[{"pair":1,"status":"matching"}]}`
+    }
+
+    expect send("bank", accept([(1, 1, 1)])) == `{"ok":[{"pair":1,"status":"agreed"}]}`
+    expect ask("acme", `{"op":"summary"}`).at("pairs").json()
+      == `{"differing":1,"matching":0,"agreed":1,"disputed":0}`
+  })
+}
+
+test "a batch of acceptances is refused whole if one of them can't be given" {
+  with_two_pairs(() => {
+    _ = ask("bank", accept([(1, 1, 1)]))
+    expect outcome(send("acme", accept([(1, 1, 1), (2, 1, 1)]))) == "terms_differ"
+    expect outcome(send("acme", accept([(1, 1, 1), (3, 1, 1)]))) == "not_found"
+    expect outcome(send("acme", accept([(1, 1, 2)]))) == "stale"
+    expect pairs() == ["1 B1 P1 matching", "2 B2 P2 differing"]
+  })
+}
+
+test "a batch of four is taken whole, and answered in its own order" {
+  with_server(() => {
+    for side in Side.all { _ = ask(connection_of(side), list(numbered_swaps(side, 4))) }
+
+    _ = ask("acme", accept([(2, 1, 1), (4, 1, 1)]))
+    before = send("bank", `{"op":"pairs"}`)
+    expect outcome(send("bank", accept([(3, 1, 1), (1, 1, 1), (4, 1, 1), (2, 2, 1)]))) == "stale"
+    expect send("bank", `{"op":"pairs"}`) == before
+    expect pairs() == [1, 2, 3, 4].map(n => "{n} B00{n} P00{n} matching")
+
+    reply = ask("bank", accept([(3, 1, 1), (1, 1, 1), (4, 1, 1), (2, 1, 1)]))
+    expect reply.root().items().map(item => "{item.at("pair").int()} {item.at("status").text()}")
+      == ["3 matching", "1 matching", "4 agreed", "2 agreed"]
+  })
+}
+
+test "a dispute needs an explanation, and the other side's acceptance doesn't end it" {
+  with_two_pairs(() => {
+    expect outcome(send("acme", dispute(1, 1, 1, " "))) == "bad_request"
+    _ = ask("acme", dispute(1, 1, 1, "the break clause is missing"))
+    _ = ask("bank", accept([(1, 1, 1)]))
+    expect send("bank", `{"op":"pairs","status":"disputed"}`)
+      .contains("the break clause is missing")
+
+    _ = ask("acme", accept([(1, 1, 1)]))
+    expect pairs()[0] == "1 B1 P1 agreed"
+  })
+}
+
+test "agreement outlasts a list with the same terms, but not a change, even one that's undone" {
+  with_two_pairs(() => {
+    for connection in ["bank", "acme"] { _ = ask(connection, accept([(1, 1, 1)])) }
+    _ = ask("acme", list([swap(:partner, "P1")], "2027-01-29"))
+    expect pairs() == ["1 B1 P1 agreed"]
+
+    _ = ask("bank", list([swap(:bank, "B1", "4%")]))
+    expect pairs() == ["1 B1 P1 differing"]
+    _ = ask("bank", list([swap(:bank, "B1")]))
+    expect pairs() == ["1 B1 P1 matching"]
+    expect outcome(send("acme", accept([(1, 1, 1)]))) == "stale"
+  })
+}
+
+// ## Accepting many pairs, in batches of each size up to `max_size` and in any order
 
 const max_size = 20
 const differing_pair = max_size + 1
