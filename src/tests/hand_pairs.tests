@@ -1,12 +1,59 @@
-// Sends `pair_many` to the real main, which runs on a simulated network, disk and clock.
+// Pairing by hand, with `pair` and `pair_many`.
 import tasks
 import server/scenarios
 import ./helpers/client { ask, message, outcome, reconnect, restart, send, with_server }
-import ./helpers/requests { accept, entry, list, pair_many, pair_up, unpair }
+import ./helpers/requests { accept, entry, find, list, pair_many, pair_up, unpair }
 import ./helpers/samples { swap }
-import ./helpers/views { history_after, unpaired_as }
+import ./helpers/setups { with_two_pairs }
+import ./helpers/views { history_after, pairs, unpaired_as }
+import ../normalize { WrittenRecord }
 
 with scenarios
+
+// ## One pair
+
+test "pairing one of two identical trades by hand leaves the others no rival" {
+  with_server(() => {
+    _ = ask("bank", list([swap(:bank, "B1"), swap(:bank, "B2")]))
+    _ = ask("acme", list([swap(:partner, "P1"), swap(:partner, "P2")]))
+    for _ in 0..2 { _ = ask("acme", pair_up("B1", "P2")) }
+    expect pairs() == ["1 B1 P2 matching", "2 B2 P1 matching"]
+    expect outcome(send("bank", pair_up("B1", "P1"))) == "conflict"
+    expect outcome(send("bank", pair_up("B3", "P1"))) == "not_found"
+  })
+}
+
+test "a pairing that's sent again doesn't undo the other side's rejection" {
+  with_server(() => {
+    _ = ask("bank", list([swap(:bank, "B1")]))
+    _ = ask("acme", list([
+      WrittenRecord { ..swap(:partner, "P1", "9%"), product: "FRA", index: "SOFR" },
+    ]))
+    _ = ask("bank", pair_up("B1", "P1"))
+    _ = ask("acme", unpair(1, 1, 1))
+
+    // The bank lost the first reply.
+    reply = send("bank", pair_up("B1", "P1"))
+    expect pairs().is_empty()
+    expect send("bank", find(:bank, "B1")).contains("another trade")
+    expect outcome(reply) == "stale"
+
+    // Having seen the rejection, it may insist, and that isn't applied twice either.
+    _ = ask("bank", pair_up("B1", "P1", former_pair: 1))
+    expect pairs() == ["2 B1 P1 differing"]
+    _ = ask("acme", unpair(2, 1, 1))
+    expect outcome(send("bank", pair_up("B1", "P1", former_pair: 1))) == "stale"
+  })
+}
+
+test "a pairing isn't taken for a repeat if its former pair has yet to end" {
+  with_two_pairs(() => {
+    // If it were confirmed now, sending it again after that pair's rejection would undo that.
+    expect outcome(send("bank", pair_up("B2", "P2", former_pair: each(2, 3)))) == "stale"
+  })
+}
+
+// ## Many pairs
 
 // Runs `scenario` once each side has listed this many equal trades, from B1 and from P1.
 fn with_clips(count: Size, scenario: fn()) {
@@ -147,6 +194,22 @@ test "an entry that comes twice is judged and answered twice, and makes one pair
 }
 
 // ## Races and failures
+
+test "when both sides pair the same record at once, only one succeeds" {
+  with_server(() => {
+    _ = ask("bank", list([swap(:bank, "B1")]))
+    _ = ask("acme", list([swap(:partner, "P1"), swap(:partner, "P2")]))
+    (first, second) = simulate(
+      only: [],
+      () => tasks.all(
+        () => outcome(send("bank", pair_up("B1", "P1"))),
+        () => outcome(send("acme", pair_up("B1", "P2"))),
+      ),
+    )
+    expect [first, second].sorted() == ["conflict", "ok"]
+    expect pairs() == [if first == "ok" { "1 B1 P1 matching" } else { "1 B1 P2 matching" }]
+  })
+}
 
 test "when both sides settle the same ties at once, one request is taken whole and the other not" {
   with_clips(4, () => {
