@@ -1,5 +1,5 @@
-// These tests run the real main on a simulated network, disk and clock.
-import tasks
+// How the server starts and stops, and what it does when its disk or its power fails. The tests of
+// each kind of request are in tests/.
 import server/scenarios { checkpoint, send_sigterm, set_disk_fault, start }
 import ./tests/helpers/client { ask, connect, outcome, reconnect, restart, send, with_server }
 import ./tests/helpers/requests { accept, amend, dispute, find, list }
@@ -34,35 +34,7 @@ test "a shutdown doesn't wait for an idle client" {
   })
 }
 
-// ## Races and failures
-
-test "an acceptance that races an amendment never agrees to the new terms" {
-  with_two_pairs(() => {
-    _ = ask("bank", accept([(1, 1, 1)]))
-    (accepted, amended) = simulate(
-      only: [],
-      () => tasks.all(
-        () => send("acme", accept([(1, 1, 1)])),
-        () => send("bank", amend(1, swap(:bank, "B1", "4%"))),
-      ),
-    )
-    expect outcome(accepted) is "ok" | "stale" and outcome(amended) == "ok"
-    expect pairs()[0] == "1 B1 P1 differing"
-  })
-}
-
-test "lists that arrive at once are paired with each other" {
-  with_server(() => {
-    _ = simulate(
-      only: [],
-      () => tasks.all(
-        () => send("bank", list([swap(:bank, "B1")])),
-        () => send("acme", list([swap(:partner, "P1")])),
-      ),
-    )
-    expect pairs() == ["1 B1 P1 matching"]
-  })
-}
+// ## Failures
 
 test "a request that can't be saved is refused, and works once there's room" {
   with_two_pairs(() => {

@@ -1,8 +1,9 @@
 // What `accept` and `dispute` do to a pair. disputes.tests has the list of open disputes.
 import sim { one_of }
+import tasks
 import server/scenarios
 import ./helpers/client { ask, connection_of, outcome, send, with_server }
-import ./helpers/requests { accept, dispute, list }
+import ./helpers/requests { accept, amend, dispute, list }
 import ./helpers/samples { numbered_swaps, swap }
 import ./helpers/setups { with_two_pairs }
 import ./helpers/views { pairs }
@@ -73,6 +74,21 @@ test "agreement outlasts a list with the same terms, but not a change, even one 
     _ = ask("bank", list([swap(:bank, "B1")]))
     expect pairs() == ["1 B1 P1 matching"]
     expect outcome(send("acme", accept([(1, 1, 1)]))) == "stale"
+  })
+}
+
+test "an acceptance that races an amendment never agrees to the new terms" {
+  with_two_pairs(() => {
+    _ = ask("bank", accept([(1, 1, 1)]))
+    (accepted, amended) = simulate(
+      only: [],
+      () => tasks.all(
+        () => send("acme", accept([(1, 1, 1)])),
+        () => send("bank", amend(1, swap(:bank, "B1", "4%"))),
+      ),
+    )
+    expect outcome(accepted) is "ok" | "stale" and outcome(amended) == "ok"
+    expect pairs()[0] == "1 B1 P1 differing"
   })
 }
 

@@ -1,15 +1,12 @@
-// Reads the history and the disputes of the real main, which runs on a simulated network, disk and
-// clock.
+// The events that requests add to a book's history, and its filters.
 import tasks
 import time
-import server/scenarios { checkpoint, move_clock, wait }
+import server/scenarios { checkpoint, move_clock }
 import ./helpers/client { ask, hello, outcome, reconnect, restart, send, with_server }
 import ./helpers/requests { accept, dispute, list, pair_up, unpair }
 import ./helpers/samples { range, swap }
 import ./helpers/setups { settle_a_dispute, withdraw_and_list_again }
-import ./helpers/views {
-  event, events_after, history_page, numbers_in, open_dispute, open_disputes, time_of,
-}
+import ./helpers/views { event, events_after, history_page, numbers_in, time_of }
 import ../normalize { WrittenRecord }
 
 with scenarios
@@ -195,68 +192,7 @@ test "filters that don't go together are refused, and the connection stays open"
   })
 }
 
-// ## Open disputes
-
-test "the other side can't erase a dispute, or make it look newer" {
-  with_server(() => {
-    settle_a_dispute()
-    withdraw_and_list_again(:partner, "P1")
-    for _ in 0..2 { _ = ask("acme", dispute(2, 1, 1, "no confirmation")) }
-    wait(2s)
-    _ = ask("bank", unpair(2, 1, 1).replace("another trade", "not ours"))
-    expect open_disputes() == [open_dispute("P1", "no confirmation", 14, none)]
-
-    expect ask("bank", pair_up("B1", "P1")).at("paired").at("status").text() == "matching"
-    expect events_after(13) == ["disputed 2", "ended 2", "paired 3"]
-    expect event(16).at("by_hand").bool()
-
-    _ = ask("bank", dispute(3, 1, 1, "checking"))
-    _ = ask("acme", dispute(3, 1, 1, "still none"))
-    expect time_of(14) < time_of(17)
-    expect open_disputes()
-      == [open_dispute("P1", "still none", 14, 3), open_dispute("B1", "checking", 17, 3)]
-
-    _ = ask("bank", list([]))
-    expect open_disputes() == [open_dispute("P1", "still none", 14, none)]
-  })
-}
-
-test "a dispute closes when its record is accepted in another pair, and a later one is new" {
-  with_server(() => {
-    _ = ask("bank", list([swap(:bank, "B1")]))
-    _ = ask("acme", list([swap(:partner, "P1")]))
-    _ = ask("acme", dispute(1, 1, 1, "why"))
-    _ = ask("bank", list([swap(:bank, "B2")]))
-    _ = ask("bank", accept([(2, 1, 1)]))
-    expect outcome(send("acme", accept([(2, 1, 1), (1, 1, 1)]))) == "not_found"
-    restart()
-    expect open_disputes() == [open_dispute("P1", "why", 6, 2)]
-
-    _ = ask("acme", accept([(2, 1, 1)]))
-    expect open_disputes().is_empty()
-    _ = ask("acme", dispute(2, 1, 1, "why"))
-    expect open_disputes() == [open_dispute("P1", "why", 13, 2)]
-  })
-}
-
 // ## Races and failures
-
-test "a dispute that races the pair's end is either refused or stays open" {
-  with_server(() => {
-    _ = ask("bank", list([swap(:bank, "B1")]))
-    _ = ask("acme", list([swap(:partner, "P1")]))
-    (disputed, unpaired) = simulate(
-      only: [],
-      () => tasks.all(
-        () => outcome(send("acme", dispute(1, 1, 1, "why"))),
-        () => outcome(send("bank", unpair(1, 1, 1))),
-      ),
-    )
-    expect disputed is "ok" | "not_found" and unpaired == "ok"
-    expect open_disputes()
-      == if disputed == "ok" { [open_dispute("P1", "why", 6, none)] } else { [] }
-  })
-}
 
 test "requests that arrive at once each have their events together" {
   with_server(() => {

@@ -1,5 +1,6 @@
 // The pairs that the server makes by itself, and what it says of the records that are left.
 import json
+import tasks
 import server/scenarios
 import ./helpers/client { ask, connection_of, restart, send, with_server }
 import ./helpers/requests { amend, find, list, unpair }
@@ -62,6 +63,19 @@ test "withdrawing a record ends its pair, and the other side is told why" {
 
     _ = ask("acme", list([swap(:partner, "P1")]))
     expect pairs() == ["2 B1 P1 matching"]
+  })
+}
+
+test "lists that arrive at once are paired with each other" {
+  with_server(() => {
+    _ = simulate(
+      only: [],
+      () => tasks.all(
+        () => send("bank", list([swap(:bank, "B1")])),
+        () => send("acme", list([swap(:partner, "P1")])),
+      ),
+    )
+    expect pairs() == ["1 B1 P1 matching"]
   })
 }
 
