@@ -33,9 +33,12 @@ class Client:
         token = "the-token-of-" + ("the-bank" if side == "bank" else partner)
         self.ask("hello", side=side, partner=partner, token=token)
 
-    def write(self, op, **fields):
-        self.file.write(json.dumps({"op": op, **fields}).encode() + b"\n")
+    def write_line(self, line):
+        self.file.write(line + b"\n")
         self.file.flush()
+
+    def write(self, op, **fields):
+        self.write_line(json.dumps({"op": op, **fields}).encode())
 
     def has_reply(self):
         return bool(select.select([self.socket], [], [], 0)[0])

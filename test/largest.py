@@ -67,4 +67,16 @@ def unrelated_book():
         assert "ok" in client.read()
 
 
-run(usual_book, identical_book, unrelated_book)
+def longest_line():
+    """A line may have 32 MiB, not counting its newline, and a longer one closes the connection."""
+    bank = Client("bank", "usual")
+    line = b'{"op":"summary"}'.ljust(33_554_432)
+    bank.write_line(line)
+    assert "ok" in bank.read()
+
+    bank.write_line(line + b" ")
+    assert bank.read() == {"error": "bad_request", "message": "the line is too long"}
+    assert bank.file.read() == b""
+
+
+run(longest_line, usual_book, identical_book, unrelated_book)

@@ -1,10 +1,10 @@
 // No reply in one book depends on another book.
 import sim { one_of }
-import server/scenarios
-import ./helpers/client { ask, outcome, send }
+import server/scenarios { send_sigterm, start }
+import ./helpers/client { ask, hello, outcome, send }
 import ./helpers/requests { accept, amend, dispute, entry, list, pair_many, pair_up, unpair }
 import ./helpers/samples { swap, with_optional_terms }
-import ./helpers/setups { with_two_pairs }
+import ./helpers/setups { with_pair, with_two_pairs }
 import ./helpers/two_books { check_books_are_apart, ids, Partner, Transcript }
 import ./helpers/views { pairs, unpaired }
 import ../normalize { WrittenRecord }
@@ -19,6 +19,22 @@ test "a partner can't see or answer another partner's pairs" {
     expect outcome(send("zenith", dispute(1, 1, 1, "not ours"))) == "not_found"
     expect pairs("zenith").is_empty() and unpaired("zenith") == ["partner P1 1"]
     expect pairs() == ["1 B1 P1 matching", "2 B2 P2 differing"] and unpaired("acme").is_empty()
+  })
+}
+
+test "a removed partner's book stays shut, and opens to whichever token next has its name" {
+  with_pair(() => {
+    send_sigterm()
+    start(["PARTNER_TOKENS=zenith:the-token-of-zenith"])
+    for side in Side.all {
+      expect outcome(send("shut out {side.name}", hello(side, "acme"))) == "denied"
+    }
+
+    send_sigterm()
+    start(["PARTNER_TOKENS=acme:the-new-token-of-acme,zenith:the-token-of-zenith"])
+    expect outcome(send("old token", hello(:partner, "acme"))) == "denied"
+    _ = ask("new token", hello(:partner, "acme", "the-new-token-of-acme"))
+    expect pairs("new token") == ["1 B1 P1 matching"]
   })
 }
 
@@ -58,8 +74,8 @@ fn any_record(side: Side, id: RecordId) -> WrittenRecord {
 }
 
 fn Transcript.any_request(edit self, partner: Partner, side: Side, action: Action) -> Text {
-  pairs = @ask(partner, side, `{"op":"pairs"}`)
-  current = pairs.at("items").items().map(item => {
+  page = @ask(partner, side, `{"op":"pairs"}`)
+  current = page.at("items").items().map(item => {
     (item.at("pair").int(), BySide.from(each => item.at("revisions").at(each.name).int()))
   })
 

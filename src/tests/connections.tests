@@ -1,11 +1,13 @@
-// Which lines close a connection, and which leave it open.
+// What closes a connection, and what leaves it open. test/largest.py sends the longest line.
 import json
 import sim { one_of }
-import server/scenarios { write_bytes }
+import server/scenarios { wait, write_bytes }
 import ./helpers/client { ask, hello, outcome, send, sign_in, with_server }
-import ./helpers/requests { accept, amend, dispute, entry, find, list, pair_many, pair_up, unpair }
+import ./helpers/requests {
+  accept, amend, dispute, entry, find, history, list, pair_many, pair_up, report, unpair,
+}
 import ./helpers/samples { swap }
-import ./helpers/setups { with_agreed_pair, with_two_pairs }
+import ./helpers/setups { with_agreed_pair, with_pair, with_two_pairs }
 import ./helpers/views { history_page, pairs, unpaired }
 import ../sides { Side }
 
@@ -34,7 +36,7 @@ fn requests_with(fields: [Str]) -> List<Text> {
   each_kind_of_request().flat_map(it => fields.map(field => "\{{field},{it[1..]}"))
 }
 
-// ## Lines that close it
+// ## What closes it
 
 test "a first line that doesn't sign in closes the connection, and later lines aren't run" {
   with_server(() => {
@@ -106,7 +108,28 @@ test "any request with a token closes the connection, whatever the token is" {
   })
 }
 
-// ## Lines that don't
+test "a line that isn't UTF-8 closes the connection" {
+  with_server(() => {
+    line = concat([`{"op":"find","side":"bank","id":"`, [u8(0xFF)], `"}`])
+    reply = write_bytes("bank", concat([line, "\n{list([swap(:bank, "B1")])}\n"]), 5s)
+    expect reply.bytes().utf8_lossy().lines().map(outcome) == ["bad_request"]
+    expect reply.is_closed()
+    expect history_page().json() == `{"items":[]}`
+  })
+}
+
+test "a connection is closed without a word after five idle minutes" {
+  with_server(() => {
+    wait(4m)
+    _ = ask("bank", report("summary"))
+    wait(2m)
+    heard = write_bytes("acme", "", 1s)
+    expect heard.is_closed() and heard.bytes().is_empty()
+    _ = ask("bank", report("summary"))
+  })
+}
+
+// ## What doesn't
 
 test "a blank line or a bad field doesn't close the connection" {
   with_server(() => {
@@ -137,6 +160,29 @@ test "a connection stays open after a blank line, or any request with a bad fiel
       expect (line, outcome(send("bank", line))) == (line, "bad_request")
       _ = ask("bank", `{"op":"summary"}`)
     }
+  })
+}
+
+test "a reason and an id are measured in bytes, and a bad one leaves the connection open" {
+  with_pair(() => {
+    for reason in ["é".repeat(501), "\u{a0}"] {
+      for line in [dispute(1, 1, 1, reason), unpair(1, 1, 1, reason)] {
+        expect (line, outcome(send("bank", line))) == (line, "bad_request")
+      }
+    }
+
+    _ = ask("bank", dispute(1, 1, 1, "é".repeat(500)))
+
+    for id in ["", "é".repeat(33)] {
+      for line in [find(:bank, id), history(`"side":"bank","id":` + json.quote(id))] {
+        expect (line, outcome(send("bank", line))) == (line, "bad_request")
+      }
+    }
+
+    longest = "é".repeat(32)
+    expect outcome(send("bank", find(:bank, longest))) == "not_found"
+    expect history_page(`"side":"bank","id":` + json.quote(longest), "bank").json()
+      == `{"items":[]}`
   })
 }
 

@@ -4,7 +4,7 @@ import server/scenarios { wait }
 import ./helpers/client { ask, outcome, restart, send, with_server }
 import ./helpers/requests { accept, dispute, list, pair_up, unpair }
 import ./helpers/samples { swap }
-import ./helpers/setups { settle_a_dispute, withdraw_and_list_again }
+import ./helpers/setups { settle_a_dispute, with_pair, withdraw_and_list_again }
 import ./helpers/views { event, events_after, open_dispute, open_disputes, time_of }
 
 with scenarios
@@ -15,7 +15,7 @@ test "the other side can't erase a dispute, or make it look newer" {
     withdraw_and_list_again(:partner, "P1")
     for _ in 0..2 { _ = ask("acme", dispute(2, 1, 1, "no confirmation")) }
     wait(2s)
-    _ = ask("bank", unpair(2, 1, 1).replace("another trade", "not ours"))
+    _ = ask("bank", unpair(2, 1, 1, "not ours"))
     expect open_disputes() == [open_dispute("P1", "no confirmation", 14, none)]
 
     expect ask("bank", pair_up("B1", "P1")).at("paired").at("status").text() == "matching"
@@ -34,9 +34,7 @@ test "the other side can't erase a dispute, or make it look newer" {
 }
 
 test "a dispute closes when its record is accepted in another pair, and a later one is new" {
-  with_server(() => {
-    _ = ask("bank", list([swap(:bank, "B1")]))
-    _ = ask("acme", list([swap(:partner, "P1")]))
+  with_pair(() => {
     _ = ask("acme", dispute(1, 1, 1, "why"))
     _ = ask("bank", list([swap(:bank, "B2")]))
     _ = ask("bank", accept([(2, 1, 1)]))
@@ -52,9 +50,7 @@ test "a dispute closes when its record is accepted in another pair, and a later 
 }
 
 test "a dispute that races the pair's end is either refused or stays open" {
-  with_server(() => {
-    _ = ask("bank", list([swap(:bank, "B1")]))
-    _ = ask("acme", list([swap(:partner, "P1")]))
+  with_pair(() => {
     (disputed, unpaired) = simulate(
       only: [],
       () => tasks.all(

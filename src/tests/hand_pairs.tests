@@ -1,7 +1,7 @@
 // Pairing by hand, with `pair` and `pair_many`.
 import tasks
 import server/scenarios
-import ./helpers/client { ask, message, outcome, reconnect, restart, send, with_server }
+import ./helpers/client { ask, message, outcome, reconnect, refusal_of, restart, send, with_server }
 import ./helpers/requests { accept, entry, find, list, pair_many, pair_up, unpair }
 import ./helpers/samples { swap }
 import ./helpers/setups { with_two_pairs }
@@ -9,6 +9,15 @@ import ./helpers/views { history_after, pairs, unpaired_as }
 import ../normalize { WrittenRecord }
 
 with scenarios
+
+// Runs `scenario` once each side has listed this many equal trades, from B1 and from P1.
+fn with_clips(count: Size, scenario: fn()) {
+  with_server(() => {
+    _ = ask("bank", list(List.filled_by(count, i => swap(:bank, "B{i + 1}"))))
+    _ = ask("acme", list(List.filled_by(count, i => swap(:partner, "P{i + 1}"))))
+    scenario()
+  })
+}
 
 // ## One pair
 
@@ -53,16 +62,25 @@ test "a pairing isn't taken for a repeat if its former pair has yet to end" {
   })
 }
 
-// ## Many pairs
+// The bank's `pair` of B1 and P1 is refused, and so is a `pair_many` of that one entry.
+fn expect_stale(former_pair: Int?, reason: Str) {
+  expect refusal_of("bank", pair_up("B1", "P1", former_pair)) == "stale: {reason}"
+  expect refusal_of("bank", pair_many([entry("B1", "P1", former_pair)]))
+    == "stale: B1 and P1: {reason}"
+}
 
-// Runs `scenario` once each side has listed this many equal trades, from B1 and from P1.
-fn with_clips(count: Size, scenario: fn()) {
-  with_server(() => {
-    _ = ask("bank", list(List.filled_by(count, i => swap(:bank, "B{i + 1}"))))
-    _ = ask("acme", list(List.filled_by(count, i => swap(:partner, "P{i + 1}"))))
-    scenario()
+test "a wrong or missing former pair is explained, alone and in a pair_many" {
+  with_clips(2, () => {
+    expect_stale(1, "record B1 has no former pair")
+    expect ask("bank", pair_up("B1", "P1")).json() == ask("bank", find(:bank, "B1")).json()
+    expect_stale(1, "pair 1 hasn't ended")
+
+    _ = ask("acme", unpair(1, 1, 1))
+    expect_stale(none, "the partner ended record B1's last pair, so former_pair must be 1")
   })
 }
+
+// ## Many pairs
 
 // The events after this number, which all have to be `paired`.
 fn paired_after(number: Int) -> List<Text> {

@@ -1,9 +1,12 @@
 // The pages of every report, and their cursors.
 import json
 import server/scenarios
-import ./helpers/client { ask, connection_of, outcome, restart, send, sign_in, with_server }
-import ./helpers/requests { accept, dispute, list, report }
+import ./helpers/client {
+  ask, connection_of, outcome, refusal_of, restart, send, sign_in, with_server,
+}
+import ./helpers/requests { accept, dispute, history, list, report }
 import ./helpers/samples { numbered_swaps, range, swap }
+import ./helpers/setups { with_pair }
 import ./helpers/two_books { check_books_are_apart, Partner }
 import ./helpers/views { history_page, items_in, numbers_in }
 import ../sides { Side }
@@ -41,9 +44,7 @@ test "a long history comes in pages" {
 
 test "a filter's events come in pages too, and a cursor doesn't get round `after`" {
   set_time_limit(120s)
-  with_server(() => {
-    _ = ask("bank", list([swap(:bank, "B1")]))
-    _ = ask("acme", list([swap(:partner, "P1")]))
+  with_pair(() => {
     disputes = range(6, 520).map(number => dispute(1, 1, 1, "{number}".pad_end(1_000, '.')))
     for request in disputes { _ = ask("bank", request) }
 
@@ -99,23 +100,45 @@ fn is_refused(request: Str, cursor: Str) -> Bool {
 fn cut_short(cursor: Str) -> Str { cursor[..cursor.size - 1] }
 
 test "a cursor is refused if it's damaged or from elsewhere, and a good one outlasts a restart" {
-  (history, unpaired) = (report("history"), report("unpaired"))
+  (events, records) = (report("history"), report("unpaired"))
   with_server(() => {
     _ = ask("bank", list(numbered_swaps(:bank, 600)))
     _ = ask("zenith", list(numbered_swaps(:partner, 600)))
-    expect numbers_in(ask("bank", history)) == range(1, 500)
+    expect numbers_in(ask("bank", events)) == range(1, 500)
 
-    next = next_of(history)
-    expect is_refused(history, cut_short(next))
-    expect is_refused(history, "{next}0")
-    expect is_refused(history, "zz")
-    expect is_refused(history, next_of(unpaired))
-    expect is_refused(history, next_of(history, "zenith"))
-    expect is_refused(unpaired, cut_short(next_of(unpaired)))
+    next = next_of(events)
+    expect is_refused(events, cut_short(next))
+    expect is_refused(events, "{next}0")
+    expect is_refused(events, "zz")
+    expect is_refused(events, next_of(records))
+    expect is_refused(events, next_of(events, "zenith"))
+    expect is_refused(records, cut_short(next_of(records)))
 
     restart()
-    expect numbers_in(ask("bank", with_cursor(history, next))) == range(501, 601)
-    expect numbers_in(ask("bank", with_cursor(history, ""))) == range(1, 500)
+    expect numbers_in(ask("bank", with_cursor(events, next))) == range(501, 601)
+    expect numbers_in(ask("bank", with_cursor(events, ""))) == range(1, 500)
+  })
+}
+
+// Clients keep cursors across an upgrade of the server, so their text mustn't change.
+test "a cursor is spelled as earlier builds spelled it" {
+  (events, records) = ("r_8ZsqIB9A.7b0ebfb781ae4793", "KbFrg2JhbmsAQjUwMA.ea16653a382871a8")
+  with_server(() => {
+    _ = ask("bank", list(range(1, 600).map(n => swap(:bank, "B{n.zero_pad(3)}"))))
+    expect next_of(report("history")) == events and next_of(report("unpaired")) == records
+
+    restart()
+    expect numbers_in(ask("bank", with_cursor(report("history"), events))) == range(501, 601)
+    page = ask("bank", with_cursor(report("unpaired"), records))
+    expect page.at("items").items().map(item => item.at("record").at("id").text())
+      == range(501, 600).map(n => "B{n}")
+  })
+}
+
+test "a bad cursor is reported before filters that don't go together" {
+  with_server(() => {
+    expect refusal_of("bank", history(`"id":"B1","cursor":"zz"`))
+      == "bad_request: the cursor is damaged, or is from another book, report or filter"
   })
 }
 

@@ -5,7 +5,7 @@ import server/scenarios
 import ./helpers/client { ask, connection_of, restart, send, with_server }
 import ./helpers/requests { amend, find, list, unpair }
 import ./helpers/samples { swap }
-import ./helpers/setups { with_agreed_pair }
+import ./helpers/setups { with_agreed_pair, with_pair }
 import ./helpers/views { pairs, unpaired_as }
 import ../normalize { WrittenRecord }
 import ../records { RecordId }
@@ -53,9 +53,7 @@ test "nothing is paired until both lists have the same date, and then a pair out
 }
 
 test "withdrawing a record ends its pair, and the other side is told why" {
-  with_server(() => {
-    _ = ask("bank", list([swap(:bank, "B1")]))
-    _ = ask("acme", list([swap(:partner, "P1")]))
+  with_pair(() => {
     _ = ask("acme", list([]))
     expect unpaired_as("unmatched") == ["B1"]
     expect send("bank", `{"op":"unpaired"}`)

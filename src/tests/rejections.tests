@@ -1,9 +1,9 @@
 // Which pairs an `unpair` ends, and how long its rejection lasts.
 import server/scenarios
-import ./helpers/client { ask, outcome, restart, send, with_server }
+import ./helpers/client { ask, outcome, restart, send }
 import ./helpers/requests { accept, amend, find, list, pair_up, unpair }
 import ./helpers/samples { swap }
-import ./helpers/setups { with_two_pairs, withdraw_and_list_again }
+import ./helpers/setups { with_pair, with_two_pairs, withdraw_and_list_again }
 import ./helpers/views { pairs, unpaired_as }
 import ../sides { Side }
 
@@ -24,9 +24,7 @@ test "a rejected pair is only made again by hand" {
 
 // Runs `scenario` once Acme has rejected pair 1, of B1 and P1.
 fn with_rejected_pair(scenario: fn()) {
-  with_server(() => {
-    _ = ask("bank", list([swap(:bank, "B1")]))
-    _ = ask("acme", list([swap(:partner, "P1")]))
+  with_pair(() => {
     _ = ask("acme", unpair(1, 1, 1))
     scenario()
   })

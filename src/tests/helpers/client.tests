@@ -73,6 +73,12 @@ pub fn outcome(reply: Str) -> Text {
 
 pub fn message(refusal: Str) -> Text { json.parse(refusal).at("message").text() }
 
+// Returns a refusal's code and message, as in "stale: pair 1 hasn't ended".
+pub fn refusal_of(connection: Str, line: Str) -> Text {
+  reply = send(connection, line)
+  "{outcome(reply)}: {message(reply)}"
+}
+
 // Sends a request that has to succeed, and returns its result.
 pub fn ask(connection: Str, line: Str) -> json.Doc {
   reply = send(connection, line)

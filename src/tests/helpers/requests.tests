@@ -30,8 +30,8 @@ pub fn dispute(pair: Int, bank: Int, partner: Int, reason: Str) -> Text {
   objection("dispute", pair, BySide { bank, partner }, reason)
 }
 
-pub fn unpair(pair: Int, bank: Int, partner: Int) -> Text {
-  objection("unpair", pair, BySide { bank, partner }, "another trade")
+pub fn unpair(pair: Int, bank: Int, partner: Int, reason: Str = "another trade") -> Text {
+  objection("unpair", pair, BySide { bank, partner }, reason)
 }
 
 pub fn pair_up(bank: RecordId, partner: RecordId, former_pair: Int? = none) -> Text {

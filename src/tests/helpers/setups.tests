@@ -7,11 +7,18 @@ import ./views { open_dispute, open_disputes }
 import ../../records { RecordId }
 import ../../sides { Side }
 
-// Runs `scenario` with B1 and P1 agreed, as pair 1.
-pub fn with_agreed_pair(scenario: fn(), as_of: Str = "2026-12-31") {
+// Runs `scenario` with B1 and P1 in pair 1, which nobody has answered.
+pub fn with_pair(scenario: fn(), as_of: Str = "2026-12-31") {
   with_server(() => {
     _ = ask("bank", list([swap(:bank, "B1")], as_of))
     _ = ask("acme", list([swap(:partner, "P1")], as_of))
+    scenario()
+  })
+}
+
+// The same, once both sides have accepted it.
+pub fn with_agreed_pair(scenario: fn(), as_of: Str = "2026-12-31") {
+  with_pair(as_of: as_of, () => {
     for connection in ["bank", "acme"] { _ = ask(connection, accept([(1, 1, 1)])) }
     scenario()
   })
