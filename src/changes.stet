@@ -1,23 +1,23 @@
 // Works out what a request has changed, by comparing its book before and after. So a request that's
 // sent again, or a record that's listed as it was, leaves no trace in the history.
 import ./access { Caller }
-import ./audit
 import ./commands { Command }
 import ./events { Change, NamedPair }
 import ./pairs { PairNumber }
 import ./records { Ending, Record, RecordId }
 import ./sides { BySide }
+import ./specs/history_spec
 import ./state { record_key, State }
 
 // In the order in which the history gives them.
 pub fn made_by(command: Command, caller: Caller, before: State, after: State) -> List<Change> {
   claim if is_in_scope(command, caller, before, after) {
     every change: Change {
-      result.has(change) == audit.is_made(change, before, after, caller, command)
+      result.has(change) == history_spec.is_made(change, before, after, caller, command)
     }
   } by {
     prove every change: Change {
-      result.has(change) == audit.is_made(change, before, after, caller, command)
+      result.has(change) == history_spec.is_made(change, before, after, caller, command)
     } by {
       cases change  // Each kind of change comes from just one of the helpers below.
     }
@@ -100,7 +100,7 @@ fn ended_pairs(
       == (change is :ended(pair, given)
         and given == cause
         and numbers.has(pair.number)
-        and audit.has_pair(before, partner, pair)
+        and history_spec.has_pair(before, partner, pair)
         and after.pairs.row((partner, pair.number)) is none)
   }
 
@@ -115,7 +115,7 @@ fn ended_pairs(
 fn list_changes(before: State, after: State, caller: Caller) -> List<Change> {
   claim if before.is_valid() and after.is_valid() {
     every change: Change {
-      result.has(change) == audit.is_made_to_record(change, before, after, caller)
+      result.has(change) == history_spec.is_made_to_record(change, before, after, caller)
     }
   }
 
@@ -130,7 +130,7 @@ fn list_changes(before: State, after: State, caller: Caller) -> List<Change> {
 
   prove if before.is_valid() and after.is_valid() {
     every change: Change {
-      if audit.is_made_to_record(change, before, after, caller) {
+      if history_spec.is_made_to_record(change, before, after, caller) {
         change.record() is some(record)
           and ids.has(record.id)
           and record_change(before, caller, was.get(record.id), now.get(record.id)) == change
@@ -145,7 +145,8 @@ fn amendments(before: State, after: State, caller: Caller, id: RecordId) -> List
   claim if before.is_valid() and after.is_valid() {
     every change: Change {
       result.has(change)
-        == (change.record()?.id == id and audit.is_made_to_record(change, before, after, caller))
+        == (change.record()?.id == id
+          and history_spec.is_made_to_record(change, before, after, caller))
     }
   }
 
@@ -161,7 +162,8 @@ fn record_change(before: State, caller: Caller, was: Record?, now: Record?) -> C
       if was == before.record(caller.partner, caller.side, id) and (now is none or now?.id == id) {
         every change: Change {
           (result == change)
-            == (change.record()?.id == id and audit.describes(change, before, caller, was, now))
+            == (change.record()?.id == id
+              and history_spec.describes(change, before, caller, was, now))
         }
       }
     }
@@ -188,7 +190,7 @@ fn new_pairs(
       == (change is :paired(pair, is_by_hand)
         and is_by_hand == by_hand.has(pair.ids)
         and pair.number > before.book(partner).last_pair
-        and audit.has_pair(after, partner, pair))
+        and history_spec.has_pair(after, partner, pair))
   }
 
   made = after.pairs.all().under(partner).after((partner, before.book(partner).last_pair)).to_list()
@@ -206,7 +208,7 @@ fn new_answers(before: State, after: State, caller: Caller, numbers: [PairNumber
     result.has(change)
       == (change is :answered(pair, answer)
         and numbers.has(pair.number)
-        and audit.has_pair(after, caller.partner, pair)
+        and history_spec.has_pair(after, caller.partner, pair)
         and before.pairs.row((caller.partner, pair.number))?.answers.of(caller.side) != answer
         and after.pairs.row((caller.partner, pair.number))?.answers.of(caller.side) == answer)
   }

@@ -3,20 +3,20 @@
 import json { Json }
 import time
 import ./access { Caller }
-import ./hand_pairs
 import ./normalize { WrittenRecord }
 import ./pairing
 import ./pairs { Answer, PairNumber, Status }
 import ./protocol { Acceptance, Amendment, HandBatch, HandPair, Objection, SeenPair }
 import ./records { Record, RecordId, Unpaired }
 import ./refusal { Refusal }
-import ./rejections
-import ./repeats
-import ./rights
 import ./sides { BySide, Side }
+import ./specs/hand_pairs_spec
+import ./specs/rejections_spec
+import ./specs/repeats_spec
+import ./specs/rights_spec
+import ./specs/ties_spec
 import ./state { PairKey, record_key, rejected_ids, Rejection, State }
 import ./terms { Terms }
-import ./ties
 
 // A request that writes. A list is normalized first, so that other writers needn't wait for that.
 pub type Command =
@@ -65,27 +65,27 @@ pub fn replace_list(
   corrects: time.Date?,
   listing: Listing,
 ) -> ListChanges {
-  claim if succeeds { rights.is_edit_by(old state, state, caller) }
-  claim ties.rejects_only(old state, state, none)
-  claim rejections.are_kept(old state, state, caller.side.other())
+  claim if succeeds { rights_spec.is_edit_by(old state, state, caller) }
+  claim ties_spec.rejects_only(old state, state, none)
+  claim rejections_spec.are_kept(old state, state, caller.side.other())
   claim if succeeds and (old state).is_valid() {
-    ties.are_unbroken(state, caller.partner, (old state).book(caller.partner).last_pair)
+    ties_spec.are_unbroken(state, caller.partner, (old state).book(caller.partner).last_pair)
   }
 
   claim if succeeds and (old state).is_valid() {
-    rights.ends_pairs_as_asked(old state, state, caller.side, :list(as_of, corrects, listing))
+    rights_spec.ends_pairs_as_asked(old state, state, caller.side, :list(as_of, corrects, listing))
   }
 
   claim if succeeds and (old state).is_valid() {
     state.book(caller.partner).as_of.of(caller.side) == as_of and every id: RecordId {
-      rights.gives_terms(old state, state, caller, id, listing.get(id))
+      rights_spec.gives_terms(old state, state, caller, id, listing.get(id))
     }
   }
 
   claim if succeeds {
     (was, now) = ((old state).book(caller.partner), state.book(caller.partner))
-    rights.allows_date(was, as_of, corrects)
-      and rights.shares_date_as_asked(was, now, caller.side, :list(as_of, corrects, listing))
+    rights_spec.allows_date(was, as_of, corrects)
+      and rights_spec.shares_date_as_asked(was, now, caller.side, :list(as_of, corrects, listing))
   }
 
   set_date(edit state, caller, as_of, corrects)
@@ -94,9 +94,14 @@ pub fn replace_list(
   var changes = ListChanges {}
   current = state.records_of(caller.partner, caller.side)
   for id, _ in current {
-    invariant rights.is_edit_by(old state, state, caller)
+    invariant rights_spec.is_edit_by(old state, state, caller)
     invariant if (old state).is_valid() {
-      rights.ends_pairs_as_asked(old state, state, caller.side, :list(as_of, corrects, listing))
+      rights_spec.ends_pairs_as_asked(
+        old state,
+        state,
+        caller.side,
+        :list(as_of, corrects, listing),
+      )
     }
 
     invariant state.book(caller.partner) == book
@@ -113,9 +118,14 @@ pub fn replace_list(
   }
 
   for id, terms in listing {
-    invariant rights.is_edit_by(old state, state, caller)
+    invariant rights_spec.is_edit_by(old state, state, caller)
     invariant if (old state).is_valid() {
-      rights.ends_pairs_as_asked(old state, state, caller.side, :list(as_of, corrects, listing))
+      rights_spec.ends_pairs_as_asked(
+        old state,
+        state,
+        caller.side,
+        :list(as_of, corrects, listing),
+      )
     }
 
     invariant state.book(caller.partner) == book
@@ -124,7 +134,7 @@ pub fn replace_list(
         if _rest.has(each) {
           state.record(caller.partner, caller.side, each) == current.get(each)
         } else {
-          rights.gives_terms(old state, state, caller, each, listing.get(each))
+          rights_spec.gives_terms(old state, state, caller, each, listing.get(each))
         }
       }
     }
@@ -147,9 +157,9 @@ pub fn replace_list(
 }
 
 fn withdraw(edit state: State, caller: Caller, id: RecordId) {
-  claim if succeeds { rights.is_edit_by(old state, state, caller) }
-  claim ties.rejects_only(old state, state, none)
-  claim rejections.are_kept(old state, state, caller.side.other())
+  claim if succeeds { rights_spec.is_edit_by(old state, state, caller) }
+  claim ties_spec.rejects_only(old state, state, none)
+  claim rejections_spec.are_kept(old state, state, caller.side.other())
   claim every key: PairKey {
     if (old state).pairs.row(key) is some(was) and state.pairs.row(key) is none {
       was.records.of(caller.side).id == id
@@ -158,7 +168,7 @@ fn withdraw(edit state: State, caller: Caller, id: RecordId) {
 
   claim identical(state.books, (old state).books)
   claim if succeeds and (old state).is_valid() {
-    rights.changes_one_record(old state, state, caller, id, none)
+    rights_spec.changes_one_record(old state, state, caller, id, none)
   }
 
   key = record_key(caller.partner, caller.side, id)
@@ -184,9 +194,9 @@ fn withdraw(edit state: State, caller: Caller, id: RecordId) {
 // Forgets those that end with the caller's record, which has just been withdrawn.
 fn forget_rejections(edit state: State, caller: Caller, id: RecordId) {
   claim identical(state, State { ..old state, rejections: state.rejections })
-  claim rights.keeps_other_books(old state, state, caller.partner)
-  claim ties.rejects_only(old state, state, none)
-  claim rejections.are_kept(old state, state, caller.side.other())
+  claim rights_spec.keeps_other_books(old state, state, caller.partner)
+  claim ties_spec.rejects_only(old state, state, none)
+  claim rejections_spec.are_kept(old state, state, caller.side.other())
 
   (own, other) = (record_key(caller.partner, caller.side, id), caller.side.other())
   for (key, rejection) in state.rejections.all_with_key(it => it.record, own).to_list() {
@@ -202,11 +212,11 @@ fn forget_rejections(edit state: State, caller: Caller, id: RecordId) {
 // A date that both sides have used stays the shared one until they both give another, so each has
 // to correct it for itself.
 fn set_date(edit state: State, caller: Caller, as_of: time.Date, corrects: time.Date?) {
-  claim if succeeds { rights.is_edit_by(old state, state, caller) }
+  claim if succeeds { rights_spec.is_edit_by(old state, state, caller) }
   claim state.book(caller.partner).last_pair == (old state).book(caller.partner).last_pair
   claim identical(state, State { ..old state, books: state.books })
   claim if succeeds { state.book(caller.partner).as_of.of(caller.side) == as_of }
-  claim succeeds == rights.allows_date((old state).book(caller.partner), as_of, corrects)
+  claim succeeds == rights_spec.allows_date((old state).book(caller.partner), as_of, corrects)
   claim if succeeds {
     was = (old state).book(caller.partner)
     state.book(caller.partner).last_shared
@@ -231,15 +241,15 @@ fn set_date(edit state: State, caller: Caller, as_of: time.Date, corrects: time.
 
 // Changes one of the caller's own records.
 pub fn amend(edit state: State, caller: Caller, amendment: Amendment) {
-  claim if succeeds { rights.is_edit_by(old state, state, caller) }
+  claim if succeeds { rights_spec.is_edit_by(old state, state, caller) }
   claim if succeeds and (old state).is_valid() {
-    ties.are_unbroken(state, caller.partner, (old state).book(caller.partner).last_pair)
+    ties_spec.are_unbroken(state, caller.partner, (old state).book(caller.partner).last_pair)
   }
 
-  claim rights.keeps_pairs(old state, state)
+  claim rights_spec.keeps_pairs(old state, state)
   claim state.book(caller.partner).last_shared == (old state).book(caller.partner).last_shared
   claim if succeeds and (old state).is_valid() {
-    rights.changes_one_record(
+    rights_spec.changes_one_record(
       old state,
       state,
       caller,
@@ -263,11 +273,11 @@ pub fn amend(edit state: State, caller: Caller, amendment: Amendment) {
 }
 
 fn set_terms(edit state: State, caller: Caller, id: RecordId, terms: Terms) {
-  claim if succeeds { rights.is_edit_by(old state, state, caller) }
-  claim rights.keeps_pairs(old state, state)
+  claim if succeeds { rights_spec.is_edit_by(old state, state, caller) }
+  claim rights_spec.keeps_pairs(old state, state)
   claim identical(state.books, (old state).books)
   claim if succeeds and (old state).is_valid() {
-    rights.changes_one_record(old state, state, caller, id, terms)
+    rights_spec.changes_one_record(old state, state, caller, id, terms)
   }
 
   key = record_key(caller.partner, caller.side, id)
@@ -293,13 +303,16 @@ pub data Answered is Json { pair: PairNumber, status: Status }
 
 pub fn accept(edit state: State, caller: Caller, acceptance: Acceptance) -> List<Answered> {
   claim if succeeds and (old state).is_valid() { state.is_valid() }
-  claim if succeeds { rights.keeps_other_books(old state, state, caller.partner) }
   claim if succeeds {
-    rights.only_answers(old state, state, caller, :accept(acceptance))
-      and rights.has_answers(state, caller, :accept(acceptance))
+    rights_spec.keeps_other_books(old state, state, caller.partner)
   }
 
-  claim succeeds == rights.are_acceptable(old state, caller.partner, acceptance.pairs)
+  claim if succeeds {
+    rights_spec.only_answers(old state, state, caller, :accept(acceptance))
+      and rights_spec.has_answers(state, caller, :accept(acceptance))
+  }
+
+  claim succeeds == rights_spec.are_acceptable(old state, caller.partner, acceptance.pairs)
 
   // The reply follows the batch's order, and gives each pair's status as it's saved.
   claim if succeeds {
@@ -313,7 +326,7 @@ pub fn accept(edit state: State, caller: Caller, acceptance: Acceptance) -> List
     }
 
     // The pairs so far were valid.
-    invariant rights.are_acceptable(old state, caller.partner, acceptance.pairs[..at])
+    invariant rights_spec.are_acceptable(old state, caller.partner, acceptance.pairs[..at])
 
     // They have been answered in order.
     invariant are_answers_to(state, caller.partner, acceptance.pairs[..at], answered)
@@ -351,7 +364,10 @@ fn answer(edit state: State, caller: Caller, number: PairNumber, given: Answer) 
       and (given.verdict is :disputed(_) or pair.records.bank.terms == pair.records.partner.terms))
 
   claim if succeeds and (old state).is_valid() { state.is_valid() }
-  claim if succeeds { rights.keeps_other_books(old state, state, caller.partner) }
+  claim if succeeds {
+    rights_spec.keeps_other_books(old state, state, caller.partner)
+  }
+
   claim if succeeds {
     identical(state, State { ..old state, pairs: state.pairs })
       and state.pairs.differs_only_at((old state).pairs, (caller.partner, number))
@@ -379,16 +395,16 @@ fn answer(edit state: State, caller: Caller, number: PairNumber, given: Answer) 
 const max_rejections = 100_000  // for each side of a book
 
 pub fn pair_by_hand(edit state: State, caller: Caller, request: HandPair) {
-  claim if succeeds { rights.is_regrouping(old state, state, caller.partner) }
-  claim ties.rejects_only(old state, state, none)
+  claim if succeeds { rights_spec.is_regrouping(old state, state, caller.partner) }
+  claim ties_spec.rejects_only(old state, state, none)
   claim if succeeds and (old state).is_valid() {
-    ties.are_unbroken(state, caller.partner, (old state).book(caller.partner).last_pair + 1)
+    ties_spec.are_unbroken(state, caller.partner, (old state).book(caller.partner).last_pair + 1)
   }
 
-  claim rights.keeps_pairs(old state, state)
-  claim repeats.keeps_former_pairs(old state, state)
+  claim rights_spec.keeps_pairs(old state, state)
+  claim repeats_spec.keeps_former_pairs(old state, state)
   claim if (old state).is_valid() {
-    succeeds == hand_pairs.is_allowed(old state, caller, request)
+    succeeds == hand_pairs_spec.is_allowed(old state, caller, request)
   }
 
   // A client that lost the reply can send the same request again.
@@ -399,31 +415,35 @@ pub fn pair_by_hand(edit state: State, caller: Caller, request: HandPair) {
 }
 
 pub fn pair_many(edit state: State, caller: Caller, entries: [HandPair]) -> List<Answered> {
-  claim if succeeds { rights.is_regrouping(old state, state, caller.partner) }
-  claim ties.rejects_only(old state, state, none) and rights.keeps_pairs(old state, state)
+  claim if succeeds { rights_spec.is_regrouping(old state, state, caller.partner) }
+  claim ties_spec.rejects_only(old state, state, none) and rights_spec.keeps_pairs(old state, state)
   claim if succeeds and (old state).is_valid() {
-    by_hand = hand_pairs.count_new(old state, caller.partner, entries, entries.size)
-    ties.are_unbroken(state, caller.partner, (old state).book(caller.partner).last_pair + by_hand)
+    by_hand = hand_pairs_spec.count_new(old state, caller.partner, entries, entries.size)
+    ties_spec.are_unbroken(
+      state,
+      caller.partner,
+      (old state).book(caller.partner).last_pair + by_hand,
+    )
   }
 
   claim if (old state).is_valid() {
     succeeds
-      == (hand_pairs.are_consistent(entries)
-        and every entry in entries { hand_pairs.is_allowed(old state, caller, entry) })
+      == (hand_pairs_spec.are_consistent(entries)
+        and every entry in entries { hand_pairs_spec.is_allowed(old state, caller, entry) })
   }
 
   claim if succeeds and (old state).is_valid() {
     result.size == entries.size
-      and hand_pairs.are_answered(old state, state, caller.partner, entries, result)
+      and hand_pairs_spec.are_answered(old state, state, caller.partner, entries, result)
   }
 
-  claim repeats.keeps_former_pairs(old state, state)
+  claim repeats_spec.keeps_former_pairs(old state, state)
   claim if succeeds and (old state).is_valid() {
-    repeats.are_spent(state, caller, entries)
-      and if repeats.are_spent(old state, caller, entries) { identical(state, old state) }
+    repeats_spec.are_spent(state, caller, entries)
+      and if repeats_spec.are_spent(old state, caller, entries) { identical(state, old state) }
   } by {
-    repeats.pairing_spends_entries(old state, state, caller, entries, result)
-    repeats.spent_entries_are_paired(old state, caller, entries)
+    repeats_spec.pairing_spends_entries(old state, state, caller, entries, result)
+    repeats_spec.spent_entries_are_paired(old state, caller, entries)
   }
 
   // Each entry is judged against the book as it stood, before any is paired.
@@ -443,35 +463,36 @@ pub fn pair_many(edit state: State, caller: Caller, entries: [HandPair]) -> List
 }
 
 fn join_entries(edit state: State, partner: Str, entries: [HandPair]) -> List<Answered> {
-  claim if succeeds { rights.is_regrouping(old state, state, partner) }
-  claim ties.rejects_only(old state, state, none) and rights.keeps_pairs(old state, state)
+  claim if succeeds { rights_spec.is_regrouping(old state, state, partner) }
+  claim ties_spec.rejects_only(old state, state, none) and rights_spec.keeps_pairs(old state, state)
   claim if succeeds and (old state).is_valid() {
-    hand_pairs.has_taken(old state, state, partner, entries, entries.size)
+    hand_pairs_spec.has_taken(old state, state, partner, entries, entries.size)
   }
 
-  claim repeats.keeps_former_pairs(old state, state)
+  claim repeats_spec.keeps_former_pairs(old state, state)
   claim if succeeds and (old state).is_valid() {
     identical(state, old state) or any entry in entries {
-      hand_pairs.is_unpaired(old state, partner, :bank, entry.bank)
+      hand_pairs_spec.is_unpaired(old state, partner, :bank, entry.bank)
     }
   }
 
   spec is_judged = (old state).is_valid()
-    and every entry in entries { hand_pairs.can_share(old state, partner, entry) }
-  claim if is_judged { succeeds == hand_pairs.are_consistent(entries) }
+    and every entry in entries { hand_pairs_spec.can_share(old state, partner, entry) }
+  claim if is_judged { succeeds == hand_pairs_spec.are_consistent(entries) }
   claim if succeeds and (old state).is_valid() {
     result.size == entries.size
-      and hand_pairs.are_answered(old state, state, partner, entries, result)
+      and hand_pairs_spec.are_answered(old state, state, partner, entries, result)
   }
 
   var answered = List<Answered>()
   for at, entry in entries {
     invariant answered.size == at
-    invariant rights.is_regrouping(old state, state, partner)
-    invariant ties.rejects_only(old state, state, none) and rights.keeps_pairs(old state, state)
+    invariant rights_spec.is_regrouping(old state, state, partner)
+    invariant ties_spec.rejects_only(old state, state, none)
+      and rights_spec.keeps_pairs(old state, state)
     invariant if (old state).is_valid() {
-      hand_pairs.has_taken(old state, state, partner, entries, at)
-        and hand_pairs.are_answered(old state, state, partner, entries, answered)
+      hand_pairs_spec.has_taken(old state, state, partner, entries, at)
+        and hand_pairs_spec.are_answered(old state, state, partner, entries, answered)
     }
 
     number = join_entry(edit state, partner, entry)
@@ -483,11 +504,14 @@ fn join_entries(edit state: State, partner: Str, entries: [HandPair]) -> List<An
 
 // The entry has been judged, so only an earlier one can stand in its way.
 fn join_entry(edit state: State, partner: Str, entry: HandPair) -> PairNumber {
-  claim if succeeds { rights.is_regrouping(old state, state, partner) }
-  claim ties.rejects_only(old state, state, none) and rights.keeps_pairs(old state, state)
-  claim if (old state).is_valid() { succeeds == hand_pairs.can_share(old state, partner, entry) }
+  claim if succeeds { rights_spec.is_regrouping(old state, state, partner) }
+  claim ties_spec.rejects_only(old state, state, none) and rights_spec.keeps_pairs(old state, state)
+  claim if (old state).is_valid() {
+    succeeds == hand_pairs_spec.can_share(old state, partner, entry)
+  }
+
   claim if succeeds and (old state).is_valid() {
-    hand_pairs.is_paired_as(state, partner, entry, result)
+    hand_pairs_spec.is_paired_as(state, partner, entry, result)
   }
 
   existing = shared_pair(state, partner, entry.ids()) catch _ {
@@ -503,7 +527,9 @@ fn refusal_of(entry: HandPair, code: refusal.Code, reason: Str) -> Refusal {
 
 // Fails unless the caller may pair these records. Returns the pair that they already share, if any.
 fn judge(state: State, caller: Caller, request: HandPair) -> PairNumber? fails Refusal {
-  claim if state.is_valid() { succeeds == hand_pairs.is_allowed(state, caller, request) }
+  claim if state.is_valid() {
+    succeeds == hand_pairs_spec.is_allowed(state, caller, request)
+  }
 
   number = shared_pair(state, caller.partner, request.ids()) else {
     check_former_pair(state, caller, request)
@@ -557,26 +583,26 @@ pub fn unpair(
   request: Objection,
   quota: Int = max_rejections,
 ) -> BySide<RecordId> {
-  claim if succeeds { rights.is_regrouping(old state, state, caller.partner) }
-  claim ties.rejects_only(
+  claim if succeeds { rights_spec.is_regrouping(old state, state, caller.partner) }
+  claim ties_spec.rejects_only(
     old state,
     state,
-    ties.rejection_of(old state, caller.partner, request.pair),
+    ties_spec.rejection_of(old state, caller.partner, request.pair),
   )
   claim if succeeds and (old state).is_valid() {
-    ties.are_unbroken(state, caller.partner, (old state).book(caller.partner).last_pair)
+    ties_spec.are_unbroken(state, caller.partner, (old state).book(caller.partner).last_pair)
   }
 
   claim if succeeds {
-    rights.ends_pairs_as_asked(old state, state, caller.side, :unpair(request))
+    rights_spec.ends_pairs_as_asked(old state, state, caller.side, :unpair(request))
   }
 
   claim if succeeds and (old state).is_valid() {
-    repeats.notes_endings(old state, state, caller.partner, caller.side.other())
+    repeats_spec.notes_endings(old state, state, caller.partner, caller.side.other())
   }
 
   claim if succeeds {
-    ties.rejection_of(old state, caller.partner, request.pair) is some(key)
+    ties_spec.rejection_of(old state, caller.partner, request.pair) is some(key)
       and state.rejections.row(key)?.by == caller.side
   }
 
@@ -584,7 +610,7 @@ pub fn unpair(
   spec may_end = (old state).pairs.row((caller.partner, request.pair)) is some(asked)
     and asked.revisions() == request.revisions
     and asked.status() != :agreed
-  spec has_room = rejections.own_count(old state, caller) < quota
+  spec has_room = rejections_spec.own_count(old state, caller) < quota
   claim succeeds == (may_end and has_room)
   claim (fails Refusal { error: :too_many, .. }) == (may_end and not has_room)
 
@@ -606,7 +632,7 @@ pub fn unpair(
 }
 
 fn count_rejections(state: State, caller: Caller) -> Int {
-  claim result == rejections.own_count(state, caller)
+  claim result == rejections_spec.own_count(state, caller)
 
   state.rejections.count_by(it => it.owner, (caller.partner, caller.side.name))
 }

@@ -1,22 +1,25 @@
 // Adds to a book's history, which its open disputes follow.
 import ./access { Caller }
-import ./audit
 import ./disputes
 import ./events { Change, Event, EventNumber }
 import ./records { RecordId }
+import ./specs/history_spec
 import ./state { EventKey, State }
 
 // Gives each of a request's changes the book's next number, and all of them the same time.
 pub fn append(edit state: State, caller: Caller, now: Moment, changes: [Change]) {
   claim identical(state, State { ..old state, events: state.events, disputes: state.disputes })
-  claim audit.keeps_events(old state, state) and audit.adds_events_as(old state, state, caller)
+  claim history_spec.keeps_events(old state, state)
+    and history_spec.adds_events_as(old state, state, caller)
   claim if (old state).has_unbroken_history() { state.has_unbroken_history() }
   claim every change: Change {
-    audit.has_new_event(old state, state, change) == changes.has(change)
+    history_spec.has_new_event(old state, state, change) == changes.has(change)
   }
 
-  claim audit.keeps_others_disputes(old state, state, caller)
-  claim every id: RecordId { audit.dispute_follows(old state, state, caller, id, changes) }
+  claim history_spec.keeps_others_disputes(old state, state, caller)
+  claim every id: RecordId {
+    history_spec.dispute_follows(old state, state, caller, id, changes)
+  }
 
   if changes.is_empty() { return }
 
@@ -42,7 +45,7 @@ pub fn append(edit state: State, caller: Caller, now: Moment, changes: [Change])
     }
 
     invariant every id: RecordId {
-      audit.dispute_follows(old state, state, caller, id, changes[..done])
+      history_spec.dispute_follows(old state, state, caller, id, changes[..done])
     }
 
     key = (caller.partner, last + done + 1)

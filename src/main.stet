@@ -11,7 +11,7 @@ import server/rate
 import server/saved_state
 import server/saved_state_disk
 import ./access { Credentials }
-import ./privacy
+import ./specs/privacy_spec
 import ./state { database }
 import ./talk
 import ./upgrade

@@ -4,19 +4,20 @@ part proofs/pairing
 import ./matching { Candidates, Link, Matching }
 import ./pairs { Pair, PairNumber }
 import ./records { Ending, FormerPair, Record, RecordId, Standing, Unpaired }
-import ./repeats
-import ./rights
 import ./sides { BySide, Side }
+import ./specs/repeats_spec
+import ./specs/rights_spec
+import ./specs/ties_spec
 import ./state { have_own_ids, record_key, RecordKey, State }
-import ./ties
 
 // Pairs what can be paired, and says where each other record stands. Call it after any change to a
 // book's dates or unpaired records.
 pub fn match_unpaired(edit state: State, partner: Str) {
-  claim rights.is_regrouping(old state, state, partner)
-  claim rights.keeps_pairs(old state, state) and repeats.keeps_former_pairs(old state, state)
+  claim rights_spec.is_regrouping(old state, state, partner)
+  claim rights_spec.keeps_pairs(old state, state)
+    and repeats_spec.keeps_former_pairs(old state, state)
   claim if (old state).is_valid() {
-    ties.are_unbroken(state, partner, (old state).book(partner).last_pair)
+    ties_spec.are_unbroken(state, partner, (old state).book(partner).last_pair)
   }
 
   pool = BySide.from(side => state.unpaired_of(partner, side))
@@ -46,8 +47,9 @@ type Pool = BySide<List<Record>>
 fn join_chosen(edit state: State, partner: Str, pool: Pool, candidates: Candidates) {
   proved require candidates.bank.size == pool.bank.size
     and candidates.partner.size == pool.partner.size
-  claim rights.is_regrouping(old state, state, partner) and rights.keeps_pairs(old state, state)
-  claim repeats.keeps_former_pairs(old state, state)
+  claim rights_spec.is_regrouping(old state, state, partner)
+    and rights_spec.keeps_pairs(old state, state)
+  claim repeats_spec.keeps_former_pairs(old state, state)
   claim if is_pool_of(old state, partner, pool) {
     has_joined(old state, state, partner, pool, candidates, pool.bank.size)
   }
@@ -143,8 +145,8 @@ pub fn join(edit state: State, partner: Str, ids: BySide<RecordId>) -> PairNumbe
     }
   }
 
-  claim rights.is_regrouping(old state, state, partner)
-  claim rights.keeps_pairs(old state, state)
+  claim rights_spec.is_regrouping(old state, state, partner)
+  claim rights_spec.keeps_pairs(old state, state)
 
   records = BySide.from(side => {
     key = record_key(partner, side, ids.of(side))
@@ -165,7 +167,7 @@ pub fn split(edit state: State, partner: Str, number: PairNumber, ended_by: Side
   claim state.pairs.row((partner, number)) is none
     and state.pairs.differs_only_at((old state).pairs, (partner, number))
   claim identical(state.books, (old state).books)
-  claim rights.is_regrouping(old state, state, partner)
+  claim rights_spec.is_regrouping(old state, state, partner)
 
   pair = state.pairs.get((partner, number)) else panic("only a pair that exists can be split")
   state.pairs.remove((partner, number))

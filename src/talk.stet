@@ -9,22 +9,22 @@ import server/rules
 import server/slots
 import server/store
 import ./access { Caller, Credentials }
-import ./audit
 import ./changes
 import ./commands { Command }
 import ./events { Change }
-import ./hand_pairs
 import ./history
 import ./protocol { Greeting, HistoryQuery, Request }
 import ./records { RecordId }
 import ./refusal { Refusal }
-import ./rejections
-import ./repeats
 import ./reports
-import ./rights
 import ./sides { BySide, Side }
+import ./specs/hand_pairs_spec
+import ./specs/history_spec
+import ./specs/rejections_spec
+import ./specs/repeats_spec
+import ./specs/rights_spec
+import ./specs/ties_spec
 import ./state { database, PairKey, State }
-import ./ties
 
 const max_greeting_size = 4_096
 const max_request_size = 32 << 20
@@ -137,34 +137,36 @@ fn change(caller: Caller, command: Command) -> Text {
 fn carry_out(edit state: State, caller: Caller, command: Command, time: Moment) -> Text
     fails Refusal {
   claim if succeeds and (old state).is_valid() { state.is_valid() }
-  claim if succeeds { rights.keeps_other_books(old state, state, caller.partner) }
+  claim if succeeds {
+    rights_spec.keeps_other_books(old state, state, caller.partner)
+  }
 
   // **Nobody amends for the other side.**
   claim if succeeds and (old state).is_valid() {
-    rights.keeps_list(old state, state, caller.partner, caller.side.other())
+    rights_spec.keeps_list(old state, state, caller.partner, caller.side.other())
   }
 
   claim if succeeds and (old state).is_valid() {
     if command is :accept(_) | :dispute(_) {
-      rights.only_answers(old state, state, caller, command)
-        and rights.has_answers(state, caller, command)
+      rights_spec.only_answers(old state, state, caller, command)
+        and rights_spec.has_answers(state, caller, command)
     } else {
-      rights.only_amends_or_regroups(old state, state, caller.side)
+      rights_spec.only_amends_or_regroups(old state, state, caller.side)
     }
   }
 
   // **A batch of acceptances is refused exactly when one of them is invalid.**
   claim if command is :accept(acceptance) {
-    succeeds == rights.are_acceptable(old state, caller.partner, acceptance.pairs)
+    succeeds == rights_spec.are_acceptable(old state, caller.partner, acceptance.pairs)
   }
 
   // **Each entry of a pair_many is judged as a lone pair would be,** against the book as it stood.
   claim if (old state).is_valid() {
     match command {
-      :pair(asked) => if succeeds { hand_pairs.is_allowed(old state, caller, asked) }
+      :pair(asked) => if succeeds { hand_pairs_spec.is_allowed(old state, caller, asked) }
       :pair_many(batch) => succeeds
-        == (hand_pairs.are_consistent(batch.pairs)
-          and every entry in batch.pairs { hand_pairs.is_allowed(old state, caller, entry) })
+        == (hand_pairs_spec.are_consistent(batch.pairs)
+          and every entry in batch.pairs { hand_pairs_spec.is_allowed(old state, caller, entry) })
       else => true
     }
   }
@@ -174,56 +176,56 @@ fn carry_out(edit state: State, caller: Caller, command: Command, time: Moment) 
     match command {
       :list(as_of, _, listing) => state.book(caller.partner).as_of.of(caller.side) == as_of
         and every id: RecordId {
-          rights.gives_terms(old state, state, caller, id, listing.get(id))
+          rights_spec.gives_terms(old state, state, caller, id, listing.get(id))
         }
-      :amend(it) => rights.changes_one_record(
+      :amend(it) => rights_spec.changes_one_record(
         old state,
         state,
         caller,
         it.record.id,
         it.record.normalize(caller.side),
       )
-      else => rights.keeps_list(old state, state, caller.partner, caller.side)
+      else => rights_spec.keeps_list(old state, state, caller.partner, caller.side)
     }
   }
 
   claim if succeeds and (old state).is_valid() {
-    rights.ends_pairs_as_asked(old state, state, caller.side, command)
+    rights_spec.ends_pairs_as_asked(old state, state, caller.side, command)
   }
 
   claim if succeeds and (old state).is_valid() {
     (was, now) = ((old state).book(caller.partner), state.book(caller.partner))
-    rights.shares_date_as_asked(was, now, caller.side, command)
-      and rights.goes_back_only_together(was, now, caller.side, command)
+    rights_spec.shares_date_as_asked(was, now, caller.side, command)
+      and rights_spec.goes_back_only_together(was, now, caller.side, command)
   }
 
   // **Correcting a date disturbs no pair,** and nor does any other list with the same records.
   claim if succeeds and (old state).is_valid() and command is :list(_, _, listing) {
-    rights.keeps_relisted_pairs(old state, state, caller, listing)
+    rights_spec.keeps_relisted_pairs(old state, state, caller, listing)
   }
 
   // **The server breaks no tie** in the pairs that it makes. Only those that are asked for may.
   claim if succeeds and (old state).is_valid() {
-    ties.are_unbroken(
+    ties_spec.are_unbroken(
       state,
       caller.partner,
-      hand_pairs.last_number(old state, caller.partner, command),
+      hand_pairs_spec.last_number(old state, caller.partner, command),
     )
   }
 
   claim if succeeds {
     asked = if command is :unpair(it) {
-      ties.rejection_of(old state, caller.partner, it.pair)
+      ties_spec.rejection_of(old state, caller.partner, it.pair)
     } else {
       none
     }
 
-    ties.rejects_only(old state, state, asked)
+    ties_spec.rejects_only(old state, state, asked)
   }
 
   // **Nothing that one side lists ends the other's rejections,** so the server keeps heeding them.
   claim if command is :list(_, _, _) | :amend(_) {
-    rejections.are_kept(old state, state, caller.side.other())
+    rejections_spec.are_kept(old state, state, caller.side.other())
   }
 
   // **An amendment by either side reopens the saved pair,** whichever request made it.
@@ -256,30 +258,31 @@ fn carry_out(edit state: State, caller: Caller, command: Command, time: Moment) 
   }
 
   // **The history only grows, and its new events are exactly the changes that the request made.**
-  claim audit.keeps_events(old state, state) and audit.adds_events_as(old state, state, caller)
+  claim history_spec.keeps_events(old state, state)
+    and history_spec.adds_events_as(old state, state, caller)
   claim if (old state).has_unbroken_history() { state.has_unbroken_history() }
   claim if succeeds and (old state).is_valid() {
     every change: Change {
-      audit.has_new_event(old state, state, change)
-        == audit.is_made(change, old state, state, caller, command)
+      history_spec.has_new_event(old state, state, change)
+        == history_spec.is_made(change, old state, state, caller, command)
     }
   }
 
   // **A dispute is its own side's to close.**
-  claim audit.keeps_others_disputes(old state, state, caller)
+  claim history_spec.keeps_others_disputes(old state, state, caller)
   claim if succeeds and (old state).is_valid() {
-    audit.changes_disputes_as_asked(old state, state, caller, command)
-      and audit.settles_disputes(old state, state, caller)
+    history_spec.changes_disputes_as_asked(old state, state, caller, command)
+      and history_spec.settles_disputes(old state, state, caller)
   }
 
   before = copy state  // This shares the tables' rows, so it's cheap.
   reply = edit_book(edit state, caller, command)
-  spec last_chosen = hand_pairs.last_number(before, caller.partner, command)
-  prove if before.is_valid() { ties.are_unbroken(state, caller.partner, last_chosen) }
+  spec last_chosen = hand_pairs_spec.last_number(before, caller.partner, command)
+  prove if before.is_valid() { ties_spec.are_unbroken(state, caller.partner, last_chosen) }
 
   made = changes.made_by(command, caller, before, state)
   prove if before.is_valid() {
-    every change in made { audit.is_asked_for(change, state, caller, command) }
+    every change in made { history_spec.is_asked_for(change, state, caller, command) }
   } by {
     cases command
   }
@@ -287,8 +290,8 @@ fn carry_out(edit state: State, caller: Caller, command: Command, time: Moment) 
   spec edited = state
   history.append(edit state, caller, time, made)
   proof if before.is_valid() {
-    audit.history_is_apart(edited, state, caller.partner, last_chosen)
-    audit.disputes_follow_request(before, state, caller, command, made)
+    history_spec.history_is_apart(edited, state, caller.partner, last_chosen)
+    history_spec.disputes_follow_request(before, state, caller, command, made)
   }
 
   reply
@@ -296,11 +299,11 @@ fn carry_out(edit state: State, caller: Caller, command: Command, time: Moment) 
 
 fn edit_book(edit state: State, caller: Caller, command: Command) -> Text fails Refusal {
   claim if succeeds and (old state).is_valid() {
-    rights.keeps_list(old state, state, caller.partner, caller.side.other())
+    rights_spec.keeps_list(old state, state, caller.partner, caller.side.other())
       and if command is :accept(_) | :dispute(_) {
-        rights.only_answers(old state, state, caller, command)
+        rights_spec.only_answers(old state, state, caller, command)
       } else {
-        rights.only_amends_or_regroups(old state, state, caller.side)
+        rights_spec.only_amends_or_regroups(old state, state, caller.side)
       }
   }
 
@@ -310,14 +313,14 @@ fn edit_book(edit state: State, caller: Caller, command: Command) -> Text fails 
 
   // **A pair_many that's sent again changes nothing, whatever the other side has done since.**
   claim if succeeds and (old state).is_valid() and command is :pair_many(batch) {
-    repeats.are_spent(state, caller, batch.pairs)
-      and if repeats.are_spent(old state, caller, batch.pairs) { identical(state, old state) }
+    repeats_spec.are_spent(state, caller, batch.pairs)
+      and if repeats_spec.are_spent(old state, caller, batch.pairs) { identical(state, old state) }
   }
 
   claim if succeeds and (old state).is_valid() {
-    repeats.keeps_spent(old state, state, caller.partner, caller.side.other())
+    repeats_spec.keeps_spent(old state, state, caller.partner, caller.side.other())
   } by {
-    repeats.entries_stay_spent(old state, state, caller.partner, caller.side.other())
+    repeats_spec.entries_stay_spent(old state, state, caller.partner, caller.side.other())
   }
 
   match command {

@@ -3,8 +3,8 @@ part of pairing
 
 spec fn only_sets_standings(before: State, after: State, partner: Str) -> Bool {
   identical(after, State { ..before, unpaired: after.unpaired })
-    and rights.is_regrouping(before, after, partner)
-    and repeats.keeps_former_pairs(before, after)
+    and rights_spec.is_regrouping(before, after, partner)
+    and repeats_spec.keeps_former_pairs(before, after)
     and every key: RecordKey {
       after.unpaired.row(key)?.record == before.unpaired.row(key)?.record
     }
@@ -101,17 +101,17 @@ proof fn joining_breaks_no_tie(
   found: Matching,
 ) {
   require is_outcome(before, after, partner, pool, found)
-  claim ties.are_unbroken(after, partner, before.book(partner).last_pair)
+  claim ties_spec.are_unbroken(after, partner, before.book(partner).last_pair)
 
   last = before.book(partner).last_pair
   prove every b: Size {
     every p: Size {
       if is_chosen(pool, found.candidates, b, p) {
         chosen = BySide { bank: pool.bank[b], partner: pool.partner[p] }
-        ties.gap(chosen) <= 4
-          and not ties.is_rejected(after, partner, chosen)
-          and ties.has_no_rival(after, partner, last, chosen, :bank)
-          and ties.has_no_rival(after, partner, last, chosen, :partner)
+        ties_spec.gap(chosen) <= 4
+          and not ties_spec.is_rejected(after, partner, chosen)
+          and ties_spec.has_no_rival(after, partner, last, chosen, :bank)
+          and ties_spec.has_no_rival(after, partner, last, chosen, :partner)
       }
     }
   } by {
@@ -133,25 +133,25 @@ proof fn choice_has_no_rival(
   require is_outcome(before, after, partner, pool, found) and found.are_chosen(side, at, other)
 
   spec chosen = BySide.facing(side, pool.of(side)[at], pool.of(side.other())[other])
-  claim ties.gap(chosen) <= 4
-    and not ties.is_rejected(after, partner, chosen)
-    and ties.has_no_rival(after, partner, before.book(partner).last_pair, chosen, side)
+  claim ties_spec.gap(chosen) <= 4
+    and not ties_spec.is_rejected(after, partner, chosen)
+    and ties_spec.has_no_rival(after, partner, before.book(partner).last_pair, chosen, side)
 
   prove found.are_chosen(side.other(), other, at)
   prove every rival in 0..pool.of(side).size {
-    instead = ties.with_rival(chosen, side, pool.of(side)[rival])
-    if rival != at and ties.is_as_good(after, partner, instead, chosen) {
-      found.has_closer_partner(side, rival, ties.gap(instead))
+    instead = ties_spec.with_rival(chosen, side, pool.of(side)[rival])
+    if rival != at and ties_spec.is_as_good(after, partner, instead, chosen) {
+      found.has_closer_partner(side, rival, ties_spec.gap(instead))
     }
   } by {
     prove found.allows(side.other(), other, rival)
-      or not ties.is_as_good(
+      or not ties_spec.is_as_good(
         after,
         partner,
-        ties.with_rival(chosen, side, pool.of(side)[rival]),
+        ties_spec.with_rival(chosen, side, pool.of(side)[rival]),
         chosen,
       )
     prove found.gap(side.other(), other, rival)
-      == ties.gap(ties.with_rival(chosen, side, pool.of(side)[rival]))
+      == ties_spec.gap(ties_spec.with_rival(chosen, side, pool.of(side)[rival]))
   }
 }

@@ -1,15 +1,15 @@
 // Why a pair_many that's sent again changes nothing. `talk.edit_book` has it proved that a saved
 // request's entries are spent, that the other side's requests keep them so, and that spent entries
 // change nothing. None of this runs.
-import ./access { Caller }
-import ./commands { Answered }
-import ./hand_pairs { predates }
-import ./pairs { PairNumber }
-import ./protocol { HandPair }
-import ./records { RecordId }
-import ./rights
-import ./sides { Side }
-import ./state { record_key, RecordKey, State }
+import ./hand_pairs_spec { predates }
+import ./rights_spec
+import ../access { Caller }
+import ../commands { Answered }
+import ../pairs { PairNumber }
+import ../protocol { HandPair }
+import ../records { RecordId }
+import ../sides { Side }
+import ../state { record_key, RecordKey, State }
 
 // The record of `side`, who sent the entry, is in a later pair than the entry knows of, or the
 // other side has ended such a pair. Any pair that's still to come will be later too.
@@ -48,25 +48,27 @@ pub proof fn pairing_spends_entries(
   reply: [Answered],
 ) {
   require before.is_valid() and after.is_valid()
-  require rights.only_amends_or_regroups(before, after, caller.side)
-  require every entry in entries { hand_pairs.is_allowed(before, caller, entry) }
+  require rights_spec.only_amends_or_regroups(before, after, caller.side)
+  require every entry in entries { hand_pairs_spec.is_allowed(before, caller, entry) }
   require reply.size == entries.size
-    and hand_pairs.are_answered(before, after, caller.partner, entries, reply)
+    and hand_pairs_spec.are_answered(before, after, caller.partner, entries, reply)
   claim are_spent(after, caller, entries)
 }
 
 pub proof fn spent_entries_are_paired(state: State, caller: Caller, entries: [HandPair]) {
   require state.is_valid()
-  require every entry in entries { hand_pairs.is_allowed(state, caller, entry) }
+  require every entry in entries { hand_pairs_spec.is_allowed(state, caller, entry) }
   claim if are_spent(state, caller, entries) {
     every entry in entries {
-      not hand_pairs.is_unpaired(state, caller.partner, :bank, entry.bank)
+      not hand_pairs_spec.is_unpaired(state, caller.partner, :bank, entry.bank)
     }
   }
 }
 
 pub proof fn entries_stay_spent(before: State, after: State, partner: Str, side: Side) {
-  require before.is_valid() and after.is_valid() and rights.keeps_list(before, after, partner, side)
+  require before.is_valid()
+    and after.is_valid()
+    and rights_spec.keeps_list(before, after, partner, side)
   require notes_endings(before, after, partner, side)
   require after.book(partner).last_pair >= before.book(partner).last_pair
   require every number: PairNumber {

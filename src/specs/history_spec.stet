@@ -1,15 +1,15 @@
 // What a request adds to the history, and does to the open disputes. None of this runs:
 // `talk.carry_out` has it proved of every request.
-part proofs/audit
+part proofs/history_spec
 
-import ./access { Caller }
-import ./commands { Command }
-import ./events { Change, NamedPair }
-import ./pairs { Answer, PairNumber, Reason }
-import ./records { Record, RecordId }
-import ./sides { BySide, Side }
-import ./state { EventKey, record_key, RecordKey, State }
-import ./ties
+import ./ties_spec
+import ../access { Caller }
+import ../commands { Command }
+import ../events { Change, NamedPair }
+import ../pairs { Answer, PairNumber, Reason }
+import ../records { Record, RecordId }
+import ../sides { BySide, Side }
+import ../state { EventKey, record_key, RecordKey, State }
 
 // ## Events
 

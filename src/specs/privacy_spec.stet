@@ -1,13 +1,13 @@
 // Proves that a summary and a search by id don't depend on other partners' books. Nothing calls
 // this code.
-import ./access { Caller }
-import ./pairs { PairNumber, Status }
-import ./records { RecordId, UnpairedStatus }
-import ./refusal { Refusal }
-import ./reports { are_first_twins, has_twin, pair_count, PlaceView, twin_pairs, unpaired_count }
-import ./sides { Side }
-import ./state { PairKey, record_key, RecordKey, State }
-import ./terms { Terms }
+import ../access { Caller }
+import ../pairs { PairNumber, Status }
+import ../records { RecordId, UnpairedStatus }
+import ../refusal { Refusal }
+import ../reports { are_first_twins, has_twin, pair_count, PlaceView, twin_pairs, unpaired_count }
+import ../sides { Side }
+import ../state { PairKey, record_key, RecordKey, State }
+import ../terms { Terms }
 
 // The two States may differ in any way, apart from this partner's rows.
 spec fn have_same_book(a: State, b: State, partner: Str) -> Bool {

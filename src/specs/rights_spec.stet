@@ -1,15 +1,15 @@
 // What one request may change, as comparisons of the State before and after it. None of this runs:
 // `talk.carry_out` has it proved of every request.
 import time
-import ./access { Caller }
-import ./commands { Command, Listing }
-import ./pairs { Answer, Pair, PairNumber }
-import ./protocol { SeenPair }
-import ./records { RecordId }
-import ./repeats
-import ./sides { Side }
-import ./state { Book, PairKey, RecordKey, RejectionKey, State }
-import ./terms { Terms }
+import ./repeats_spec
+import ../access { Caller }
+import ../commands { Command, Listing }
+import ../pairs { Answer, Pair, PairNumber }
+import ../protocol { SeenPair }
+import ../records { RecordId }
+import ../sides { Side }
+import ../state { Book, PairKey, RecordKey, RejectionKey, State }
+import ../terms { Terms }
 
 // **A request changes nothing in another partner's book.**
 pub spec fn keeps_other_books(before: State, after: State, partner: Str) -> Bool {
@@ -230,7 +230,7 @@ pub spec fn is_edit_by(before: State, after: State, caller: Caller) -> Bool {
       after.is_valid()
         and only_amends_or_regroups(before, after, caller.side)
         and keeps_list(before, after, caller.partner, caller.side.other())
-        and repeats.notes_endings(before, after, caller.partner, caller.side.other())
+        and repeats_spec.notes_endings(before, after, caller.partner, caller.side.other())
     }
 }
 

@@ -1,12 +1,12 @@
 // What pairing by hand asks for. None of this runs: it's proved of `commands.pair_by_hand` and
 // `commands.pair_many`.
-import ./access { Caller }
-import ./commands { Answered, Command }
-import ./pairs { PairNumber }
-import ./protocol { HandPair }
-import ./records { RecordId }
-import ./sides { Side }
-import ./state { record_key, State }
+import ../access { Caller }
+import ../commands { Answered, Command }
+import ../pairs { PairNumber }
+import ../protocol { HandPair }
+import ../records { RecordId }
+import ../sides { Side }
+import ../state { record_key, State }
 
 // ## Which requests are taken
 

@@ -1,9 +1,9 @@
 // What it means for saved pairs to have broken no tie. None of this runs.
-import ./fingerprints { distance }
-import ./pairs { PairNumber }
-import ./records { Record, RecordId }
-import ./sides { BySide, Side }
-import ./state { record_key, RejectionKey, State }
+import ../fingerprints { distance }
+import ../pairs { PairNumber }
+import ../records { Record, RecordId }
+import ../sides { BySide, Side }
+import ../state { record_key, RejectionKey, State }
 
 // **Each pair with a number above `last` is a likely match that nobody has rejected, and had no
 // equally good rival.** A rival is a record that's still unpaired, or that went into another of

@@ -1,11 +1,11 @@
 // Carries history.append's claims, which are about a list of changes, over to the request.
-part of audit
+part of history_spec
 
 // What was proved of the edited book still holds once its events have been added.
 pub proof fn history_is_apart(edited: State, state: State, partner: Str, last: Int) {
   require identical(state, State { ..edited, events: state.events, disputes: state.disputes })
-  require edited.is_valid() and ties.are_unbroken(edited, partner, last)
-  claim state.is_valid() and ties.are_unbroken(state, partner, last)
+  require edited.is_valid() and ties_spec.are_unbroken(edited, partner, last)
+  claim state.is_valid() and ties_spec.are_unbroken(state, partner, last)
   claim every side: Side {
     every id: RecordId {
       state.record(partner, side, id) == edited.record(partner, side, id)

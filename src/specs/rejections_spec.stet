@@ -1,7 +1,7 @@
 // What a side can count on of its own rejections. None of this runs.
-import ./access { Caller }
-import ./sides { Side }
-import ./state { RejectionKey, State }
+import ../access { Caller }
+import ../sides { Side }
+import ../state { RejectionKey, State }
 
 // How many the caller has in its book. The store counts no further than 1 << 50.
 pub spec fn own_count(state: State, caller: Caller) -> Int {
