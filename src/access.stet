@@ -25,7 +25,7 @@ pub fn read_credentials() -> Credentials {
 
 // Permission to speak for one side in the book that the bank keeps with one partner.
 pub type Caller {
-  pub readonly partner: Text,
+  pub readonly book_name: Text,  // which is that partner's name in PARTNER_TOKENS
   pub readonly side: Side,
   pub readonly token_name: Text,
 }
@@ -39,7 +39,7 @@ pub fn sign_in(socket: net.Conn, hello: Hello, credentials: Credentials) -> Call
         and identical(tokens, credentials.tokens.of(result.side))
         and answer is :valid(name)
         and name == result.token_name
-        and (result.side is :bank or name == result.partner)
+        and (result.side is :bank or name == result.book_name)
     }
   }
 
@@ -52,10 +52,10 @@ pub fn sign_in(socket: net.Conn, hello: Hello, credentials: Credentials) -> Call
   }
 
   is_allowed = match hello.side {
-    :bank => tokens.partner.has(hello.partner)
-    :partner => name == hello.partner
+    :bank => tokens.partner.has(hello.book_name)
+    :partner => name == hello.book_name
   }
 
   if not is_allowed { fail denial }
-  Caller { partner: hello.partner, side: hello.side, token_name: name }
+  Caller { book_name: hello.book_name, side: hello.side, token_name: name }
 }

@@ -23,63 +23,63 @@ pub fn made_by(command: Command, caller: Caller, before: State, after: State) ->
     }
   }
 
-  partner = caller.partner
+  book_name = caller.book_name
   match command {
     :list(as_of, _, _) => {
-      has_same_date = before.book(partner).as_of.of(caller.side) == as_of
+      has_same_date = before.book(book_name).as_of.of(caller.side) == as_of
       dated: List<Change> = if has_same_date { [] } else { [:dated(as_of)] }
-      numbers = before.pairs.all().under(partner).keys().map(key => key.1)
+      numbers = before.pairs.all().under(book_name).keys().map(key => key.1)
       prove every number: PairNumber {
-        before.pairs.row((partner, number)) is none or numbers.has(number)
+        before.pairs.row((book_name, number)) is none or numbers.has(number)
       }
 
       dated
-        + ended_pairs(before, after, partner, numbers, :withdrawn)
+        + ended_pairs(before, after, book_name, numbers, :withdrawn)
         + list_changes(before, after, caller)
-        + new_pairs(before, after, partner)
+        + new_pairs(before, after, book_name)
     }
     :amend(amendment) =>
-      amendments(before, after, caller, amendment.record.id) + new_pairs(before, after, partner)
+      amendments(before, after, caller, amendment.record.id) + new_pairs(before, after, book_name)
     :accept(acceptance) => {
       // A pair that's named twice counts where it first comes.
       numbers = Set.of(acceptance.pairs.map(seen => seen.pair)).keys()
       new_answers(before, after, caller, numbers)
     }
     :dispute(objection) => new_answers(before, after, caller, [objection.pair])
-    :pair(asked) => new_pairs(before, after, partner, by_hand: Set.of([asked.ids()]))
+    :pair(asked) => new_pairs(before, after, book_name, by_hand: Set.of([asked.ids()]))
     :pair_many(batch) =>
-      new_pairs(before, after, partner, by_hand: Set.of(batch.pairs.map(entry => entry.ids())))
+      new_pairs(before, after, book_name, by_hand: Set.of(batch.pairs.map(entry => entry.ids())))
     :unpair(objection) => {
-      ended = ended_pairs(before, after, partner, [objection.pair], :rejected(objection.reason))
-      ended + new_pairs(before, after, partner)
+      ended = ended_pairs(before, after, book_name, [objection.pair], :rejected(objection.reason))
+      ended + new_pairs(before, after, book_name)
     }
   }
 }
 
 // The request has changed nothing but what `made_by` looks at for its kind of command.
 pub spec fn is_in_scope(command: Command, caller: Caller, before: State, after: State) -> Bool {
-  (partner, side) = (caller.partner, caller.side)
+  (book_name, side) = (caller.book_name, caller.side)
   as_of = if command is :list(date, _, _) {
     some(date)
   } else {
-    before.book(partner).as_of.of(side)
+    before.book(book_name).as_of.of(side)
   }
 
   before.is_valid()
     and after.is_valid()
-    and after.book(partner).as_of.of(side) == as_of
+    and after.book(book_name).as_of.of(side) == as_of
     and (every id: RecordId {
       command is :list(_, _, _)
         or (command is :amend(it) and it.record.id == id)
-        or after.record(partner, side, id) == before.record(partner, side, id)
+        or after.record(book_name, side, id) == before.record(book_name, side, id)
     })
     and every number: PairNumber {
-      match (before.pairs.row((partner, number)), after.pairs.row((partner, number))) {
+      match (before.pairs.row((book_name, number)), after.pairs.row((book_name, number))) {
         (none, none) => true
         (some(_), none) =>
           command is :list(_, _, _) or (command is :unpair(it) and it.pair == number)
         (none, some(now)) => command is not :accept(_) | :dispute(_)
-          and number > before.book(partner).last_pair
+          and number > before.book(book_name).last_pair
           and now.answers.of(side) is none
         (some(was), some(now)) => now.answers.of(side) == was.answers.of(side)
           or (command is :dispute(it) and it.pair == number)
@@ -91,7 +91,7 @@ pub spec fn is_in_scope(command: Command, caller: Caller, before: State, after: 
 fn ended_pairs(
   before: State,
   after: State,
-  partner: Str,
+  book_name: Str,
   numbers: [PairNumber],
   cause: Ending,
 ) -> List<Change> {
@@ -100,13 +100,13 @@ fn ended_pairs(
       == (change is :ended(pair, given)
         and given == cause
         and numbers.has(pair.number)
-        and history_spec.has_pair(before, partner, pair)
-        and after.pairs.row((partner, pair.number)) is none)
+        and history_spec.has_pair(before, book_name, pair)
+        and after.pairs.row((book_name, pair.number)) is none)
   }
 
   numbers.filter_map(number => {
-    if after.pairs.has((partner, number)) { return none }
-    pair = try before.pairs.get((partner, number))
+    if after.pairs.has((book_name, number)) { return none }
+    pair = try before.pairs.get((book_name, number))
     Change.ended(NamedPair { number, ids: pair.ids() }, cause)
   })
 }
@@ -119,8 +119,8 @@ fn list_changes(before: State, after: State, caller: Caller) -> List<Change> {
     }
   }
 
-  was = before.records_of(caller.partner, caller.side)
-  now = after.records_of(caller.partner, caller.side)
+  was = before.records_of(caller.book_name, caller.side)
+  now = after.records_of(caller.book_name, caller.side)
   ids = (was.keys().filter(id => not now.has(id)) + now.keys()).sorted()
   prove every id: RecordId { ids.has(id) == (was.has(id) or now.has(id)) }
   found = ids.filter_map(id => record_change(before, caller, was.get(id), now.get(id)))
@@ -150,7 +150,7 @@ fn amendments(before: State, after: State, caller: Caller, id: RecordId) -> List
     }
   }
 
-  key = record_key(caller.partner, caller.side, id)
+  key = record_key(caller.book_name, caller.side, id)
   was = before.find_place(key)?.record(caller.side)
   now = after.find_place(key)?.record(caller.side)
   if record_change(before, caller, was, now) is some(change) { [change] } else { [] }
@@ -159,7 +159,8 @@ fn amendments(before: State, after: State, caller: Caller, id: RecordId) -> List
 fn record_change(before: State, caller: Caller, was: Record?, now: Record?) -> Change? {
   claim if before.is_valid() {
     every id: RecordId {
-      if was == before.record(caller.partner, caller.side, id) and (now is none or now?.id == id) {
+      if was == before.record(caller.book_name, caller.side, id)
+          and (now is none or now?.id == id) {
         every change: Change {
           (result == change)
             == (change.record()?.id == id
@@ -174,7 +175,7 @@ fn record_change(before: State, caller: Caller, was: Record?, now: Record?) -> C
   if was is none { return :added(record) }
 
   // A pair that the amendment leads to has an event of its own, later on.
-  place = before.find_place(record_key(caller.partner, caller.side, record.id))
+  place = before.find_place(record_key(caller.book_name, caller.side, record.id))
   some(:paired(number, pair)) = place else return :amended(record, none)
   :amended(record, NamedPair { number, ids: pair.ids() })
 }
@@ -182,20 +183,23 @@ fn record_change(before: State, caller: Caller, was: Record?, now: Record?) -> C
 fn new_pairs(
   before: State,
   after: State,
-  partner: Str,
+  book_name: Str,
   by_hand: Set<BySide<RecordId>> = Set(),
 ) -> List<Change> {
   claim every change: Change {
     result.has(change)
       == (change is :paired(pair, is_by_hand)
         and is_by_hand == by_hand.has(pair.ids)
-        and pair.number > before.book(partner).last_pair
-        and history_spec.has_pair(after, partner, pair))
+        and pair.number > before.book(book_name).last_pair
+        and history_spec.has_pair(after, book_name, pair))
   }
 
-  made = after.pairs.all().under(partner).after((partner, before.book(partner).last_pair)).to_list()
+  made = after.pairs.all()
+    .under(book_name)
+    .after((book_name, before.book(book_name).last_pair))
+    .to_list()
   prove every (key, pair) in made {
-    key.0 == partner and key.1 > before.book(partner).last_pair and after.pairs.row(key) == pair
+    key.0 == book_name and key.1 > before.book(book_name).last_pair and after.pairs.row(key) == pair
   }
 
   made.map(((key, pair)) => {
@@ -208,15 +212,18 @@ fn new_answers(before: State, after: State, caller: Caller, numbers: [PairNumber
     result.has(change)
       == (change is :answered(pair, answer)
         and numbers.has(pair.number)
-        and history_spec.has_pair(after, caller.partner, pair)
-        and before.pairs.row((caller.partner, pair.number))?.answers.of(caller.side) != answer
-        and after.pairs.row((caller.partner, pair.number))?.answers.of(caller.side) == answer)
+        and history_spec.has_pair(after, caller.book_name, pair)
+        and before.pairs.row((caller.book_name, pair.number))?.answers.of(caller.side) != answer
+        and after.pairs.row((caller.book_name, pair.number))?.answers.of(caller.side) == answer)
   }
 
   numbers.filter_map(number => {
-    pair = try after.pairs.get((caller.partner, number))
+    pair = try after.pairs.get((caller.book_name, number))
     answer = try pair.answers.of(caller.side)
-    if before.pairs.get((caller.partner, number))?.answers.of(caller.side) == answer { return none }
+    if before.pairs.get((caller.book_name, number))?.answers.of(caller.side) == answer {
+      return none
+    }
+
     Change.answered(NamedPair { number, ids: pair.ids() }, answer)
   })
 }

@@ -69,7 +69,7 @@ pub fn replace_list(
   claim ties_spec.rejects_only(old state, state, none)
   claim rejections_spec.are_kept(old state, state, caller.side.other())
   claim if succeeds and (old state).is_valid() {
-    ties_spec.are_unbroken(state, caller.partner, (old state).book(caller.partner).last_pair)
+    ties_spec.are_unbroken(state, caller.book_name, (old state).book(caller.book_name).last_pair)
   }
 
   claim if succeeds and (old state).is_valid() {
@@ -77,22 +77,22 @@ pub fn replace_list(
   }
 
   claim if succeeds and (old state).is_valid() {
-    state.book(caller.partner).as_of.of(caller.side) == as_of and every id: RecordId {
+    state.book(caller.book_name).as_of.of(caller.side) == as_of and every id: RecordId {
       rights_spec.gives_terms(old state, state, caller, id, listing.get(id))
     }
   }
 
   claim if succeeds {
-    (was, now) = ((old state).book(caller.partner), state.book(caller.partner))
+    (was, now) = ((old state).book(caller.book_name), state.book(caller.book_name))
     rights_spec.allows_date(was, as_of, corrects)
       and rights_spec.shares_date_as_asked(was, now, caller.side, :list(as_of, corrects, listing))
   }
 
   set_date(edit state, caller, as_of, corrects)
-  spec book = state.book(caller.partner)
+  spec book = state.book(caller.book_name)
 
   var changes = ListChanges {}
-  current = state.records_of(caller.partner, caller.side)
+  current = state.records_of(caller.book_name, caller.side)
   for id, _ in current {
     invariant rights_spec.is_edit_by(old state, state, caller)
     invariant if (old state).is_valid() {
@@ -104,10 +104,10 @@ pub fn replace_list(
       )
     }
 
-    invariant state.book(caller.partner) == book
+    invariant state.book(caller.book_name) == book
     invariant if (old state).is_valid() {
       every each: RecordId {
-        state.record(caller.partner, caller.side, each)
+        state.record(caller.book_name, caller.side, each)
           == if listing.has(each) or _rest.has(each) { current.get(each) } else { none }
       }
     }
@@ -128,11 +128,11 @@ pub fn replace_list(
       )
     }
 
-    invariant state.book(caller.partner) == book
+    invariant state.book(caller.book_name) == book
     invariant if (old state).is_valid() {
       every each: RecordId {
         if _rest.has(each) {
-          state.record(caller.partner, caller.side, each) == current.get(each)
+          state.record(caller.book_name, caller.side, each) == current.get(each)
         } else {
           rights_spec.gives_terms(old state, state, caller, each, listing.get(each))
         }
@@ -141,7 +141,7 @@ pub fn replace_list(
 
     match current.get(id) {
       none => {
-        key = record_key(caller.partner, caller.side, id)
+        key = record_key(caller.book_name, caller.side, id)
         state.unpaired.insert(key, Unpaired { record: Record(id, terms) })
         changes.added += 1
       }
@@ -152,7 +152,7 @@ pub fn replace_list(
     }
   }
 
-  pairing.match_unpaired(edit state, caller.partner)
+  pairing.match_unpaired(edit state, caller.book_name)
   changes
 }
 
@@ -171,20 +171,20 @@ fn withdraw(edit state: State, caller: Caller, id: RecordId) {
     rights_spec.changes_one_record(old state, state, caller, id, none)
   }
 
-  key = record_key(caller.partner, caller.side, id)
+  key = record_key(caller.book_name, caller.side, id)
   if state.place_of(key) is :paired(number, _) {
-    pairing.split(edit state, caller.partner, number, caller.side, :withdrawn)
+    pairing.split(edit state, caller.book_name, number, caller.side, :withdrawn)
   }
 
   spec before_removal = state
   state.unpaired.remove(key)
   prove if (old state).is_valid() { state.is_valid() }
-  prove if (old state).is_valid() { state.record(caller.partner, caller.side, id) is none }
+  prove if (old state).is_valid() { state.record(caller.book_name, caller.side, id) is none }
   prove if (old state).is_valid() {
     every other: RecordId {
       other == id
-        or state.record(caller.partner, caller.side, other)
-          == before_removal.record(caller.partner, caller.side, other)
+        or state.record(caller.book_name, caller.side, other)
+          == before_removal.record(caller.book_name, caller.side, other)
     }
   }
 
@@ -194,11 +194,11 @@ fn withdraw(edit state: State, caller: Caller, id: RecordId) {
 // Forgets those that end with the caller's record, which has just been withdrawn.
 fn forget_rejections(edit state: State, caller: Caller, id: RecordId) {
   claim identical(state, State { ..old state, rejections: state.rejections })
-  claim rights_spec.keeps_other_books(old state, state, caller.partner)
+  claim rights_spec.keeps_other_books(old state, state, caller.book_name)
   claim ties_spec.rejects_only(old state, state, none)
   claim rejections_spec.are_kept(old state, state, caller.side.other())
 
-  (own, other) = (record_key(caller.partner, caller.side, id), caller.side.other())
+  (own, other) = (record_key(caller.book_name, caller.side, id), caller.side.other())
   for (key, rejection) in state.rejections.all_with_key(it => it.record, own).to_list() {
     has_ended = match rejection.by {
       some(side) => side == caller.side
@@ -213,17 +213,17 @@ fn forget_rejections(edit state: State, caller: Caller, id: RecordId) {
 // to correct it for itself.
 fn set_date(edit state: State, caller: Caller, as_of: time.Date, corrects: time.Date?) {
   claim if succeeds { rights_spec.is_edit_by(old state, state, caller) }
-  claim state.book(caller.partner).last_pair == (old state).book(caller.partner).last_pair
+  claim state.book(caller.book_name).last_pair == (old state).book(caller.book_name).last_pair
   claim identical(state, State { ..old state, books: state.books })
-  claim if succeeds { state.book(caller.partner).as_of.of(caller.side) == as_of }
-  claim succeeds == rights_spec.allows_date((old state).book(caller.partner), as_of, corrects)
+  claim if succeeds { state.book(caller.book_name).as_of.of(caller.side) == as_of }
+  claim succeeds == rights_spec.allows_date((old state).book(caller.book_name), as_of, corrects)
   claim if succeeds {
-    was = (old state).book(caller.partner)
-    state.book(caller.partner).last_shared
+    was = (old state).book(caller.book_name)
+    state.book(caller.book_name).last_shared
       == if was.as_of.of(caller.side.other()) == as_of { some(as_of) } else { was.last_shared }
   }
 
-  var book = state.book(caller.partner)
+  var book = state.book(caller.book_name)
   if book.last_shared is some(last_shared) and as_of < last_shared and corrects != last_shared {
     fail Refusal(
       :old_date,
@@ -234,7 +234,7 @@ fn set_date(edit state: State, caller: Caller, as_of: time.Date, corrects: time.
 
   book.as_of.of(caller.side) = as_of
   if book.has_agreed_date() { book.last_shared = as_of }
-  state.books.put(caller.partner, book)
+  state.books.put(caller.book_name, book)
 }
 
 // ## Amendments
@@ -243,11 +243,11 @@ fn set_date(edit state: State, caller: Caller, as_of: time.Date, corrects: time.
 pub fn amend(edit state: State, caller: Caller, amendment: Amendment) {
   claim if succeeds { rights_spec.is_edit_by(old state, state, caller) }
   claim if succeeds and (old state).is_valid() {
-    ties_spec.are_unbroken(state, caller.partner, (old state).book(caller.partner).last_pair)
+    ties_spec.are_unbroken(state, caller.book_name, (old state).book(caller.book_name).last_pair)
   }
 
   claim rights_spec.keeps_pairs(old state, state)
-  claim state.book(caller.partner).last_shared == (old state).book(caller.partner).last_shared
+  claim state.book(caller.book_name).last_shared == (old state).book(caller.book_name).last_shared
   claim if succeeds and (old state).is_valid() {
     rights_spec.changes_one_record(
       old state,
@@ -259,7 +259,7 @@ pub fn amend(edit state: State, caller: Caller, amendment: Amendment) {
   }
 
   (id, terms) = (amendment.record.id, amendment.record.normalize(caller.side))
-  place = state.place_of(record_key(caller.partner, caller.side, id))
+  place = state.place_of(record_key(caller.book_name, caller.side, id))
   current = place.record(caller.side)
 
   // A client that lost the reply can send the same amendment again.
@@ -269,7 +269,7 @@ pub fn amend(edit state: State, caller: Caller, amendment: Amendment) {
   }
 
   set_terms(edit state, caller, id, terms)
-  if place is :unpaired(_) { pairing.match_unpaired(edit state, caller.partner) }
+  if place is :unpaired(_) { pairing.match_unpaired(edit state, caller.book_name) }
 }
 
 fn set_terms(edit state: State, caller: Caller, id: RecordId, terms: Terms) {
@@ -280,10 +280,10 @@ fn set_terms(edit state: State, caller: Caller, id: RecordId, terms: Terms) {
     rights_spec.changes_one_record(old state, state, caller, id, terms)
   }
 
-  key = record_key(caller.partner, caller.side, id)
+  key = record_key(caller.book_name, caller.side, id)
   _ = match state.place_of(key) {
     :paired(number, _) =>
-      state.pairs.update((caller.partner, number), pair => pair.amend(caller.side, terms))
+      state.pairs.update((caller.book_name, number), pair => pair.amend(caller.side, terms))
     :unpaired(_) => state.unpaired.update(key, unpaired => unpaired.record.amend(terms))
   }
 
@@ -291,8 +291,8 @@ fn set_terms(edit state: State, caller: Caller, id: RecordId, terms: Terms) {
   prove if (old state).is_valid() { state.is_valid() }
   prove if (old state).is_valid() {
     every other: RecordId {
-      state.record(caller.partner, caller.side.other(), other)
-        == (old state).record(caller.partner, caller.side.other(), other)
+      state.record(caller.book_name, caller.side.other(), other)
+        == (old state).record(caller.book_name, caller.side.other(), other)
     }
   }
 }
@@ -304,7 +304,7 @@ pub data Answered is Json { pair: PairNumber, status: Status }
 pub fn accept(edit state: State, caller: Caller, acceptance: Acceptance) -> List<Answered> {
   claim if succeeds and (old state).is_valid() { state.is_valid() }
   claim if succeeds {
-    rights_spec.keeps_other_books(old state, state, caller.partner)
+    rights_spec.keeps_other_books(old state, state, caller.book_name)
   }
 
   claim if succeeds {
@@ -312,11 +312,11 @@ pub fn accept(edit state: State, caller: Caller, acceptance: Acceptance) -> List
       and rights_spec.has_answers(state, caller, :accept(acceptance))
   }
 
-  claim succeeds == rights_spec.are_acceptable(old state, caller.partner, acceptance.pairs)
+  claim succeeds == rights_spec.are_acceptable(old state, caller.book_name, acceptance.pairs)
 
   // The reply follows the batch's order, and gives each pair's status as it's saved.
   claim if succeeds {
-    are_answers_to(state, caller.partner, acceptance.pairs, result)
+    are_answers_to(state, caller.book_name, acceptance.pairs, result)
   }
 
   var answered = List<Answered>()
@@ -326,12 +326,12 @@ pub fn accept(edit state: State, caller: Caller, acceptance: Acceptance) -> List
     }
 
     // The pairs so far were valid.
-    invariant rights_spec.are_acceptable(old state, caller.partner, acceptance.pairs[..at])
+    invariant rights_spec.are_acceptable(old state, caller.book_name, acceptance.pairs[..at])
 
     // They have been answered in order.
-    invariant are_answers_to(state, caller.partner, acceptance.pairs[..at], answered)
+    invariant are_answers_to(state, caller.book_name, acceptance.pairs[..at], answered)
     invariant every done in acceptance.pairs[..at] {
-      state.pairs.row((caller.partner, done.pair)) is some(pair)
+      state.pairs.row((caller.book_name, done.pair)) is some(pair)
         and pair.revisions() == done.revisions
         and pair.answers.of(caller.side) == Answer { revisions: done.revisions, verdict: :accepted }
     }
@@ -343,10 +343,10 @@ pub fn accept(edit state: State, caller: Caller, acceptance: Acceptance) -> List
   answered
 }
 
-spec fn are_answers_to(state: State, partner: Str, batch: [SeenPair], reply: [Answered]) -> Bool {
+spec fn are_answers_to(state: State, book_name: Str, batch: [SeenPair], reply: [Answered]) -> Bool {
   reply.size == batch.size and every at in 0..batch.size {
     reply[at].pair == batch[at].pair
-      and state.pairs.row((partner, batch[at].pair)) is some(pair)
+      and state.pairs.row((book_name, batch[at].pair)) is some(pair)
       and reply[at].status == pair.status()
   }
 }
@@ -359,20 +359,20 @@ pub fn dispute(edit state: State, caller: Caller, request: Objection) -> Answere
 fn answer(edit state: State, caller: Caller, number: PairNumber, given: Answer) -> Answered {
   // An answer is taken exactly when it's for a pair's current revisions, and accepts no difference.
   claim succeeds
-    == ((old state).pairs.row((caller.partner, number)) is some(pair)
+    == ((old state).pairs.row((caller.book_name, number)) is some(pair)
       and given.revisions == pair.revisions()
       and (given.verdict is :disputed(_) or pair.records.bank.terms == pair.records.partner.terms))
 
   claim if succeeds and (old state).is_valid() { state.is_valid() }
   claim if succeeds {
-    rights_spec.keeps_other_books(old state, state, caller.partner)
+    rights_spec.keeps_other_books(old state, state, caller.book_name)
   }
 
   claim if succeeds {
     identical(state, State { ..old state, pairs: state.pairs })
-      and state.pairs.differs_only_at((old state).pairs, (caller.partner, number))
-      and (old state).pairs.row((caller.partner, number)) is some(was)
-      and state.pairs.row((caller.partner, number)) is some(now)
+      and state.pairs.differs_only_at((old state).pairs, (caller.book_name, number))
+      and (old state).pairs.row((caller.book_name, number)) is some(was)
+      and state.pairs.row((caller.book_name, number)) is some(now)
       and now.records == was.records
       and given.revisions == now.revisions()
       and now.answers.of(caller.side) == given
@@ -380,13 +380,13 @@ fn answer(edit state: State, caller: Caller, number: PairNumber, given: Answer) 
       and result == Answered { pair: number, status: now.status() }
   }
 
-  var pair = state.pair(caller.partner, number)
+  var pair = state.pair(caller.book_name, number)
   pair.answer(caller.side, given) catch refusal {
     fail Refusal(refusal.error, "pair {number}: {refusal.message}")
   }
 
   status = pair.status()
-  state.pairs.put((caller.partner, number), pair)
+  state.pairs.put((caller.book_name, number), pair)
   Answered { pair: number, status }
 }
 
@@ -395,10 +395,17 @@ fn answer(edit state: State, caller: Caller, number: PairNumber, given: Answer) 
 const max_rejections = 100_000  // for each side of a book
 
 pub fn pair_by_hand(edit state: State, caller: Caller, request: HandPair) {
-  claim if succeeds { rights_spec.is_regrouping(old state, state, caller.partner) }
+  claim if succeeds {
+    rights_spec.is_regrouping(old state, state, caller.book_name)
+  }
+
   claim ties_spec.rejects_only(old state, state, none)
   claim if succeeds and (old state).is_valid() {
-    ties_spec.are_unbroken(state, caller.partner, (old state).book(caller.partner).last_pair + 1)
+    ties_spec.are_unbroken(
+      state,
+      caller.book_name,
+      (old state).book(caller.book_name).last_pair + 1,
+    )
   }
 
   claim rights_spec.keeps_pairs(old state, state)
@@ -410,19 +417,22 @@ pub fn pair_by_hand(edit state: State, caller: Caller, request: HandPair) {
   // A client that lost the reply can send the same request again.
   if judge(state, caller, request) is not none { return }
 
-  _ = join_by_hand(edit state, caller.partner, request.ids())
-  pairing.match_unpaired(edit state, caller.partner)
+  _ = join_by_hand(edit state, caller.book_name, request.ids())
+  pairing.match_unpaired(edit state, caller.book_name)
 }
 
 pub fn pair_many(edit state: State, caller: Caller, entries: [HandPair]) -> List<Answered> {
-  claim if succeeds { rights_spec.is_regrouping(old state, state, caller.partner) }
+  claim if succeeds {
+    rights_spec.is_regrouping(old state, state, caller.book_name)
+  }
+
   claim ties_spec.rejects_only(old state, state, none) and rights_spec.keeps_pairs(old state, state)
   claim if succeeds and (old state).is_valid() {
-    by_hand = hand_pairs_spec.count_new(old state, caller.partner, entries, entries.size)
+    by_hand = hand_pairs_spec.count_new(old state, caller.book_name, entries, entries.size)
     ties_spec.are_unbroken(
       state,
-      caller.partner,
-      (old state).book(caller.partner).last_pair + by_hand,
+      caller.book_name,
+      (old state).book(caller.book_name).last_pair + by_hand,
     )
   }
 
@@ -434,7 +444,7 @@ pub fn pair_many(edit state: State, caller: Caller, entries: [HandPair]) -> List
 
   claim if succeeds and (old state).is_valid() {
     result.size == entries.size
-      and hand_pairs_spec.are_answered(old state, state, caller.partner, entries, result)
+      and hand_pairs_spec.are_answered(old state, state, caller.book_name, entries, result)
   }
 
   claim repeats_spec.keeps_former_pairs(old state, state)
@@ -453,72 +463,72 @@ pub fn pair_many(edit state: State, caller: Caller, entries: [HandPair]) -> List
     }
   }
 
-  last_pair = state.book(caller.partner).last_pair
-  answered = join_entries(edit state, caller.partner, entries)
-  if state.book(caller.partner).last_pair > last_pair {
-    pairing.match_unpaired(edit state, caller.partner)
+  last_pair = state.book(caller.book_name).last_pair
+  answered = join_entries(edit state, caller.book_name, entries)
+  if state.book(caller.book_name).last_pair > last_pair {
+    pairing.match_unpaired(edit state, caller.book_name)
   }
 
   answered
 }
 
-fn join_entries(edit state: State, partner: Str, entries: [HandPair]) -> List<Answered> {
-  claim if succeeds { rights_spec.is_regrouping(old state, state, partner) }
+fn join_entries(edit state: State, book_name: Str, entries: [HandPair]) -> List<Answered> {
+  claim if succeeds { rights_spec.is_regrouping(old state, state, book_name) }
   claim ties_spec.rejects_only(old state, state, none) and rights_spec.keeps_pairs(old state, state)
   claim if succeeds and (old state).is_valid() {
-    hand_pairs_spec.has_taken(old state, state, partner, entries, entries.size)
+    hand_pairs_spec.has_taken(old state, state, book_name, entries, entries.size)
   }
 
   claim repeats_spec.keeps_former_pairs(old state, state)
   claim if succeeds and (old state).is_valid() {
     identical(state, old state) or any entry in entries {
-      hand_pairs_spec.is_unpaired(old state, partner, :bank, entry.bank)
+      hand_pairs_spec.is_unpaired(old state, book_name, :bank, entry.bank)
     }
   }
 
   spec is_judged = (old state).is_valid()
-    and every entry in entries { hand_pairs_spec.can_share(old state, partner, entry) }
+    and every entry in entries { hand_pairs_spec.can_share(old state, book_name, entry) }
   claim if is_judged { succeeds == hand_pairs_spec.are_consistent(entries) }
   claim if succeeds and (old state).is_valid() {
     result.size == entries.size
-      and hand_pairs_spec.are_answered(old state, state, partner, entries, result)
+      and hand_pairs_spec.are_answered(old state, state, book_name, entries, result)
   }
 
   var answered = List<Answered>()
   for at, entry in entries {
     invariant answered.size == at
-    invariant rights_spec.is_regrouping(old state, state, partner)
+    invariant rights_spec.is_regrouping(old state, state, book_name)
     invariant ties_spec.rejects_only(old state, state, none)
       and rights_spec.keeps_pairs(old state, state)
     invariant if (old state).is_valid() {
-      hand_pairs_spec.has_taken(old state, state, partner, entries, at)
-        and hand_pairs_spec.are_answered(old state, state, partner, entries, answered)
+      hand_pairs_spec.has_taken(old state, state, book_name, entries, at)
+        and hand_pairs_spec.are_answered(old state, state, book_name, entries, answered)
     }
 
-    number = join_entry(edit state, partner, entry)
-    answered.push(Answered { pair: number, status: state.pair(partner, number).status() })
+    number = join_entry(edit state, book_name, entry)
+    answered.push(Answered { pair: number, status: state.pair(book_name, number).status() })
   }
 
   answered
 }
 
 // The entry has been judged, so only an earlier one can stand in its way.
-fn join_entry(edit state: State, partner: Str, entry: HandPair) -> PairNumber {
-  claim if succeeds { rights_spec.is_regrouping(old state, state, partner) }
+fn join_entry(edit state: State, book_name: Str, entry: HandPair) -> PairNumber {
+  claim if succeeds { rights_spec.is_regrouping(old state, state, book_name) }
   claim ties_spec.rejects_only(old state, state, none) and rights_spec.keeps_pairs(old state, state)
   claim if (old state).is_valid() {
-    succeeds == hand_pairs_spec.can_share(old state, partner, entry)
+    succeeds == hand_pairs_spec.can_share(old state, book_name, entry)
   }
 
   claim if succeeds and (old state).is_valid() {
-    hand_pairs_spec.is_paired_as(state, partner, entry, result)
+    hand_pairs_spec.is_paired_as(state, book_name, entry, result)
   }
 
-  existing = shared_pair(state, partner, entry.ids()) catch _ {
+  existing = shared_pair(state, book_name, entry.ids()) catch _ {
     fail refusal_of(entry, :conflict, "an earlier entry pairs one of these with another record")
   }
 
-  existing else join_by_hand(edit state, partner, entry.ids())
+  existing else join_by_hand(edit state, book_name, entry.ids())
 }
 
 fn refusal_of(entry: HandPair, code: refusal.Code, reason: Str) -> Refusal {
@@ -531,7 +541,7 @@ fn judge(state: State, caller: Caller, request: HandPair) -> PairNumber? fails R
     succeeds == hand_pairs_spec.is_allowed(state, caller, request)
   }
 
-  number = shared_pair(state, caller.partner, request.ids()) else {
+  number = shared_pair(state, caller.book_name, request.ids()) else {
     check_former_pair(state, caller, request)
     return none
   }
@@ -544,10 +554,10 @@ fn judge(state: State, caller: Caller, request: HandPair) -> PairNumber? fails R
 }
 
 // Returns none if both records are unpaired, and fails if either is missing or in another pair.
-fn shared_pair(state: State, partner: Str, ids: BySide<RecordId>) -> PairNumber? fails Refusal {
+fn shared_pair(state: State, book_name: Str, ids: BySide<RecordId>) -> PairNumber? fails Refusal {
   for side in Side.all {
     id = ids.of(side)
-    if state.place_of(record_key(partner, side, id)) is :paired(number, pair) {
+    if state.place_of(record_key(book_name, side, id)) is :paired(number, pair) {
       if pair.ids() == ids { return number }
       fail Refusal(:conflict, "the {side.name}'s record {id} is already in pair {number}")
     }
@@ -556,16 +566,16 @@ fn shared_pair(state: State, partner: Str, ids: BySide<RecordId>) -> PairNumber?
   none
 }
 
-fn join_by_hand(edit state: State, partner: Str, ids: BySide<RecordId>) -> PairNumber {
-  state.rejections.remove((partner, ids.bank, ids.partner))
-  pairing.join(edit state, partner, ids)
+fn join_by_hand(edit state: State, book_name: Str, ids: BySide<RecordId>) -> PairNumber {
+  state.rejections.remove((book_name, ids.bank, ids.partner))
+  pairing.join(edit state, book_name, ids)
 }
 
 // If the other side ended the last pair of the caller's record, the request has to name that pair.
 // Otherwise it may be a repeat of the one that made it.
 fn check_former_pair(state: State, caller: Caller, request: HandPair) fails Refusal {
   id = request.ids().of(caller.side)
-  former = state.unpaired.get(record_key(caller.partner, caller.side, id))?.former_pair
+  former = state.unpaired.get(record_key(caller.book_name, caller.side, id))?.former_pair
   if request.former_pair == former?.pair { return }
 
   ended = former else fail Refusal(:stale, "record {id} has no former pair")
@@ -583,14 +593,17 @@ pub fn unpair(
   request: Objection,
   quota: Int = max_rejections,
 ) -> BySide<RecordId> {
-  claim if succeeds { rights_spec.is_regrouping(old state, state, caller.partner) }
+  claim if succeeds {
+    rights_spec.is_regrouping(old state, state, caller.book_name)
+  }
+
   claim ties_spec.rejects_only(
     old state,
     state,
-    ties_spec.rejection_of(old state, caller.partner, request.pair),
+    ties_spec.rejection_of(old state, caller.book_name, request.pair),
   )
   claim if succeeds and (old state).is_valid() {
-    ties_spec.are_unbroken(state, caller.partner, (old state).book(caller.partner).last_pair)
+    ties_spec.are_unbroken(state, caller.book_name, (old state).book(caller.book_name).last_pair)
   }
 
   claim if succeeds {
@@ -598,23 +611,23 @@ pub fn unpair(
   }
 
   claim if succeeds and (old state).is_valid() {
-    repeats_spec.notes_endings(old state, state, caller.partner, caller.side.other())
+    repeats_spec.notes_endings(old state, state, caller.book_name, caller.side.other())
   }
 
   claim if succeeds {
-    ties_spec.rejection_of(old state, caller.partner, request.pair) is some(key)
+    ties_spec.rejection_of(old state, caller.book_name, request.pair) is some(key)
       and state.rejections.row(key)?.by == caller.side
   }
 
   // **Only the caller's own rejections can stop it from ending a pair that isn't agreed.**
-  spec may_end = (old state).pairs.row((caller.partner, request.pair)) is some(asked)
+  spec may_end = (old state).pairs.row((caller.book_name, request.pair)) is some(asked)
     and asked.revisions() == request.revisions
     and asked.status() != :agreed
   spec has_room = rejections_spec.own_count(old state, caller) < quota
   claim succeeds == (may_end and has_room)
   claim (fails Refusal { error: :too_many, .. }) == (may_end and not has_room)
 
-  pair = state.pair(caller.partner, request.pair)
+  pair = state.pair(caller.book_name, request.pair)
   pair.check_current(request.revisions)
   if pair.status() is :agreed {
     fail Refusal(:conflict, "pair {request.pair} is agreed, so dispute it first")
@@ -625,14 +638,14 @@ pub fn unpair(
   }
 
   ids = pair.ids()
-  state.rejections.put((caller.partner, ids.bank, ids.partner), Rejection { by: caller.side })
-  pairing.split(edit state, caller.partner, request.pair, caller.side, :rejected(request.reason))
-  pairing.match_unpaired(edit state, caller.partner)
+  state.rejections.put((caller.book_name, ids.bank, ids.partner), Rejection { by: caller.side })
+  pairing.split(edit state, caller.book_name, request.pair, caller.side, :rejected(request.reason))
+  pairing.match_unpaired(edit state, caller.book_name)
   ids
 }
 
 fn count_rejections(state: State, caller: Caller) -> Int {
   claim result == rejections_spec.own_count(state, caller)
 
-  state.rejections.count_by(it => it.owner, (caller.partner, caller.side.name))
+  state.rejections.count_by(it => it.owner, (caller.book_name, caller.side.name))
 }

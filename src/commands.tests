@@ -9,13 +9,13 @@ test "a side's rejections have a quota, and pairing by hand gives one back" (cal
   var state = State {}
   for side in Side.all {
     record = Record("a", swap(side, "a").normalize(side))
-    state.unpaired.insert(record_key(caller.partner, side, "a"), Unpaired { record })
+    state.unpaired.insert(record_key(caller.book_name, side, "a"), Unpaired { record })
   }
 
   // Another book's rejections don't count, and nor do the other side's, or those with no owner.
-  state.rejections.put(("{caller.partner} west", "b", "c"), Rejection { by: caller.side })
-  state.rejections.put((caller.partner, "d", "e"), Rejection { by: caller.side.other() })
-  state.rejections.put((caller.partner, "f", "g"), Rejection { by: none })
+  state.rejections.put(("{caller.book_name} west", "b", "c"), Rejection { by: caller.side })
+  state.rejections.put((caller.book_name, "d", "e"), Rejection { by: caller.side.other() })
+  state.rejections.put((caller.book_name, "f", "g"), Rejection { by: none })
 
   request = HandPair { bank: "a", partner: "a", former_pair: none }
   for number in 1..=2 {
@@ -24,7 +24,7 @@ test "a side's rejections have a quota, and pairing by hand gives one back" (cal
   }
 
   pair_by_hand(edit state, caller, request)
-  state.rejections.put((caller.partner, "b", "c"), Rejection { by: caller.side })
+  state.rejections.put((caller.book_name, "b", "c"), Rejection { by: caller.side })
   expect reject(edit state, caller, 3) fails Refusal { error: :too_many, .. }
 }
 

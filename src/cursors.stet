@@ -17,10 +17,12 @@ pub type Report =
   | history(pair: PairNumber?, side: Side?, id: RecordId?)
   | disputes
 
-data Checked is Json { partner: Text, report: Report, position: Text }
+// The checksum is of this JSON, so a change to it would spoil the cursors that clients hold.
+data Checked { book_name: Text, report: Report, position: Text }
+Checked is Json { book_name as "partner" }
 
 pub fn Report.cursor_at(self, caller: Caller, position: Str) -> Text {
-  checked = json.encode(Checked { partner: caller.partner, report: self, position })
+  checked = json.encode(Checked { book_name: caller.book_name, report: self, position })
   "{position}.{xxh.xxh64(checked).hex(16)}"
 }
 

@@ -24,14 +24,14 @@ pub fn append(edit state: State, caller: Caller, now: Moment, changes: [Change])
   if changes.is_empty() { return }
 
   var last = 0, at = now.round_down(1s)
-  if last_event(state, caller.partner) is some((number, event)) {
+  if last_event(state, caller.book_name) is some((number, event)) {
     last = number
     at = max(at, event.at)  // The clock may have been set back.
   }
 
   for done, change in changes {
     invariant every key: EventKey {
-      if key.0 == caller.partner and last < key.1 <= last + done {
+      if key.0 == caller.book_name and last < key.1 <= last + done {
         (old state).events.row(key) is none
           and state.events.row(key) == Event {
             at,
@@ -48,23 +48,23 @@ pub fn append(edit state: State, caller: Caller, now: Moment, changes: [Change])
       history_spec.dispute_follows(old state, state, caller, id, changes[..done])
     }
 
-    key = (caller.partner, last + done + 1)
+    key = (caller.book_name, last + done + 1)
     event = Event { at, side: caller.side, by: caller.token_name, change }
     disputes.follow(edit state, key, event)
     state.events.insert(key, event)
   }
 }
 
-fn last_event(state: State, partner: Str) -> (EventNumber, Event)? {
+fn last_event(state: State, book_name: Str) -> (EventNumber, Event)? {
   claim match result {
-    none => every number: EventNumber { state.events.row((partner, number)) is none }
-    some((last, event)) => state.events.row((partner, last)) == event
+    none => every number: EventNumber { state.events.row((book_name, number)) is none }
+    some((last, event)) => state.events.row((book_name, last)) == event
       and every number: EventNumber {
-        number <= last or state.events.row((partner, number)) is none
+        number <= last or state.events.row((book_name, number)) is none
       }
   }
 
-  rows = state.events.all().under(partner).reversed().limit(1).to_list()
+  rows = state.events.all().under(book_name).reversed().limit(1).to_list()
   (key, event) = try rows.first()
   (key.1, event)
 }

@@ -12,7 +12,8 @@ import ./sides { BySide, Side }
 pub type Greeting = hello(Hello)
 pub Greeting is Json { tag = :member("op") }
 
-pub data Hello { side: Side, partner: Text, token: Text }
+pub data Hello { side: Side, book_name: Text, token: Text }
+pub Hello is Json { book_name as "partner" }
 
 pub type Request =
   | list(NewList)

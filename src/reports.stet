@@ -27,12 +27,12 @@ pub data Summary is Json {
 }
 
 // The store counts no further than 1 << 50.
-pub spec fn pair_count(state: State, partner: Text, status: Status) -> Int {
-  min(state.pairs.rows_with(it => it.status, (partner, status.name)).size(), 1 << 50)
+pub spec fn pair_count(state: State, book_name: Text, status: Status) -> Int {
+  min(state.pairs.rows_with(it => it.status, (book_name, status.name)).size(), 1 << 50)
 }
 
-pub spec fn unpaired_count(state: State, partner: Text, status: UnpairedStatus) -> Int {
-  min(state.unpaired.rows_with(it => it.status, (partner, status.name)).size(), 1 << 50)
+pub spec fn unpaired_count(state: State, book_name: Text, status: UnpairedStatus) -> Int {
+  min(state.unpaired.rows_with(it => it.status, (book_name, status.name)).size(), 1 << 50)
 }
 
 pub fn summary(state: State, caller: Caller) -> Summary {
@@ -45,35 +45,36 @@ pub fn summary(state: State, caller: Caller) -> Summary {
   }
 
   claim every status: Status {
-    result.pairs.get(status.name) == pair_count(state, caller.partner, status)
+    result.pairs.get(status.name) == pair_count(state, caller.book_name, status)
   }
 
   claim every status: UnpairedStatus {
-    result.unpaired.get(status.name) == unpaired_count(state, caller.partner, status)
+    result.unpaired.get(status.name) == unpaired_count(state, caller.book_name, status)
   }
 
   var pairs = Map<Text, Int>(), unpaired = Map<Text, Int>()
   for at, status in Status.all {
     invariant every done: Status {
       if Int(done) < at {
-        pairs.get(done.name) == pair_count(state, caller.partner, done)
+        pairs.get(done.name) == pair_count(state, caller.book_name, done)
       }
     }
 
-    pairs[status.name] = state.pairs.count_by(it => it.status, (caller.partner, status.name))
+    pairs[status.name] = state.pairs.count_by(it => it.status, (caller.book_name, status.name))
   }
 
   for at, status in UnpairedStatus.all {
     invariant every done: UnpairedStatus {
       if Int(done) < at {
-        unpaired.get(done.name) == unpaired_count(state, caller.partner, done)
+        unpaired.get(done.name) == unpaired_count(state, caller.book_name, done)
       }
     }
 
-    unpaired[status.name] = state.unpaired.count_by(it => it.status, (caller.partner, status.name))
+    unpaired[status.name] =
+      state.unpaired.count_by(it => it.status, (caller.book_name, status.name))
   }
 
-  Summary { as_of: state.book(caller.partner).as_of, pairs, unpaired }
+  Summary { as_of: state.book(caller.book_name).as_of, pairs, unpaired }
 }
 
 pub data RecordView is Json { id: RecordId, revision: Int, terms: Map<Text, Text> }
@@ -137,7 +138,7 @@ pub fn pairs_page(state: State, caller: Caller, query: PairsQuery) -> Page<PairV
   claim if succeeds {
     every item in result.items {
       any key: PairKey {
-        key.0 == caller.partner
+        key.0 == caller.book_name
           and state.pairs.row(key) is some(pair)
           and identical(item, pair_view(key.1, pair))
       }
@@ -148,10 +149,10 @@ pub fn pairs_page(state: State, caller: Caller, query: PairsQuery) -> Page<PairV
   position = report.position_of(caller, query.cursor)
   page = match query.status {
     none => state.pairs.all()
-      .under(caller.partner)
+      .under(caller.book_name)
       .page(position, page_size, (key, pair) => pair_view(key.1, pair))
     some(status) => state.pairs
-      .all_with_key(it => it.status, (caller.partner, status.name))
+      .all_with_key(it => it.status, (caller.book_name, status.name))
       .page(position, page_size, (key, pair) => pair_view(key.1, pair))
   }
 
@@ -172,48 +173,49 @@ pub data UnpairedView is Json {
 // In this pair of the partner's book, the record that isn't `side`'s has these terms.
 pub spec fn has_twin(
   state: State,
-  partner: Str,
+  book_name: Str,
   side: Side,
   terms: Terms,
   number: PairNumber,
 ) -> Bool {
-  state.pairs.row((partner, number)) is some(pair) and pair.records.of(side.other()).terms == terms
+  state.pairs.row((book_name, number)) is some(pair)
+    and pair.records.of(side.other()).terms == terms
 }
 
 // These are the lowest ten such pairs, or all of them if there are fewer, lowest first.
 pub spec fn are_first_twins(
   state: State,
-  partner: Str,
+  book_name: Str,
   side: Side,
   terms: Terms,
   numbers: [PairNumber],
 ) -> Bool {
   numbers.size <= 10
-    and (every number in numbers { has_twin(state, partner, side, terms, number) })
+    and (every number in numbers { has_twin(state, book_name, side, terms, number) })
     and (every later in 0..numbers.size {
       every earlier in 0..later { numbers[earlier] < numbers[later] }
     })
     and every other: PairNumber {
-      if has_twin(state, partner, side, terms, other) and not numbers.has(other) {
+      if has_twin(state, book_name, side, terms, other) and not numbers.has(other) {
         numbers.size == 10 and numbers[9] < other
       }
     }
 }
 
-pub fn twin_pairs(state: State, partner: Str, side: Side, terms: Terms) -> List<PairNumber> {
-  claim are_first_twins(state, partner, side, terms, result)
+pub fn twin_pairs(state: State, book_name: Str, side: Side, terms: Terms) -> List<PairNumber> {
+  claim are_first_twins(state, book_name, side, terms, result)
 
   keys = state.pairs
-    .all_with_key(it => it.terms, terms_key(partner, side.other(), terms))
+    .all_with_key(it => it.terms, terms_key(book_name, side.other(), terms))
     .limit(max_twins)
     .keys()
-  prove every key in keys { key.0 == partner }
+  prove every key in keys { key.0 == book_name }
   prove every later in 0..keys.size {
     every earlier in 0..later { keys[earlier] < keys[later] }
   }
 
   prove every other: PairNumber {
-    if has_twin(state, partner, side, terms, other) and not keys.has((partner, other)) {
+    if has_twin(state, book_name, side, terms, other) and not keys.has((book_name, other)) {
       keys.size == 10 and keys[9].1 < other
     }
   }
@@ -221,12 +223,12 @@ pub fn twin_pairs(state: State, partner: Str, side: Side, terms: Terms) -> List<
   keys.map(key => key.1)
 }
 
-fn unpaired_view(state: State, partner: Str, side: Side, unpaired: Unpaired) -> UnpairedView {
+fn unpaired_view(state: State, book_name: Str, side: Side, unpaired: Unpaired) -> UnpairedView {
   // **No twin goes unseen,** up to the first ten, and none is made up.
-  claim are_first_twins(state, partner, side, unpaired.record.terms, result.same_terms_as else [])
+  claim are_first_twins(state, book_name, side, unpaired.record.terms, result.same_terms_as else [])
   claim if result.same_terms_as is some(numbers) { not numbers.is_empty() }
 
-  twins = twin_pairs(state, partner, side, unpaired.record.terms)
+  twins = twin_pairs(state, book_name, side, unpaired.record.terms)
   UnpairedView {
     side,
     status: unpaired.standing.status(),
@@ -242,9 +244,9 @@ pub fn unpaired_page(state: State, caller: Caller, query: UnpairedQuery) -> Page
   claim if succeeds {
     every item in result.items {
       any key: RecordKey {
-        key.0 == caller.partner
+        key.0 == caller.book_name
           and state.unpaired.row(key) is some(row)
-          and identical(item, unpaired_view(state, caller.partner, owner_of(key), row))
+          and identical(item, unpaired_view(state, caller.book_name, owner_of(key), row))
       }
     }
   }
@@ -252,19 +254,22 @@ pub fn unpaired_page(state: State, caller: Caller, query: UnpairedQuery) -> Page
   report = Report.unpaired(query.status)
   position = report.position_of(caller, query.cursor)
   page = match query.status {
-    none =>
-      state.unpaired.all().under(caller.partner).page(position, page_size, (key, row) => (key, row))
+    none => state.unpaired.all()
+      .under(caller.book_name)
+      .page(position, page_size, (key, row) => (key, row))
     some(status) => state.unpaired
-      .all_with_key(it => it.status, (caller.partner, status.name))
+      .all_with_key(it => it.status, (caller.book_name, status.name))
       .page(position, page_size, (key, row) => (key, row))
   }
 
   prove every (key, row) in page.items {
-    key.0 == caller.partner and identical(state.unpaired.row(key), some(row))
+    key.0 == caller.book_name and identical(state.unpaired.row(key), some(row))
   }
 
   Page {
-    items: page.items.map(((key, row)) => unpaired_view(state, caller.partner, owner_of(key), row)),
+    items: page.items.map(
+      ((key, row)) => unpaired_view(state, caller.book_name, owner_of(key), row)
+    ),
     next: page.next.map(next => report.cursor_at(caller, next)),
   }
 }
@@ -275,9 +280,9 @@ pub type PlaceView = paired(PairView) | unpaired(UnpairedView)
 pub PlaceView is Json
 
 pub fn find(state: State, caller: Caller, side: Side, id: RecordId) -> PlaceView {
-  match state.place_of(record_key(caller.partner, side, id)) {
+  match state.place_of(record_key(caller.book_name, side, id)) {
     :paired(number, pair) => :paired(pair_view(number, pair))
-    :unpaired(unpaired) => :unpaired(unpaired_view(state, caller.partner, side, unpaired))
+    :unpaired(unpaired) => :unpaired(unpaired_view(state, caller.book_name, side, unpaired))
   }
 }
 
@@ -331,7 +336,7 @@ pub fn history_page(state: State, caller: Caller, query: HistoryQuery) -> Page<E
   claim if succeeds {
     every item in result.items {
       any key: EventKey {
-        key.0 == caller.partner
+        key.0 == caller.book_name
           and state.events.row(key) is some(event)
           and identical(item, event_view(key.1, event))
       }
@@ -342,20 +347,20 @@ pub fn history_page(state: State, caller: Caller, query: HistoryQuery) -> Page<E
   position = report.position_of(caller, query.cursor)
 
   // Events are counted from 1, so all of them come after 0.
-  start = (caller.partner, query.after else 0)
+  start = (caller.book_name, query.after else 0)
   page = match (query.pair, query.side, query.id) {
     (none, none, none) => state.events.all()
-      .under(caller.partner)
+      .under(caller.book_name)
       .after(start)
       .page(position, page_size, (key, event) => (key, event))
     (some(pair), none, none) => state.events
-      .all_with_key(it => it.pair, (caller.partner, pair))
-      .under(caller.partner)
+      .all_with_key(it => it.pair, (caller.book_name, pair))
+      .under(caller.book_name)
       .after(start)
       .page(position, page_size, (key, event) => (key, event))
     (none, some(side), some(id)) => state.events
-      .all_with_key(it => it.record, record_key(caller.partner, side, id))
-      .under(caller.partner)
+      .all_with_key(it => it.record, record_key(caller.book_name, side, id))
+      .under(caller.book_name)
       .after(start)
       .page(position, page_size, (key, event) => (key, event))
     else => fail Refusal(:bad_request, "give either a pair, or a side with an id, or none of them")
@@ -364,7 +369,9 @@ pub fn history_page(state: State, caller: Caller, query: HistoryQuery) -> Page<E
   prove every (key, event) in page.items { identical(state.events.row(key), some(event)) }
 
   // A proof doesn't know which rows an index on disk has.
-  if page.items.any(((key, _)) => key.0 != caller.partner) { panic("that's another book's event") }
+  if page.items.any(((key, _)) => key.0 != caller.book_name) {
+    panic("that's another book's event")
+  }
 
   Page {
     items: page.items.map(((key, event)) => event_view(key.1, event)),
@@ -400,7 +407,7 @@ pub fn disputes_page(state: State, caller: Caller, query: DisputesQuery) -> Page
   claim if succeeds {
     every item in result.items {
       any key: RecordKey {
-        key.0 == caller.partner
+        key.0 == caller.book_name
           and state.disputes.row(key) is some(dispute)
           and identical(item, dispute_view(state, key, dispute))
       }
@@ -411,11 +418,11 @@ pub fn disputes_page(state: State, caller: Caller, query: DisputesQuery) -> Page
   position = report.position_of(caller, query.cursor)
   page = state.disputes
     .all_by(it => it.opening)
-    .under(caller.partner)
+    .under(caller.book_name)
     .page(position, page_size, (key, dispute) => (key, dispute))
 
   // A proof doesn't know which rows are on a page that's in an index's order.
-  if page.items.any(((key, _)) => key.0 != caller.partner) {
+  if page.items.any(((key, _)) => key.0 != caller.book_name) {
     panic("that's another book's dispute")
   }
 

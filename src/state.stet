@@ -1,5 +1,5 @@
 // The stored data, and the rules that every change to it has to follow. The bank keeps a book with
-// each partner, and every key begins with that partner's name.
+// each partner. A book has that partner's name, which every key begins with.
 import time
 import server/saved_state
 import server/store
@@ -20,10 +20,12 @@ pub fn Book.has_agreed_date(self) -> Bool {
   @as_of.bank is not none and @as_of.bank == @as_of.partner
 }
 
-// The partner, the name of the side that owns the record, and that side's id for it.
+// The book's name, the name of the side that owns the record, and that side's id for it.
 pub type RecordKey = (Text, Text, RecordId)
 
-pub fn record_key(partner: Str, side: Side, id: RecordId) -> RecordKey { (partner, side.name, id) }
+pub fn record_key(book_name: Str, side: Side, id: RecordId) -> RecordKey {
+  (book_name, side.name, id)
+}
 
 pub fn owner_of(key: RecordKey) -> Side {
   Side.from_name(key.1) else panic("every key comes from record_key")
@@ -31,11 +33,11 @@ pub fn owner_of(key: RecordKey) -> Side {
 
 pub type PairKey = (Text, PairNumber)
 
-// The partner, the name of a side, and the terms of that side's record.
+// The book's name, the name of a side, and the terms of that side's record.
 pub type SideTermsKey = (Text, Text, TermsKey)
 
-pub fn terms_key(partner: Str, side: Side, terms: Terms) -> SideTermsKey {
-  (partner, side.name, terms.key())
+pub fn terms_key(book_name: Str, side: Side, terms: Terms) -> SideTermsKey {
+  (book_name, side.name, terms.key())
 }
 
 pub data PairIndexes {
@@ -63,8 +65,8 @@ pub UnpairedIndexes is store.Indexes<RecordKey, Unpaired> {
   }
 }
 
-// Two records that a side has said aren't the same contract. The key is the partner, the bank's id
-// and the partner's id, either of which may since have been withdrawn.
+// Two records that a side has said aren't the same contract. The key is the book's name, the
+// bank's id and the partner's id, either of which may since have been withdrawn.
 pub type RejectionKey = (Text, RecordId, RecordId)
 
 // `by` is none in one that was saved before rejections had owners.
@@ -214,25 +216,25 @@ spec fn State.has_right_keys(self) -> Bool {
     }
 }
 
-pub fn State.book(self, partner: Str) -> Book { @books.get(partner) else Book {} }
+pub fn State.book(self, book_name: Str) -> Book { @books.get(book_name) else Book {} }
 
-pub fn State.pair(self, partner: Str, number: PairNumber) -> Pair fails Refusal {
-  @pairs.get((partner, number)) else fail Refusal(:not_found, "there's no pair {number}")
+pub fn State.pair(self, book_name: Str, number: PairNumber) -> Pair fails Refusal {
+  @pairs.get((book_name, number)) else fail Refusal(:not_found, "there's no pair {number}")
 }
 
 // In the order of their ids.
-pub fn State.unpaired_of(self, partner: Str, side: Side) -> List<Record> {
+pub fn State.unpaired_of(self, book_name: Str, side: Side) -> List<Record> {
   claim if @is_valid() {
-    @has_just_unpaired(partner, side, result) and have_own_ids(result)
+    @has_just_unpaired(book_name, side, result) and have_own_ids(result)
   }
 
-  rows = @unpaired.all().under((partner, side.name)).to_list()
+  rows = @unpaired.all().under((book_name, side.name)).to_list()
   prove every later in 0..rows.size {
     every earlier in 0..later { rows[earlier].0 < rows[later].0 }
   }
 
   prove if @is_valid() {
-    every (key, row) in rows { key == record_key(partner, side, row.record.id) }
+    every (key, row) in rows { key == record_key(book_name, side, row.record.id) }
   }
 
   rows.map(((_, row)) => row.record)
@@ -244,33 +246,33 @@ pub spec fn have_own_ids(records: [Record]) -> Bool {
   }
 }
 
-pub spec fn State.has_just_unpaired(self, partner: Str, side: Side, records: [Record]) -> Bool {
+pub spec fn State.has_just_unpaired(self, book_name: Str, side: Side, records: [Record]) -> Bool {
   (every record in records {
-    @unpaired.row(record_key(partner, side, record.id))?.record == record
+    @unpaired.row(record_key(book_name, side, record.id))?.record == record
   })
     and every id: RecordId {
-      if @unpaired.row(record_key(partner, side, id)) is some(row) { records.has(row.record) }
+      if @unpaired.row(record_key(book_name, side, id)) is some(row) { records.has(row.record) }
     }
 }
 
 // All of a side's records, whether they're paired or not.
-pub fn State.records_of(self, partner: Str, side: Side) -> Map<RecordId, Record> {
+pub fn State.records_of(self, book_name: Str, side: Side) -> Map<RecordId, Record> {
   claim if @is_valid() {
-    every id: RecordId { result.get(id) == @record(partner, side, id) }
+    every id: RecordId { result.get(id) == @record(book_name, side, id) }
   }
 
-  paired = @pairs.all().under(partner).values().map(pair => pair.records.of(side))
-  unpaired = @unpaired_of(partner, side)
+  paired = @pairs.all().under(book_name).values().map(pair => pair.records.of(side))
+  unpaired = @unpaired_of(book_name, side)
   prove if @is_valid() {
-    every record in paired { @record(partner, side, record.id) == record }
+    every record in paired { @record(book_name, side, record.id) == record }
   }
 
   prove if @is_valid() {
-    every record in unpaired { @record(partner, side, record.id) == record }
+    every record in unpaired { @record(book_name, side, record.id) == record }
   }
 
   prove every id: RecordId {
-    if @is_valid() and @record(partner, side, id) is some(record) {
+    if @is_valid() and @record(book_name, side, id) is some(record) {
       paired.has(record) or unpaired.has(record)
     }
   }
@@ -279,44 +281,44 @@ pub fn State.records_of(self, partner: Str, side: Side) -> Map<RecordId, Record>
 }
 
 // The record with this id, wherever it's kept.
-pub spec fn State.record(self, partner: Str, side: Side, id: RecordId) -> Record? {
+pub spec fn State.record(self, book_name: Str, side: Side, id: RecordId) -> Record? {
   opaque
 
   claim if @is_valid() and result is some(record) { record.id == id }
   claim if @is_valid() {
     every number: PairNumber {
-      if @pairs.row((partner, number)) is some(pair) and pair.records.of(side).id == id {
+      if @pairs.row((book_name, number)) is some(pair) and pair.records.of(side).id == id {
         result == pair.records.of(side)
       }
     }
   }
 
-  claim if @is_valid() and @unpaired.row(record_key(partner, side, id)) is some(row) {
+  claim if @is_valid() and @unpaired.row(record_key(book_name, side, id)) is some(row) {
     result == row.record
   }
 
-  if @pair_number(partner, side, id) is some(number) {
-    @pairs.row((partner, number))?.records.of(side)
+  if @pair_number(book_name, side, id) is some(number) {
+    @pairs.row((book_name, number))?.records.of(side)
   } else {
-    @unpaired.row(record_key(partner, side, id))?.record
+    @unpaired.row(record_key(book_name, side, id))?.record
   }
 }
 
-spec fn State.pair_number(self, partner: Str, side: Side, id: RecordId) -> PairNumber? {
+spec fn State.pair_number(self, book_name: Str, side: Side, id: RecordId) -> PairNumber? {
   opaque
 
   claim if result is some(number) {
-    @pairs.row((partner, number)) is some(pair) and pair.records.of(side).id == id
+    @pairs.row((book_name, number)) is some(pair) and pair.records.of(side).id == id
   }
 
   claim every number: PairNumber {
-    if @pairs.row((partner, number)) is some(pair) and pair.records.of(side).id == id {
+    if @pairs.row((book_name, number)) is some(pair) and pair.records.of(side).id == id {
       result is not none
     }
   }
 
   (key, _) = try @pairs.entries()
-    .first_where(((key, pair)) => key.0 == partner and pair.records.of(side).id == id)
+    .first_where(((key, pair)) => key.0 == book_name and pair.records.of(side).id == id)
   key.1
 }
 

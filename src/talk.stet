@@ -70,7 +70,7 @@ fn greet(edit connection: listener.Connection, credentials: Credentials) -> Call
 // however many connections it opens, and can't build up a queue in front of everyone else.
 fn respond_in_turn(caller: Caller, line: [u8]) -> Text {
   reply = slots.run_when_free(
-    "{caller.side.name} {caller.partner}",
+    "{caller.side.name} {caller.book_name}",
     () => 1,
     max_wait_for_turn,
     () => respond(caller, protocol.parse<Request>(line)),
@@ -138,12 +138,12 @@ fn carry_out(edit state: State, caller: Caller, command: Command, time: Moment) 
     fails Refusal {
   claim if succeeds and (old state).is_valid() { state.is_valid() }
   claim if succeeds {
-    rights_spec.keeps_other_books(old state, state, caller.partner)
+    rights_spec.keeps_other_books(old state, state, caller.book_name)
   }
 
   // **Nobody amends for the other side.**
   claim if succeeds and (old state).is_valid() {
-    rights_spec.keeps_list(old state, state, caller.partner, caller.side.other())
+    rights_spec.keeps_list(old state, state, caller.book_name, caller.side.other())
   }
 
   claim if succeeds and (old state).is_valid() {
@@ -157,7 +157,7 @@ fn carry_out(edit state: State, caller: Caller, command: Command, time: Moment) 
 
   // **A batch of acceptances is refused exactly when one of them is invalid.**
   claim if command is :accept(acceptance) {
-    succeeds == rights_spec.are_acceptable(old state, caller.partner, acceptance.pairs)
+    succeeds == rights_spec.are_acceptable(old state, caller.book_name, acceptance.pairs)
   }
 
   // **Each entry of a pair_many is judged as a lone pair would be,** against the book as it stood.
@@ -174,7 +174,7 @@ fn carry_out(edit state: State, caller: Caller, command: Command, time: Moment) 
   // The caller's records become just what it has sent, and no other request changes them.
   claim if succeeds and (old state).is_valid() {
     match command {
-      :list(as_of, _, listing) => state.book(caller.partner).as_of.of(caller.side) == as_of
+      :list(as_of, _, listing) => state.book(caller.book_name).as_of.of(caller.side) == as_of
         and every id: RecordId {
           rights_spec.gives_terms(old state, state, caller, id, listing.get(id))
         }
@@ -185,7 +185,7 @@ fn carry_out(edit state: State, caller: Caller, command: Command, time: Moment) 
         it.record.id,
         it.record.normalize(caller.side),
       )
-      else => rights_spec.keeps_list(old state, state, caller.partner, caller.side)
+      else => rights_spec.keeps_list(old state, state, caller.book_name, caller.side)
     }
   }
 
@@ -194,7 +194,7 @@ fn carry_out(edit state: State, caller: Caller, command: Command, time: Moment) 
   }
 
   claim if succeeds and (old state).is_valid() {
-    (was, now) = ((old state).book(caller.partner), state.book(caller.partner))
+    (was, now) = ((old state).book(caller.book_name), state.book(caller.book_name))
     rights_spec.shares_date_as_asked(was, now, caller.side, command)
       and rights_spec.goes_back_only_together(was, now, caller.side, command)
   }
@@ -208,14 +208,14 @@ fn carry_out(edit state: State, caller: Caller, command: Command, time: Moment) 
   claim if succeeds and (old state).is_valid() {
     ties_spec.are_unbroken(
       state,
-      caller.partner,
-      hand_pairs_spec.last_number(old state, caller.partner, command),
+      caller.book_name,
+      hand_pairs_spec.last_number(old state, caller.book_name, command),
     )
   }
 
   claim if succeeds {
     asked = if command is :unpair(it) {
-      ties_spec.rejection_of(old state, caller.partner, it.pair)
+      ties_spec.rejection_of(old state, caller.book_name, it.pair)
     } else {
       none
     }
@@ -277,8 +277,8 @@ fn carry_out(edit state: State, caller: Caller, command: Command, time: Moment) 
 
   before = copy state  // This shares the tables' rows, so it's cheap.
   reply = edit_book(edit state, caller, command)
-  spec last_chosen = hand_pairs_spec.last_number(before, caller.partner, command)
-  prove if before.is_valid() { ties_spec.are_unbroken(state, caller.partner, last_chosen) }
+  spec last_chosen = hand_pairs_spec.last_number(before, caller.book_name, command)
+  prove if before.is_valid() { ties_spec.are_unbroken(state, caller.book_name, last_chosen) }
 
   made = changes.made_by(command, caller, before, state)
   prove if before.is_valid() {
@@ -290,7 +290,7 @@ fn carry_out(edit state: State, caller: Caller, command: Command, time: Moment) 
   spec edited = state
   history.append(edit state, caller, time, made)
   proof if before.is_valid() {
-    history_spec.history_is_apart(edited, state, caller.partner, last_chosen)
+    history_spec.history_is_apart(edited, state, caller.book_name, last_chosen)
     history_spec.disputes_follow_request(before, state, caller, command, made)
   }
 
@@ -299,7 +299,7 @@ fn carry_out(edit state: State, caller: Caller, command: Command, time: Moment) 
 
 fn edit_book(edit state: State, caller: Caller, command: Command) -> Text fails Refusal {
   claim if succeeds and (old state).is_valid() {
-    rights_spec.keeps_list(old state, state, caller.partner, caller.side.other())
+    rights_spec.keeps_list(old state, state, caller.book_name, caller.side.other())
       and if command is :accept(_) | :dispute(_) {
         rights_spec.only_answers(old state, state, caller, command)
       } else {
@@ -318,9 +318,9 @@ fn edit_book(edit state: State, caller: Caller, command: Command) -> Text fails 
   }
 
   claim if succeeds and (old state).is_valid() {
-    repeats_spec.keeps_spent(old state, state, caller.partner, caller.side.other())
+    repeats_spec.keeps_spent(old state, state, caller.book_name, caller.side.other())
   } by {
-    repeats_spec.entries_stay_spent(old state, state, caller.partner, caller.side.other())
+    repeats_spec.entries_stay_spent(old state, state, caller.book_name, caller.side.other())
   }
 
   match command {

@@ -28,7 +28,7 @@ pub spec fn is_new(before: State, after: State, key: EventKey) -> Bool {
 pub spec fn adds_events_as(before: State, after: State, caller: Caller) -> Bool {
   every key: EventKey {
     if before.events.row(key) is none and after.events.row(key) is some(event) {
-      key.0 == caller.partner
+      key.0 == caller.book_name
         and event.side == caller.side
         and event.by == caller.token_name
         and every other: EventKey {
@@ -52,20 +52,20 @@ pub spec fn is_made(
   caller: Caller,
   command: Command,
 ) -> Bool {
-  (partner, side) = (caller.partner, caller.side)
+  (book_name, side) = (caller.book_name, caller.side)
   match change {
-    :dated(as_of) =>
-      before.book(partner).as_of.of(side) != as_of and after.book(partner).as_of.of(side) == as_of
-    :ended(pair, cause) => has_pair(before, partner, pair)
-      and after.pairs.row((partner, pair.number)) is none
+    :dated(as_of) => before.book(book_name).as_of.of(side) != as_of
+      and after.book(book_name).as_of.of(side) == as_of
+    :ended(pair, cause) => has_pair(before, book_name, pair)
+      and after.pairs.row((book_name, pair.number)) is none
       and cause == if command is :unpair(it) { :rejected(it.reason) } else { :withdrawn }
     :added(_) | :amended(_, _) | :withdrawn(_) => is_made_to_record(change, before, after, caller)
-    :paired(pair, by_hand) => before.pairs.row((partner, pair.number)) is none
-      and has_pair(after, partner, pair)
+    :paired(pair, by_hand) => before.pairs.row((book_name, pair.number)) is none
+      and has_pair(after, book_name, pair)
       and by_hand == names_pair(command, pair.ids)
-    :answered(pair, answer) => has_pair(after, partner, pair)
-      and before.pairs.row((partner, pair.number))?.answers.of(side) != answer
-      and after.pairs.row((partner, pair.number))?.answers.of(side) == answer
+    :answered(pair, answer) => has_pair(after, book_name, pair)
+      and before.pairs.row((book_name, pair.number))?.answers.of(side) != answer
+      and after.pairs.row((book_name, pair.number))?.answers.of(side) == answer
   }
 }
 
@@ -79,8 +79,8 @@ spec fn names_pair(command: Command, ids: BySide<RecordId>) -> Bool {
 
 pub spec fn is_made_to_record(change: Change, before: State, after: State, caller: Caller) -> Bool {
   record = change.record() else return false
-  was = before.record(caller.partner, caller.side, record.id)
-  describes(change, before, caller, was, after.record(caller.partner, caller.side, record.id))
+  was = before.record(caller.book_name, caller.side, record.id)
+  describes(change, before, caller, was, after.record(caller.book_name, caller.side, record.id))
 }
 
 // The change is the one that takes a record of the caller's from `was` to `now`.
@@ -94,16 +94,16 @@ pub spec fn describes(
   match change {
     :added(record) => was is none and now == record
     :amended(record, pair) => was is not none and was != record and now == record and match pair {
-      some(it) => has_pair(before, caller.partner, it) and it.ids.of(caller.side) == record.id
-      none => before.unpaired.row(record_key(caller.partner, caller.side, record.id)) is not none
+      some(it) => has_pair(before, caller.book_name, it) and it.ids.of(caller.side) == record.id
+      none => before.unpaired.row(record_key(caller.book_name, caller.side, record.id)) is not none
     }
     :withdrawn(record) => was == record and now is none
     else => false
   }
 }
 
-pub spec fn has_pair(state: State, partner: Str, named: NamedPair) -> Bool {
-  state.pairs.row((partner, named.number)) is some(pair)
+pub spec fn has_pair(state: State, book_name: Str, named: NamedPair) -> Bool {
+  state.pairs.row((book_name, named.number)) is some(pair)
     and pair.records.bank.id == named.ids.bank
     and pair.records.partner.id == named.ids.partner
 }
@@ -114,7 +114,7 @@ pub spec fn has_pair(state: State, partner: Str, named: NamedPair) -> Bool {
 // open one for another side or in another book.
 pub spec fn keeps_others_disputes(before: State, after: State, caller: Caller) -> Bool {
   every key: RecordKey {
-    (key.0 == caller.partner and key.1 == caller.side.name)
+    (key.0 == caller.book_name and key.1 == caller.side.name)
       or after.disputes.row(key) == before.disputes.row(key)
   }
 }
@@ -128,7 +128,7 @@ pub spec fn changes_disputes_as_asked(
   command: Command,
 ) -> Bool {
   every id: RecordId {
-    key = record_key(caller.partner, caller.side, id)
+    key = record_key(caller.book_name, caller.side, id)
     (was, now) = (before.disputes.row(key), after.disputes.row(key))
     now == was or match command {
       :dispute(it) => is_in_pair(after, caller, id, it.pair)
@@ -143,7 +143,7 @@ pub spec fn changes_disputes_as_asked(
 }
 
 spec fn is_in_pair(state: State, caller: Caller, id: RecordId, number: PairNumber) -> Bool {
-  state.pairs.row((caller.partner, number))?.records.of(caller.side).id == id
+  state.pairs.row((caller.book_name, number))?.records.of(caller.side).id == id
 }
 
 // Each new event that should open, reword or close a dispute has done so.
@@ -151,7 +151,7 @@ pub spec fn settles_disputes(before: State, after: State, caller: Caller) -> Boo
   every change: Change {
     every id: RecordId {
       if has_new_event(before, after, change) {
-        now = after.disputes.row(record_key(caller.partner, caller.side, id))
+        now = after.disputes.row(record_key(caller.book_name, caller.side, id))
         (if closes(change, caller.side, id) { now is none })
           and if reason_in(change, caller.side, id) is some(reason) {
             now?.reason == reason and has_right_age(before, after, caller, id)
@@ -170,7 +170,7 @@ pub spec fn dispute_follows(
   id: RecordId,
   changes: [Change],
 ) -> Bool {
-  key = record_key(caller.partner, caller.side, id)
+  key = record_key(caller.book_name, caller.side, id)
   is_closed = any change in changes { closes(change, caller.side, id) }
   is_disputed = any change in changes { reason_in(change, caller.side, id) is not none }
   if not is_disputed {
@@ -187,13 +187,13 @@ pub spec fn dispute_follows(
 // A dispute that was open keeps its age. A new one has the number and time of the event that made
 // it.
 spec fn has_right_age(before: State, after: State, caller: Caller, id: RecordId) -> Bool {
-  key = record_key(caller.partner, caller.side, id)
+  key = record_key(caller.book_name, caller.side, id)
   dispute = after.disputes.row(key) else return false
   if before.disputes.row(key) is some(was) { return dispute.opened == was.opened }
 
   dispute.opened is some(opening)
-    and before.events.row((caller.partner, opening.number)) is none
-    and after.events.row((caller.partner, opening.number)) is some(event)
+    and before.events.row((caller.book_name, opening.number)) is none
+    and after.events.row((caller.book_name, opening.number)) is some(event)
     and event.at == opening.at
     and reason_in(event.change, caller.side, id) is not none
 }

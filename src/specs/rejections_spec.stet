@@ -6,7 +6,7 @@ import ../state { RejectionKey, State }
 // How many the caller has in its book. The store counts no further than 1 << 50.
 pub spec fn own_count(state: State, caller: Caller) -> Int {
   own = state.rejections.contents()
-    .filter((key, rejection) => key.0 == caller.partner and rejection.by == caller.side)
+    .filter((key, rejection) => key.0 == caller.book_name and rejection.by == caller.side)
   min(own.size(), 1 << 50)
 }
 

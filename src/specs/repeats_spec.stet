@@ -13,13 +13,13 @@ import ../state { record_key, RecordKey, State }
 
 // The record of `side`, who sent the entry, is in a later pair than the entry knows of, or the
 // other side has ended such a pair. Any pair that's still to come will be later too.
-spec fn is_spent(state: State, partner: Str, side: Side, entry: HandPair) -> Bool {
+spec fn is_spent(state: State, book_name: Str, side: Side, entry: HandPair) -> Bool {
   id = entry.ids().of(side)
-  predates(entry, state.book(partner).last_pair + 1)
+  predates(entry, state.book(book_name).last_pair + 1)
     and (every number: PairNumber {
-      if state.pairs.row((partner, number))?.records.of(side).id == id { predates(entry, number) }
+      if state.pairs.row((book_name, number))?.records.of(side).id == id { predates(entry, number) }
     })
-    and if state.unpaired.row(record_key(partner, side, id)) is some(row) {
+    and if state.unpaired.row(record_key(book_name, side, id)) is some(row) {
       row.former_pair is some(ended) and ended.ended_by != side and predates(entry, ended.pair)
     }
 }
@@ -27,14 +27,14 @@ spec fn is_spent(state: State, partner: Str, side: Side, entry: HandPair) -> Boo
 pub spec fn are_spent(state: State, caller: Caller, entries: [HandPair]) -> Bool {
   opaque
 
-  every entry in entries { is_spent(state, caller.partner, caller.side, entry) }
+  every entry in entries { is_spent(state, caller.book_name, caller.side, entry) }
 }
 
-pub spec fn keeps_spent(before: State, after: State, partner: Str, side: Side) -> Bool {
+pub spec fn keeps_spent(before: State, after: State, book_name: Str, side: Side) -> Bool {
   opaque
 
   every entry: HandPair {
-    if is_spent(before, partner, side, entry) { is_spent(after, partner, side, entry) }
+    if is_spent(before, book_name, side, entry) { is_spent(after, book_name, side, entry) }
   }
 }
 
@@ -51,7 +51,7 @@ pub proof fn pairing_spends_entries(
   require rights_spec.only_amends_or_regroups(before, after, caller.side)
   require every entry in entries { hand_pairs_spec.is_allowed(before, caller, entry) }
   require reply.size == entries.size
-    and hand_pairs_spec.are_answered(before, after, caller.partner, entries, reply)
+    and hand_pairs_spec.are_answered(before, after, caller.book_name, entries, reply)
   claim are_spent(after, caller, entries)
 }
 
@@ -60,47 +60,47 @@ pub proof fn spent_entries_are_paired(state: State, caller: Caller, entries: [Ha
   require every entry in entries { hand_pairs_spec.is_allowed(state, caller, entry) }
   claim if are_spent(state, caller, entries) {
     every entry in entries {
-      not hand_pairs_spec.is_unpaired(state, caller.partner, :bank, entry.bank)
+      not hand_pairs_spec.is_unpaired(state, caller.book_name, :bank, entry.bank)
     }
   }
 }
 
-pub proof fn entries_stay_spent(before: State, after: State, partner: Str, side: Side) {
+pub proof fn entries_stay_spent(before: State, after: State, book_name: Str, side: Side) {
   require before.is_valid()
     and after.is_valid()
-    and rights_spec.keeps_list(before, after, partner, side)
-  require notes_endings(before, after, partner, side)
-  require after.book(partner).last_pair >= before.book(partner).last_pair
+    and rights_spec.keeps_list(before, after, book_name, side)
+  require notes_endings(before, after, book_name, side)
+  require after.book(book_name).last_pair >= before.book(book_name).last_pair
   require every number: PairNumber {
-    if after.pairs.row((partner, number)) is some(pair) {
-      is_current_or_later(before, partner, side, pair.records.of(side).id, number)
+    if after.pairs.row((book_name, number)) is some(pair) {
+      is_current_or_later(before, book_name, side, pair.records.of(side).id, number)
     }
   }
 
-  claim keeps_spent(before, after, partner, side)
+  claim keeps_spent(before, after, book_name, side)
 }
 
 spec fn is_current_or_later(
   state: State,
-  partner: Str,
+  book_name: Str,
   side: Side,
   id: RecordId,
   number: PairNumber,
 ) -> Bool {
-  number > state.book(partner).last_pair
-    or state.pairs.row((partner, number))?.records.of(side).id == id
+  number > state.book(book_name).last_pair
+    or state.pairs.row((book_name, number))?.records.of(side).id == id
 }
 
 // Each of `side`'s unpaired records has the former pair that it had. Or else the other side has
 // just ended one, which is either new or the one that the record was in.
-pub spec fn notes_endings(before: State, after: State, partner: Str, side: Side) -> Bool {
+pub spec fn notes_endings(before: State, after: State, book_name: Str, side: Side) -> Bool {
   every id: RecordId {
-    key = record_key(partner, side, id)
+    key = record_key(book_name, side, id)
     if after.unpaired.row(key) is some(now) {
       (before.unpaired.row(key) is some(was) and was.former_pair == now.former_pair)
         or (now.former_pair is some(ended)
           and ended.ended_by != side
-          and is_current_or_later(before, partner, side, id, ended.pair))
+          and is_current_or_later(before, book_name, side, id, ended.pair))
     }
   }
 }

@@ -12,18 +12,18 @@ import ../state { Book, PairKey, RecordKey, RejectionKey, State }
 import ../terms { Terms }
 
 // **A request changes nothing in another partner's book.**
-pub spec fn keeps_other_books(before: State, after: State, partner: Str) -> Bool {
+pub spec fn keeps_other_books(before: State, after: State, book_name: Str) -> Bool {
   (every key: Text {
-    key == partner or after.books.row(key) == before.books.row(key)
+    key == book_name or after.books.row(key) == before.books.row(key)
   })
     and (every key: PairKey {
-      key.0 == partner or after.pairs.row(key) == before.pairs.row(key)
+      key.0 == book_name or after.pairs.row(key) == before.pairs.row(key)
     })
     and (every key: RecordKey {
-      key.0 == partner or after.unpaired.row(key) == before.unpaired.row(key)
+      key.0 == book_name or after.unpaired.row(key) == before.unpaired.row(key)
     })
     and every key: RejectionKey {
-      key.0 == partner or after.rejections.row(key) == before.rejections.row(key)
+      key.0 == book_name or after.rejections.row(key) == before.rejections.row(key)
     }
 }
 
@@ -65,10 +65,11 @@ spec fn is_behind(book: Book, side: Side) -> Bool {
 // ## Records
 
 // None of this side's records is added, amended or withdrawn, and its list keeps its date.
-pub spec fn keeps_list(before: State, after: State, partner: Str, side: Side) -> Bool {
-  after.book(partner).as_of.of(side) == before.book(partner).as_of.of(side) and every id: RecordId {
-    after.record(partner, side, id) == before.record(partner, side, id)
-  }
+pub spec fn keeps_list(before: State, after: State, book_name: Str, side: Side) -> Bool {
+  after.book(book_name).as_of.of(side) == before.book(book_name).as_of.of(side)
+    and every id: RecordId {
+      after.record(book_name, side, id) == before.record(book_name, side, id)
+    }
 }
 
 // The caller's record with this id now has these terms, or is withdrawn if they're none. Its
@@ -81,8 +82,8 @@ pub spec fn gives_terms(
   terms: Terms?,
 ) -> Bool {
   match (
-    before.record(caller.partner, caller.side, id),
-    after.record(caller.partner, caller.side, id),
+    before.record(caller.book_name, caller.side, id),
+    after.record(caller.book_name, caller.side, id),
   ) {
     (_, none) => terms is none
     (none, some(now)) => terms == now.terms and now.revision == 1
@@ -101,8 +102,8 @@ pub spec fn changes_one_record(
 ) -> Bool {
   gives_terms(before, after, caller, id, terms) and every other: RecordId {
     other == id
-      or after.record(caller.partner, caller.side, other)
-        == before.record(caller.partner, caller.side, other)
+      or after.record(caller.book_name, caller.side, other)
+        == before.record(caller.book_name, caller.side, other)
   }
 }
 
@@ -111,8 +112,8 @@ pub spec fn changes_one_record(
 // A pair holds the same two records for as long as it lasts, and only `side`'s may be amended. A
 // new pair has a new number, and starts with no answers.
 pub spec fn only_amends_or_regroups(before: State, after: State, side: Side) -> Bool {
-  (every partner: Text {
-    after.book(partner).last_pair >= before.book(partner).last_pair
+  (every book_name: Text {
+    after.book(book_name).last_pair >= before.book(book_name).last_pair
   })
     and every key: PairKey {
       if after.pairs.row(key) is some(now) {
@@ -148,9 +149,9 @@ pub spec fn keeps_relisted_pairs(
   listing: Listing,
 ) -> Bool {
   every number: PairNumber {
-    if before.pairs.row((caller.partner, number)) is some(was)
+    if before.pairs.row((caller.book_name, number)) is some(was)
         and listing.get(was.records.of(caller.side).id) == was.records.of(caller.side).terms {
-      after.pairs.row((caller.partner, number)) == was
+      after.pairs.row((caller.book_name, number)) == was
     }
   }
 }
@@ -170,9 +171,9 @@ pub spec fn ends_pairs_as_asked(before: State, after: State, side: Side, command
 }
 
 // Each is a pair of this book, at its current revisions, and has the same terms on both sides.
-pub spec fn are_acceptable(state: State, partner: Str, batch: [SeenPair]) -> Bool {
+pub spec fn are_acceptable(state: State, book_name: Str, batch: [SeenPair]) -> Bool {
   every seen in batch {
-    state.pairs.row((partner, seen.pair)) is some(pair)
+    state.pairs.row((book_name, seen.pair)) is some(pair)
       and seen.revisions == pair.revisions()
       and pair.records.bank.terms == pair.records.partner.terms
   }
@@ -200,7 +201,7 @@ pub spec fn has_answers(state: State, caller: Caller, command: Command) -> Bool 
   every number: PairNumber {
     every answer: Answer {
       if gives(command, number, answer) {
-        state.pairs.row((caller.partner, number)) is some(pair)
+        state.pairs.row((caller.book_name, number)) is some(pair)
           and pair.answers.of(caller.side) == answer
       }
     }
@@ -225,24 +226,24 @@ spec fn gives(command: Command, number: PairNumber, answer: Answer) -> Bool {
 
 // Edits the caller's list, and may make or end pairs.
 pub spec fn is_edit_by(before: State, after: State, caller: Caller) -> Bool {
-  keeps_other_books(before, after, caller.partner)
+  keeps_other_books(before, after, caller.book_name)
     and if before.is_valid() {
       after.is_valid()
         and only_amends_or_regroups(before, after, caller.side)
-        and keeps_list(before, after, caller.partner, caller.side.other())
-        and repeats_spec.notes_endings(before, after, caller.partner, caller.side.other())
+        and keeps_list(before, after, caller.book_name, caller.side.other())
+        and repeats_spec.notes_endings(before, after, caller.book_name, caller.side.other())
     }
 }
 
 // Moves records into pairs or out of them, as either side's request may.
-pub spec fn is_regrouping(before: State, after: State, partner: Str) -> Bool {
-  keeps_other_books(before, after, partner)
-    and after.book(partner).last_shared == before.book(partner).last_shared
+pub spec fn is_regrouping(before: State, after: State, book_name: Str) -> Bool {
+  keeps_other_books(before, after, book_name)
+    and after.book(book_name).last_shared == before.book(book_name).last_shared
     and if before.is_valid() {
       after.is_valid()
         and only_amends_or_regroups(before, after, :bank)
         and only_amends_or_regroups(before, after, :partner)
-        and keeps_list(before, after, partner, :bank)
-        and keeps_list(before, after, partner, :partner)
+        and keeps_list(before, after, book_name, :bank)
+        and keeps_list(before, after, book_name, :partner)
     }
 }

@@ -8,13 +8,13 @@ import ../state { record_key, RejectionKey, State }
 // **Each pair with a number above `last` is a likely match that nobody has rejected, and had no
 // equally good rival.** A rival is a record that's still unpaired, or that went into another of
 // these pairs without being closer to its own partner.
-pub spec fn are_unbroken(state: State, partner: Str, last: Int) -> Bool {
+pub spec fn are_unbroken(state: State, book_name: Str, last: Int) -> Bool {
   every number: PairNumber {
-    if number > last and state.pairs.row((partner, number)) is some(pair) {
+    if number > last and state.pairs.row((book_name, number)) is some(pair) {
       gap(pair.records) <= 4
-        and not is_rejected(state, partner, pair.records)
-        and has_no_rival(state, partner, last, pair.records, :bank)
-        and has_no_rival(state, partner, last, pair.records, :partner)
+        and not is_rejected(state, book_name, pair.records)
+        and has_no_rival(state, book_name, last, pair.records, :bank)
+        and has_no_rival(state, book_name, last, pair.records, :partner)
     }
   }
 }
@@ -26,44 +26,44 @@ pub spec fn rejects_only(before: State, after: State, allowed: RejectionKey?) ->
   }
 }
 
-pub spec fn rejection_of(state: State, partner: Str, number: PairNumber) -> RejectionKey? {
-  pair = try state.pairs.row((partner, number))
-  (partner, pair.records.bank.id, pair.records.partner.id)
+pub spec fn rejection_of(state: State, book_name: Str, number: PairNumber) -> RejectionKey? {
+  pair = try state.pairs.row((book_name, number))
+  (book_name, pair.records.bank.id, pair.records.partner.id)
 }
 
 pub spec fn has_no_rival(
   state: State,
-  partner: Str,
+  book_name: Str,
   last: Int,
   chosen: BySide<Record>,
   side: Side,
 ) -> Bool {
   (every id: RecordId {
-    if state.unpaired.row(record_key(partner, side, id)) is some(row) {
-      not is_as_good(state, partner, with_rival(chosen, side, row.record), chosen)
+    if state.unpaired.row(record_key(book_name, side, id)) is some(row) {
+      not is_as_good(state, book_name, with_rival(chosen, side, row.record), chosen)
     }
   })
     and every number: PairNumber {
       if number > last
-          and state.pairs.row((partner, number)) is some(other)
+          and state.pairs.row((book_name, number)) is some(other)
           and other.records.of(side) != chosen.of(side) {
         instead = with_rival(chosen, side, other.records.of(side))
-        not is_as_good(state, partner, instead, chosen) or gap(other.records) < gap(instead)
+        not is_as_good(state, book_name, instead, chosen) or gap(other.records) < gap(instead)
       }
     }
 }
 
 pub spec fn is_as_good(
   state: State,
-  partner: Str,
+  book_name: Str,
   instead: BySide<Record>,
   chosen: BySide<Record>,
 ) -> Bool {
-  gap(instead) <= gap(chosen) and not is_rejected(state, partner, instead)
+  gap(instead) <= gap(chosen) and not is_rejected(state, book_name, instead)
 }
 
-pub spec fn is_rejected(state: State, partner: Str, records: BySide<Record>) -> Bool {
-  state.rejections.row((partner, records.bank.id, records.partner.id)) is not none
+pub spec fn is_rejected(state: State, book_name: Str, records: BySide<Record>) -> Bool {
+  state.rejections.row((book_name, records.bank.id, records.partner.id)) is not none
 }
 
 pub spec fn with_rival(chosen: BySide<Record>, side: Side, rival: Record) -> BySide<Record> {

@@ -5,7 +5,7 @@ import ./helpers/client { ask, hello, outcome, send }
 import ./helpers/requests { accept, amend, dispute, entry, list, pair_many, pair_up, unpair }
 import ./helpers/samples { swap, with_optional_terms }
 import ./helpers/setups { with_pair, with_two_pairs }
-import ./helpers/two_books { check_books_are_apart, ids, Partner, Transcript }
+import ./helpers/two_books { BookName, check_books_are_apart, ids, Transcript }
 import ./helpers/views { pairs, unpaired }
 import ../normalize { WrittenRecord }
 import ../records { RecordId }
@@ -39,7 +39,7 @@ test "a removed partner's book stays shut, and opens to whichever token next has
 }
 
 test "a partner isn't told another's dates, or held to them" {
-  (first, second) = each((Partner.acme, Partner.acme_west), (:acme_west, :acme))
+  (first, second) = each((BookName.acme, BookName.acme_west), (:acme_west, :acme))
   check_books_are_apart(transcript => {
     transcript.sign_in(first)
     for side in Side.all { _ = transcript.ask(first, side, list([], "2027-06-30")) }
@@ -50,12 +50,12 @@ test "a partner isn't told another's dates, or held to them" {
 }
 
 test "one book's rejection doesn't keep another's records apart, and is only ended in its own" {
-  (first, second) = each((Partner.acme, Partner.acme_west), (:acme_west, :acme))
+  (first, second) = each((BookName.acme, BookName.acme_west), (:acme_west, :acme))
   check_books_are_apart(transcript => {
-    for partner in [first, second] {
-      transcript.sign_in(partner)
-      for side in Side.all { _ = transcript.ask(partner, side, list([swap(side, "x")])) }
-      _ = transcript.ask(partner, :bank, unpair(1, 1, 1))
+    for book in [first, second] {
+      transcript.sign_in(book)
+      for side in Side.all { _ = transcript.ask(book, side, list([swap(side, "x")])) }
+      _ = transcript.ask(book, :bank, unpair(1, 1, 1))
     }
 
     _ = transcript.ask(second, :bank, pair_up("x", "x"))
@@ -73,8 +73,8 @@ fn any_record(side: Side, id: RecordId) -> WrittenRecord {
   with_optional_terms(swap(side, id, one_of(["1%", "2%", "3%"])))
 }
 
-fn Transcript.any_request(edit self, partner: Partner, side: Side, action: Action) -> Text {
-  page = @ask(partner, side, `{"op":"pairs"}`)
+fn Transcript.any_request(edit self, book: BookName, side: Side, action: Action) -> Text {
+  page = @ask(book, side, `{"op":"pairs"}`)
   current = page.at("items").items().map(item => {
     (item.at("pair").int(), BySide.from(each => item.at("revisions").at(each.name).int()))
   })
@@ -90,7 +90,7 @@ fn Transcript.any_request(edit self, partner: Partner, side: Side, action: Actio
     )
     :amend => amend(1 + Sim.below(2), any_record(side, one_of(ids)))
     :accept => accept([(number, seen.bank, seen.partner)])
-    :dispute => dispute(number, seen.bank, seen.partner, "{partner.name} says no")
+    :dispute => dispute(number, seen.bank, seen.partner, "{book.name} says no")
     :pair => pair_up(one_of(ids), one_of(ids), one_of([none, none, some(1 + Sim.below(3))]))
     :pair_many => pair_many(List.filled_by(Sim.below(3), _ => entry(one_of(ids), one_of(ids))))
     :unpair => unpair(number, seen.bank, seen.partner)
@@ -100,18 +100,18 @@ fn Transcript.any_request(edit self, partner: Partner, side: Side, action: Actio
 test "random requests get the same replies with and without another book" (_seed: u64) {
   set_time_limit(120s)
   check_books_are_apart(transcript => {
-    for partner in Partner.all {
-      transcript.sign_in(partner)
+    for book in BookName.all {
+      transcript.sign_in(book)
       for side in Side.all {
-        _ = transcript.ask(partner, side, transcript.any_request(partner, side, :list))
+        _ = transcript.ask(book, side, transcript.any_request(book, side, :list))
       }
     }
 
     for _ in 0..24 {
-      (partner, side) = (one_of(Partner.all), one_of(Side.all))
-      request = transcript.any_request(partner, side, one_of(Action.all))
-      _ = transcript.send(partner, side, request)
-      _ = transcript.ask(one_of(Partner.all), :partner, `{"op":"summary"}`)
+      (book, side) = (one_of(BookName.all), one_of(Side.all))
+      request = transcript.any_request(book, side, one_of(Action.all))
+      _ = transcript.send(book, side, request)
+      _ = transcript.ask(one_of(BookName.all), :partner, `{"op":"summary"}`)
     }
   })
 }

@@ -7,7 +7,7 @@ import ./helpers/client {
 import ./helpers/requests { accept, dispute, history, list, report }
 import ./helpers/samples { numbered_swaps, range, swap }
 import ./helpers/setups { with_pair }
-import ./helpers/two_books { check_books_are_apart, Partner }
+import ./helpers/two_books { BookName, check_books_are_apart }
 import ./helpers/views { history_page, items_in, numbers_in }
 import ../sides { Side }
 
@@ -230,20 +230,20 @@ test "a page doesn't run on into another book, and that book's cursor is refused
   set_time_limit(120s)
   op = each("unpaired", "history")
   check_books_are_apart(transcript => {
-    var cursors = Map<Partner, Text>()
-    for partner in Partner.all {
-      transcript.sign_in(partner)
-      records = List.filled_by(501, i => swap(:partner, "{partner.name} {i}"))
-      _ = transcript.ask(partner, :partner, list(records))
-      first = transcript.ask(partner, :partner, report(op))
-      cursors[partner] = first.at("next").text()
+    var cursors = Map<BookName, Text>()
+    for book in BookName.all {
+      transcript.sign_in(book)
+      records = List.filled_by(501, i => swap(:partner, "{book.name} {i}"))
+      _ = transcript.ask(book, :partner, list(records))
+      first = transcript.ask(book, :partner, report(op))
+      cursors[book] = first.at("next").text()
     }
 
-    for partner in Partner.all {
+    for book in BookName.all {
       for source, cursor in cursors {
         request = json.object().put("op", op).put("cursor", cursor).finish()
-        expect outcome(transcript.send(partner, :partner, request))
-          == if source == partner { "ok" } else { "bad_request" }
+        expect outcome(transcript.send(book, :partner, request))
+          == if source == book { "ok" } else { "bad_request" }
       }
     }
   })

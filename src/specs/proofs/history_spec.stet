@@ -2,13 +2,13 @@
 part of history_spec
 
 // What was proved of the edited book still holds once its events have been added.
-pub proof fn history_is_apart(edited: State, state: State, partner: Str, last: Int) {
+pub proof fn history_is_apart(edited: State, state: State, book_name: Str, last: Int) {
   require identical(state, State { ..edited, events: state.events, disputes: state.disputes })
-  require edited.is_valid() and ties_spec.are_unbroken(edited, partner, last)
-  claim state.is_valid() and ties_spec.are_unbroken(state, partner, last)
+  require edited.is_valid() and ties_spec.are_unbroken(edited, book_name, last)
+  claim state.is_valid() and ties_spec.are_unbroken(state, book_name, last)
   claim every side: Side {
     every id: RecordId {
-      state.record(partner, side, id) == edited.record(partner, side, id)
+      state.record(book_name, side, id) == edited.record(book_name, side, id)
     }
   }
 }

@@ -11,13 +11,13 @@ import ../../records { RecordId }
 import ../../sides { Side }
 
 // One name begins with the other, which a careless search by prefix would confuse.
-pub type Partner = acme | acme_west
+pub type BookName = acme | acme_west
 
-data Exchange { partner: Partner, side: Side, request: Text, reply: Text }
+data Exchange { book: BookName, side: Side, request: Text, reply: Text }
 pub type Transcript { exchanges: List<Exchange> = [] }
 
-fn send_as(partner: Partner, side: Side, request: Str) -> Text {
-  without_times(send("{partner.name} {side.name}", request))
+fn send_as(book: BookName, side: Side, request: Str) -> Text {
+  without_times(send("{book.name} {side.name}", request))
 }
 
 // A book's requests are sent sooner when it's alone.
@@ -26,30 +26,30 @@ fn without_times(reply: Str) -> Text {
   parts.join(`"`)
 }
 
-pub fn Transcript.send(edit self, partner: Partner, side: Side, request: Str) -> Text {
-  reply = send_as(partner, side, request)
+pub fn Transcript.send(edit self, book: BookName, side: Side, request: Str) -> Text {
+  reply = send_as(book, side, request)
   expect not reply.is_empty()
-  @exchanges.push(Exchange { partner, side, request, reply })
+  @exchanges.push(Exchange { book, side, request, reply })
   reply
 }
 
 // Sends a request that has to succeed, and returns its result.
-pub fn Transcript.ask(edit self, partner: Partner, side: Side, request: Str) -> json.Doc {
-  reply = @send(partner, side, request)
+pub fn Transcript.ask(edit self, book: BookName, side: Side, request: Str) -> json.Doc {
+  reply = @send(book, side, request)
   expect outcome(reply) == "ok"
   json.parse(json.parse(reply).at("ok").json())
 }
 
-pub fn Transcript.sign_in(edit self, partner: Partner) {
-  for side in Side.all { _ = @ask(partner, side, hello(side, partner.name)) }
+pub fn Transcript.sign_in(edit self, book: BookName) {
+  for side in Side.all { _ = @ask(book, side, hello(side, book.name)) }
 }
 
 // The ids whose records and histories are compared at the end.
 pub const ids: List<RecordId> = ["x", "y", "z"]
 
-fn Transcript.read_everything(edit self, partner: Partner) {
+fn Transcript.read_everything(edit self, book: BookName) {
   for request in [`{"op":"summary"}`, `{"op":"pairs"}`, `{"op":"unpaired"}`, `{"op":"disputes"}`] {
-    _ = @ask(partner, :partner, request)
+    _ = @ask(book, :partner, request)
   }
 
   for (op, statuses) in [
@@ -57,23 +57,23 @@ fn Transcript.read_everything(edit self, partner: Partner) {
     ("unpaired", "waiting unmatched ambiguous"),
   ] {
     for status in statuses.words() {
-      _ = @ask(partner, :partner, json.object().put("op", op).put("status", status).finish())
+      _ = @ask(book, :partner, json.object().put("op", op).put("status", status).finish())
     }
   }
 
   for side in Side.all {
     for id in ids {
-      _ = @send(partner, :partner, find(side, id))
-      _ = @ask(partner, :partner, find(side, id).replace("find", "history"))
+      _ = @send(book, :partner, find(side, id))
+      _ = @ask(book, :partner, find(side, id).replace("find", "history"))
     }
   }
 
   for pair in 1..=3 {
-    _ = @ask(partner, :partner, json.object().put("op", "history").put("pair", pair).finish())
+    _ = @ask(book, :partner, json.object().put("op", "history").put("pair", pair).finish())
   }
 
   for after in [-1, 0, 3] {
-    _ = @ask(partner, :partner, json.object().put("op", "history").put("after", after).finish())
+    _ = @ask(book, :partner, json.object().put("op", "history").put("after", after).finish())
   }
 }
 
@@ -82,13 +82,13 @@ pub fn check_books_are_apart(scene: fn(edit Transcript)) {
   var together = Transcript {}
   scenarios.run(main.main, settings: client.settings, () => {
     scene(edit together)
-    for partner in Partner.all { together.read_everything(partner) }
+    for book in BookName.all { together.read_everything(book) }
   })
 
-  for partner in Partner.all {
+  for book in BookName.all {
     scenarios.run(main.main, settings: client.settings, () => {
-      for it in together.exchanges.filter(it => it.partner == partner) {
-        expect (it.request, send_as(partner, it.side, it.request)) == (it.request, it.reply)
+      for it in together.exchanges.filter(it => it.book == book) {
+        expect (it.request, send_as(book, it.side, it.request)) == (it.request, it.reply)
       }
     })
   }
