@@ -299,9 +299,10 @@ fn set_terms(edit state: State, caller: Caller, id: RecordId, terms: Terms) {
 
 // ## Answers
 
-pub data Answered is Json { pair: PairNumber, status: Status }
+// The reply to a `dispute`, and each item of the reply to an `accept` or a `pair_many`.
+pub data PairStatus is Json { pair: PairNumber, status: Status }
 
-pub fn accept(edit state: State, caller: Caller, acceptance: Acceptance) -> List<Answered> {
+pub fn accept(edit state: State, caller: Caller, acceptance: Acceptance) -> List<PairStatus> {
   claim if succeeds and (old state).is_valid() { state.is_valid() }
   claim if succeeds {
     rights_spec.keeps_other_books(old state, state, caller.book_name)
@@ -319,7 +320,7 @@ pub fn accept(edit state: State, caller: Caller, acceptance: Acceptance) -> List
     are_answers_to(state, caller.book_name, acceptance.pairs, result)
   }
 
-  var answered = List<Answered>()
+  var statuses = List<PairStatus>()
   for at, seen in acceptance.pairs {
     invariant every key: PairKey {
       state.pairs.row(key)?.records == (old state).pairs.row(key)?.records
@@ -329,7 +330,7 @@ pub fn accept(edit state: State, caller: Caller, acceptance: Acceptance) -> List
     invariant rights_spec.are_acceptable(old state, caller.book_name, acceptance.pairs[..at])
 
     // They have been answered in order.
-    invariant are_answers_to(state, caller.book_name, acceptance.pairs[..at], answered)
+    invariant are_answers_to(state, caller.book_name, acceptance.pairs[..at], statuses)
     invariant every done in acceptance.pairs[..at] {
       state.pairs.row((caller.book_name, done.pair)) is some(pair)
         and pair.revisions() == done.revisions
@@ -337,13 +338,18 @@ pub fn accept(edit state: State, caller: Caller, acceptance: Acceptance) -> List
     }
 
     given = Answer { revisions: seen.revisions, verdict: :accepted }
-    answered.push(answer(edit state, caller, seen.pair, given))
+    statuses.push(answer(edit state, caller, seen.pair, given))
   }
 
-  answered
+  statuses
 }
 
-spec fn are_answers_to(state: State, book_name: Str, batch: [SeenPair], reply: [Answered]) -> Bool {
+spec fn are_answers_to(
+  state: State,
+  book_name: Str,
+  batch: [SeenPair],
+  reply: [PairStatus],
+) -> Bool {
   reply.size == batch.size and every at in 0..batch.size {
     reply[at].pair == batch[at].pair
       and state.pairs.row((book_name, batch[at].pair)) is some(pair)
@@ -351,12 +357,12 @@ spec fn are_answers_to(state: State, book_name: Str, batch: [SeenPair], reply: [
   }
 }
 
-pub fn dispute(edit state: State, caller: Caller, request: Objection) -> Answered {
+pub fn dispute(edit state: State, caller: Caller, request: Objection) -> PairStatus {
   given = Answer { revisions: request.revisions, verdict: :disputed(request.reason) }
   answer(edit state, caller, request.pair, given)
 }
 
-fn answer(edit state: State, caller: Caller, number: PairNumber, given: Answer) -> Answered {
+fn answer(edit state: State, caller: Caller, number: PairNumber, given: Answer) -> PairStatus {
   // An answer is taken exactly when it's for a pair's current revisions, and accepts no difference.
   claim succeeds
     == ((old state).pairs.row((caller.book_name, number)) is some(pair)
@@ -377,7 +383,7 @@ fn answer(edit state: State, caller: Caller, number: PairNumber, given: Answer) 
       and given.revisions == now.revisions()
       and now.answers.of(caller.side) == given
       and now.answers.of(caller.side.other()) == was.answers.of(caller.side.other())
-      and result == Answered { pair: number, status: now.status() }
+      and result == PairStatus { pair: number, status: now.status() }
   }
 
   var pair = state.pair(caller.book_name, number)
@@ -387,7 +393,7 @@ fn answer(edit state: State, caller: Caller, number: PairNumber, given: Answer) 
 
   status = pair.status()
   state.pairs.put((caller.book_name, number), pair)
-  Answered { pair: number, status }
+  PairStatus { pair: number, status }
 }
 
 // ## Pairing by hand
@@ -421,7 +427,7 @@ pub fn pair_by_hand(edit state: State, caller: Caller, request: HandPair) {
   pairing.match_unpaired(edit state, caller.book_name)
 }
 
-pub fn pair_many(edit state: State, caller: Caller, entries: [HandPair]) -> List<Answered> {
+pub fn pair_many(edit state: State, caller: Caller, entries: [HandPair]) -> List<PairStatus> {
   claim if succeeds {
     rights_spec.is_regrouping(old state, state, caller.book_name)
   }
@@ -444,7 +450,7 @@ pub fn pair_many(edit state: State, caller: Caller, entries: [HandPair]) -> List
 
   claim if succeeds and (old state).is_valid() {
     result.size == entries.size
-      and hand_pairs_spec.are_answered(old state, state, caller.book_name, entries, result)
+      and hand_pairs_spec.are_in_reply(old state, state, caller.book_name, entries, result)
   }
 
   claim repeats_spec.keeps_former_pairs(old state, state)
@@ -464,15 +470,15 @@ pub fn pair_many(edit state: State, caller: Caller, entries: [HandPair]) -> List
   }
 
   last_pair = state.book(caller.book_name).last_pair
-  answered = join_entries(edit state, caller.book_name, entries)
+  statuses = join_entries(edit state, caller.book_name, entries)
   if state.book(caller.book_name).last_pair > last_pair {
     pairing.match_unpaired(edit state, caller.book_name)
   }
 
-  answered
+  statuses
 }
 
-fn join_entries(edit state: State, book_name: Str, entries: [HandPair]) -> List<Answered> {
+fn join_entries(edit state: State, book_name: Str, entries: [HandPair]) -> List<PairStatus> {
   claim if succeeds { rights_spec.is_regrouping(old state, state, book_name) }
   claim ties_spec.rejects_only(old state, state, none) and rights_spec.keeps_pairs(old state, state)
   claim if succeeds and (old state).is_valid() {
@@ -482,7 +488,7 @@ fn join_entries(edit state: State, book_name: Str, entries: [HandPair]) -> List<
   claim repeats_spec.keeps_former_pairs(old state, state)
   claim if succeeds and (old state).is_valid() {
     identical(state, old state) or any entry in entries {
-      hand_pairs_spec.is_unpaired(old state, book_name, :bank, entry.bank)
+      hand_pairs_spec.is_unpaired(old state, book_name, :bank, entry.bank_id)
     }
   }
 
@@ -491,25 +497,25 @@ fn join_entries(edit state: State, book_name: Str, entries: [HandPair]) -> List<
   claim if is_judged { succeeds == hand_pairs_spec.are_consistent(entries) }
   claim if succeeds and (old state).is_valid() {
     result.size == entries.size
-      and hand_pairs_spec.are_answered(old state, state, book_name, entries, result)
+      and hand_pairs_spec.are_in_reply(old state, state, book_name, entries, result)
   }
 
-  var answered = List<Answered>()
+  var statuses = List<PairStatus>()
   for at, entry in entries {
-    invariant answered.size == at
+    invariant statuses.size == at
     invariant rights_spec.is_regrouping(old state, state, book_name)
     invariant ties_spec.rejects_only(old state, state, none)
       and rights_spec.keeps_pairs(old state, state)
     invariant if (old state).is_valid() {
       hand_pairs_spec.has_taken(old state, state, book_name, entries, at)
-        and hand_pairs_spec.are_answered(old state, state, book_name, entries, answered)
+        and hand_pairs_spec.are_in_reply(old state, state, book_name, entries, statuses)
     }
 
     number = join_entry(edit state, book_name, entry)
-    answered.push(Answered { pair: number, status: state.pair(book_name, number).status() })
+    statuses.push(PairStatus { pair: number, status: state.pair(book_name, number).status() })
   }
 
-  answered
+  statuses
 }
 
 // The entry has been judged, so only an earlier one can stand in its way.
@@ -532,7 +538,7 @@ fn join_entry(edit state: State, book_name: Str, entry: HandPair) -> PairNumber 
 }
 
 fn refusal_of(entry: HandPair, code: refusal.Code, reason: Str) -> Refusal {
-  Refusal(code, "{entry.bank} and {entry.partner}: {reason}")
+  Refusal(code, "{entry.bank_id} and {entry.partner_id}: {reason}")
 }
 
 // Fails unless the caller may pair these records. Returns the pair that they already share, if any.

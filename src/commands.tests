@@ -17,7 +17,7 @@ test "a side's rejections have a quota, and pairing by hand gives one back" (cal
   state.rejections.put((caller.book_name, "d", "e"), Rejection { by: caller.side.other() })
   state.rejections.put((caller.book_name, "f", "g"), Rejection { by: none })
 
-  request = HandPair { bank: "a", partner: "a", former_pair: none }
+  request = HandPair { bank_id: "a", partner_id: "a", former_pair: none }
   for number in 1..=2 {
     pair_by_hand(edit state, caller, request)
     reject(edit state, caller, number)

@@ -83,7 +83,7 @@ pub spec fn Matching.breaks_no_tie(self) -> Bool {
             if rival != other
                 and @allows(side, at, rival)
                 and @gap(side, at, rival) <= @gap(side, at, other) {
-              @has_closer_partner(side.other(), rival, @gap(side, at, rival))
+              @has_closer_counterpart(side.other(), rival, @gap(side, at, rival))
             }
           }
         }
@@ -103,7 +103,7 @@ pub spec fn Matching.allows(self, side: Side, at: Size, other: Size) -> Bool {
   other < @lists.of(side.other()).size and not @rejected.has(BySide.facing(side, at, other))
 }
 
-pub spec fn Matching.has_closer_partner(self, side: Side, at: Size, limit: Int) -> Bool {
+pub spec fn Matching.has_closer_counterpart(self, side: Side, at: Size, limit: Int) -> Bool {
   any other: Size {
     @are_chosen(side, at, other) and @gap(side, at, other) < limit
   }

@@ -58,9 +58,14 @@ pub data Acceptance { pairs: SeenPairs }
 pub data Objection { pair: PairNumber, revisions: Revisions, reason: Reason }
 
 // `former_pair` is the number of the last pair that the caller's own record was in.
-pub data HandPair { bank: RecordId, partner: RecordId, former_pair: PairNumber? }
+pub data HandPair { bank_id: RecordId, partner_id: RecordId, former_pair: PairNumber? }
 
-pub fn HandPair.ids(self) -> BySide<RecordId> { BySide { bank: @bank, partner: @partner } }
+pub HandPair is Json {
+  bank_id as "bank"
+  partner_id as "partner"
+}
+
+pub fn HandPair.ids(self) -> BySide<RecordId> { BySide { bank: @bank_id, partner: @partner_id } }
 
 pub type HandPairs = List<HandPair>
   where it.size <= max_records, "can't have more than 20,000 pairs"

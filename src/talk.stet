@@ -334,7 +334,7 @@ fn edit_book(edit state: State, caller: Caller, command: Command) -> Text fails 
     :dispute(objection) => ok_line(commands.dispute(edit state, caller, objection))
     :pair(asked) => {
       commands.pair_by_hand(edit state, caller, asked)
-      ok_line(reports.find(state, caller, :bank, asked.bank))
+      ok_line(reports.find(state, caller, :bank, asked.bank_id))
     }
     :pair_many(batch) => ok_line(commands.pair_many(edit state, caller, batch.pairs))
     :unpair(objection) => {

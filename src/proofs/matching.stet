@@ -6,7 +6,7 @@ spec fn Matching.is_settled(self, reach: Int) -> Bool {
 }
 
 // Each record has listed every rival that's closer than `reach`, unless its list is full, it has a
-// closer candidate, or the rival has a closer partner.
+// closer candidate, or the rival has a closer counterpart.
 spec fn Matching.is_side_settled(self, side: Side, reach: Int) -> Bool {
   @candidates.of(side).size == @lists.of(side).size
     and (every at, found in @candidates.of(side) {
@@ -17,7 +17,7 @@ spec fn Matching.is_side_settled(self, side: Side, reach: Int) -> Bool {
         if @allows(side, at, rival) and @gap(side, at, rival) < reach {
           found.has(rival)
             or (found.size > 0 and @gap(side, at, found[0]) < @gap(side, at, rival))
-            or @has_closer_partner(side.other(), rival, @gap(side, at, rival))
+            or @has_closer_counterpart(side.other(), rival, @gap(side, at, rival))
         }
       }
     }

@@ -147,7 +147,7 @@ proof fn choice_has_no_rival(
   prove every rival in 0..pool.of(side).size {
     instead = ties_spec.with_rival(chosen, side, pool.of(side)[rival])
     if rival != at and ties_spec.is_as_good(after, book_name, instead, chosen) {
-      found.has_closer_partner(side, rival, ties_spec.gap(instead))
+      found.has_closer_counterpart(side, rival, ties_spec.gap(instead))
     }
   } by {
     prove found.allows(side.other(), other, rival)

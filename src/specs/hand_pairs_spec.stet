@@ -1,7 +1,7 @@
 // What pairing by hand asks for. None of this runs: it's proved of `commands.pair_by_hand` and
 // `commands.pair_many`.
 import ../access { Caller }
-import ../commands { Answered, Command }
+import ../commands { PairStatus, Command }
 import ../pairs { PairNumber }
 import ../protocol { HandPair }
 import ../records { RecordId }
@@ -30,14 +30,14 @@ pub spec fn is_allowed(state: State, caller: Caller, entry: HandPair) -> Bool {
 // No two entries give one record different counterparts.
 pub spec fn are_consistent(entries: [HandPair]) -> Bool {
   every a in entries {
-    every b in entries { (a.bank == b.bank) == (a.partner == b.partner) }
+    every b in entries { (a.bank_id == b.bank_id) == (a.partner_id == b.partner_id) }
   }
 }
 
 pub spec fn is_paired_as(state: State, book_name: Str, entry: HandPair, number: Int) -> Bool {
   state.pairs.row((book_name, number)) is some(pair)
-    and pair.records.bank.id == entry.bank
-    and pair.records.partner.id == entry.partner
+    and pair.records.bank.id == entry.bank_id
+    and pair.records.partner.id == entry.partner_id
 }
 
 pub spec fn predates(entry: HandPair, number: Int) -> Bool {
@@ -46,14 +46,14 @@ pub spec fn predates(entry: HandPair, number: Int) -> Bool {
 
 // ## What they do
 
-// Each entry that's answered so far has its records in the pair that the reply gives, with that
+// Each entry that the reply has reached has its records in the pair that the reply gives, with that
 // status. New pairs are numbered in the entries' order.
-pub spec fn are_answered(
+pub spec fn are_in_reply(
   before: State,
   after: State,
   book_name: Str,
   entries: [HandPair],
-  reply: [Answered],
+  reply: [PairStatus],
 ) -> Bool {
   reply.size <= entries.size and every at in 0..reply.size {
     is_paired_as(after, book_name, entries[at], reply[at].pair)
@@ -86,16 +86,16 @@ pub spec fn count_new(before: State, book_name: Str, entries: [HandPair], count:
 // An entry makes a pair unless its records already share one, or an earlier entry has made it.
 pub spec fn is_new(before: State, book_name: Str, entries: [HandPair], at: Int) -> Bool {
   0 <= at < entries.size
-    and is_unpaired(before, book_name, :bank, entries[at].bank)
-    and every earlier in 0..at { entries[earlier].bank != entries[at].bank }
+    and is_unpaired(before, book_name, :bank, entries[at].bank_id)
+    and every earlier in 0..at { entries[earlier].bank_id != entries[at].bank_id }
 }
 
 // ## Partway through a request
 
 // Neither record is missing, or paired with a third.
 pub spec fn can_share(state: State, book_name: Str, entry: HandPair) -> Bool {
-  (is_unpaired(state, book_name, :bank, entry.bank)
-      and is_unpaired(state, book_name, :partner, entry.partner))
+  (is_unpaired(state, book_name, :bank, entry.bank_id)
+      and is_unpaired(state, book_name, :partner, entry.partner_id))
     or any number: PairNumber { is_paired_as(state, book_name, entry, number) }
 }
 

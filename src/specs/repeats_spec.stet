@@ -4,7 +4,7 @@
 import ./hand_pairs_spec { predates }
 import ./rights_spec
 import ../access { Caller }
-import ../commands { Answered }
+import ../commands { PairStatus }
 import ../pairs { PairNumber }
 import ../protocol { HandPair }
 import ../records { RecordId }
@@ -45,13 +45,13 @@ pub proof fn pairing_spends_entries(
   after: State,
   caller: Caller,
   entries: [HandPair],
-  reply: [Answered],
+  reply: [PairStatus],
 ) {
   require before.is_valid() and after.is_valid()
   require rights_spec.only_amends_or_regroups(before, after, caller.side)
   require every entry in entries { hand_pairs_spec.is_allowed(before, caller, entry) }
   require reply.size == entries.size
-    and hand_pairs_spec.are_answered(before, after, caller.book_name, entries, reply)
+    and hand_pairs_spec.are_in_reply(before, after, caller.book_name, entries, reply)
   claim are_spent(after, caller, entries)
 }
 
@@ -60,7 +60,7 @@ pub proof fn spent_entries_are_paired(state: State, caller: Caller, entries: [Ha
   require every entry in entries { hand_pairs_spec.is_allowed(state, caller, entry) }
   claim if are_spent(state, caller, entries) {
     every entry in entries {
-      not hand_pairs_spec.is_unpaired(state, caller.book_name, :bank, entry.bank)
+      not hand_pairs_spec.is_unpaired(state, caller.book_name, :bank, entry.bank_id)
     }
   }
 }

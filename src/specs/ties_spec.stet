@@ -7,7 +7,7 @@ import ../state { record_key, RejectionKey, State }
 
 // **Each pair with a number above `last` is a likely match that nobody has rejected, and had no
 // equally good rival.** A rival is a record that's still unpaired, or that went into another of
-// these pairs without being closer to its own partner.
+// these pairs without being closer to its own counterpart.
 pub spec fn are_unbroken(state: State, book_name: Str, last: Int) -> Bool {
   every number: PairNumber {
     if number > last and state.pairs.row((book_name, number)) is some(pair) {

@@ -190,7 +190,7 @@ test "entries that give one record two counterparts are refused, though each is 
   with_clips(3, () => {
     reply = send("bank", pair_many([entry("B1", "P1"), entry("B3", "P3"), rival]))
     expect outcome(reply) == "conflict"
-    expect message(reply).starts_with("{rival.bank} and {rival.partner}: an earlier entry")
+    expect message(reply).starts_with("{rival.bank_id} and {rival.partner_id}: an earlier entry")
 
     // An entry that would be refused alone is reported first.
     expect outcome(send("bank", pair_many([entry("B1", "P1"), rival, entry("B3", "P9")])))

@@ -34,12 +34,12 @@ pub fn unpair(pair: Int, bank: Int, partner: Int, reason: Str = "another trade")
   objection("unpair", pair, BySide { bank, partner }, reason)
 }
 
-pub fn pair_up(bank: RecordId, partner: RecordId, former_pair: Int? = none) -> Text {
-  json.encode(Request.pair(HandPair { bank, partner, former_pair }))
+pub fn pair_up(bank_id: RecordId, partner_id: RecordId, former_pair: Int? = none) -> Text {
+  json.encode(Request.pair(entry(bank_id, partner_id, former_pair)))
 }
 
-pub fn entry(bank: RecordId, partner: RecordId, former_pair: Int? = none) -> HandPair {
-  HandPair { bank, partner, former_pair }
+pub fn entry(bank_id: RecordId, partner_id: RecordId, former_pair: Int? = none) -> HandPair {
+  HandPair { bank_id, partner_id, former_pair }
 }
 
 pub fn pair_many(entries: HandPairs) -> Text {
