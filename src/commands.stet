@@ -9,6 +9,7 @@ import ./pairs { Answer, PairNumber, Status }
 import ./protocol { Acceptance, Amendment, HandBatch, HandPair, Objection, SeenPair }
 import ./records { Record, RecordId, Unpaired }
 import ./refusal { Refusal }
+import ./rejections
 import ./sides { BySide, Side }
 import ./specs/hand_pairs_spec
 import ./specs/rejections_spec
@@ -66,7 +67,7 @@ pub fn replace_list(
   listing: Listing,
 ) -> ListChanges {
   claim if succeeds { rights_spec.is_edit_by(old state, state, caller) }
-  claim ties_spec.rejects_only(old state, state, none)
+  claim rejections_spec.rejects_only(old state, state, none)
   claim rejections_spec.are_kept(old state, state, caller.side.other())
   claim if succeeds and (old state).is_valid() {
     ties_spec.are_unbroken(state, caller.book_name, (old state).book(caller.book_name).last_pair)
@@ -158,7 +159,7 @@ pub fn replace_list(
 
 fn withdraw(edit state: State, caller: Caller, id: RecordId) {
   claim if succeeds { rights_spec.is_edit_by(old state, state, caller) }
-  claim ties_spec.rejects_only(old state, state, none)
+  claim rejections_spec.rejects_only(old state, state, none)
   claim rejections_spec.are_kept(old state, state, caller.side.other())
   claim every key: PairKey {
     if (old state).pairs.row(key) is some(was) and state.pairs.row(key) is none {
@@ -188,25 +189,7 @@ fn withdraw(edit state: State, caller: Caller, id: RecordId) {
     }
   }
 
-  forget_rejections(edit state, caller, id)
-}
-
-// Forgets those that end with the caller's record, which has just been withdrawn.
-fn forget_rejections(edit state: State, caller: Caller, id: RecordId) {
-  claim identical(state, State { ..old state, rejections: state.rejections })
-  claim rights_spec.keeps_other_books(old state, state, caller.book_name)
-  claim ties_spec.rejects_only(old state, state, none)
-  claim rejections_spec.are_kept(old state, state, caller.side.other())
-
-  (own, other) = (record_key(caller.book_name, caller.side, id), caller.side.other())
-  for (key, rejection) in state.rejections.all_with_key(it => it.record, own).to_list() {
-    has_ended = match rejection.by {
-      some(side) => side == caller.side
-      none => state.find_place(record_key(key.0, other, rejected_ids(key).of(other))) is none
-    }
-
-    if has_ended { state.rejections.remove(key) }
-  }
+  rejections.end_by_withdrawal(edit state, caller, id)
 }
 
 // A date that both sides have used stays the shared one until they both give another, so each has
@@ -398,14 +381,12 @@ fn answer(edit state: State, caller: Caller, number: PairNumber, given: Answer) 
 
 // ## Pairing by hand
 
-const max_rejections = 100_000  // for each side of a book
-
 pub fn pair_by_hand(edit state: State, caller: Caller, request: HandPair) {
   claim if succeeds {
     rights_spec.is_regrouping(old state, state, caller.book_name)
   }
 
-  claim ties_spec.rejects_only(old state, state, none)
+  claim rejections_spec.rejects_only(old state, state, none)
   claim if succeeds and (old state).is_valid() {
     ties_spec.are_unbroken(
       state,
@@ -432,7 +413,8 @@ pub fn pair_many(edit state: State, caller: Caller, entries: [HandPair]) -> List
     rights_spec.is_regrouping(old state, state, caller.book_name)
   }
 
-  claim ties_spec.rejects_only(old state, state, none) and rights_spec.keeps_pairs(old state, state)
+  claim rejections_spec.rejects_only(old state, state, none)
+    and rights_spec.keeps_pairs(old state, state)
   claim if succeeds and (old state).is_valid() {
     by_hand = hand_pairs_spec.count_new(old state, caller.book_name, entries, entries.size)
     ties_spec.are_unbroken(
@@ -480,7 +462,8 @@ pub fn pair_many(edit state: State, caller: Caller, entries: [HandPair]) -> List
 
 fn join_entries(edit state: State, book_name: Str, entries: [HandPair]) -> List<PairStatus> {
   claim if succeeds { rights_spec.is_regrouping(old state, state, book_name) }
-  claim ties_spec.rejects_only(old state, state, none) and rights_spec.keeps_pairs(old state, state)
+  claim rejections_spec.rejects_only(old state, state, none)
+    and rights_spec.keeps_pairs(old state, state)
   claim if succeeds and (old state).is_valid() {
     hand_pairs_spec.has_taken(old state, state, book_name, entries, entries.size)
   }
@@ -504,7 +487,7 @@ fn join_entries(edit state: State, book_name: Str, entries: [HandPair]) -> List<
   for at, entry in entries {
     invariant statuses.size == at
     invariant rights_spec.is_regrouping(old state, state, book_name)
-    invariant ties_spec.rejects_only(old state, state, none)
+    invariant rejections_spec.rejects_only(old state, state, none)
       and rights_spec.keeps_pairs(old state, state)
     invariant if (old state).is_valid() {
       hand_pairs_spec.has_taken(old state, state, book_name, entries, at)
@@ -521,7 +504,8 @@ fn join_entries(edit state: State, book_name: Str, entries: [HandPair]) -> List<
 // The entry has been judged, so only an earlier one can stand in its way.
 fn join_entry(edit state: State, book_name: Str, entry: HandPair) -> PairNumber {
   claim if succeeds { rights_spec.is_regrouping(old state, state, book_name) }
-  claim ties_spec.rejects_only(old state, state, none) and rights_spec.keeps_pairs(old state, state)
+  claim rejections_spec.rejects_only(old state, state, none)
+    and rights_spec.keeps_pairs(old state, state)
   claim if (old state).is_valid() {
     succeeds == hand_pairs_spec.can_share(old state, book_name, entry)
   }
@@ -573,7 +557,7 @@ fn shared_pair(state: State, book_name: Str, ids: BySide<RecordId>) -> PairNumbe
 }
 
 fn join_by_hand(edit state: State, book_name: Str, ids: BySide<RecordId>) -> PairNumber {
-  state.rejections.remove((book_name, ids.bank, ids.partner))
+  rejections.end_by_pairing(edit state, book_name, ids)
   pairing.join(edit state, book_name, ids)
 }
 
@@ -592,21 +576,22 @@ fn check_former_pair(state: State, caller: Caller, request: HandPair) fails Refu
   )
 }
 
-// Ends a pair whose records aren't the same contract. Returns their ids.
+// Ends a pair whose records aren't the same contract. Returns their ids. `quota` is only there
+// for tests, which would take too long to reach the real one.
 pub fn unpair(
   edit state: State,
   caller: Caller,
   request: Objection,
-  quota: Int = max_rejections,
+  quota: Int = rejections.max_per_side,
 ) -> BySide<RecordId> {
   claim if succeeds {
     rights_spec.is_regrouping(old state, state, caller.book_name)
   }
 
-  claim ties_spec.rejects_only(
+  claim rejections_spec.rejects_only(
     old state,
     state,
-    ties_spec.rejection_of(old state, caller.book_name, request.pair),
+    rejections_spec.rejection_of(old state, caller.book_name, request.pair),
   )
   claim if succeeds and (old state).is_valid() {
     ties_spec.are_unbroken(state, caller.book_name, (old state).book(caller.book_name).last_pair)
@@ -621,7 +606,7 @@ pub fn unpair(
   }
 
   claim if succeeds {
-    ties_spec.rejection_of(old state, caller.book_name, request.pair) is some(key)
+    rejections_spec.rejection_of(old state, caller.book_name, request.pair) is some(key)
       and state.rejections.row(key)?.by == caller.side
   }
 
@@ -639,19 +624,9 @@ pub fn unpair(
     fail Refusal(:conflict, "pair {request.pair} is agreed, so dispute it first")
   }
 
-  if count_rejections(state, caller) >= quota {
-    fail Refusal(:too_many, "your side already has {quota} rejections in this book")
-  }
-
   ids = pair.ids()
-  state.rejections.put((caller.book_name, ids.bank, ids.partner), Rejection { by: caller.side })
+  rejections.add(edit state, caller, ids, quota)
   pairing.split(edit state, caller.book_name, request.pair, caller.side, :rejected(request.reason))
   pairing.match_unpaired(edit state, caller.book_name)
   ids
-}
-
-fn count_rejections(state: State, caller: Caller) -> Int {
-  claim result == rejections_spec.own_count(state, caller)
-
-  state.rejections.count_by(it => it.owner, (caller.book_name, caller.side.name))
 }

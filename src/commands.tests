@@ -1,3 +1,4 @@
+import ./state { Rejection }
 import ./tests/helpers/samples { numbered_swaps, swap }
 
 fn reject(edit state: State, caller: Caller, pair: PairNumber) {

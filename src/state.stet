@@ -69,12 +69,19 @@ pub UnpairedIndexes is store.Indexes<RecordKey, Unpaired> {
 // bank's id and the partner's id, either of which may since have been withdrawn.
 pub type RejectionKey = (Text, RecordId, RecordId)
 
-// `by` is none in one that was saved before rejections had owners.
-pub data Rejection { by: Side? = none }
+pub fn rejection_key(book_name: Str, ids: BySide<RecordId>) -> RejectionKey {
+  // The specs use this too, so they wouldn't notice if it lost or swapped a part.
+  claim result.0 == book_name and result.1 == ids.bank and result.2 == ids.partner
+
+  (book_name, ids.bank, ids.partner)
+}
 
 pub fn rejected_ids(key: RejectionKey) -> BySide<RecordId> {
   BySide { bank: key.1, partner: key.2 }
 }
+
+// `by` is none in one that was saved before rejections had owners.
+pub data Rejection { by: Side? = none }
 
 pub data RejectionIndexes { record: store.Index<RecordKey>, owner: store.Index<(Text, Text)> }
 

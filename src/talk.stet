@@ -215,12 +215,12 @@ fn carry_out(edit state: State, caller: Caller, command: Command, time: Moment) 
 
   claim if succeeds {
     asked = if command is :unpair(it) {
-      ties_spec.rejection_of(old state, caller.book_name, it.pair)
+      rejections_spec.rejection_of(old state, caller.book_name, it.pair)
     } else {
       none
     }
 
-    ties_spec.rejects_only(old state, state, asked)
+    rejections_spec.rejects_only(old state, state, asked)
   }
 
   // **Nothing that one side lists ends the other's rejections,** so the server keeps heeding them.

@@ -1,6 +1,8 @@
 // Carries matching's claim, which is about positions in two lists, over to the saved pairs.
 part of pairing
 
+import ../specs/rejections_spec
+
 spec fn only_sets_standings(before: State, after: State, book_name: Str) -> Bool {
   identical(after, State { ..before, unpaired: after.unpaired })
     and rights_spec.is_regrouping(before, after, book_name)
@@ -21,15 +23,18 @@ spec fn are_rejections_of(state: State, book_name: Str, pool: Pool, links: Set<L
   every link in links {
     link.bank < pool.bank.size
       and link.partner < pool.partner.size
-      and state.rejections.row((book_name, pool.bank[link.bank].id, pool.partner[link.partner].id))
-        is not none
+      and rejections_spec.is_rejected(state, book_name, BySide {
+        bank: pool.bank[link.bank],
+        partner: pool.partner[link.partner],
+      })
   }
 }
 
 spec fn has_every_rejection(state: State, book_name: Str, pool: Pool, links: Set<Link>) -> Bool {
   every b in 0..pool.bank.size {
     every p in 0..pool.partner.size {
-      if state.rejections.row((book_name, pool.bank[b].id, pool.partner[p].id)) is not none {
+      records = BySide { bank: pool.bank[b], partner: pool.partner[p] }
+      if rejections_spec.is_rejected(state, book_name, records) {
         links.has(Link { bank: b, partner: p })
       }
     }
@@ -115,7 +120,7 @@ proof fn joining_breaks_no_tie(
       if is_chosen(pool, found.candidates, b, p) {
         chosen = BySide { bank: pool.bank[b], partner: pool.partner[p] }
         ties_spec.gap(chosen) <= 4
-          and not ties_spec.is_rejected(after, book_name, chosen)
+          and not rejections_spec.is_rejected(after, book_name, chosen)
           and ties_spec.has_no_rival(after, book_name, last, chosen, :bank)
           and ties_spec.has_no_rival(after, book_name, last, chosen, :partner)
       }
@@ -140,7 +145,7 @@ proof fn choice_has_no_rival(
 
   spec chosen = BySide.facing(side, pool.of(side)[at], pool.of(side.other())[other])
   claim ties_spec.gap(chosen) <= 4
-    and not ties_spec.is_rejected(after, book_name, chosen)
+    and not rejections_spec.is_rejected(after, book_name, chosen)
     and ties_spec.has_no_rival(after, book_name, before.book(book_name).last_pair, chosen, side)
 
   prove found.are_chosen(side.other(), other, at)

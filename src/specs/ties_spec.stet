@@ -1,4 +1,5 @@
 // What it means for saved pairs to have broken no tie. None of this runs.
+import ./rejections_spec
 import ../fingerprints { distance }
 import ../pairs { PairNumber }
 import ../records { Record, RecordId }
@@ -12,23 +13,11 @@ pub spec fn are_unbroken(state: State, book_name: Str, last: Int) -> Bool {
   every number: PairNumber {
     if number > last and state.pairs.row((book_name, number)) is some(pair) {
       gap(pair.records) <= 4
-        and not is_rejected(state, book_name, pair.records)
+        and not rejections_spec.is_rejected(state, book_name, pair.records)
         and has_no_rival(state, book_name, last, pair.records, :bank)
         and has_no_rival(state, book_name, last, pair.records, :partner)
     }
   }
-}
-
-// A rejection rules out a rival, so it matters that the server makes none up.
-pub spec fn rejects_only(before: State, after: State, allowed: RejectionKey?) -> Bool {
-  every key: RejectionKey {
-    after.rejections.row(key) is none or before.rejections.row(key) is not none or allowed == key
-  }
-}
-
-pub spec fn rejection_of(state: State, book_name: Str, number: PairNumber) -> RejectionKey? {
-  pair = try state.pairs.row((book_name, number))
-  (book_name, pair.records.bank.id, pair.records.partner.id)
 }
 
 pub spec fn has_no_rival(
@@ -59,11 +48,7 @@ pub spec fn is_as_good(
   instead: BySide<Record>,
   chosen: BySide<Record>,
 ) -> Bool {
-  gap(instead) <= gap(chosen) and not is_rejected(state, book_name, instead)
-}
-
-pub spec fn is_rejected(state: State, book_name: Str, records: BySide<Record>) -> Bool {
-  state.rejections.row((book_name, records.bank.id, records.partner.id)) is not none
+  gap(instead) <= gap(chosen) and not rejections_spec.is_rejected(state, book_name, instead)
 }
 
 pub spec fn with_rival(chosen: BySide<Record>, side: Side, rival: Record) -> BySide<Record> {
