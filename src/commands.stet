@@ -3,11 +3,11 @@
 import json { Json }
 import time
 import ./access { Caller }
-import ./normalize { WrittenRecord }
+import ./commands/lists { Listing }
 import ./pairing
 import ./pairs { Answer, PairNumber, Status }
 import ./protocol { Acceptance, Amendment, HandBatch, HandPair, Objection, SeenPair }
-import ./records { Record, RecordId, Unpaired }
+import ./records { RecordId }
 import ./refusal { Refusal }
 import ./rejections
 import ./sides { BySide, Side }
@@ -16,8 +16,7 @@ import ./specs/rejections_spec
 import ./specs/repeats_spec
 import ./specs/rights_spec
 import ./specs/ties_spec
-import ./state { PairKey, record_key, rejected_ids, Rejection, State }
-import ./terms { Terms }
+import ./state { PairKey, record_key, State }
 
 // A request that writes. A list is normalized first, so that other writers needn't wait for that.
 pub type Command =
@@ -28,257 +27,6 @@ pub type Command =
   | pair(HandPair)
   | pair_many(HandBatch)
   | unpair(Objection)
-
-// ## Lists
-
-pub type Listing = Map<RecordId, Terms>
-
-pub fn normalize_list(written: [WrittenRecord], writer: Side) -> Listing {
-  // No record is dropped or made up, and each is read from its writer's point of view.
-  claim if succeeds {
-    result.size == written.size
-      and every record in written { result.get(record.id) == record.normalize(writer) }
-  }
-
-  var listing = Listing()
-  for at, record in written {
-    invariant listing.size == at and every done in written[..at] {
-      done.normalize(writer) returns terms and listing.get(done.id) == terms
-    }
-
-    if listing.has(record.id) {
-      fail Refusal(:bad_record, "record {record.id} is listed twice")
-    }
-
-    listing[record.id] = record.normalize(writer)
-  }
-
-  listing
-}
-
-pub data ListChanges is Json { added: Int = 0, amended: Int = 0, withdrawn: Int = 0 }
-
-// Makes the caller's records exactly those in the listing.
-pub fn replace_list(
-  edit state: State,
-  caller: Caller,
-  as_of: time.Date,
-  corrects: time.Date?,
-  listing: Listing,
-) -> ListChanges {
-  claim if succeeds { rights_spec.is_edit_by(old state, state, caller) }
-  claim rejections_spec.rejects_only(old state, state, none)
-  claim rejections_spec.are_kept(old state, state, caller.side.other())
-  claim if succeeds and (old state).is_valid() {
-    ties_spec.are_unbroken(state, caller.book_name, (old state).book(caller.book_name).last_pair)
-  }
-
-  claim if succeeds and (old state).is_valid() {
-    rights_spec.ends_pairs_as_asked(old state, state, caller.side, :list(as_of, corrects, listing))
-  }
-
-  claim if succeeds and (old state).is_valid() {
-    state.book(caller.book_name).as_of.of(caller.side) == as_of and every id: RecordId {
-      rights_spec.gives_terms(old state, state, caller, id, listing.get(id))
-    }
-  }
-
-  claim if succeeds {
-    (was, now) = ((old state).book(caller.book_name), state.book(caller.book_name))
-    rights_spec.allows_date(was, as_of, corrects)
-      and rights_spec.shares_date_as_asked(was, now, caller.side, :list(as_of, corrects, listing))
-  }
-
-  set_date(edit state, caller, as_of, corrects)
-  spec book = state.book(caller.book_name)
-
-  var changes = ListChanges {}
-  current = state.records_of(caller.book_name, caller.side)
-  for id, _ in current {
-    invariant rights_spec.is_edit_by(old state, state, caller)
-    invariant if (old state).is_valid() {
-      rights_spec.ends_pairs_as_asked(
-        old state,
-        state,
-        caller.side,
-        :list(as_of, corrects, listing),
-      )
-    }
-
-    invariant state.book(caller.book_name) == book
-    invariant if (old state).is_valid() {
-      every each: RecordId {
-        state.record(caller.book_name, caller.side, each)
-          == if listing.has(each) or _rest.has(each) { current.get(each) } else { none }
-      }
-    }
-
-    if listing.has(id) { continue }
-    withdraw(edit state, caller, id)
-    changes.withdrawn += 1
-  }
-
-  for id, terms in listing {
-    invariant rights_spec.is_edit_by(old state, state, caller)
-    invariant if (old state).is_valid() {
-      rights_spec.ends_pairs_as_asked(
-        old state,
-        state,
-        caller.side,
-        :list(as_of, corrects, listing),
-      )
-    }
-
-    invariant state.book(caller.book_name) == book
-    invariant if (old state).is_valid() {
-      every each: RecordId {
-        if _rest.has(each) {
-          state.record(caller.book_name, caller.side, each) == current.get(each)
-        } else {
-          rights_spec.gives_terms(old state, state, caller, each, listing.get(each))
-        }
-      }
-    }
-
-    match current.get(id) {
-      none => {
-        key = record_key(caller.book_name, caller.side, id)
-        state.unpaired.insert(key, Unpaired { record: Record(id, terms) })
-        changes.added += 1
-      }
-      some(record) => if record.terms != terms {
-        set_terms(edit state, caller, id, terms)
-        changes.amended += 1
-      }
-    }
-  }
-
-  pairing.match_unpaired(edit state, caller.book_name)
-  changes
-}
-
-fn withdraw(edit state: State, caller: Caller, id: RecordId) {
-  claim if succeeds { rights_spec.is_edit_by(old state, state, caller) }
-  claim rejections_spec.rejects_only(old state, state, none)
-  claim rejections_spec.are_kept(old state, state, caller.side.other())
-  claim every key: PairKey {
-    if (old state).pairs.row(key) is some(was) and state.pairs.row(key) is none {
-      was.records.of(caller.side).id == id
-    }
-  }
-
-  claim identical(state.books, (old state).books)
-  claim if succeeds and (old state).is_valid() {
-    rights_spec.changes_one_record(old state, state, caller, id, none)
-  }
-
-  key = record_key(caller.book_name, caller.side, id)
-  if state.place_of(key) is :paired(number, _) {
-    pairing.split(edit state, caller.book_name, number, caller.side, :withdrawn)
-  }
-
-  spec before_removal = state
-  state.unpaired.remove(key)
-  prove if (old state).is_valid() { state.is_valid() }
-  prove if (old state).is_valid() { state.record(caller.book_name, caller.side, id) is none }
-  prove if (old state).is_valid() {
-    every other: RecordId {
-      other == id
-        or state.record(caller.book_name, caller.side, other)
-          == before_removal.record(caller.book_name, caller.side, other)
-    }
-  }
-
-  rejections.end_by_withdrawal(edit state, caller, id)
-}
-
-// A date that both sides have used stays the shared one until they both give another, so each has
-// to correct it for itself.
-fn set_date(edit state: State, caller: Caller, as_of: time.Date, corrects: time.Date?) {
-  claim if succeeds { rights_spec.is_edit_by(old state, state, caller) }
-  claim state.book(caller.book_name).last_pair == (old state).book(caller.book_name).last_pair
-  claim identical(state, State { ..old state, books: state.books })
-  claim if succeeds { state.book(caller.book_name).as_of.of(caller.side) == as_of }
-  claim succeeds == rights_spec.allows_date((old state).book(caller.book_name), as_of, corrects)
-  claim if succeeds {
-    was = (old state).book(caller.book_name)
-    state.book(caller.book_name).last_shared
-      == if was.as_of.of(caller.side.other()) == as_of { some(as_of) } else { was.last_shared }
-  }
-
-  var book = state.book(caller.book_name)
-  if book.last_shared is some(last_shared) and as_of < last_shared and corrects != last_shared {
-    fail Refusal(
-      :old_date,
-      "both sides have already sent lists as of {last_shared}. If that date was a mistake, "
-        + "each side has to send its list with corrects set to {last_shared}",
-    )
-  }
-
-  book.as_of.of(caller.side) = as_of
-  if book.has_agreed_date() { book.last_shared = as_of }
-  state.books.put(caller.book_name, book)
-}
-
-// ## Amendments
-
-// Changes one of the caller's own records.
-pub fn amend(edit state: State, caller: Caller, amendment: Amendment) {
-  claim if succeeds { rights_spec.is_edit_by(old state, state, caller) }
-  claim if succeeds and (old state).is_valid() {
-    ties_spec.are_unbroken(state, caller.book_name, (old state).book(caller.book_name).last_pair)
-  }
-
-  claim rights_spec.keeps_pairs(old state, state)
-  claim state.book(caller.book_name).last_shared == (old state).book(caller.book_name).last_shared
-  claim if succeeds and (old state).is_valid() {
-    rights_spec.changes_one_record(
-      old state,
-      state,
-      caller,
-      amendment.record.id,
-      amendment.record.normalize(caller.side),
-    )
-  }
-
-  (id, terms) = (amendment.record.id, amendment.record.normalize(caller.side))
-  place = state.place_of(record_key(caller.book_name, caller.side, id))
-  current = place.record(caller.side)
-
-  // A client that lost the reply can send the same amendment again.
-  if terms == current.terms { return }
-  if amendment.revision != current.revision {
-    fail Refusal(:stale, "record {id} is now at revision {current.revision}")
-  }
-
-  set_terms(edit state, caller, id, terms)
-  if place is :unpaired(_) { pairing.match_unpaired(edit state, caller.book_name) }
-}
-
-fn set_terms(edit state: State, caller: Caller, id: RecordId, terms: Terms) {
-  claim if succeeds { rights_spec.is_edit_by(old state, state, caller) }
-  claim rights_spec.keeps_pairs(old state, state)
-  claim identical(state.books, (old state).books)
-  claim if succeeds and (old state).is_valid() {
-    rights_spec.changes_one_record(old state, state, caller, id, terms)
-  }
-
-  key = record_key(caller.book_name, caller.side, id)
-  _ = match state.place_of(key) {
-    :paired(number, _) =>
-      state.pairs.update((caller.book_name, number), pair => pair.amend(caller.side, terms))
-    :unpaired(_) => state.unpaired.update(key, unpaired => unpaired.record.amend(terms))
-  }
-
-  // An amendment moves no record, so each is still in just one place.
-  prove if (old state).is_valid() { state.is_valid() }
-  prove if (old state).is_valid() {
-    every other: RecordId {
-      state.record(caller.book_name, caller.side.other(), other)
-        == (old state).record(caller.book_name, caller.side.other(), other)
-    }
-  }
-}
 
 // ## Answers
 

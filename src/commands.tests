@@ -1,3 +1,7 @@
+import time
+import ./commands/lists
+import ./normalize { WrittenRecord }
+import ./records { Record, Unpaired }
 import ./state { Rejection }
 import ./tests/helpers/samples { numbered_swaps, swap }
 
@@ -31,7 +35,13 @@ test "a side's rejections have a quota, and pairing by hand gives one back" (cal
 
 fn send_list(edit state: State, caller: Caller, records: [WrittenRecord]) {
   as_of = time.Date.of(2026, 12, 31) else panic("that's a date")
-  _ = replace_list(edit state, caller, as_of, none, normalize_list(records, caller.side))
+  _ = lists.replace_list(
+    edit state,
+    caller,
+    as_of,
+    none,
+    lists.normalize_list(records, caller.side),
+  )
 }
 
 test "a side that has used up its rejections doesn't stop the other from unpairing" {

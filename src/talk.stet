@@ -11,13 +11,15 @@ import server/store
 import ./access { Caller, Credentials }
 import ./changes
 import ./commands { Command }
+import ./commands/amendments
+import ./commands/lists
 import ./events { Change }
 import ./history
 import ./protocol { Greeting, HistoryQuery, Request }
 import ./records { RecordId }
 import ./refusal { Refusal }
 import ./reports
-import ./sides { BySide, Side }
+import ./sides { BySide }
 import ./specs/hand_pairs_spec
 import ./specs/history_spec
 import ./specs/rejections_spec
@@ -83,7 +85,7 @@ fn respond(caller: Caller, request: Request) -> Text {
   match request {
     :list(list) => change(
       caller,
-      :list(list.as_of, list.corrects, commands.normalize_list(list.records, caller.side)),
+      :list(list.as_of, list.corrects, lists.normalize_list(list.records, caller.side)),
     )
     :amend(amendment) => change(caller, :amend(amendment))
     :accept(acceptance) => change(caller, :accept(acceptance))
@@ -325,9 +327,9 @@ fn edit_book(edit state: State, caller: Caller, command: Command) -> Text fails 
 
   match command {
     :list(as_of, corrects, listing) =>
-      ok_line(commands.replace_list(edit state, caller, as_of, corrects, listing))
+      ok_line(lists.replace_list(edit state, caller, as_of, corrects, listing))
     :amend(amendment) => {
-      commands.amend(edit state, caller, amendment)
+      amendments.amend(edit state, caller, amendment)
       ok_line(reports.find(state, caller, caller.side, amendment.record.id))
     }
     :accept(acceptance) => ok_line(commands.accept(edit state, caller, acceptance))

@@ -3,7 +3,8 @@
 import time
 import ./repeats_spec
 import ../access { Caller }
-import ../commands { Command, Listing }
+import ../commands { Command }
+import ../commands/lists { Listing }
 import ../pairs { Answer, Pair, PairNumber }
 import ../protocol { SeenPair }
 import ../records { RecordId }
