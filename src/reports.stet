@@ -102,6 +102,9 @@ fn answer_view(pair: Pair, side: Side) -> AnswerView? {
   }
 }
 
+// The reply to a `dispute`, and each item of the reply to an `accept` or a `pair_many`.
+pub data PairStatus is Json { pair: PairNumber, status: Status }
+
 pub data PairView is Json {
   pair: PairNumber,
   revisions: Revisions,

@@ -12,7 +12,10 @@ import ./access { Caller, Credentials }
 import ./changes
 import ./commands { Command }
 import ./commands/amendments
+import ./commands/answers
+import ./commands/hand_pairs
 import ./commands/lists
+import ./commands/unpairing
 import ./events { Change }
 import ./history
 import ./protocol { Greeting, HistoryQuery, Request }
@@ -332,15 +335,15 @@ fn edit_book(edit state: State, caller: Caller, command: Command) -> Text fails 
       amendments.amend(edit state, caller, amendment)
       ok_line(reports.find(state, caller, caller.side, amendment.record.id))
     }
-    :accept(acceptance) => ok_line(commands.accept(edit state, caller, acceptance))
-    :dispute(objection) => ok_line(commands.dispute(edit state, caller, objection))
+    :accept(acceptance) => ok_line(answers.accept(edit state, caller, acceptance))
+    :dispute(objection) => ok_line(answers.dispute(edit state, caller, objection))
     :pair(asked) => {
-      commands.pair_by_hand(edit state, caller, asked)
+      hand_pairs.pair_by_hand(edit state, caller, asked)
       ok_line(reports.find(state, caller, :bank, asked.bank_id))
     }
-    :pair_many(batch) => ok_line(commands.pair_many(edit state, caller, batch.pairs))
+    :pair_many(batch) => ok_line(hand_pairs.pair_many(edit state, caller, batch.pairs))
     :unpair(objection) => {
-      ids = commands.unpair(edit state, caller, objection)
+      ids = unpairing.unpair(edit state, caller, objection)
       ok_line(BySide.from(side => reports.find(state, caller, side, ids.of(side))))
     }
   }

@@ -1,10 +1,11 @@
-// What pairing by hand asks for. None of this runs: it's proved of `commands.pair_by_hand` and
-// `commands.pair_many`.
+// What pairing by hand asks for. None of this runs: it's proved of `hand_pairs.pair_by_hand` and
+// `hand_pairs.pair_many`.
 import ../access { Caller }
-import ../commands { PairStatus, Command }
+import ../commands { Command }
 import ../pairs { PairNumber }
 import ../protocol { HandPair }
 import ../records { RecordId }
+import ../reports { PairStatus }
 import ../sides { Side }
 import ../state { record_key, State }
 

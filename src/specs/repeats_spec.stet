@@ -4,10 +4,10 @@
 import ./hand_pairs_spec { predates }
 import ./rights_spec
 import ../access { Caller }
-import ../commands { PairStatus }
 import ../pairs { PairNumber }
 import ../protocol { HandPair }
 import ../records { RecordId }
+import ../reports { PairStatus }
 import ../sides { Side }
 import ../state { record_key, RecordKey, State }
 

@@ -1,9 +1,15 @@
+// The quota of rejections, which is 1 here. slow/rejections.py reaches the real one, and
+// src/tests/rejections.tests has the other tests of `unpair`.
 import time
-import ./commands/lists
-import ./normalize { WrittenRecord }
-import ./records { Record, Unpaired }
-import ./state { Rejection }
-import ./tests/helpers/samples { numbered_swaps, swap }
+import ./hand_pairs
+import ./lists
+import ../normalize { WrittenRecord }
+import ../pairs { PairNumber }
+import ../protocol { HandPair }
+import ../records { Record, Unpaired }
+import ../sides { Side }
+import ../state { record_key, Rejection }
+import ../tests/helpers/samples { numbered_swaps, swap }
 
 fn reject(edit state: State, caller: Caller, pair: PairNumber) {
   objection = Objection { pair, revisions: BySide { bank: 1, partner: 1 }, reason: "another trade" }
@@ -24,11 +30,11 @@ test "a side's rejections have a quota, and pairing by hand gives one back" (cal
 
   request = HandPair { bank_id: "a", partner_id: "a", former_pair: none }
   for number in 1..=2 {
-    pair_by_hand(edit state, caller, request)
+    hand_pairs.pair_by_hand(edit state, caller, request)
     reject(edit state, caller, number)
   }
 
-  pair_by_hand(edit state, caller, request)
+  hand_pairs.pair_by_hand(edit state, caller, request)
   state.rejections.put((caller.book_name, "b", "c"), Rejection { by: caller.side })
   expect reject(edit state, caller, 3) fails Refusal { error: :too_many, .. }
 }
