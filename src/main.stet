@@ -11,14 +11,15 @@ import server/rate
 import server/saved_state
 import server/saved_state_disk
 import ./access { Credentials }
+import ./commands
 import ./specs/privacy_spec
 import ./state { database }
 import ./talk
 import ./upgrade
 
-// Every request's change goes through talk.change, which has it proved that the caller may make it.
-// The only other change lists old disputes at startup.
-claim never uses saved_state.Database.change except [talk.change, upgrade.run]
+// Every request's change goes through commands.save, which has it proved that the caller may make
+// it. The only other change lists old disputes at startup.
+claim never uses saved_state.Database.change except [commands.save, upgrade.run]
 
 data Options is cli.Cli {
   listen: net.Address,  // where the bank and its partners connect

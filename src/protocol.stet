@@ -1,4 +1,5 @@
-// What clients send. Each request is one line of JSON, whose "op" says which case it is.
+// What clients send, and the form of a reply. Each request is one line of JSON, whose "op" says
+// which case it is.
 import json { Json }
 import time
 import ./events { EventNumber }
@@ -109,3 +110,9 @@ pub fn check_op(line: [u8]) fails Refusal {
     fail Refusal(:bad_request, "op must be one of {request_names.join(", ")}")
   }
 }
+
+// ## Replies
+
+pub fn ok_line<T: Json>(result: T) -> Text { "\{\"ok\":{json.encode(result)}}\n" }
+
+pub fn refusal_line(refusal: Refusal) -> Text { "{json.encode(refusal)}\n" }

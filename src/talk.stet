@@ -1,35 +1,18 @@
 // Handles one connection. A write gets its reply only once it's on disk, and a read sees only
 // what's on disk.
 import error
-import json { Json }
 import net
 import tls { Tls }
 import server/listener
-import server/rules
 import server/slots
 import server/store
 import ./access { Caller, Credentials }
-import ./changes
-import ./commands { Command }
-import ./commands/amendments
-import ./commands/answers
-import ./commands/hand_pairs
+import ./commands
 import ./commands/lists
-import ./commands/unpairing
-import ./events { Change }
-import ./history
-import ./protocol { Greeting, HistoryQuery, Request }
-import ./records { RecordId }
+import ./protocol { Greeting, HistoryQuery, ok_line, refusal_line, Request }
 import ./refusal { Refusal }
 import ./reports
-import ./sides { BySide }
-import ./specs/hand_pairs_spec
-import ./specs/history_spec
-import ./specs/rejections_spec
-import ./specs/repeats_spec
-import ./specs/rights_spec
-import ./specs/ties_spec
-import ./state { database, PairKey, State }
+import ./state { database }
 
 const max_greeting_size = 4_096
 const max_request_size = 32 << 20
@@ -86,16 +69,16 @@ fn respond_in_turn(caller: Caller, line: [u8]) -> Text {
 
 fn respond(caller: Caller, request: Request) -> Text {
   match request {
-    :list(list) => change(
+    :list(list) => commands.save(
       caller,
       :list(list.as_of, list.corrects, lists.normalize_list(list.records, caller.side)),
     )
-    :amend(amendment) => change(caller, :amend(amendment))
-    :accept(acceptance) => change(caller, :accept(acceptance))
-    :dispute(objection) => change(caller, :dispute(objection))
-    :pair(asked) => change(caller, :pair(asked))
-    :pair_many(batch) => change(caller, :pair_many(batch))
-    :unpair(objection) => change(caller, :unpair(objection))
+    :amend(amendment) => commands.save(caller, :amend(amendment))
+    :accept(acceptance) => commands.save(caller, :accept(acceptance))
+    :dispute(objection) => commands.save(caller, :dispute(objection))
+    :pair(asked) => commands.save(caller, :pair(asked))
+    :pair_many(batch) => commands.save(caller, :pair_many(batch))
+    :unpair(objection) => commands.save(caller, :unpair(objection))
     :summary => ok_line(reports.summary(database.state(), caller))
     :pairs(query) => ok_line(reports.pairs_page(database.state(), caller, query))
     :unpaired(query) => ok_line(reports.unpaired_page(database.state(), caller, query))
@@ -115,253 +98,6 @@ fn read_history(caller: Caller, query: HistoryQuery) -> Text {
     fail Refusal(code, "the server couldn't read the history")
   }
 }
-
-// Carries out the command on a draft of the State, and returns its reply once the edits are on
-// disk. If it fails, they're discarded.
-fn change(caller: Caller, command: Command) -> Text {
-  var may_retry = true
-  loop {
-    return database.change(
-      rules.no_caller(),
-      (state, tx) => carry_out(edit state, caller, command, tx.now),
-    ) catch error.Error(failure) {
-      // During a large merge of its files, the store drops a draft that hasn't read them for a
-      // second. A full list can take that long to get to its events, and then needs a new draft.
-      if may_retry and failure.status == 503 and failure.had_no_effect() {
-        Log.line("trying a change again: {failure}")
-        may_retry = false
-        continue
-      }
-
-      Log.line("can't save a change: {failure}")
-      fail refusal_for(failure)
-    }
-  }
-}
-
-fn carry_out(edit state: State, caller: Caller, command: Command, time: Moment) -> Text
-    fails Refusal {
-  claim if succeeds and (old state).is_valid() { state.is_valid() }
-  claim if succeeds {
-    rights_spec.keeps_other_books(old state, state, caller.book_name)
-  }
-
-  // **Nobody amends for the other side.**
-  claim if succeeds and (old state).is_valid() {
-    rights_spec.keeps_list(old state, state, caller.book_name, caller.side.other())
-  }
-
-  claim if succeeds and (old state).is_valid() {
-    if command is :accept(_) | :dispute(_) {
-      rights_spec.only_answers(old state, state, caller, command)
-        and rights_spec.has_answers(state, caller, command)
-    } else {
-      rights_spec.only_amends_or_regroups(old state, state, caller.side)
-    }
-  }
-
-  // **A batch of acceptances is refused exactly when one of them is invalid.**
-  claim if command is :accept(acceptance) {
-    succeeds == rights_spec.are_acceptable(old state, caller.book_name, acceptance.pairs)
-  }
-
-  // **Each entry of a pair_many is judged as a lone pair would be,** against the book as it stood.
-  claim if (old state).is_valid() {
-    match command {
-      :pair(asked) => if succeeds { hand_pairs_spec.is_allowed(old state, caller, asked) }
-      :pair_many(batch) => succeeds
-        == (hand_pairs_spec.are_consistent(batch.pairs)
-          and every entry in batch.pairs { hand_pairs_spec.is_allowed(old state, caller, entry) })
-      else => true
-    }
-  }
-
-  // The caller's records become just what it has sent, and no other request changes them.
-  claim if succeeds and (old state).is_valid() {
-    match command {
-      :list(as_of, _, listing) => state.book(caller.book_name).as_of.of(caller.side) == as_of
-        and every id: RecordId {
-          rights_spec.gives_terms(old state, state, caller, id, listing.get(id))
-        }
-      :amend(it) => rights_spec.changes_one_record(
-        old state,
-        state,
-        caller,
-        it.record.id,
-        it.record.normalize(caller.side),
-      )
-      else => rights_spec.keeps_list(old state, state, caller.book_name, caller.side)
-    }
-  }
-
-  claim if succeeds and (old state).is_valid() {
-    rights_spec.ends_pairs_as_asked(old state, state, caller.side, command)
-  }
-
-  claim if succeeds and (old state).is_valid() {
-    (was, now) = ((old state).book(caller.book_name), state.book(caller.book_name))
-    rights_spec.shares_date_as_asked(was, now, caller.side, command)
-      and rights_spec.goes_back_only_together(was, now, caller.side, command)
-  }
-
-  // **Correcting a date disturbs no pair,** and nor does any other list with the same records.
-  claim if succeeds and (old state).is_valid() and command is :list(_, _, listing) {
-    rights_spec.keeps_relisted_pairs(old state, state, caller, listing)
-  }
-
-  // **The server breaks no tie** in the pairs that it makes. Only those that are asked for may.
-  claim if succeeds and (old state).is_valid() {
-    ties_spec.are_unbroken(
-      state,
-      caller.book_name,
-      hand_pairs_spec.last_number(old state, caller.book_name, command),
-    )
-  }
-
-  claim if succeeds {
-    asked = if command is :unpair(it) {
-      rejections_spec.rejection_of(old state, caller.book_name, it.pair)
-    } else {
-      none
-    }
-
-    rejections_spec.rejects_only(old state, state, asked)
-  }
-
-  // **Nothing that one side lists ends the other's rejections,** so the server keeps heeding them.
-  claim if command is :list(_, _, _) | :amend(_) {
-    rejections_spec.are_kept(old state, state, caller.side.other())
-  }
-
-  // **An amendment by either side reopens the saved pair,** whichever request made it.
-  claim if succeeds and (old state).is_valid() {
-    every key: PairKey {
-      if (old state).pairs.row(key) is some(was)
-          and state.pairs.row(key) is some(now)
-          and now.records != was.records {
-        now.status() is :differing | :matching
-          and now.verdict_of(:bank) is none
-          and now.verdict_of(:partner) is none
-      }
-    }
-  }
-
-  // **Nobody is held to terms that they didn't accept.** A pair only becomes agreed when the caller
-  // accepts it, and the other side had accepted the same records.
-  claim if succeeds and (old state).is_valid() {
-    every key: PairKey {
-      if state.pairs.row(key) is some(now) and now.status() is :agreed {
-        (old state).pairs.row(key) is some(was)
-          and was.records == now.records
-          and was.verdict_of(caller.side.other()) == :accepted
-          and (was.verdict_of(caller.side) == :accepted
-            or (command is :accept(acceptance) and any seen in acceptance.pairs {
-              seen.pair == key.1 and seen.revisions == now.revisions()
-            }))
-      }
-    }
-  }
-
-  // **The history only grows, and its new events are exactly the changes that the request made.**
-  claim history_spec.keeps_events(old state, state)
-    and history_spec.adds_events_as(old state, state, caller)
-  claim if (old state).has_unbroken_history() { state.has_unbroken_history() }
-  claim if succeeds and (old state).is_valid() {
-    every change: Change {
-      history_spec.has_new_event(old state, state, change)
-        == history_spec.is_made(change, old state, state, caller, command)
-    }
-  }
-
-  // **A dispute is its own side's to close.**
-  claim history_spec.keeps_others_disputes(old state, state, caller)
-  claim if succeeds and (old state).is_valid() {
-    history_spec.changes_disputes_as_asked(old state, state, caller, command)
-      and history_spec.settles_disputes(old state, state, caller)
-  }
-
-  before = copy state  // This shares the tables' rows, so it's cheap.
-  reply = edit_book(edit state, caller, command)
-  spec last_chosen = hand_pairs_spec.last_number(before, caller.book_name, command)
-  prove if before.is_valid() { ties_spec.are_unbroken(state, caller.book_name, last_chosen) }
-
-  made = changes.made_by(command, caller, before, state)
-  prove if before.is_valid() {
-    every change in made { history_spec.is_asked_for(change, state, caller, command) }
-  } by {
-    cases command
-  }
-
-  spec edited = state
-  history.append(edit state, caller, time, made)
-  proof if before.is_valid() {
-    history_spec.history_is_apart(edited, state, caller.book_name, last_chosen)
-    history_spec.disputes_follow_request(before, state, caller, command, made)
-  }
-
-  reply
-}
-
-fn edit_book(edit state: State, caller: Caller, command: Command) -> Text fails Refusal {
-  claim if succeeds and (old state).is_valid() {
-    rights_spec.keeps_list(old state, state, caller.book_name, caller.side.other())
-      and if command is :accept(_) | :dispute(_) {
-        rights_spec.only_answers(old state, state, caller, command)
-      } else {
-        rights_spec.only_amends_or_regroups(old state, state, caller.side)
-      }
-  }
-
-  claim if succeeds and (old state).is_valid() {
-    changes.is_in_scope(command, caller, old state, state)
-  }
-
-  // **A pair_many that's sent again changes nothing, whatever the other side has done since.**
-  claim if succeeds and (old state).is_valid() and command is :pair_many(batch) {
-    repeats_spec.are_spent(state, caller, batch.pairs)
-      and if repeats_spec.are_spent(old state, caller, batch.pairs) { identical(state, old state) }
-  }
-
-  claim if succeeds and (old state).is_valid() {
-    repeats_spec.keeps_spent(old state, state, caller.book_name, caller.side.other())
-  } by {
-    repeats_spec.entries_stay_spent(old state, state, caller.book_name, caller.side.other())
-  }
-
-  match command {
-    :list(as_of, corrects, listing) =>
-      ok_line(lists.replace_list(edit state, caller, as_of, corrects, listing))
-    :amend(amendment) => {
-      amendments.amend(edit state, caller, amendment)
-      ok_line(reports.find(state, caller, caller.side, amendment.record.id))
-    }
-    :accept(acceptance) => ok_line(answers.accept(edit state, caller, acceptance))
-    :dispute(objection) => ok_line(answers.dispute(edit state, caller, objection))
-    :pair(asked) => {
-      hand_pairs.pair_by_hand(edit state, caller, asked)
-      ok_line(reports.find(state, caller, :bank, asked.bank_id))
-    }
-    :pair_many(batch) => ok_line(hand_pairs.pair_many(edit state, caller, batch.pairs))
-    :unpair(objection) => {
-      ids = unpairing.unpair(edit state, caller, objection)
-      ok_line(BySide.from(side => reports.find(state, caller, side, ids.of(side))))
-    }
-  }
-}
-
-fn refusal_for(failure: error.Error) -> Refusal {
-  if not failure.had_no_effect() {
-    Refusal(:unconfirmed, "the request may or may not have been saved")
-  } else if failure.status is 503 | 507 {
-    Refusal(:try_later, "the server couldn't save the request")
-  } else {
-    Refusal(:server_fault, "the server failed, and has changed nothing")
-  }
-}
-
-fn ok_line<T: Json>(result: T) -> Text { "\{\"ok\":{json.encode(result)}}\n" }
-
-fn refusal_line(refusal: Refusal) -> Text { "{json.encode(refusal)}\n" }
 
 // The listener calls this whenever a connection ends, unless handle_connection returned normally.
 pub fn send_goodbye(socket: net.Conn, reason: listener.EndReason) {

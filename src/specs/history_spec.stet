@@ -1,5 +1,5 @@
 // What a request adds to the history, and does to the open disputes. None of this runs:
-// `talk.carry_out` has it proved of every request.
+// `commands.carry_out` has it proved of every request.
 part proofs/history_spec
 
 import ./ties_spec

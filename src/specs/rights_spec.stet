@@ -1,5 +1,5 @@
 // What one request may change, as comparisons of the State before and after it. None of this runs:
-// `talk.carry_out` has it proved of every request.
+// `commands.carry_out` has it proved of every request.
 import time
 import ./repeats_spec
 import ../access { Caller }
