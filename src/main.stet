@@ -10,8 +10,10 @@ import server/listener
 import server/rate
 import server/saved_state
 import server/saved_state_disk
+import server/store
 import ./access { Credentials }
 import ./commands
+import ./paging
 import ./specs/privacy_spec
 import ./state { database }
 import ./talk
@@ -20,6 +22,9 @@ import ./upgrade
 // Every request's change goes through commands.save, which has it proved that the caller may make
 // it. The only other change lists old disputes at startup.
 claim never uses saved_state.Database.change except [commands.save, upgrade.run]
+
+// Every report is paged by PageStart.read, so none can skip the check of its cursor.
+claim never uses store.Iter.page except [paging.PageStart.read]
 
 data Options is cli.Cli {
   listen: net.Address,  // where the bank and its partners connect

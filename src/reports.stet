@@ -2,8 +2,8 @@
 import json { Json }
 import time
 import ./access { Caller }
-import ./cursors { Report }
 import ./events { Event, EventNumber }
+import ./paging { Page, Report }
 import ./pairs { Answer, Pair, PairNumber, Revisions, Status }
 import ./protocol { DisputesQuery, HistoryQuery, PairsQuery, UnpairedQuery }
 import ./records { Ending, FormerPair, Record, RecordId, Unpaired, UnpairedStatus }
@@ -12,12 +12,7 @@ import ./sides { BySide, Side }
 import ./state { Dispute, EventKey, owner_of, PairKey, record_key, RecordKey, State, terms_key }
 import ./terms { Term, Terms }
 
-const page_size = 500
 const max_twins = 10
-
-// `next` is the cursor for the following page, and is left out of the last one.
-pub data Page<T> { items: List<T>, next: Text? }
-pub Page<T: Json> is Json
 
 // The counts are by status.
 pub data Summary is Json {
@@ -148,18 +143,15 @@ pub fn pairs_page(state: State, caller: Caller, query: PairsQuery) -> Page<PairV
     }
   }
 
-  report = Report.pairs(query.status)
-  position = report.position_of(caller, query.cursor)
-  page = match query.status {
-    none => state.pairs.all()
-      .under(caller.book_name)
-      .page(position, page_size, (key, pair) => pair_view(key.1, pair))
-    some(status) => state.pairs
-      .all_with_key(it => it.status, (caller.book_name, status.name))
-      .page(position, page_size, (key, pair) => pair_view(key.1, pair))
+  start = Report.pairs(query.status).start_at(caller, query.cursor)
+  match query.status {
+    none =>
+      start.read(state.pairs.all().under(caller.book_name), (key, pair) => pair_view(key.1, pair))
+    some(status) => start.read(
+      state.pairs.all_with_key(it => it.status, (caller.book_name, status.name)),
+      (key, pair) => pair_view(key.1, pair),
+    )
   }
-
-  Page { items: page.items, next: page.next.map(next => report.cursor_at(caller, next)) }
 }
 
 // ## Unpaired records
@@ -254,27 +246,18 @@ pub fn unpaired_page(state: State, caller: Caller, query: UnpairedQuery) -> Page
     }
   }
 
-  report = Report.unpaired(query.status)
-  position = report.position_of(caller, query.cursor)
+  start = Report.unpaired(query.status).start_at(caller, query.cursor)
   page = match query.status {
-    none => state.unpaired.all()
-      .under(caller.book_name)
-      .page(position, page_size, (key, row) => (key, row))
-    some(status) => state.unpaired
-      .all_with_key(it => it.status, (caller.book_name, status.name))
-      .page(position, page_size, (key, row) => (key, row))
+    none => start.read_rows(state.unpaired.all().under(caller.book_name))
+    some(status) =>
+      start.read_rows(state.unpaired.all_with_key(it => it.status, (caller.book_name, status.name)))
   }
 
   prove every (key, row) in page.items {
     key.0 == caller.book_name and identical(state.unpaired.row(key), some(row))
   }
 
-  Page {
-    items: page.items.map(
-      ((key, row)) => unpaired_view(state, caller.book_name, owner_of(key), row)
-    ),
-    next: page.next.map(next => report.cursor_at(caller, next)),
-  }
+  page.map(((key, row)) => unpaired_view(state, caller.book_name, owner_of(key), row))
 }
 
 // ## One record
@@ -346,26 +329,21 @@ pub fn history_page(state: State, caller: Caller, query: HistoryQuery) -> Page<E
     }
   }
 
-  report = Report.history(query.pair, query.side, query.id)
-  position = report.position_of(caller, query.cursor)
+  start = Report.history(query.pair, query.side, query.id).start_at(caller, query.cursor)
 
   // Events are counted from 1, so all of them come after 0.
-  start = (caller.book_name, query.after else 0)
+  book_name = caller.book_name
+  last_seen = (book_name, query.after else 0)
   page = match (query.pair, query.side, query.id) {
-    (none, none, none) => state.events.all()
-      .under(caller.book_name)
-      .after(start)
-      .page(position, page_size, (key, event) => (key, event))
-    (some(pair), none, none) => state.events
-      .all_with_key(it => it.pair, (caller.book_name, pair))
-      .under(caller.book_name)
-      .after(start)
-      .page(position, page_size, (key, event) => (key, event))
-    (none, some(side), some(id)) => state.events
-      .all_with_key(it => it.record, record_key(caller.book_name, side, id))
-      .under(caller.book_name)
-      .after(start)
-      .page(position, page_size, (key, event) => (key, event))
+    (none, none, none) => start.read_rows(state.events.all().under(book_name).after(last_seen))
+    (some(pair), none, none) => {
+      of_pair = state.events.all_with_key(it => it.pair, (book_name, pair))
+      start.read_rows(of_pair.under(book_name).after(last_seen))
+    }
+    (none, some(side), some(id)) => {
+      of_record = state.events.all_with_key(it => it.record, record_key(book_name, side, id))
+      start.read_rows(of_record.under(book_name).after(last_seen))
+    }
     else => fail Refusal(:bad_request, "give either a pair, or a side with an id, or none of them")
   }
 
@@ -376,10 +354,7 @@ pub fn history_page(state: State, caller: Caller, query: HistoryQuery) -> Page<E
     panic("that's another book's event")
   }
 
-  Page {
-    items: page.items.map(((key, event)) => event_view(key.1, event)),
-    next: page.next.map(next => report.cursor_at(caller, next)),
-  }
+  page.map(((key, event)) => event_view(key.1, event))
 }
 
 // ## Open disputes
@@ -417,20 +392,13 @@ pub fn disputes_page(state: State, caller: Caller, query: DisputesQuery) -> Page
     }
   }
 
-  report = Report.disputes
-  position = report.position_of(caller, query.cursor)
-  page = state.disputes
-    .all_by(it => it.opening)
-    .under(caller.book_name)
-    .page(position, page_size, (key, dispute) => (key, dispute))
+  start = Report.disputes.start_at(caller, query.cursor)
+  page = start.read_rows(state.disputes.all_by(it => it.opening).under(caller.book_name))
 
   // A proof doesn't know which rows are on a page that's in an index's order.
   if page.items.any(((key, _)) => key.0 != caller.book_name) {
     panic("that's another book's dispute")
   }
 
-  Page {
-    items: page.items.map(((key, dispute)) => dispute_view(state, key, dispute)),
-    next: page.next.map(next => report.cursor_at(caller, next)),
-  }
+  page.map(((key, dispute)) => dispute_view(state, key, dispute))
 }
