@@ -23,9 +23,9 @@ pub fn Book.has_agreed_date(self) -> Bool {
 // The book's name, the name of the side that owns the record, and that side's id for it.
 pub type RecordKey = (Text, Text, RecordId)
 
-pub fn record_key(book_name: Str, side: Side, id: RecordId) -> RecordKey {
-  (book_name, side.name, id)
-}
+// `partner` is the book's name, here and in `terms_key`. Any edit to these two, even a new name,
+// counts as a change to the saved indexes, which the next start may then have to rebuild.
+pub fn record_key(partner: Str, side: Side, id: RecordId) -> RecordKey { (partner, side.name, id) }
 
 pub fn owner_of(key: RecordKey) -> Side {
   Side.from_name(key.1) else panic("every key comes from record_key")
@@ -36,8 +36,8 @@ pub type PairKey = (Text, PairNumber)
 // The book's name, the name of a side, and the terms of that side's record.
 pub type SideTermsKey = (Text, Text, TermsKey)
 
-pub fn terms_key(book_name: Str, side: Side, terms: Terms) -> SideTermsKey {
-  (book_name, side.name, terms.key())
+pub fn terms_key(partner: Str, side: Side, terms: Terms) -> SideTermsKey {
+  (partner, side.name, terms.key())
 }
 
 pub data PairIndexes {
