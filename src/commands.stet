@@ -70,44 +70,26 @@ fn refusal_for(failure: error.Error) -> Refusal {
   }
 }
 
+// Every request that writes goes through this, so what's claimed here holds of them all. The rules'
+// numbers are those in NOTES.md, and README.md says what the claims add up to.
 fn carry_out(edit state: State, caller: Caller, command: Command, time: Moment) -> Text
     fails Refusal {
+  // ## Books and records
+
+  // **Each record is in at most one pair** (rule 1), and is never both paired and unpaired.
   claim if succeeds and (old state).is_valid() { state.is_valid() }
+
+  // **Nothing changes in another book** (rule 6).
   claim if succeeds {
     rights_spec.keeps_other_books(old state, state, caller.book_name)
   }
 
-  // **Nobody amends for the other side.**
+  // **Nobody amends for the other side** (rule 5).
   claim if succeeds and (old state).is_valid() {
     rights_spec.keeps_list(old state, state, caller.book_name, caller.side.other())
   }
 
-  claim if succeeds and (old state).is_valid() {
-    if command is :accept(_) | :dispute(_) {
-      rights_spec.only_answers(old state, state, caller, command)
-        and rights_spec.has_answers(state, caller, command)
-    } else {
-      rights_spec.only_amends_or_regroups(old state, state, caller.side)
-    }
-  }
-
-  // **A batch of acceptances is refused exactly when one of them is invalid.**
-  claim if command is :accept(acceptance) {
-    succeeds == rights_spec.are_acceptable(old state, caller.book_name, acceptance.pairs)
-  }
-
-  // **Each entry of a pair_many is judged as a lone pair would be,** against the book as it stood.
-  claim if (old state).is_valid() {
-    match command {
-      :pair(asked) => if succeeds { hand_pairs_spec.is_allowed(old state, caller, asked) }
-      :pair_many(batch) => succeeds
-        == (hand_pairs_spec.are_consistent(batch.pairs)
-          and every entry in batch.pairs { hand_pairs_spec.is_allowed(old state, caller, entry) })
-      else => true
-    }
-  }
-
-  // The caller's records become just what it has sent, and no other request changes them.
+  // **The caller's records become just what it has sent,** and no other request changes them.
   claim if succeeds and (old state).is_valid() {
     match command {
       :list(as_of, _, listing) => state.book(caller.book_name).as_of.of(caller.side) == as_of
@@ -125,22 +107,24 @@ fn carry_out(edit state: State, caller: Caller, command: Command, time: Moment) 
     }
   }
 
-  claim if succeeds and (old state).is_valid() {
-    rights_spec.ends_pairs_as_asked(old state, state, caller.side, command)
-  }
+  // ## Dates
 
+  // **One side alone can't move the shared date back** (rule 8), or change it at all.
   claim if succeeds and (old state).is_valid() {
     (was, now) = ((old state).book(caller.book_name), state.book(caller.book_name))
     rights_spec.shares_date_as_asked(was, now, caller.side, command)
       and rights_spec.goes_back_only_together(was, now, caller.side, command)
   }
 
-  // **Correcting a date disturbs no pair,** and nor does any other list with the same records.
+  // **Correcting a date disturbs no pair** (rule 9), and nor does any list with the same records.
   claim if succeeds and (old state).is_valid() and command is :list(_, _, listing) {
     rights_spec.keeps_relisted_pairs(old state, state, caller, listing)
   }
 
-  // **The server breaks no tie** in the pairs that it makes. Only those that are asked for may.
+  // ## Making and ending pairs
+
+  // **The server breaks no tie** (rule 2), and pairs no records that are rejected (rule 14). Only
+  // the pairs that are asked for may do either.
   claim if succeeds and (old state).is_valid() {
     ties_spec.are_unbroken(
       state,
@@ -149,6 +133,35 @@ fn carry_out(edit state: State, caller: Caller, command: Command, time: Moment) 
     )
   }
 
+  // **Each entry of a pair_many is judged as a lone pair would be,** against the book as it stood.
+  claim if (old state).is_valid() {
+    match command {
+      :pair(asked) => if succeeds { hand_pairs_spec.is_allowed(old state, caller, asked) }
+      :pair_many(batch) => succeeds
+        == (hand_pairs_spec.are_consistent(batch.pairs)
+          and every entry in batch.pairs { hand_pairs_spec.is_allowed(old state, caller, entry) })
+      else => true
+    }
+  }
+
+  // **A pair_many that's sent again changes nothing** (rule 13). Saving it spends its entries, and
+  // spent entries change nothing.
+  claim if succeeds and (old state).is_valid() and command is :pair_many(batch) {
+    repeats_spec.are_spent(state, caller, batch.pairs)
+      and if repeats_spec.are_spent(old state, caller, batch.pairs) { identical(state, old state) }
+  }
+
+  // **That holds whatever the other side has done since** (rule 13), as its entries stay spent.
+  claim if succeeds and (old state).is_valid() {
+    repeats_spec.keeps_spent(old state, state, caller.book_name, caller.side.other())
+  }
+
+  // **A pair ends only if the caller withdraws its record, or rejects it** while it isn't agreed.
+  claim if succeeds and (old state).is_valid() {
+    rights_spec.ends_pairs_as_asked(old state, state, caller.side, command)
+  }
+
+  // **Only an unpair makes a rejection,** so the server can't make one up to break a tie (rule 2).
   claim if succeeds {
     asked = if command is :unpair(it) {
       rejections_spec.rejection_of(old state, caller.book_name, it.pair)
@@ -159,12 +172,30 @@ fn carry_out(edit state: State, caller: Caller, command: Command, time: Moment) 
     rejections_spec.rejects_only(old state, state, asked)
   }
 
-  // **Nothing that one side lists ends the other's rejections,** so the server keeps heeding them.
+  // **Nothing that one side lists ends the other's rejections** (rule 14).
   claim if command is :list(_, _, _) | :amend(_) {
     rejections_spec.are_kept(old state, state, caller.side.other())
   }
 
-  // **An amendment by either side reopens the saved pair,** whichever request made it.
+  // ## Answers and agreement
+
+  // **Nobody answers for the other side** (rule 5), and the caller's answers are just those that it
+  // sent. Any other request leaves each pair's ids and answers as they were (rule 1).
+  claim if succeeds and (old state).is_valid() {
+    if command is :accept(_) | :dispute(_) {
+      rights_spec.only_answers(old state, state, caller, command)
+        and rights_spec.has_answers(state, caller, command)
+    } else {
+      rights_spec.only_amends_or_regroups(old state, state, caller.side)
+    }
+  }
+
+  // **An accept is refused exactly when one of its pairs can't be accepted.**
+  claim if command is :accept(acceptance) {
+    succeeds == rights_spec.are_acceptable(old state, caller.book_name, acceptance.pairs)
+  }
+
+  // **An amendment by either side reopens the saved pair** (rule 3), whichever request made it.
   claim if succeeds and (old state).is_valid() {
     every key: PairKey {
       if (old state).pairs.row(key) is some(was)
@@ -177,8 +208,8 @@ fn carry_out(edit state: State, caller: Caller, command: Command, time: Moment) 
     }
   }
 
-  // **Nobody is held to terms that they didn't accept.** A pair only becomes agreed when the caller
-  // accepts it, and the other side had accepted the same records.
+  // **Nobody is held to terms that they didn't accept** (rule 3). A pair only becomes agreed when
+  // the caller accepts it, and the other side had accepted the same records.
   claim if succeeds and (old state).is_valid() {
     every key: PairKey {
       if state.pairs.row(key) is some(now) and now.status() is :agreed {
@@ -193,10 +224,16 @@ fn carry_out(edit state: State, caller: Caller, command: Command, time: Moment) 
     }
   }
 
-  // **The history only grows, and its new events are exactly the changes that the request made.**
+  // ## The history and open disputes
+
+  // **The history only grows** (rule 10), by events of the caller's, in its own book (rule 6).
   claim history_spec.keeps_events(old state, state)
     and history_spec.adds_events_as(old state, state, caller)
+
+  // **Events are numbered without gaps, and their times never go back** (rule 10).
   claim if (old state).has_unbroken_history() { state.has_unbroken_history() }
+
+  // **The new events are exactly the changes that the request made** (rule 11).
   claim if succeeds and (old state).is_valid() {
     every change: Change {
       history_spec.has_new_event(old state, state, change)
@@ -204,8 +241,10 @@ fn carry_out(edit state: State, caller: Caller, command: Command, time: Moment) 
     }
   }
 
-  // **A dispute is its own side's to close.**
+  // **A dispute is its own side's to close** (rule 12).
   claim history_spec.keeps_others_disputes(old state, state, caller)
+
+  // **The caller's own disputes open and close just as it asks** (rule 12).
   claim if succeeds and (old state).is_valid() {
     history_spec.changes_disputes_as_asked(old state, state, caller, command)
       and history_spec.settles_disputes(old state, state, caller)
@@ -233,7 +272,11 @@ fn carry_out(edit state: State, caller: Caller, command: Command, time: Moment) 
   reply
 }
 
+// Makes the request's edits, apart from the history and the open disputes, and returns its reply.
+// Its claims are only steps toward those of `carry_out`, and most repeat one of them. They're
+// proved here first, since the search is too long once the history has been edited too.
 fn edit_book(edit state: State, caller: Caller, command: Command) -> Text fails Refusal {
+  // Nobody amends or answers for the other side (rule 5).
   claim if succeeds and (old state).is_valid() {
     rights_spec.keeps_list(old state, state, caller.book_name, caller.side.other())
       and if command is :accept(_) | :dispute(_) {
@@ -243,11 +286,12 @@ fn edit_book(edit state: State, caller: Caller, command: Command) -> Text fails 
       }
   }
 
+  // `changes.made_by` looks at everything that the request could have changed (rule 11).
   claim if succeeds and (old state).is_valid() {
     changes.is_in_scope(command, caller, old state, state)
   }
 
-  // **A pair_many that's sent again changes nothing, whatever the other side has done since.**
+  // These two say that a pair_many that's sent again changes nothing (rule 13).
   claim if succeeds and (old state).is_valid() and command is :pair_many(batch) {
     repeats_spec.are_spent(state, caller, batch.pairs)
       and if repeats_spec.are_spent(old state, caller, batch.pairs) { identical(state, old state) }

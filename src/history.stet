@@ -9,6 +9,7 @@ import ./state { EventKey, State }
 // Gives each of a request's changes the book's next number, and all of them the same time.
 pub fn append(edit state: State, caller: Caller, now: Moment, changes: [Change]) {
   claim identical(state, State { ..old state, events: state.events, disputes: state.disputes })
+  claim if changes.is_empty() { identical(state, old state) }
   claim history_spec.keeps_events(old state, state)
     and history_spec.adds_events_as(old state, state, caller)
   claim if (old state).has_unbroken_history() { state.has_unbroken_history() }

@@ -165,7 +165,7 @@ pub data UnpairedView is Json {
   record: RecordView,
 }
 
-// In this pair of the partner's book, the record that isn't `side`'s has these terms.
+// In this pair of the book, the record that isn't `side`'s has these terms.
 pub spec fn has_twin(
   state: State,
   book_name: Str,

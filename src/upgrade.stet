@@ -28,7 +28,7 @@ fn list_old_disputes(edit state: State, book_name: Str) {
   for (key, dispute) in unlisted_disputes(state, book_name) { state.disputes.put(key, dispute) }
 }
 
-// It's the latest answer of the side that owns the record, in one of the partner's pairs.
+// It's the latest answer of the side that owns the record, in one of the book's pairs.
 spec fn is_old_dispute(state: State, book_name: Str, key: RecordKey, dispute: Dispute) -> Bool {
   dispute.opened is none and any number: PairNumber {
     any side: Side {

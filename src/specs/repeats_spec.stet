@@ -1,4 +1,4 @@
-// Why a pair_many that's sent again changes nothing. `commands.edit_book` has it proved that a
+// Why a pair_many that's sent again changes nothing. `commands.carry_out` has it proved that a
 // saved request's entries are spent, that the other side's requests keep them so, and that spent
 // entries change nothing. None of this runs.
 import ./hand_pairs_spec { predates }
