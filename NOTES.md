@@ -39,4 +39,3 @@ None.
 - A cursor has a checksum against damage, but it isn't secret or signed. One that a client builds for itself may start anywhere in that report, within its own book.
 - Each side of a book has its requests handled one at a time. One that has waited 30 seconds for its turn gets `try_later`.
 - A connection is closed after five idle minutes, and after a line that's too long, isn't UTF-8, has two `op`s or has a top-level `token` that's null. A line of only white space is blank.
-- Tokens are read at startup. A partner that's removed from them keeps its book, which nobody can open until it's added again.
