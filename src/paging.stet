@@ -48,7 +48,8 @@ pub fn Report.start_at(self, caller: Caller, cursor: Str) -> PageStart fails Ref
   start
 }
 
-// Reads one page of these rows, and makes the cursor for the next.
+// Reads one page of these rows, and makes the cursor for the next. The store ends a page early if
+// its items are large, so their type can affect where it ends.
 pub inline fn PageStart.read<K: store.SavedKey, V: Copy + Owned, In: store.Place<V>, O: store.Order<K, V, In>, Item: Owned>(
   self,
   take rows: store.Iter<K, V, In, O>,
